@@ -1,0 +1,142 @@
+// Turns a few dabs into a measure of how strongly any color belongs to their paint.
+//
+// On a page, paint is thinned by white paper, and darkened by shadow and ink. So in the RGB cube,
+// its colors lie near the triangle between the dab, black and white. Ramps fence that triangle in
+// with soft edges. Floats are only used here to set the ramps up, and never for a pixel.
+import vectors { Vec3, vec3 }
+import ./color { Color }
+
+// How much of a paint a color holds. The paint's first dab has `full_strength`, a shadow or a wash
+// has less, and a thick stroke may have a little more.
+pub type Strength = Int where 0 <= it <= max_strength
+
+pub const full_strength = 256
+pub const max_strength = 320
+
+// How many degrees a hue may be from a dab's and still belong in full. At twice as many, it doesn't
+// belong at all. A gray has no hue, so there it counts levels of tint.
+pub type Tolerance = Int where 1 <= it <= max_tolerance
+
+pub const default_tolerance = 11
+pub const max_tolerance = 44  // Twice this has to be less than a right angle.
+
+// A strength that rises evenly along one direction of the RGB cube. The fields are in 256ths, and
+// their ranges keep the sum within a 32-bit lane.
+pub data Ramp { red: Slope, green: Slope, blue: Slope, offset: Offset }
+pub type Slope = i32 where -(1 << 19) <= it <= 1 << 19
+pub type Offset = i32 where -(1 << 30) <= it <= 1 << 30
+
+// A color is as much like the dab as the lowest ramp of its fence says.
+pub data Dab { color: Color, fence: List<Ramp> }
+
+// A color holds `amount` of the paint, as far as the fence of some dab allows.
+pub data Paint { amount: Ramp, dabs: List<Dab> }
+
+// The first is the paint's ordinary color, and the rest are its other shades.
+pub type DabColors = List<Color> where it.size > 0
+
+// Scanner noise decides the hue of a dab that's nearer to gray than this, so it counts as a gray.
+const min_hued_chroma = 26.0
+
+// Cream paper and warm black ink are about this far from gray, and aren't paint.
+const paper_chroma = 14.0
+
+// A gray paint takes in the grays within this distance of a dab, and fades out at twice as far.
+const gray_reach = 36.0
+
+// The most that a change may magnify the grain, as when a dull paint becomes a vivid one.
+const max_grain_gain = 2.0
+
+type Vector = Vec3<F64>
+
+const lighter: Vector = vec3(1.0, 1.0, 1.0).normalize_or_zero()
+
+pub fn Paint.new(dabs: DabColors, becomes: Color, tolerance: Tolerance) -> Paint {
+  claim result.dabs.size == dabs.size
+  claim every i in 0..dabs.size { result.dabs[i].color == dabs[i] }
+
+  Paint {
+    amount: amount_ramp(dabs[0], becomes),
+    dabs: dabs.map(color => Dab { color, fence: fence_around(color, tolerance) }),
+  }
+}
+
+// The amount of paint goes by the distance from gray, so half-shaded red turns half-shaded yellow.
+fn amount_ramp(dab: Color, becomes: Color) -> Ramp {
+  if is_gray(dab) { return ramp_through(dab, 1.0, Vec3.zero()) }
+  tint = tint_of(dab)
+  change = (position(becomes) - position(dab)).length()
+  run = max(tint.length(), change / max_grain_gain)
+  ramp_through(dab, 1.0, tint.normalize_or_zero().scale(1.0 / run))
+}
+
+fn fence_around(dab: Color, tolerance: Tolerance) -> List<Ramp> {
+  if is_gray(dab) { gray_fence(dab, tolerance) } else { hued_fence(dab, tolerance) }
+}
+
+fn hued_fence(dab: Color, tolerance: Tolerance) -> List<Ramp> {
+  chroma = tint_of(dab).length()
+  along = tint_of(dab).normalize_or_zero()
+  across = lighter.cross(along)
+
+  // The first two ramps make a wedge of hues, which narrows toward gray.
+  inner = F64(tolerance).to_radians().tan()
+  outer = F64(2 * tolerance).to_radians().tan()
+  height = outer / (outer - inner)
+  steepness = 1.0 / (chroma * (outer - inner))
+
+  // The third shuts out paper and ink. The last two follow the triangle's dark and light edges.
+  half_way_to_paper = (chroma - max(chroma / 7.0, paper_chroma)) / 2.0
+  past_dark_edge = across.cross(position(dab)).normalize_or_zero()
+  past_light_edge = across.cross(position(Color(255, 255, 255)) - position(dab)).normalize_or_zero()
+  slack = 4.0 + chroma / 4.0
+
+  [
+    ramp_through(dab, height, (along.scale(outer) + across).scale(steepness)),
+    ramp_through(dab, height, (along.scale(outer) - across).scale(steepness)),
+    fade_toward(dab, -along, half_way_to_paper),
+    fade_toward(dab, past_dark_edge, slack),
+    fade_toward(dab, past_light_edge, slack),
+  ]
+}
+
+// Ink and paper are grays too, so a gray paint is kept to a box around its dab.
+fn gray_fence(dab: Color, tolerance: Tolerance) -> List<Ramp> {
+  warmer = vec3(1.0, 0.0, -1.0).normalize_or_zero()
+  tint_reach = F64(tolerance)
+  var fence = List<Ramp>()
+  for (axis, reach) in [
+    (lighter, gray_reach),
+    (warmer, tint_reach),
+    (lighter.cross(warmer), tint_reach),
+  ] {
+    fence.extend([fade_toward(dab, axis, reach), fade_toward(dab, -axis, reach)])
+  }
+
+  fence
+}
+
+// Going from the dab in this direction, the ramp is full at `reach`, and zero at twice as far.
+fn fade_toward(dab: Color, direction: Vector, reach: F64) -> Ramp {
+  ramp_through(dab, 2.0, direction.scale(-1.0 / reach))
+}
+
+// Returns the ramp with this height at the dab, where 1 is full strength.
+fn ramp_through(dab: Color, height: F64, gradient: Vector) -> Ramp {
+  (red, green, blue) = (to_fixed(gradient.x), to_fixed(gradient.y), to_fixed(gradient.z))
+  offset = to_fixed(height) - (red * dab.red + green * dab.green + blue * dab.blue)
+  Ramp { red, green, blue, offset }
+}
+
+fn to_fixed(strength: F64) -> i32 {
+  i32((strength * F64(full_strength * 256)).round().to_int() else panic("a ramp is finite"))
+}
+
+fn position(color: Color) -> Vector { vec3(F64(color.red), F64(color.green), F64(color.blue)) }
+
+// Returns the step to this color from the gray that's just as light. Its length is the chroma.
+fn tint_of(color: Color) -> Vector {
+  position(color) - lighter.scale(position(color).dot(lighter))
+}
+
+fn is_gray(color: Color) -> Bool { tint_of(color).length() < min_hued_chroma }
