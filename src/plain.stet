@@ -1,6 +1,43 @@
 // The plain integer version, which says what happens to each pixel.
-import ./color { Color }
-import ./paint { Paint, Ramp, Strength, max_strength }
+import ./color { Color, Pixel, alpha_of }
+import ./paint { Paint, Ramp, Strength, full_strength, max_strength }
+import ./plan { Difference, Plan, Shift }
+
+pub fn recolor(edit pixels: [Pixel], plan: Plan) {
+  claim every i in 0..pixels.size { pixels[i] == recolored((old pixels)[i], plan) }
+
+  for edit pixel in pixels { pixel = recolored(pixel, plan) }
+}
+
+pub fn recolored(pixel: Pixel, plan: Plan) -> Pixel {
+  claim alpha_of(result) == alpha_of(pixel)
+
+  shifted(pixel, plan.shift, weight_of(pixel, plan))
+}
+
+// How much of the plan's shift a pixel gets.
+fn weight_of(pixel: Pixel, plan: Plan) -> Strength {
+  if alpha_of(pixel) == 0 { return 0 }
+  strength_in(plan.old_paint, Color.of_pixel(pixel))
+}
+
+// Takes out the old paint that the pixel holds, and puts in as much of the new. Whatever else is in
+// the pixel stays, which is what keeps the grain, the shadows and the edges of ink lines.
+fn shifted(pixel: Pixel, shift: Shift, weight: Strength) -> Pixel {
+  claim if weight == 0 { result == pixel }
+
+  color = Color.of_pixel(pixel)
+  Color(
+    shifted_level(color.red, shift.red, weight),
+    shifted_level(color.green, shift.green, weight),
+    shifted_level(color.blue, shift.blue, weight),
+  ).pixel(alpha_of(pixel))
+}
+
+fn shifted_level(level: u8, difference: Difference, weight: Strength) -> u8 {
+  step = (weight * difference + full_strength / 2).floor_div(full_strength)
+  u8((level + step).clamp(0, 255))
+}
 
 // How strongly the color belongs to the paint.
 fn strength_in(paint: Paint, color: Color) -> Strength {

@@ -1,5 +1,6 @@
 import ./paint { Tolerance, default_tolerance, full_strength }
 import ./palette { black, blue, gray, ink, mix, paper, red, skin, white, yellow }
+import ./plan { Palette }
 
 fn paint_of(dab: Color) -> Paint { Paint([dab], yellow, default_tolerance) }
 
@@ -37,4 +38,39 @@ test "another dab or a wider tolerance takes in another hue" {
   expect strength_in(paint_of(red), rust) == 0
   expect strength_in(Paint([red, rust], yellow, default_tolerance), rust) > 180
   expect strength_in(Paint([red], yellow, 30), rust) > 180
+}
+
+fn change(from: Color, to: Color) -> Plan { Plan(Palette { old_dabs: [from], new_dabs: [to] }) }
+fn after(color: Color, plan: Plan) -> Color { Color.of_pixel(recolored(color.pixel(), plan)) }
+
+fn gap(a: Color, b: Color) -> Int {
+  max((Int(a.red) - b.red).abs(), max((Int(a.green) - b.green).abs(), (Int(a.blue) - b.blue).abs()))
+}
+
+test "the first dab becomes exactly the new color" (from: Color, to: Color) {
+  expect after(from, change(from, to)) == to
+}
+
+test "changing a color to itself changes nothing" (dab: Color, pixel: Pixel) {
+  expect recolored(pixel, change(dab, dab)) == pixel
+}
+
+test "shadows, washes and the edges of ink lines become the same mix of the new color" {
+  (other, percent, to) = (each(black, white), each(40..=100), each(yellow, blue, gray))
+  expect gap(after(mix(red, other, percent), change(red, to)), mix(to, other, percent)) <= 2
+}
+
+test "grain is just as light or dark in the new color as it was in the old" {
+  (from, grain) = (each(red, blue, gray), each(-15..=15))
+  expect gap(after(lightened(from, grain), change(from, yellow)), lightened(yellow, grain)) <= 1
+}
+
+fn lightened(color: Color, levels: Int) -> Color {
+  Color(u8(color.red + levels), u8(color.green + levels), u8(color.blue + levels))
+}
+
+test "a pixel keeps its transparency, and an invisible one is left alone" {
+  var pixels = [red.pixel(alpha: 90), red.pixel(alpha: 0), ink.pixel()]
+  recolor(edit pixels, change(red, yellow))
+  expect pixels == [yellow.pixel(alpha: 90), red.pixel(alpha: 0), ink.pixel()]
 }
