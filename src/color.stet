@@ -19,6 +19,21 @@ pub fn Color.pixel(self, alpha: u8 = 255) -> Pixel {
   u32(@red) | (u32(@green) << 8) | (u32(@blue) << 16) | (u32(alpha) << 24)
 }
 
+pub const max_squared_distance = 3 * 255 * 255
+pub type SquaredDistance = Int where 0 <= it <= max_squared_distance
+
+pub fn Color.squared_distance(self, other: Color) -> SquaredDistance {
+  claim result
+    == square(@red - other.red) + square(@green - other.green) + square(@blue - other.blue)
+
+  red: Int = @red - other.red
+  green: Int = @green - other.green
+  blue: Int = @blue - other.blue
+  red * red + green * green + blue * blue
+}
+
+spec fn square(n: Int) -> Int { n * n }
+
 pub Color is Shown {
   fn text(self) -> Text { "#{@red.hex(2)}{@green.hex(2)}{@blue.hex(2)}" }
 }

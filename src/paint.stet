@@ -52,13 +52,16 @@ type Vector = Vec3<F64>
 const lighter: Vector = vec3(1.0, 1.0, 1.0).normalize_or_zero()
 
 pub fn Paint.new(dabs: DabColors, becomes: Color, tolerance: Tolerance) -> Paint {
-  claim result.dabs.size == dabs.size
-  claim every i in 0..dabs.size { result.dabs[i].color == dabs[i] }
+  claim result.is_made_of(dabs)
 
   Paint {
     amount: amount_ramp(dabs[0], becomes),
     dabs: dabs.map(color => Dab { color, fence: fence_around(color, tolerance) }),
   }
+}
+
+pub spec fn Paint.is_made_of(self, colors: [Color]) -> Bool {
+  @dabs.size == colors.size and every i in 0..colors.size { @dabs[i].color == colors[i] }
 }
 
 // The amount of paint goes by the distance from gray, so half-shaded red turns half-shaded yellow.

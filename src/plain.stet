@@ -1,5 +1,5 @@
 // The plain integer version, which says what happens to each pixel.
-import ./color { Color, Pixel, alpha_of }
+import ./color { Color, Pixel, SquaredDistance, alpha_of, max_squared_distance }
 import ./paint { Paint, Ramp, Strength, full_strength, max_strength }
 import ./plan { Difference, Plan, Shift }
 
@@ -11,14 +11,50 @@ pub fn recolor(edit pixels: [Pixel], plan: Plan) {
 
 pub fn recolored(pixel: Pixel, plan: Plan) -> Pixel {
   claim alpha_of(result) == alpha_of(pixel)
+  claim if is_protected(plan.old_paint, Color.of_pixel(pixel), plan) { result == pixel }
 
   shifted(pixel, plan.shift, weight_of(pixel, plan))
+}
+
+// Whether some protected color is at least as close to this color as every dab of the paint is.
+spec fn is_protected(paint: Paint, color: Color, plan: Plan) -> Bool {
+  any kept in plan.protected {
+    every dab in paint.dabs {
+      color.squared_distance(kept) <= color.squared_distance(dab.color)
+    }
+  }
 }
 
 // How much of the plan's shift a pixel gets.
 fn weight_of(pixel: Pixel, plan: Plan) -> Strength {
   if alpha_of(pixel) == 0 { return 0 }
-  strength_in(plan.old_paint, Color.of_pixel(pixel))
+  unprotected_strength(plan.old_paint, Color.of_pixel(pixel), plan)
+}
+
+// The color's strength in the paint, as far as the protected colors allow.
+fn unprotected_strength(paint: Paint, color: Color, plan: Plan) -> Strength {
+  claim if is_protected(paint, color, plan) { result == 0 }
+
+  to_paint = distance_to_paint(paint, color)
+  var strength = strength_in(paint, color)
+  for i, kept in plan.protected {
+    invariant strength == 0
+      or every j in 0..i { color.squared_distance(plan.protected[j]) > to_paint }
+
+    margin = max(color.squared_distance(kept) - to_paint, 0)
+    strength = min(strength, (margin * 4 * full_strength) >> plan.fade_bits)
+  }
+
+  strength
+}
+
+fn distance_to_paint(paint: Paint, color: Color) -> SquaredDistance {
+  claim result == max_squared_distance
+    or any dab in paint.dabs { result == color.squared_distance(dab.color) }
+
+  var nearest: SquaredDistance = max_squared_distance
+  for dab in paint.dabs { nearest = min(nearest, color.squared_distance(dab.color)) }
+  nearest
 }
 
 // Takes out the old paint that the pixel holds, and puts in as much of the new. Whatever else is in

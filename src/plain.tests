@@ -74,3 +74,36 @@ test "a pixel keeps its transparency, and an invisible one is left alone" {
   recolor(edit pixels, change(red, yellow))
   expect pixels == [yellow.pixel(alpha: 90), red.pixel(alpha: 0), ink.pixel()]
 }
+
+test "a protected color stays, and the change fades out on the way to it" {
+  lips = Color(200, 70, 80)
+  expect after(lips, change(red, yellow)) != lips
+
+  plan = Plan(Palette { old_dabs: [red], new_dabs: [yellow], protected: [blue, lips] })
+  expect after(red, plan) == yellow
+  for percent in 0..=50 {
+    expect after(mix(red, lips, percent), plan) == mix(red, lips, percent)
+  }
+
+  fading = [55, 60].map(percent => weight_of(mix(red, lips, percent).pixel(), plan))
+  expect 0 < fading[0] < full_strength / 2 < fading[1] < full_strength
+}
+
+test "a color that's both dabbed and protected stays" (dab: Color, pixel: Pixel) {
+  plan = Plan(Palette { old_dabs: [dab], new_dabs: [yellow], protected: [dab] })
+  expect after(dab, plan) == dab and recolored(pixel, plan) == pixel
+}
+
+test "the first dab changes in full, however near a protected color is" (dab: Color, kept: Color) {
+  plan = Plan(Palette { old_dabs: [dab], new_dabs: [yellow], protected: [kept] })
+  expect after(dab, plan) == if kept == dab { dab } else { yellow }
+}
+
+test "a shadow that's closer to protected ink needs a dab of its own" {
+  shadow = mix(red, black, 45)
+  palette = Palette { old_dabs: [red], new_dabs: [yellow], protected: [ink] }
+  expect after(shadow, Plan(palette)) == shadow
+
+  dabbed = Plan(Palette { ..palette, old_dabs: [red, shadow] })
+  expect gap(after(shadow, dabbed), mix(yellow, black, 45)) <= 2
+}
