@@ -1,7 +1,7 @@
 // The plain integer version, which says what happens to each pixel.
 import ./color { Color, Pixel, SquaredDistance, alpha_of, max_squared_distance }
 import ./paint { Paint, Ramp, Strength, full_strength, max_strength }
-import ./plan { Difference, Plan, Shift }
+import ./plan { Difference, Plan, Shift, Weight, contested_strength }
 
 pub fn recolor(edit pixels: [Pixel], plan: Plan) {
   claim every i in 0..pixels.size { pixels[i] == recolored((old pixels)[i], plan) }
@@ -11,7 +11,11 @@ pub fn recolor(edit pixels: [Pixel], plan: Plan) {
 
 pub fn recolored(pixel: Pixel, plan: Plan) -> Pixel {
   claim alpha_of(result) == alpha_of(pixel)
-  claim if is_protected(plan.old_paint, Color.of_pixel(pixel), plan) { result == pixel }
+  claim if is_protected(plan.old_paint, Color.of_pixel(pixel), plan)
+      and (plan.swapped_paint is not some(swapped)
+        or is_protected(swapped, Color.of_pixel(pixel), plan)) {
+    result == pixel
+  }
 
   shifted(pixel, plan.shift, weight_of(pixel, plan))
 }
@@ -25,10 +29,51 @@ spec fn is_protected(paint: Paint, color: Color, plan: Plan) -> Bool {
   }
 }
 
-// How much of the plan's shift a pixel gets.
-fn weight_of(pixel: Pixel, plan: Plan) -> Strength {
+fn weight_of(pixel: Pixel, plan: Plan) -> Weight {
+  // Each direction of a swap has its own old color, and respects the protected ones by itself.
+  claim if result > 0 {
+    not is_protected(plan.old_paint, Color.of_pixel(pixel), plan)
+  }
+
+  claim if result < 0 {
+    plan.swapped_paint is some(swapped) and not is_protected(swapped, Color.of_pixel(pixel), plan)
+  }
+
   if alpha_of(pixel) == 0 { return 0 }
-  unprotected_strength(plan.old_paint, Color.of_pixel(pixel), plan)
+  color = Color.of_pixel(pixel)
+  forward = unprotected_strength(plan.old_paint, color, plan)
+  swapped = plan.swapped_paint else return forward
+  backward = unprotected_strength(swapped, color, plan)
+
+  // Both choices are made from the original color, and at most one of them wins.
+  lead = if min(forward, backward) >= contested_strength {
+    distance_to_paint(swapped, color) - distance_to_paint(plan.old_paint, color)
+  } else {
+    forward - backward
+  }
+
+  if lead > 0 { forward } else if lead < 0 { -backward } else { 0 }
+}
+
+// A swap leaves a pixel alone, or gives it what just one of the two changes would have made of the
+// original. So neither change ever sees the other's work.
+pub proof fn a_swap_is_one_change_or_the_other(pixel: Pixel, plan: Plan, swapped: Paint) {
+  require plan.swapped_paint == swapped
+
+  spec there = Plan { ..plan, swapped_paint: none }
+  spec back = Plan {
+    ..there,
+    old_paint: swapped,
+    shift: Shift { red: -plan.shift.red, green: -plan.shift.green, blue: -plan.shift.blue },
+  }
+
+  claim recolored(pixel, plan) == pixel
+    or recolored(pixel, plan) == recolored(pixel, there)
+    or recolored(pixel, plan) == recolored(pixel, back)
+
+  // A pixel that only one of the changes would touch does get that change.
+  claim if weight_of(pixel, back) == 0 { recolored(pixel, plan) == recolored(pixel, there) }
+  claim if weight_of(pixel, there) == 0 { recolored(pixel, plan) == recolored(pixel, back) }
 }
 
 // The color's strength in the paint, as far as the protected colors allow.
@@ -59,7 +104,7 @@ fn distance_to_paint(paint: Paint, color: Color) -> SquaredDistance {
 
 // Takes out the old paint that the pixel holds, and puts in as much of the new. Whatever else is in
 // the pixel stays, which is what keeps the grain, the shadows and the edges of ink lines.
-fn shifted(pixel: Pixel, shift: Shift, weight: Strength) -> Pixel {
+fn shifted(pixel: Pixel, shift: Shift, weight: Weight) -> Pixel {
   claim if weight == 0 { result == pixel }
 
   color = Color.of_pixel(pixel)
@@ -70,7 +115,7 @@ fn shifted(pixel: Pixel, shift: Shift, weight: Strength) -> Pixel {
   ).pixel(alpha_of(pixel))
 }
 
-fn shifted_level(level: u8, difference: Difference, weight: Strength) -> u8 {
+fn shifted_level(level: u8, difference: Difference, weight: Weight) -> u8 {
   step = (weight * difference + full_strength / 2).floor_div(full_strength)
   u8((level + step).clamp(0, 255))
 }

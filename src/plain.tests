@@ -107,3 +107,36 @@ test "a shadow that's closer to protected ink needs a dab of its own" {
   dabbed = Plan(Palette { ..palette, old_dabs: [red, shadow] })
   expect gap(after(shadow, dabbed), mix(yellow, black, 45)) <= 2
 }
+
+fn swap_of(first: Color, second: Color) -> Plan {
+  Plan(Palette { old_dabs: [first], new_dabs: [second], is_swap: true })
+}
+
+test "any two colors trade places, however alike they are" (first: Color, second: Color) {
+  plan = swap_of(first, second)
+  expect after(first, plan) == second and after(second, plan) == first
+}
+
+test "a swap keeps the shadows of both paints, and leaves the rest alone" {
+  (plan, percent) = (swap_of(red, yellow), each(40, 60, 80))
+  expect gap(after(mix(red, black, percent), plan), mix(yellow, black, percent)) <= 2
+  expect gap(after(mix(yellow, black, percent), plan), mix(red, black, percent)) <= 2
+  for color in [paper, ink, blue, gray] { expect after(color, plan) == color }
+}
+
+test "it doesn't matter which color of a swap is called the old one" (
+  chosen: Palette,
+  percent: u8,
+) {
+  there = Palette { ..chosen, is_swap: true }
+  back = Palette { ..there, old_dabs: there.new_dabs, new_dabs: there.old_dabs }
+  color = mix(there.old_dabs[0], there.new_dabs[0], percent % 101)
+  expect after(color, Plan(there)) == after(color, Plan(back))
+}
+
+test "a swap protects colors from both paints" {
+  (lips, hair) = (Color(200, 70, 80), Color(225, 190, 70))
+  plan =
+    Plan(Palette { old_dabs: [red], new_dabs: [yellow], protected: [lips, hair], is_swap: true })
+  expect [red, yellow, lips, hair].map(color => after(color, plan)) == [yellow, red, lips, hair]
+}

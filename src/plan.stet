@@ -1,6 +1,6 @@
 // All that's needed to recolor a pixel, worked out once for the whole book.
 import ./color { Color, SquaredDistance, max_squared_distance }
-import ./paint { DabColors, Paint, Tolerance, default_tolerance }
+import ./paint { DabColors, Paint, Tolerance, default_tolerance, full_strength, max_strength }
 
 // The colors that the author chose.
 pub data Palette {
@@ -8,6 +8,7 @@ pub data Palette {
   new_dabs: DabColors,
   protected: List<Color> = [],
   tolerance: Tolerance = default_tolerance,
+  is_swap: Bool = false,
 }
 
 // What's added to a pixel of full strength.
@@ -18,17 +19,37 @@ pub type Difference = i32 where -255 <= it <= 255
 // The fade is about 2 to this power wide, in squared distance.
 pub type FadeBits = Int where 0 <= it <= 18
 
-pub data Plan { old_paint: Paint, shift: Shift, protected: List<Color>, fade_bits: FadeBits }
+// How much of the shift a pixel gets. In a swap, it's negative for a pixel that goes the other way.
+pub type Weight = Int where -max_strength <= it <= max_strength
+
+// In a swap, a pixel that's at least this strong in both paints goes by which is nearer.
+pub const contested_strength = full_strength / 2
+
+pub data Plan {
+  old_paint: Paint,
+  swapped_paint: Paint?,  // In a swap, this is the new color's paint, which becomes the old color.
+  shift: Shift,
+  protected: List<Color>,
+  fade_bits: FadeBits,
+}
 
 pub fn Plan.new(palette: Palette) -> Plan {
   claim result.old_paint.is_made_of(palette.old_dabs) and result.protected == palette.protected
+  claim (result.swapped_paint is not none) == palette.is_swap
+  claim if result.swapped_paint is some(swapped) { swapped.is_made_of(palette.new_dabs) }
 
   (from, to) = (palette.old_dabs[0], palette.new_dabs[0])
+  changing = if palette.is_swap { palette.old_dabs + palette.new_dabs } else { palette.old_dabs }
   Plan {
     old_paint: Paint(palette.old_dabs, to, palette.tolerance),
+    swapped_paint: if palette.is_swap {
+      Paint(palette.new_dabs, from, palette.tolerance)
+    } else {
+      none
+    },
     shift: shift_between(from, to),
     protected: palette.protected,
-    fade_bits: fade_bits_between(palette.old_dabs, palette.protected),
+    fade_bits: fade_bits_between(changing, palette.protected),
   }
 }
 
