@@ -1,0 +1,44 @@
+import random
+import ./palette { black, mix, red, white, yellow }
+import ./plan { Palette }
+
+// A random color seldom belongs to a paint, so these are shades and mixtures of the palette's.
+fn pixels_near(chosen: Palette, count: Size, seed: u64) -> List<Pixel> {
+  var rng = random.new(seed), pixels = List<Pixel>()
+  paints = chosen.old_dabs + chosen.new_dabs
+  others = paints + chosen.protected + [black, white, Color.of_pixel(u32.wrap(rng.next()))]
+  for _ in 0..count {
+    color = mix(paints[rng.below(paints.size)], others[rng.below(others.size)], rng.below(101))
+    pixels.push(color.pixel([u8(0), 7, 255, 255][rng.below(4)]))
+  }
+
+  pixels
+}
+
+fn expect_same_pixels(pixels: [Pixel], plan: Plan) {
+  var actual = copy pixels, expected = copy pixels
+  recolor(edit actual, plan)
+  plain.recolor(edit expected, plan)
+  expect actual == expected
+}
+
+test "matches the plain version on any palette" (chosen: Palette, count: u8, seed: u64) {
+  expect_same_pixels(pixels_near(chosen, count, seed), Plan(chosen))
+}
+
+test "matches the plain version at the ends of a plan's ranges" (plan: Plan, pixels: List<Pixel>) {
+  expect_same_pixels(pixels + [black.pixel(), white.pixel()], plan)
+}
+
+test "matches the plain version whatever is left after the last whole block" {
+  chosen = Palette {
+    old_dabs: [red],
+    new_dabs: [each(yellow, Color(200, 70, 40))],
+    protected: [Color(200, 70, 80)],
+    is_swap: true,
+  }
+
+  for count in 0..=3 * lanes {
+    expect_same_pixels(pixels_near(chosen, count, 1), Plan(chosen))
+  }
+}
