@@ -1,5 +1,6 @@
 // The colors that the tests paint with.
 import ./color { Color }
+import ./picture { Picture }
 
 pub const red = Color(192, 48, 42)
 pub const yellow = Color(232, 184, 32)
@@ -22,4 +23,18 @@ pub fn mix(first: Color, second: Color, percent: Int) -> Color {
 
 fn mix_level(first: Int, second: Int, percent: Int) -> u8 {
   u8((first * percent + second * (100 - percent) + 50) / 100)
+}
+
+// Makes a picture with a pixel for each letter.
+pub fn drawn(lines: [Text]) -> Picture {
+  rows = lines.map(line => line.bytes.map(letter => color_of(letter).pixel()))
+  Picture { width: lines[0].size, rows }
+}
+
+table color_of(letter: u8) -> Color {
+  'r'  => red
+  'y'  => yellow
+  'b'  => blue
+  '#'  => ink
+  else => paper
 }

@@ -1,0 +1,37 @@
+import ./palette { drawn, red, yellow }
+import ./plan { Palette }
+
+fn swap_plan() -> Plan {
+  Plan(Palette { old_dabs: [red], new_dabs: [yellow], is_swap: true })
+}
+
+test "a swap isn't undone where two boxes overlap" {
+  var page = drawn(["ryryry", "ryryry", "ryryry"])
+  boxes = [
+    Rect { left: 2, top: 1, right: 99, bottom: 99 },
+    Rect { left: 1, top: 0, right: 4, bottom: 2 },
+  ]
+  each(Engine.all).recolor_boxes(edit page, boxes, swap_plan())
+  expect page == drawn(["rryrry", "rryryr", "ryyryr"])
+}
+
+type Column = Int where 0 <= it <= 44
+type Line = Int where 0 <= it <= 4
+
+test "just the boxed pixels change, with boxes that are unsorted, empty or off the page" (
+  corners: List<(Column, Line, Column, Line)>,
+  engine: Engine,
+) {
+  boxes = corners.map(((left, top, right, bottom)) => Rect { left, top, right, bottom })
+  var page = drawn(List.filled(3, "r".repeat(40)))
+  engine.recolor_boxes(edit page, boxes, swap_plan())
+
+  var expected = drawn(List.filled(3, "r".repeat(40)))
+  for (left, top, right, bottom) in corners {
+    for y in top..min(bottom, 3) {
+      for x in left..min(right, 40) { expected.rows[y][x] = yellow.pixel() }
+    }
+  }
+
+  expect page == expected
+}
