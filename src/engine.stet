@@ -54,3 +54,12 @@ fn Engine.recolor_row(self, edit row: [Pixel], y: Int, boxes: [Rect], plan: Plan
     }
   }
 }
+
+pub fn Engine.mark_similar(self, row: [Pixel], plan: Plan, edit marks: [u8]) {
+  require marks.size == row.size
+
+  match self {
+    :simd => fast.mark_similar(row, plan, edit marks)
+    :plain => plain.mark_similar(row, plan, edit marks)
+  }
+}

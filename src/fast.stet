@@ -3,7 +3,7 @@
 import ./color { Color, Pixel, max_squared_distance }
 import ./paint { Paint, Ramp, full_strength, max_strength }
 import ./plain
-import ./plan { Difference, Plan, contested_strength }
+import ./plan { Difference, Plan, contested_strength, similar_strength }
 
 const lanes = 16
 
@@ -31,6 +31,21 @@ pub simd fn recolor(edit pixels: [Pixel], plan: Plan) {
   }
 }
 
+pub simd fn mark_similar(pixels: [Pixel], plan: Plan, edit marks: [u8]) {
+  require marks.size == pixels.size
+  tested claim same as plain.mark_similar
+
+  var at: Size = 0
+  while at + lanes <= pixels.size {
+    marks[at..at + lanes].copy_from(marks_of(pixels[at..at + lanes], plan))
+    at += lanes
+  }
+
+  if at < pixels.size {
+    marks[at..].copy_from(marks_of(padded(pixels[at..]), plan)[..pixels.size - at])
+  }
+}
+
 inline fn padded(pixels: [Pixel]) -> Block {
   require pixels.size <= lanes
 
@@ -51,6 +66,18 @@ inline fn recolor_block(edit block: [Pixel], plan: Plan) {
       | (shifted_level(level(pixel, 2), shift.blue, weights[k]) << 16)
       | (pixel & 0xff00_0000)
   }
+}
+
+inline fn marks_of(block: [Pixel], plan: Plan) -> [u8; lanes] {
+  require block.size == lanes
+
+  weights = weights_of(block, plan)
+  var marks = [u8(0); lanes]
+  for k in 0..lanes {
+    marks[k] = if max(weights[k], 0 -% weights[k]) >= similar_strength { 1 } else { 0 }
+  }
+
+  marks
 }
 
 inline fn level(pixel: Pixel, channel: Int) -> i32 { i32((pixel >> (8 * channel)) & 0xff) }

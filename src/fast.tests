@@ -20,6 +20,11 @@ fn expect_same_pixels(pixels: [Pixel], plan: Plan) {
   recolor(edit actual, plan)
   plain.recolor(edit expected, plan)
   expect actual == expected
+
+  var marks = List.filled(pixels.size, u8(9)), expected_marks = List.filled(pixels.size, u8(0))
+  mark_similar(pixels, plan, edit marks)
+  plain.mark_similar(pixels, plan, edit expected_marks)
+  expect marks == expected_marks
 }
 
 test "matches the plain version on any palette" (chosen: Palette, count: u8, seed: u64) {

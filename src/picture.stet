@@ -11,6 +11,16 @@ pub data Rect { left: Size, top: Size, right: Size, bottom: Size }
 
 pub fn Rect.has(self, x: Int, y: Int) -> Bool { @left <= x < @right and @top <= y < @bottom }
 
+// Returns the smallest Rect around both.
+pub fn Rect.union(self, other: Rect) -> Rect {
+  Rect {
+    left: min(@left, other.left),
+    top: min(@top, other.top),
+    right: max(@right, other.right),
+    bottom: max(@bottom, other.bottom),
+  }
+}
+
 // The part of a row from `start` to just before `end`.
 pub data Span { start: Size, end: Size } where start < end
 

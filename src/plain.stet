@@ -1,12 +1,21 @@
 // The plain integer version, which says what happens to each pixel.
 import ./color { Color, Pixel, SquaredDistance, alpha_of, max_squared_distance }
 import ./paint { Paint, Ramp, Strength, full_strength, max_strength }
-import ./plan { Difference, Plan, Shift, Weight, contested_strength }
+import ./plan { Difference, Plan, Shift, Weight, contested_strength, similar_strength }
 
 pub fn recolor(edit pixels: [Pixel], plan: Plan) {
   claim every i in 0..pixels.size { pixels[i] == recolored((old pixels)[i], plan) }
 
   for edit pixel in pixels { pixel = recolored(pixel, plan) }
+}
+
+// Sets a pixel's mark to 1 if a box around it would clearly change it, and otherwise to 0.
+pub fn mark_similar(pixels: [Pixel], plan: Plan, edit marks: [u8]) {
+  require marks.size == pixels.size
+
+  for i, pixel in pixels {
+    marks[i] = u8(Int(weight_of(pixel, plan).abs() >= similar_strength))
+  }
 }
 
 pub fn recolored(pixel: Pixel, plan: Plan) -> Pixel {

@@ -25,6 +25,9 @@ pub type Weight = Int where -max_strength <= it <= max_strength
 // In a swap, a pixel that's at least this strong in both paints goes by which is nearer.
 pub const contested_strength = full_strength / 2
 
+// A pixel that would get this much of the shift is worth pointing out if it's outside the boxes.
+pub const similar_strength = full_strength / 3
+
 pub data Plan {
   old_paint: Paint,
   swapped_paint: Paint?,  // In a swap, this is the new color's paint, which becomes the old color.
