@@ -6,29 +6,47 @@ must not panic
 
 pub type Side = Int where 1 <= it < 1 << 31
 
-pub table ColorType | code: u8 | channels: u8 {
-  rgb               | 2        | 3
-  rgba              | 6        | 4
+// The number of bits in a sample.
+pub type Depth = Int where 1 <= it <= 16
+
+pub table ColorType | code: u8 | channels: u8 | is_gray: Bool | has_alpha: Bool {
+  gray              | 0        | 1            | true          | false
+  rgb               | 2        | 3            | false         | false
+  indexed           | 3        | 1            | false         | false
+  gray_alpha        | 4        | 2            | true          | true
+  rgba              | 6        | 4            | false         | true
 }
 
-pub data Header { width: Side, height: Side, color_type: ColorType }
+table is_allowed(color_type: ColorType, depth: u8) -> Bool {
+  :gray or :indexed | 1 or 2 or 4 => true
+  :indexed          | 16          => false
+  _                 | 8 or 16     => true
+  _                 | _           => false
+}
+
+pub data Header { width: Side, height: Side, depth: Depth, color_type: ColorType }
 
 pub fn Header.parse(body: [u8]) -> Header {
   if body.size != 13 { fail Problem.bad_header }
   width = Side.of(body.load_be32(0)) else fail Problem.bad_header
   height = Side.of(body.load_be32(4)) else fail Problem.bad_header
-  [8, code, 0, 0, 0] = body[8..] else fail Problem.unsupported
-  color_type = ColorType.all.first_where(known => known.code == code) else fail Problem.unsupported
-  Header { width, height, color_type }
+  [depth, code, 0, 0, 0] = body[8..] else fail Problem.unsupported
+  color_type = ColorType.all.first_where(known => known.code == code) else fail Problem.bad_header
+  if not is_allowed(color_type, depth) { fail Problem.bad_header }
+  Header { width, height, depth, color_type }
 }
 
 pub fn Header.bytes(self) -> List<u8> {
   var body = List<u8>()
   body.put_be32(u32(@width))
   body.put_be32(u32(@height))
-  body.extend([8, @color_type.code, 0, 0, 0])
+  body.extend([u8(@depth), @color_type.code, 0, 0, 0])
   body
 }
 
-pub fn Header.row_size(self, pixel_count: Side) -> Size { pixel_count * @color_type.channels }
+pub fn Header.row_size(self, pixel_count: Side) -> Size {
+  (pixel_count * @color_type.channels * @depth).ceil_div(8)
+}
+
 pub fn Header.stride(self) -> Stride { @row_size(1) }
+pub fn Header.is_deep(self) -> Bool { @depth == 16 }

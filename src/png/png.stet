@@ -6,9 +6,16 @@ import ./chunks { Chunk }
 import ./filters { Filter }
 import ./header { Header }
 import ./problem { Problem }
-import ./samples
+import ./samples { Tables }
 
-pub type Scan { pub picture: Picture, header: Header, details: List<Detail> }
+pub type Scan {
+  pub picture: Picture,
+  fine: Rows,      // A 16-bit scan's low bytes, which are written back as they were.
+  header: Header,  // This is the one to write, so it's always RGB or RGBA.
+  details: List<Detail>,
+}
+
+type Rows = List<List<Pixel>>
 
 // A chunk that's passed on to the new page, such as its resolution or its color profile.
 type Detail { name: List<u8>, body: List<u8> }
@@ -24,42 +31,62 @@ pub fn decode(file: [u8]) -> Scan {
   header = Header.parse(all[0].body)
 
   var compressed = List<u8>(), details = List<Detail>()
+  var tables = Tables { palette: [], transparency: [] }
   for chunk in all[1..] {
-    if chunk.name == "IDAT" {
-      compressed.extend(chunk.body)
-    } else if chunk.is_critical() {
-      fail Problem.unsupported
-    } else if is_passed_on(chunk) {
-      details.push(Detail { name: chunk.name, body: chunk.body })
+    match chunk.name {
+      "IDAT" => compressed.extend(chunk.body)
+      "PLTE" => tables.palette = chunk.body
+      "tRNS" => tables.transparency = chunk.body
+      _ if chunk.is_critical() => fail Problem.unsupported
+      _ if is_passed_on(chunk, header) =>
+        details.push(Detail { name: chunk.name, body: chunk.body })
+      else => {}
     }
   }
 
-  Scan { picture: read_pixels(compressed, header), header, details }
+  (rows, fine) = read_pixels(compressed, header, tables)
+  has_alpha = header.color_type.has_alpha or not tables.transparency.is_empty()
+  Scan {
+    picture: Picture { width: header.width, rows },
+    fine,
+    header: Header {
+      ..header,
+      depth: max(header.depth, 8),
+      color_type: if has_alpha { :rgba } else { :rgb },
+    },
+    details,
+  }
 }
 
-fn is_passed_on(chunk: Chunk) -> Bool {
+fn is_passed_on(chunk: Chunk, header: Header) -> Bool {
+  // A color file may not have a gray profile.
+  if header.color_type.is_gray and chunk.name == "iCCP" { return false }
   chunk.is_safe_to_copy() or color_space_chunks.any(name => name.bytes == chunk.name)
 }
 
-fn read_pixels(compressed: [u8], header: Header) -> Picture {
+// Returns the pixels and their low bytes.
+fn read_pixels(compressed: [u8], header: Header, tables: Tables) -> (Rows, Rows) {
   row_size = header.row_size(header.width)
   size = Size.of(i128(1 + row_size) * header.height) else fail Problem.bad_pixels
   stored = gzip.decompress(compressed, size, :zlib) catch _ { fail Problem.bad_pixels }
   if stored.size != size { fail Problem.bad_pixels }
 
-  var rows = List<List<Pixel>>()
+  var rows = blank_rows(header.width, header.height)
+  var fine = blank_rows(if header.is_deep() { header.width } else { 0 }, header.height)
   var row = List.filled(row_size, u8(0)), above = List.filled(row_size, u8(0))
-  for line in stored.chunks(1 + row_size) {
+  for y, line in stored.chunks(1 + row_size) {
     filter = Filter.all.get(line[0]) else fail Problem.bad_pixels
     row.copy_from(line[1..])
     filters.undo(filter, edit row, above, header.stride())
-    var pixels = List.filled(header.width, Pixel(0))
-    samples.unpack(row, header, edit pixels)
-    rows.push(pixels)
+    samples.unpack(row, header, tables, edit rows[y], edit fine[y])
     swap(edit row, edit above)
   }
 
-  Picture { width: header.width, rows }
+  (rows, fine)
+}
+
+fn blank_rows(width: Size, height: Size) -> Rows {
+  List.filled(height, List.filled(width, Pixel(0)))
 }
 
 pub fn Scan.encode(self) -> List<u8> {
@@ -79,8 +106,8 @@ fn Scan.compress_pixels(self) -> List<u8> {
   row_size = @header.row_size(@header.width)
   var row = List.filled(row_size, u8(0)), above = List.filled(row_size, u8(0))
   var line = List.filled(1 + row_size, u8(Int(Filter.paeth))), stored = List<u8>()
-  for pixels in @picture.rows {
-    samples.pack(pixels, @header, edit row)
+  for y, pixels in @picture.rows {
+    samples.pack(pixels, @fine[y], @header, edit row)
     filters.apply_paeth(row, above, @header.stride(), edit line[1..])
     stored.extend(line)
     swap(edit row, edit above)
