@@ -4,7 +4,7 @@ import ../color { Pixel }
 import ../picture { Picture }
 import ./chunks { Chunk }
 import ./filters { Filter }
-import ./header { Header }
+import ./header { Header, Pass }
 import ./problem { Problem }
 import ./samples { Tables }
 
@@ -53,6 +53,7 @@ pub fn decode(file: [u8]) -> Scan {
       ..header,
       depth: max(header.depth, 8),
       color_type: if has_alpha { :rgba } else { :rgb },
+      is_interlaced: false,
     },
     details,
   }
@@ -66,23 +67,59 @@ fn is_passed_on(chunk: Chunk, header: Header) -> Bool {
 
 // Returns the pixels and their low bytes.
 fn read_pixels(compressed: [u8], header: Header, tables: Tables) -> (Rows, Rows) {
-  row_size = header.row_size(header.width)
-  size = Size.of(i128(1 + row_size) * header.height) else fail Problem.bad_pixels
-  stored = gzip.decompress(compressed, size, :zlib) catch _ { fail Problem.bad_pixels }
-  if stored.size != size { fail Problem.bad_pixels }
-
+  // Nothing is set aside for the pixels until the file is known to have them all.
+  stored = decompress(compressed, header)
   var rows = blank_rows(header.width, header.height)
   var fine = blank_rows(if header.is_deep() { header.width } else { 0 }, header.height)
-  var row = List.filled(row_size, u8(0)), above = List.filled(row_size, u8(0))
-  for y, line in stored.chunks(1 + row_size) {
-    filter = Filter.all.get(line[0]) else fail Problem.bad_pixels
-    row.copy_from(line[1..])
-    filters.undo(filter, edit row, above, header.stride())
-    samples.unpack(row, header, tables, edit rows[y], edit fine[y])
-    swap(edit row, edit above)
+  var rest = stored[..]
+  for pass in header.passes() {
+    var pixels = List.filled(pass.width, Pixel(0)), low_bytes = List.filled(pass.width, Pixel(0))
+    rest = unfilter_pass(rest, header, pass, (y, row) => {
+      samples.unpack(row, header, tables, edit pixels, edit low_bytes)
+      spread(pixels, pass, edit rows[y])
+      if header.is_deep() { spread(low_bytes, pass, edit fine[y]) }
+    })
   }
 
   (rows, fine)
+}
+
+fn decompress(compressed: [u8], header: Header) -> List<u8> {
+  var promised: i128 = 0
+  for pass in header.passes() {
+    promised += i128(1 + header.row_size(pass.width)) * pass.height
+  }
+
+  size = Size.of(promised) else fail Problem.bad_pixels
+  stored = gzip.decompress(compressed, size, :zlib) catch _ { fail Problem.bad_pixels }
+  if stored.size != size { fail Problem.bad_pixels }
+  stored
+}
+
+// Calls `visit` with the position and samples of each row, and returns what follows the pass.
+fn unfilter_pass(
+  stored: [u8],
+  header: Header,
+  pass: Pass,
+  visit: fn(Size, [u8]) fails Problem,
+) -> [u8] {
+  row_size = header.row_size(pass.width)
+  end = (1 + row_size) * pass.height
+  var row = List.filled(row_size, u8(0)), above = List.filled(row_size, u8(0))
+  for i, line in stored[..end].chunks(1 + row_size) {
+    filter = Filter.all.get(line[0]) else fail Problem.bad_pixels
+    row.copy_from(line[1..])
+    filters.undo(filter, edit row, above, header.stride())
+    visit(pass.top + i * pass.step_y, row)
+    swap(edit row, edit above)
+  }
+
+  stored[end..]
+}
+
+fn spread(pixels: [Pixel], pass: Pass, edit row: [Pixel]) {
+  if pass.step_x == 1 { return row.copy_from(pixels) }
+  for i, pixel in pixels { row[pass.left + i * pass.step_x] = pixel }
 }
 
 fn blank_rows(width: Size, height: Size) -> Rows {

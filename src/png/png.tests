@@ -39,6 +39,12 @@ test "a 16-bit scan keeps its low bytes" {
   expect decode(decode(deep.file()).encode()).fine == [[0xff06_0402, 0xff0c_0a08]]
 }
 
+test "reads an interlaced file, two of whose passes are empty" {
+  gray = Parts { width: 3, height: 3, color_type: 0, stored: [0, 1, 2, 3, 0, 4, 5, 6, 0, 7, 8, 9] }
+  interlaced = Parts { ..gray, interlace: 1, stored: [0, 1, 0, 3, 0, 7, 9, 2, 2, 2, 6, 0, 4, 5, 6] }
+  expect pixels_in(interlaced) == pixels_in(gray)
+}
+
 type Small = u8 where it <= 8
 
 test "whatever a header says, a file is either refused or survives being written" (
@@ -47,10 +53,13 @@ test "whatever a header says, a file is either refused or survives being written
   depth_bits: Small,
   color_type: Small,
   level: Small,
+  is_interlaced: Bool,
 ) {
   depth = u8(1) << (depth_bits % 5)
+  interlace = u8(Int(is_interlaced))
   for size in 0..40 {
-    file = Parts { width, height, depth, color_type, stored: List.filled(size, level) }.file()
+    file =
+      Parts { width, height, depth, color_type, interlace, stored: List.filled(size, level) }.file()
     scan = decode(file) catch _ { continue }
     expect decode(scan.encode()) == scan
   }

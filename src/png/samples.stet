@@ -1,7 +1,7 @@
 // Converts between a row of a file's samples and a row of pixels.
 //
 // With 16 bits to a sample, the high bytes go in `pixels` and the low bytes in `fine`. Otherwise
-// `fine` is empty.
+// `fine` isn't used.
 import ../color { Color, Pixel }
 import ./header { Header }
 import ./problem { Problem }
