@@ -1,0 +1,120 @@
+// The author's instructions: her dabs, her colors and her boxes. README.md describes the format.
+import colors
+import ./color { Color }
+import ./paint { Tolerance, default_tolerance, max_tolerance }
+import ./picture { Rect }
+
+pub data Recipe {
+  old_dabs: List<Dab> = [],
+  new_dabs: List<Dab> = [],
+  protected: List<Dab> = [],
+  boxes: List<PageBox> = [],
+  is_swap: Bool = false,
+  tolerance: Tolerance = default_tolerance,
+  speck_size: Size = 30,  // A patch of at most this many pixels is counted, but not listed.
+}
+
+pub type Dab = written(Color) | picked(Spot)
+pub data Spot { line_number: Size, page: Text, x: Size, y: Size }
+pub data PageBox { line_number: Size, page: Text, rect: Rect }
+
+// It has no line number if it's about the whole recipe.
+pub data Mistake { line_number: Size?, message: Text }
+
+pub Mistake is Shown {
+  fn text(self) -> Text {
+    if @line_number is some(number) {
+      "recipe line {number}: {@message}"
+    } else {
+      "recipe: {@message}"
+    }
+  }
+}
+
+table Keyword | word: Str   | operands: Str {
+  old_color   | "old"       | "an opaque color such as #c0302a, or PAGE X Y"
+  new_color   | "new"       | "an opaque color such as #e8b820, or PAGE X Y"
+  protect     | "protect"   | "an opaque color such as #c84650, or PAGE X Y"
+  box         | "box"       | "PAGE X Y WIDTH HEIGHT, in whole pixels, with a width and height of at least 1"
+  swap        | "swap"      | "nothing more"
+  tolerance   | "tolerance" | "a number from 1 to {max_tolerance}"
+  speck       | "speck"     | "a number of pixels"
+}
+
+pub fn parse(text: Str) -> Recipe {
+  claim if succeeds { result.old_dabs.size > 0 and result.new_dabs.size > 0 }
+
+  var recipe = Recipe {}
+  for index, whole_line in text.trim_prefix("\u{feff}").lines() {
+    (line, _comment) = whole_line.cut_text("//")
+    word = line.words().first() else continue
+    line_number = index + 1
+    keyword = Keyword.all.first_where(known => known.word == word) else {
+      words = Keyword.all.map(known => known.word).join(", ")
+      fail Mistake { line_number, message: "`{word}` isn't one of {words}" }
+    }
+
+    recipe.add(keyword, line.trim().trim_prefix(word).trim(), line_number) catch Malformed(_) {
+      fail Mistake { line_number, message: "`{word}` takes {keyword.operands}" }
+    }
+  }
+
+  if recipe.old_dabs.is_empty() or recipe.new_dabs.is_empty() {
+    fail Mistake { line_number: none, message: "it needs an `old` line and a `new` line" }
+  }
+
+  if recipe.new_dabs.size > 1 and not recipe.is_swap {
+    fail Mistake { line_number: none, message: "only a swap can have more than one `new` line" }
+  }
+
+  recipe
+}
+
+// The operands aren't the ones that their keyword takes.
+type Malformed {}
+
+fn Recipe.add(edit self, keyword: Keyword, operands: Str, line_number: Size) {
+  match keyword {
+    :old_color => @old_dabs.push(parse_dab(operands, line_number))
+    :new_color => @new_dabs.push(parse_dab(operands, line_number))
+    :protect => @protected.push(parse_dab(operands, line_number))
+    :box => @boxes.push(parse_box(operands, line_number))
+    :swap => if operands.is_empty() { @is_swap = true } else { fail Malformed {} }
+    :tolerance => @tolerance = Tolerance.of(parse_number(operands)) else fail Malformed {}
+    :speck => @speck_size = parse_number(operands)
+  }
+}
+
+fn parse_dab(operands: Str, line_number: Size) -> Dab {
+  if colors.parse(operands) is some(written) and written.alpha() == 255 {
+    return :written(Color(written.red(), written.green(), written.blue()))
+  }
+
+  (page, x, y) = cut_last_pair(operands)
+  :picked(Spot { line_number, page, x, y })
+}
+
+fn parse_box(operands: Str, line_number: Size) -> PageBox {
+  (corner, width, height) = cut_last_pair(operands)
+  (page, left, top) = cut_last_pair(corner)
+  if width == 0 or height == 0 { fail Malformed {} }
+  right = Size.of(left + width) else fail Malformed {}
+  bottom = Size.of(top + height) else fail Malformed {}
+  PageBox { line_number, page, rect: Rect { left, top, right, bottom } }
+}
+
+// Numbers are taken from the end, so that a page's name can have spaces and digits in it.
+fn cut_last_pair(text: Str) -> (Str, Size, Size) {
+  [_, .., first, second] = text.words().list() else fail Malformed {}
+  rest = text.trim_suffix(second).trim().trim_suffix(first).trim()
+  (rest, parse_number(first), parse_number(second))
+}
+
+fn parse_number(digits: Str) -> Size {
+  Size.of(digits.parse_digits(10) else fail Malformed {}) else fail Malformed {}
+}
+
+// Returns the line of a recipe that asks for this box.
+pub fn box_line(page: Str, rect: Rect) -> Text {
+  "box {page} {rect.left} {rect.top} {rect.right - rect.left} {rect.bottom - rect.top}"
+}

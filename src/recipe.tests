@@ -1,0 +1,75 @@
+const colors_only = "old red\nnew gold\n"
+
+test "reads every kind of line" {
+  recipe = parse("""
+    // The coat and the boots trade colors.
+    old #c0302a
+    old  page 1.png\t40 50  // in shadow
+
+    new gold
+    new rgb(1 2 3)
+    swap
+    protect #000
+    tolerance 20
+    speck 0
+    box page 1.png 10 20 30 40
+    """)
+
+  expect recipe == Recipe {
+    old_dabs: [
+      :written(Color(192, 48, 42)),
+      :picked(Spot { line_number: 3, page: "page 1.png", x: 40, y: 50 }),
+    ],
+    new_dabs: [:written(Color(255, 215, 0)), :written(Color(1, 2, 3))],
+    protected: [:written(Color(0, 0, 0))],
+    boxes: [
+      PageBox {
+        line_number: 11,
+        page: "page 1.png",
+        rect: Rect { left: 10, top: 20, right: 40, bottom: 60 },
+      },
+    ],
+    is_swap: true,
+    tolerance: 20,
+    speck_size: 0,
+  }
+}
+
+test "reads what a Windows editor saves" {
+  expect parse("\u{feff}old red\r\nnew gold\r\n") == parse(colors_only)
+}
+
+test "a wrong line is refused by its number" {
+  line = each(
+    "colour red",
+    "old",
+    "old #c0302",
+    "old transparent",
+    "old 1 2",
+    "protect a.png -1 2",
+    "box a.png 1 2 3",
+    "box a.png 1 2 0 4",
+    "box a.png 1 2 3.5 4",
+    "box a.png 1 2 3 99999999999999999999",
+    "box a.png 72057594037927936 0 1 1",
+    "swap red",
+    "tolerance 0",
+    "tolerance 45",
+    "speck many",
+  )
+
+  expect parse(colors_only + line) fails Mistake { line_number: 3, .. }
+}
+
+test "a recipe needs an old color, and just one new one" {
+  expect parse(each("", "old red", "new gold", "old red\nnew gold\nnew blue")) fails Mistake {
+    line_number: none,
+    ..,
+  }
+}
+
+test "a printed box can be pasted into a recipe" (left: u16, top: u16, width: u8, height: u8) {
+  rect = Rect { left, top, right: left + width + 1, bottom: top + height + 1 }
+  expect parse(colors_only + box_line("scan 12 3.png", rect)).boxes
+    == [PageBox { line_number: 3, page: "scan 12 3.png", rect }]
+}
