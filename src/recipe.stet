@@ -2,7 +2,7 @@
 import colors
 import ./color { Color }
 import ./paint { Tolerance, default_tolerance, max_tolerance }
-import ./picture { Rect }
+import ./picture { Picture, Rect }
 
 pub data Recipe {
   old_dabs: List<Dab> = [],
@@ -18,8 +18,21 @@ pub type Dab = written(Color) | picked(Spot)
 pub data Spot { line_number: Size, page: Text, x: Size, y: Size }
 pub data PageBox { line_number: Size, page: Text, rect: Rect }
 
+pub fn Recipe.spots(self) -> List<Spot> {
+  (@old_dabs + @new_dabs + @protected).filter_map(dab => if dab is :picked(spot) {
+    spot
+  } else {
+    none
+  })
+}
+
 // It has no line number if it's about the whole recipe.
 pub data Mistake { line_number: Size?, message: Text }
+
+pub fn Mistake.off_page(line_number: Size, page: Picture) -> Mistake {
+  message = "that's outside the page, which is {page.width} by {page.height()}"
+  Mistake { line_number, message }
+}
 
 pub Mistake is Shown {
   fn text(self) -> Text {

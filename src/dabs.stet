@@ -1,0 +1,64 @@
+// Finds the colors of a recipe's dabs, like a paint program's eyedropper.
+import ./color { Color, alpha_of }
+import ./picture { Picture }
+import ./plan { Palette }
+import ./recipe { Dab, Mistake, Recipe, Spot }
+
+// A dab takes in the pixels this far to each side of its spot.
+const radius = 2
+
+// `load` is called once for each page that has a dab on it.
+pub fn palette_of<E>(recipe: Recipe, load: fn(Str) -> Picture fails E) -> Palette {
+  var picked = Map<Spot, Color>()
+  for name, spots in recipe.spots().group_by(spot => spot.page) {
+    page = load(name)
+    for spot in spots { picked[spot] = pick(page, spot) }
+  }
+
+  Palette {
+    old_dabs: colors_of(recipe.old_dabs, picked),
+    new_dabs: colors_of(recipe.new_dabs, picked),
+    protected: colors_of(recipe.protected, picked),
+    tolerance: recipe.tolerance,
+    is_swap: recipe.is_swap,
+  }
+}
+
+fn colors_of(dabs: [Dab], picked: Map<Spot, Color>) -> List<Color> {
+  dabs.map(dab => match dab {
+    :written(color) => color
+    :picked(spot) => picked.get(spot) else panic("every spot has been picked")
+  })
+}
+
+// This takes the median, so that grain or a thin ink line under the dab doesn't sway it.
+fn pick(page: Picture, spot: Spot) -> Color {
+  if spot.x >= page.width or spot.y >= page.height() {
+    fail Mistake.off_page(spot.line_number, page)
+  }
+
+  var colors = List<Color>()
+  for row in around(page.rows, spot.y) {
+    for pixel in around(row, spot.x) {
+      if alpha_of(pixel) > 0 { colors.push(Color.of_pixel(pixel)) }
+    }
+  }
+
+  if colors.is_empty() {
+    fail Mistake { line_number: spot.line_number, message: "the page is transparent there" }
+  }
+
+  Color(
+    median(colors, color => color.red),
+    median(colors, color => color.green),
+    median(colors, color => color.blue),
+  )
+}
+
+fn around<T: Any>(items: [T], middle: Size) -> [T] {
+  items[max(middle - radius, 0)..min(middle + radius + 1, items.size)]
+}
+
+fn median(colors: [Color], level: fn(Color) -> u8) -> u8 {
+  colors.map(level).sorted()[colors.size / 2]
+}
