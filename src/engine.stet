@@ -7,13 +7,29 @@ import ./plan { Plan }
 
 pub type Engine = simd | plain
 
-pub fn Engine.recolor_boxes(self, edit page: Picture, boxes: [Rect], plan: Plan) {
+// Returns the number of pixels that changed.
+pub fn Engine.recolor_boxes(self, edit page: Picture, boxes: [Rect], plan: Plan) -> Size {
   claim page.width == old page.width and page.rows.size == old page.rows.size
   claim every y in 0..page.rows.size {
     @is_row_right((old page).rows[y], page.rows[y], y, boxes, plan)
   }
 
-  for y in 0..page.rows.size { @recolor_row(edit page.rows[y], y, boxes, plan) }
+  var changed_count: Size = 0
+  for y in 0..page.rows.size {
+    before = copy page.rows[y]
+    @recolor_row(edit page.rows[y], y, boxes, plan)
+    changed_count += count_differences(before, page.rows[y])
+  }
+
+  changed_count
+}
+
+simd fn count_differences(before: [Pixel], after: [Pixel]) -> Size {
+  require before.size == after.size
+
+  var count = 0
+  for x in 0..before.size { count += Int(before[x] != after[x]) }
+  count
 }
 
 // Neither engine changes a pixel outside the boxes, and the plain one recolors each pixel inside

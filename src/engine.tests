@@ -11,7 +11,7 @@ test "a swap isn't undone where two boxes overlap" {
     Rect { left: 2, top: 1, right: 99, bottom: 99 },
     Rect { left: 1, top: 0, right: 4, bottom: 2 },
   ]
-  each(Engine.all).recolor_boxes(edit page, boxes, swap_plan())
+  expect each(Engine.all).recolor_boxes(edit page, boxes, swap_plan()) == 12
   expect page == drawn(["rryrry", "rryryr", "ryyryr"])
 }
 
@@ -24,7 +24,7 @@ test "just the boxed pixels change, with boxes that are unsorted, empty or off t
 ) {
   boxes = corners.map(((left, top, right, bottom)) => Rect { left, top, right, bottom })
   var page = drawn(List.filled(3, "r".repeat(40)))
-  engine.recolor_boxes(edit page, boxes, swap_plan())
+  _ = engine.recolor_boxes(edit page, boxes, swap_plan())
 
   var expected = drawn(List.filled(3, "r".repeat(40)))
   for (left, top, right, bottom) in corners {

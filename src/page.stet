@@ -1,0 +1,46 @@
+// Turns one scan's file into a new page's, and says what happened to it.
+import ./engine { Engine }
+import ./patches { Patch }
+import ./plan { Plan }
+import ./png/png
+import ./recipe { Mistake, PageBox, box_line }
+
+pub data Summary { changed_count: Size, missed: List<Patch> }
+
+pub fn recolor(
+  take file: List<u8>,
+  boxes: [PageBox],
+  plan: Plan,
+  engine: Engine,
+) -> (List<u8>, Summary) {
+  // A page with no changes is an exact copy of its scan.
+  claim if succeeds and result.1.changed_count == 0 { result.0 == old file }
+
+  var scan = png.decode(file)
+  for box in boxes {
+    if box.rect.left >= scan.picture.width or box.rect.top >= scan.picture.height() {
+      fail Mistake.off_page(box.line_number, scan.picture)
+    }
+  }
+
+  rects = boxes.map(box => box.rect)
+  missed = patches.find(scan.picture, rects, plan, engine)
+  changed_count = engine.recolor_boxes(edit scan.picture, rects, plan)
+  (if changed_count == 0 { file } else { scan.encode() }, Summary { changed_count, missed })
+}
+
+// Each patch's line can be pasted into the recipe as it is.
+pub fn Summary.report(self, name: Str, speck_size: Size) -> List<Text> {
+  var lines: List<Text> = ["{name}: {@changed_count.with_noun("pixel", "pixels")} changed"]
+  for patch in @missed.filter(patch => patch.pixel_count > speck_size) {
+    size = patch.pixel_count.with_noun("similar pixel", "similar pixels")
+    lines.push("  {box_line(name, patch.bounds)}  // missed? {size}")
+  }
+
+  speck_count = @missed.count(patch => patch.pixel_count <= speck_size)
+  if speck_count > 0 {
+    lines.push("  // {speck_count.with_noun("similar speck", "similar specks")} not listed")
+  }
+
+  lines
+}

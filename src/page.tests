@@ -1,0 +1,28 @@
+import ./palette { drawn, red, yellow }
+import ./picture { Rect }
+import ./plan { Palette }
+import ./png/files { png_of }
+
+fn recolor_in(file: [u8], left: Size, right: Size) -> (List<u8>, Summary) {
+  box = PageBox { line_number: 3, page: "a.png", rect: Rect { left, top: 0, right, bottom: 9 } }
+  recolor(file, [box], Plan(Palette { old_dabs: [red], new_dabs: [yellow] }), :simd)
+}
+
+test "a new page is recolored in its box, and the rest is pointed out" {
+  (file, summary) = recolor_in(png_of(drawn(["r#rb.............rrr..............r"])), 0, 4)
+  expect png.decode(file).picture == drawn(["y#yb.............rrr..............r"])
+  expect summary.report("a.png", speck_size: 1) == [
+    "a.png: 2 pixels changed",
+    "  box a.png 16 0 8 1  // missed? 3 similar pixels",
+    "  // 1 similar speck not listed",
+  ]
+}
+
+test "a page with none of the color in its box is copied" {
+  scan = png_of(drawn(["b#y"]))
+  expect recolor_in(scan, 0, 99) == (scan, Summary { changed_count: 0, missed: [] })
+}
+
+test "a box that's wholly off its page is a mistake" {
+  expect recolor_in(png_of(drawn(["rrr"])), 3, 5) fails Mistake { line_number: 3, .. }
+}
