@@ -26,6 +26,18 @@ pub fn Recipe.spots(self) -> List<Spot> {
   })
 }
 
+// Fails if the recipe names a page that the book doesn't have.
+pub fn Recipe.check_pages(self, names: [Text]) {
+  for spot in @spots() { check_page(spot.page, spot.line_number, names) }
+  for box in @boxes { check_page(box.page, box.line_number, names) }
+}
+
+fn check_page(page: Str, line_number: Size, names: [Text]) {
+  if not names.has(page) {
+    fail Mistake { line_number, message: "there's no page named {page}" }
+  }
+}
+
 // It has no line number if it's about the whole recipe.
 pub data Mistake { line_number: Size?, message: Text }
 

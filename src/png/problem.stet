@@ -7,3 +7,7 @@ pub table Problem | message: Str {
   bad_pixels      | "the file is damaged: its pixels can't be unpacked"
   unsupported     | "it uses an extension of PNG that this program doesn't know"
 }
+
+pub Problem is Shown {
+  fn text(self) -> Text { @message }
+}

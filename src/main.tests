@@ -1,0 +1,112 @@
+// These tests run the real main on a simulated machine.
+import server/scenarios {
+  CommandResult, check_all_or_nothing, check_concurrent, read_file_bytes, run_command, write_file,
+}
+import ./palette { drawn }
+import ./picture { Picture }
+import ./png/files { png_of }
+
+const usual_recipe = "old a.png 0 0\nnew #e8b820\nbox a.png 0 0 6 1\nspeck 0\n"
+
+fn with_book(recipe: Str, scene: fn()) {
+  (first, second) = (png_of(drawn(["rrr#by..rr"])), png_of(drawn(["..r"])))
+  scenarios.run(
+    main,
+    autostart: false,
+    files: [("recipe", recipe), ("scans/a.png", first), ("scans/b.PNG", second)],
+    scene,
+  )
+}
+
+fn picture_at(path: Str) -> Picture? {
+  png.decode(try read_file_bytes(path)).picture catch _ { none }
+}
+
+test "recolors a book, and points out what the boxes missed" with scenarios {
+  with_book(usual_recipe, () => {
+    expect run_command("recipe scans out" + each("", " --plain")) == CommandResult {
+      stdout: """
+        old: #c0302a
+        new: #e8b820
+        a.png: 3 pixels changed
+          box a.png 8 0 2 1  // missed? 2 similar pixels
+        b.PNG: 0 pixels changed
+          box b.PNG 0 0 3 1  // missed? 1 similar pixel
+
+        """,
+    }
+
+    expect picture_at("out/a.png") == drawn(["yyy#by..rr"])
+    expect picture_at("scans/a.png") == drawn(["rrr#by..rr"])
+    expect read_file_bytes("out/b.PNG") == read_file_bytes("scans/b.PNG")
+  })
+}
+
+test "a second run of a swap starts from the scans again" with scenarios {
+  with_book(usual_recipe + "swap", () => {
+    for _ in 0..2 {
+      expect run_command("recipe scans out").exit_code == 0
+      expect picture_at("out/a.png") == drawn(["yyy#br..rr"])
+    }
+  })
+}
+
+test "a protected color reaches the pages" with scenarios {
+  with_book("old #c83028\nnew gold\nprotect a.png 0 0\nbox a.png 0 0 9 9", () => {
+    expect run_command("recipe scans out").stdout.contains("protected: #c0302a\n")
+    expect read_file_bytes("out/a.png") == read_file_bytes("scans/a.png")
+  })
+}
+
+fn refused(message: Str) -> CommandResult {
+  CommandResult { exit_code: 2, stderr: "recolor: {message}\n" }
+}
+
+test "won't write over the scans" with scenarios {
+  with_book(usual_recipe, () => {
+    expect run_command("recipe scans {each("scans", "./scans/")}")
+      == refused("OUT has to be another folder than SCANS, or the scans would be lost")
+  })
+}
+
+test "nothing is written if the run can't start" with scenarios {
+  with_book(usual_recipe + each("box c.png 0 0 1 1", "old c.png 0 0"), () => {
+    expect run_command("recipe scans out") == refused("recipe line 5: there's no page named c.png")
+    expect run_command("recipe . out") == refused("there are no PNG pages in SCANS")
+    expect run_command("lost scans out") == refused("\"lost\": no such file or folder")
+    expect read_file_bytes("out/a.png") is none
+  })
+}
+
+test "a page that can't be read is named, and the others are still done" with scenarios {
+  with_book(usual_recipe, () => {
+    for name in ["0.png", "._a.png", "cover.JPG", "notes.txt"] { write_file("scans/{name}", "?") }
+    run = run_command("recipe scans out")
+    expect run.exit_code == 1
+    expect run.stderr.lines() == [
+      "recolor: skipped cover.JPG: only PNG scans can be read",
+      "recolor: couldn't finish 0.png: it isn't a PNG file",
+    ]
+
+    expect picture_at("out/a.png") == drawn(["yyy#by..rr"])
+    expect read_file_bytes("out/0.png") is none
+  })
+}
+
+fn with_one_page(scene: fn()) {
+  (scan, swapping) = (png_of(drawn(["rrry"])), usual_recipe + "swap")
+  scenarios.run(
+    main,
+    autostart: false,
+    files: [("change", usual_recipe), ("swap", swapping), ("scans/a.png", scan)],
+    scene,
+  )
+}
+
+test "whatever fails, a page is written whole or not at all" with scenarios {
+  with_one_page(() => check_all_or_nothing("change scans out"))
+}
+
+test "two runs at once leave one's page or the other's" with scenarios {
+  with_one_page(() => check_concurrent("change scans out", "swap scans out"))
+}
