@@ -38,8 +38,14 @@ pub type DabColors = List<Color> where it.size > 0
 // Scanner noise decides the hue of a dab that's nearer to gray than this, so it counts as a gray.
 const min_hued_chroma = 26.0
 
-// Cream paper and warm black ink are about this far from gray, and aren't paint.
-const paper_chroma = 14.0
+// Black ink may be this far from gray, and isn't paint.
+const ink_chroma = 14.0
+
+// Cream paper may have a paint's hue, but even its grain is lighter than this.
+const darkest_paper = Color(226, 226, 226)
+
+// However pale a paint is, its grain may be this much lighter than its dab.
+const grain_reach = 16.0
 
 // A gray paint takes in the grays within this distance of a dab, and fades out at twice as far.
 const gray_reach = 36.0
@@ -88,8 +94,11 @@ fn hued_fence(dab: Color, tolerance: Tolerance) -> List<Ramp> {
   height = outer / (outer - inner)
   steepness = 1.0 / (chroma * (outer - inner))
 
-  // The third shuts out paper and ink. The last two follow the triangle's dark and light edges.
-  half_way_to_paper = (chroma - max(chroma / 7.0, paper_chroma)) / 2.0
+  // The next two shut out ink and paper.
+  to_ink = chroma - max(chroma / 7.0, ink_chroma)
+  to_paper = (position(darkest_paper) - position(dab)).dot(lighter)
+
+  // The last two follow the triangle's dark and light edges.
   past_dark_edge = across.cross(position(dab)).normalize_or_zero()
   past_light_edge = across.cross(position(Color(255, 255, 255)) - position(dab)).normalize_or_zero()
   slack = 4.0 + chroma / 4.0
@@ -97,7 +106,8 @@ fn hued_fence(dab: Color, tolerance: Tolerance) -> List<Ramp> {
   [
     ramp_through(dab, height, (along.scale(outer) + across).scale(steepness)),
     ramp_through(dab, height, (along.scale(outer) - across).scale(steepness)),
-    fade_toward(dab, -along, half_way_to_paper),
+    fade_toward(dab, -along, to_ink / 2.0),
+    fade_toward(dab, lighter, max(to_paper / 2.0, grain_reach)),
     fade_toward(dab, past_dark_edge, slack),
     fade_toward(dab, past_light_edge, slack),
   ]

@@ -27,6 +27,11 @@ test "skin and orange don't belong to a dark brown of the same hue" {
   expect strength_in(paint_of(Color(80, 50, 30)), each(skin, Color(230, 130, 50))) == 0
 }
 
+test "cream paper doesn't belong to a brown or a yellow of the same hue" {
+  dab = each(Color(106, 74, 43), yellow, Color(220, 190, 130))
+  expect strength_in(paint_of(dab), lightened(paper, each(-12..=5))) == 0
+}
+
 test "a gray paint takes in its grain, but not ink, paper or colors" {
   expect strength_in(paint_of(gray), each(Color(140, 142, 141), Color(115, 112, 118)))
     == full_strength
