@@ -1,0 +1,83 @@
+#!/usr/bin/env python3
+"""Recolors the sample book, and checks the rules on pages that another PNG reader has decoded."""
+import math
+import os
+import re
+import statistics
+import struct
+import zlib
+from pathlib import Path
+
+from common import DEMO, paint_book, recolor
+
+
+def read_pixels(path):
+    """Reads an RGB file whose rows have no filter or Paeth's, as a dictionary by (x, y)."""
+    file, at, compressed = Path(path).read_bytes(), 8, b""
+    while at < len(file):
+        size, name = struct.unpack_from(">I4s", file, at)
+        body = file[at + 8:at + 8 + size]
+        assert struct.unpack_from(">I", file, at + 8 + size) == (zlib.crc32(name + body),)
+        compressed += body if name == b"IDAT" else b""
+        at += size + 12
+
+    width, height = struct.unpack_from(">II", file, 16)
+    stored, pixels = iter(zlib.decompress(compressed)), {}
+    for y in range(height):
+        is_paeth = {0: False, 4: True}[next(stored)]
+        for x in range(width):
+            near = [pixels.get(at, (0, 0, 0)) for at in ((x - 1, y), (x, y - 1), (x - 1, y - 1))]
+            guesses = map(paeth, *near) if is_paeth else (0, 0, 0)
+            pixels[x, y] = tuple((next(stored) + guess) % 256 for guess in guesses)
+    return pixels
+
+
+def paeth(left, above, corner):
+    return min((left, above, corner), key=lambda level: abs(left + above - corner - level))
+
+
+def printed_colors(report, label):
+    words = re.search(f"^{label}: (.*)", report, re.M)[1].split()
+    return [tuple(bytes.fromhex(word[1:])) for word in words]
+
+
+os.mkdir("scans")
+for number, page in enumerate(paint_book.paint_book(), 1):
+    paint_book.save(f"scans/page-{number}.png", paint_book.scan(page))
+
+recipe = (DEMO / "yellow-coat.txt").read_text()
+report = recolor(recipe, "out")
+before, after = read_pixels("scans/page-1.png"), read_pixels("out/page-1.png")
+dabs, [lips] = printed_colors(report, "old"), printed_colors(report, "protected")
+for (x, y), color in before.items():
+    is_boxed = 105 <= x < 295 and 130 <= y < 310
+    is_protected = all(math.dist(color, lips) < math.dist(color, dab) for dab in dabs)
+    if not is_boxed or is_protected or math.dist(color, paint_book.INK) < 9:
+        assert after[x, y] == color, (x, y)
+
+# The hem is yellow from its light side to its shadow, and has the same streaks and grain.
+hem = [(x, y) for y in range(270, 295) for x in range(152, 250)]
+for red, green, blue in (after[at] for at in hem):
+    assert 0.6 < (green - blue) / (red - blue) < 0.9, (red, green, blue)
+grain = [[sum(page[x + 1, y]) - sum(page[x, y]) for x, y in hem] for page in (before, after)]
+shading = [[sum(page[at]) for at in hem] for page in (before, after)]
+assert statistics.correlation(*grain) > 0.9 and statistics.correlation(*shading) > 0.9
+
+# The apple and the hood are pointed out, and pasting their lines leaves nothing to point out.
+missed = [line for line in report.splitlines() if "missed?" in line]
+assert [line.split("//")[0].strip() for line in missed] == [
+    "box page-1.png 360 304 40 40", "box page-2.png 80 80 72 56"]
+assert "similar" not in recolor(recipe + "\n".join(missed), "out")
+
+# No link lets a scan be overwritten: to its folder, from a page in OUT, or to a scan that's in OUT.
+original = Path("scans/page-2.png").read_bytes()
+os.symlink("scans", "alias")
+recolor(recipe, "alias", exit_code=2)
+os.mkdir("linked")
+os.symlink("../scans/page-2.png", "linked/page-2.png")
+recolor(recipe, "linked", exit_code=1)
+os.mkdir("scans/final")
+os.rename("scans/page-2.png", "scans/final/page-2.png")
+os.symlink("final/page-2.png", "scans/page-2.png")
+recolor(recipe, "scans/final", exit_code=1)
+assert Path("scans/page-2.png").read_bytes() == original
