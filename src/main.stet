@@ -8,12 +8,13 @@ import ./color { Color }
 import ./dabs
 import ./engine { Engine }
 import ./page { Summary }
-import ./plan { Plan }
+import ./picture { Picture }
+import ./plan { Palette, Plan }
 import ./png/png
 import ./png/problem { Problem }
 import ./recipe as recipes { Mistake, Recipe }
 
-// Files are only ever saved whole, and only once OUT is known not to hold the scans.
+// Files are only ever saved whole, and only once OUT is known not to be SCANS.
 claim never uses files except [files.read, io.make_folders, io.save]
 claim before io.save(_, _, _) { io.is_same_file returned false }
 
@@ -60,29 +61,20 @@ fn recolor_book(recipe_file: Path, folders: Folders, engine: Engine) -> u8 {
   recipe = recipes.parse(io.read_text(recipe_file))
   names = list_pages(folders.scans)
   recipe.check_pages(names)
-  refuse_to_overwrite(folders)
-  plan = plan_for(recipe, folders.scans)
+  palette = dabs.palette_of(recipe, name => read_for_dabs(folders.scans, name))
+  plan = Plan(palette)
 
-  io.make_folders(folders.out)
-  cores.fold(
-    names,
-    :in_order,
-    u8(0),
-    name => {
-      Outcome.written(name, recolor_page(name, folders, recipe, plan, engine)) catch e {
-        Outcome.failed(name, "{e}")
-      }
-    },
-    (edit exit_code, take outcome) => match outcome {
-      :written(name, summary) => for line in summary.report(name, recipe.speck_size) {
-        Console.print(printf.replace_control_chars(line))
-      }
-      :failed(name, reason) => {
-        warn("couldn't finish {name}: {reason}")
-        exit_code = some_pages_failed
-      }
-    },
-  )
+  make_out_folder(folders)
+  outcomes = cores.map(names, name => {
+    Outcome.written(name, recolor_page(name, folders, recipe, plan, engine)) catch e {
+      Outcome.failed(name, "{e}")
+    }
+  })
+
+  // Printing comes last, so that a closed pipe can't end the run with pages still to write.
+  print_palette(palette)
+  for outcome in outcomes { print_outcome(outcome, recipe.speck_size) }
+  if outcomes.any(outcome => outcome is :failed(_, _)) { some_pages_failed } else { 0 }
 }
 
 fn list_pages(scans: Path) -> List<Text> {
@@ -100,32 +92,20 @@ fn list_pages(scans: Path) -> List<Text> {
   names
 }
 
-fn refuse_to_overwrite(folders: Folders) {
+fn make_out_folder(folders: Folders) {
+  // It's made first, since a path such as new/../scans leads nowhere until then.
+  io.make_folders(folders.out)
   if io.is_same_file(folders.scans, folders.out) {
     fail Refusal { message: "OUT has to be another folder than SCANS, or the scans would be lost" }
   }
 }
 
-// The dabs' colors are printed, so that the author can see if one missed its paint.
-fn plan_for(recipe: Recipe, scans: Path) -> Plan {
-  palette = dabs.palette_of(recipe, name => {
-    scan = png.decode(read_scan(scans, name)) catch Problem(problem) {
-      fail Refusal { message: "can't take a dab from {name}: {problem}" }
-    }
-
-    scan.picture
-  })
-
-  print_colors("old", palette.old_dabs)
-  print_colors("new", palette.new_dabs)
-  print_colors("protected", palette.protected)
-  Plan(palette)
-}
-
-fn print_colors(label: Str, colors: [Color]) {
-  if not colors.is_empty() {
-    Console.print("{label}: {colors.map(color => "{color}").join(" ")}")
+fn read_for_dabs(scans: Path, name: Str) -> Picture {
+  scan = png.decode(read_scan(scans, name)) catch Problem(problem) {
+    fail Refusal { message: "can't take a dab from {name}: {problem}" }
   }
+
+  scan.picture
 }
 
 fn recolor_page(
@@ -143,5 +123,27 @@ fn recolor_page(
 
 // This refuses a link, since the scan that it leads to might be in OUT.
 fn read_scan(scans: Path, name: Str) -> List<u8> { io.Folder.open_to_read(scans).read(name) }
+
+// This lets the author see if a dab missed its paint.
+fn print_palette(palette: Palette) {
+  print_colors("old", palette.old_dabs)
+  print_colors("new", palette.new_dabs)
+  print_colors("protected", palette.protected)
+}
+
+fn print_colors(label: Str, colors: [Color]) {
+  if not colors.is_empty() {
+    Console.print("{label}: {colors.map(color => "{color}").join(" ")}")
+  }
+}
+
+fn print_outcome(outcome: Outcome, speck_size: Size) {
+  match outcome {
+    :written(name, summary) => for line in summary.report(name, speck_size) {
+      Console.print(printf.replace_control_chars(line))
+    }
+    :failed(name, reason) => warn("couldn't finish {name}: {reason}")
+  }
+}
 
 fn warn(message: Str) { Log.line("recolor: {system.unquoted_line(message)}") }

@@ -1,6 +1,7 @@
 // These tests run the real main on a simulated machine.
 import server/scenarios {
-  CommandResult, check_all_or_nothing, check_concurrent, read_file_bytes, run_command, write_file,
+  CommandResult, check_all_or_nothing, check_concurrent, read_file_bytes, run_command,
+  start_command, write_file,
 }
 import ./palette { drawn }
 import ./picture { Picture }
@@ -90,6 +91,15 @@ test "a page that can't be read is named, and the others are still done" with sc
 
     expect picture_at("out/a.png") == drawn(["yyy#by..rr"])
     expect read_file_bytes("out/0.png") is none
+  })
+}
+
+test "every page is written even if nobody reads the report" with scenarios {
+  with_book(usual_recipe, () => {
+    process = start_command("recipe scans out")
+    process.close_output()
+    expect process.wait_for_exit(1m) == 141
+    expect picture_at("out/a.png") is not none and picture_at("out/b.PNG") is not none
   })
 }
 

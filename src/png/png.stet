@@ -47,6 +47,7 @@ pub fn decode(file: [u8]) -> Scan {
   (rows, fine) = read_pixels(compressed, header, tables)
   has_alpha = header.color_type.has_alpha or not tables.transparency.is_empty()
   Scan {
+    // allow(slow-guard): It looks at the size of each row once for a whole page.
     picture: Picture { width: header.width, rows },
     fine,
     header: Header {
