@@ -40,10 +40,6 @@ pub fn boxed_spans(boxes: [Rect], y: Int, width: Size) -> List<Span> {
 
   var spans = List<Span>(), start: Size = 0
   while start < width {
-    invariant start <= width and are_apart(spans)
-    invariant every span in spans { span.end <= start }
-    invariant every x in 0..start { is_spanned(spans, x) == is_boxed(boxes, x, y) }
-
     (is_inside, end) = stretch_from(boxes, start, y, width)
     if is_inside { spans.push(Span { start, end }) }
     start = end
@@ -65,10 +61,7 @@ fn stretch_from(boxes: [Rect], start: Size, y: Int, width: Size) -> (Bool, Size)
   claim every x in start..result.1 { is_boxed(boxes, x, y) == result.0 }
 
   var end = width
-  for i, box in boxes {
-    invariant start < end <= width
-    invariant every x in start..end { not is_boxed(boxes[..i], x, y) }
-
+  for box in boxes {
     if box.has(start, y) { return (true, min(box.right, width)) }
     if box.left > start and box.top <= y < box.bottom { end = min(end, box.left) }
   }

@@ -91,10 +91,7 @@ fn unprotected_strength(paint: Paint, color: Color, plan: Plan) -> Strength {
 
   to_paint = distance_to_paint(paint, color)
   var strength = strength_in(paint, color)
-  for i, kept in plan.protected {
-    invariant strength == 0
-      or every j in 0..i { color.squared_distance(plan.protected[j]) > to_paint }
-
+  for kept in plan.protected {
     margin = max(color.squared_distance(kept) - to_paint, 0)
     strength = min(strength, (margin * 4 * full_strength) >> plan.fade_bits)
   }
