@@ -13,3 +13,17 @@
 5. The coat takes the color that I asked for, and keeps its grain, its shadows and its ink lines.
 6. I'm told about the patches of the old color that my boxes missed.
 7. My scans are never overwritten, and a new page is never left half written.
+
+## Other rules
+- A dab on a page is the median of the 5 by 5 pixels around its spot.
+- The change fades out just before a protected color's side, so that it leaves no hard edge.
+- A gray, black or white paint has no hue, so it only takes in shades near its dabs, and `tolerance` counts levels of tint. A black coat can't be told from black ink.
+- A pixel outside the boxes is similar if a box would give it at least a third of the change. Patches are found on a grid of 8 pixels, and a page's largest is listed first.
+- A box may reach past its page's right or bottom edge. One that's wholly off the page fails that page.
+- If the recipe names a page that isn't there, or has a dab that can't be picked, nothing is written.
+- If a page fails, the others are still written, and any earlier copy of it stays in OUT. Otherwise pages in OUT are replaced.
+- Hidden files and subfolders of SCANS are ignored. A JPEG or TIFF file is skipped with a warning, and a page that's a symbolic link fails.
+- A page with no changes is copied byte for byte. Any other is written as RGB or RGBA, and keeps its resolution and its color profile, unless that's a gray one. Colors are compared as they're stored, with no profile applied.
+- Transparency is kept, and a wholly transparent pixel is never changed or reported.
+- A 16-bit scan stays 16-bit. Its pixels are measured and shifted by their high 8 bits, and keep their low 8.
+- If `tolerance` or `speck` is given twice, the last one counts.
