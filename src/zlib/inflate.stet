@@ -1,0 +1,132 @@
+// Unpacks a zlib stream a step at a time, and says where in it each step ended.
+import ./adler
+import ./codes { Codes }
+import ./format { Code, Unreadable, bits_at, low_bits, window_size }
+import ./tape { Tape }
+import ./tokens { bit_count }
+
+// A step reads no further than this, which is enough for a stored block.
+const lookahead = (1 << 16) + 16
+
+// A step ends soon after it has read this many bits, or written this many bytes.
+const max_step_bits = 40 << 13
+const max_step_output = 192 << 10
+
+// A place where the stream can be cut.
+pub data Mark {
+  bit: Size,        // in the input
+  position: Size,   // in the output
+  end_code: Code?,  // In the middle of a block, this would end it.
+}
+
+type Place = at_start | between_blocks | in_block | after_blocks
+
+pub type Inflater {
+  // No block that has been read is still flagged as the last, so any can be copied to a new stream.
+  pub readonly input: Tape = Tape {},
+  pub readonly output: Tape = Tape {},
+  bit: Size = 0,
+  place: Place = :at_start,
+  is_last_block: Bool = false,
+  checksum: u32 = adler.of_nothing,
+  codes: Codes,
+}
+
+pub fn Inflater.new() -> Inflater { Inflater { codes: Codes() } }
+
+// Before each step, add input until this is false or there's no more.
+pub fn Inflater.wants_input(self) -> Bool { @input.end < @bit / 8 + lookahead }
+pub fn Inflater.add_input(edit self, bytes: [u8]) { @input.add(bytes) }
+
+pub fn Inflater.is_finished(self) -> Bool { @place is :after_blocks }
+
+pub fn Inflater.mark(self) -> Mark {
+  end_code: Code? = if @place is :in_block { @codes.end_code() } else { none }
+  Mark { bit: @bit, position: @output.end, end_code }
+}
+
+// Lets go of the input and output from before this mark.
+pub fn Inflater.release(edit self, mark: Mark) {
+  @input.needed = mark.bit / 8
+  @output.needed = min(mark.position, max(@output.end - window_size, 0))
+}
+
+// Lets the output be read this far past its end.
+pub fn Inflater.pad_output(edit self, size: Size) { @output.reserve(size) }
+
+// Reads the stream's header, or a block, or part of a long block.
+pub fn Inflater.step(edit self) {
+  require not @is_finished()
+
+  @input.reserve(max(@bit / 8 + lookahead - @input.end, 0))
+  (base, first_new) = (8 * @input.start, @output.end)
+  var bit = @bit - base
+  if @place is :at_start {
+    bit = @read_stream_header()
+  } else {
+    if @place is :between_blocks { bit = @start_block(bit) }
+    if @place is :in_block { bit = @continue_block(bit) }
+  }
+
+  @bit = base + bit
+  if @bit > 8 * @input.end { fail Unreadable {} }
+  @checksum = adler.update(@checksum, @output.between(first_new, @output.end))
+  if @is_finished() and @input.between(@bit.ceil_div(8), @input.end) != @checksum.be_bytes() {
+    fail Unreadable {}
+  }
+}
+
+// This function and the next ones count bits from the start of the input's buffer, and return the
+// one after what they've read.
+fn Inflater.read_stream_header(edit self) -> Size {
+  header = @input.buffer.load_be16(0)
+
+  // It has to name DEFLATE, a window of at most 32 KB, and no dictionary.
+  if header & 0x8f20 != 0x0800 or header % 31 != 0 { fail Unreadable {} }
+  @place = :between_blocks
+  16
+}
+
+fn Inflater.start_block(edit self, bit: Size) -> Size {
+  header = bits_at(@input.buffer, bit)
+  @is_last_block = header & 1 == 1
+  @input.buffer[bit / 8] &= ~(u8(1) << (bit % 8))
+  @place = :in_block
+  match low_bits(header >> 1, 2) {
+    0 => @read_stored((bit + 3).ceil_div(8))
+    1 => {
+      @codes.use_fixed()
+      bit + 3
+    }
+    2 => @codes.read(@input.buffer, bit + 3)
+    else => fail Unreadable {}
+  }
+}
+
+fn Inflater.read_stored(edit self, at: Size) -> Size {
+  size = @input.buffer.load_le16(at)
+  if @input.buffer.load_le16(at + 2) != ~size { fail Unreadable {} }
+  @output.add(@input.buffer[at + 4..at + 4 + size])
+  @end_block()
+  8 * (at + 4 + size)
+}
+
+fn Inflater.continue_block(edit self, start: Size) -> Size {
+  full = @output.end + max_step_output
+  var bit = start
+  while bit < start + max_step_bits and @output.end < full {
+    token = @codes.token_at(@input.buffer, bit) else {
+      @end_block()
+      return @codes.skip_end(@input.buffer, bit)
+    }
+
+    token.expand(edit @output)
+    bit += bit_count(token.literals)
+  }
+
+  bit
+}
+
+fn Inflater.end_block(edit self) {
+  @place = if @is_last_block { :after_blocks } else { :between_blocks }
+}
