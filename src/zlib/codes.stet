@@ -1,21 +1,30 @@
 // Reads a block's Huffman codes, and decodes its symbols one at a time.
 import ./format {
-  Code, Huffman, Unreadable, bits_at, end_of_block, low_bits, min_match, size_code_order,
+  Code, Huffman, Unreadable, bits_at, end_of_block, low_bits, max_code_size, min_match,
+  size_code_order,
 }
 import ./tokens { Token, bit_count, bits_shift, count_shift, no_match }
 
-// The tables are indexed by this many of the next bits. An entry is 0 if those aren't enough.
+// The tables are indexed by this many of the next bits.
 pub const symbol_bits = 11
-pub const distance_bits = 8
+pub const distance_bits = 10
+
+// Long codes start with a run of ones. After this many, the next bits index a table of their own,
+// which follows the short codes' table.
+pub const run_bits = 5
+pub const long_bits = max_code_size - run_bits
+pub const run_of_ones = (1 << run_bits) - 1
 
 // An entry is laid out like a token's literals. If it has this flag, it ends in a match, and its
-// third byte is that match's size, less `min_match`.
-pub type SymbolTable = [u32; 1 << symbol_bits]
+// third byte is that match's size, less `min_match`. It's 0 if the table can't tell.
+pub type SymbolTable = [u32; symbol_table_size]
+pub const symbol_table_size = (1 << symbol_bits) + (1 << long_bits)
 pub const match_flag: u32 = 1 << 29
 
 // From the top, an entry has the least distance (16 bits), the size of the code with its extra
 // bits (8), and its size without them (8).
 pub type DistanceTable = [u32; 1 << distance_bits]
+const unknown_distance: u32 = 33 << 8  // That's more bits than a scout can take at once.
 
 pub type Codes {
   symbols: Huffman,
@@ -45,7 +54,7 @@ pub fn Codes.new() -> Codes {
   Codes {
     symbols: Huffman([]),
     distances: Huffman([]),
-    symbol_table: [0; 1 << symbol_bits],
+    symbol_table: [0; symbol_table_size],
     distance_table: [0; 1 << distance_bits],
   }
 }
@@ -128,29 +137,77 @@ fn read_sizes(input: [u8], start: Size, huffman: Huffman, edit sizes: [u8]) -> S
 
 fn Codes.use(edit self, symbols: Huffman, distances: Huffman) {
   (@symbols, @distances) = (symbols, distances)
-  @symbol_table.fill(0)
-  symbols.each_code(symbol_bits, (symbol, code) => add_symbol(edit @symbol_table, symbol, code))
-
-  @distance_table.fill(0)
-  distances.each_code(distance_bits, (symbol, code) => {
-    range = distance_ranges.get(symbol) else return
-    entry = (u32(range.least) << 16) | (u32(code.size + range.extra) << 8) | code.size
-    fill(edit @distance_table, code.bits, code.size, entry)
+  fill_symbols(
+    edit @symbol_table[..1 << symbol_bits],
+    edit @symbol_table[1 << symbol_bits..],
+    symbols,
+  )
+  tabulate(edit @distance_table, distances, unknown_distance, (symbol, size) => {
+    range = distance_ranges.get(symbol) else return unknown_distance
+    (u32(range.least) << 16) | (u32(size + range.extra) << 8) | size
   })
 }
 
-inline fn add_symbol(edit entries: SymbolTable, symbol: Size, code: Code) {
-  if symbol < end_of_block {
-    return fill(edit entries, code.bits, code.size, literal(symbol, code.size))
-  }
+// Each code is entered once, in a table just large enough for it, which is then doubled.
+inline fn tabulate(
+  edit entries: [u32],
+  huffman: Huffman,
+  unknown: u32,
+  entry_of: fn(Size, u8) -> u32,
+) {
+  entries[0] = unknown
+  var filled = 1
+  huffman.each_code(entries.size.trailing_zeros(), (symbol, code) => {
+    double_until(edit entries, edit filled, 1 << code.size)
+    entries[code.bits] = entry_of(symbol, code.size)
+  })
 
-  range = size_ranges.get(symbol - end_of_block - 1) else return
-  size = code.size + range.extra
-  if size > symbol_bits { return }
-  for extra in 0..1 << range.extra {
-    entry = match_flag | (u32(size) << bits_shift) | (u32(range.least + extra - min_match) << 16)
-    fill(edit entries, code.bits + (extra << code.size), size, entry)
+  double_until(edit entries, edit filled, entries.size)
+}
+
+inline fn double_until(edit entries: [u32], edit filled: Int, size: Size) {
+  while filled < size {
+    entries.copy_items(0, filled, filled)
+    filled *= 2
   }
+}
+
+fn fill_symbols(edit short: [u32], edit long: [u32], huffman: Huffman) {
+  tabulate(edit short, huffman, 0, (symbol, size) => if symbol < end_of_block {
+    literal(symbol, size)
+  } else {
+    0
+  })
+
+  long.fill(0)
+  huffman.each_code(max_code_size, (symbol, code) => {
+    if symbol < end_of_block {
+      return fill_long(edit long, code.bits, code.size, literal(symbol, code.size))
+    }
+
+    // A match's size has an entry for each value of its extra bits.
+    range = size_ranges.get(symbol - end_of_block - 1) else return
+    size = code.size + range.extra
+    if size > max_code_size { return }
+    for extra in 0..1 << range.extra {
+      bits = code.bits + (extra << code.size)
+      entry = match_flag | (u32(size) << bits_shift) | (u32(range.least + extra - min_match) << 16)
+      if size <= symbol_bits { fill(edit short, bits, size, entry) }
+      fill_long(edit long, bits, size, entry)
+    }
+  })
+}
+
+inline fn fill_long(edit long: [u32], bits: Size, size: Size, entry: u32) {
+  in_run = min(size, run_bits)
+  if bits & run_of_ones == (1 << in_run) - 1 {
+    fill(edit long, bits >> run_bits, size - in_run, entry)
+  }
+}
+
+pub inline fn symbol_index(bits: u32) -> u32 {
+  long = (1 << symbol_bits) | ((bits >> run_bits) % (1 << long_bits))
+  if bits & run_of_ones == run_of_ones { long } else { bits % (1 << symbol_bits) }
 }
 
 // Sets each entry whose index has these as its low bits.
@@ -179,7 +236,7 @@ pub fn Codes.skip_end(self, input: [u8], bit: Size) -> Size {
 // Returns the literal or the match at this bit, or none if there's anything else.
 pub fn Codes.token_at(self, input: [u8], bit: Size) -> Token? {
   bits = bits_at(input, bit)
-  entry = @symbol_table[low_bits(bits, symbol_bits)]
+  entry = @symbol_table[symbol_index(u32.wrap(bits))]
   if entry & match_flag != 0 {
     return @match_token(bits, bit_count(entry ^ match_flag), min_match + Int((entry >> 16) & 0xff))
   }
@@ -205,7 +262,7 @@ inline fn Codes.match_token(self, bits: u64, used: Size, size: Size) -> Token? {
 
 inline fn Codes.distance_in(self, bits: u64) -> (Size, Size)? {
   entry = Int(@distance_table[low_bits(bits, distance_bits)])
-  if entry != 0 {
+  if entry != unknown_distance {
     used = (entry >> 8) & 0xff
     return ((entry >> 16) + (low_bits(bits, used) >> (entry & 0xff)), used)
   }

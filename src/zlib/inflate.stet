@@ -2,14 +2,17 @@
 import ./adler
 import ./codes { Codes }
 import ./format { Code, Unreadable, bits_at, low_bits, window_size }
+import ./scouts { Scouts, Trail }
 import ./tape { Tape }
-import ./tokens { bit_count }
+import ./tokens { Moves, bit_count }
 
-// A step reads no further than this, which is enough for a stored block.
-const lookahead = (1 << 16) + 16
+// A step reads no further than this, which is enough for a stored block, or for codes and a view.
+const lookahead = 65 << 10
 
-// A step ends soon after it has read this many bits, or written this many bytes.
-const max_step_bits = 40 << 13
+// Fewer bits than this aren't worth the scouts' table.
+const min_scouted_span = 4096
+
+// A step ends soon after it has written this many bytes.
 const max_step_output = 192 << 10
 
 // A place where the stream can be cut.
@@ -30,9 +33,16 @@ pub type Inflater {
   is_last_block: Bool = false,
   checksum: u32 = adler.of_nothing,
   codes: Codes,
+  scouts: Scouts,
+  moves: Moves,
+  do_scouts_know_codes: Bool = false,
+  block_bits: Size = 0,
+  last_block_bits: Size = 0,
 }
 
-pub fn Inflater.new() -> Inflater { Inflater { codes: Codes() } }
+pub fn Inflater.new() -> Inflater {
+  Inflater { codes: Codes(), scouts: Scouts(), moves: Moves() }
+}
 
 // Before each step, add input until this is false or there's no more.
 pub fn Inflater.wants_input(self) -> Bool { @input.end < @bit / 8 + lookahead }
@@ -112,19 +122,64 @@ fn Inflater.read_stored(edit self, at: Size) -> Size {
 }
 
 fn Inflater.continue_block(edit self, start: Size) -> Size {
-  full = @output.end + max_step_output
-  var bit = start
-  while bit < start + max_step_bits and @output.end < full {
-    token = @codes.token_at(@input.buffer, bit) else {
-      @end_block()
-      return @codes.skip_end(@input.buffer, bit)
+  (origin, full) = (start / 8 * 8, @output.end + max_step_output)
+  view = @input.buffer[origin / 8..origin / 8 + scouts.view_size]
+  span = min(min(@likely_rest_of_block(), scouts.max_span), 8 * (@input.end - @input.start) - start)
+  var bit = start - origin
+  if span < min_scouted_span {
+    while bit < min_scouted_span
+        and @output.end < full
+        and @codes.token_at(view, bit) is some(token) {
+      token.expand(edit @output)
+      bit += bit_count(token.literals)
     }
+  } else {
+    if not @do_scouts_know_codes { @scouts.learn(@codes) }
+    @do_scouts_know_codes = true
+    @scouts.explore(view, bit, span, @codes)
+    for scout in 0..scouts.count {
+      if @output.end < full {
+        bit = follow(@scouts.trail(scout), view, bit, @codes, edit @moves, edit @output)
+      }
+    }
+  }
 
-    token.expand(edit @output)
+  @block_bits += origin + bit - start
+  if @codes.token_at(view, bit) is not none { return origin + bit }
+  (@last_block_bits, @block_bits, @do_scouts_know_codes) = (@block_bits, 0, false)
+  end = origin + @codes.skip_end(view, bit)
+  @end_block()
+  end
+}
+
+// A block doesn't say how long it is, but it's usually much like the last. What the scouts read
+// past its end is wasted.
+fn Inflater.likely_rest_of_block(self) -> Size {
+  max(@last_block_bits + @last_block_bits / 32 - @block_bits, @block_bits / 4)
+}
+
+// Decodes from this bit until it meets the trail, and takes the rest of that as it is. Returns the
+// bit that it got to.
+fn follow(
+  take trail: Trail,
+  view: [u8],
+  start: Size,
+  codes: Codes,
+  edit moves: Moves,
+  edit output: Tape,
+) -> Size {
+  var bit = start
+  loop {
+    trail.skip_to(bit)
+    if trail.literals.is_empty() { return bit }
+    if trail.start == bit { break }
+    token = codes.token_at(view, bit) else return bit
+    token.expand(edit output)
     bit += bit_count(token.literals)
   }
 
-  bit
+  moves.expand(trail.literals, trail.repeats, trail.count, edit output)
+  trail.end
 }
 
 fn Inflater.end_block(edit self) {

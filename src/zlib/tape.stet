@@ -10,14 +10,18 @@ pub data Tape {
 pub fn Tape.between(self, from: Size, to: Size) -> [u8] { @buffer[from - @start..to - @start] }
 
 // Makes room for `size` bytes after the end.
-pub fn Tape.reserve(edit self, size: Size) {
-  if @end - @start + size <= @buffer.size { return }
-  @buffer.copy_items(@needed - @start, 0, @end - @needed)
+pub inline fn Tape.reserve(edit self, size: Size) {
+  if @end - @start + size > @buffer.size { @make_room(size) }
+}
+
+fn Tape.make_room(edit self, size: Size) {
+  kept = @end - @needed
+  if @needed > @start { @buffer.copy_items(@needed - @start, 0, kept) }
   @start = @needed
 
-  // With a quarter to spare, the bytes that are kept are seldom moved.
-  wanted = @end - @start + size
-  if wanted + wanted / 8 > @buffer.size { @buffer.grow_to(wanted + wanted / 4, 0) }
+  // With room to spare, the bytes that are kept are seldom moved.
+  spare = min(2 * kept, max(kept / 4, 256 << 10))
+  if kept + size + spare / 2 > @buffer.size { @buffer.grow_to(kept + size + spare, 0) }
 }
 
 pub fn Tape.add(edit self, bytes: [u8]) {
@@ -36,5 +40,5 @@ test "keeps what's needed, and little more" (pieces: List<List<u8>>, kept: u8) {
     tape.needed = max(tape.end - kept, 0)
   }
 
-  expect tape.buffer.size <= 2 * (kept + (pieces.map(piece => piece.size).max() else 0))
+  expect tape.buffer.size <= 3 * (kept + (pieces.map(piece => piece.size).max() else 0))
 }

@@ -1,7 +1,10 @@
 // A token is what a few of a block's codes stand for: up to three literal bytes, and then perhaps a
 // match, which repeats earlier bytes. It's packed in two words, so that a vector can hold sixteen.
 import hint
-import ./format { Unreadable, max_match }
+import masks
+import cpu/simd512
+import ../wide { Words, lanes, load_words, words }
+import ./format { Unreadable, max_match, window_size }
 import ./tape { Tape }
 
 pub data Token {
@@ -22,42 +25,109 @@ const reach = 3 + max_match + 32
 
 pub inline fn bit_count(literals: u32) -> Size { Int((literals >> bits_shift) & 63) }
 
-// Adds the bytes that the tokens stand for.
-pub fn expand(literals: [u32], repeats: [u32], edit output: Tape) {
+// Where each of a run of tokens writes its literals, and copies its match from and to. The places
+// count from a window's size before the run, so they fit 16 bits and need no test when they're
+// used.
+pub type Moves {
+  literals: [u16; max_moves] = [0; max_moves],
+  from: [u16; max_moves] = [0; max_moves],
+  to: [u16; max_moves] = [0; max_moves],
+}
+
+const max_moves = 512
+const moves_reach = (1 << 16) + 16
+
+pub fn Moves.new() -> Moves { Moves {} }
+
+// Adds the bytes of the first `count` tokens. A vector's worth of words has to follow them.
+pub simd fn Moves.expand(
+  edit self,
+  literals: [u32],
+  repeats: [u32],
+  count: Size,
+  edit output: Tape,
+) {
+  simd512.enable()
   var done: Size = 0
-  while done < literals.size {
-    output.reserve(reach)
-    (count, end) =
-      expand_short(literals[done..], repeats[done..], edit output.buffer, output.end - output.start)
-    output.end = output.start + end
-    done += count
-    if done < literals.size {
+  while done < count {
+    output.reserve(moves_reach - min(output.end, window_size))
+    origin = max(output.end - output.start - window_size, 0)
+    start = output.end - output.start - origin
+    (planned, end) =
+      @plan(literals[done..], repeats[done..], min(count - done, max_moves - 1), u32(start))
+    @run(literals[done..done + planned], edit output.buffer[origin..origin + moves_reach])
+    output.end += end - start
+    done += planned
+    while done < count {
       Token { literals: literals[done], repeat: repeats[done] }.expand(edit output)
       done += 1
+      if is_short(repeats[done]) { break }
     }
   }
 }
 
-// Stops at a match that one copy of 16 bytes can't make, or when the buffer is full. Returns the
-// number of tokens that were done, and where their bytes end.
-fn expand_short(literals: [u32], repeats: [u32], edit buffer: [u8], start: Size) -> (Size, Size) {
-  require literals.size == repeats.size
+// Whether one copy of 16 bytes makes the match.
+inline fn is_short(repeat: u32) -> Bool { repeat & 0xffff <= min(repeat >> 16, 16) }
+
+// Stops at a match that isn't short or that starts before the window. Returns the number of tokens
+// before that, and where their bytes end.
+inline fn Moves.plan(
+  edit self,
+  literals: [u32],
+  repeats: [u32],
+  count: Size,
+  start: u32,
+) -> (Size, Size) {
+  var first: Size = 0, before = words(_ => start)
+  loop {
+    (literal, repeat) = (load_words(literals, first), load_words(repeats, first))
+    sizes = words(k => (literal[k] >> count_shift) +% (repeat[k] & 0xffff))
+    sums = running_sums(sizes)
+    to = words(k => before[k] +% sums[k] -% (repeat[k] & 0xffff))
+    store_halves(edit @literals, first, words(k => to[k] -% (literal[k] >> count_shift)))
+    store_halves(edit @from, first, words(k => to[k] -% (repeat[k] >> 16)))
+    store_halves(edit @to, first, to)
+    hard = masks.bitmask_x16(k => (not is_short(repeat[k])) | (repeat[k] >> 16 > to[k]))
+    if hard != 0 or first + lanes > count {
+      planned = min(first + hard.trailing_zeros(), count)
+      return (planned, @literals[planned])
+    }
+
+    before = words(k => before[k] +% sums[lanes - 1])
+    first += lanes
+  }
+}
+
+inline fn running_sums(row: Words) -> Words {
+  plus_earlier(plus_earlier(plus_earlier(plus_earlier(row, 1), 2), 4), 8)
+}
+
+inline fn plus_earlier(row: Words, gap: Int) -> Words {
+  earlier = words(k => if k < gap { 0 } else { row[(k + lanes - gap) % lanes] })
+  words(k => row[k] +% earlier[k])
+}
+
+inline fn store_halves(edit halves: [u16], at: Size, row: Words) {
+  edit part = halves[at..at + lanes]
+  for k in 0..lanes { part[k] = u16.wrap(row[k]) }
+}
+
+fn Moves.run(self, literals: [u32], edit bytes: [u8]) {
+  require literals.size <= max_moves, bytes.size == moves_reach
 
   hint.no_inline()
-
-  last = buffer.size - 19
-  var at: Size = start
-  for i in 0..literals.size {
-    (distance, size) = (Int(repeats[i] >> 16), Int(repeats[i] & 0xffff))
-    to = at + Int(literals[i] >> count_shift)
-    from = to - distance
-    if at > last or from < 0 or size > 16 or size > distance { return (i, at) }
-    buffer.store_le32(at, literals[i])
-    buffer.copy16(from, to)
-    at = to + size
+  var first: Size = 0
+  while first + 4 <= literals.size {
+    for k in 0..4 { @run_one(first + k, literals[first + k], edit bytes) }
+    first += 4
   }
 
-  (literals.size, at)
+  for i in first..literals.size { @run_one(i, literals[i], edit bytes) }
+}
+
+inline fn Moves.run_one(self, i: Size, literals: u32, edit bytes: [u8]) {
+  bytes.store_le32(@literals[i], literals)
+  bytes.copy16(@from[i], @to[i])
 }
 
 pub fn Token.expand(self, edit output: Tape) {
