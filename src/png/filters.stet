@@ -35,7 +35,7 @@ pub simd fn apply_paeth(row: [u8], above: [u8], stride: Stride, edit stored: [u8
 }
 
 // Returns whichever neighbor is nearest to left + above - corner.
-inline fn paeth_guess(left: u8, above: u8, corner: u8) -> u8 {
+pub inline fn paeth_guess(left: u8, above: u8, corner: u8) -> u8 {
   (down, across) = (i16(above) - corner, i16(left) - corner)
   (to_left, to_above, to_corner) = (down.abs(), across.abs(), (down + across).abs())
   other = if to_above <= to_corner { above } else { corner }
