@@ -60,7 +60,7 @@ pub fn decode(file: [u8]) -> Scan {
   }
 }
 
-fn is_passed_on(chunk: Chunk, header: Header) -> Bool {
+pub fn is_passed_on(chunk: Chunk, header: Header) -> Bool {
   // A color file may not have a gray profile.
   if header.color_type.is_gray and chunk.name == "iCCP" { return false }
   chunk.is_safe_to_copy() or color_space_chunks.any(name => name.bytes == chunk.name)

@@ -19,6 +19,7 @@ const max_step_output = 192 << 10
 pub data Mark {
   bit: Size,        // in the input
   position: Size,   // in the output
+  checksum: u32,    // of the output before it
   end_code: Code?,  // In the middle of a block, this would end it.
 }
 
@@ -28,6 +29,7 @@ pub type Inflater {
   // No block that has been read is still flagged as the last, so any can be copied to a new stream.
   pub readonly input: Tape = Tape {},
   pub readonly output: Tape = Tape {},
+  pub readonly marks: List<Mark> = [],  // where each step ended
   bit: Size = 0,
   place: Place = :at_start,
   is_last_block: Bool = false,
@@ -50,15 +52,11 @@ pub fn Inflater.add_input(edit self, bytes: [u8]) { @input.add(bytes) }
 
 pub fn Inflater.is_finished(self) -> Bool { @place is :after_blocks }
 
-pub fn Inflater.mark(self) -> Mark {
-  end_code: Code? = if @place is :in_block { @codes.end_code() } else { none }
-  Mark { bit: @bit, position: @output.end, end_code }
-}
-
-// Lets go of the input and output from before this mark.
-pub fn Inflater.release(edit self, mark: Mark) {
-  @input.needed = mark.bit / 8
-  @output.needed = min(mark.position, max(@output.end - window_size, 0))
+// Lets go of the stream as far as the last mark that isn't after this position of the output.
+pub fn Inflater.release(edit self, position: Size) {
+  @marks.remove_range(0, @marks.partition_point(mark => mark.position <= position) - 1)
+  @input.needed = @marks[0].bit / 8
+  @output.needed = min(@marks[0].position, max(@output.end - window_size, 0))
 }
 
 // Lets the output be read this far past its end.
@@ -84,6 +82,11 @@ pub fn Inflater.step(edit self) {
   if @is_finished() and @input.between(@bit.ceil_div(8), @input.end) != @checksum.be_bytes() {
     fail Unreadable {}
   }
+
+  // Empty blocks, of which there may be any number, share one mark.
+  if @output.end == first_new { _ = @marks.pop() }
+  end_code: Code? = if @place is :in_block { @codes.end_code() } else { none }
+  @marks.push(Mark { bit: @bit, position: @output.end, checksum: @checksum, end_code })
 }
 
 // This function and the next ones count bits from the start of the input's buffer, and return the

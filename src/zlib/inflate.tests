@@ -11,7 +11,7 @@ fn unpacked(stream: [u8]) -> List<u8> {
 
     inflater.step()
     all.extend(inflater.output.between(all.size, inflater.output.end))
-    inflater.release(inflater.mark())
+    inflater.release(all.size)
   }
 
   all

@@ -1,0 +1,171 @@
+// Reads an ordinary scan sixteen rows at a time, which keeps it within the processor's cache.
+//
+// It takes 8-bit RGB and RGBA that isn't interlaced. For any other file it fails, and png.stet
+// either reads that one or says what's wrong with it.
+import ../color { Pixel }
+import ../wide { lanes }
+import ../zlib/inflate { Inflater }
+import ./chunk_reader { ChunkReader }
+import ./chunks { Chunk }
+import ./filters { Filter }
+import ./header { Header }
+import ./png { is_passed_on }
+import ./problem { Problem }
+import ./wavefront { margin, padded_size }
+
+pub const band_height = lanes
+
+// A band takes the room of sixteen rows, even in a picture that has only one.
+const max_width = 1 << 17
+
+// png.stet moves other chunks from after the pixels to where they belong.
+const trailing_chunks: List<Text> = ["tEXt", "zTXt", "iTXt", "tIME"]
+
+pub type Bands {
+  pub readonly header: Header,
+  pub readonly top: Size = 0,  // The band is the rows from here to just before `bottom`.
+  pub readonly bottom: Size = 0,
+  pub readonly early_details: List<u8> = [],  // The chunks to pass on, from before the pixels.
+  pub readonly late_details: List<u8> = [],   // And from after, once the last band has been read.
+  pub inflater: Inflater,
+  reader: ChunkReader,
+  rows: List<Pixel>,
+  scanned_above: List<Pixel>,  // The row above the band, as it's in the file.
+  edited_above: List<Pixel>,   // The same row, as the caller left it.
+}
+
+pub fn Bands.open<E>(source: fn(Size, edit [u8]) -> Size fails E) -> Bands {
+  var reader = ChunkReader.open(source)
+  if not reader.is_at("IHDR") { fail Problem.bad_header }
+  header = Header.parse(reader.finish_chunk(source))
+  is_ordinary = header.depth == 8 and header.color_type is :rgb | :rgba and not header.is_interlaced
+  if not is_ordinary or header.width > max_width { fail Problem.unsupported }
+
+  var early_details = List<u8>()
+  while not reader.is_at("IDAT") { read_detail(edit reader, header, edit early_details, source) }
+
+  row_size = padded_size(header.width)
+  Bands {
+    header,
+    early_details,
+    inflater: Inflater(),
+    reader,
+    rows: List.filled(band_height * row_size, Pixel(0)),
+    scanned_above: List.filled(row_size, Pixel(0)),
+    edited_above: List.filled(row_size, Pixel(0)),
+  }
+}
+
+fn read_detail<E>(
+  edit reader: ChunkReader,
+  header: Header,
+  edit details: List<u8>,
+  source: fn(Size, edit [u8]) -> Size fails E,
+) {
+  name = reader.name
+  body = reader.finish_chunk(source)
+  chunk = Chunk { name, body }
+  if chunk.is_critical() or chunk.name == "tRNS" { fail Problem.unsupported }
+  if is_passed_on(chunk, header) { chunks.append(edit details, name, body) }
+}
+
+// Moves on to the next band. Returns false after the last, once the whole file has been checked.
+pub fn Bands.next<E>(edit self, source: fn(Size, edit [u8]) -> Size fails E) -> Bool {
+  if not @skip(source) { return false }
+  row_size = @scanned_above.size
+  @edited_above.copy_from(@rows.last_items(row_size))
+
+  (start, size) = (@position(@top), @position(band_height) + wavefront.overrun)
+  @inflater.pad_output(max(start + size - @inflater.output.end, 0))
+  stored = @inflater.output.between(start, start + size)
+  row_filters = @filters()
+  wavefront.undo(
+    row_filters,
+    stored,
+    @header.width,
+    @header.color_type.has_alpha,
+    @scanned_above,
+    edit @rows,
+  )
+  @scanned_above.copy_from(@rows.last_items(row_size))
+  true
+}
+
+// Like `next`, but only checks the band. From then on the rows mean nothing.
+pub fn Bands.skip<E>(edit self, source: fn(Size, edit [u8]) -> Size fails E) -> Bool {
+  (@top, @bottom) = (@bottom, min(@bottom + band_height, @header.height))
+  end = @position(@bottom)
+  if @top < @bottom {
+    @unpack_to(end, source)
+    if @inflater.output.end < end { fail Problem.bad_pixels }
+    _ = @filters()
+    return true
+  }
+
+  @unpack_to(end + 1, source)
+  if @inflater.output.end != end or @feed(source) { fail Problem.bad_pixels }
+  while trailing_chunks.any(name => @reader.is_at(name)) {
+    read_detail(edit @reader, @header, edit @late_details, source)
+  }
+
+  if not @reader.is_at("IEND") { fail Problem.unsupported }
+  _ = @reader.finish_chunk(source)
+  false
+}
+
+fn Bands.filters(self) -> List<Filter> {
+  List.filled_by(@bottom - @top, i => {
+    at = @position(@top + i)
+    Filter.all.get(@inflater.output.between(at, at + 1)[0]) else fail Problem.bad_pixels
+  })
+}
+
+fn Bands.unpack_to<E>(edit self, end: Size, source: fn(Size, edit [u8]) -> Size fails E) {
+  while @inflater.output.end < end and not @inflater.is_finished() {
+    while @inflater.wants_input() and @feed(source) {}
+    @inflater.step()
+  }
+}
+
+// Gives the inflater more of the IDAT chunks. Returns false if there's no more.
+fn Bands.feed<E>(edit self, source: fn(Size, edit [u8]) -> Size fails E) -> Bool {
+  while @reader.is_at("IDAT") {
+    piece = @reader.next_piece(source)
+    if not piece.is_empty() {
+      @inflater.add_input(piece)
+      return true
+    }
+
+    _ = @reader.finish_chunk(source)
+  }
+
+  false
+}
+
+// Returns where a row starts in the unpacked stream.
+pub fn Bands.position(self, y: Size) -> Size { y * (1 + @header.row_size(@header.width)) }
+
+pub fn Bands.row(self, y: Size) -> edit [Pixel] {
+  require @top <= y < @bottom
+
+  start = (y - @top) * @scanned_above.size + margin
+  @rows[start..start + @header.width]
+}
+
+// Writes a row as a file stores it, with any edits to it and to the row above.
+pub fn Bands.store_row(self, y: Size, edit stored: [u8]) {
+  require @top <= y < @bottom
+
+  (index, row_size) = (y - @top, @scanned_above.size)
+  above = if index == 0 { @edited_above[..] } else { @rows.chunk(index - 1, row_size) }
+  wavefront.apply_paeth(
+    @rows.chunk(index, row_size),
+    above,
+    @header.width,
+    @header.color_type.has_alpha,
+    edit stored,
+  )
+}
+
+// A caller that isn't copying the file calls this after each band, so that it isn't kept.
+pub fn Bands.release(edit self) { @inflater.release(@position(@bottom)) }
