@@ -29,6 +29,13 @@ pub fn update(sum: u32, bytes: [u8]) -> u32 {
   joined(low, high)
 }
 
+// Like `update`, for `size` bytes that took some other checksum from `before` to `after`.
+pub fn update_like(sum: u32, before: u32, after: u32, size: Size) -> u32 {
+  low_lead = Int(sum & 0xffff) + modulus - (before & 0xffff)
+  high_lead = Int(sum >> 16) + modulus - (before >> 16) + size % modulus * low_lead
+  joined(low_lead + (after & 0xffff), high_lead + (after >> 16))
+}
+
 fn plain_update(sum: u32, bytes: [u8]) -> u32 {
   var low = (sum & 0xffff) % modulus, high = (sum >> 16) % modulus
   for byte in bytes {

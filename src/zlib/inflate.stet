@@ -59,6 +59,11 @@ pub fn Inflater.release(edit self, position: Size) {
   @output.needed = min(@marks[0].position, max(@output.end - window_size, 0))
 }
 
+// How well the part that hasn't been released was packed.
+pub fn Inflater.recent_bits_per_byte(self) -> F64 {
+  F64(@bit - @marks[0].bit) / F64(max(@output.end - @marks[0].position, 1))
+}
+
 // Lets the output be read this far past its end.
 pub fn Inflater.pad_output(edit self, size: Size) { @output.reserve(size) }
 

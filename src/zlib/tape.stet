@@ -31,6 +31,9 @@ pub fn Tape.add(edit self, bytes: [u8]) {
   @end += bytes.size
 }
 
+// Drops everything so far.
+pub fn Tape.clear(edit self) { (@start, @needed) = (@end, @end) }
+
 test "keeps what's needed, and little more" (pieces: List<List<u8>>, kept: u8) {
   var tape = Tape {}, all = List<u8>()
   for piece in pieces {
