@@ -34,7 +34,7 @@ fn colors_of(dabs: [Dab], picked: Map<Spot, Color>) -> List<Color> {
 // This takes the median, so that grain or a thin ink line under the dab doesn't sway it.
 fn pick(page: Picture, spot: Spot) -> Color {
   if spot.x >= page.width or spot.y >= page.height() {
-    fail Mistake.off_page(spot.line_number, page)
+    fail Mistake.off_page(spot.line_number, page.width, page.height())
   }
 
   var colors = List<Color>()

@@ -16,20 +16,10 @@ pub fn Engine.recolor_boxes(self, edit page: Picture, boxes: [Rect], plan: Plan)
 
   var changed_count: Size = 0
   for y in 0..page.rows.size {
-    before = copy page.rows[y]
-    @recolor_row(edit page.rows[y], y, boxes, plan)
-    changed_count += count_differences(before, page.rows[y])
+    changed_count += @recolor_row(edit page.rows[y], y, boxes, plan)
   }
 
   changed_count
-}
-
-simd fn count_differences(before: [Pixel], after: [Pixel]) -> Size {
-  require before.size == after.size
-
-  var count = 0
-  for x in 0..before.size { count += Int(before[x] != after[x]) }
-  count
 }
 
 // Neither engine changes a pixel outside the boxes, and the plain one recolors each pixel inside
@@ -51,10 +41,12 @@ pub spec fn Engine.is_row_right(
   }
 }
 
-fn Engine.recolor_row(self, edit row: [Pixel], y: Int, boxes: [Rect], plan: Plan) {
+// Returns the number of pixels that changed.
+pub fn Engine.recolor_row(self, edit row: [Pixel], y: Int, boxes: [Rect], plan: Plan) -> Size {
   claim @is_row_right(old row, row, y, boxes, plan)
 
   spans = boxed_spans(boxes, y, row.size)
+  var changed_count: Size = 0
   for i, span in spans {
     invariant every x in 0..row.size {
       if is_spanned(spans[..i], x) {
@@ -64,11 +56,13 @@ fn Engine.recolor_row(self, edit row: [Pixel], y: Int, boxes: [Rect], plan: Plan
       }
     }
 
-    match self {
+    changed_count += match self {
       :simd => fast.recolor(edit row[span.start..span.end], plan)
       :plain => plain.recolor(edit row[span.start..span.end], plan)
     }
   }
+
+  changed_count
 }
 
 pub fn Engine.mark_similar(self, row: [Pixel], plan: Plan, edit marks: [u8]) {

@@ -1,5 +1,6 @@
 // The SIMD version of plain.stet, which works on a block of pixels at once. Its helpers have the
 // names of the plain ones that they match.
+import masks
 import ./color { Color, Pixel, max_squared_distance }
 import ./paint { Paint, Ramp, full_strength, max_strength }
 import ./plain
@@ -15,20 +16,22 @@ type Row = [i32; lanes]
 
 data Colors { red: Row, green: Row, blue: Row }
 
-pub simd fn recolor(edit pixels: [Pixel], plan: Plan) {
+pub simd fn recolor(edit pixels: [Pixel], plan: Plan) -> Size {
   tested claim same as plain.recolor
 
-  var at: Size = 0
+  var at: Size = 0, changed_count: Size = 0
   while at + lanes <= pixels.size {
-    recolor_block(edit pixels[at..at + lanes], plan)
+    changed_count += recolor_block(edit pixels[at..at + lanes], plan)
     at += lanes
   }
 
   if at < pixels.size {
     var last = padded(pixels[at..])
-    recolor_block(edit last, plan)
+    changed_count += recolor_block(edit last, plan)
     pixels[at..].copy_from(last[..pixels.size - at])
   }
+
+  changed_count
 }
 
 pub simd fn mark_similar(pixels: [Pixel], plan: Plan, edit marks: [u8]) {
@@ -54,11 +57,11 @@ inline fn padded(pixels: [Pixel]) -> Block {
   block
 }
 
-inline fn recolor_block(edit block: [Pixel], plan: Plan) {
+inline fn recolor_block(edit block: [Pixel], plan: Plan) -> Size {
   require block.size == lanes
 
   weights = weights_of(block, plan)
-  shift = plan.shift
+  (before, shift) = (padded(block), plan.shift)
   for k in 0..lanes {
     pixel = block[k]
     block[k] = shifted_level(level(pixel, 0), shift.red, weights[k])
@@ -66,6 +69,8 @@ inline fn recolor_block(edit block: [Pixel], plan: Plan) {
       | (shifted_level(level(pixel, 2), shift.blue, weights[k]) << 16)
       | (pixel & 0xff00_0000)
   }
+
+  masks.bitmask_x16(k => block[k] != before[k]).count_ones()
 }
 
 inline fn marks_of(block: [Pixel], plan: Plan) -> [u8; lanes] {

@@ -17,8 +17,7 @@ fn pixels_near(chosen: Palette, count: Size, seed: u64) -> List<Pixel> {
 
 fn expect_same_pixels(pixels: [Pixel], plan: Plan) {
   var actual = copy pixels, expected = copy pixels
-  recolor(edit actual, plan)
-  plain.recolor(edit expected, plan)
+  expect recolor(edit actual, plan) == plain.recolor(edit expected, plan)
   expect actual == expected
 
   var marks = List.filled(pixels.size, u8(9)), expected_marks = List.filled(pixels.size, u8(0))

@@ -12,11 +12,13 @@ import ./picture { Picture }
 import ./plan { Palette, Plan }
 import ./png/png
 import ./png/problem { Problem }
-import ./recipe as recipes { Mistake, Recipe }
+import ./recipe as recipes { Mistake, PageBox, Recipe }
+import ./streamed
 
 // Files are only ever saved whole, and only once OUT is known not to be SCANS.
-claim never uses files except [files.read, io.make_folders, io.save]
+claim never uses files except [files.read, io.make_folders, io.save, io.save_with]
 claim before io.save(_, _, _) { io.is_same_file returned false }
+claim before io.save_with(_, _, _) { io.is_same_file returned false }
 
 // Changes one painted color in the PNG pages of the folder SCANS, and writes them to the folder
 // OUT. RECIPE is a text file with lines like these:
@@ -116,9 +118,67 @@ fn recolor_page(
   engine: Engine,
 ) -> Summary {
   boxes = recipe.boxes.filter(box => box.page == name)
-  (file, summary) = page.recolor(read_scan(folders.scans, name), boxes, plan, engine)
-  io.save("{folders.out}/{name}", file)
+
+  // Reading a scan whole takes any kind of PNG, and is what explains a damaged one.
+  stream_page(name, folders, boxes, plan, engine) catch e {
+    // After a failed sync, even a save that succeeds may not last.
+    if e is io.Error(error) and error.reason is not :changed { fail error }
+    (file, summary) = page.recolor(read_scan(folders.scans, name), boxes, plan, engine)
+    io.save("{folders.out}/{name}", file)
+    summary
+  }
+}
+
+// It abandons a save, so that an exact copy of the scan can be saved instead.
+type Unchanged {}
+
+fn stream_page(
+  name: Str,
+  folders: Folders,
+  boxes: [PageBox],
+  plan: Plan,
+  engine: Engine,
+) -> Summary {
+  scan = OpenScan(folders.scans, name)
+  out: Path = "{folders.out}/{name}"
+  var summary = Summary { changed_count: 0, missed: [] }
+  if boxes.is_empty() {
+    summary = streamed.survey((at, edit into) => scan.file.read_at(at, edit into), plan, engine)
+  } else {
+    io.save_with(out, add => {
+      summary = streamed.recolor(
+        (at, edit into) => scan.file.read_at(at, edit into),
+        boxes,
+        plan,
+        engine,
+        add,
+      )
+      if summary.changed_count == 0 { fail Unchanged {} }
+      scan.fail_if_changed()
+    }) catch Unchanged(_) {}
+  }
+
+  if summary.changed_count == 0 {
+    io.save_with(out, add => {
+      scan.file.read_with(add)
+      scan.fail_if_changed()
+    })
+  }
+
   summary
+}
+
+type OpenScan { file: io.File, opened_as: io.Stat }
+
+// Like `read_scan`, this refuses a link.
+fn OpenScan.new(scans: Path, name: Str) -> OpenScan {
+  file = io.Folder.open_to_read(scans).open(name)
+  opened_as = file.stat()
+  OpenScan { file, opened_as }
+}
+
+fn OpenScan.fail_if_changed(self) {
+  if @file.stat() != @opened_as { fail @file.error(:changed) }
 }
 
 // This refuses a link, since the scan that it leads to might be in OUT.

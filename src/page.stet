@@ -1,6 +1,7 @@
 // Turns one scan's file into a new page's, and says what happened to it.
 import ./engine { Engine }
 import ./patches { Patch }
+import ./picture { Rect }
 import ./plan { Plan }
 import ./png/png
 import ./recipe { Mistake, PageBox, box_line }
@@ -17,16 +18,20 @@ pub fn recolor(
   claim if succeeds and result.1.changed_count == 0 { result.0 == old file }
 
   var scan = png.decode(file)
-  for box in boxes {
-    if box.rect.left >= scan.picture.width or box.rect.top >= scan.picture.height() {
-      fail Mistake.off_page(box.line_number, scan.picture)
-    }
-  }
-
-  rects = boxes.map(box => box.rect)
+  rects = rects_on_page(boxes, scan.picture.width, scan.picture.height())
   missed = patches.find(scan.picture, rects, plan, engine)
   changed_count = engine.recolor_boxes(edit scan.picture, rects, plan)
   (if changed_count == 0 { file } else { scan.encode() }, Summary { changed_count, missed })
+}
+
+pub fn rects_on_page(boxes: [PageBox], width: Size, height: Size) -> List<Rect> {
+  for box in boxes {
+    if box.rect.left >= width or box.rect.top >= height {
+      fail Mistake.off_page(box.line_number, width, height)
+    }
+  }
+
+  boxes.map(box => box.rect)
 }
 
 // Each patch's line can be pasted into the recipe as it is.

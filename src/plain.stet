@@ -3,10 +3,18 @@ import ./color { Color, Pixel, SquaredDistance, alpha_of, max_squared_distance }
 import ./paint { Paint, Ramp, Strength, full_strength, max_strength }
 import ./plan { Difference, Plan, Shift, Weight, contested_strength, similar_strength }
 
-pub fn recolor(edit pixels: [Pixel], plan: Plan) {
+// Returns the number of pixels that changed.
+pub fn recolor(edit pixels: [Pixel], plan: Plan) -> Size {
   claim every i in 0..pixels.size { pixels[i] == recolored((old pixels)[i], plan) }
 
-  for edit pixel in pixels { pixel = recolored(pixel, plan) }
+  var changed_count: Size = 0
+  for edit pixel in pixels {
+    after = recolored(pixel, plan)
+    changed_count += Int(after != pixel)
+    pixel = after
+  }
+
+  changed_count
 }
 
 // Sets a pixel's mark to 1 if a box around it would clearly change it, and otherwise to 0.

@@ -76,7 +76,7 @@ fn lightened(color: Color, levels: Int) -> Color {
 
 test "a pixel keeps its transparency, and an invisible one is left alone" {
   var pixels = [red.pixel(alpha: 90), red.pixel(alpha: 0), ink.pixel()]
-  recolor(edit pixels, change(red, yellow))
+  _ = recolor(edit pixels, change(red, yellow))
   expect pixels == [yellow.pixel(alpha: 90), red.pixel(alpha: 0), ink.pixel()]
 }
 

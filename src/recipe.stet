@@ -2,7 +2,7 @@
 import colors
 import ./color { Color }
 import ./paint { Tolerance, default_tolerance, max_tolerance }
-import ./picture { Picture, Rect }
+import ./picture { Rect }
 
 pub data Recipe {
   old_dabs: List<Dab> = [],
@@ -41,8 +41,8 @@ fn check_page(page: Str, line_number: Size, names: [Text]) {
 // It has no line number if it's about the whole recipe.
 pub data Mistake { line_number: Size?, message: Text }
 
-pub fn Mistake.off_page(line_number: Size, page: Picture) -> Mistake {
-  message = "that's outside the page, which is {page.width} by {page.height()}"
+pub fn Mistake.off_page(line_number: Size, width: Size, height: Size) -> Mistake {
+  message = "that's outside the page, which is {width} by {height}"
   Mistake { line_number, message }
 }
 

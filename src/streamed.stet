@@ -1,0 +1,53 @@
+// Does what page.stet does, a band of rows at a time, for the scans that bands.stet can read.
+//
+// `source` fills a buffer from an offset in the scan, and `add` takes the new page's next bytes.
+import ./engine { Engine }
+import ./page { Summary, rects_on_page }
+import ./patches { Finder }
+import ./plan { Plan }
+import ./png/band_writer { BandWriter }
+import ./png/bands { Bands }
+import ./recipe { PageBox }
+
+// Even if no pixel changes, the page isn't the scan's exact copy.
+pub fn recolor<E>(
+  source: fn(Size, edit [u8]) -> Size fails E,
+  boxes: [PageBox],
+  plan: Plan,
+  engine: Engine,
+  add: fn([u8]) fails E,
+) -> Summary {
+  var band = Bands.open(source)
+  rects = rects_on_page(boxes, band.header.width, band.header.height)
+  var writer = BandWriter.start(band, add), changed_count: Size = 0
+  var finder = Finder(band.header.width, band.header.height)
+  while band.next(source) {
+    for y in band.top..band.bottom {
+      finder.add_row(band.row(y), y, rects, plan, engine)
+      count = engine.recolor_row(edit band.row(y), y, rects, plan)
+      if count > 0 { writer.note_edit(y) }
+      changed_count += count
+    }
+
+    writer.write_band(band, add)
+    band.release()
+  }
+
+  writer.finish(band, add)
+  Summary { changed_count, missed: finder.patches() }
+}
+
+// Checks a scan that has no boxes, and finds its patches.
+pub fn survey<E>(
+  source: fn(Size, edit [u8]) -> Size fails E,
+  plan: Plan,
+  engine: Engine,
+) -> Summary {
+  var band = Bands.open(source), finder = Finder(band.header.width, band.header.height)
+  while band.next(source) {
+    for y in band.top..band.bottom { finder.add_row(band.row(y), y, [], plan, engine) }
+    band.release()
+  }
+
+  Summary { changed_count: 0, missed: finder.patches() }
+}

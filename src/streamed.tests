@@ -1,0 +1,59 @@
+import random
+import ./palette { red, yellow }
+import ./picture { Rect }
+import ./plan { Palette }
+import ./png/files { Parts, Side, any_scan, read_from }
+import ./png/png
+
+fn wide_plan() -> Plan {
+  Plan(Palette { old_dabs: [red], new_dabs: [yellow], tolerance: 44, is_swap: true })
+}
+
+fn expect_same_as_whole(file: [u8], rects: [Rect]) {
+  boxes = rects.map(rect => PageBox { line_number: 1, page: "a.png", rect })
+  (expected, summary) = page.recolor(file, boxes, wide_plan(), :plain)
+  var written = List<u8>()
+  expect recolor(
+    (at, edit into) => read_from(file, at, edit into),
+    boxes,
+    wide_plan(),
+    :simd,
+    bytes => written.extend(bytes),
+  ) == summary
+  expect png.decode(written) == png.decode(expected)
+}
+
+test "makes the page and the report that reading it whole does" (
+  width: Side,
+  height: Side,
+  has_alpha: Bool,
+  seed: u64,
+) {
+  var rng = random.new(seed)
+  rects = List.filled_by(rng.below(4), _ => {
+    (left, top) = (rng.below(width), rng.below(height))
+    Rect { left, top, right: left + 1 + rng.below(40), bottom: top + 1 + rng.below(20) }
+  })
+
+  expect_same_as_whole(any_scan(width, height, has_alpha, seed).file(), rects)
+}
+
+test "a large page is copied between its boxes, which may end with a band" {
+  bottom = each(47, 48, 49)
+  expect_same_as_whole(any_scan(600, 200, false, 1).file(), [
+    Rect { left: 5, top: 30, right: 500, bottom },
+    Rect { left: 0, top: 190, right: 600, bottom: 200 },
+  ])
+}
+
+test "details are passed on, from before the pixels and after" {
+  others: List<(Text, List<u8>)> = [("iCCP", [1]), ("hIST", [2]), ("pHYs", [3, 4])]
+  parts = Parts { ..any_scan(50, 50, false, 1), others, trailing: [("tEXt", [5]), ("tIME", [6])] }
+  expect_same_as_whole(parts.file(), [Rect { left: 0, top: 0, right: 50, bottom: 50 }])
+}
+
+test "a survey finds the same patches" (width: Side, height: Side, seed: u64) {
+  file = any_scan(width, height, false, seed).file()
+  expect survey((at, edit into) => read_from(file, at, edit into), wide_plan(), :simd)
+    == page.recolor(file, [], wide_plan(), :plain).1
+}
