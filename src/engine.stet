@@ -1,23 +1,28 @@
 // Runs either version of the pixel code on a page.
 import ./color { Pixel }
-import ./fast
+import ./fast { Kernel }
 import ./picture { Picture, Rect, boxed_spans, is_boxed, is_spanned }
 import ./plain
 import ./plan { Plan }
 
-pub type Engine = simd | plain
+pub type Version = simd | plain
+
+// The plain version has no kernel.
+pub type Engine { pub readonly plan: Plan, pub readonly kernel: Kernel? }
+
+pub fn Engine.new(version: Version, plan: Plan) -> Engine {
+  claim result.plan == plan and (result.kernel is none) == (version is :plain)
+
+  Engine { plan, kernel: if version is :plain { none } else { Kernel(plan) } }
+}
 
 // Returns the number of pixels that changed.
-pub fn Engine.recolor_boxes(self, edit page: Picture, boxes: [Rect], plan: Plan) -> Size {
+pub fn Engine.recolor_boxes(self, edit page: Picture, boxes: [Rect]) -> Size {
   claim page.width == old page.width and page.rows.size == old page.rows.size
-  claim every y in 0..page.rows.size {
-    @is_row_right((old page).rows[y], page.rows[y], y, boxes, plan)
-  }
+  claim every y in 0..page.rows.size { @is_row_right((old page).rows[y], page.rows[y], y, boxes) }
 
   var changed_count: Size = 0
-  for y in 0..page.rows.size {
-    changed_count += @recolor_row(edit page.rows[y], y, boxes, plan)
-  }
+  for y in 0..page.rows.size { changed_count += @recolor_row(edit page.rows[y], y, boxes) }
 
   changed_count
 }
@@ -30,11 +35,10 @@ pub spec fn Engine.is_row_right(
   after: [Pixel],
   y: Int,
   boxes: [Rect],
-  plan: Plan,
 ) -> Bool {
   after.size == before.size and every x in 0..before.size {
     if is_boxed(boxes, x, y) {
-      self is :simd or after[x] == plain.recolored(before[x], plan)
+      @kernel is not none or after[x] == plain.recolored(before[x], @plan)
     } else {
       after[x] == before[x]
     }
@@ -42,34 +46,32 @@ pub spec fn Engine.is_row_right(
 }
 
 // Returns the number of pixels that changed.
-pub fn Engine.recolor_row(self, edit row: [Pixel], y: Int, boxes: [Rect], plan: Plan) -> Size {
-  claim @is_row_right(old row, row, y, boxes, plan)
+pub fn Engine.recolor_row(self, edit row: [Pixel], y: Int, boxes: [Rect]) -> Size {
+  claim @is_row_right(old row, row, y, boxes)
 
   spans = boxed_spans(boxes, y, row.size)
   var changed_count: Size = 0
   for i, span in spans {
     invariant every x in 0..row.size {
       if is_spanned(spans[..i], x) {
-        self is :simd or row[x] == plain.recolored((old row)[x], plan)
+        @kernel is not none or row[x] == plain.recolored((old row)[x], @plan)
       } else {
         row[x] == (old row)[x]
       }
     }
 
-    changed_count += match self {
-      :simd => fast.recolor(edit row[span.start..span.end], plan)
-      :plain => plain.recolor(edit row[span.start..span.end], plan)
+    changed_count += match @kernel {
+      some(kernel) => kernel.recolor(edit row[span.start..span.end])
+      none => plain.recolor(edit row[span.start..span.end], @plan)
     }
   }
 
   changed_count
 }
 
-pub fn Engine.mark_similar(self, row: [Pixel], plan: Plan, edit marks: [u8]) {
-  require marks.size == row.size
-
-  match self {
-    :simd => fast.mark_similar(row, plan, edit marks)
-    :plain => plain.mark_similar(row, plan, edit marks)
+pub fn Engine.mark_similar(self, pixels: [Pixel], edit marks: [u16]) {
+  match @kernel {
+    some(kernel) => kernel.mark_similar(pixels, edit marks)
+    none => plain.mark_similar(pixels, @plan, edit marks)
   }
 }

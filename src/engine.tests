@@ -11,7 +11,7 @@ test "a swap isn't undone where two boxes overlap" {
     Rect { left: 2, top: 1, right: 99, bottom: 99 },
     Rect { left: 1, top: 0, right: 4, bottom: 2 },
   ]
-  expect each(Engine.all).recolor_boxes(edit page, boxes, swap_plan()) == 12
+  expect Engine(each(Version.all), swap_plan()).recolor_boxes(edit page, boxes) == 12
   expect page == drawn(["rryrry", "rryryr", "ryyryr"])
 }
 
@@ -20,11 +20,11 @@ type Line = Int where 0 <= it <= 4
 
 test "just the boxed pixels change, with boxes that are unsorted, empty or off the page" (
   corners: List<(Column, Line, Column, Line)>,
-  engine: Engine,
+  version: Version,
 ) {
   boxes = corners.map(((left, top, right, bottom)) => Rect { left, top, right, bottom })
   var page = drawn(List.filled(3, "r".repeat(40)))
-  _ = engine.recolor_boxes(edit page, boxes, swap_plan())
+  _ = Engine(version, swap_plan()).recolor_boxes(edit page, boxes)
 
   var expected = drawn(List.filled(3, "r".repeat(40)))
   for (left, top, right, bottom) in corners {

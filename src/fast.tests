@@ -20,7 +20,7 @@ fn expect_same_pixels(pixels: [Pixel], plan: Plan) {
   expect recolor(edit actual, plan) == plain.recolor(edit expected, plan)
   expect actual == expected
 
-  var marks = List.filled(pixels.size, u8(9)), expected_marks = List.filled(pixels.size, u8(0))
+  var marks = List.filled(pixels.size.ceil_div(lanes), u16(9)), expected_marks = copy marks
   mark_similar(pixels, plan, edit marks)
   plain.mark_similar(pixels, plan, edit expected_marks)
   expect marks == expected_marks

@@ -6,7 +6,7 @@ import printf
 import system
 import ./color { Color }
 import ./dabs
-import ./engine { Engine }
+import ./engine { Engine, Version }
 import ./page { Summary }
 import ./picture { Picture }
 import ./plan { Palette, Plan }
@@ -51,24 +51,24 @@ Refusal is Shown {
 fn main() -> u8 {
   options = cli.read<Options>("recolor") catch e { return cli.report(e) }
   folders = Folders { scans: options.scans.path(), out: options.out.path() }
-  engine: Engine = if options.plain { :plain } else { :simd }
-  recolor_book(options.recipe.path(), folders, engine) catch e {
+  version: Version = if options.plain { :plain } else { :simd }
+  recolor_book(options.recipe.path(), folders, version) catch e {
     warn("{e}")
     could_not_start
   }
 }
 
 // Returns the exit code.
-fn recolor_book(recipe_file: Path, folders: Folders, engine: Engine) -> u8 {
+fn recolor_book(recipe_file: Path, folders: Folders, version: Version) -> u8 {
   recipe = recipes.parse(io.read_text(recipe_file))
   names = list_pages(folders.scans)
   recipe.check_pages(names)
   palette = dabs.palette_of(recipe, name => read_for_dabs(folders.scans, name))
-  plan = Plan(palette)
+  engine = Engine(version, Plan(palette))
 
   make_out_folder(folders)
   outcomes = cores.map(names, name => {
-    Outcome.written(name, recolor_page(name, folders, recipe, plan, engine)) catch e {
+    Outcome.written(name, recolor_page(name, folders, recipe, engine)) catch e {
       Outcome.failed(name, "{e}")
     }
   })
@@ -110,20 +110,14 @@ fn read_for_dabs(scans: Path, name: Str) -> Picture {
   scan.picture
 }
 
-fn recolor_page(
-  name: Str,
-  folders: Folders,
-  recipe: Recipe,
-  plan: Plan,
-  engine: Engine,
-) -> Summary {
+fn recolor_page(name: Str, folders: Folders, recipe: Recipe, engine: Engine) -> Summary {
   boxes = recipe.boxes.filter(box => box.page == name)
 
   // Reading a scan whole takes any kind of PNG, and is what explains a damaged one.
-  stream_page(name, folders, boxes, plan, engine) catch e {
+  stream_page(name, folders, boxes, engine) catch e {
     // After a failed sync, even a save that succeeds may not last.
     if e is io.Error(error) and error.reason is not :changed { fail error }
-    (file, summary) = page.recolor(read_scan(folders.scans, name), boxes, plan, engine)
+    (file, summary) = page.recolor(read_scan(folders.scans, name), boxes, engine)
     io.save("{folders.out}/{name}", file)
     summary
   }
@@ -132,27 +126,16 @@ fn recolor_page(
 // It abandons a save, so that an exact copy of the scan can be saved instead.
 type Unchanged {}
 
-fn stream_page(
-  name: Str,
-  folders: Folders,
-  boxes: [PageBox],
-  plan: Plan,
-  engine: Engine,
-) -> Summary {
+fn stream_page(name: Str, folders: Folders, boxes: [PageBox], engine: Engine) -> Summary {
   scan = OpenScan(folders.scans, name)
   out: Path = "{folders.out}/{name}"
   var summary = Summary { changed_count: 0, missed: [] }
   if boxes.is_empty() {
-    summary = streamed.survey((at, edit into) => scan.file.read_at(at, edit into), plan, engine)
+    summary = streamed.survey((at, edit into) => scan.file.read_at(at, edit into), engine)
   } else {
     io.save_with(out, add => {
-      summary = streamed.recolor(
-        (at, edit into) => scan.file.read_at(at, edit into),
-        boxes,
-        plan,
-        engine,
-        add,
-      )
+      summary =
+        streamed.recolor((at, edit into) => scan.file.read_at(at, edit into), boxes, engine, add)
       if summary.changed_count == 0 { fail Unchanged {} }
       scan.fail_if_changed()
     }) catch Unchanged(_) {}

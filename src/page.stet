@@ -2,25 +2,19 @@
 import ./engine { Engine }
 import ./patches { Patch }
 import ./picture { Rect }
-import ./plan { Plan }
 import ./png/png
 import ./recipe { Mistake, PageBox, box_line }
 
 pub data Summary { changed_count: Size, missed: List<Patch> }
 
-pub fn recolor(
-  take file: List<u8>,
-  boxes: [PageBox],
-  plan: Plan,
-  engine: Engine,
-) -> (List<u8>, Summary) {
+pub fn recolor(take file: List<u8>, boxes: [PageBox], engine: Engine) -> (List<u8>, Summary) {
   // A page with no changes is an exact copy of its scan.
   claim if succeeds and result.1.changed_count == 0 { result.0 == old file }
 
   var scan = png.decode(file)
   rects = rects_on_page(boxes, scan.picture.width, scan.picture.height())
-  missed = patches.find(scan.picture, rects, plan, engine)
-  changed_count = engine.recolor_boxes(edit scan.picture, rects, plan)
+  missed = patches.find(scan.picture, rects, engine)
+  changed_count = engine.recolor_boxes(edit scan.picture, rects)
   (if changed_count == 0 { file } else { scan.encode() }, Summary { changed_count, missed })
 }
 

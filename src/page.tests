@@ -1,11 +1,11 @@
 import ./palette { drawn, red, yellow }
 import ./picture { Rect }
-import ./plan { Palette }
+import ./plan { Palette, Plan }
 import ./png/files { png_of }
 
 fn recolor_in(file: [u8], left: Size, right: Size) -> (List<u8>, Summary) {
   box = PageBox { line_number: 3, page: "a.png", rect: Rect { left, top: 0, right, bottom: 9 } }
-  recolor(file, [box], Plan(Palette { old_dabs: [red], new_dabs: [yellow] }), :simd)
+  recolor(file, [box], Engine(:simd, Plan(Palette { old_dabs: [red], new_dabs: [yellow] })))
 }
 
 test "a new page is recolored in its box, and the rest is pointed out" {

@@ -4,10 +4,10 @@
 // the gaps that a dry brush or an ink line leaves, and gives each patch a rough box of its own.
 import ./engine { Engine }
 import ./picture { Picture, Rect, boxed_spans }
-import ./plan { Plan }
+import ./wide { lanes }
 import ./color { Pixel }
 
-// One row of a cell's marks is read as a 64-bit word.
+// One row of a cell's marks is a byte.
 const cell_size = 8
 
 pub data Patch { bounds: Rect, pixel_count: Size }
@@ -18,42 +18,44 @@ pub type Finder {
   columns: Size,
   rows: Size,
   counts: List<u8>,
-  marks: List<u8>,
+  marks: List<u16>,
 }
 
-pub fn find(page: Picture, boxes: [Rect], plan: Plan, engine: Engine) -> List<Patch> {
+pub fn find(page: Picture, boxes: [Rect], engine: Engine) -> List<Patch> {
   var finder = Finder(page.width, page.height())
-  for y, pixels in page.rows { finder.add_row(pixels, y, boxes, plan, engine) }
+  for y, pixels in page.rows { finder.add_row(pixels, y, boxes, engine) }
   finder.patches()
 }
 
 pub fn Finder.new(width: Size, height: Size) -> Finder {
-  columns = width.ceil_div(cell_size)
-  Finder {
-    width,
-    height,
-    columns,
-    rows: 0,
-    counts: [],
-    marks: List.filled(columns * cell_size, u8(0)),
-  }
+  columns = 2 * width.ceil_div(lanes)
+  Finder { width, height, columns, rows: 0, counts: [], marks: List.filled(columns / 2, u16(0)) }
 }
 
-pub fn Finder.add_row(
-  edit self,
-  pixels: [Pixel],
-  y: Size,
-  boxes: [Rect],
-  plan: Plan,
-  engine: Engine,
-) {
-  engine.mark_similar(pixels, plan, edit @marks[..@width])
-  for span in boxed_spans(boxes, y, @width) { @marks[span.start..span.end].fill(0) }
+pub fn Finder.add_row(edit self, pixels: [Pixel], y: Size, boxes: [Rect], engine: Engine) {
   @rows = y / cell_size + 1
   @counts.grow_to(@rows * @columns, 0)
-  first = y / cell_size * @columns
-  for column in 0..@columns {
-    @counts[first + column] += u8(@marks.load_le64(column * cell_size).count_ones())
+  var start: Size = 0
+  for span in boxed_spans(boxes, y, @width) {
+    @count_similar(pixels[..span.start], start, engine)
+    start = span.end
+  }
+
+  @count_similar(pixels, start, engine)
+}
+
+// Counts the pixels from `start` on, in the last row of cells.
+simd fn Finder.count_similar(edit self, pixels: [Pixel], start: Size, engine: Engine) {
+  if start == pixels.size { return }
+  first = start / lanes
+  edit marks = @marks[first..pixels.size.ceil_div(lanes)]
+  engine.mark_similar(pixels[first * lanes..], edit marks)
+  marks[0] &= u16.max_value() <<% (start % lanes)
+
+  edit counts = @counts.last_items(@columns - 2 * first)[..2 * marks.size]
+  for i, mark in marks {
+    counts[2 * i] += u8((mark & 0xff).count_ones())
+    counts[2 * i + 1] += u8((mark >> 8).count_ones())
   }
 }
 

@@ -17,12 +17,13 @@ pub fn recolor(edit pixels: [Pixel], plan: Plan) -> Size {
   changed_count
 }
 
-// Sets a pixel's mark to 1 if a box around it would clearly change it, and otherwise to 0.
-pub fn mark_similar(pixels: [Pixel], plan: Plan, edit marks: [u8]) {
-  require marks.size == pixels.size
+// Each pixel has a bit of the marks, which is set if a box around it would clearly change it.
+pub fn mark_similar(pixels: [Pixel], plan: Plan, edit marks: [u16]) {
+  require marks.size == pixels.size.ceil_div(16)
 
+  marks.fill(0)
   for i, pixel in pixels {
-    marks[i] = u8(Int(weight_of(pixel, plan).abs() >= similar_strength))
+    if weight_of(pixel, plan).abs() >= similar_strength { marks[i / 16] |= u16(1) << (i % 16) }
   }
 }
 

@@ -4,7 +4,6 @@
 import ./engine { Engine }
 import ./page { Summary, rects_on_page }
 import ./patches { Finder }
-import ./plan { Plan }
 import ./png/band_writer { BandWriter }
 import ./png/bands { Bands }
 import ./recipe { PageBox }
@@ -13,7 +12,6 @@ import ./recipe { PageBox }
 pub fn recolor<E>(
   source: fn(Size, edit [u8]) -> Size fails E,
   boxes: [PageBox],
-  plan: Plan,
   engine: Engine,
   add: fn([u8]) fails E,
 ) -> Summary {
@@ -23,8 +21,8 @@ pub fn recolor<E>(
   var finder = Finder(band.header.width, band.header.height)
   while band.next(source) {
     for y in band.top..band.bottom {
-      finder.add_row(band.row(y), y, rects, plan, engine)
-      count = engine.recolor_row(edit band.row(y), y, rects, plan)
+      finder.add_row(band.row(y), y, rects, engine)
+      count = engine.recolor_row(edit band.row(y), y, rects)
       if count > 0 { writer.note_edit(y) }
       changed_count += count
     }
@@ -38,14 +36,10 @@ pub fn recolor<E>(
 }
 
 // Checks a scan that has no boxes, and finds its patches.
-pub fn survey<E>(
-  source: fn(Size, edit [u8]) -> Size fails E,
-  plan: Plan,
-  engine: Engine,
-) -> Summary {
+pub fn survey<E>(source: fn(Size, edit [u8]) -> Size fails E, engine: Engine) -> Summary {
   var band = Bands.open(source), finder = Finder(band.header.width, band.header.height)
   while band.next(source) {
-    for y in band.top..band.bottom { finder.add_row(band.row(y), y, [], plan, engine) }
+    for y in band.top..band.bottom { finder.add_row(band.row(y), y, [], engine) }
     band.release()
   }
 

@@ -1,7 +1,7 @@
 import random
 import ./palette { red, yellow }
 import ./picture { Rect }
-import ./plan { Palette }
+import ./plan { Palette, Plan }
 import ./png/files { Parts, Side, any_scan, read_from }
 import ./png/png
 
@@ -11,13 +11,12 @@ fn wide_plan() -> Plan {
 
 fn expect_same_as_whole(file: [u8], rects: [Rect]) {
   boxes = rects.map(rect => PageBox { line_number: 1, page: "a.png", rect })
-  (expected, summary) = page.recolor(file, boxes, wide_plan(), :plain)
+  (expected, summary) = page.recolor(file, boxes, Engine(:plain, wide_plan()))
   var written = List<u8>()
   expect recolor(
     (at, edit into) => read_from(file, at, edit into),
     boxes,
-    wide_plan(),
-    :simd,
+    Engine(:simd, wide_plan()),
     bytes => written.extend(bytes),
   ) == summary
   expect png.decode(written) == png.decode(expected)
@@ -54,6 +53,6 @@ test "details are passed on, from before the pixels and after" {
 
 test "a survey finds the same patches" (width: Side, height: Side, seed: u64) {
   file = any_scan(width, height, false, seed).file()
-  expect survey((at, edit into) => read_from(file, at, edit into), wide_plan(), :simd)
-    == page.recolor(file, [], wide_plan(), :plain).1
+  expect survey((at, edit into) => read_from(file, at, edit into), Engine(:simd, wide_plan()))
+    == page.recolor(file, [], Engine(:plain, wide_plan())).1
 }
