@@ -1,5 +1,5 @@
 // Finds the colors of a recipe's dabs, like a paint program's eyedropper.
-import ./color { Color, alpha_of }
+import ./color { Color, Pixel, alpha_of }
 import ./picture { Picture }
 import ./plan { Palette }
 import ./recipe { Dab, Mistake, Recipe, Spot }
@@ -7,11 +7,30 @@ import ./recipe { Dab, Mistake, Recipe, Spot }
 // A dab takes in the pixels this far to each side of its spot.
 const radius = 2
 
+// The rows of a page that its dabs take in.
+pub data Excerpt { width: Size, height: Size, rows: Map<Size, List<Pixel>> = Map() }
+
+pub fn Excerpt.of(page: Picture, spots: [Spot]) -> Excerpt {
+  rows = rows_near(spots).keys().filter(y => y < page.height())
+  Excerpt { width: page.width, height: page.height(), rows: Map.of(rows, y => (y, page.rows[y])) }
+}
+
+pub fn rows_near(spots: [Spot]) -> Set<Size> {
+  var rows = Set<Size>()
+  for spot in spots {
+    for y in spot.y - radius..=spot.y + radius {
+      if Size.of(y) is some(row) { rows.add(row) }
+    }
+  }
+
+  rows
+}
+
 // `load` is called once for each page that has a dab on it.
-pub fn palette_of<E>(recipe: Recipe, load: fn(Str) -> Picture fails E) -> Palette {
+pub fn palette_of<E>(recipe: Recipe, load: fn(Str, [Spot]) -> Excerpt fails E) -> Palette {
   var picked = Map<Spot, Color>()
-  for name, spots in recipe.spots().group_by(spot => spot.page) {
-    page = load(name)
+  for name, spots in recipe.spots_by_page() {
+    page = load(name, spots)
     for spot in spots { picked[spot] = pick(page, spot) }
   }
 
@@ -32,14 +51,15 @@ fn colors_of(dabs: [Dab], picked: Map<Spot, Color>) -> List<Color> {
 }
 
 // This takes the median, so that grain or a thin ink line under the dab doesn't sway it.
-fn pick(page: Picture, spot: Spot) -> Color {
-  if spot.x >= page.width or spot.y >= page.height() {
-    fail Mistake.off_page(spot.line_number, page.width, page.height())
+fn pick(page: Excerpt, spot: Spot) -> Color {
+  if spot.x >= page.width or spot.y >= page.height {
+    fail Mistake.off_page(spot.line_number, page.width, page.height)
   }
 
   var colors = List<Color>()
-  for row in around(page.rows, spot.y) {
-    for pixel in around(row, spot.x) {
+  for y in max(spot.y - radius, 0)..min(spot.y + radius + 1, page.height) {
+    row = page.rows.get(y) else panic("an excerpt has the rows near its spots")
+    for pixel in row[max(spot.x - radius, 0)..min(spot.x + radius + 1, page.width)] {
       if alpha_of(pixel) > 0 { colors.push(Color.of_pixel(pixel)) }
     }
   }
@@ -53,10 +73,6 @@ fn pick(page: Picture, spot: Spot) -> Color {
     median(colors, color => color.green),
     median(colors, color => color.blue),
   )
-}
-
-fn around<T: Any>(items: [T], middle: Size) -> [T] {
-  items[max(middle - radius, 0)..min(middle + radius + 1, items.size)]
 }
 
 fn median(colors: [Color], level: fn(Color) -> u8) -> u8 {

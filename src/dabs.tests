@@ -2,7 +2,7 @@ import ./palette { blue, drawn, red, yellow }
 import ./recipe as recipes
 
 fn palette_for(text: Str, page: Picture) -> Palette {
-  palette_of(recipes.parse(text), _ => copy page)
+  palette_of(recipes.parse(text), (_, spots) => Excerpt.of(page, spots))
 }
 
 test "a dab ignores an ink line, and can be in a corner" {

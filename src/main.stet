@@ -5,14 +5,14 @@ import io
 import printf
 import system
 import ./color { Color }
-import ./dabs
+import ./dabs { Excerpt }
 import ./engine { Engine, Version }
 import ./page { Summary }
 import ./picture { Picture }
 import ./plan { Palette, Plan }
 import ./png/png
 import ./png/problem { Problem }
-import ./recipe as recipes { Mistake, PageBox, Recipe }
+import ./recipe as recipes { Mistake, PageBox, Recipe, Spot }
 import ./streamed
 
 // Files are only ever saved whole, and only once OUT is known not to be SCANS.
@@ -63,7 +63,7 @@ fn recolor_book(recipe_file: Path, folders: Folders, version: Version) -> u8 {
   recipe = recipes.parse(io.read_text(recipe_file))
   names = list_pages(folders.scans)
   recipe.check_pages(names)
-  palette = dabs.palette_of(recipe, name => read_for_dabs(folders.scans, name))
+  palette = pick_palette(recipe, folders.scans)
   engine = Engine(version, Plan(palette))
 
   make_out_folder(folders)
@@ -100,6 +100,24 @@ fn make_out_folder(folders: Folders) {
   if io.is_same_file(folders.scans, folders.out) {
     fail Refusal { message: "OUT has to be another folder than SCANS, or the scans would be lost" }
   }
+}
+
+fn pick_palette(recipe: Recipe, scans: Path) -> Palette {
+  excerpts = Map.of_pairs(cores.map(recipe.spots_by_page().entry_list(), entry => {
+    (entry.key, some(stream_excerpt(scans, entry.key, entry.value)) catch _ { none })
+  }))
+
+  dabs.palette_of(recipe, (name, spots) => match excerpts.get(name) {
+    some(some(excerpt)) => excerpt
+    else => Excerpt.of(read_for_dabs(scans, name), spots)
+  })
+}
+
+fn stream_excerpt(scans: Path, name: Str, spots: [Spot]) -> Excerpt {
+  scan = OpenScan(scans, name)
+  excerpt = streamed.excerpt((at, edit into) => scan.file.read_at(at, edit into), spots)
+  scan.fail_if_changed()
+  excerpt
 }
 
 fn read_for_dabs(scans: Path, name: Str) -> Picture {

@@ -26,6 +26,8 @@ pub fn Recipe.spots(self) -> List<Spot> {
   })
 }
 
+pub fn Recipe.spots_by_page(self) -> Map<Text, List<Spot>> { @spots().group_by(spot => spot.page) }
+
 // Fails if the recipe names a page that the book doesn't have.
 pub fn Recipe.check_pages(self, names: [Text]) {
   for spot in @spots() { check_page(spot.page, spot.line_number, names) }

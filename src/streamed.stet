@@ -1,12 +1,13 @@
 // Does what page.stet does, a band of rows at a time, for the scans that bands.stet can read.
 //
 // `source` fills a buffer from an offset in the scan, and `add` takes the new page's next bytes.
+import ./dabs { Excerpt }
 import ./engine { Engine }
 import ./page { Summary, rects_on_page }
 import ./patches { Finder }
 import ./png/band_writer { BandWriter }
 import ./png/bands { Bands }
-import ./recipe { PageBox }
+import ./recipe { PageBox, Spot }
 
 // Even if no pixel changes, the page isn't the scan's exact copy.
 pub fn recolor<E>(
@@ -44,4 +45,21 @@ pub fn survey<E>(source: fn(Size, edit [u8]) -> Size fails E, engine: Engine) ->
   }
 
   Summary { changed_count: 0, missed: finder.patches() }
+}
+
+// Checks the whole scan, but only makes pixels as far as its last dab.
+pub fn excerpt<E>(source: fn(Size, edit [u8]) -> Size fails E, spots: [Spot]) -> Excerpt {
+  wanted = dabs.rows_near(spots)
+  var band = Bands.open(source)
+  var found = Excerpt { width: band.header.width, height: band.header.height }
+  while found.rows.size < wanted.size and band.bottom < found.height and band.next(source) {
+    for y in band.top..band.bottom {
+      if wanted.has(y) { found.rows[y] = band.row(y).list() }
+    }
+
+    band.release()
+  }
+
+  while band.skip(source) { band.release() }
+  found
 }

@@ -56,3 +56,17 @@ test "a survey finds the same patches" (width: Side, height: Side, seed: u64) {
   expect survey((at, edit into) => read_from(file, at, edit into), Engine(:simd, wide_plan()))
     == page.recolor(file, [], Engine(:plain, wide_plan())).1
 }
+
+test "an excerpt has the same rows" (height: Side, lines: List<Side>, seed: u64) {
+  file = any_scan(5, height, false, seed).file()
+  spots = lines.map(line => Spot { line_number: 1, page: "a.png", x: 0, y: line - 1 })
+  expect excerpt((at, edit into) => read_from(file, at, edit into), spots)
+    == Excerpt.of(png.decode(file).picture, spots)
+}
+
+test "no dab is taken from a scan that's damaged further down" {
+  var parts = any_scan(5, 40, false, 1)
+  parts.stored[39 * 16] = 5
+  (file, spot) = (parts.file(), Spot { line_number: 1, page: "a.png", x: 0, y: 0 })
+  expect excerpt((at, edit into) => read_from(file, at, edit into), [spot]) fails _
+}
