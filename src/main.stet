@@ -4,15 +4,16 @@ import cores
 import io
 import printf
 import system
+import ./book { Book, Folders, Outcome }
 import ./color { Color }
 import ./dabs { Excerpt }
 import ./engine { Engine, Version }
-import ./page { Summary }
 import ./picture { Picture }
 import ./plan { Palette, Plan }
 import ./png/png
 import ./png/problem { Problem }
-import ./recipe as recipes { Mistake, PageBox, Recipe, Spot }
+import ./recipe as recipes { Recipe, Spot }
+import ./scans { OpenScan, read_scan }
 import ./streamed
 
 // Files are only ever saved whole, and only once OUT is known not to be SCANS.
@@ -40,8 +41,6 @@ Options is cli.Cli { recipe as "RECIPE", scans as "SCANS", out as "OUT" }
 const some_pages_failed = 1
 const could_not_start = 2
 
-type Folders { scans: Path, out: Path }
-type Outcome = written(name: Text, Summary) | failed(name: Text, reason: Text)
 type Refusal { message: Text }
 
 Refusal is Shown {
@@ -67,16 +66,12 @@ fn recolor_book(recipe_file: Path, folders: Folders, version: Version) -> u8 {
   engine = Engine(version, Plan(palette))
 
   make_out_folder(folders)
-  outcomes = cores.map(names, name => {
-    Outcome.written(name, recolor_page(name, folders, recipe, engine)) catch e {
-      Outcome.failed(name, "{e}")
-    }
-  })
+  outcomes = Book { folders, names, boxes: recipe.boxes }.write(engine)
 
   // Printing comes last, so that a closed pipe can't end the run with pages still to write.
   print_palette(palette)
-  for outcome in outcomes { print_outcome(outcome, recipe.speck_size) }
-  if outcomes.any(outcome => outcome is :failed(_, _)) { some_pages_failed } else { 0 }
+  for (name, outcome) in outcomes { print_outcome(name, outcome, recipe.speck_size) }
+  if outcomes.any(((_, outcome)) => outcome is :failed(_)) { some_pages_failed } else { 0 }
 }
 
 fn list_pages(scans: Path) -> List<Text> {
@@ -128,63 +123,6 @@ fn read_for_dabs(scans: Path, name: Str) -> Picture {
   scan.picture
 }
 
-fn recolor_page(name: Str, folders: Folders, recipe: Recipe, engine: Engine) -> Summary {
-  boxes = recipe.boxes.filter(box => box.page == name)
-
-  // Reading a scan whole takes any kind of PNG, and is what explains a damaged one.
-  stream_page(name, folders, boxes, engine) catch e {
-    // After a failed sync, even a save that succeeds may not last.
-    if e is io.Error(error) and error.reason is not :changed { fail error }
-    (file, summary) = page.recolor(read_scan(folders.scans, name), boxes, engine)
-    io.save("{folders.out}/{name}", file)
-    summary
-  }
-}
-
-// It abandons a save, so that an exact copy of the scan can be saved instead.
-type Unchanged {}
-
-fn stream_page(name: Str, folders: Folders, boxes: [PageBox], engine: Engine) -> Summary {
-  scan = OpenScan(folders.scans, name)
-  out: Path = "{folders.out}/{name}"
-  var summary = Summary { changed_count: 0, missed: [] }
-  if boxes.is_empty() {
-    summary = streamed.survey((at, edit into) => scan.file.read_at(at, edit into), engine)
-  } else {
-    io.save_with(out, add => {
-      summary =
-        streamed.recolor((at, edit into) => scan.file.read_at(at, edit into), boxes, engine, add)
-      if summary.changed_count == 0 { fail Unchanged {} }
-      scan.fail_if_changed()
-    }) catch Unchanged(_) {}
-  }
-
-  if summary.changed_count == 0 {
-    io.save_with(out, add => {
-      scan.file.read_with(add)
-      scan.fail_if_changed()
-    })
-  }
-
-  summary
-}
-
-type OpenScan { file: io.File, opened_as: io.Stat }
-
-// Like `read_scan`, this refuses a link.
-fn OpenScan.new(scans: Path, name: Str) -> OpenScan {
-  file = io.Folder.open_to_read(scans).open(name)
-  opened_as = file.stat()
-  OpenScan { file, opened_as }
-}
-
-fn OpenScan.fail_if_changed(self) {
-  if @file.stat() != @opened_as { fail @file.error(:changed) }
-}
-
-// This refuses a link, since the scan that it leads to might be in OUT.
-fn read_scan(scans: Path, name: Str) -> List<u8> { io.Folder.open_to_read(scans).read(name) }
-
 // This lets the author see if a dab missed its paint.
 fn print_palette(palette: Palette) {
   print_colors("old", palette.old_dabs)
@@ -198,12 +136,12 @@ fn print_colors(label: Str, colors: [Color]) {
   }
 }
 
-fn print_outcome(outcome: Outcome, speck_size: Size) {
+fn print_outcome(name: Str, outcome: Outcome, speck_size: Size) {
   match outcome {
-    :written(name, summary) => for line in summary.report(name, speck_size) {
+    :written(summary) => for line in summary.report(name, speck_size) {
       Console.print(printf.replace_control_chars(line))
     }
-    :failed(name, reason) => warn("couldn't finish {name}: {reason}")
+    :failed(reason) => warn("couldn't finish {name}: {reason}")
   }
 }
 

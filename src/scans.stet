@@ -1,0 +1,21 @@
+// Reads the files in SCANS. A link is refused, since the scan that it leads to might be in OUT.
+import io
+
+pub fn read_scan(folder: Path, name: Str) -> List<u8> { io.Folder.open_to_read(folder).read(name) }
+
+pub type OpenScan { pub readonly file: io.File, opened_as: io.Stat }
+
+pub fn OpenScan.new(folder: Path, name: Str) -> OpenScan {
+  file = io.Folder.open_to_read(folder).open(name)
+  opened_as = file.stat()
+  OpenScan { file, opened_as }
+}
+
+pub fn OpenScan.fail_if_changed(self) {
+  if @file.stat() != @opened_as { fail @file.error(:changed) }
+}
+
+// This is only for planning. What's wrong with a scan is reported when it's read.
+pub fn likely_size(folder: Path, name: Str) -> Int {
+  (io.stat_no_follow("{folder}/{name}") catch _ { none })?.size else 0
+}
