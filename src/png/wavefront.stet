@@ -65,13 +65,17 @@ simd fn undo_with<channels, has_paeth>(
   }
 
   // Going down a lane is also going back a pixel.
-  (stored_pitch, row_pitch) = (1 + channels * (width - 1), padded_size(width) - 1)
+  (stored_pitch, row_pitch) =
+    (Int(u32(1 + channels * (width - 1))), Int(u32(padded_size(width) - 1)))
   opaque: Pixel = if channels == 3 { 0xff00_0000 } else { 0 }
   var left = octets(_ => 0), corner = octets(_ => 0)
   for x in 0..width + lanes - 1 by lanes {
+    first = 1 + channels * x
+    slanted = stored[first..first + (lanes - 1) * stored_pitch + 64]
     var tile: Tile = [[0; lanes]; lanes]
     for lane in 0..lanes {
-      bytes = load_octets(stored, 1 + channels * x + lane * stored_pitch)
+      stored.prefetch(first + lane * stored_pitch + 160)
+      bytes = load_octets(slanted, lane * stored_pitch)
       tile[lane] = as_words(octets(k => bytes[k / 4 * channels + k % 4]))
     }
 
@@ -94,14 +98,13 @@ simd fn undo_with<channels, has_paeth>(
       (differences, guess) =
         (as_octets(tile[step]), used.guess(left, above, corner, has_paeth == 1))
       (left, corner) = (octets(k => differences[k] +% guess[k]), above)
-      restored = as_words(left)
-      tile[step] = words(k => restored[k] | opaque)
+      pixels = as_words(left)
+      tile[step] = words(k => pixels[k] | opaque)
     }
 
     tile = transposed(tile)
-    for lane in 0..lanes {
-      store_words(edit rows, margin + x + lane * row_pitch, tile[lane])
-    }
+    edit restored = rows[margin + x..margin + x + (lanes - 1) * row_pitch + lanes]
+    for lane in 0..lanes { store_words(edit restored, lane * row_pitch, tile[lane]) }
   }
 }
 

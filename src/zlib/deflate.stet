@@ -131,15 +131,19 @@ fn start_block(sizes: [u8], edit out: BitWriter) -> LiteralCodes {
   codes
 }
 
-// A BitWriter's state while it's in registers.
-data Pen { at: Size, pending: u64, count: u64 }
+// A BitWriter's state while it's in registers: the next bit, and the earlier bits of its byte.
+data Pen { bit: u64, pending: u64 }
 
-// There may be up to 56 bits.
-inline fn Pen.put(edit self, bits: u64, count: u64, edit buffer: [u8]) {
-  (all, total) = (@pending | (bits <<% Int(@count & 63)), @count +% count)
-  buffer.store_le64(@at, all)
-  (@at, @pending, @count) = (@at + Int(total & 56) / 8, all >> Int(total & 56), total & 7)
-}
+// A batch's codes take under 64 KB, so a place in this much room fits 16 bits and needs no guard.
+const batch_size = 32 << 10
+const room_size = (1 << 16) + 8
+
+type Longs = [u64; 8]
+
+// Eight words to write, in order. Some are held back, since a vector that has only just been
+// stored is slow to read a lane at a time.
+data Stores { places: Longs, words: Longs }
+const held_stores = 32
 
 simd fn put_literals(bytes: [u8], codes: LiteralCodes, edit out: BitWriter) {
   simd512.enable()
@@ -149,47 +153,97 @@ simd fn put_literals(bytes: [u8], codes: LiteralCodes, edit out: BitWriter) {
   high = octets(k => u8(codes[k + k / 32 * 192].bits >> 8))
   sizes = octets(k => codes[k + k / 32 * 192].size)
 
-  for batch in bytes.chunks(16 << 10) {
-    out.tape.reserve(2 * batch.size + 8)
-    edit buffer = out.tape.buffer[out.tape.end - out.tape.start..]
-    var pen = Pen { at: 0, pending: out.pending, count: u64(out.pending_count) }
-    whole = batch.size - batch.size % 64
-    for at in 0..whole by 64 {
-      row = load_octets(batch, at)
-      (bits, counts) = joined(
-        octets(k => low[row[k] & 63]),
-        octets(k => high[row[k] & 63]),
-        octets(k => sizes[row[k] & 63]),
-      )
-      var too_long: u64 = 0
-      for k in 0..8 {
-        too_long |= if counts[k] > 56 { u64(1) << k } else { 0 }
+  var stores = [Stores { places: [0; 8], words: [0; 8] }; held_stores]
+  for batch in bytes.chunks(batch_size) {
+    out.tape.reserve(room_size)
+    start = out.tape.end - out.tape.start
+    edit room = out.tape.buffer[start..start + room_size]
+    var pen = Pen { bit: u64(out.pending_count), pending: out.pending }, at: Size = 0
+    while at < batch.size {
+      var held: Size = 0, bit = longs(_ => pen.bit), pending = longs(_ => pen.pending)
+      while held < held_stores and at + 64 <= batch.size {
+        row = load_octets(batch, at)
+        (bits, counts) = joined(
+          octets(k => low[row[k] & 63]),
+          octets(k => high[row[k] & 63]),
+          octets(k => sizes[row[k] & 63]),
+        )
+
+        var too_long: u64 = 0
+        for k in 0..8 {
+          too_long |= if counts[k] > 56 { u64(1) << k } else { 0 }
+        }
+
+        if masks.bitmask_x64(k => row[k] +% 32 >= 64) | too_long != 0 { break }
+        stores[held] = placed(bits, counts, edit bit, edit pending)
+        (at, held) = (at + 64, held + 1)
       }
 
-      if masks.bitmask_x64(k => row[k] +% 32 >= 64) | too_long == 0 {
-        for k in 0..8 { pen.put(bits[k], counts[k], edit buffer) }
-      } else {
-        pen = put_singly(batch[at..at + 64], codes, pen, edit buffer)
+      for i in 0..held {
+        for k in 0..8 {
+          room.store_le64(u16.wrap(stores[i].places[k]), stores[i].words[k])
+        }
+      }
+
+      pen = Pen { bit: bit[0], pending: pending[7] }
+      if held < held_stores {
+        pen = put_singly(batch[at..].first_items(64), codes, pen, edit room)
+        at += 64
       }
     }
 
-    pen = put_singly(batch[whole..], codes, pen, edit buffer)
-    out.tape.end += pen.at
-    (out.pending, out.pending_count) = (pen.pending, Int(pen.count))
+    out.tape.end += Int(pen.bit / 8)
+    (out.pending, out.pending_count) = (pen.pending, Int(pen.bit % 8))
   }
 }
 
-inline fn put_singly(bytes: [u8], codes: LiteralCodes, take pen: Pen, edit buffer: [u8]) -> Pen {
-  for byte in bytes { pen.put(codes[byte].bits, codes[byte].size, edit buffer) }
+// Each lane has from 8 to 56 bits, so it shares its first byte with just the lane before it. The
+// pen's `bit` is in every lane, and its `pending` in the last.
+inline fn placed(bits: Longs, counts: Longs, edit bit: Longs, edit pending: Longs) -> Stores {
+  sums = plus_earlier(plus_earlier(plus_earlier(counts, 1), 2), 4)
+  starts = longs(k => bit[k] +% sums[k] -% counts[k])
+  shifted = longs(k => bits[k] <<% Int(starts[k] & 7))
+  left_over = longs(k => shifted[k] >> Int(((starts[k] & 7) +% counts[k]) & 56))
+  carried = longs(k => if k == 0 { pending[7] } else { left_over[(k + 7) % 8] })
+  (bit, pending) = (longs(k => bit[k] +% sums[7]), left_over)
+  Stores { places: longs(k => starts[k] >> 3), words: longs(k => shifted[k] | carried[k]) }
+}
+
+inline fn plus_earlier(row: Longs, gap: Int) -> Longs {
+  earlier = longs(k => if k < gap { 0 } else { row[(k + 8 - gap) % 8] })
+  longs(k => row[k] +% earlier[k])
+}
+
+fn put_singly(bytes: [u8], codes: LiteralCodes, start: Pen, edit room: [u8]) -> Pen {
+  require room.size == room_size
+
+  var pen = start
+  for at in 0..bytes.size - 2 by 3 {
+    (first, second, third) = (codes[bytes[at]], codes[bytes[at + 1]], codes[bytes[at + 2]])
+    rest = second.bits | (u64(third.bits) << second.size)
+    pen.put(
+      first.bits | (rest << first.size),
+      u64(first.size) + second.size + third.size,
+      edit room,
+    )
+  }
+
+  for byte in bytes.last_items(bytes.size % 3) {
+    pen.put(codes[byte].bits, codes[byte].size, edit room)
+  }
+
   pen
 }
 
+inline fn Pen.put(edit self, bits: u64, count: u64, edit room: [u8]) {
+  used = @bit & 7
+  all = @pending | (bits <<% Int(used))
+  room.store_le64(u16.wrap(@bit >> 3), all)
+  (@bit, @pending) = (@bit + count, all >> Int((used + count) & 56))
+}
+
 // Joins each eight codes end to end. Where they don't fit, the count of their bits is over 56.
-inline fn joined(
-  low_bytes: Octets,
-  high_bytes: Octets,
-  size_bytes: Octets,
-) -> ([u64; 8], [u64; 8]) {
+inline fn joined(low_bytes: Octets, high_bytes: Octets, size_bytes: Octets) -> (Longs, Longs) {
   (low, high, sizes) = (as_words(low_bytes), as_words(high_bytes), as_words(size_bytes))
   pair_sizes = words(k => sizes[k] +% (sizes[k] >> 8))
   fours = words(k => {
@@ -206,18 +260,19 @@ inline fn joined(
   }))
 
   pairs = as_longs(fours)
-  var bits = [u64(0); 8], counts = [u64(0); 8]
-  for k in 0..8 {
-    bits[k] = (pairs[k] & 0xffff_ffff) | ((pairs[k] >> 32) <<% Int(four_sizes[k] & 63))
-    counts[k] = (four_sizes[k] & 63) +% (four_sizes[k] >> 32)
-  }
-
-  (bits, counts)
+  (
+    longs(k => (pairs[k] & 0xffff_ffff) | ((pairs[k] >> 32) <<% Int(four_sizes[k] & 63))),
+    longs(k => (four_sizes[k] & 63) +% (four_sizes[k] >> 32)),
+  )
 }
 
-inline fn as_longs(row: Words) -> [u64; 8] {
+inline fn longs(lane: fn(Int) -> u64) -> Longs {
+  var row: Longs = [0; 8]
+  for k in 0..8 { row[k] = lane(k) }
+  row
+}
+
+inline fn as_longs(row: Words) -> Longs {
   bytes = as_octets(row)
-  var longs = [u64(0); 8]
-  for k in 0..8 { longs[k] = bytes.load_le64(8 * k) }
-  longs
+  longs(k => bytes.load_le64(8 * k))
 }

@@ -15,7 +15,8 @@ pub const size_code_order: [u8; 19] = [
 ]
 
 // Some bits as they lie in the stream, with the first one lowest.
-pub data Code { bits: u16 = 0, size: u8 = 0 }
+pub data Code { bits: u16 = 0, size: CodeSize = 0 }
+pub type CodeSize = u8 where it <= max_code_size
 
 // Returns at least 57 bits from this bit of the input.
 pub inline fn bits_at(input: [u8], bit: Size) -> u64 { input.load_le64(bit >> 3) >> (bit & 7) }

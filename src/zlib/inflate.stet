@@ -55,8 +55,8 @@ pub fn Inflater.is_finished(self) -> Bool { @place is :after_blocks }
 // Lets go of the stream as far as the last mark that isn't after this position of the output.
 pub fn Inflater.release(edit self, position: Size) {
   @marks.remove_range(0, @marks.partition_point(mark => mark.position <= position) - 1)
-  @input.needed = @marks[0].bit / 8
-  @output.needed = min(@marks[0].position, max(@output.end - window_size, 0))
+  @input.release(@marks[0].bit / 8)
+  @output.release(min(@marks[0].position, max(@output.end - window_size, 0)))
 }
 
 // How well the part that hasn't been released was packed.

@@ -30,7 +30,7 @@ inline fn row_of(lane: fn(Int) -> u32) -> Row {
 // The scouts run for `lanes` tokens at a time, and then any that's stuck is helped over a few more.
 const helped_tokens = 3
 const max_legs = 48
-const trail_size = max_legs * (lanes + helped_tokens) + 2 * lanes
+const trail_size = max_legs * (lanes + helped_tokens) + tokens.planned_at_once
 
 // They see this many bytes. Even the last one can't leave those, at 6 bytes to a token.
 pub const view_size = 1 << 16

@@ -75,6 +75,6 @@ fn Splicer.pack(edit self, bytes: [u8], source: Inflater) {
 }
 
 // Returns what has been written since `clear_output`.
-pub fn Splicer.output(self) -> [u8] { @out.tape.between(@out.tape.needed, @out.tape.end) }
+pub fn Splicer.output(self) -> [u8] { @out.tape.between(@out.tape.start, @out.tape.end) }
 
-pub fn Splicer.clear_output(edit self) { @out.tape.clear() }
+pub fn Splicer.clear_output(edit self) { @out.tape.release(@out.tape.end) }

@@ -3,7 +3,6 @@
 import hint
 import masks
 import cpu/simd512
-import ../wide { Words, lanes, load_words, words }
 import ./format { Unreadable, max_match, window_size }
 import ./tape { Tape }
 
@@ -34,12 +33,13 @@ pub type Moves {
   to: [u16; max_moves] = [0; max_moves],
 }
 
+pub const planned_at_once = 32
 const max_moves = 512
 const moves_reach = (1 << 16) + 16
 
 pub fn Moves.new() -> Moves { Moves {} }
 
-// Adds the bytes of the first `count` tokens. A vector's worth of words has to follow them.
+// Adds the bytes of the first `count` tokens. At least `planned_at_once` more have to follow them.
 pub simd fn Moves.expand(
   edit self,
   literals: [u32],
@@ -54,7 +54,7 @@ pub simd fn Moves.expand(
     origin = max(output.end - output.start - window_size, 0)
     start = output.end - output.start - origin
     (planned, end) =
-      @plan(literals[done..], repeats[done..], min(count - done, max_moves - 1), u32(start))
+      @plan(literals[done..], repeats[done..], min(count - done, max_moves - 1), u16(start))
     @run(literals[done..done + planned], edit output.buffer[origin..origin + moves_reach])
     output.end += end - start
     done += planned
@@ -76,40 +76,56 @@ inline fn Moves.plan(
   literals: [u32],
   repeats: [u32],
   count: Size,
-  start: u32,
+  start: u16,
 ) -> (Size, Size) {
-  var first: Size = 0, before = words(_ => start)
+  var first: Size = 0, before = halves(_ => start)
   loop {
-    (literal, repeat) = (load_words(literals, first), load_words(repeats, first))
-    sizes = words(k => (literal[k] >> count_shift) +% (repeat[k] & 0xffff))
-    sums = running_sums(sizes)
-    to = words(k => before[k] +% sums[k] -% (repeat[k] & 0xffff))
-    store_halves(edit @literals, first, words(k => to[k] -% (literal[k] >> count_shift)))
-    store_halves(edit @from, first, words(k => to[k] -% (repeat[k] >> 16)))
+    tops = halves_of(literals, first, 1)
+    (size, distance) = (halves_of(repeats, first, 0), halves_of(repeats, first, 1))
+    literal_count = halves(k => tops[k] >> (count_shift - 16))
+    sums = running_sums(halves(k => literal_count[k] +% size[k]))
+    to = halves(k => before[k] +% sums[k] -% size[k])
+    store_halves(edit @literals, first, halves(k => to[k] -% literal_count[k]))
+    store_halves(edit @from, first, halves(k => to[k] -% distance[k]))
     store_halves(edit @to, first, to)
-    hard = masks.bitmask_x16(k => (not is_short(repeat[k])) | (repeat[k] >> 16 > to[k]))
-    if hard != 0 or first + lanes > count {
+    hard = masks.bitmask_x32(k => (size[k] > min(distance[k], 16)) | (distance[k] > to[k]))
+    if hard != 0 or first + planned_at_once > count {
       planned = min(first + hard.trailing_zeros(), count)
       return (planned, @literals[planned])
     }
 
-    before = words(k => before[k] +% sums[lanes - 1])
-    first += lanes
+    before = halves(k => before[k] +% sums[planned_at_once - 1])
+    first += planned_at_once
   }
 }
 
-inline fn running_sums(row: Words) -> Words {
-  plus_earlier(plus_earlier(plus_earlier(plus_earlier(row, 1), 2), 4), 8)
+type Halves = [u16; planned_at_once]
+
+inline fn halves(lane: fn(Int) -> u16) -> Halves {
+  var row: Halves = [0; planned_at_once]
+  for k in 0..planned_at_once { row[k] = lane(k) }
+  row
 }
 
-inline fn plus_earlier(row: Words, gap: Int) -> Words {
-  earlier = words(k => if k < gap { 0 } else { row[(k + lanes - gap) % lanes] })
-  words(k => row[k] +% earlier[k])
+// Takes the low half (0) or the high half (1) of each word.
+inline fn halves_of(words: [u32], first: Size, half: Int) -> Halves {
+  part = words[first..first + planned_at_once]
+  halves(k => u16.wrap(part[k] >> (16 * half)))
 }
 
-inline fn store_halves(edit halves: [u16], at: Size, row: Words) {
-  edit part = halves[at..at + lanes]
-  for k in 0..lanes { part[k] = u16.wrap(row[k]) }
+inline fn running_sums(row: Halves) -> Halves {
+  plus_earlier(plus_earlier(plus_earlier(plus_earlier(plus_earlier(row, 1), 2), 4), 8), 16)
+}
+
+inline fn plus_earlier(row: Halves, gap: Int) -> Halves {
+  earlier =
+    halves(k => if k < gap { 0 } else { row[(k + planned_at_once - gap) % planned_at_once] })
+  halves(k => row[k] +% earlier[k])
+}
+
+inline fn store_halves(edit places: [u16], first: Size, row: Halves) {
+  edit part = places[first..first + planned_at_once]
+  for k in 0..planned_at_once { part[k] = row[k] }
 }
 
 fn Moves.run(self, literals: [u32], edit bytes: [u8]) {

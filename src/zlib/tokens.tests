@@ -23,7 +23,7 @@ test "moves give the bytes that copying one at a time does" (count: u16, seed: u
     all.push(token)
   }
 
-  padded = all + List.filled(lanes, Token { literals: 0, repeat: 0 })
+  padded = all + List.filled(planned_at_once, Token { literals: 0, repeat: 0 })
   var moves = Moves(), output = Tape {}
   moves.expand(
     padded.map(token => token.literals),
@@ -37,8 +37,8 @@ test "moves give the bytes that copying one at a time does" (count: u16, seed: u
 test "a match can't reach back before the stream" {
   var moves = Moves(), output = Tape {}
   expect moves.expand(
-    [3 << count_shift; 17],
-    [(4 << 16) | 3; 17],
+    [3 << count_shift; 33],
+    [(4 << 16) | 3; 33],
     1,
     edit output,
   ) fails Unreadable {}
