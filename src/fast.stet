@@ -6,6 +6,7 @@ import ./color { Color, Pixel }
 import ./paint { Paint, Ramp, full_strength, max_strength }
 import ./plain
 import ./plan { Difference, FadeBits, Plan, Shift, contested_strength, similar_strength }
+import ./sieve { Sieve, run_size }
 import ./wide { Words, lanes, load_words, store_words, words }
 
 // A number for each pixel of a block. Arithmetic on rows uses the wrapping operators only because
@@ -19,6 +20,7 @@ pub type Kernel {
   protected: List<PackedRamp>,
   shift: Shift,
   fade_bits: FadeBits,
+  sieve: Sieve,
 }
 
 type PackedPaint { amount: PackedRamp, dabs: List<PackedDab> }
@@ -38,6 +40,7 @@ pub fn Kernel.new(plan: Plan) -> Kernel {
     protected: plan.protected.map(distance_ramp),
     shift: plan.shift,
     fade_bits: plan.fade_bits,
+    sieve: Sieve(plan),
   }
 }
 
@@ -112,14 +115,20 @@ pub simd fn Kernel.recolor(self, edit pixels: [Pixel]) -> Size {
 
 pub simd fn Kernel.mark_similar(self, pixels: [Pixel], edit marks: [u16]) {
   simd512.enable()
-  for i in 0..marks.size {
-    weights = @weights_of(block_at(pixels, i * lanes), similar_strength - 1)
-    marks[i] = masks.bitmask_x16(k => max(weights[k], 0 -% weights[k]) >= similar_strength)
+  marks.fill(0)
+  for start in 0..pixels.size by run_size {
+    end = start + run_size
+    if end <= pixels.size and not @sieve.may_have_similar(pixels[start..end]) { continue }
+    for at in start..min(end, pixels.size) by lanes {
+      weights = @weights_of(block_at(pixels, at), similar_strength - 1)
+      marks[at / lanes] =
+        masks.bitmask_x16(k => max(weights[k], 0 -% weights[k]) >= similar_strength)
+    }
   }
 }
 
 // The last block is filled up with transparent pixels.
-pub inline fn block_at(pixels: [Pixel], at: Size) -> Words {
+inline fn block_at(pixels: [Pixel], at: Size) -> Words {
   if at + lanes <= pixels.size { return load_words(pixels, at) }
   var block: Words = [0; lanes]
   block[..pixels.size - at].copy_from(pixels[at..])

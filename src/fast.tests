@@ -46,3 +46,10 @@ test "matches the plain version whatever is left after the last whole block" {
     expect_same_pixels(pixels_near(chosen, count, 1), Plan(chosen))
   }
 }
+
+test "matches the plain version on paper with one spot of paint" {
+  plan = Plan(Palette { old_dabs: [red], new_dabs: [yellow], is_swap: true })
+  var pixels = List.filled(2 * run_size + 3, white.pixel())
+  pixels[each(0, run_size - 1, run_size, 2 * run_size + 2)] = each(red, yellow).pixel()
+  expect_same_pixels(pixels, plan)
+}

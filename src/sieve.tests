@@ -1,0 +1,27 @@
+import random
+import ./color { Color }
+import ./palette { black, blue, ink, mix, paper, red, skin, white, yellow }
+import ./plain
+import ./plan { Palette }
+
+test "a run with even one similar pixel gets through" (chosen: Palette, ground: Color, seed: u64) {
+  var rng = random.new(seed)
+  (plan, paints) = (Plan(chosen), chosen.old_dabs + chosen.new_dabs)
+  sieve = Sieve(plan)
+  for percent in 0..=100 by 2 {
+    color = mix(paints[rng.below(paints.size)], [ground, black, white][rng.below(3)], percent)
+    var run = [[color, ground][rng.below(2)].pixel(); run_size], marks = [u16(0)]
+    run[rng.below(run_size)] = color.pixel()
+    plain.mark_similar([color.pixel()], plan, edit marks)
+    expect marks[0] == 0 or sieve.may_have_similar(run)
+  }
+}
+
+test "grainy paper, ink and other paints don't" {
+  (color, plan) = (
+    each(paper, ink, skin, blue),
+    Plan(Palette { old_dabs: [red], new_dabs: [yellow], is_swap: true }),
+  )
+  run = List.filled_by(run_size, i => mix(color, [black, white][i % 2], 98).pixel())
+  expect not Sieve(plan).may_have_similar(run)
+}
