@@ -12,14 +12,20 @@ const cell_size = 8
 
 pub data Patch { bounds: Rect, pixel_count: Size }
 
+// It holds one row of cells at a time. Patches are numbered as they're first met, and when two turn
+// out to touch, the later one is merged into the earlier.
 pub type Finder {
   width: Size,
   height: Size,
-  columns: Size,
-  rows: Size,
-  counts: List<u8>,
   marks: List<u16>,
+  counts: List<u8>,
+  runs_above: List<Run> = [],
+  found: List<Patch> = [],
+  merged_into: List<Size> = [],  // A patch that hasn't been merged has its own number here.
 }
+
+// The cells of one row from `start` to just before `end`, none of which is empty.
+type Run { start: Size, end: Size, patch: Size }
 
 pub fn find(page: Picture, boxes: [Rect], engine: Engine) -> List<Patch> {
   var finder = Finder(page.width, page.height())
@@ -28,13 +34,17 @@ pub fn find(page: Picture, boxes: [Rect], engine: Engine) -> List<Patch> {
 }
 
 pub fn Finder.new(width: Size, height: Size) -> Finder {
-  columns = 2 * width.ceil_div(lanes)
-  Finder { width, height, columns, rows: 0, counts: [], marks: List.filled(columns / 2, u16(0)) }
+  blocks = width.ceil_div(lanes)
+  Finder {
+    width,
+    height,
+    marks: List.filled(blocks, u16(0)),
+    counts: List.filled(2 * blocks, u8(0)),
+  }
 }
 
+// Rows have to come in order.
 pub fn Finder.add_row(edit self, pixels: [Pixel], y: Size, boxes: [Rect], engine: Engine) {
-  @rows = y / cell_size + 1
-  @counts.grow_to(@rows * @columns, 0)
   var start: Size = 0
   for span in boxed_spans(boxes, y, @width) {
     @count_similar(pixels[..span.start], start, engine)
@@ -42,9 +52,10 @@ pub fn Finder.add_row(edit self, pixels: [Pixel], y: Size, boxes: [Rect], engine
   }
 
   @count_similar(pixels, start, engine)
+  if (y + 1) % cell_size == 0 or y + 1 == @height { @finish_cells(y - y % cell_size, y + 1) }
 }
 
-// Counts the pixels from `start` on, in the last row of cells.
+// Counts the pixels from `start` on.
 simd fn Finder.count_similar(edit self, pixels: [Pixel], start: Size, engine: Engine) {
   if start == pixels.size { return }
   first = start / lanes
@@ -52,49 +63,75 @@ simd fn Finder.count_similar(edit self, pixels: [Pixel], start: Size, engine: En
   engine.mark_similar(pixels[first * lanes..], edit marks)
   marks[0] &= u16.max_value() <<% (start % lanes)
 
-  edit counts = @counts.last_items(@columns - 2 * first)[..2 * marks.size]
+  edit counts = @counts[2 * first..2 * (first + marks.size)]
   for i, mark in marks {
     counts[2 * i] += u8((mark & 0xff).count_ones())
     counts[2 * i + 1] += u8((mark >> 8).count_ones())
   }
 }
 
-// Returns the largest patch first.
-pub fn Finder.patches(edit self) -> List<Patch> {
-  var patches = List<Patch>()
-  for row in 0..@rows {
-    for column in 0..@columns {
-      if @counts[row * @columns + column] > 0 { patches.push(@take_patch(column, row)) }
+// Adds the row of cells to the patches, and empties it.
+fn Finder.finish_cells(edit self, top: Size, bottom: Size) {
+  var runs = List<Run>(), end: Size = 0, passed: Size = 0
+  while @counts[end..].find_where(count => count > 0) is some(gap) {
+    start = end + gap
+    end = start + @counts[start..].find_or_end(0)
+    part = Patch {
+      bounds: Rect { left: start * cell_size, top, right: min(end * cell_size, @width), bottom },
+      pixel_count: @counts[start..end].sum(count => Int(count)),
     }
+
+    // Cells touch even at a corner.
+    while passed < @runs_above.size and @runs_above[passed].end < start { passed += 1 }
+    touching = @runs_above[passed..].partition_point(run => run.start <= end)
+    neighbors = @runs_above[passed..passed + touching].map(run => run.patch)
+    runs.push(Run { start, end, patch: @join(part, neighbors) })
+  }
+
+  @runs_above = runs
+  @counts.fill(0)
+}
+
+// Makes one patch of a new part and its neighbors, and returns its number.
+fn Finder.join(edit self, part: Patch, neighbors: [Size]) -> Size {
+  earliest = neighbors.map(neighbor => @current_number(neighbor)).min() else {
+    @merged_into.push(@found.size)
+    @found.push(part)
+    return @found.size - 1
+  }
+
+  @found[earliest].add(part)
+  for neighbor in neighbors {
+    number = @current_number(neighbor)
+    if number != earliest { @found[earliest].add(@found[number]) }
+    @merged_into[number] = earliest
+  }
+
+  earliest
+}
+
+// It shortens the chain of merges as it follows it.
+fn Finder.current_number(edit self, first_number: Size) -> Size {
+  var number = first_number
+  while @merged_into[number] != number {
+    @merged_into[number] = @merged_into[@merged_into[number]]
+    number = @merged_into[number]
+  }
+
+  number
+}
+
+fn Patch.add(edit self, other: Patch) {
+  @bounds = @bounds.union(other.bounds)
+  @pixel_count += other.pixel_count
+}
+
+// Returns the largest patch first.
+pub fn Finder.patches(self) -> List<Patch> {
+  var patches = List<Patch>()
+  for number, patch in @found {
+    if @merged_into[number] == number { patches.push(patch) }
   }
 
   patches.sorted_by(patch => -patch.pixel_count)
-}
-
-// Empties a cell and all that are connected to it, and returns them as a patch.
-fn Finder.take_patch(edit self, first_column: Size, first_row: Size) -> Patch {
-  var pixel_count = @take_count(first_column, first_row)
-  var bounds = @cell_bounds(first_column, first_row)
-  var pending: List<(Size, Size)> = [(first_column, first_row)]
-  while pending.pop() is some((column, row)) {
-    bounds = bounds.union(@cell_bounds(column, row))
-    for near_row in max(row - 1, 0)..min(row + 2, @rows) {
-      for near_column in max(column - 1, 0)..min(column + 2, @columns) {
-        count = @take_count(near_column, near_row)
-        if count > 0 { pending.push((near_column, near_row)) }
-        pixel_count += count
-      }
-    }
-  }
-
-  Patch { bounds, pixel_count }
-}
-
-fn Finder.take_count(edit self, column: Size, row: Size) -> Size {
-  replace(edit @counts[row * @columns + column], 0)
-}
-
-fn Finder.cell_bounds(self, column: Size, row: Size) -> Rect {
-  (left, top) = (column * cell_size, row * cell_size)
-  Rect { left, top, right: min(left + cell_size, @width), bottom: min(top + cell_size, @height) }
 }

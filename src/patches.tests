@@ -1,3 +1,4 @@
+import random
 import ./engine { Version }
 import ./palette { drawn, red, yellow }
 import ./plan { Palette, Plan }
@@ -46,4 +47,70 @@ test "each missed pixel is counted once, and boxing the patches leaves none" (
   patches = find(page, boxes, engine)
   expect patches.sum(patch => patch.pixel_count) == missed.size
   expect find(page, boxes + patches.map(patch => patch.bounds), engine).is_empty()
+}
+
+test "finds the patches that flooding a whole grid does, in the same order" (count: u8, seed: u64) {
+  var rng = random.new(seed), page = drawn(List.filled(100, ".".repeat(150)))
+  for _ in 0..count { page.rows[rng.below(100)][rng.below(150)] = red.pixel() }
+  expect find(page, [], Engine(:simd, red_to_yellow())) == plain_find(page)
+}
+
+type Grid { columns: Size, rows: Size, counts: List<u8> }
+
+fn plain_find(page: Picture) -> List<Patch> {
+  var grid = count_red(page), patches = List<Patch>()
+  for row in 0..grid.rows {
+    for column in 0..grid.columns {
+      if grid.counts[row * grid.columns + column] > 0 {
+        patches.push(grid.take_patch(column, row, page))
+      }
+    }
+  }
+
+  patches.sorted_by(patch => -patch.pixel_count)
+}
+
+fn count_red(page: Picture) -> Grid {
+  (columns, rows) = (page.width.ceil_div(cell_size), page.height().ceil_div(cell_size))
+  var counts = List.filled(columns * rows, u8(0))
+  for y, pixels in page.rows {
+    for x, pixel in pixels {
+      if pixel == red.pixel() { counts[y / cell_size * columns + x / cell_size] += 1 }
+    }
+  }
+
+  Grid { columns, rows, counts }
+}
+
+// Empties a cell and all that are connected to it, and returns them as a patch.
+fn Grid.take_patch(edit self, first_column: Size, first_row: Size, page: Picture) -> Patch {
+  var pixel_count = @take_count(first_column, first_row)
+  var bounds = cell_bounds(first_column, first_row, page)
+  var pending: List<(Size, Size)> = [(first_column, first_row)]
+  while pending.pop() is some((column, row)) {
+    bounds = bounds.union(cell_bounds(column, row, page))
+    for near_row in max(row - 1, 0)..min(row + 2, @rows) {
+      for near_column in max(column - 1, 0)..min(column + 2, @columns) {
+        count = @take_count(near_column, near_row)
+        if count > 0 { pending.push((near_column, near_row)) }
+        pixel_count += count
+      }
+    }
+  }
+
+  Patch { bounds, pixel_count }
+}
+
+fn Grid.take_count(edit self, column: Size, row: Size) -> Size {
+  replace(edit @counts[row * @columns + column], 0)
+}
+
+fn cell_bounds(column: Size, row: Size, page: Picture) -> Rect {
+  (left, top) = (column * cell_size, row * cell_size)
+  Rect {
+    left,
+    top,
+    right: min(left + cell_size, page.width),
+    bottom: min(top + cell_size, page.height()),
+  }
 }
