@@ -1,7 +1,9 @@
-// Writes a book's new pages on all cores. When a page has only the disk left to wait for, its
-// thread hands the core over to a new one.
+// Writes a book's new pages on all cores. A core's tasks take turns to compute, so that it can
+// start on one page while others wait for the disk.
 import cores
 import io
+import queue { Queue }
+import tasks
 import ./engine { Engine }
 import ./page { Summary }
 import ./recipe { PageBox }
@@ -12,13 +14,11 @@ pub data Folders { scans: Path, out: Path }
 pub data Book { folders: Folders, names: List<Text>, boxes: List<PageBox> }
 pub type Outcome = written(Summary) | failed(reason: Text)
 
-// With this many threads for each core, it's the disk that's holding things up.
-const threads_per_core = 3
+// If this many pages are waiting, it's the disk that's holding things up.
+const tasks_per_core = 4
 
-// A thread takes pages until it has handed this over.
-unique type Turn { is_handed_over: Bool = false }
+type Turn {}
 
-locked port Workers = cores.Crew<Turn>
 locked port Pages = Pile { take_next, record, sorted_outcomes }
 
 type Pile { waiting: List<Text>, outcomes: List<(Text, Outcome)> = [] }
@@ -38,35 +38,42 @@ pub fn Book.write(self, engine: Engine) -> List<(Text, Outcome)> {
   // The largest is taken first, so that a spread doesn't run on alone at the end.
   waiting =
     @names.map(name => (likely_size(@folders.scans, name), name)).sorted().map(pair => pair.1)
-  max_threads = min(threads_per_core * cores.count(), cores.most_threads)
-  with Pages = Pile { waiting }, Workers = cores.Crew<Turn>.new(max_threads) {
-    cores.with_threads(
-      Workers,
-      () => {
-        for _ in 1..min(cores.count(), @names.size) { _ = Workers.start(Turn {}) }
-        @work(Turn {}, engine)
-      },
-      turn => @work(turn, engine),
-    )
-
+  with Pages = Pile { waiting } {
+    cores.each(min(cores.count(), @names.size), _ => @work_on_core(engine))
     Pages.sorted_outcomes()
   }
 }
 
-fn Book.work(self, take turn: Turn, engine: Engine) {
-  while not turn.is_handed_over and Pages.take_next() is some(name) {
-    outcome = Outcome.written(@write_page(name, engine, edit turn)) catch e {
-      Outcome.failed("{e}")
-    }
+fn Book.work_on_core(self, engine: Engine) {
+  Queue<Turn>.new(1).with_handle(turns => {
+    _ = queue.try_put(turns, Turn {})
+    tasks.each_index(tasks_per_core, _ => {
+      while queue.pop(turns) is :ok(turn) and Pages.take_next() is some(name) {
+        var held: Turn? = copy turn
+        outcome = Outcome.written(
+          @write_page(name, engine, () => pass_on(edit held, turns))
+        ) catch e {
+          Outcome.failed("{e}")
+        }
 
-    Pages.record(name, outcome)
-  }
+        pass_on(edit held, turns)
+        Pages.record(name, outcome)
+      }
+
+      queue.close(turns)
+    })
+  })
 }
 
-fn Book.write_page(self, name: Str, engine: Engine, edit turn: Turn) -> Summary {
+fn pass_on(edit held: Turn?, turns: fn(take queue.Request<Turn>) -> queue.Response<Turn>) {
+  if held.take() is some(turn) { _ = queue.try_put(turns, turn) }
+}
+
+// It calls `end_turn` once it has only waiting left.
+fn Book.write_page(self, name: Str, engine: Engine, end_turn: fn()) -> Summary {
   boxes = @boxes.filter(box => box.page == name)
   out: Path = "{@folders.out}/{name}"
-  stream_page(OpenScan(@folders.scans, name), out, boxes, engine, edit turn) catch e {
+  stream_page(OpenScan(@folders.scans, name), out, boxes, engine, end_turn) catch e {
     // After a failed sync, even a save that succeeds may not last.
     if e is io.Error(error) and error.reason is not :changed { fail error }
 
@@ -85,32 +92,32 @@ fn stream_page(
   out: Path,
   boxes: [PageBox],
   engine: Engine,
-  edit turn: Turn,
+  end_turn: fn(),
 ) -> Summary {
   var summary = Summary { changed_count: 0, missed: [] }
   if boxes.is_empty() {
     summary = streamed.survey((at, edit into) => scan.file.read_at(at, edit into), engine)
   } else {
-    save(scan, out, edit turn, add => {
+    save(scan, out, end_turn, add => {
       summary =
         streamed.recolor((at, edit into) => scan.file.read_at(at, edit into), boxes, engine, add)
       if summary.changed_count == 0 { fail Unchanged {} }
     }) catch Unchanged(_) {}
   }
 
-  if summary.changed_count == 0 { save(scan, out, edit turn, add => scan.file.read_with(add)) }
+  if summary.changed_count == 0 { save(scan, out, end_turn, add => scan.file.read_with(add)) }
   summary
 }
 
 fn save<E>(
   scan: OpenScan,
   out: Path,
-  edit turn: Turn,
+  end_turn: fn(),
   fill: fn(fn([u8]) fails io.Error) fails E | io.Error,
 ) {
   io.save_with(out, add => {
     fill(add)
     scan.fail_if_changed()
-    turn.is_handed_over = Workers.start(Turn {})
+    end_turn()
   })
 }

@@ -5,7 +5,7 @@ import server/scenarios {
 }
 import ./palette { drawn }
 import ./picture { Picture }
-import ./png/files { png_of }
+import ./png/files { Parts, png_of }
 
 const usual_recipe = "old a.png 0 0\nnew #e8b820\nbox a.png 0 0 6 1\nspeck 0\n"
 
@@ -100,6 +100,37 @@ test "every page is written even if nobody reads the report" with scenarios {
     process.close_output()
     expect process.wait_for_exit(1m) == 141
     expect picture_at("out/a.png") is not none and picture_at("out/b.PNG") is not none
+  })
+}
+
+test "with more pages than tasks, each is written, and they're reported in order" with scenarios {
+  names = List.filled_by(20, i => "p{i.zero_pad(2)}.png")
+  with_book(usual_recipe + names.map(name => "box {name} 0 0 99 1\n").join(""), () => {
+    for i, name in names {
+      write_file("scans/{name}", png_of(drawn(["r#".repeat(i + 2)])))
+    }
+
+    expect run_command("recipe scans out").stdout.lines().last_items(20).join("\n")
+      == List.filled_by(20, i => "{names[i]}: {i + 2} pixels changed").join("\n")
+
+    for i, name in names {
+      expect picture_at("out/{name}") == drawn(["y#".repeat(i + 2)])
+    }
+  })
+}
+
+test "a scan that can't be read in bands still gives its dab and its page" with scenarios {
+  with_book(usual_recipe, () => {
+    indexed = Parts {
+      width: 2,
+      color_type: 3,
+      others: [("PLTE", [192, 48, 42])],
+      stored: [0, 0, 0],
+    }
+
+    write_file("scans/a.png", indexed.file())
+    expect run_command("recipe scans out").exit_code == 0
+    expect picture_at("out/a.png") == drawn(["yy"])
   })
 }
 

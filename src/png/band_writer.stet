@@ -5,6 +5,9 @@ import ./bands { Bands }
 import ./chunks
 import ./wavefront
 
+// A wide band is packed in pieces of at most this many bytes, or else a row, to stay in the cache.
+const piece_size = 192 << 10
+
 pub type BandWriter {
   splicer: Splicer,
   stored: List<u8> = [],
@@ -24,18 +27,24 @@ pub fn BandWriter.note_edit(edit self, y: Size) { @edited = (@edited?.0 else y, 
 pub fn BandWriter.write_band<E>(edit self, bands: Bands, add: fn([u8]) fails E) {
   if @edited is some((first, last)) {
     end = min(last + 1, bands.bottom)
-    size = bands.position(end - first)
-    @stored.grow_to(size + wavefront.overrun, 0)
-    for y in first..end {
-      bands.store_row(y, edit @stored[bands.position(y - first)..])
+    rows_at_once = max(piece_size / bands.position(1), 1)
+    for top in first..end by rows_at_once {
+      @replace_rows(top, min(top + rows_at_once, end), bands)
+      @write_chunks(add)
     }
 
-    @splicer.replace(bands.position(first), @stored[..size], bands.inflater)
     @edited = if last < bands.bottom { none } else { (last, last) }
   }
 
   @splicer.keep_until(bands.position(bands.bottom), bands.inflater)
   @write_chunks(add)
+}
+
+fn BandWriter.replace_rows(edit self, top: Size, bottom: Size, bands: Bands) {
+  size = bands.position(bottom - top)
+  @stored.grow_to(size + wavefront.overrun, 0)
+  for y in top..bottom { bands.store_row(y, edit @stored[bands.position(y - top)..]) }
+  @splicer.replace(bands.position(top), @stored[..size], bands.inflater)
 }
 
 pub fn BandWriter.finish<E>(edit self, bands: Bands, add: fn([u8]) fails E) {
