@@ -3,22 +3,16 @@ import ./format {
   Code, Huffman, Unreadable, bits_at, end_of_block, low_bits, max_code_size, min_match,
   size_code_order,
 }
+import ./tape { Tape }
 import ./tokens { Token, bit_count, bits_shift, count_shift, no_match }
 
 // The tables are indexed by this many of the next bits.
 pub const symbol_bits = 11
 pub const distance_bits = 10
 
-// Long codes start with a run of ones. After this many, the next bits index a table of their own,
-// which follows the short codes' table.
-pub const run_bits = 5
-pub const long_bits = max_code_size - run_bits
-pub const run_of_ones = (1 << run_bits) - 1
-
 // An entry is laid out like a token's literals. If it has this flag, it ends in a match, and its
 // third byte is that match's size, less `min_match`. It's 0 if the table can't tell.
-pub type SymbolTable = [u32; symbol_table_size]
-pub const symbol_table_size = (1 << symbol_bits) + (1 << long_bits)
+pub type SymbolTable = [u32; 1 << symbol_bits]
 pub const match_flag: u32 = 1 << 29
 
 // From the top, an entry has the least distance (16 bits), the size of the code with its extra
@@ -27,7 +21,7 @@ pub type DistanceTable = [u32; 1 << distance_bits]
 const unknown_distance: u32 = 33 << 8  // That's more bits than a scout can take at once.
 
 pub type Codes {
-  symbols: Huffman,
+  pub readonly symbols: Huffman,
   distances: Huffman,
   pub readonly symbol_table: SymbolTable,
   pub readonly distance_table: DistanceTable,
@@ -54,7 +48,7 @@ pub fn Codes.new() -> Codes {
   Codes {
     symbols: Huffman([]),
     distances: Huffman([]),
-    symbol_table: [0; symbol_table_size],
+    symbol_table: [0; 1 << symbol_bits],
     distance_table: [0; 1 << distance_bits],
   }
 }
@@ -137,11 +131,14 @@ fn read_sizes(input: [u8], start: Size, huffman: Huffman, edit sizes: [u8]) -> S
 
 fn Codes.use(edit self, symbols: Huffman, distances: Huffman) {
   (@symbols, @distances) = (symbols, distances)
-  fill_symbols(
-    edit @symbol_table[..1 << symbol_bits],
-    edit @symbol_table[1 << symbol_bits..],
-    symbols,
-  )
+  tabulate(edit @symbol_table, symbols, 0, (symbol, size) => {
+    if symbol < end_of_block { literal(symbol, size) } else { 0 }
+  })
+
+  each_entry(symbols, symbol_bits, (bits, size, entry) => {
+    if entry & match_flag != 0 { fill(edit @symbol_table, bits, size, entry) }
+  })
+
   tabulate(edit @distance_table, distances, unknown_distance, (symbol, size) => {
     range = distance_ranges.get(symbol) else return unknown_distance
     (u32(range.least) << 16) | (u32(size + range.extra) << 8) | size
@@ -172,46 +169,26 @@ inline fn double_until(edit entries: [u32], edit filled: Int, size: Size) {
   }
 }
 
-fn fill_symbols(edit short: [u32], edit long: [u32], huffman: Huffman) {
-  tabulate(edit short, huffman, 0, (symbol, size) => if symbol < end_of_block {
-    literal(symbol, size)
-  } else {
-    0
-  })
-
-  long.fill(0)
-  huffman.each_code(max_code_size, (symbol, code) => {
+// Visits the bits, the size and the entry of all that a table of `max_size` bits can decode. A
+// match's size has an entry for each value of its extra bits.
+pub inline fn each_entry(symbols: Huffman, max_size: Size, visit: fn(Size, Size, u32)) {
+  symbols.each_code(max_size, (symbol, code) => {
     if symbol < end_of_block {
-      return fill_long(edit long, code.bits, code.size, literal(symbol, code.size))
+      return visit(code.bits, code.size, literal(symbol, code.size))
     }
 
-    // A match's size has an entry for each value of its extra bits.
     range = size_ranges.get(symbol - end_of_block - 1) else return
     size = code.size + range.extra
-    if size > max_code_size { return }
+    if size > max_size { return }
     for extra in 0..1 << range.extra {
-      bits = code.bits + (extra << code.size)
       entry = match_flag | (u32(size) << bits_shift) | (u32(range.least + extra - min_match) << 16)
-      if size <= symbol_bits { fill(edit short, bits, size, entry) }
-      fill_long(edit long, bits, size, entry)
+      visit(code.bits + (extra << code.size), size, entry)
     }
   })
-}
-
-inline fn fill_long(edit long: [u32], bits: Size, size: Size, entry: u32) {
-  in_run = min(size, run_bits)
-  if bits & run_of_ones == (1 << in_run) - 1 {
-    fill(edit long, bits >> run_bits, size - in_run, entry)
-  }
-}
-
-pub inline fn symbol_index(bits: u32) -> u32 {
-  long = (1 << symbol_bits) | ((bits >> run_bits) % (1 << long_bits))
-  if bits & run_of_ones == run_of_ones { long } else { bits % (1 << symbol_bits) }
 }
 
 // Sets each entry whose index has these as its low bits.
-inline fn fill<T: Plain>(edit entries: [T], bits: Size, size: Size, entry: T) {
+pub inline fn fill<T: Plain>(edit entries: [T], bits: Size, size: Size, entry: T) {
   step = 1 << size
   var index = bits
   while index < entries.size {
@@ -233,10 +210,36 @@ pub fn Codes.skip_end(self, input: [u8], bit: Size) -> Size {
   bit + size
 }
 
+// Adds the literals from `start`, as far as the goal or anything else. Returns the bit after them.
+pub inline fn Codes.copy_literals(
+  self,
+  input: [u8],
+  start: Size,
+  goal: Size,
+  edit output: Tape,
+) -> Size {
+  output.reserve(goal - start)
+  edit room = output.buffer[output.end - output.start..]
+  var bit = start, count = 0, bits: u64 = 0, refill_at = start
+  while bit < goal {
+    if bit >= refill_at {
+      (bits, refill_at) = (bits_at(input, bit), bit + 57 - max_code_size)
+    }
+
+    entry = @symbol_table[low_bits(bits, symbol_bits)]
+    if entry >> count_shift == 0 { break }
+    room[count] = u8.wrap(entry)
+    (count, bit, bits) = (count + 1, bit + bit_count(entry), bits >> bit_count(entry))
+  }
+
+  output.end += count
+  bit
+}
+
 // Returns the literal or the match at this bit, or none if there's anything else.
-pub fn Codes.token_at(self, input: [u8], bit: Size) -> Token? {
+pub inline fn Codes.token_at(self, input: [u8], bit: Size) -> Token? {
   bits = bits_at(input, bit)
-  entry = @symbol_table[symbol_index(u32.wrap(bits))]
+  entry = @symbol_table[low_bits(bits, symbol_bits)]
   if entry & match_flag != 0 {
     return @match_token(bits, bit_count(entry ^ match_flag), min_match + Int((entry >> 16) & 0xff))
   }

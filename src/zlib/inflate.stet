@@ -135,12 +135,7 @@ fn Inflater.continue_block(edit self, start: Size) -> Size {
   span = min(min(@likely_rest_of_block(), scouts.max_span), 8 * (@input.end - @input.start) - start)
   var bit = start - origin
   if span < min_scouted_span {
-    while bit < min_scouted_span
-        and @output.end < full
-        and @codes.token_at(view, bit) is some(token) {
-      token.expand(edit @output)
-      bit += bit_count(token.literals)
-    }
+    bit = walk(view, bit, min_scouted_span, @codes, edit @output)
   } else {
     if not @do_scouts_know_codes { @scouts.learn(@codes) }
     @do_scouts_know_codes = true
@@ -179,15 +174,31 @@ fn follow(
   var bit = start
   loop {
     trail.skip_to(bit)
-    if trail.literals.is_empty() { return bit }
+    if trail.count == 0 { return bit }
     if trail.start == bit { break }
-    token = codes.token_at(view, bit) else return bit
-    token.expand(edit output)
-    bit += bit_count(token.literals)
+
+    // Codes that are nearly all of one size may never fall into step, so it looks ever less often.
+    goal = min(trail.start + (bit - start) / 8, trail.end)
+    bit = walk(view, bit, goal, codes, edit output)
+    if bit < goal { return bit }
   }
 
   moves.expand(trail.literals, trail.repeats, trail.count, edit output)
   trail.end
+}
+
+// Decodes a symbol at a time, until it has reached the goal or the block's end. Returns that bit.
+fn walk(view: [u8], start: Size, goal: Size, codes: Codes, edit output: Tape) -> Size {
+  var bit = start
+  while bit < goal {
+    bit = codes.copy_literals(view, bit, goal, edit output)
+    if bit >= goal { break }
+    token = codes.token_at(view, bit) else break
+    token.expand(edit output)
+    bit += bit_count(token.literals)
+  }
+
+  bit
 }
 
 fn Inflater.end_block(edit self) {

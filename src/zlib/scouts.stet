@@ -9,10 +9,9 @@ import cpu/simd
 import cpu/simd512
 import ../wide { Tile, Words, lanes, load_words, store_words, transposed, words }
 import ./codes {
-  Codes, DistanceTable, SymbolTable, distance_bits, match_flag, symbol_bits, symbol_index,
-  symbol_table_size,
+  Codes, DistanceTable, SymbolTable, distance_bits, each_entry, fill, match_flag, symbol_bits,
 }
-import ./format { min_match }
+import ./format { max_code_size, min_match }
 import ./tokens { bit_count, bits_shift, count_shift, no_match }
 
 // One vector works while another waits for its table.
@@ -39,6 +38,21 @@ pub const max_span = 8 * (view_size - 6 * trail_size - 16)
 // A scout goes on for about this many tokens of the next one's stretch.
 const overlap_tokens = 12
 
+// Long codes start with a run of ones. After this many, the next bits index a table of their own,
+// which follows the short codes' table.
+const run_bits = 5
+const run_of_ones = (1 << run_bits) - 1
+const long_bits = max_code_size - run_bits
+const table_size = (1 << symbol_bits) + (1 << long_bits)
+
+type JoinedTable = [u32; table_size]
+
+inline fn symbol_index(bits: u32) -> u32 {
+  long = (1 << symbol_bits) | ((bits >> run_bits) % (1 << long_bits))
+  if bits & run_of_ones == run_of_ones { long } else { bits % (1 << symbol_bits) }
+}
+
+// The next `lanes` tokens of every scout.
 type Leg {
   literals: [Row; lanes] = [[0; count]; lanes],
   repeats: [Row; lanes] = [[0; count]; lanes],
@@ -46,7 +60,7 @@ type Leg {
 
 pub type Scouts {
   leg: Leg = Leg {},
-  joined_table: SymbolTable = [0; symbol_table_size],
+  joined_table: JoinedTable = [0; table_size],
   literals: List<u32> = [],
   repeats: List<u32> = [],
   trail_sizes: Row = [0; count],
@@ -93,7 +107,14 @@ pub simd fn Scouts.learn(edit self, codes: Codes) {
     store_words(edit @joined_table, first, joined(double, bits, codes.symbol_table, 2))
   }
 
-  @joined_table[1 << symbol_bits..].copy_from(codes.symbol_table[1 << symbol_bits..])
+  edit long = @joined_table[1 << symbol_bits..]
+  long.fill(0)
+  each_entry(codes.symbols, max_code_size, (bits, size, entry) => {
+    in_run = min(size, run_bits)
+    if bits & run_of_ones == (1 << in_run) - 1 {
+      fill(edit long, bits >> run_bits, size - in_run, entry)
+    }
+  })
 }
 
 // Adds the next symbol to each entry that is `known` literals, if all of its bits are there.
@@ -153,7 +174,7 @@ simd fn Leg.run(
   steps: Size,
   edit ends: Row,
   view: [u8],
-  symbols: SymbolTable,
+  symbols: JoinedTable,
   distances: DistanceTable,
 ) {
   require steps <= lanes, view.size == view_size

@@ -9,13 +9,16 @@ import ./inflate { Inflater, Mark }
 // To save time, a part that's packed again may take about this much more room than it did.
 const max_growth = 1.5
 
+// Shorter parts, such as a narrow picture's bands, are gathered and packed together.
+const min_packed_size = 64 << 10
+
 const stream_header = 0x0178
 const first_block = Mark { bit: 16, position: 0, checksum: adler.of_nothing, end_code: none }
 
 // How far the new stream has got.
 type Progress = copied(Mark) | packed(position: Size, last_edit_end: Size)
 
-pub type Splicer { out: BitWriter, checksum: u32, progress: Progress }
+pub type Splicer { out: BitWriter, checksum: u32, progress: Progress, unpacked: List<u8> = [] }
 
 pub fn Splicer.new() -> Splicer {
   var out = BitWriter {}
@@ -34,6 +37,7 @@ pub fn Splicer.keep_until(edit self, end: Size, source: Inflater) {
     @pack(source.output.between(position, resumed?.position else end), source)
     @progress = :packed(end, last_edit_end)
     if resumed is some(mark) {
+      @pack_gathered(source)
       deflate.pad_to(mark.bit % 8, edit @out)
       @progress = :copied(mark)
     }
@@ -64,15 +68,25 @@ pub fn Splicer.finish(edit self, source: Inflater) {
   require source.is_finished()
 
   @keep_until(source.output.end, source)
+  @pack_gathered(source)
   deflate.put_empty_block(true, edit @out)
   @out.finish_byte()
   @out.put(@checksum.swap_bytes(), 32)
 }
 
 fn Splicer.pack(edit self, bytes: [u8], source: Inflater) {
-  deflate.pack(bytes, max_growth * source.recent_bits_per_byte(), edit @out)
   @checksum = adler.update(@checksum, bytes)
+  if @unpacked.size + bytes.size >= min_packed_size { @pack_gathered(source) }
+  if bytes.size < min_packed_size { return @unpacked.extend(bytes) }
+  deflate.pack(bytes, allowed_bits(source), edit @out)
 }
+
+fn Splicer.pack_gathered(edit self, source: Inflater) {
+  deflate.pack(@unpacked, allowed_bits(source), edit @out)
+  @unpacked.clear()
+}
+
+fn allowed_bits(source: Inflater) -> F64 { max_growth * source.recent_bits_per_byte() }
 
 // Returns what has been written since `clear_output`.
 pub fn Splicer.output(self) -> [u8] { @out.tape.between(@out.tape.start, @out.tape.end) }

@@ -1,5 +1,8 @@
 // The recent part of a long stream of bytes. Positions count from the start of the stream.
 
+// Room that's never touched takes no memory, while each buffer that's outgrown does.
+const usual_capacity = 1 << 20
+
 pub data Tape {
   buffer: List<u8> = [],
   start: Size = 0,  // The position of the buffer's first byte.
@@ -13,7 +16,10 @@ pub inline fn Tape.reserve(edit self, size: Size) {
   if @end - @start + size > @buffer.size { @grow(size) }
 }
 
-fn Tape.grow(edit self, size: Size) { @buffer.grow_to(@end - @start + size, 0) }
+fn Tape.grow(edit self, size: Size) {
+  if @buffer.is_empty() { @buffer.reserve(usual_capacity) }
+  @buffer.grow_to(@end - @start + size, 0)
+}
 
 // Lets go of what's before this position. The rest is only moved up once that frees enough room.
 pub fn Tape.release(edit self, position: Size) {

@@ -146,7 +146,7 @@ inline fn Moves.run_one(self, i: Size, literals: u32, edit bytes: [u8]) {
   bytes.copy16(@from[i], @to[i])
 }
 
-pub fn Token.expand(self, edit output: Tape) {
+pub inline fn Token.expand(self, edit output: Tape) {
   output.reserve(reach)
   (distance, size) = (Int(@repeat >> 16), Int(@repeat & 0xffff))
   at = output.end - output.start
