@@ -81,13 +81,13 @@ def paint_book():
     return first, second
 
 
-def png_file(width, height, stored):
-    """Makes an RGB file from rows that each begin with their filter."""
+def png_file(width, height, packed):
+    """Makes an RGB file from the zlib stream of its rows."""
     def chunk(name, body):
         return struct.pack(">I", len(body)) + name + body + struct.pack(">I", zlib.crc32(name + body))
     header = struct.pack(">IIBBBBB", width, height, 8, 2, 0, 0, 0)
     return (b"\x89PNG\r\n\x1a\n" + chunk(b"IHDR", header)
-            + chunk(b"IDAT", zlib.compress(stored, 1)) + chunk(b"IEND", b""))
+            + chunk(b"IDAT", packed) + chunk(b"IEND", b""))
 
 
 def scan(page):
@@ -100,8 +100,9 @@ def scan(page):
 
 
 def save(path, rows):
+    packed = zlib.compress(b"".join(b"\0" + row for row in rows), 1)
     with open(path, "wb") as file:
-        file.write(png_file(len(rows[0]) // 3, len(rows), b"".join(b"\0" + row for row in rows)))
+        file.write(png_file(len(rows[0]) // 3, len(rows), packed))
 
 
 if __name__ == "__main__":

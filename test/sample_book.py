@@ -8,21 +8,13 @@ import struct
 import zlib
 from pathlib import Path
 
-from common import DEMO, paint_book, recolor
+from common import DEMO, compressed_pixels, paint_book, recolor
 
 
 def read_pixels(path):
     """Reads an RGB file whose rows have no filter or Paeth's, as a dictionary by (x, y)."""
-    file, at, compressed = Path(path).read_bytes(), 8, b""
-    while at < len(file):
-        size, name = struct.unpack_from(">I4s", file, at)
-        body = file[at + 8:at + 8 + size]
-        assert struct.unpack_from(">I", file, at + 8 + size) == (zlib.crc32(name + body),)
-        compressed += body if name == b"IDAT" else b""
-        at += size + 12
-
-    width, height = struct.unpack_from(">II", file, 16)
-    stored, pixels = iter(zlib.decompress(compressed)), {}
+    width, height = struct.unpack_from(">II", Path(path).read_bytes(), 16)
+    stored, pixels = iter(zlib.decompress(compressed_pixels(path))), {}
     for y in range(height):
         is_paeth = {0: False, 4: True}[next(stored)]
         for x in range(width):

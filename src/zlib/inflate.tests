@@ -1,5 +1,6 @@
 import gzip
 import ./samples { Texture, bytes_of, patchwork }
+import ./streams { any_stream }
 
 fn unpacked(stream: [u8]) -> List<u8> {
   var inflater = Inflater(), rest = stream, all = List<u8>()
@@ -48,4 +49,21 @@ test "accepts no damage that the library refuses" {
 
     stream[bit / 8] ^= u8(1) << (bit % 8)
   }
+}
+
+test "unpacks any valid stream as the library does" (sizes: [u16; 3], seed: u64) {
+  stream = any_stream(sizes.map(size => Size(size)), seed)
+  expect unpacked(stream) == gzip.decompress(stream, 1 << 20, :zlib)
+}
+
+test "a long block after a short one goes on past the scouts' view" {
+  stream = any_stream([10_000, 1_500_000], u64(each(0..3)))
+  expect unpacked(stream) == gzip.decompress(stream, 1 << 21, :zlib)
+}
+
+test "damage to a long stream is refused as the library refuses it" (seed: u64, at: u32, flip: u8) {
+  var stream = any_stream([20_000, 20_000], seed)
+  stream[Int(at) % stream.size] ^= flip
+  expect (some(unpacked(stream)) catch _ { none })
+    == (some(gzip.decompress(stream, 1 << 24, :zlib)) catch _ { none })
 }

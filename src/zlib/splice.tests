@@ -1,6 +1,7 @@
 import gzip
 import random
 import ./samples { Texture, bytes_of }
+import ./streams { any_stream }
 
 // Makes each edit, which is a gap to leave and then a number of bytes to invert.
 fn spliced(stream: [u8], edits: [(Size, Size)]) -> List<u8> {
@@ -57,4 +58,8 @@ test "what's far from an edit is copied" {
   stream = in_blocks(List.filled_by(8, i => bytes_of(:grain, 20_001, u64(i))))
   written = spliced(stream, [(50_000, 10)])
   expect written.contains(stream[2..10_000]) and written.contains(stream[40_000..55_000])
+}
+
+test "any valid stream can be cut in mid-block, and resumed at any bit" (gap: u16, seed: u64) {
+  _ = spliced(any_stream([40_000, 0, 30_000, 30_000, 900], seed), [(gap, 100), (40_000, 0)])
 }
