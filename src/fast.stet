@@ -114,6 +114,8 @@ pub simd fn Kernel.recolor(self, edit pixels: [Pixel]) -> Size {
 }
 
 pub simd fn Kernel.mark_similar(self, pixels: [Pixel], edit marks: [u16]) {
+  require marks.size == pixels.size.ceil_div(lanes)
+
   simd512.enable()
   marks.fill(0)
   for start in 0..pixels.size by run_size {

@@ -125,7 +125,7 @@ inline fn Uses.guess(self, left: Octets, above: Octets, corner: Octets, has_paet
 
 // Unlike the plain one, this needs no more than 8 bits.
 inline fn paeth_guess(left: u8, above: u8, corner: u8) -> u8 {
-  tested claim same as filters.paeth_guess
+  claim same as filters.paeth_guess
 
   (low, high) = (min(left, above), max(left, above))
   (to_low, to_high) = (high.saturating_sub(corner), corner.saturating_sub(low))
