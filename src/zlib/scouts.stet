@@ -3,7 +3,6 @@
 // Only the first scout is known to start where a symbol does. The others read nonsense at first,
 // but a Huffman code soon falls into step by itself. So a scout's trail is only a proposal, which
 // the inflater takes up from the first token that starts on a bit that it has reached for certain.
-import hint
 import masks
 import cpu/simd
 import cpu/simd512
@@ -132,10 +131,9 @@ inline fn joined(entries: Words, bits: Words, singles: SymbolTable, known: Int) 
 inline fn entry_bits(entry: u32) -> u32 { (entry >> bits_shift) & 15 }
 
 // Divides `span` bits among the scouts, from the bit `start` of the view's first byte.
-pub simd fn Scouts.explore(edit self, view: [u8], start: Size, span: Size, codes: Codes) {
+pub fn Scouts.explore(edit self, view: [u8], start: Size, span: Size, codes: Codes) {
   require view.size == view_size, start < 8, span <= max_span
 
-  simd512.enable()
   @literals.grow_to(count * trail_size, 0)
   @repeats.grow_to(count * trail_size, 0)
   stretch = u32(span / count)
@@ -145,18 +143,8 @@ pub simd fn Scouts.explore(edit self, view: [u8], start: Size, span: Size, codes
   var stopped: u32 = 0
   for legs in 1..=max_legs {
     @leg.run(lanes, edit @ends, view, @joined_table, codes.distance_table)
-    append(edit @literals, @trail_sizes, @leg.literals)
-    append(edit @repeats, @trail_sizes, @leg.repeats)
-    var sizes = @trail_sizes
-    for step in 0..lanes {
-      sizes = row_of(k => sizes[k] +% min(@leg.literals[step][k], 1))
-    }
-
-    @trail_sizes = sizes
-
-    goal = stretch + stretch * overlap_tokens / u32(legs * lanes)
-    arrived = masks.bitmask_x32(k => @ends[k] -% @starts[k] >= goal)
-    var stuck = u64(masks.bitmask_x32(k => @leg.literals[lanes - 1][k] == 0) & ~stopped)
+    (arrived, halted) = @record_leg(stretch + stretch * overlap_tokens / u32(legs * lanes))
+    var stuck = u64(halted & ~stopped)
     while stuck != 0 {
       scout = masks.first_set_bit(stuck)
       stuck = masks.clear_first_set_bit(stuck)
@@ -179,7 +167,6 @@ simd fn Leg.run(
 ) {
   require steps <= lanes, view.size == view_size
 
-  hint.no_inline()
   simd512.enable()
   simd.enable_gathers()
   var at = copy ends, low = word_near(view, at, 0), high = word_near(view, at, 1)
@@ -218,10 +205,25 @@ inline fn word_near(view: [u8], at: Row, ahead: u32) -> Row {
   row_of(k => view.load_le32(Int(((at[k] >> 3) +% 4 * ahead) & (view_size - 4))))
 }
 
-// Writes each scout's words of a leg after the end of its trail.
-simd fn append(edit trails: [u32], sizes: Row, steps: [Row; lanes]) {
-  hint.no_inline()
+// Adds the leg to the trails, but for its empty tokens. Returns masks of the scouts that have gone
+// `goal` bits, and of those that are stuck.
+simd fn Scouts.record_leg(edit self, goal: u32) -> (u32, u32) {
   simd512.enable()
+  append(edit @literals, @trail_sizes, @leg.literals)
+  append(edit @repeats, @trail_sizes, @leg.repeats)
+  var sizes = @trail_sizes
+  for step in 0..lanes {
+    sizes = row_of(k => sizes[k] +% min(@leg.literals[step][k], 1))
+  }
+
+  @trail_sizes = sizes
+
+  arrived = masks.bitmask_x32(k => @ends[k] -% @starts[k] >= goal)
+  (arrived, masks.bitmask_x32(k => @leg.literals[lanes - 1][k] == 0))
+}
+
+// Writes each scout's words of a leg after the end of its trail.
+inline fn append(edit trails: [u32], sizes: Row, steps: [Row; lanes]) {
   for first in 0..count by lanes {
     var tile: Tile = [[0; lanes]; lanes]
     for step in 0..lanes { tile[step] = load_words(steps[step], first) }

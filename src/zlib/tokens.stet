@@ -1,6 +1,5 @@
 // A token is what a few of a block's codes stand for: up to three literal bytes, and then perhaps a
 // match, which repeats earlier bytes. It's packed in two words, so that a vector can hold sixteen.
-import hint
 import masks
 import cpu/simd512
 import ./format { Unreadable, max_match, window_size }
@@ -131,7 +130,6 @@ inline fn store_halves(edit places: [u16], first: Size, row: Halves) {
 fn Moves.run(self, literals: [u32], edit bytes: [u8]) {
   require literals.size <= max_moves, bytes.size == moves_reach
 
-  hint.no_inline()
   var first: Size = 0
   while first + 4 <= literals.size {
     for k in 0..4 { @run_one(first + k, literals[first + k], edit bytes) }
