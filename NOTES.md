@@ -24,6 +24,7 @@
 - If a page fails, the others are still written, and any earlier copy of it stays in OUT. Otherwise pages in OUT are replaced.
 - Hidden files and subfolders of SCANS are ignored. A JPEG or TIFF file is skipped with a warning, and a page that's a symbolic link fails.
 - A page with no changes is copied byte for byte. Any other is written as RGB or RGBA, and keeps its resolution and its color profile, unless that's a gray one. Colors are compared as they're stored, with no profile applied.
+- A changed page is usually about as large as its scan, so one from an uncompressed scan stays mostly uncompressed.
 - Transparency is kept, and a wholly transparent pixel is never changed or reported.
 - A 16-bit scan stays 16-bit. Its pixels are measured and shifted by their high 8 bits, and keep their low 8.
 - If `tolerance` or `speck` is given twice, the last one counts.

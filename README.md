@@ -41,10 +41,17 @@ RECIPE is a text file, in which `//` starts a comment. Positions are in pixels f
 
 Only color tells the coat from the rest of its box. If something else changes, as brown hair may with a yellow coat, protect it. If some of the coat then keeps its old color, that shade is closer to the protected one, so give it an `old` dab.
 
-On four cores, 32 pages of 2,880 by 3,200 pixels take 1 to 2 seconds and 500 MB, and most of that time goes to PNG. `--plain` takes about 3 seconds more. One page of 14,400 by 14,400 takes 3 seconds and 1.5 GB.
+## Speed
+On four cores with AVX-512, a book of 32 pages of 3,400 by 2,800 pixels and two spreads of 13,000 by 5,600 takes about 1 second and 19 MB, as a change or as a swap. With only AVX2 it takes 1.5 seconds, and `--plain` takes 11. To paint that book, which is 560 MB, and time it:
+
+    mkdir -p tmp/load && cd tmp/load
+    gcc -O3 -fopenmp ../../bench/paint_load.c -o paint -lz -lm && ./paint
+    time ../recolor swap.txt scans pages
+
+An 8-bit RGB or RGBA scan is read sixteen rows at a time. Only the rows near a change are compressed again, and the rest is copied as the scanner compressed it. Any other scan, such as a 16-bit or an interlaced one, is read whole, which is several times slower and takes about 10 to 30 bytes of memory a pixel.
 
 ## What's proved
-The first three are about a page's pixels once they've been read, and the colors and boxes once they've been taken from the recipe.
+The first three are about each row of a page's pixels, after it has been read and before it's written, and the colors and boxes once they've been taken from the recipe.
 - Neither version changes a pixel outside the boxes.
 - The plain version never changes a pixel that's at least as close to a protected color as to every dab of the old one. In a swap, that holds for each direction.
 - The plain version recolors each boxed pixel once, from the original, even where boxes overlap. A swap gives it one of the two changes or neither, and a pixel that only one change would touch gets that one.
@@ -55,9 +62,12 @@ The first three are about a page's pixels once they've been read, and the colors
 - The coat takes the new color, and keeps its grain, shadows and ink.
 - Every similar pixel outside the boxes is counted in a patch.
 - Reading recipes, picking dabs, and reading and writing PNG without loss.
+- A scan that's read in bands gets the same pixels and report as one that's read whole, so each row is recolored once and put back in its place. The compression is compared with the gzip library's and with zlib's.
 - Scans aren't overwritten, even through a link, and a crash or a second run never leaves half a page.
 
 Indexes and sums that the compiler couldn't prove safe are checked at run time.
 
 ## The code
 src/paint.stet turns dabs into a measure of the paint. src/plain.stet says what happens to a pixel, and src/fast.stet does the same with SIMD.
+
+src/page.stet recolors a page that's read whole, and src/streamed.stet does the same in bands. src/book.stet tries the bands first, and reads whole any scan that they refuse. src/zlib unpacks a stream with vectors, and splices edits into it.
