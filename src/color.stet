@@ -25,6 +25,7 @@ pub type SquaredDistance = Int where 0 <= it <= max_squared_distance
 pub fn Color.squared_distance(self, other: Color) -> SquaredDistance {
   claim result
     == square(@red - other.red) + square(@green - other.green) + square(@blue - other.blue)
+  claim (result == 0) == (self == other)
 
   red: Int = @red - other.red
   green: Int = @green - other.green

@@ -26,11 +26,27 @@ pub data Ramp { red: Slope, green: Slope, blue: Slope, offset: Offset }
 pub type Slope = i32 where -(1 << 19) <= it <= 1 << 19
 pub type Offset = i32 where -(1 << 30) <= it <= 1 << 30
 
+// The ramp's height at a color, before it's rounded down from 256ths.
+pub spec fn Ramp.sum_at(self, color: Color) -> Int {
+  @red * color.red + @green * color.green + @blue * color.blue + @offset
+}
+
+pub spec fn all_reach(ramps: [Ramp], color: Color, strength: Int) -> Bool {
+  every ramp in ramps { ramp.sum_at(color) >= 256 * strength }
+}
+
 // A color is as much like the dab as the lowest ramp of its fence says.
 pub data Dab { color: Color, fence: List<Ramp> }
 
 // A color holds `amount` of the paint, as far as the fence of some dab allows.
 pub data Paint { amount: Ramp, dabs: List<Dab> }
+
+// Whether the color holds at least this much of the paint.
+pub spec fn Paint.reaches(self, color: Color, strength: Int) -> Bool {
+  strength <= max_strength
+    and @amount.sum_at(color) >= 256 * strength
+    and any dab in @dabs { all_reach(dab.fence, color, strength) }
+}
 
 // The first is the paint's ordinary color, and the rest are its other shades.
 pub type DabColors = List<Color> where it.size > 0
@@ -58,7 +74,7 @@ type Vector = Vec3<F64>
 const lighter: Vector = vec3(1.0, 1.0, 1.0).normalize_or_zero()
 
 pub fn Paint.new(dabs: DabColors, becomes: Color, tolerance: Tolerance) -> Paint {
-  claim result.is_made_of(dabs)
+  claim result.is_made_of(dabs) and result.is_full_at(dabs[0])
 
   Paint {
     amount: amount_ramp(dabs[0], becomes),
@@ -70,8 +86,14 @@ pub spec fn Paint.is_made_of(self, colors: [Color]) -> Bool {
   @dabs.size == colors.size and every i in 0..colors.size { @dabs[i].color == colors[i] }
 }
 
+pub spec fn Paint.is_full_at(self, color: Color) -> Bool {
+  @reaches(color, full_strength) and not @reaches(color, full_strength + 1)
+}
+
 // The amount of paint goes by the distance from gray, so half-shaded red turns half-shaded yellow.
 fn amount_ramp(dab: Color, becomes: Color) -> Ramp {
+  claim result.sum_at(dab) == 256 * full_strength
+
   if is_gray(dab) { return ramp_through(dab, 1.0, Vec3.zero()) }
   tint = tint_of(dab)
   change = (position(becomes) - position(dab)).length()
@@ -80,18 +102,20 @@ fn amount_ramp(dab: Color, becomes: Color) -> Ramp {
 }
 
 fn fence_around(dab: Color, tolerance: Tolerance) -> List<Ramp> {
+  claim all_reach(result, dab, full_strength)
+
   if is_gray(dab) { gray_fence(dab, tolerance) } else { hued_fence(dab, tolerance) }
 }
 
 fn hued_fence(dab: Color, tolerance: Tolerance) -> List<Ramp> {
+  claim all_reach(result, dab, full_strength)
+
   chroma = tint_of(dab).length()
   along = tint_of(dab).normalize_or_zero()
   across = lighter.cross(along)
 
   // The first two ramps make a wedge of hues, which narrows toward gray.
-  inner = F64(tolerance).to_radians().tan()
-  outer = F64(2 * tolerance).to_radians().tan()
-  height = outer / (outer - inner)
+  Wedge { inner, outer, height } = wedges[tolerance - 1]
   steepness = 1.0 / (chroma * (outer - inner))
 
   // The next two shut out ink and paper.
@@ -113,8 +137,22 @@ fn hued_fence(dab: Color, tolerance: Tolerance) -> List<Ramp> {
   ]
 }
 
+// The slopes at which a wedge starts to fade and has faded out, and its height at the dab.
+data Wedge { inner: F64, outer: F64, height: F64 } where 1.0 <= height <= 2.0
+
+// A proof can't work out a tangent, so the build makes and checks the wedge of each tolerance.
+const wedges = List.filled_by(max_tolerance, i => wedge_of(i + 1))
+
+fn wedge_of(tolerance: Int) -> Wedge {
+  inner = F64(tolerance).to_radians().tan()
+  outer = F64(2 * tolerance).to_radians().tan()
+  Wedge { inner, outer, height: outer / (outer - inner) }
+}
+
 // Ink and paper are grays too, so a gray paint is kept to a box around its dab.
 fn gray_fence(dab: Color, tolerance: Tolerance) -> List<Ramp> {
+  claim all_reach(result, dab, full_strength)
+
   warmer = vec3(1.0, 0.0, -1.0).normalize_or_zero()
   tint_reach = F64(tolerance)
   var fence = List<Ramp>()
@@ -131,17 +169,24 @@ fn gray_fence(dab: Color, tolerance: Tolerance) -> List<Ramp> {
 
 // Going from the dab in this direction, the ramp is full at `reach`, and zero at twice as far.
 fn fade_toward(dab: Color, direction: Vector, reach: F64) -> Ramp {
+  claim result.sum_at(dab) >= 256 * full_strength
+
   ramp_through(dab, 2.0, direction.scale(-1.0 / reach))
 }
 
 // Returns the ramp with this height at the dab, where 1 is full strength.
 fn ramp_through(dab: Color, height: F64, gradient: Vector) -> Ramp {
+  claim result.sum_at(dab) == to_fixed(height)
+  claim if 1.0 <= height <= 2.0 { result.sum_at(dab) >= 256 * full_strength }
+
   (red, green, blue) = (to_fixed(gradient.x), to_fixed(gradient.y), to_fixed(gradient.z))
   offset = to_fixed(height) - (red * dab.red + green * dab.green + blue * dab.blue)
   Ramp { red, green, blue, offset }
 }
 
 fn to_fixed(strength: F64) -> i32 {
+  claim if 1.0 <= strength <= 2.0 { result >= 256 * full_strength }
+
   i32((strength * F64(full_strength * 256)).round().to_int() else panic("a ramp is finite"))
 }
 

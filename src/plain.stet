@@ -1,7 +1,11 @@
 // The plain integer version, which says what happens to each pixel.
 import ./color { Color, Pixel, SquaredDistance, alpha_of, max_squared_distance }
-import ./paint { Paint, Ramp, Strength, full_strength, max_strength }
-import ./plan { Difference, Plan, Shift, Weight, contested_strength, similar_strength }
+import ./paint { Paint, Ramp, Strength, all_reach, full_strength, max_strength }
+import ./plan {
+  Difference, Palette, Plan, Shift, Weight, contested_strength, fade_spares, similar_strength,
+}
+
+part proofs/plain
 
 // Returns the number of pixels that changed.
 pub fn recolor(edit pixels: [Pixel], plan: Plan) -> Size {
@@ -94,9 +98,47 @@ pub proof fn a_swap_is_one_change_or_the_other(pixel: Pixel, plan: Plan, swapped
   claim if weight_of(pixel, there) == 0 { recolored(pixel, plan) == recolored(pixel, back) }
 }
 
+// The first old dab becomes exactly the new color, and in a swap the first new dab becomes exactly
+// the old. The exceptions are a dab that's also protected, or that's given for both sides of a
+// swap.
+pub proof fn the_first_dab_changes_in_full(palette: Palette, plan: Plan, pixel: Pixel) {
+  require plan.follows(palette)
+  require alpha_of(pixel) > 0, not palette.protected.has(Color.of_pixel(pixel))
+
+  spec color = Color.of_pixel(pixel)
+  spec (from, to) = (palette.old_dabs[0], palette.new_dabs[0])
+  claim if color == from and not (palette.is_swap and palette.new_dabs.has(color)) {
+    Color.of_pixel(recolored(pixel, plan)) == to
+  } by {
+    full_weight(pixel, plan)
+    full_shift(pixel, from, to, plan.shift)
+  }
+
+  claim if palette.is_swap and color == to and not palette.old_dabs.has(color) {
+    Color.of_pixel(recolored(pixel, plan)) == from
+  } by {
+    if plan.swapped_paint is some(swapped) { full_weight_back(pixel, plan, swapped) }
+    full_shift(pixel, from, to, plan.shift)
+  }
+}
+
+// The most strength that a protected color allows, if it's this much further away than the paint.
+pub spec fn fade_limit(margin: Int, plan: Plan) -> Int {
+  (max(margin, 0) * 4 * full_strength) >> plan.fade_bits
+}
+
 // The color's strength in the paint, as far as the protected colors allow.
 fn unprotected_strength(paint: Paint, color: Color, plan: Plan) -> Strength {
+  spec near = distance_to_paint(paint, color)
   claim if is_protected(paint, color, plan) { result == 0 }
+  claim result <= strength_in(paint, color)
+  claim every kept in plan.protected {
+    result <= fade_limit(color.squared_distance(kept) - near, plan)
+  }
+
+  claim result == strength_in(paint, color) or any kept in plan.protected {
+    result == fade_limit(color.squared_distance(kept) - near, plan)
+  }
 
   to_paint = distance_to_paint(paint, color)
   var strength = strength_in(paint, color)
@@ -109,6 +151,7 @@ fn unprotected_strength(paint: Paint, color: Color, plan: Plan) -> Strength {
 }
 
 fn distance_to_paint(paint: Paint, color: Color) -> SquaredDistance {
+  claim every dab in paint.dabs { result <= color.squared_distance(dab.color) }
   claim result == max_squared_distance
     or any dab in paint.dabs { result == color.squared_distance(dab.color) }
 
@@ -137,11 +180,24 @@ fn shifted_level(level: u8, difference: Difference, weight: Weight) -> u8 {
 
 // How strongly the color belongs to the paint.
 fn strength_in(paint: Paint, color: Color) -> Strength {
+  claim result == 0 or paint.reaches(color, result)
+  claim not paint.reaches(color, result + 1)
+
   amount = min(height_at(paint.amount, color), max_strength)
   var strength: Strength = 0
-  for dab in paint.dabs {
+  for i, dab in paint.dabs {
+    invariant strength == 0 or paint.reaches(color, strength)
+    invariant strength >= amount
+      or every j in 0..i { not all_reach(paint.dabs[j].fence, color, strength + 1) }
+
     var allowed = amount
-    for ramp in dab.fence { allowed = min(allowed, height_at(ramp, color)) }
+    for j, ramp in dab.fence {
+      invariant allowed <= amount and all_reach(dab.fence[..j], color, allowed)
+      invariant allowed == amount or not all_reach(dab.fence, color, allowed + 1)
+
+      allowed = min(allowed, height_at(ramp, color))
+    }
+
     strength = max(strength, allowed)
   }
 
@@ -149,6 +205,8 @@ fn strength_in(paint: Paint, color: Color) -> Strength {
 }
 
 fn height_at(ramp: Ramp, color: Color) -> Int {
+  claim result == ramp.sum_at(color) >> 8
+
   sum: Int = ramp.red * color.red + ramp.green * color.green + ramp.blue * color.blue + ramp.offset
   sum >> 8
 }

@@ -122,6 +122,11 @@ test "any two colors trade places, however alike they are" (first: Color, second
   expect after(first, plan) == second and after(second, plan) == first
 }
 
+test "a color that's dabbed for both sides of a swap stays" {
+  plan = Plan(Palette { old_dabs: [red], new_dabs: [Color(200, 70, 40), red], is_swap: true })
+  expect after(red, plan) == red
+}
+
 test "a swap keeps the shadows of both paints, and leaves the rest alone" {
   (plan, percent) = (swap_of(red, yellow), each(40, 60, 80))
   expect gap(after(mix(red, black, percent), plan), mix(yellow, black, percent)) <= 2

@@ -15,6 +15,10 @@ pub data Palette {
 pub data Shift { red: Difference, green: Difference, blue: Difference }
 pub type Difference = i32 where -255 <= it <= 255
 
+pub spec fn Shift.leads(self, from: Color, to: Color) -> Bool {
+  from.red + @red == to.red and from.green + @green == to.green and from.blue + @blue == to.blue
+}
+
 // The change fades out as a pixel nears a protected color's side, so that it leaves no hard edge.
 // The fade is about 2 to this power wide, in squared distance.
 pub type FadeBits = Int where 0 <= it <= 18
@@ -36,10 +40,22 @@ pub data Plan {
   fade_bits: FadeBits,
 }
 
+pub spec fn Plan.follows(self, palette: Palette) -> Bool {
+  @protected == palette.protected
+    and @shift.leads(palette.old_dabs[0], palette.new_dabs[0])
+    and @measures(@old_paint, palette.old_dabs)
+    and (@swapped_paint is not none) == palette.is_swap
+    and (@swapped_paint is not some(swapped) or @measures(swapped, palette.new_dabs))
+}
+
+spec fn Plan.measures(self, paint: Paint, dabs: DabColors) -> Bool {
+  paint.is_made_of(dabs)
+    and paint.is_full_at(dabs[0])
+    and fade_spares(@fade_bits, dabs[0], @protected)
+}
+
 pub fn Plan.new(palette: Palette) -> Plan {
-  claim result.old_paint.is_made_of(palette.old_dabs) and result.protected == palette.protected
-  claim (result.swapped_paint is not none) == palette.is_swap
-  claim if result.swapped_paint is some(swapped) { swapped.is_made_of(palette.new_dabs) }
+  claim result.follows(palette)
 
   (from, to) = (palette.old_dabs[0], palette.new_dabs[0])
   changing = if palette.is_swap { palette.old_dabs + palette.new_dabs } else { palette.old_dabs }
@@ -56,8 +72,15 @@ pub fn Plan.new(palette: Palette) -> Plan {
   }
 }
 
+// Whether the fade around every other protected color ends well short of this dab.
+pub spec fn fade_spares(fade_bits: FadeBits, dab: Color, protected: [Color]) -> Bool {
+  every kept in protected { 1 << fade_bits <= max(2 * dab.squared_distance(kept), 1) }
+}
+
 // Returns a fade that's narrow enough to leave every dab at its whole strength.
 fn fade_bits_between(dabs: [Color], protected: [Color]) -> FadeBits {
+  claim every dab in dabs { fade_spares(result, dab, protected) }
+
   var nearest: SquaredDistance = max_squared_distance
   for dab in dabs {
     for color in protected { nearest = min(nearest, dab.squared_distance(color)) }

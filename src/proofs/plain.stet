@@ -1,0 +1,47 @@
+// Why a paint's first dab changes in full.
+part of plain
+
+spec fn is_free_first_dab(paint: Paint, color: Color, plan: Plan) -> Bool {
+  paint.dabs.size > 0
+    and paint.dabs[0].color == color
+    and paint.is_full_at(color)
+    and not plan.protected.has(color)
+    and fade_spares(plan.fade_bits, color, plan.protected)
+}
+
+spec fn is_no_dab(paint: Paint, color: Color) -> Bool {
+  every dab in paint.dabs { dab.color != color }
+}
+
+proof fn full_unless_protected(paint: Paint, color: Color, plan: Plan) {
+  require is_free_first_dab(paint, color, plan)
+  claim distance_to_paint(paint, color) == 0
+  claim unprotected_strength(paint, color, plan) == full_strength
+}
+
+proof fn full_weight(pixel: Pixel, plan: Plan) {
+  require alpha_of(pixel) > 0, is_free_first_dab(plan.old_paint, Color.of_pixel(pixel), plan)
+  require if plan.swapped_paint is some(swapped) { is_no_dab(swapped, Color.of_pixel(pixel)) }
+  claim weight_of(pixel, plan) == full_strength
+
+  full_unless_protected(plan.old_paint, Color.of_pixel(pixel), plan)
+}
+
+proof fn full_weight_back(pixel: Pixel, plan: Plan, swapped: Paint) {
+  require alpha_of(pixel) > 0, is_free_first_dab(swapped, Color.of_pixel(pixel), plan)
+  require plan.swapped_paint == swapped, is_no_dab(plan.old_paint, Color.of_pixel(pixel))
+  claim weight_of(pixel, plan) == -full_strength
+
+  full_unless_protected(swapped, Color.of_pixel(pixel), plan)
+}
+
+proof fn full_shift(pixel: Pixel, from: Color, to: Color, shift: Shift) {
+  require shift.leads(from, to)
+  claim if Color.of_pixel(pixel) == from {
+    Color.of_pixel(shifted(pixel, shift, full_strength)) == to
+  }
+
+  claim if Color.of_pixel(pixel) == to {
+    Color.of_pixel(shifted(pixel, shift, -full_strength)) == from
+  }
+}
