@@ -21,13 +21,20 @@ pub fn recolor(edit pixels: [Pixel], plan: Plan) -> Size {
   changed_count
 }
 
-// Each pixel has a bit of the marks, which is set if a box around it would clearly change it.
+// Whether a box around this pixel would clearly change it.
+pub fn is_similar(pixel: Pixel, plan: Plan) -> Bool {
+  claim if result { plan.may_be_similar(Color.of_pixel(pixel)) }
+
+  weight_of(pixel, plan).abs() >= similar_strength
+}
+
+// Each pixel has a bit of the marks, which is set if it's similar.
 pub fn mark_similar(pixels: [Pixel], plan: Plan, edit marks: [u16]) {
   require marks.size == pixels.size.ceil_div(16)
 
   marks.fill(0)
   for i, pixel in pixels {
-    if weight_of(pixel, plan).abs() >= similar_strength { marks[i / 16] |= u16(1) << (i % 16) }
+    if is_similar(pixel, plan) { marks[i / 16] |= u16(1) << (i % 16) }
   }
 }
 

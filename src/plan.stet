@@ -40,6 +40,12 @@ pub data Plan {
   fade_bits: FadeBits,
 }
 
+// Whether a color is strong enough in either paint to be similar, if nothing protects it.
+pub spec fn Plan.may_be_similar(self, color: Color) -> Bool {
+  @old_paint.reaches(color, similar_strength)
+    or @swapped_paint is some(swapped) and swapped.reaches(color, similar_strength)
+}
+
 pub spec fn Plan.follows(self, palette: Palette) -> Bool {
   @protected == palette.protected
     and @shift.leads(palette.old_dabs[0], palette.new_dabs[0])

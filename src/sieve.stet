@@ -2,11 +2,15 @@
 //
 // The run's colors lie in a box of the RGB cube, and a ramp is highest at one of its corners. If
 // even that is too low for some ramp of every dab, no pixel needs to be measured.
+import arrays
 import masks
-import ./color { Pixel }
-import ./paint { Paint, Ramp }
+import ./color { Color, Pixel }
+import ./paint { Paint, Ramp, all_reach }
+import ./plain
 import ./plan { Plan, similar_strength }
 import ./wide { Words, as_octets, as_words, lanes, load_words, octets, words }
+
+part proofs/sieve
 
 pub const run_size = 8 * lanes
 
@@ -14,77 +18,189 @@ pub const run_size = 8 * lanes
 // lets more runs through.
 const ramps_per_dab = lanes / 2
 
-pub type Sieve { meshes: List<Mesh> }
-
-// The ramps of two dabs. A byte of `rising` is all ones if the ramp rises with that level.
-type Mesh { red: Row, green: Row, blue: Row, offset: Row, rising: Words }
-type Row = [i32; lanes]
-
-pub fn Sieve.new(plan: Plan) -> Sieve {
-  var ramps = ramps_of(plan.old_paint)
-  if plan.swapped_paint is some(swapped) { ramps.append(ramps_of(swapped)) }
-  ramps.grow_to(ramps.size.round_up(lanes), Ramp { red: 0, green: 0, blue: 0, offset: 0 })
-  Sieve { meshes: ramps.chunks(lanes).map(mesh_of) }
-}
-
-fn ramps_of(paint: Paint) -> List<Ramp> {
-  paint.dabs.flat_map(dab => List.filled_by(ramps_per_dab, i => dab.fence.get(i) else paint.amount))
-}
-
-fn mesh_of(ramps: [Ramp]) -> Mesh {
-  var mesh = Mesh {
-    red: [0; lanes],
-    green: [0; lanes],
-    blue: [0; lanes],
-    offset: [0; lanes],
-    rising: [0; lanes],
-  }
-
-  for k, ramp in ramps {
-    (mesh.red[k], mesh.green[k], mesh.blue[k]) = (ramp.red, ramp.green, ramp.blue)
-    mesh.offset[k] = ramp.offset
-    for channel, slope in [ramp.red, ramp.green, ramp.blue] {
-      if slope > 0 { mesh.rising[k] |= u32(0xff) << (8 * channel) }
+pub type Sieve { meshes: List<Mesh>, pub readonly plan: ProofOnly<Plan> }
+  claim every color: Color {
+    if @plan.may_be_similar(color) {
+      any mesh in @meshes { mesh.passes(color) }
     }
   }
 
-  mesh
+// The ramps of two dabs. A byte of `rising` is all ones if the ramp rises with that level.
+type Mesh {
+  red: Row,
+  green: Row,
+  blue: Row,
+  offset: Row,
+  rising: Words,
+  ramps: ProofOnly<[Ramp; lanes]>,
+}
+  claim every k in 0..lanes {
+    @red[k] == @ramps[k].red
+      and @green[k] == @ramps[k].green
+      and @blue[k] == @ramps[k].blue
+      and @offset[k] == @ramps[k].offset
+      and @rising[k] == rising_levels(@ramps[k])
+  }
+
+type Row = [i32; lanes]
+type DabRamps = List<Ramp> where it.size == ramps_per_dab
+
+pub fn Sieve.new(plan: Plan) -> Sieve {
+  claim result.plan == plan
+
+  var dabs = ramps_of(plan.old_paint)
+  if plan.swapped_paint is some(swapped) { dabs.append(ramps_of(swapped)) }
+
+  // A dab that's left over fills both halves of its mesh.
+  meshes = List.filled_by(
+    dabs.size.ceil_div(2),
+    i => mesh_of(dabs[2 * i], dabs[min(2 * i + 1, dabs.size - 1)]),
+  )
+  prove every color: Color {
+    every i in 0..dabs.size {
+      if all_reach(dabs[i], color, similar_strength) { meshes[i / 2].passes(color) }
+    }
+  }
+
+  Sieve { meshes, plan: proof_only(plan) }
+}
+
+fn ramps_of(paint: Paint) -> List<DabRamps> {
+  claim every color: Color {
+    if paint.reaches(color, similar_strength) {
+      any ramps in result { all_reach(ramps, color, similar_strength) }
+    }
+  }
+
+  paint.dabs.map(dab => List.filled_by(ramps_per_dab, i => dab.fence.get(i) else paint.amount))
+}
+
+fn mesh_of(first: DabRamps, second: DabRamps) -> Mesh {
+  claim every color: Color {
+    result.passes(color)
+      == (all_reach(first, color, similar_strength) or all_reach(second, color, similar_strength))
+  }
+
+  var ramps = [first[0]; lanes]
+  ramps.copy_from(first + second)
+  Mesh {
+    red: arrays.map(ramps, ramp => i32(ramp.red)),
+    green: arrays.map(ramps, ramp => i32(ramp.green)),
+    blue: arrays.map(ramps, ramp => i32(ramp.blue)),
+    offset: arrays.map(ramps, ramp => i32(ramp.offset)),
+    rising: arrays.map(ramps, rising_levels),
+    ramps: proof_only(ramps),
+  }
+}
+
+fn rising_levels(ramp: Ramp) -> u32 {
+  u32(0xff * Int(ramp.red > 0) + 0xff00 * Int(ramp.green > 0) + 0xff_0000 * Int(ramp.blue > 0))
 }
 
 pub inline fn Sieve.may_have_similar(self, run: [Pixel]) -> Bool {
   require run.size == run_size
 
-  low = extreme_levels(run, (a, b) => min(a, b))
-  high = extreme_levels(run, (a, b) => max(a, b))
+  // No run is skipped if it has even one similar pixel.
+  claim result or every pixel in run { not plain.is_similar(pixel, @plan) }
+
+  low = extreme_levels(run, :lowest)
+  high = extreme_levels(run, :highest)
   for mesh in @meshes {
-    corner = words(k => (high[k] & mesh.rising[k]) | (low[k] & ~mesh.rising[k]))
+    if mesh.may_pass(low, high) { return true }
+  }
 
-    // As in fast.stet, a Ramp's ranges keep this from wrapping.
-    reached = masks.bitmask_x16(k => {
-      height = mesh.offset[k]
-        +% mesh.red[k] *% i32(corner[k] & 0xff)
-        +% mesh.green[k] *% i32((corner[k] >> 8) & 0xff)
-        +% mesh.blue[k] *% i32((corner[k] >> 16) & 0xff)
-      height >= similar_strength << 8
-    })
-
-    if reached & 0xff == 0xff or reached >> 8 == 0xff { return true }
+  prove every pixel in run { not @plan.may_be_similar(Color.of_pixel(pixel)) } by {
+    prove is_between(pixel, low, high)
   }
 
   false
 }
 
-// Every lane gets the run's lowest or highest level of each channel.
-inline fn extreme_levels(run: [Pixel], pick: fn(u8, u8) -> u8) -> Words {
-  var best = load_words(run, 0)
-  for i in 1..run_size / lanes { best = picked(best, load_words(run, i * lanes), pick) }
-  best = picked(best, words(k => best[k ^ 8]), pick)
-  best = picked(best, words(k => best[k ^ 4]), pick)
-  best = picked(best, words(k => best[k ^ 2]), pick)
-  picked(best, words(k => best[k ^ 1]), pick)
+inline fn Mesh.may_pass(self, low: Words, high: Words) -> Bool {
+  claim every pixel: Pixel {
+    if is_between(pixel, low, high) and @passes(Color.of_pixel(pixel)) { result }
+  }
+
+  corner = words(k => (high[k] & @rising[k]) | (low[k] & ~@rising[k]))
+  reached = masks.bitmask_x16(k => @height(k, corner[k]) >= similar_strength << 8)
+  prove every pixel: Pixel {
+    every k in 0..lanes {
+      if is_between(pixel, low, high)
+          and @ramps[k].sum_at(Color.of_pixel(pixel)) >= 256 * similar_strength {
+        has_bit(reached, k)
+      }
+    }
+  } by {
+    corner_is_highest(@ramps[k], pixel, low[k], high[k], corner[k])
+  }
+
+  proof whole_halves(reached)
+  reached & 0xff == 0xff or reached >> 8 == 0xff
 }
 
-inline fn picked(first: Words, second: Words, pick: fn(u8, u8) -> u8) -> Words {
+// As in fast.stet, a Ramp's ranges keep this from wrapping.
+inline fn Mesh.height(self, k: masks.Lane16, pixel: Pixel) -> i32 {
+  claim result == @ramps[k].sum_at(Color.of_pixel(pixel))
+
+  @offset[k]
+    +% @red[k] *% i32(pixel & 0xff)
+    +% @green[k] *% i32((pixel >> 8) & 0xff)
+    +% @blue[k] *% i32((pixel >> 16) & 0xff)
+}
+
+type End = lowest | highest
+
+// Every lane gets the run's lowest or highest level of each channel.
+inline fn extreme_levels(run: [Pixel], end: End) -> Words {
+  require run.size == run_size
+  claim every k in 0..lanes {
+    every pixel in run { bounds(result[k], pixel, end) }
+  }
+
+  var best = load_words(run, 0)
+  for i in 1..run_size / lanes {
+    invariant every at in 0..i * lanes { bounds(best[at % lanes], run[at], end) }
+
+    best = picked(best, load_words(run, i * lanes), end)
+  }
+
+  across_lanes(best, end)
+}
+
+inline fn across_lanes(row: Words, end: End) -> Words {
+  claim every k in 0..lanes {
+    every j in 0..lanes { bounds(result[k], row[j], end) }
+  }
+
+  twos = picked(row, words(k => row[k ^ 8]), end)
+  prove every k in 0..lanes {
+    every j in 0..lanes {
+      if j % 8 == k % 8 { bounds(twos[k], row[j], end) }
+    }
+  }
+
+  fours = picked(twos, words(k => twos[k ^ 4]), end)
+  prove every k in 0..lanes {
+    every j in 0..lanes {
+      if j % 4 == k % 4 { bounds(fours[k], row[j], end) }
+    }
+  }
+
+  eights = picked(fours, words(k => fours[k ^ 2]), end)
+  prove every k in 0..lanes {
+    every j in 0..lanes {
+      if j % 2 == k % 2 { bounds(eights[k], row[j], end) }
+    }
+  }
+
+  picked(eights, words(k => eights[k ^ 1]), end)
+}
+
+inline fn picked(first: Words, second: Words, end: End) -> Words {
+  claim every k in 0..lanes {
+    bounds(result[k], first[k], end) and bounds(result[k], second[k], end)
+  }
+
   (a, b) = (as_octets(first), as_octets(second))
-  as_words(octets(k => pick(a[k], b[k])))
+  as_words(octets(k => if end is :lowest { min(a[k], b[k]) } else { max(a[k], b[k]) }))
 }
