@@ -2,12 +2,14 @@
 // names of the plain ones that they match.
 import masks
 import cpu/simd512
-import ./color { Color, Pixel }
-import ./paint { Paint, Ramp, full_strength, max_strength }
+import ./color { Color, Pixel, max_squared_distance }
+import ./paint { Dab, Paint, Ramp, Slope, all_reach, full_strength, max_strength }
 import ./plain
 import ./plan { Difference, FadeBits, Plan, Shift, contested_strength, similar_strength }
 import ./sieve { Sieve, run_size }
 import ./wide { Words, lanes, load_words, store_words, words }
+
+part proofs/fast
 
 // A number for each pixel of a block. Arithmetic on rows uses the wrapping operators only because
 // they need no guards. The ranges of Ramp, Weight and SquaredDistance keep every result in an i32.
@@ -21,19 +23,46 @@ pub type Kernel {
   shift: Shift,
   fade_bits: FadeBits,
   sieve: Sieve,
+  pub readonly plan: ProofOnly<Plan>,
 }
+  claim @old_paint.paint == @plan.old_paint and @sieve.plan == @plan
+  claim if @swapped_paint is some(swapped) {
+    @plan.swapped_paint == swapped.paint
+  } else {
+    @plan.swapped_paint is none
+  }
+  claim @shift == @plan.shift and @fade_bits == @plan.fade_bits
+  claim @protected.size == @plan.protected.size
+    and every i in 0..@protected.size { @protected[i].measures(@plan.protected[i]) }
 
-type PackedPaint { amount: PackedRamp, dabs: List<PackedDab> }
+type PackedPaint { amount: PackedRamp, dabs: List<PackedDab>, paint: ProofOnly<Paint> }
+  claim @amount.ramp == @paint.amount
+  claim @dabs.size == @paint.dabs.size
+    and every i in 0..@dabs.size { @dabs[i].packs(@paint.dabs[i], @paint.amount) }
 
 // Most colors are shut out by `gate`, which is the first two ramps of the fence.
 type PackedDab { distance: PackedRamp, gate: [PackedRamp; 2], rest: List<[PackedRamp; 4]> }
 
 // One instruction multiplies two pairs of 16-bit halves and adds them up. So a slope is split into
 // its ones and its 128s, and a pixel's level is paired with 128 times itself.
-data PackedRamp { red: i32, green: i32, blue: i32, offset: i32 }
-data Colors { red: Row, green: Row, blue: Row }
+type PackedRamp { red: i32, green: i32, blue: i32, offset: i32, ramp: ProofOnly<Ramp> }
+  claim @red == split(@ramp.red) and @green == split(@ramp.green) and @blue == split(@ramp.blue)
+  claim @offset == @ramp.offset
+
+type Colors { red: Row, green: Row, blue: Row, block: ProofOnly<Words> }
+  claim every k in 0..lanes {
+    color = Color.of_pixel(@block[k])
+    @red[k] == paired(color.red)
+      and @green[k] == paired(color.green)
+      and @blue[k] == paired(color.blue)
+  }
+
+// A strength or a weight that's no further from 0 than this is of no interest.
+type Negligible = i32 where 0 <= it < contested_strength
 
 pub fn Kernel.new(plan: Plan) -> Kernel {
+  claim result.plan == plan
+
   Kernel {
     old_paint: packed_paint(plan.old_paint),
     swapped_paint: plan.swapped_paint.map(packed_paint),
@@ -41,36 +70,57 @@ pub fn Kernel.new(plan: Plan) -> Kernel {
     shift: plan.shift,
     fade_bits: plan.fade_bits,
     sieve: Sieve(plan),
+    plan: proof_only(plan),
   }
 }
 
 fn packed_paint(paint: Paint) -> PackedPaint {
-  amount = packed(paint.amount)
-  dabs = paint.dabs.map(dab => {
-    // No strength is above the amount anyway, so that can fill up the fence.
-    var ramps = dab.fence.map(packed)
-    ramps.grow_to((ramps.size + 2).round_up(4) - 2, amount)
-    rest = ramps[2..].chunks(4).map(four => [four[0], four[1], four[2], four[3]])
-    PackedDab { distance: distance_ramp(dab.color), gate: [ramps[0], ramps[1]], rest }
-  })
+  claim result.paint == paint
 
-  PackedPaint { amount, dabs }
+  dabs = paint.dabs.map(dab => packed_dab(dab, paint.amount))
+  PackedPaint { amount: packed(paint.amount), dabs, paint: proof_only(paint) }
+}
+
+fn packed_dab(dab: Dab, amount: Ramp) -> PackedDab {
+  claim result.packs(dab, amount)
+
+  gate = fence_part<2>(dab, 0, amount)
+  rest = List.filled_by((dab.fence.size + 1) / 4, i => fence_part<4>(dab, 2 + 4 * i, amount))
+  prove every i, ramp in dab.fence {
+    ramp == if i < 2 { gate[i].ramp } else { rest[(i - 2) / 4][(i - 2) % 4].ramp }
+  }
+
+  PackedDab { distance: distance_ramp(dab.color), gate, rest }
+}
+
+// No strength is above the amount anyway, so that can fill up the fence.
+fn fence_part<size>(dab: Dab, start: Size, amount: Ramp) -> [PackedRamp; size] {
+  claim every i in 0..size { result[i].ramp == (dab.fence.get(start + i) else amount) }
+
+  var ramps = [packed(amount); size]
+  for i in 0..min(size, dab.fence.size - start) { ramps[i] = packed(dab.fence[start + i]) }
+  ramps
 }
 
 fn packed(ramp: Ramp) -> PackedRamp {
+  claim result.ramp == ramp
+
   PackedRamp {
     red: split(ramp.red),
     green: split(ramp.green),
     blue: split(ramp.blue),
     offset: ramp.offset,
+    ramp: proof_only(ramp),
   }
 }
 
-fn split(slope: i32) -> i32 { (slope >> 7) * 0x1_0000 + (slope & 127) }
+fn split(slope: Slope) -> i32 { (slope >> 7) * 0x1_0000 + (slope & 127) }
 
 // Its height is the squared distance to this color, less that to black. Distances are only ever
 // compared, so that makes no difference.
 fn distance_ramp(color: Color) -> PackedRamp {
+  claim result.measures(color)
+
   offset = i32(color.squared_distance(Color(0, 0, 0)))
   packed(Ramp {
     red: -2 * i32(color.red),
@@ -163,24 +213,39 @@ inline fn row_of(lane: fn(Int) -> i32) -> Row {
   row
 }
 
-inline fn is_all(row: Row, value: i32) -> Bool { masks.bitmask_x16(k => row[k] != value) == 0 }
+inline fn is_all(row: Row, value: i32) -> Bool {
+  claim result == every k in 0..lanes { row[k] == value }
+
+  masks.bitmask_x16(k => row[k] != value) == 0
+}
 
 inline fn is_any_above(row: Row, other: Row) -> Bool {
+  claim result == any k in 0..lanes { row[k] > other[k] }
+
   masks.bitmask_x16(k => row[k] > other[k]) != 0
 }
 
-inline fn paired_levels(block: Words, channel: Int) -> Row {
-  row_of(k => level(block[k], channel) | (level(block[k], channel) <<% 23))
+inline fn paired(level: i32) -> i32 { level | (level <<% 23) }
+
+inline fn colors_of(block: Words) -> Colors {
+  claim result.block == block
+
+  Colors {
+    red: row_of(k => paired(level(block[k], 0))),
+    green: row_of(k => paired(level(block[k], 1))),
+    blue: row_of(k => paired(level(block[k], 2))),
+    block: proof_only(block),
+  }
 }
 
 // A weight that's no further from 0 than `negligible` may come out as any other such weight.
-inline fn Kernel.weights_of(self, block: Words, negligible: i32) -> Row {
-  colors = Colors {
-    red: paired_levels(block, 0),
-    green: paired_levels(block, 1),
-    blue: paired_levels(block, 2),
+inline fn Kernel.weights_of(self, block: Words, negligible: Negligible) -> Row {
+  claim every k in 0..lanes {
+    weight = plain.weight_of(block[k], @plan)
+    result[k] == weight or (weight.abs() <= negligible and -negligible <= result[k] <= negligible)
   }
 
+  colors = colors_of(block)
   var weights = @unprotected_strength(@old_paint, colors, negligible)
   if @swapped_paint is some(swapped) {
     backward = @unprotected_strength(swapped, colors, negligible)
@@ -207,51 +272,143 @@ inline fn Kernel.unprotected_strength(
   self,
   paint: PackedPaint,
   colors: Colors,
-  negligible: i32,
+  negligible: Negligible,
 ) -> Row {
+  claim every k in 0..lanes {
+    exact = plain.unprotected_strength(paint.paint, colors.at(k), @plan)
+    result[k] == exact or (exact <= negligible and 0 <= result[k] <= negligible)
+  }
+
   var strength = strength_in(paint, colors, negligible)
 
   // Most of a page has none of the paint, and needs no distances.
   if not @protected.is_empty() and not is_all(strength, negligible) {
     to_paint = distance_to_paint(paint, colors)
-    var to_kept: Row = [i32.max_value(); lanes]
-    for kept in @protected { to_kept = lower(to_kept, kept, colors) }
-    strength = row_of(k => {
-      margin = max(to_kept[k] -% to_paint[k], 0)
-      min(strength[k], (margin *% (4 * full_strength)) >> @fade_bits)
-    })
+    to_kept = @distance_to_protected(colors)
+    prove paint.dabs.size > 0
+    prove every k in 0..lanes {
+      plain.unprotected_strength(paint.paint, colors.at(k), @plan) == min(
+        plain.strength_in(paint.paint, colors.at(k)),
+        plain.fade_limit(to_kept[k] - to_paint[k], @plan),
+      )
+    } by {
+      nearest_decides(paint.paint, colors.at(k), @plan, to_kept[k] + from_black(colors.at(k)))
+    }
+
+    strength = row_of(k => min(strength[k], @fade_limit(to_kept[k] -% to_paint[k])))
   }
 
   strength
 }
 
-inline fn distance_to_paint(paint: PackedPaint, colors: Colors) -> Row {
+inline fn Kernel.fade_limit(self, margin: i32) -> i32 {
+  claim if margin <= max_squared_distance { result == plain.fade_limit(margin, @plan) }
+
+  (max(margin, 0) *% (4 * full_strength)) >> @fade_bits
+}
+
+inline fn Kernel.distance_to_protected(self, colors: Colors) -> Row {
+  proved require @protected.size > 0
+  claim every k in 0..lanes {
+    is_least_distance(result[k] + from_black(colors.at(k)), colors.at(k), @plan.protected)
+  }
+
   var nearest: Row = [i32.max_value(); lanes]
-  for dab in paint.dabs { nearest = lower(nearest, dab.distance, colors) }
+  for i, kept in @protected {
+    invariant every k in 0..lanes {
+      if i == 0 {
+        nearest[k] == i32.max_value()
+      } else {
+        is_least_distance(nearest[k] + from_black(colors.at(k)), colors.at(k), @plan.protected[..i])
+      }
+    }
+
+    nearest = lower(nearest, kept, colors)
+  }
+
+  nearest
+}
+
+inline fn distance_to_paint(paint: PackedPaint, colors: Colors) -> Row {
+  proved require paint.dabs.size > 0
+  claim every k in 0..lanes {
+    result[k] + from_black(colors.at(k)) == plain.distance_to_paint(paint.paint, colors.at(k))
+  }
+
+  spec targets = paint.paint.dabs.map(dab => dab.color)
+  var nearest: Row = [i32.max_value(); lanes]
+  for i, dab in paint.dabs {
+    invariant every k in 0..lanes {
+      if i == 0 {
+        nearest[k] == i32.max_value()
+      } else {
+        is_least_distance(nearest[k] + from_black(colors.at(k)), colors.at(k), targets[..i])
+      }
+    }
+
+    nearest = lower(nearest, dab.distance, colors)
+  }
+
   nearest
 }
 
 // Returns at least `least`. It stops as soon as no dab can raise any pixel's strength.
-inline fn strength_in(paint: PackedPaint, colors: Colors, least: i32) -> Row {
+inline fn strength_in(paint: PackedPaint, colors: Colors, least: Negligible) -> Row {
+  claim every k in 0..lanes {
+    result[k] == max(plain.strength_in(paint.paint, colors.at(k)), least)
+  }
+
   amount = lower([max_strength << 8; lanes], paint.amount, colors)
   var strength: Row = [least * 256; lanes]
-  for dab in paint.dabs {
-    if not is_any_above(amount, strength) { break }
-    var allowed = lower(lower(amount, dab.gate[0], colors), dab.gate[1], colors)
-    if not is_any_above(allowed, strength) { continue }
-    for four in dab.rest {
-      for i in 0..4 { allowed = lower(allowed, four[i], colors) }
+  for i, dab in paint.dabs {
+    invariant every k in 0..lanes {
+      is_strongest(strength[k] >> 8, least, paint.paint, i, colors.at(k))
     }
 
+    if not is_any_above(amount, strength) { break }
+    gated = lower(lower(amount, dab.gate[0], colors), dab.gate[1], colors)
+    if not is_any_above(gated, strength) { continue }
+    allowed = lower_by_fours(gated, dab.rest, colors)
     strength = row_of(k => max(strength[k], allowed[k]))
   }
 
   row_of(k => strength[k] >> 8)
 }
 
+inline fn lower_by_fours(limit: Row, fours: [[PackedRamp; 4]], colors: Colors) -> Row {
+  claim every k in 0..lanes {
+    is_lowest(result[k] >> 8, limit[k] >> 8, fours, colors.at(k))
+  }
+
+  var lowest = limit
+  for done, four in fours {
+    invariant every k in 0..lanes {
+      is_lowest(lowest[k] >> 8, limit[k] >> 8, fours[..done], colors.at(k))
+    }
+
+    for i in 0..4 { lowest = lower(lowest, four[i], colors) }
+  }
+
+  lowest
+}
+
 // Returns the lower of `limit` and the ramp's height. That stays in 256ths, since it's cheaper to
 // round only the height that wins.
 inline fn lower(limit: Row, ramp: PackedRamp, colors: Colors) -> Row {
+  claim every k in 0..lanes {
+    result[k] == min(Int(limit[k]), ramp.ramp.sum_at(colors.at(k)))
+  }
+
+  prove every k in 0..lanes {
+    multiply_halves(colors.red[k], ramp.red) == ramp.ramp.red * colors.at(k).red
+      and multiply_halves(colors.green[k], ramp.green) == ramp.ramp.green * colors.at(k).green
+      and multiply_halves(colors.blue[k], ramp.blue) == ramp.ramp.blue * colors.at(k).blue
+  } by {
+    halves_multiply(colors.at(k).red, ramp.ramp.red)
+    halves_multiply(colors.at(k).green, ramp.ramp.green)
+    halves_multiply(colors.at(k).blue, ramp.ramp.blue)
+  }
+
   row_of(k => {
     height = ramp.offset
       +% multiply_halves(colors.red[k], ramp.red)

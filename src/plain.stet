@@ -58,7 +58,7 @@ spec fn is_protected(paint: Paint, color: Color, plan: Plan) -> Bool {
   }
 }
 
-fn weight_of(pixel: Pixel, plan: Plan) -> Weight {
+pub fn weight_of(pixel: Pixel, plan: Plan) -> Weight {
   // Each direction of a swap has its own old color, and respects the protected ones by itself.
   claim if result > 0 {
     not is_protected(plan.old_paint, Color.of_pixel(pixel), plan)
@@ -135,7 +135,7 @@ pub spec fn fade_limit(margin: Int, plan: Plan) -> Int {
 }
 
 // The color's strength in the paint, as far as the protected colors allow.
-fn unprotected_strength(paint: Paint, color: Color, plan: Plan) -> Strength {
+pub fn unprotected_strength(paint: Paint, color: Color, plan: Plan) -> Strength {
   spec near = distance_to_paint(paint, color)
   claim if is_protected(paint, color, plan) { result == 0 }
   claim result <= strength_in(paint, color)
@@ -157,7 +157,7 @@ fn unprotected_strength(paint: Paint, color: Color, plan: Plan) -> Strength {
   strength
 }
 
-fn distance_to_paint(paint: Paint, color: Color) -> SquaredDistance {
+pub fn distance_to_paint(paint: Paint, color: Color) -> SquaredDistance {
   claim every dab in paint.dabs { result <= color.squared_distance(dab.color) }
   claim result == max_squared_distance
     or any dab in paint.dabs { result == color.squared_distance(dab.color) }
@@ -169,7 +169,7 @@ fn distance_to_paint(paint: Paint, color: Color) -> SquaredDistance {
 
 // Takes out the old paint that the pixel holds, and puts in as much of the new. Whatever else is in
 // the pixel stays, which is what keeps the grain, the shadows and the edges of ink lines.
-fn shifted(pixel: Pixel, shift: Shift, weight: Weight) -> Pixel {
+pub fn shifted(pixel: Pixel, shift: Shift, weight: Weight) -> Pixel {
   claim if weight == 0 { result == pixel }
 
   color = Color.of_pixel(pixel)
@@ -180,13 +180,13 @@ fn shifted(pixel: Pixel, shift: Shift, weight: Weight) -> Pixel {
   ).pixel(alpha_of(pixel))
 }
 
-fn shifted_level(level: u8, difference: Difference, weight: Weight) -> u8 {
+pub fn shifted_level(level: u8, difference: Difference, weight: Weight) -> u8 {
   step = (weight * difference + full_strength / 2).floor_div(full_strength)
   u8((level + step).clamp(0, 255))
 }
 
 // How strongly the color belongs to the paint.
-fn strength_in(paint: Paint, color: Color) -> Strength {
+pub fn strength_in(paint: Paint, color: Color) -> Strength {
   claim result == 0 or paint.reaches(color, result)
   claim not paint.reaches(color, result + 1)
 

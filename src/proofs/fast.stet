@@ -1,0 +1,85 @@
+// What the packed forms stand for, and the facts about one lane that the vector code's proofs use.
+part of fast
+
+// Its ramps are the fence's, and perhaps the amount too.
+spec fn PackedDab.packs(self, dab: Dab, amount: Ramp) -> Bool {
+  @distance.measures(dab.color) and every color: Color {
+    every strength: Int {
+      if amount.sum_at(color) >= 256 * strength {
+        (packed_reach(@gate, color, strength) and fours_reach(@rest, color, strength))
+          == all_reach(dab.fence, color, strength)
+      }
+    }
+  }
+}
+
+spec fn packed_reach(ramps: [PackedRamp], color: Color, strength: Int) -> Bool {
+  every packed in ramps { packed.ramp.sum_at(color) >= 256 * strength }
+}
+
+spec fn fours_reach(fours: [[PackedRamp; 4]], color: Color, strength: Int) -> Bool {
+  every four in fours { packed_reach(four, color, strength) }
+}
+
+spec fn PackedRamp.measures(self, target: Color) -> Bool {
+  every color: Color {
+    @ramp.sum_at(color) == color.squared_distance(target) - from_black(color)
+  }
+}
+
+spec fn from_black(color: Color) -> Int { color.squared_distance(Color(0, 0, 0)) }
+
+spec fn Colors.at(self, k: Int) -> Color {
+  require 0 <= k < lanes
+
+  Color.of_pixel(@block[k])
+}
+
+proof fn halves_multiply(level: u8, slope: Slope) {
+  claim multiply_halves(paired(level), split(slope)) == slope * level
+
+  prove i16.wrap(paired(level)) == level and paired(level) >> 16 == 128 * level
+  prove i16.wrap(split(slope)) == slope & 127 and split(slope) >> 16 == slope >> 7
+  prove slope == 128 * (slope >> 7) + (slope & 127)
+}
+
+// Whether this is the lowest of the limit and the ramps' heights.
+spec fn is_lowest(height: Int, limit: Int, fours: [[PackedRamp; 4]], color: Color) -> Bool {
+  height <= limit
+    and fours_reach(fours, color, height)
+    and (height == limit or not fours_reach(fours, color, height + 1))
+}
+
+// Whether this is the color's strength, or else `least`, as far as the first few dabs tell.
+spec fn is_strongest(
+  strength: Int,
+  least: Int,
+  paint: Paint,
+  dab_count: Int,
+  color: Color,
+) -> Bool {
+  require 0 <= dab_count <= paint.dabs.size
+
+  (strength == least or (strength > least and paint.reaches(color, strength)))
+    and (strength >= min(paint.amount.sum_at(color) >> 8, max_strength)
+      or every i in 0..dab_count { not all_reach(paint.dabs[i].fence, color, strength + 1) })
+}
+
+spec fn is_least_distance(distance: Int, color: Color, targets: [Color]) -> Bool {
+  (every target in targets { distance <= color.squared_distance(target) })
+    and any target in targets { distance == color.squared_distance(target) }
+}
+
+// The plain version tries each protected color, but only the nearest matters.
+proof fn nearest_decides(paint: Paint, color: Color, plan: Plan, nearest: Int) {
+  require is_least_distance(nearest, color, plan.protected)
+
+  spec to_paint = plain.distance_to_paint(paint, color)
+  claim plain.unprotected_strength(paint, color, plan)
+    == min(plain.strength_in(paint, color), plain.fade_limit(nearest - to_paint, plan))
+
+  prove every kept in plan.protected {
+    plain.fade_limit(nearest - to_paint, plan)
+      <= plain.fade_limit(color.squared_distance(kept) - to_paint, plan)
+  }
+}
