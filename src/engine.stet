@@ -9,6 +9,7 @@ pub type Version = simd | plain
 
 // The plain version has no kernel.
 pub type Engine { pub readonly plan: Plan, pub readonly kernel: Kernel? }
+  claim if @kernel is some(kernel) { kernel.plan == @plan }
 
 pub fn Engine.new(version: Version, plan: Plan) -> Engine {
   claim result.plan == plan and (result.kernel is none) == (version is :plain)
@@ -27,8 +28,8 @@ pub fn Engine.recolor_boxes(self, edit page: Picture, boxes: [Rect]) -> Size {
   changed_count
 }
 
-// Neither engine changes a pixel outside the boxes, and the plain one recolors each pixel inside
-// them exactly once.
+// Neither version changes a pixel outside the boxes, and both recolor each pixel inside them
+// exactly once, as the plain one says.
 pub spec fn Engine.is_row_right(
   self,
   before: [Pixel],
@@ -38,7 +39,7 @@ pub spec fn Engine.is_row_right(
 ) -> Bool {
   after.size == before.size and every x in 0..before.size {
     if is_boxed(boxes, x, y) {
-      @kernel is not none or after[x] == plain.recolored(before[x], @plan)
+      after[x] == plain.recolored(before[x], @plan)
     } else {
       after[x] == before[x]
     }
@@ -54,7 +55,7 @@ pub fn Engine.recolor_row(self, edit row: [Pixel], y: Int, boxes: [Rect]) -> Siz
   for i, span in spans {
     invariant every x in 0..row.size {
       if is_spanned(spans[..i], x) {
-        @kernel is not none or row[x] == plain.recolored((old row)[x], @plan)
+        row[x] == plain.recolored((old row)[x], @plan)
       } else {
         row[x] == (old row)[x]
       }
@@ -70,6 +71,8 @@ pub fn Engine.recolor_row(self, edit row: [Pixel], y: Int, boxes: [Rect]) -> Siz
 }
 
 pub fn Engine.mark_similar(self, pixels: [Pixel], edit marks: [u16]) {
+  claim plain.are_marked(pixels, @plan, marks)
+
   match @kernel {
     some(kernel) => kernel.mark_similar(pixels, edit marks)
     none => plain.mark_similar(pixels, @plan, edit marks)

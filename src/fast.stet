@@ -132,73 +132,138 @@ fn distance_ramp(color: Color) -> PackedRamp {
 
 // These two say what a Kernel does. The program makes its Kernel once, and calls the methods.
 pub fn recolor(edit pixels: [Pixel], plan: Plan) -> Size {
-  tested claim same as plain.recolor
+  claim same as plain.recolor
 
   Kernel(plan).recolor(edit pixels)
 }
 
 pub fn mark_similar(pixels: [Pixel], plan: Plan, edit marks: [u16]) {
   require marks.size == pixels.size.ceil_div(lanes)
-  tested claim same as plain.mark_similar
+  claim same as plain.mark_similar
 
   Kernel(plan).mark_similar(pixels, edit marks)
 }
 
 pub simd fn Kernel.recolor(self, edit pixels: [Pixel]) -> Size {
+  claim every i in 0..pixels.size { pixels[i] == plain.recolored((old pixels)[i], @plan) }
+  claim result == plain.change_count(old pixels, @plan)
+
   simd512.enable()
   var changed_count: Size = 0
-  for at in 0..pixels.size by lanes {
-    before = block_at(pixels, at)
-    weights = @weights_of(before, 0)
-    if is_all(weights, 0) { continue }
-    after = shifted(before, @shift, weights)
-    changed_count += masks.bitmask_x16(k => after[k] != before[k]).count_ones()
-    if at + lanes <= pixels.size {
-      store_words(edit pixels, at, after)
-    } else {
-      pixels[at..].copy_from(after[..pixels.size - at])
+  for block in 0..pixels.size.ceil_div(lanes) {
+    spec done = min(block * lanes, pixels.size)
+
+    invariant changed_count == plain.change_count((old pixels)[..done], @plan)
+    invariant every i in 0..pixels.size {
+      pixels[i] == if i < done { plain.recolored((old pixels)[i], @plan) } else { (old pixels)[i] }
     }
+
+    spec end = min(block * lanes + lanes, pixels.size)
+    prove (old pixels)[..end] == (old pixels)[..done] + pixels[done..end]
+    changed_count += @recolor_block(edit pixels, block * lanes)
   }
 
   changed_count
 }
 
+inline fn Kernel.recolor_block(self, edit pixels: [Pixel], at: Size) -> Size {
+  require at < pixels.size
+
+  spec end = min(at + lanes, (old pixels).size)
+  claim every i in 0..pixels.size {
+    pixels[i]
+      == if at <= i < end { plain.recolored((old pixels)[i], @plan) } else { (old pixels)[i] }
+  }
+
+  claim result == plain.change_count((old pixels)[at..end], @plan)
+
+  before = block_at(pixels, at)
+  proof padding_never_changes(pixels[at..end], before, @plan)
+  weights = @weights_of(before, 0)
+  if is_all(weights, 0) { return 0 }
+  after = shifted(before, @shift, weights)
+  prove every k in 0..lanes { after[k] == plain.recolored(before[k], @plan) }
+  changed = masks.bitmask_x16(k => after[k] != before[k])
+  proof ones_are_changes(changed, before, @plan)
+  store_block(edit pixels, at, after)
+  changed.count_ones()
+}
+
 pub simd fn Kernel.mark_similar(self, pixels: [Pixel], edit marks: [u16]) {
   require marks.size == pixels.size.ceil_div(lanes)
+  claim plain.are_marked(pixels, @plan, marks)
 
   simd512.enable()
   marks.fill(0)
-  for start in 0..pixels.size by run_size {
-    end = start + run_size
+  for run in 0..pixels.size.ceil_div(run_size) {
+    invariant is_marked_until(run * run_size / lanes, pixels, @plan, marks)
+
+    (start, end) = (run * run_size, run * run_size + run_size)
     if end <= pixels.size and not @sieve.may_have_similar(pixels[start..end]) { continue }
-    for at in start..min(end, pixels.size) by lanes {
-      weights = @weights_of(block_at(pixels, at), similar_strength - 1)
-      marks[at / lanes] =
-        masks.bitmask_x16(k => max(weights[k], 0 -% weights[k]) >= similar_strength)
+    for block in start / lanes..min(end / lanes, marks.size) {
+      invariant is_marked_until(block, pixels, @plan, marks)
+
+      marks[block] = @mark_at(pixels, block * lanes)
     }
   }
 }
 
+inline fn Kernel.mark_at(self, pixels: [Pixel], at: Size) -> u16 {
+  require at < pixels.size
+  claim plain.is_mark_at(result, pixels, at, @plan)
+
+  weights = @weights_of(block_at(pixels, at), similar_strength - 1)
+  masks.bitmask_x16(k => max(weights[k], 0 -% weights[k]) >= similar_strength)
+}
+
 // The last block is filled up with transparent pixels.
 inline fn block_at(pixels: [Pixel], at: Size) -> Words {
+  claim every k in 0..lanes { result[k] == (pixels.get(at + k) else 0) }
+
   if at + lanes <= pixels.size { return load_words(pixels, at) }
   var block: Words = [0; lanes]
   block[..pixels.size - at].copy_from(pixels[at..])
   load_words(block, 0)
 }
 
+inline fn store_block(edit pixels: [Pixel], at: Size, block: Words) {
+  claim every i in 0..pixels.size {
+    pixels[i] == if at <= i < at + lanes { block[i - at] } else { (old pixels)[i] }
+  }
+
+  if at + lanes <= pixels.size {
+    store_words(edit pixels, at, block)
+  } else {
+    pixels[at..].copy_from(block[..pixels.size - at])
+  }
+}
+
 inline fn level(pixel: Pixel, channel: Int) -> i32 { i32((pixel >> (8 * channel)) & 0xff) }
 
 inline fn shifted(block: Words, shift: Shift, weights: Row) -> Words {
-  words(k => {
-    shifted_level(level(block[k], 0), shift.red, weights[k])
-      | (shifted_level(level(block[k], 1), shift.green, weights[k]) << 8)
-      | (shifted_level(level(block[k], 2), shift.blue, weights[k]) << 16)
-      | (block[k] & 0xff00_0000)
-  })
+  claim every k in 0..lanes {
+    if -max_strength <= weights[k] <= max_strength {
+      result[k] == plain.shifted(block[k], shift, weights[k])
+    }
+  }
+
+  words(k => shifted_pixel(block[k], shift, weights[k]))
+}
+
+inline fn shifted_pixel(pixel: Pixel, shift: Shift, weight: i32) -> Pixel {
+  claim if -max_strength <= weight <= max_strength { result == plain.shifted(pixel, shift, weight) }
+
+  shifted_level(level(pixel, 0), shift.red, weight)
+    | (shifted_level(level(pixel, 1), shift.green, weight) << 8)
+    | (shifted_level(level(pixel, 2), shift.blue, weight) << 16)
+    | (pixel & 0xff00_0000)
 }
 
 inline fn shifted_level(before: i32, difference: Difference, weight: i32) -> u32 {
+  claim if 0 <= before <= 255 and -max_strength <= weight <= max_strength {
+    result == plain.shifted_level(u8(before), difference, weight)
+  }
+
   step = (multiply_halves(weight, difference & 0xffff) +% full_strength / 2) >> 8
   u32((before +% step).clamp(0, 255))
 }

@@ -10,6 +10,7 @@ part proofs/plain
 // Returns the number of pixels that changed.
 pub fn recolor(edit pixels: [Pixel], plan: Plan) -> Size {
   claim every i in 0..pixels.size { pixels[i] == recolored((old pixels)[i], plan) }
+  claim result == change_count(old pixels, plan)
 
   var changed_count: Size = 0
   for edit pixel in pixels {
@@ -19,6 +20,10 @@ pub fn recolor(edit pixels: [Pixel], plan: Plan) -> Size {
   }
 
   changed_count
+}
+
+pub spec fn change_count(pixels: [Pixel], plan: Plan) -> Int {
+  pixels.count(pixel => recolored(pixel, plan) != pixel)
 }
 
 // Whether a box around this pixel would clearly change it.
@@ -31,11 +36,32 @@ pub fn is_similar(pixel: Pixel, plan: Plan) -> Bool {
 // Each pixel has a bit of the marks, which is set if it's similar.
 pub fn mark_similar(pixels: [Pixel], plan: Plan, edit marks: [u16]) {
   require marks.size == pixels.size.ceil_div(16)
+  claim are_marked(pixels, plan, marks)
 
   marks.fill(0)
   for i, pixel in pixels {
-    if is_similar(pixel, plan) { marks[i / 16] |= u16(1) << (i % 16) }
+    invariant are_marked(pixels[..i], plan, marks)
+
+    if is_similar(pixel, plan) { marks[i / 16] = with_bit(marks[i / 16], i % 16) }
   }
+}
+
+// Whether just the bits of the similar pixels are set.
+pub spec fn are_marked(pixels: [Pixel], plan: Plan, marks: [u16]) -> Bool {
+  every i, mark in marks { is_mark_at(mark, pixels, 16 * i, plan) }
+}
+
+pub spec fn is_mark_at(mark: u16, pixels: [Pixel], start: Int, plan: Plan) -> Bool {
+  every k in 0..16 {
+    has_bit(mark, k) == (pixels.get(start + k) is some(pixel) and is_similar(pixel, plan))
+  }
+}
+
+fn with_bit(mark: u16, bit: Int) -> u16 {
+  require 0 <= bit < 16
+  claim every k in 0..16 { has_bit(result, k) == (k == bit or has_bit(mark, k)) } by bits
+
+  mark | (u16(1) << bit)
 }
 
 pub fn recolored(pixel: Pixel, plan: Plan) -> Pixel {

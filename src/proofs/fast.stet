@@ -83,3 +83,38 @@ proof fn nearest_decides(paint: Paint, color: Color, plan: Plan, nearest: Int) {
       <= plain.fade_limit(color.squared_distance(kept) - to_paint, plan)
   }
 }
+
+proof fn padding_never_changes(pixels: [Pixel], block: Words, plan: Plan) {
+  require pixels.size <= lanes, every k in 0..lanes { block[k] == (pixels.get(k) else 0) }
+  claim plain.change_count(block, plan) == plain.change_count(pixels, plan)
+
+  prove block == pixels + block[pixels.size..]
+  prove plain.change_count(block[pixels.size..], plan) == 0
+}
+
+proof fn ones_are_changes(mask: u16, block: Words, plan: Plan) {
+  require every k in 0..lanes {
+    has_bit(mask, k) == (plain.recolored(block[k], plan) != block[k])
+  }
+
+  claim mask.count_ones() == plain.change_count(block, plan)
+
+  prove every n in 0..=lanes { ones_below(mask, n) == plain.change_count(block[..n], plan) }
+
+  all_ones(mask)
+}
+
+// Whether the first few marks are right, and the rest are still empty.
+spec fn is_marked_until(count: Int, pixels: [Pixel], plan: Plan, marks: [u16]) -> Bool {
+  every i, mark in marks {
+    if i < count { plain.is_mark_at(mark, pixels, lanes * i, plan) } else { mark == 0 }
+  }
+}
+
+spec fn ones_below(mask: u16, end: Int) -> Int {
+  if end <= 0 { 0 } else { ones_below(mask, end - 1) + Int(has_bit(mask, end - 1)) }
+}
+
+proof fn all_ones(mask: u16) {
+  claim mask.count_ones() == ones_below(mask, 16) by { unfold ones_below(mask, 16) 17 }
+}

@@ -1,4 +1,4 @@
-// Why a paint's first dab changes in full.
+// Why a paint's first dab changes in full, and why pixels have only one set of marks.
 part of plain
 
 spec fn is_free_first_dab(paint: Paint, color: Color, plan: Plan) -> Bool {
@@ -44,4 +44,18 @@ proof fn full_shift(pixel: Pixel, from: Color, to: Color, shift: Shift) {
   claim if Color.of_pixel(pixel) == to {
     Color.of_pixel(shifted(pixel, shift, -full_strength)) == from
   }
+}
+
+proof fn marks_are_unique(pixels: [Pixel], plan: Plan, a: [u16], b: [u16]) {
+  about are_marked(pixels, plan, a), are_marked(pixels, plan, b)
+  claim if a.size == b.size and are_marked(pixels, plan, a) and are_marked(pixels, plan, b) {
+    a == b
+  } by {
+    prove every i in 0..a.size { a[i] == b[i] } by { same_bits(a[i], b[i]) }
+  }
+}
+
+proof fn same_bits(a: u16, b: u16) {
+  require every k in 0..16 { has_bit(a, k) == has_bit(b, k) }
+  claim a == b by bits
 }
