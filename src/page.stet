@@ -1,6 +1,7 @@
 // Turns one scan's file into a new page's, and says what happened to it.
 import ./engine { Engine }
-import ./patches { Patch }
+import ./patch_set { Patch }
+import ./patches
 import ./picture { Rect }
 import ./png/png
 import ./recipe { Mistake, PageBox, box_line }

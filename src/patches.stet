@@ -3,6 +3,7 @@
 // Similar pixels are counted in a grid of cells, and cells that touch make one patch. That bridges
 // the gaps that a dry brush or an ink line leaves, and gives each patch a rough box of its own.
 import ./engine { Engine }
+import ./patch_set { Patch, PatchSet }
 import ./picture { Picture, Rect, boxed_spans }
 import ./wide { lanes }
 import ./color { Pixel }
@@ -10,18 +11,14 @@ import ./color { Pixel }
 // One row of a cell's marks is a byte.
 const cell_size = 8
 
-pub data Patch { bounds: Rect, pixel_count: Size }
-
-// It holds one row of cells at a time. Patches are numbered as they're first met, and when two turn
-// out to touch, the later one is merged into the earlier.
+// It holds one row of cells at a time.
 pub type Finder {
   width: Size,
   height: Size,
   marks: List<u16>,
   counts: List<u8>,
   runs_above: List<Run> = [],
-  found: List<Patch> = [],
-  merged_into: List<Size> = [],  // A patch that hasn't been merged has its own number here.
+  found: PatchSet,
 }
 
 // The cells of one row from `start` to just before `end`, none of which is empty.
@@ -40,6 +37,7 @@ pub fn Finder.new(width: Size, height: Size) -> Finder {
     height,
     marks: List.filled(blocks, u16(0)),
     counts: List.filled(2 * blocks, u8(0)),
+    found: PatchSet(),
   }
 }
 
@@ -85,53 +83,12 @@ fn Finder.finish_cells(edit self, top: Size, bottom: Size) {
     while passed < @runs_above.size and @runs_above[passed].end < start { passed += 1 }
     touching = @runs_above[passed..].partition_point(run => run.start <= end)
     neighbors = @runs_above[passed..passed + touching].map(run => run.patch)
-    runs.push(Run { start, end, patch: @join(part, neighbors) })
+    runs.push(Run { start, end, patch: @found.join(part, neighbors) })
   }
 
   @runs_above = runs
   @counts.fill(0)
 }
 
-// Makes one patch of a new part and its neighbors, and returns its number.
-fn Finder.join(edit self, part: Patch, neighbors: [Size]) -> Size {
-  earliest = neighbors.map(neighbor => @current_number(neighbor)).min() else {
-    @merged_into.push(@found.size)
-    @found.push(part)
-    return @found.size - 1
-  }
-
-  @found[earliest].add(part)
-  for neighbor in neighbors {
-    number = @current_number(neighbor)
-    if number != earliest { @found[earliest].add(@found[number]) }
-    @merged_into[number] = earliest
-  }
-
-  earliest
-}
-
-// It shortens the chain of merges as it follows it.
-fn Finder.current_number(edit self, first_number: Size) -> Size {
-  var number = first_number
-  while @merged_into[number] != number {
-    @merged_into[number] = @merged_into[@merged_into[number]]
-    number = @merged_into[number]
-  }
-
-  number
-}
-
-fn Patch.add(edit self, other: Patch) {
-  @bounds = @bounds.union(other.bounds)
-  @pixel_count += other.pixel_count
-}
-
 // Returns the largest patch first.
-pub fn Finder.patches(self) -> List<Patch> {
-  var patches = List<Patch>()
-  for number, patch in @found {
-    if @merged_into[number] == number { patches.push(patch) }
-  }
-
-  patches.sorted_by(patch => -patch.pixel_count)
-}
+pub fn Finder.patches(self) -> List<Patch> { @found.list() }
