@@ -6,6 +6,7 @@ import ./color { Color, Pixel, max_squared_distance }
 import ./paint { Dab, Paint, Ramp, Slope, all_reach, full_strength, max_strength }
 import ./plain
 import ./plan { Difference, FadeBits, Plan, Shift, contested_strength, similar_strength }
+import ./proofs/ones { all_ones, ones_below }
 import ./sieve { Sieve, run_size }
 import ./wide { Words, lanes, load_words, store_words, words }
 

@@ -2,35 +2,90 @@
 //
 // Similar pixels are counted in a grid of cells, and cells that touch make one patch. That bridges
 // the gaps that a dry brush or an ink line leaves, and gives each patch a rough box of its own.
-import ./engine { Engine }
-import ./patch_set { Patch, PatchSet }
-import ./picture { Picture, Rect, boxed_spans }
-import ./wide { lanes }
 import ./color { Pixel }
+import ./engine { Engine }
+import ./patch_set { Patch, PatchSet, is_in_patch }
+import ./picture { Picture, Rect, boxed_spans, is_boxed }
+import ./plain
+import ./plan { Plan }
+import ./proofs/ones { ones_below, ones_of_byte }
+import ./wide { lanes }
+
+part proofs/patches
+
+// Every similar pixel outside the boxes is in some patch, and the patches count each just once.
+pub spec fn are_reported(rows: [List<Pixel>], boxes: [Rect], plan: Plan, patches: [Patch]) -> Bool {
+  patches.sum(patch => patch.pixel_count) == missed_count(rows, boxes, plan) and every x: Size {
+    every y: Size {
+      if is_missed(rows, x, y, boxes, plan) { is_in_patch(patches, x, y) }
+    }
+  }
+}
+
+spec fn missed_in(row: [Pixel], y: Int, boxes: [Rect], plan: Plan) -> [Bool] {
+  range_list(0, row.size).map(x => plain.is_similar(row[x], plan) and not is_boxed(boxes, x, y))
+}
+
+spec fn is_missed(rows: [List<Pixel>], x: Size, y: Size, boxes: [Rect], plan: Plan) -> Bool {
+  rows.get(y) is some(row) and missed_in(row, y, boxes, plan).get(x) == true
+}
+
+spec fn missed_count(rows: [List<Pixel>], boxes: [Rect], plan: Plan) -> Int {
+  last = rows.last() else return 0
+  missed_count(rows[..rows.size - 1], boxes, plan)
+    + missed_in(last, rows.size - 1, boxes, plan).count(flag => flag)
+}
 
 // One row of a cell's marks is a byte.
 const cell_size = 8
 
 // It holds one row of cells at a time.
 pub type Finder {
-  width: Size,
-  height: Size,
+  pub readonly width: Size,
+  pub readonly height: Size,
+  pub readonly seen: ProofOnly<List<List<Pixel>>> = proof_only([]),
   marks: List<u16>,
   counts: List<u8>,
   runs_above: List<Run> = [],
   found: PatchSet,
 }
 
+// Whether each missed pixel of the rows so far is counted once, in a patch or else in a cell.
+pub spec fn Finder.is_right(self, boxes: [Rect], plan: Plan) -> Bool {
+  opaque
+  @counts.size == 2 * @width.ceil_div(lanes)
+    and @found.pixel_count() + @counts.sum() == missed_count(@seen, boxes, plan)
+    and (every x: Size {
+      every y: Size {
+        if is_missed(@seen, x, y, boxes, plan) { x < @width and @holds(x, y) }
+      }
+    })
+    and (@seen.size % cell_size != 0 and @seen.size != @height
+      or every count in @counts { count == 0 })
+}
+
 // The cells of one row from `start` to just before `end`, none of which is empty.
 type Run { start: Size, end: Size, patch: Size }
 
 pub fn find(page: Picture, boxes: [Rect], engine: Engine) -> List<Patch> {
+  claim are_reported(page.rows, boxes, engine.plan, result)
+
   var finder = Finder(page.width, page.height())
-  for y, pixels in page.rows { finder.add_row(pixels, y, boxes, engine) }
+  for y, pixels in page.rows {
+    invariant finder.is_right(boxes, engine.plan) and finder.seen == page.rows[..y]
+
+    finder.add_row(pixels, y, boxes, engine)
+  }
+
   finder.patches()
 }
 
 pub fn Finder.new(width: Size, height: Size) -> Finder {
+  claim result.width == width and result.height == height and result.seen.is_empty()
+  claim every boxes: List<Rect> {
+    every plan: Plan { result.is_right(boxes, plan) }
+  }
+
   blocks = width.ceil_div(lanes)
   Finder {
     width,
@@ -41,28 +96,107 @@ pub fn Finder.new(width: Size, height: Size) -> Finder {
   }
 }
 
-// Rows have to come in order.
 pub fn Finder.add_row(edit self, pixels: [Pixel], y: Size, boxes: [Rect], engine: Engine) {
-  var start: Size = 0
-  for span in boxed_spans(boxes, y, @width) {
-    @count_similar(pixels[..span.start], start, engine)
-    start = span.end
+  proved require y == @seen.size and pixels.size == @width and @is_right(boxes, engine.plan)
+  claim @seen == old @seen + [pixels] and @is_right(boxes, engine.plan)
+
+  @count_row(pixels, y, boxes, engine)
+  @seen = proof_only(@seen + [pixels])
+  prove @seen[..y] == old @seen
+  prove every x: Size {
+    every line: Size {
+      if is_missed(@seen, x, line, boxes, engine.plan) { x < @width and @holds(x, line) }
+    }
   }
 
-  @count_similar(pixels, start, engine)
   if (y + 1) % cell_size == 0 or y + 1 == @height { @finish_cells(y - y % cell_size, y + 1) }
 }
 
+fn Finder.count_row(edit self, pixels: [Pixel], y: Size, boxes: [Rect], engine: Engine) {
+  spec flags = missed_in(pixels, y, boxes, engine.plan)
+  proved require pixels.size == @width and @counts.size == 2 * @width.ceil_div(lanes)
+  claim @counts.size == old @counts.size
+    and every cell, count in @counts { count >= (old @counts)[cell] }
+  claim @counts.sum() == (old @counts).sum() + flags.count(flag => flag)
+  claim every x, flag in flags {
+    if flag { @counts[x / cell_size] > 0 }
+  }
+
+  spans = boxed_spans(boxes, y, @width)
+  var start: Size = 0
+  for i, span in spans {
+    invariant start == if i == 0 { 0 } else { spans[i - 1].end }
+    invariant has_gained(old @counts, @counts, flags, 0, start)
+
+    prove every x in start..span.start { not is_boxed(boxes, x, y) }
+    @count_similar(pixels[..span.start], start, engine, proof_only(flags))
+    proof a_box_adds_nothing(flags, span.start, span.end)
+    start = span.end
+  }
+
+  prove every x in start..@width { not is_boxed(boxes, x, y) }
+  @count_similar(pixels, start, engine, proof_only(flags))
+  proof a_row_is_counted(old @counts, @counts, flags)
+}
+
 // Counts the pixels from `start` on.
-simd fn Finder.count_similar(edit self, pixels: [Pixel], start: Size, engine: Engine) {
+fn Finder.count_similar(
+  edit self,
+  pixels: [Pixel],
+  start: Size,
+  engine: Engine,
+  flags: ProofOnly<List<Bool>>,
+) {
+  proved require start <= pixels.size <= flags.size
+  proved require every x in start..pixels.size {
+    flags[x] == plain.is_similar(pixels[x], engine.plan)
+  }
+
+  claim has_gained(old @counts, @counts, flags, start, pixels.size)
+
   if start == pixels.size { return }
   first = start / lanes
   edit marks = @marks[first..pixels.size.ceil_div(lanes)]
   engine.mark_similar(pixels[first * lanes..], edit marks)
-  marks[0] &= u16.max_value() <<% (start % lanes)
+  marks[0] = without_bits_below(marks[0], start % lanes)
+  prove every i, mark in marks {
+    every k in 0..lanes {
+      x = lanes * (first + i) + k
+      has_bit(mark, k) == (start <= x < pixels.size and flags[x])
+    }
+  }
 
-  edit counts = @counts[2 * first..2 * (first + marks.size)]
+  prove every i in 0..2 * marks.size {
+    cell_marks(marks, i).count_ones()
+      == count_in_cell(flags, 2 * first + i, pixels.size)
+        - count_in_cell(flags, 2 * first + i, start)
+  } by {
+    bits_of_halves(marks[i / 2])
+    ones_are_flags(cell_marks(marks, i), flags, 2 * first + i, start, pixels.size)
+  }
+
+  add_marks(marks, edit @counts[2 * first..2 * (first + marks.size)])
+}
+
+fn without_bits_below(mark: u16, first: Int) -> u16 {
+  require 0 <= first < lanes
+  claim every k in 0..16 { has_bit(result, k) == (k >= first and has_bit(mark, k)) } by bits
+
+  mark & (u16.max_value() <<% first)
+}
+
+simd fn add_marks(marks: [u16], edit counts: [u8]) {
+  require counts.size == 2 * marks.size
+  claim every cell, count in counts {
+    count == (old counts)[cell] + cell_marks(marks, cell).count_ones()
+  }
+
   for i, mark in marks {
+    invariant every cell, count in counts {
+      count
+        == (old counts)[cell] + if cell < 2 * i { cell_marks(marks, cell).count_ones() } else { 0 }
+    }
+
     counts[2 * i] += u8((mark & 0xff).count_ones())
     counts[2 * i + 1] += u8((mark >> 8).count_ones())
   }
@@ -70,9 +204,22 @@ simd fn Finder.count_similar(edit self, pixels: [Pixel], start: Size, engine: En
 
 // Adds the row of cells to the patches, and empties it.
 fn Finder.finish_cells(edit self, top: Size, bottom: Size) {
+  claim @counts.size == old @counts.size
+    and @counts.sum() == 0
+    and every count in @counts { count == 0 }
+  claim @found.pixel_count() == (old @found).pixel_count() + (old @counts).sum()
+  claim @found.covers_all_of(old @found) and covers_cells(@found, old @counts, @width, top, bottom)
+
   var runs = List<Run>(), end: Size = 0, passed: Size = 0
   while @counts[end..].find_where(count => count > 0) is some(gap) {
+    invariant end <= @counts.size
+      and @found.pixel_count() == (old @found).pixel_count() + @counts[..end].sum()
+    invariant @found.covers_all_of(old @found)
+      and covers_cells(@found, @counts[..end], @width, top, bottom)
+
     start = end + gap
+    prove @counts[end..start].sum() == 0
+    prove @counts[..start].sum() == @counts[..end].sum()
     end = start + @counts[start..].find_or_end(0)
     part = Patch {
       bounds: Rect { left: start * cell_size, top, right: min(end * cell_size, @width), bottom },
@@ -86,9 +233,20 @@ fn Finder.finish_cells(edit self, top: Size, bottom: Size) {
     runs.push(Run { start, end, patch: @found.join(part, neighbors) })
   }
 
+  prove @counts[end..].sum() == 0
   @runs_above = runs
   @counts.fill(0)
 }
 
 // Returns the largest patch first.
-pub fn Finder.patches(self) -> List<Patch> { @found.list() }
+pub fn Finder.patches(self) -> List<Patch> {
+  proved require @seen.size == @height
+  claim every boxes: List<Rect> {
+    every plan: Plan {
+      if @is_right(boxes, plan) { are_reported(@seen, boxes, plan, result) }
+    }
+  }
+
+  prove if every count in @counts { count == 0 } { @counts.sum() == 0 }
+  @found.list()
+}

@@ -25,7 +25,7 @@ pub fn Rect.union(self, other: Rect) -> Rect {
 pub data Span { start: Size, end: Size } where start < end
 
 pub spec fn is_boxed(boxes: [Rect], x: Int, y: Int) -> Bool {
-  any box in boxes { box.has(x, y) }
+  any box in boxes { box.left <= x < box.right and box.top <= y < box.bottom }
 }
 
 pub spec fn is_spanned(spans: [Span], x: Int) -> Bool {

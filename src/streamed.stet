@@ -21,7 +21,12 @@ pub fn recolor<E>(
   var writer = BandWriter.start(band, add), changed_count: Size = 0
   var finder = Finder(band.header.width, band.header.height)
   while band.next(source) {
+    invariant finder.is_right(rects, engine.plan)
+      and finder.seen.size == band.bottom <= band.header.height
+
     for y in band.top..band.bottom {
+      invariant finder.is_right(rects, engine.plan) and finder.seen.size == y
+
       finder.add_row(band.row(y), y, rects, engine)
       count = engine.recolor_row(edit band.row(y), y, rects)
       if count > 0 { writer.note_edit(y) }
@@ -40,7 +45,15 @@ pub fn recolor<E>(
 pub fn survey<E>(source: fn(Size, edit [u8]) -> Size fails E, engine: Engine) -> Summary {
   var band = Bands.open(source), finder = Finder(band.header.width, band.header.height)
   while band.next(source) {
-    for y in band.top..band.bottom { finder.add_row(band.row(y), y, [], engine) }
+    invariant finder.is_right([], engine.plan)
+      and finder.seen.size == band.bottom <= band.header.height
+
+    for y in band.top..band.bottom {
+      invariant finder.is_right([], engine.plan) and finder.seen.size == y
+
+      finder.add_row(band.row(y), y, [], engine)
+    }
+
     band.release()
   }
 

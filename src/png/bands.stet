@@ -35,6 +35,8 @@ pub type Bands {
 }
 
 pub fn Bands.open<E>(source: fn(Size, edit [u8]) -> Size fails E) -> Bands {
+  claim if succeeds { result.bottom == 0 }
+
   var reader = ChunkReader.open(source)
   if not reader.is_at("IHDR") { fail Problem.bad_header }
   header = Header.parse(reader.finish_chunk(source))
@@ -69,8 +71,17 @@ fn read_detail<E>(
   if is_passed_on(chunk, header) { chunks.append(edit details, name, body) }
 }
 
+// The bands take each row once, in order, and only end after the last.
+spec fn Bands.comes_after(self, earlier: Bands, has_rows: Bool) -> Bool {
+  @top == earlier.bottom
+    and @bottom == min(@top + band_height, @header.height)
+    and has_rows == (@top < @bottom)
+}
+
 // Moves on to the next band. Returns false after the last, once the whole file has been checked.
 pub fn Bands.next<E>(edit self, source: fn(Size, edit [u8]) -> Size fails E) -> Bool {
+  claim if succeeds { @comes_after(old self, result) }
+
   if not @skip(source) { return false }
   row_size = @scanned_above.size
   @edited_above.copy_from(@rows.last_items(row_size))
@@ -93,6 +104,8 @@ pub fn Bands.next<E>(edit self, source: fn(Size, edit [u8]) -> Size fails E) -> 
 
 // Like `next`, but only checks the band. From then on the rows mean nothing.
 pub fn Bands.skip<E>(edit self, source: fn(Size, edit [u8]) -> Size fails E) -> Bool {
+  claim if succeeds { @comes_after(old self, result) }
+
   (@top, @bottom) = (@bottom, min(@bottom + band_height, @header.height))
   end = @position(@bottom)
   if @top < @bottom {

@@ -110,11 +110,3 @@ spec fn is_marked_until(count: Int, pixels: [Pixel], plan: Plan, marks: [u16]) -
     if i < count { plain.is_mark_at(mark, pixels, lanes * i, plan) } else { mark == 0 }
   }
 }
-
-spec fn ones_below(mask: u16, end: Int) -> Int {
-  if end <= 0 { 0 } else { ones_below(mask, end - 1) + Int(has_bit(mask, end - 1)) }
-}
-
-proof fn all_ones(mask: u16) {
-  claim mask.count_ones() == ones_below(mask, 16) by { unfold ones_below(mask, 16) 17 }
-}

@@ -1,0 +1,117 @@
+// How the counts in a row of cells follow a row's missed pixels, which `flags` has a Bool for.
+part of patches
+
+spec fn Finder.holds(self, x: Size, y: Size) -> Bool {
+  @found.covers(x, y)
+    or (y / cell_size == (@seen.size - 1) / cell_size and (@counts.get(x / cell_size) else 0) > 0)
+}
+
+spec fn covers_cells(found: PatchSet, counts: [u8], width: Size, top: Size, bottom: Size) -> Bool {
+  every x: Size {
+    every y: Size {
+      if x < width and top <= y < bottom and (counts.get(x / cell_size) else 0) > 0 {
+        found.covers(x, y)
+      }
+    }
+  }
+}
+
+spec fn cell_marks(marks: [u16], cell: Int) -> u16 {
+  require 0 <= cell < 2 * marks.size
+
+  if cell % 2 == 0 { marks[cell / 2] & 0xff } else { marks[cell / 2] >> 8 }
+}
+
+proof fn bits_of_halves(mark: u16) {
+  claim every k in 0..8 {
+    has_bit(mark & 0xff, k) == has_bit(mark, k) and has_bit(mark >> 8, k) == has_bit(mark, k + 8)
+  } by bits
+}
+
+spec fn count_before(flags: [Bool], end: Int) -> Int {
+  claim result >= 0
+
+  if end <= 0 {
+    0
+  } else {
+    count_before(flags, end - 1) + Int(flags.get(end - 1) else false)
+  }
+}
+
+spec fn count_in_cell(flags: [Bool], cell: Int, end: Int) -> Int {
+  count_before(flags, min(cell_size * cell + cell_size, end))
+    - count_before(flags, min(cell_size * cell, end))
+}
+
+// Whether each cell has gained its flags from `start` to just before `end`.
+spec fn has_gained(before: [u8], after: [u8], flags: [Bool], start: Int, end: Int) -> Bool {
+  after.size == before.size and every cell in 0..after.size {
+    after[cell]
+      == before[cell] + count_in_cell(flags, cell, end) - count_in_cell(flags, cell, start)
+  }
+}
+
+proof fn count_grows_at_flags(flags: [Bool], start: Int, end: Int) {
+  require 0 <= start <= end
+  decreases end - start
+  claim count_before(flags, start) <= count_before(flags, end)
+  claim (count_before(flags, start) == count_before(flags, end))
+    == every x in start..end { flags.get(x) != true }
+
+  if start < end { count_grows_at_flags(flags, start, end - 1) }
+}
+
+proof fn a_box_adds_nothing(flags: [Bool], start: Int, end: Int) {
+  require 0 <= start <= end <= flags.size, every x in start..end { not flags[x] }
+  claim every cell: Size {
+    count_in_cell(flags, cell, start) == count_in_cell(flags, cell, end)
+  }
+
+  prove every x in start..=end { count_before(flags, x) == count_before(flags, start) }
+}
+
+proof fn ones_are_flags(byte: u16, flags: [Bool], cell: Int, start: Int, end: Int) {
+  require byte <= 0xff, cell >= 0, 0 <= start <= end <= flags.size
+  require every k in 0..8 {
+    has_bit(byte, k) == (start <= 8 * cell + k < end and flags[8 * cell + k])
+  }
+
+  claim byte.count_ones() == count_in_cell(flags, cell, end) - count_in_cell(flags, cell, start)
+
+  prove every n in 0..=8 {
+    ones_below(byte, n)
+      == count_before(flags, min(8 * cell + n, end))
+        - count_before(flags, min(8 * cell, end))
+        - count_before(flags, min(8 * cell + n, start))
+        + count_before(flags, min(8 * cell, start))
+  }
+
+  ones_of_byte(byte)
+}
+
+proof fn a_row_is_counted(before: [u8], after: [u8], flags: [Bool]) {
+  require has_gained(before, after, flags, 0, flags.size), flags.size <= cell_size * after.size
+  claim after.sum() == before.sum() + flags.count(flag => flag)
+  claim every cell in 0..after.size { after[cell] >= before[cell] }
+  claim every x, flag in flags {
+    if flag { after[x / cell_size] > 0 }
+  }
+
+  prove every n in 0..=flags.size { count_before(flags, n) == flags[..n].count(flag => flag) }
+  prove every n in 0..=after.size {
+    after[..n].sum() == before[..n].sum() + count_before(flags, min(cell_size * n, flags.size))
+  }
+
+  prove every cell in 0..after.size {
+    after[cell] >= before[cell]
+      and every x in cell_size * cell..min(cell_size * cell + cell_size, flags.size) {
+        if flags[x] { after[cell] > 0 }
+      }
+  } by {
+    count_grows_at_flags(
+      flags,
+      min(cell_size * cell, flags.size),
+      min(cell_size * cell + cell_size, flags.size),
+    )
+  }
+}
