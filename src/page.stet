@@ -1,4 +1,5 @@
 // Turns one scan's file into a new page's, and says what happened to it.
+import ./color { Pixel }
 import ./engine { Engine }
 import ./patch_set { Patch }
 import ./patches
@@ -8,7 +9,33 @@ import ./recipe { Mistake, PageBox, box_line }
 
 pub data Summary { changed_count: Size, missed: List<Patch> }
 
+pub spec fn Summary.describes(self, scan: [List<Pixel>], boxes: [PageBox], engine: Engine) -> Bool {
+  @changed_count == engine.change_count(scan, rects_of(boxes))
+    and patches.are_reported(scan, rects_of(boxes), engine.plan, @missed)
+}
+
+pub spec fn rects_of(boxes: [PageBox]) -> [Rect] { boxes.map(box => box.rect) }
+
 pub fn recolor(take file: List<u8>, boxes: [PageBox], engine: Engine) -> (List<u8>, Summary) {
+  claim if succeeds {
+    any png.decode(bytes) returned scan {
+      bytes == file and result.1.describes(scan.picture.rows, boxes, engine)
+    }
+  }
+
+  // What's encoded is the scan, with its boxes recolored and nothing else changed.
+  claim before png.Scan.encode(page) {
+    any png.decode(bytes) returned scan {
+      bytes == file
+        and page.matches_but_for_pixels(scan)
+        and engine.is_page_right(scan.picture.rows, page.picture.rows, rects_of(boxes))
+    }
+  }
+
+  claim if succeeds and result.1.changed_count > 0 {
+    any png.Scan.encode(_) returned bytes { result.0 == bytes }
+  }
+
   // A page with no changes is an exact copy of its scan.
   claim if succeeds and result.1.changed_count == 0 { result.0 == old file }
 
@@ -20,6 +47,9 @@ pub fn recolor(take file: List<u8>, boxes: [PageBox], engine: Engine) -> (List<u
 }
 
 pub fn rects_on_page(boxes: [PageBox], width: Size, height: Size) -> List<Rect> {
+  claim if succeeds { result == rects_of(boxes) }
+  claim succeeds == every box in boxes { box.rect.left < width and box.rect.top < height }
+
   for box in boxes {
     if box.rect.left >= width or box.rect.top >= height {
       fail Mistake.off_page(box.line_number, width, height)

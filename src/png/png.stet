@@ -15,6 +15,10 @@ pub type Scan {
   details: List<Detail>,
 }
 
+pub spec fn Scan.matches_but_for_pixels(self, other: Scan) -> Bool {
+  @fine == other.fine and @header == other.header and @details == other.details
+}
+
 type Rows = List<List<Pixel>>
 
 // A chunk that's passed on to the new page, such as its resolution or its color profile.
