@@ -12,3 +12,10 @@ test "the largest bytes overflow no column" {
   bytes = List.filled(2 * batch_size + group_size + 1, u8(255))
   expect update(0xfff0_fff0, bytes) == plain_update(0xfff0_fff0, bytes)
 }
+
+test "a stretch's checksum can follow other bytes" (first: List<u8>, other: List<u8>, size: u16) {
+  stretch = List.filled_by(2 * Int(size), i => u8.wrap(i * i))
+  (before, sum) = (update(of_nothing, first), update(of_nothing, other))
+  expect update_like(sum, before, update(before, stretch), stretch.size)
+    == plain_update(sum, stretch)
+}
