@@ -29,8 +29,9 @@ pub spec fn is_checksum(sum: u32, bytes: [u8]) -> Bool { leads(of_nothing, bytes
 
 // A checksum can be taken in parts.
 pub proof fn goes_on(start: u32, first: [u8], middle: u32, second: [u8], end: u32) {
-  require leads(start, first, middle)
-  claim leads(middle, second, end) == leads(start, first + second, end)
+  claim if leads(start, first, middle) {
+    leads(middle, second, end) == leads(start, first + second, end)
+  }
 
   sums_of_join(first, second, first.size + second.size)
   product_of_remainder(second.size, (start & 0xffff) + total_to(first, first.size))

@@ -218,6 +218,8 @@ pub inline fn Codes.copy_literals(
   goal: Size,
   edit output: Tape,
 ) -> Size {
+  claim output.extends(old output)
+
   output.reserve(goal - start)
   edit room = output.buffer[output.end - output.start..]
   var bit = start, count = 0, bits: u64 = 0, refill_at = start

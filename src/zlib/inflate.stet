@@ -29,7 +29,8 @@ pub type Inflater {
   // No block that has been read is still flagged as the last, so any can be copied to a new stream.
   pub readonly input: Tape = Tape {},
   pub readonly output: Tape = Tape {},
-  pub readonly marks: List<Mark> = [],  // where each step ended
+  pub readonly marks: List<Mark> = [],                          // where each step ended
+  pub readonly unpacked: ProofOnly<List<u8>> = proof_only([]),  // all of the output so far
   bit: Size = 0,
   place: Place = :at_start,
   is_last_block: Bool = false,
@@ -42,7 +43,20 @@ pub type Inflater {
   last_block_bits: Size = 0,
 }
 
+// Whether no byte of the output has changed since the checksums took it in.
+pub spec fn Inflater.is_sound(self) -> Bool {
+  @output.holds(@unpacked)
+    and adler.is_checksum(@checksum, @unpacked)
+    and every mark in @marks { mark.is_in(@unpacked) }
+}
+
+pub spec fn Mark.is_in(self, unpacked: [u8]) -> Bool {
+  @position <= unpacked.size and adler.is_checksum(@checksum, unpacked[..@position])
+}
+
 pub fn Inflater.new() -> Inflater {
+  claim result.is_sound() and result.unpacked.is_empty()
+
   Inflater { codes: Codes(), scouts: Scouts(), moves: Moves() }
 }
 
@@ -54,6 +68,8 @@ pub fn Inflater.is_finished(self) -> Bool { @place is :after_blocks }
 
 // Lets go of the stream as far as the last mark that isn't after this position of the output.
 pub fn Inflater.release(edit self, position: Size) {
+  claim if (old self).is_sound() { @is_sound() }
+
   @marks.remove_range(0, @marks.partition_point(mark => mark.position <= position) - 1)
   @input.release(@marks[0].bit / 8)
   @output.release(min(@marks[0].position, max(@output.end - window_size, 0)))
@@ -65,14 +81,44 @@ pub fn Inflater.recent_bits_per_byte(self) -> F64 {
 }
 
 // Lets the output be read this far past its end.
-pub fn Inflater.pad_output(edit self, size: Size) { @output.reserve(size) }
+pub fn Inflater.pad_output(edit self, size: Size) {
+  claim if (old self).is_sound() { @is_sound() }
+
+  @output.reserve(size)
+}
 
 // Reads the stream's header, or a block, or part of a long block.
 pub fn Inflater.step(edit self) {
   require not @is_finished()
+  claim if succeeds and (old self).is_sound() { @is_sound() }
+  claim (old @unpacked).is_prefix_of(@unpacked)
+
+  // The decoding isn't proved, but it only finishes if the stream ends with the output's checksum.
+  claim if succeeds and @is_finished() {
+    @input.between(@input.end - 4, @input.end) == @checksum.be_bytes()
+  }
+
+  first_new = @output.end
+  @decode_more()
+  added = @output.between(first_new, @output.end)
+  @checksum = adler.update(@checksum, added)
+  proof adler.goes_on(adler.of_nothing, @unpacked, old @checksum, added, @checksum)
+  @unpacked = proof_only(@unpacked + added)
+  if @is_finished() and @input.between(@bit.ceil_div(8), @input.end) != @checksum.be_bytes() {
+    fail Unreadable {}
+  }
+
+  // Empty blocks, of which there may be any number, share one mark.
+  if @output.end == first_new { _ = @marks.pop() }
+  end_code: Code? = if @place is :in_block { @codes.end_code() } else { none }
+  @marks.push(Mark { bit: @bit, position: @output.end, checksum: @checksum, end_code })
+}
+
+fn Inflater.decode_more(edit self) {
+  claim @output.extends(old @output)
 
   @input.reserve(max(@bit / 8 + lookahead - @input.end, 0))
-  (base, first_new) = (8 * @input.start, @output.end)
+  base = 8 * @input.start
   var bit = @bit - base
   if @place is :at_start {
     bit = @read_stream_header()
@@ -83,15 +129,6 @@ pub fn Inflater.step(edit self) {
 
   @bit = base + bit
   if @bit > 8 * @input.end { fail Unreadable {} }
-  @checksum = adler.update(@checksum, @output.between(first_new, @output.end))
-  if @is_finished() and @input.between(@bit.ceil_div(8), @input.end) != @checksum.be_bytes() {
-    fail Unreadable {}
-  }
-
-  // Empty blocks, of which there may be any number, share one mark.
-  if @output.end == first_new { _ = @marks.pop() }
-  end_code: Code? = if @place is :in_block { @codes.end_code() } else { none }
-  @marks.push(Mark { bit: @bit, position: @output.end, checksum: @checksum, end_code })
 }
 
 // This function and the next ones count bits from the start of the input's buffer, and return the
@@ -106,6 +143,8 @@ fn Inflater.read_stream_header(edit self) -> Size {
 }
 
 fn Inflater.start_block(edit self, bit: Size) -> Size {
+  claim @output.extends(old @output)
+
   header = bits_at(@input.buffer, bit)
   @is_last_block = header & 1 == 1
   @input.buffer[bit / 8] &= ~(u8(1) << (bit % 8))
@@ -130,6 +169,8 @@ fn Inflater.read_stored(edit self, at: Size) -> Size {
 }
 
 fn Inflater.continue_block(edit self, start: Size) -> Size {
+  claim @output.extends(old @output)
+
   (origin, full) = (start / 8 * 8, @output.end + max_step_output)
   view = @input.buffer[origin / 8..origin / 8 + scouts.view_size]
   span = min(min(@likely_rest_of_block(), scouts.max_span), 8 * (@input.end - @input.start) - start)
@@ -171,6 +212,8 @@ fn follow(
   edit moves: Moves,
   edit output: Tape,
 ) -> Size {
+  claim output.extends(old output)
+
   var bit = start
   loop {
     trail.skip_to(bit)
@@ -189,6 +232,8 @@ fn follow(
 
 // Decodes a symbol at a time, until it has reached the goal or the block's end. Returns that bit.
 fn walk(view: [u8], start: Size, goal: Size, codes: Codes, edit output: Tape) -> Size {
+  claim output.extends(old output)
+
   var bit = start
   while bit < goal {
     bit = codes.copy_literals(view, bit, goal, edit output)

@@ -5,6 +5,8 @@ import cpu/simd512
 import ./format { Unreadable, max_match, window_size }
 import ./tape { Tape }
 
+part proofs/tokens
+
 pub data Token {
   // From the top: their count (2 bits), the token's bits in the stream (6), and them.
   literals: u32,
@@ -46,18 +48,28 @@ pub simd fn Moves.expand(
   count: Size,
   edit output: Tape,
 ) {
+  claim output.extends(old output)
+
   simd512.enable()
   var done: Size = 0
   while done < count {
+    invariant output.extends(old output)
+
     output.reserve(moves_reach - min(output.end, window_size))
     origin = max(output.end - output.start - window_size, 0)
     start = output.end - output.start - origin
     (planned, end) =
       @plan(literals[done..], repeats[done..], min(count - done, max_moves - 1), u16(start))
-    @run(literals[done..done + planned], edit output.buffer[origin..origin + moves_reach])
+    @run(
+      literals[done..done + planned],
+      edit output.buffer[origin..origin + moves_reach],
+      proof_only(u16(start)),
+    )
     output.end += end - start
     done += planned
     while done < count {
+      invariant output.extends(old output)
+
       Token { literals: literals[done], repeat: repeats[done] }.expand(edit output)
       done += 1
       if is_short(repeats[done]) { break }
@@ -77,17 +89,30 @@ inline fn Moves.plan(
   count: Size,
   start: u16,
 ) -> (Size, Size) {
+  proved require start <= window_size and count < max_moves
+  claim result.0 <= count and result.1 >= start and @write_from(start, result.0)
+
   var first: Size = 0, before = halves(_ => start)
   loop {
+    invariant first <= count and @write_from(start, first)
+    invariant every k in 0..planned_at_once { start <= before[k] <= start + max_short_size * first }
+
     tops = halves_of(literals, first, 1)
     (size, distance) = (halves_of(repeats, first, 0), halves_of(repeats, first, 1))
     literal_count = halves(k => tops[k] >> (count_shift - 16))
-    sums = running_sums(halves(k => literal_count[k] +% size[k]))
+    sizes = halves(k => literal_count[k] +% size[k])
+    sums = running_sums(sizes)
     to = halves(k => before[k] +% sums[k] -% size[k])
     store_halves(edit @literals, first, halves(k => to[k] -% literal_count[k]))
     store_halves(edit @from, first, halves(k => to[k] -% distance[k]))
     store_halves(edit @to, first, to)
     hard = masks.bitmask_x32(k => (size[k] > min(distance[k], 16)) | (distance[k] > to[k]))
+    spec easy = hard.trailing_zeros()
+    proof low_bits_are_clear(hard)
+    prove every k in 0..easy { size[k] <= 16 }
+    prove every k in 0..=easy { sum_before(sizes, k) <= max_short_size * k }
+    prove every k in 0..easy { start <= to[k] }
+    prove every k in 0..min(easy + 1, planned_at_once) { start <= to[k] -% literal_count[k] }
     if hard != 0 or first + planned_at_once > count {
       planned = min(first + hard.trailing_zeros(), count)
       return (planned, @literals[planned])
@@ -113,10 +138,17 @@ inline fn halves_of(words: [u32], first: Size, half: Int) -> Halves {
 }
 
 inline fn running_sums(row: Halves) -> Halves {
+  claim every k in 0..planned_at_once { result[k] == u16.wrap(sum_before(row, k + 1)) }
+
+  prove are_sums(row, row, 1)
   plus_earlier(plus_earlier(plus_earlier(plus_earlier(plus_earlier(row, 1), 2), 4), 8), 16)
 }
 
 inline fn plus_earlier(row: Halves, gap: Int) -> Halves {
+  claim every items: Halves {
+    if 0 < gap <= 16 and are_sums(row, items, gap) { are_sums(result, items, 2 * gap) }
+  }
+
   earlier =
     halves(k => if k < gap { 0 } else { row[(k + planned_at_once - gap) % planned_at_once] })
   halves(k => row[k] +% earlier[k])
@@ -127,8 +159,10 @@ inline fn store_halves(edit places: [u16], first: Size, row: Halves) {
   for k in 0..planned_at_once { part[k] = row[k] }
 }
 
-fn Moves.run(self, literals: [u32], edit bytes: [u8]) {
+fn Moves.run(self, literals: [u32], edit bytes: [u8], start: ProofOnly<u16>) {
   require literals.size <= max_moves, bytes.size == moves_reach
+  proved require @write_from(start, literals.size)
+  claim every at in 0..start { bytes[at] == (old bytes)[at] }
 
   var first: Size = 0
   while first + 4 <= literals.size {
@@ -145,6 +179,8 @@ inline fn Moves.run_one(self, i: Size, literals: u32, edit bytes: [u8]) {
 }
 
 pub inline fn Token.expand(self, edit output: Tape) {
+  claim output.extends(old output)
+
   output.reserve(reach)
   (distance, size) = (Int(@repeat >> 16), Int(@repeat & 0xffff))
   at = output.end - output.start
@@ -159,6 +195,8 @@ pub inline fn Token.expand(self, edit output: Tape) {
 }
 
 fn repeat_bytes(edit buffer: [u8], start: Size, distance: Size, size: Size) {
+  claim every at in 0..min(start, buffer.size) { buffer[at] == (old buffer)[at] }
+
   // Each copy of a short pattern doubles it, until it's as long as a copy.
   from = start - distance
   var to = start
