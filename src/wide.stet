@@ -18,8 +18,32 @@ pub inline fn octets(lane: fn(Int) -> u8) -> Octets {
   row
 }
 
-pub inline fn as_words(row: Octets) -> Words { words(k => row.load_le32(4 * k)) }
-pub inline fn as_octets(row: Words) -> Octets { octets(k => u8.wrap(row[k / 4] >> (8 * (k % 4)))) }
+pub spec fn byte_of(word: u32, place: Int) -> u8 {
+  u8.wrap(match place {
+    0 => word
+    1 => word >> 8
+    2 => word >> 16
+    else => word >> 24
+  })
+}
+
+pub spec fn are_same_bytes(row: Words, bytes: Octets) -> Bool {
+  every k in 0..lanes {
+    every place in 0..4 { byte_of(row[k], place) == bytes[4 * k + place] }
+  }
+}
+
+pub inline fn as_words(row: Octets) -> Words {
+  claim are_same_bytes(result, row)
+
+  words(k => row.load_le32(4 * k))
+}
+
+pub inline fn as_octets(row: Words) -> Octets {
+  claim are_same_bytes(row, result)
+
+  octets(k => u8.wrap(row[k / 4] >> (8 * (k % 4))))
+}
 
 pub inline fn load_words(items: [u32], at: Int) -> Words {
   part = items[at..at + lanes]

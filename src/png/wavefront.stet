@@ -5,15 +5,27 @@
 import cpu/simd512
 import ../color { Pixel }
 import ../wide {
-  Octets, Tile, as_octets, as_words, lanes, load_octets, load_words, octets, store_octets,
+  Octets, Tile, as_octets, as_words, byte_of, lanes, load_octets, load_words, octets, store_octets,
   store_words, transposed, words,
 }
 import ./filters { Filter }
+import ./meaning { Channels, fits, level_at, stores_row }
+
+part proofs/wavefront
 
 // A padded row has `margin` pixels before its first, the last of them black, and junk after its
 // end.
 pub const margin = lanes
 pub fn padded_size(width: Size) -> Size { width.round_up(lanes) + 3 * margin + 1 }
+
+pub spec fn is_padded(row: [Pixel], width: Size, channels: Channels) -> Bool {
+  row.size >= margin + width
+    and every channel in 0..channels { byte_of(row[margin - 1], channel) == 0 }
+}
+
+pub spec fn unpadded(row: [Pixel], width: Size) -> [Pixel] {
+  if row.size >= margin + width { row[margin..margin + width] } else { [] }
+}
 
 // This many bytes are read or scribbled on after the last stored row.
 pub const overrun = 3 * 4 * lanes
@@ -125,6 +137,7 @@ inline fn Uses.guess(self, left: Octets, above: Octets, corner: Octets, has_paet
 
 // Unlike the plain one, this needs no more than 8 bits.
 inline fn paeth_guess(left: u8, above: u8, corner: u8) -> u8 {
+  claim result == meaning.guess(4, left, above, corner)
   claim same as filters.paeth_guess
 
   (low, high) = (min(left, above), max(left, above))
@@ -135,6 +148,17 @@ inline fn paeth_guess(left: u8, above: u8, corner: u8) -> u8 {
 
 // Stores a padded row of pixels, with Paeth's filter and its byte.
 pub fn apply_paeth(row: [Pixel], above: [Pixel], width: Size, has_alpha: Bool, edit stored: [u8]) {
+  spec channels = 3 + Int(has_alpha)
+  spec pixels = unpadded(row, width)
+  claim stored.size >= 1 + channels * width
+  claim if is_padded(row, width, channels)
+      and is_padded(above, width, channels)
+      and fits(pixels, channels) {
+    stores_row(stored[..1 + channels * width], pixels, unpadded(above, width), channels)
+  } by {
+    differences_store_row(stored, row, above, width, channels)
+  }
+
   stored[0] = u8(Int(Filter.paeth))
   if has_alpha {
     apply_with<4>(row, above, width, edit stored[1..])
@@ -144,17 +168,42 @@ pub fn apply_paeth(row: [Pixel], above: [Pixel], width: Size, has_alpha: Bool, e
 }
 
 simd fn apply_with<channels>(row: [Pixel], row_above: [Pixel], width: Size, edit stored: [u8]) {
+  claim has_differences(stored, row, row_above, width, channels)
+
   simd512.enable()
-  for x in 0..width by lanes {
-    at = margin + x
-    (level, left) = (as_octets(load_words(row, at)), as_octets(load_words(row, at - 1)))
-    (above, corner) =
-      (as_octets(load_words(row_above, at)), as_octets(load_words(row_above, at - 1)))
-    differences = octets(k => level[k] -% paeth_guess(left[k], above[k], corner[k]))
-    store_octets(
-      edit stored,
-      channels * x,
-      octets(k => differences[(k / channels * 4 + k % channels) % 64]),
-    )
+  for block in 0..width.ceil_div(lanes) {
+    invariant has_differences(stored, row, row_above, block * lanes, channels)
+
+    x = block * lanes
+    store_levels<channels>(differences_at(row, row_above, x), x, edit stored)
   }
+}
+
+inline fn differences_at(row: [Pixel], row_above: [Pixel], x: Size) -> Octets {
+  claim every k in 0..lanes {
+    every channel in 0..4 {
+      result[4 * k + channel] == difference(row, row_above, x + k, channel)
+    }
+  }
+
+  at = margin + x
+  (level, left) = (as_octets(load_words(row, at)), as_octets(load_words(row, at - 1)))
+  (above, corner) = (as_octets(load_words(row_above, at)), as_octets(load_words(row_above, at - 1)))
+  octets(k => level[k] -% paeth_guess(left[k], above[k], corner[k]))
+}
+
+inline fn store_levels<channels>(levels: Octets, x: Size, edit stored: [u8]) {
+  claim channels * (x + lanes) <= stored.size
+    and every at in 0..channels * x { stored[at] == (old stored)[at] }
+  claim every column in x..x + lanes {
+    every channel in 0..channels {
+      stored[channels * column + channel] == levels[4 * (column - x) + channel]
+    }
+  }
+
+  store_octets(
+    edit stored,
+    channels * x,
+    octets(k => levels[(k / channels * 4 + k % channels) % 64]),
+  )
 }
