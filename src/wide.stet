@@ -66,9 +66,19 @@ pub inline fn store_octets(edit bytes: [u8], at: Int, row: Octets) {
 }
 
 // This one takes 64 shuffles.
-pub inline fn transposed(tile: Tile) -> Tile { woven(woven(woven(woven(tile)))) }
+pub inline fn transposed(tile: Tile) -> Tile {
+  claim every i in 0..lanes {
+    every k in 0..lanes { result[i][k] == tile[k][i] }
+  }
+
+  woven(woven(woven(woven(tile))))
+}
 
 inline fn woven(tile: Tile) -> Tile {
+  claim every i in 0..lanes {
+    every k in 0..lanes { result[i][k] == tile[i / 2 + k % 2 * 8][k / 2 + i % 2 * 8] }
+  }
+
   var next: Tile = [[0; lanes]; lanes]
   for i in 0..8 {
     next[2 * i] = words(k => if k % 2 == 0 { tile[i][k / 2] } else { tile[i + 8][k / 2] })
