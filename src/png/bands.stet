@@ -9,9 +9,12 @@ import ./chunk_reader { ChunkReader }
 import ./chunks { Chunk }
 import ./filters { Filter }
 import ./header { Header }
+import ./meaning { Channels, fits, line_at, line_start, row_at, stores, stores_more, stores_row }
 import ./png { is_passed_on }
 import ./problem { Problem }
-import ./wavefront { margin, padded_size }
+import ./wavefront { margin, padded_row, padded_size, row_start, unpadded }
+
+part proofs/bands
 
 pub const band_height = lanes
 
@@ -31,11 +34,42 @@ pub type Bands {
   reader: ChunkReader,
   rows: List<Pixel>,
   scanned_above: List<Pixel>,  // The row above the band, as it's in the file.
-  edited_above: List<Pixel>,   // The same row, as the caller left it.
+  edited_above: List<Pixel>,  // The same row, as the caller left it.
+  pub readonly scanned: ProofOnly<List<List<Pixel>>> = proof_only([]),  // all rows so far, unedited
+}
+  claim @header.depth == 8 and @header.color_type is :rgb | :rgba
+
+pub spec fn Bands.channels(self) -> Channels { 3 + Int(@header.color_type.has_alpha) }
+
+// Whether the rows so far are the ones that the unpacked bytes stand for.
+pub spec fn Bands.is_sound(self) -> Bool {
+  @inflater.is_sound()
+    and @top <= @bottom <= min(@top + band_height, @header.height)
+    and @scanned.size == @bottom
+    and stores(@inflater.unpacked, @scanned, @header.width, @channels())
+    and @has_sound_buffers()
+}
+
+// Whether every row has been read, and the stream had nothing more.
+pub spec fn Bands.is_finished(self) -> Bool {
+  @bottom == @header.height
+    and @inflater.is_finished()
+    and @inflater.output.end == line_start(@bottom, @header.width, @channels())
+}
+
+// A row of the band, or the one just above it, with any edits.
+pub spec fn Bands.row_now(self, y: Int) -> [Pixel] { unpadded(@padded(y - @top), @header.width) }
+
+pub spec fn Bands.rows_now(self) -> [List<Pixel>] {
+  range_list(@top, @bottom).map(y => @row_now(y))
 }
 
 pub fn Bands.open<E>(source: fn(Size, edit [u8]) -> Size fails E) -> Bands {
-  claim if succeeds { result.bottom == 0 }
+  claim if succeeds {
+    result.bottom == 0
+      and result.is_sound()
+      and result.row_now(-1) == row_at([], -1, result.header.width)
+  }
 
   var reader = ChunkReader.open(source)
   if not reader.is_at("IHDR") { fail Problem.bad_header }
@@ -81,8 +115,30 @@ spec fn Bands.comes_after(self, earlier: Bands, has_rows: Bool) -> Bool {
 // Moves on to the next band. Returns false after the last, once the whole file has been checked.
 pub fn Bands.next<E>(edit self, source: fn(Size, edit [u8]) -> Size fails E) -> Bool {
   claim if succeeds { @comes_after(old self, result) }
+  claim if succeeds and (old self).is_sound() {
+    @is_sound()
+      and @scanned == old @scanned + @rows_now()
+      and if result { @row_now(@top - 1) == (old self).row_now(@top - 1) } else { @is_finished() }
+  }
 
   if not @skip(source) { return false }
+  @restore_rows(proof_only(old self))
+  true
+}
+
+fn Bands.restore_rows(edit self, earlier: ProofOnly<Bands>) {
+  proved require @comes_after(earlier, true)
+    and @header == earlier.header
+    and @scanned == earlier.scanned
+  proved require @rows == earlier.rows and @scanned_above == earlier.scanned_above
+  proved require @inflater.goes_on_from(earlier.inflater)
+    and @inflater.output.end >= line_start(@bottom, @header.width, @channels())
+  claim if succeeds and earlier.is_sound() {
+    @is_sound()
+      and @scanned == earlier.scanned + @rows_now()
+      and @row_now(@top - 1) == earlier.row_now(@top - 1)
+  }
+
   row_size = @scanned_above.size
   @edited_above.copy_from(@rows.last_items(row_size))
 
@@ -90,6 +146,12 @@ pub fn Bands.next<E>(edit self, source: fn(Size, edit [u8]) -> Size fails E) -> 
   @inflater.pad_output(max(start + size - @inflater.output.end, 0))
   stored = @inflater.output.between(start, start + size)
   row_filters = @filters()
+  prove if earlier.is_sound() {
+    wavefront.can_restore(@rows, row_filters, stored, @scanned_above, @header.width, @channels())
+  } by {
+    prove every i in 0..band_height { 0 <= line_start(i, @header.width, @channels()) < size }
+  }
+
   wavefront.undo(
     row_filters,
     stored,
@@ -99,12 +161,26 @@ pub fn Bands.next<E>(edit self, source: fn(Size, edit [u8]) -> Size fails E) -> 
     edit @rows,
   )
   @scanned_above.copy_from(@rows.last_items(row_size))
-  true
+  @scanned = proof_only(@scanned + @rows_now())
+  proof if earlier.is_sound() {
+    prove @edited_above == earlier.padded(band_height - 1)
+      and @scanned_above == @padded(band_height - 1)
+    a_band_is_scanned(earlier, self, stored)
+    prove @has_sound_buffers()
+  }
 }
 
 // Like `next`, but only checks the band. From then on the rows mean nothing.
 pub fn Bands.skip<E>(edit self, source: fn(Size, edit [u8]) -> Size fails E) -> Bool {
   claim if succeeds { @comes_after(old self, result) }
+  claim if succeeds { @inflater.goes_on_from(old @inflater) }
+  claim if succeeds {
+    if result {
+      @inflater.output.end >= line_start(@bottom, @header.width, @channels())
+    } else {
+      @is_finished()
+    }
+  }
 
   (@top, @bottom) = (@bottom, min(@bottom + band_height, @header.height))
   end = @position(@bottom)
@@ -127,6 +203,14 @@ pub fn Bands.skip<E>(edit self, source: fn(Size, edit [u8]) -> Size fails E) -> 
 }
 
 fn Bands.filters(self) -> List<Filter> {
+  spec start = line_start(@top, @header.width, @channels()) - @inflater.output.start
+  claim if succeeds {
+    result.size == @bottom - @top and every i, filter in result {
+      @inflater.output.buffer.get(start + line_start(i, @header.width, @channels()))
+        == u8(Int(filter))
+    }
+  }
+
   List.filled_by(@bottom - @top, i => {
     at = @position(@top + i)
     Filter.all.get(@inflater.output.between(at, at + 1)[0]) else fail Problem.bad_pixels
@@ -134,7 +218,14 @@ fn Bands.filters(self) -> List<Filter> {
 }
 
 fn Bands.unpack_to<E>(edit self, end: Size, source: fn(Size, edit [u8]) -> Size fails E) {
+  claim if succeeds {
+    @inflater.goes_on_from(old @inflater)
+      and (@inflater.output.end >= end or @inflater.is_finished())
+  }
+
   while @inflater.output.end < end and not @inflater.is_finished() {
+    invariant @inflater.goes_on_from(old @inflater)
+
     while @inflater.wants_input() and @feed(source) {}
     @inflater.step()
   }
@@ -156,7 +247,11 @@ fn Bands.feed<E>(edit self, source: fn(Size, edit [u8]) -> Size fails E) -> Bool
 }
 
 // Returns where a row starts in the unpacked stream.
-pub fn Bands.position(self, y: Size) -> Size { y * (1 + @header.row_size(@header.width)) }
+pub fn Bands.position(self, y: Size) -> Size {
+  claim result == line_start(y, @header.width, @channels())
+
+  y * (1 + @header.row_size(@header.width))
+}
 
 pub fn Bands.row(self, y: Size) -> edit [Pixel] {
   require @top <= y < @bottom
@@ -165,12 +260,46 @@ pub fn Bands.row(self, y: Size) -> edit [Pixel] {
   @rows[start..start + @header.width]
 }
 
+// Whether they're the same but for the pixels of row y.
+pub spec fn Bands.differs_only_in_row(self, other: Bands, y: Int) -> Bool {
+  start = (y - @top) * @scanned_above.size + margin
+  identical(self, Bands { ..other, rows: @rows })
+    and @rows.size == other.rows.size
+    and every at, pixel in @rows {
+      start <= at < start + @header.width or pixel == other.rows[at]
+    }
+}
+
+// `row` lends just that row, so editing it leaves the others alone.
+pub proof fn a_row_is_lent_alone(before: Bands, after: Bands, y: Size) {
+  require before.is_sound(), before.top <= y < before.bottom, after.differs_only_in_row(before, y)
+  claim after.is_sound() and before.row(y) == before.row_now(y) and after.row(y) == after.row_now(y)
+  claim every other in after.top - 1..after.bottom {
+    other == y or after.row_now(other) == before.row_now(other)
+  }
+
+  rows_lie_apart(before.header.width)
+  prove (y - before.top) * before.scanned_above.size
+    == row_start(y - before.top, before.header.width)
+  prove every i in -1..band_height { i == y - before.top or after.padded(i) == before.padded(i) }
+}
+
 // Writes a row as a file stores it, with any edits to it and to the row above.
 pub fn Bands.store_row(self, y: Size, edit stored: [u8]) {
   require @top <= y < @bottom
+  spec size = line_start(1, @header.width, @channels())
+  claim size <= stored.size
+  claim if @is_sound() and fits(@row_now(y), @channels()) {
+    stores_row(stored[..size], @row_now(y), @row_now(y - 1), @channels())
+  }
 
+  proof rows_lie_apart(@header.width)
   (index, row_size) = (y - @top, @scanned_above.size)
   above = if index == 0 { @edited_above[..] } else { @rows.chunk(index - 1, row_size) }
+  prove if @is_sound() {
+    above == @padded(index - 1) and @rows.chunk(index, row_size) == @padded(index)
+  }
+
   wavefront.apply_paeth(
     @rows.chunk(index, row_size),
     above,
@@ -181,4 +310,8 @@ pub fn Bands.store_row(self, y: Size, edit stored: [u8]) {
 }
 
 // A caller that isn't copying the file calls this after each band, so that it isn't kept.
-pub fn Bands.release(edit self) { @inflater.release(@position(@bottom)) }
+pub fn Bands.release(edit self) {
+  claim if (old self).is_sound() { @is_sound() }
+
+  @inflater.release(@position(@bottom))
+}

@@ -8,7 +8,7 @@ pub spec fn stores(stream: [u8], rows: [List<Pixel>], width: Size, channels: Cha
   opaque
   line_start(rows.size, width, channels) <= stream.size and every y, row in rows {
     row.size == width
-      and stores_row(line_at(stream, y, width, channels), row, row_at(rows, y - 1), channels)
+      and stores_row(line_at(stream, y, width, channels), row, row_at(rows, y - 1, width), channels)
   }
 }
 
@@ -23,8 +23,8 @@ pub spec fn line_at(stream: [u8], y: Int, width: Size, channels: Channels) -> [u
   if 0 <= start <= end <= stream.size { stream[start..end] } else { [] }
 }
 
-pub spec fn row_at(rows: [List<Pixel>], y: Int) -> [Pixel] {
-  if 0 <= y < rows.size { rows[y] } else { [] }
+pub spec fn row_at(rows: [List<Pixel>], y: Int, width: Size) -> [Pixel] {
+  if 0 <= y < rows.size { rows[y] } else { range_list(0, width).map(_ => Pixel(0)) }
 }
 
 // A line is a filter's code, and then each level's difference from that filter's guess.
@@ -90,6 +90,37 @@ pub proof fn lines_are_in_order(first: Int, second: Int, width: Size, channels: 
   }
 }
 
+pub proof fn stores_more(
+  start: [u8],
+  first_rows: [List<Pixel>],
+  stream: [u8],
+  rows: [List<Pixel>],
+  width: Size,
+  channels: Channels,
+) {
+  require stores(start, first_rows, width, channels), first_rows.is_prefix_of(rows)
+  require line_start(rows.size, width, channels) <= stream.size
+  require every at in 0..line_start(first_rows.size, width, channels) {
+    stream.get(at) == start.get(at)
+  }
+
+  require every y in first_rows.size..rows.size {
+    rows[y].size == width
+      and stores_row(
+        line_at(stream, y, width, channels),
+        rows[y],
+        row_at(rows, y - 1, width),
+        channels,
+      )
+  }
+
+  claim stores(stream, rows, width, channels)
+
+  prove every y in 0..first_rows.size {
+    line_at(stream, y, width, channels) == line_at(start, y, width, channels)
+  }
+}
+
 // So any reader that follows the standard finds these rows in the stream, and no others.
 pub proof fn a_stream_stores_one_picture(
   stream: [u8],
@@ -101,13 +132,13 @@ pub proof fn a_stream_stores_one_picture(
   require a.size == b.size, stores(stream, a, width, channels), stores(stream, b, width, channels)
   claim a == b
 
-  prove every y in -1..a.size { row_at(a, y) == row_at(b, y) } by {
+  prove every y in -1..a.size { row_at(a, y, width) == row_at(b, y, width) } by {
     if y >= 0 {
       a_line_stores_one_row(
         line_at(stream, y, width, channels),
         a[y],
         b[y],
-        row_at(a, y - 1),
+        row_at(a, y - 1, width),
         channels,
       )
     }

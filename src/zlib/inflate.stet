@@ -50,6 +50,10 @@ pub spec fn Inflater.is_sound(self) -> Bool {
     and every mark in @marks { mark.is_in(@unpacked) }
 }
 
+pub spec fn Inflater.goes_on_from(self, earlier: Inflater) -> Bool {
+  earlier.unpacked.is_prefix_of(@unpacked) and (@is_sound() or not earlier.is_sound())
+}
+
 pub spec fn Mark.is_in(self, unpacked: [u8]) -> Bool {
   @position <= unpacked.size and adler.is_checksum(@checksum, unpacked[..@position])
 }
@@ -90,8 +94,7 @@ pub fn Inflater.pad_output(edit self, size: Size) {
 // Reads the stream's header, or a block, or part of a long block.
 pub fn Inflater.step(edit self) {
   require not @is_finished()
-  claim if succeeds and (old self).is_sound() { @is_sound() }
-  claim (old @unpacked).is_prefix_of(@unpacked)
+  claim if succeeds { @goes_on_from(old self) }
 
   // The decoding isn't proved, but it only finishes if the stream ends with the output's checksum.
   claim if succeeds and @is_finished() {
