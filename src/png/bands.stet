@@ -30,7 +30,7 @@ pub type Bands {
   pub readonly bottom: Size = 0,
   pub readonly early_details: List<u8> = [],  // The chunks to pass on, from before the pixels.
   pub readonly late_details: List<u8> = [],   // And from after, once the last band has been read.
-  pub inflater: Inflater,
+  pub readonly inflater: Inflater,
   reader: ChunkReader,
   rows: List<Pixel>,
   scanned_above: List<Pixel>,  // The row above the band, as it's in the file.
@@ -62,6 +62,10 @@ pub spec fn Bands.row_now(self, y: Int) -> [Pixel] { unpadded(@padded(y - @top),
 
 pub spec fn Bands.rows_now(self) -> [List<Pixel>] {
   range_list(@top, @bottom).map(y => @row_now(y))
+}
+
+pub spec fn Bands.is_unedited(self) -> Bool {
+  every y in @top..@bottom { y < @scanned.size and @row_now(y) == @scanned[y] }
 }
 
 pub fn Bands.open<E>(source: fn(Size, edit [u8]) -> Size fails E) -> Bands {
@@ -115,6 +119,7 @@ spec fn Bands.comes_after(self, earlier: Bands, has_rows: Bool) -> Bool {
 // Moves on to the next band. Returns false after the last, once the whole file has been checked.
 pub fn Bands.next<E>(edit self, source: fn(Size, edit [u8]) -> Size fails E) -> Bool {
   claim if succeeds { @comes_after(old self, result) }
+  claim if succeeds { @inflater.goes_on_from(old @inflater) }
   claim if succeeds and (old self).is_sound() {
     @is_sound()
       and @scanned == old @scanned + @rows_now()

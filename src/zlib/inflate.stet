@@ -46,6 +46,8 @@ pub type Inflater {
 // Whether no byte of the output has changed since the checksums took it in.
 pub spec fn Inflater.is_sound(self) -> Bool {
   @output.holds(@unpacked)
+    and (not @is_finished()
+      or @marks.last() is some(last) and last.position == @output.end and last.end_code is none)
     and adler.is_checksum(@checksum, @unpacked)
     and every mark in @marks { mark.is_in(@unpacked) }
 }
