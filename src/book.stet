@@ -3,6 +3,7 @@
 import cores
 import io
 import queue { Queue }
+import system
 import tasks
 import ./engine { Engine }
 import ./page { Summary }
@@ -71,8 +72,29 @@ fn pass_on(edit held: Turn?, turns: fn(take queue.Request<Turn>) -> queue.Respon
 
 // It calls `end_turn` once it has only waiting left.
 fn Book.write_page(self, name: Str, engine: Engine, end_turn: fn()) -> Summary {
+  // On either path, a page comes from its own scan and its own boxes, and keeps its name.
+  spec own_boxes = @boxes.filter(box => box.page == name)
+  claim before OpenScan.new(folder, opened) { folder == @folders.scans and opened == name }
+  claim before streamed.survey(_, used) { own_boxes.is_empty() and used == engine }
+  claim before streamed.recolor(_, given, used, _) { given == own_boxes and used == engine }
+  claim before page.recolor(scan, given, used) {
+    given == own_boxes and used == engine and any read_scan(folder, opened) returned bytes {
+      folder == @folders.scans and opened == name and bytes == scan
+    }
+  }
+
+  claim before io.save_with(path, _, _) { path == @out_path(name) }
+  claim before io.save(path, bytes, _) {
+    path == @out_path(name) and any page.recolor(_, _, _) returned made { bytes == made.0 }
+  }
+
+  claim if succeeds {
+    (any stream_page(_, _, _, _, _) returned summary { result == summary })
+      or io.save returned _ and any page.recolor(_, _, _) returned made { result == made.1 }
+  }
+
   boxes = @boxes.filter(box => box.page == name)
-  out: Path = "{@folders.out}/{name}"
+  out = @out_path(name)
   stream_page(OpenScan(@folders.scans, name), out, boxes, engine, end_turn) catch e {
     // After a failed sync, even a save that succeeds may not last.
     if e is io.Error(error) and error.reason is not :changed { fail error }
@@ -84,6 +106,8 @@ fn Book.write_page(self, name: Str, engine: Engine, end_turn: fn()) -> Summary {
   }
 }
 
+fn Book.out_path(self, name: Str) -> Path { "{@folders.out}/{name}" }
+
 // This abandons a save, so that an exact copy of the scan can be saved instead.
 type Unchanged {}
 
@@ -94,6 +118,14 @@ fn stream_page(
   engine: Engine,
   end_turn: fn(),
 ) -> Summary {
+  // A page is saved as a copy of its scan just when no pixel has changed.
+  claim if succeeds { (result.changed_count == 0) == (save_copy returned _) }
+  claim if succeeds { io.save_with returned _ }
+  claim if succeeds {
+    (any streamed.survey(_, _) returned summary { result == summary })
+      or any streamed.recolor(_, _, _, _) returned summary { result == summary }
+  }
+
   var summary = Summary { changed_count: 0, missed: [] }
   if boxes.is_empty() {
     summary = streamed.survey((at, edit into) => scan.file.read_at(at, edit into), engine)
@@ -105,8 +137,16 @@ fn stream_page(
     }) catch Unchanged(_) {}
   }
 
-  if summary.changed_count == 0 { save(scan, out, end_turn, add => scan.file.read_with(add)) }
+  if summary.changed_count == 0 { save_copy(scan, out, end_turn) }
   summary
+}
+
+fn save_copy(scan: OpenScan, out: Path, end_turn: fn()) {
+  claim if succeeds {
+    io.File.read_with(at: 0, max_bytes: system.no_limit) returned _
+  }
+
+  save(scan, out, end_turn, add => scan.file.read_with(add))
 }
 
 fn save<E>(

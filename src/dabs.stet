@@ -28,6 +28,14 @@ pub fn rows_near(spots: [Spot]) -> Set<Size> {
 
 // `load` is called once for each page that has a dab on it.
 pub fn palette_of<E>(recipe: Recipe, load: fn(Str, [Spot]) -> Excerpt fails E) -> Palette {
+  claim if succeeds {
+    are_colors_of(result.old_dabs, recipe.old_dabs)
+      and are_colors_of(result.new_dabs, recipe.new_dabs)
+      and are_colors_of(result.protected, recipe.protected)
+      and result.tolerance == recipe.tolerance
+      and result.is_swap == recipe.is_swap
+  }
+
   var picked = Map<Spot, Color>()
   for name, spots in recipe.spots_by_page() {
     page = load(name, spots)
@@ -43,7 +51,16 @@ pub fn palette_of<E>(recipe: Recipe, load: fn(Str, [Spot]) -> Excerpt fails E) -
   }
 }
 
+// Every dab has a color, and a written one has its own. What's picked from a page is only tested.
+spec fn are_colors_of(colors: [Color], dabs: [Dab]) -> Bool {
+  colors.size == dabs.size and every i, dab in dabs {
+    if dab is :written(color) { colors[i] == color }
+  }
+}
+
 fn colors_of(dabs: [Dab], picked: Map<Spot, Color>) -> List<Color> {
+  claim are_colors_of(result, dabs)
+
   dabs.map(dab => match dab {
     :written(color) => color
     :picked(spot) => picked.get(spot) else panic("every spot has been picked")

@@ -59,6 +59,15 @@ fn main() -> u8 {
 
 // Returns the exit code.
 fn recolor_book(recipe_file: Path, folders: Folders, version: Version) -> u8 {
+  // The pages get the recipe's boxes, and a plan that's made from its colors.
+  claim before Book.write(written, used) {
+    written.folders == folders and any recipes.parse(_) returned recipe {
+      written.boxes == recipe.boxes and any pick_palette(asked, _) returned palette {
+        asked == recipe and used.plan.follows(palette)
+      }
+    }
+  }
+
   recipe = recipes.parse(io.read_text(recipe_file))
   names = list_pages(folders.scans)
   recipe.check_pages(names)

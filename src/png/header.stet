@@ -44,6 +44,8 @@ pub fn Header.parse(body: [u8]) -> Header {
 }
 
 pub fn Header.bytes(self) -> List<u8> {
+  claim if is_allowed(@color_type, u8(@depth)) { Header.parse(result) == self }
+
   var body = List<u8>()
   body.put_be32(u32(@width))
   body.put_be32(u32(@height))
