@@ -1,4 +1,5 @@
 // These tests run the real main on a simulated machine.
+import sim
 import server/scenarios {
   CommandResult, check_all_or_nothing, check_concurrent, read_file_bytes, run_command,
   start_command, write_file,
@@ -79,6 +80,27 @@ test "nothing is written if the run can't start" with scenarios {
   })
 }
 
+test "nor if a dab's page is damaged, or the recipe has no colors" with scenarios {
+  with_book(usual_recipe, () => {
+    write_file("scans/a.png", "?".repeat(99))
+    expect run_command("recipe scans out")
+      == refused("can't take a dab from a.png: it isn't a PNG file")
+    write_file("recipe", "")
+    expect run_command("recipe scans out")
+      == refused("recipe: it needs an `old` line and a `new` line")
+    expect run_command("recipe scans").exit_code == 2
+    expect read_file_bytes("out/b.PNG") is none
+  })
+}
+
+test "a page that fails keeps its earlier copy" with scenarios {
+  with_book(usual_recipe + "box a.png 10 0 1 1", () => {
+    write_file("out/a.png", png_of(drawn(["b"])))
+    expect run_command("recipe scans out").exit_code == 1
+    expect picture_at("out/a.png") == drawn(["b"])
+  })
+}
+
 test "a page that can't be read is named, and the others are still done" with scenarios {
   with_book(usual_recipe, () => {
     for name in ["0.png", "._a.png", "cover.JPG", "notes.txt"] { write_file("scans/{name}", "?") }
@@ -150,4 +172,21 @@ test "whatever fails, a page is written whole or not at all" with scenarios {
 
 test "two runs at once leave one's page or the other's" with scenarios {
   with_one_page(() => check_concurrent("change scans out", "swap scans out"))
+}
+
+test "a scan that's rewritten during a run gives one version's page and report" with scenarios {
+  with_one_page(() => {
+    operation = each(1..=40)
+    (run, rewrite) = sim.pause_at_file_operation(
+      operation,
+      1m,
+      () => run_command("change scans out"),
+      _ => write_file("scans/a.png", png_of(drawn(["rrrbbbbbrr"]))),
+    )
+
+    if operation == 40 { expect rewrite is none }  // So no operation was left out.
+    expect run.exit_code == 0
+    is_rewritten = run.stdout.contains("missed? 2 similar pixels")
+    expect picture_at("out/a.png") == drawn([if is_rewritten { "yyybbbbbrr" } else { "yyyy" }])
+  })
 }

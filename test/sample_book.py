@@ -68,6 +68,11 @@ recolor(recipe, "alias", exit_code=2)
 os.mkdir("linked")
 os.symlink("../scans/page-2.png", "linked/page-2.png")
 recolor(recipe, "linked", exit_code=1)
+os.link("scans/page-2.png", "page-2.png")  # These two are in an OUT that has SCANS inside it.
+recolor(recipe, ".")
+os.remove("page-2.png")
+os.symlink("scans/page-2.png", "page-2.png")
+recolor(recipe, ".", exit_code=1)
 os.mkdir("scans/final")
 os.rename("scans/page-2.png", "scans/final/page-2.png")
 os.symlink("final/page-2.png", "scans/page-2.png")

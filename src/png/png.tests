@@ -93,6 +93,7 @@ test "a file that contradicts itself is refused" {
   expect decode(Parts { ..good, stored: [0, 1, 2, 3, 4] }.file()) fails Problem.bad_pixels
   expect decode(Parts { ..good, stored: [5, 1, 2, 3] }.file()) fails Problem.bad_pixels
   expect decode(Parts { ..good, others: [("NEWS", [])] }.file()) fails Problem.unsupported
+  expect decode(Parts { ..good, interlace: 2 }.file()) fails Problem.unsupported
 }
 
 test "a huge size in the header takes no memory" {

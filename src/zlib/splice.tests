@@ -54,6 +54,11 @@ test "a match as far back as it can reach doesn't see an edit" {
   _ = spliced(in_blocks([noise, noise, noise]), [(0, 5)])
 }
 
+test "a long edit comes after the short ones that were gathered before it" {
+  stream = in_blocks([bytes_of(:grain, 100_000, 1)])
+  _ = spliced(stream, [(10, 100), (10, min_packed_size + each(-1, 0, 1)), (0, 100)])
+}
+
 test "what's far from an edit is copied" {
   stream = in_blocks(List.filled_by(8, i => bytes_of(:grain, 20_001, u64(i))))
   written = spliced(stream, [(50_000, 10)])
