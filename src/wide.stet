@@ -41,6 +41,7 @@ pub inline fn as_words(row: Octets) -> Words {
 
 pub inline fn as_octets(row: Words) -> Octets {
   claim are_same_bytes(row, result)
+  claim every k in 0..4 * lanes { result[k] == byte_of(row[k / 4], k % 4) }
 
   octets(k => u8.wrap(row[k / 4] >> (8 * (k % 4))))
 }

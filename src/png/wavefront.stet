@@ -114,7 +114,11 @@ inline fn Uses.of(row_filters: [Filter]) -> Uses {
 }
 
 inline fn lanes_with(row_filters: [Filter], is_wanted: fn(Filter) -> Bool) -> Octets {
-  octets(k => if row_filters.get(k / 4) is some(filter) and is_wanted(filter) { 0xff } else { 0 })
+  as_octets(words(lane => if row_filters.get(lane) is some(filter) and is_wanted(filter) {
+    u32.max_value()
+  } else {
+    0
+  }))
 }
 
 simd fn undo_with<channels, has_paeth>(
