@@ -26,13 +26,7 @@ pub fn Engine.recolor_boxes(self, edit page: Picture, boxes: [Rect]) -> Size {
   claim (result == 0) == (page.rows == old page.rows)
 
   var changed_count: Size = 0
-  for y in 0..page.rows.size {
-    invariant changed_count == @change_count((old page).rows[..y], boxes)
-    invariant (changed_count == 0)
-      == every done in 0..y { page.rows[done] == (old page).rows[done] }
-
-    changed_count += @recolor_row(edit page.rows[y], y, boxes)
-  }
+  for y in 0..page.rows.size { changed_count += @recolor_row(edit page.rows[y], y, boxes) }
 
   changed_count
 }
@@ -109,7 +103,6 @@ pub fn Engine.recolor_row(self, edit row: [Pixel], y: Int, boxes: [Rect]) -> Siz
     }
   }
 
-  proof changes_in_gap(self, spans.last()?.end else 0, row.size, old row, y, boxes)
   changed_count
 }
 

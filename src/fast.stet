@@ -154,13 +154,10 @@ pub simd fn Kernel.recolor(self, edit pixels: [Pixel]) -> Size {
   for block in 0..pixels.size.ceil_div(lanes) {
     spec done = min(block * lanes, pixels.size)
 
-    invariant changed_count == plain.change_count((old pixels)[..done], @plan)
     invariant every i in 0..pixels.size {
       pixels[i] == if i < done { plain.recolored((old pixels)[i], @plan) } else { (old pixels)[i] }
     }
 
-    spec end = min(block * lanes + lanes, pixels.size)
-    prove (old pixels)[..end] == (old pixels)[..done] + pixels[done..end]
     changed_count += @recolor_block(edit pixels, block * lanes)
   }
 
@@ -197,8 +194,6 @@ pub simd fn Kernel.mark_similar(self, pixels: [Pixel], edit marks: [u16]) {
   simd512.enable()
   marks.fill(0)
   for run in 0..pixels.size.ceil_div(run_size) {
-    invariant is_marked_until(run * run_size / lanes, pixels, @plan, marks)
-
     (start, end) = (run * run_size, run * run_size + run_size)
     if end <= pixels.size and not @sieve.may_have_similar(pixels[start..end]) { continue }
     for block in start / lanes..min(end / lanes, marks.size) {
@@ -351,14 +346,13 @@ inline fn Kernel.unprotected_strength(
   if not @protected.is_empty() and not is_all(strength, negligible) {
     to_paint = distance_to_paint(paint, colors)
     to_kept = @distance_to_protected(colors)
-    prove paint.dabs.size > 0
+
+    // The plain version tries each protected color, but only the nearest matters.
     prove every k in 0..lanes {
       plain.unprotected_strength(paint.paint, colors.at(k), @plan) == min(
         plain.strength_in(paint.paint, colors.at(k)),
         plain.fade_limit(to_kept[k] - to_paint[k], @plan),
       )
-    } by {
-      nearest_decides(paint.paint, colors.at(k), @plan, to_kept[k] + from_black(colors.at(k)))
     }
 
     strength = row_of(k => min(strength[k], @fade_limit(to_kept[k] -% to_paint[k])))

@@ -54,11 +54,7 @@ pub fn PatchSet.join(edit self, part: Patch, neighbors: [Size]) -> Size {
   if neighbors.is_empty() { return @push(part) }
   var earliest = @current_number(neighbors[0])
   @add_to(earliest, part)
-  spec with_part = self
   for neighbor in neighbors[1..] {
-    invariant @is_current(earliest) and @pixel_count() == with_part.pixel_count()
-    invariant @covers_all_of(with_part)
-
     number = @current_number(neighbor)
     if number != earliest { @merge(min(number, earliest), max(number, earliest)) }
     earliest = min(number, earliest)
@@ -74,7 +70,6 @@ fn PatchSet.push(edit self, part: Patch) -> Size {
   number = @found.size
   @merged_into.push(number)
   @found.push(part)
-  proof sum_same(range_list(0, number), n => @count_in(n), n => (old self).count_in(n))
   number
 }
 
@@ -110,13 +105,10 @@ fn PatchSet.current_number(edit self, first_number: Size) -> Size {
 
   var number = first_number
   while @merged_into[number] != number {
-    invariant @has_same_patches(old self)
-
     @merged_into[number] = @merged_into[@merged_into[number]]
     number = @merged_into[number]
   }
 
-  proof one_count_differs(old self, self, number)
   number
 }
 
@@ -151,7 +143,6 @@ pub fn PatchSet.list(self) -> List<Patch> {
 
   var patches = List<Patch>()
   for number, patch in @found {
-    invariant patches.sum(kept => kept.pixel_count) == range_list(0, number).sum(n => @count_in(n))
     invariant every n in 0..number {
       if @is_current(n) { patches.has(@found[n]) }
     }

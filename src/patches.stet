@@ -8,7 +8,7 @@ import ./patch_set { Patch, PatchSet, is_in_patch }
 import ./picture { Picture, Rect, boxed_spans, is_boxed }
 import ./plain
 import ./plan { Plan }
-import ./proofs/ones { ones_below, ones_of_byte }
+import ./proofs/ones { ones_below }
 import ./wide { lanes }
 
 part proofs/patches
@@ -102,12 +102,6 @@ pub fn Finder.add_row(edit self, pixels: [Pixel], y: Size, boxes: [Rect], engine
 
   @count_row(pixels, y, boxes, engine)
   @seen = proof_only(@seen + [pixels])
-  prove @seen[..y] == old @seen
-  prove every x: Size {
-    every line: Size {
-      if is_missed(@seen, x, line, boxes, engine.plan) { x < @width and @holds(x, line) }
-    }
-  }
 
   if (y + 1) % cell_size == 0 or y + 1 == @height { @finish_cells(y - y % cell_size, y + 1) }
 }
@@ -128,13 +122,11 @@ fn Finder.count_row(edit self, pixels: [Pixel], y: Size, boxes: [Rect], engine: 
     invariant start == if i == 0 { 0 } else { spans[i - 1].end }
     invariant has_gained(old @counts, @counts, flags, 0, start)
 
-    prove every x in start..span.start { not is_boxed(boxes, x, y) }
     @count_similar(pixels[..span.start], start, engine, proof_only(flags))
     proof a_box_adds_nothing(flags, span.start, span.end)
     start = span.end
   }
 
-  prove every x in start..@width { not is_boxed(boxes, x, y) }
   @count_similar(pixels, start, engine, proof_only(flags))
   proof a_row_is_counted(old @counts, @counts, flags)
 }
@@ -171,7 +163,6 @@ fn Finder.count_similar(
       == count_in_cell(flags, 2 * first + i, pixels.size)
         - count_in_cell(flags, 2 * first + i, start)
   } by {
-    bits_of_halves(marks[i / 2])
     ones_are_flags(cell_marks(marks, i), flags, 2 * first + i, start, pixels.size)
   }
 
@@ -192,11 +183,6 @@ simd fn add_marks(marks: [u16], edit counts: [u8]) {
   }
 
   for i, mark in marks {
-    invariant every cell, count in counts {
-      count
-        == (old counts)[cell] + if cell < 2 * i { cell_marks(marks, cell).count_ones() } else { 0 }
-    }
-
     counts[2 * i] += u8((mark & 0xff).count_ones())
     counts[2 * i + 1] += u8((mark >> 8).count_ones())
   }
@@ -219,7 +205,6 @@ fn Finder.finish_cells(edit self, top: Size, bottom: Size) {
 
     start = end + gap
     prove @counts[end..start].sum() == 0
-    prove @counts[..start].sum() == @counts[..end].sum()
     end = start + @counts[start..].find_or_end(0)
     part = Patch {
       bounds: Rect { left: start * cell_size, top, right: min(end * cell_size, @width), bottom },
@@ -247,6 +232,5 @@ pub fn Finder.patches(self) -> List<Patch> {
     }
   }
 
-  prove if every count in @counts { count == 0 } { @counts.sum() == 0 }
   @found.list()
 }

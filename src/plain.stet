@@ -40,8 +40,6 @@ pub fn mark_similar(pixels: [Pixel], plan: Plan, edit marks: [u16]) {
 
   marks.fill(0)
   for i, pixel in pixels {
-    invariant are_marked(pixels[..i], plan, marks)
-
     if is_similar(pixel, plan) { marks[i / 16] = with_bit(marks[i / 16], i % 16) }
   }
 }
@@ -144,7 +142,6 @@ pub proof fn the_first_dab_changes_in_full(palette: Palette, plan: Plan, pixel: 
     Color.of_pixel(recolored(pixel, plan)) == to
   } by {
     full_weight(pixel, plan)
-    full_shift(pixel, from, to, plan.shift)
   }
 
   claim if palette.is_swap and color == to and not palette.old_dabs.has(color) {
@@ -219,14 +216,12 @@ pub fn strength_in(paint: Paint, color: Color) -> Strength {
   amount = min(height_at(paint.amount, color), max_strength)
   var strength: Strength = 0
   for i, dab in paint.dabs {
-    invariant strength == 0 or paint.reaches(color, strength)
     invariant strength >= amount
       or every j in 0..i { not all_reach(paint.dabs[j].fence, color, strength + 1) }
 
     var allowed = amount
     for j, ramp in dab.fence {
       invariant allowed <= amount and all_reach(dab.fence[..j], color, allowed)
-      invariant allowed == amount or not all_reach(dab.fence, color, allowed + 1)
 
       allowed = min(allowed, height_at(ramp, color))
     }

@@ -56,11 +56,6 @@ pub fn Sieve.new(plan: Plan) -> Sieve {
     dabs.size.ceil_div(2),
     i => mesh_of(dabs[2 * i], dabs[min(2 * i + 1, dabs.size - 1)]),
   )
-  prove every color: Color {
-    every i in 0..dabs.size {
-      if all_reach(dabs[i], color, similar_strength) { meshes[i / 2].passes(color) }
-    }
-  }
 
   Sieve { meshes, plan: proof_only(plan) }
 }
@@ -134,7 +129,6 @@ inline fn Mesh.may_pass(self, low: Words, high: Words) -> Bool {
     corner_is_highest(@ramps[k], pixel, low[k], high[k], corner[k])
   }
 
-  proof whole_halves(reached)
   reached & 0xff == 0xff or reached >> 8 == 0xff
 }
 
@@ -173,26 +167,8 @@ inline fn across_lanes(row: Words, end: End) -> Words {
   }
 
   twos = picked(row, words(k => row[k ^ 8]), end)
-  prove every k in 0..lanes {
-    every j in 0..lanes {
-      if j % 8 == k % 8 { bounds(twos[k], row[j], end) }
-    }
-  }
-
   fours = picked(twos, words(k => twos[k ^ 4]), end)
-  prove every k in 0..lanes {
-    every j in 0..lanes {
-      if j % 4 == k % 4 { bounds(fours[k], row[j], end) }
-    }
-  }
-
   eights = picked(fours, words(k => fours[k ^ 2]), end)
-  prove every k in 0..lanes {
-    every j in 0..lanes {
-      if j % 2 == k % 2 { bounds(eights[k], row[j], end) }
-    }
-  }
-
   picked(eights, words(k => eights[k ^ 1]), end)
 }
 

@@ -126,7 +126,6 @@ fn survey_band(band: Bands, rects: [Rect], engine: Engine, edit finder: Finder) 
   for y in band.top..band.bottom {
     invariant finder.is_right(rects, engine.plan) and finder.seen == band.scanned[..y]
 
-    proof bands.a_row_is_lent_alone(band, band, y)
     finder.add_row(band.row(y), y, rects, engine)
   }
 }

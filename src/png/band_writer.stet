@@ -49,7 +49,6 @@ pub proof fn keeps_up(writer: BandWriter, before: Bands, after: Bands) {
   require before.inflater.unpacked.is_prefix_of(after.inflater.unpacked)
   claim is_stored_until(writer.rows.size, writer.rows, writer.splicer, after)
 
-  splice.follows_more(writer.splicer, before.inflater.unpacked, after.inflater.unpacked)
   (shorter, longer) = (filled_in(writer.splicer, before), filled_in(writer.splicer, after))
   stores_more(shorter, writer.rows, longer, writer.rows, after.header.width, after.channels())
 }
@@ -58,8 +57,6 @@ pub fn BandWriter.start<E>(bands: Bands, add: fn([u8]) fails E) -> BandWriter {
   proved require bands.row_now(-1) == row_at([], -1, bands.header.width)
   claim if succeeds {
     result.has_reached(0, bands) and result.knows_edits(0, bands)
-  } by {
-    splice.follows_more(result.splicer, [], bands.inflater.unpacked)
   }
 
   var head = copy chunks.signature[..]
@@ -93,6 +90,7 @@ pub fn BandWriter.write_band<E>(edit self, bands: Bands, add: fn([u8]) fails E) 
     rows_at_once = max(piece_size / bands.position(1), 1)
     var top = first
     while top < end {
+      // Each piece extends the rows that the new stream is known to store.
       invariant first <= top <= end and is_stored_until(top, @rows, @splicer, bands)
 
       bottom = min(top + rows_at_once, end)

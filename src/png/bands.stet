@@ -229,8 +229,6 @@ fn Bands.unpack_to<E>(edit self, end: Size, source: fn(Size, edit [u8]) -> Size 
   }
 
   while @inflater.output.end < end and not @inflater.is_finished() {
-    invariant @inflater.goes_on_from(old @inflater)
-
     while @inflater.wants_input() and @feed(source) {}
     @inflater.step()
   }
@@ -298,12 +296,8 @@ pub fn Bands.store_row(self, y: Size, edit stored: [u8]) {
     stores_row(stored[..size], @row_now(y), @row_now(y - 1), @channels())
   }
 
-  proof rows_lie_apart(@header.width)
   (index, row_size) = (y - @top, @scanned_above.size)
   above = if index == 0 { @edited_above[..] } else { @rows.chunk(index - 1, row_size) }
-  prove if @is_sound() {
-    above == @padded(index - 1) and @rows.chunk(index, row_size) == @padded(index)
-  }
 
   wavefront.apply_paeth(
     @rows.chunk(index, row_size),

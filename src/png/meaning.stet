@@ -155,11 +155,6 @@ proof fn a_line_stores_one_row(
   require stores_row(line, a, above, channels), stores_row(line, b, above, channels)
   claim a == b
 
-  prove a.size == b.size
-  prove every x in -1..a.size {
-    every channel in 0..channels { level_at(a, x, channel) == level_at(b, x, channel) }
-  }
-
   prove every x in 0..a.size { a[x] == b[x] } by { same_levels(a[x], b[x]) }
 }
 

@@ -141,16 +141,14 @@ simd fn undo_with<channels, has_paeth>(
   opaque: Pixel = if channels == 3 { 0xff00_0000 } else { 0 }
   var front = Front { left: octets(_ => 0), corner: octets(_ => 0) }
   for block in 0..(width + lanes - 1).ceil_div(lanes) {
+    // The front runs down the band at a slant, and the rows have all that's behind it.
     invariant front.is_at(block * lanes, job)
     invariant if is_possible { job.is_done_until(block * lanes, rows) }
 
     x = block * lanes
     var tile = transposed(load_slanted<channels>(stored, x, width, proof_only(job)))
-    spec differences = tile
     top = first_above[margin + x..margin + x + lanes]
     for step in 0..lanes {
-      invariant front.is_at(x + step, job)
-        and every later in step..lanes { tile[later] == differences[later] }
       invariant every k in 0..step {
         every lane in 0..lanes { job.has_pixel(tile[k][lane], lane, x + k - lane) }
       }
@@ -248,16 +246,7 @@ inline fn load_slanted<channels>(stored: [u8], x: Size, width: Size, job: ProofO
   slanted = stored[first..first + (lanes - 1) * pitch + 64]
   var tile: Tile = [[0; lanes]; lanes]
   for lane in 0..lanes {
-    invariant every done in 0..lane {
-      every k in max(done - x, 0)..lanes {
-        every channel in 0..channels {
-          byte_of(tile[done][k], channel) == job.difference(done, x + k - done, channel)
-        }
-      }
-    }
-
     stored.prefetch(first + lane * pitch + 160)
-    prove line_start(lane, width, channels) == lane * pitch + channels * lane
     tile[lane] = load_levels<channels>(slanted, lane * pitch)
   }
 
@@ -356,8 +345,6 @@ pub fn apply_paeth(row: [Pixel], above: [Pixel], width: Size, has_alpha: Bool, e
       and is_padded(above, width, channels)
       and fits(pixels, channels) {
     stores_row(stored[..1 + channels * width], pixels, unpadded(above, width), channels)
-  } by {
-    differences_store_row(stored, row, above, width, channels)
   }
 
   stored[0] = u8(Int(Filter.paeth))

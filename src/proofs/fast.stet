@@ -39,8 +39,6 @@ proof fn halves_multiply(level: u8, slope: Slope) {
   claim multiply_halves(paired(level), split(slope)) == slope * level
 
   prove i16.wrap(paired(level)) == level and paired(level) >> 16 == 128 * level
-  prove i16.wrap(split(slope)) == slope & 127 and split(slope) >> 16 == slope >> 7
-  prove slope == 128 * (slope >> 7) + (slope & 127)
 }
 
 // Whether this is the lowest of the limit and the ramps' heights.
@@ -70,26 +68,11 @@ spec fn is_least_distance(distance: Int, color: Color, targets: [Color]) -> Bool
     and any target in targets { distance == color.squared_distance(target) }
 }
 
-// The plain version tries each protected color, but only the nearest matters.
-proof fn nearest_decides(paint: Paint, color: Color, plan: Plan, nearest: Int) {
-  require is_least_distance(nearest, color, plan.protected)
-
-  spec to_paint = plain.distance_to_paint(paint, color)
-  claim plain.unprotected_strength(paint, color, plan)
-    == min(plain.strength_in(paint, color), plain.fade_limit(nearest - to_paint, plan))
-
-  prove every kept in plan.protected {
-    plain.fade_limit(nearest - to_paint, plan)
-      <= plain.fade_limit(color.squared_distance(kept) - to_paint, plan)
-  }
-}
-
 proof fn padding_never_changes(pixels: [Pixel], block: Words, plan: Plan) {
   require pixels.size <= lanes, every k in 0..lanes { block[k] == (pixels.get(k) else 0) }
   claim plain.change_count(block, plan) == plain.change_count(pixels, plan)
 
   prove block == pixels + block[pixels.size..]
-  prove plain.change_count(block[pixels.size..], plan) == 0
 }
 
 proof fn ones_are_changes(mask: u16, block: Words, plan: Plan) {

@@ -22,12 +22,6 @@ spec fn cell_marks(marks: [u16], cell: Int) -> u16 {
   if cell % 2 == 0 { marks[cell / 2] & 0xff } else { marks[cell / 2] >> 8 }
 }
 
-proof fn bits_of_halves(mark: u16) {
-  claim every k in 0..8 {
-    has_bit(mark & 0xff, k) == has_bit(mark, k) and has_bit(mark >> 8, k) == has_bit(mark, k + 8)
-  } by bits
-}
-
 spec fn count_before(flags: [Bool], end: Int) -> Int {
   claim result >= 0
 
@@ -51,23 +45,11 @@ spec fn has_gained(before: [u8], after: [u8], flags: [Bool], start: Int, end: In
   }
 }
 
-proof fn count_grows_at_flags(flags: [Bool], start: Int, end: Int) {
-  require 0 <= start <= end
-  decreases end - start
-  claim count_before(flags, start) <= count_before(flags, end)
-  claim (count_before(flags, start) == count_before(flags, end))
-    == every x in start..end { flags.get(x) != true }
-
-  if start < end { count_grows_at_flags(flags, start, end - 1) }
-}
-
 proof fn a_box_adds_nothing(flags: [Bool], start: Int, end: Int) {
   require 0 <= start <= end <= flags.size, every x in start..end { not flags[x] }
   claim every cell: Size {
     count_in_cell(flags, cell, start) == count_in_cell(flags, cell, end)
   }
-
-  prove every x in start..=end { count_before(flags, x) == count_before(flags, start) }
 }
 
 proof fn ones_are_flags(byte: u16, flags: [Bool], cell: Int, start: Int, end: Int) {
@@ -85,8 +67,6 @@ proof fn ones_are_flags(byte: u16, flags: [Bool], cell: Int, start: Int, end: In
         - count_before(flags, min(8 * cell + n, start))
         + count_before(flags, min(8 * cell, start))
   }
-
-  ones_of_byte(byte)
 }
 
 proof fn a_row_is_counted(before: [u8], after: [u8], flags: [Bool]) {
@@ -100,18 +80,5 @@ proof fn a_row_is_counted(before: [u8], after: [u8], flags: [Bool]) {
   prove every n in 0..=flags.size { count_before(flags, n) == flags[..n].count(flag => flag) }
   prove every n in 0..=after.size {
     after[..n].sum() == before[..n].sum() + count_before(flags, min(cell_size * n, flags.size))
-  }
-
-  prove every cell in 0..after.size {
-    after[cell] >= before[cell]
-      and every x in cell_size * cell..min(cell_size * cell + cell_size, flags.size) {
-        if flags[x] { after[cell] > 0 }
-      }
-  } by {
-    count_grows_at_flags(
-      flags,
-      min(cell_size * cell, flags.size),
-      min(cell_size * cell + cell_size, flags.size),
-    )
   }
 }

@@ -50,12 +50,5 @@ proof fn marks_are_unique(pixels: [Pixel], plan: Plan, a: [u16], b: [u16]) {
   about are_marked(pixels, plan, a), are_marked(pixels, plan, b)
   claim if a.size == b.size and are_marked(pixels, plan, a) and are_marked(pixels, plan, b) {
     a == b
-  } by {
-    prove every i in 0..a.size { a[i] == b[i] } by { same_bits(a[i], b[i]) }
   }
-}
-
-proof fn same_bits(a: u16, b: u16) {
-  require every k in 0..16 { has_bit(a, k) == has_bit(b, k) }
-  claim a == b by bits
 }

@@ -32,13 +32,10 @@ proof fn corner_is_highest(ramp: Ramp, pixel: Pixel, low: Pixel, high: Pixel, co
     prove top.red == Color.of_pixel(if ramp.red > 0 { high } else { low }).red
     prove top.green == Color.of_pixel(if ramp.green > 0 { high } else { low }).green
     prove top.blue == Color.of_pixel(if ramp.blue > 0 { high } else { low }).blue
-    prove ramp.red * color.red <= ramp.red * top.red
-    prove ramp.green * color.green <= ramp.green * top.green
-    prove ramp.blue * color.blue <= ramp.blue * top.blue
-  }
-}
 
-proof fn whole_halves(mask: u16) {
-  claim if every k in 0..8 { has_bit(mask, k) } { mask & 0xff == 0xff } by bits
-  claim if every k in 8..16 { has_bit(mask, k) } { mask >> 8 == 0xff } by bits
+    // So each channel adds the most at the corner, whichever way the ramp slopes.
+    prove ramp.red * color.red <= ramp.red * top.red
+      and ramp.green * color.green <= ramp.green * top.green
+      and ramp.blue * color.blue <= ramp.blue * top.blue
+  }
 }

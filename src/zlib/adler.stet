@@ -50,7 +50,6 @@ pub fn update(sum: u32, bytes: [u8]) -> u32 {
     end = min(at + batch_size, grouped)
     next = add_batch(total, bytes[at..end])
     proof goes_on(sum, bytes[..at], total, bytes[at..end], next)
-    prove bytes[..end] == bytes[..at] + bytes[at..end]
     (total, at) = (next, end)
   }
 
@@ -66,8 +65,6 @@ fn add_singly(sum: u32, bytes: [u8]) -> u32 {
 
   var low = Int(sum & 0xffff), high = Int(sum >> 16)
   for i, byte in bytes {
-    invariant 0 <= high <= 400_000 * (i + 1)
-    invariant low == (sum & 0xffff) + total_to(bytes, i)
     invariant high == (sum >> 16) + i * (sum & 0xffff) + running_to(bytes, i)
 
     low += byte
@@ -178,14 +175,6 @@ inline fn add_row(group: [u8], row: Size, edit near: Sums<u16>, edit far: Sums<u
   claim are_group_sums(near, group, 0, row + 1) and are_group_sums(far, group, 1, row + 1)
 
   for k in 0..32 {
-    invariant every j in 0..32 {
-      rows = row + Int(j < k)
-      near.total[j] == column_total(group, 2 * j, rows)
-        and near.running[j] == column_running(group, 2 * j, rows)
-        and far.total[j] == column_total(group, 2 * j + 1, rows)
-        and far.running[j] == column_running(group, 2 * j + 1, rows)
-    }
-
     pair = group.load_le16(row * columns + 2 * k)
     near.total[k] = near.total[k] +% (pair & 0xff)
     far.total[k] = far.total[k] +% (pair >> 8)

@@ -54,7 +54,6 @@ pub inline fn BitWriter.put(edit self, bits: Size, count: Size) {
   @tape.buffer.store_le64(@tape.end - @tape.start, all)
   proof if does_fit {
     bits_of_join(@pending, @pending_count, u64(bits), count)
-    bits_of_word(@tape.buffer, @tape.end - @tape.start)
     bits_of_rest(all, total)
   }
 

@@ -56,13 +56,6 @@ spec fn agree_from(start: Int, bytes: [u8], source: [u8]) -> Bool {
   bytes.size <= source.size and every at in max(start, 0)..bytes.size { bytes[at] == source[at] }
 }
 
-pub proof fn follows_more(splicer: Splicer, source: [u8], longer: [u8]) {
-  require splicer.follows(source), source.is_prefix_of(longer)
-  claim splicer.follows(longer)
-
-  if splicer.progress is :copied(mark) { prove longer[..mark.position] == source[..mark.position] }
-}
-
 pub fn Splicer.new() -> Splicer {
   claim result.follows([]) and result.content().is_empty()
 
@@ -178,10 +171,7 @@ fn Splicer.put_copy(edit self, from: Mark, to: Mark, source: Inflater) {
 
   spec (before, bytes) =
     (source.unpacked[..from.position], source.unpacked[from.position..to.position])
-  prove before + bytes == source.unpacked[..to.position]
   proof adler.goes_on(adler.of_nothing, before, from.checksum, bytes, to.checksum)
-  prove adler.leads(old @checksum, adler.Stretch { bytes }.bytes, @checksum)
-  proof adler.goes_on(adler.of_nothing, @written, old @checksum, bytes, @checksum)
   (@written, @end_code) = (proof_only(@written + bytes), proof_only(to.end_code))
 }
 

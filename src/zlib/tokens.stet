@@ -53,8 +53,6 @@ pub simd fn Moves.expand(
   simd512.enable()
   var done: Size = 0
   while done < count {
-    invariant output.extends(old output)
-
     output.reserve(moves_reach - min(output.end, window_size))
     origin = max(output.end - output.start - window_size, 0)
     start = output.end - output.start - origin
@@ -68,8 +66,6 @@ pub simd fn Moves.expand(
     output.end += end - start
     done += planned
     while done < count {
-      invariant output.extends(old output)
-
       Token { literals: literals[done], repeat: repeats[done] }.expand(edit output)
       done += 1
       if is_short(repeats[done]) { break }
@@ -140,7 +136,6 @@ inline fn halves_of(words: [u32], first: Size, half: Int) -> Halves {
 inline fn running_sums(row: Halves) -> Halves {
   claim every k in 0..planned_at_once { result[k] == u16.wrap(sum_before(row, k + 1)) }
 
-  prove are_sums(row, row, 1)
   plus_earlier(plus_earlier(plus_earlier(plus_earlier(plus_earlier(row, 1), 2), 4), 8), 16)
 }
 

@@ -66,8 +66,6 @@ proof fn unedited_rows_are_stored(
   prove every y in top..bottom {
     line_at(stream, y, width, channels) == line_at(bands.inflater.unpacked, y, width, channels)
   }
-
-  stores_more(stream, page[..top], stream, page[..bottom], width, channels)
 }
 
 proof fn replaced_rows_are_stored(
@@ -97,9 +95,6 @@ proof fn replaced_rows_are_stored(
   prove line_start(bottom, width, channels) == start + size <= bands.inflater.unpacked.size
   prove every y in top..bottom {
     line_at(filled_in(after, bands), y, width, channels) == line_at(bytes, y - top, width, channels)
-  } by {
-    prove line_start(y, width, channels) == start + line_start(y - top, width, channels)
-    prove line_start(y + 1, width, channels) == start + line_start(y - top + 1, width, channels)
   }
 
   stores_more(

@@ -26,32 +26,6 @@ spec fn has_differences(
   }
 }
 
-proof fn differences_store_row(
-  stored: [u8],
-  row: [Pixel],
-  above: [Pixel],
-  width: Size,
-  channels: Channels,
-) {
-  require stored.get(0) == 4, has_differences(stored[1..], row, above, width, channels)
-  require is_padded(row, width, channels),
-    is_padded(above, width, channels),
-    fits(unpadded(row, width), channels)
-  claim stores_row(
-    stored[..1 + channels * width],
-    unpadded(row, width),
-    unpadded(above, width),
-    channels,
-  )
-
-  prove every x in -1..width {
-    every channel in 0..channels {
-      level_at(unpadded(row, width), x, channel) == level_at(row, margin + x, channel)
-        and level_at(unpadded(above, width), x, channel) == level_at(above, margin + x, channel)
-    }
-  }
-}
-
 spec fn mask_if(is_used: Bool) -> u8 {
   if is_used { 0xff } else { 0 }
 }
@@ -144,17 +118,10 @@ proof fn a_lane_is_restored(job: Job, rows: [Pixel], lane: Int) {
     and line.size == 1 + job.channels * job.width
   prove job.has_pixel(pixel_in(rows, lane, -1, job.width), lane, -1)
   prove every x in 0..job.width { row[x] == pixel_in(rows, lane, x, job.width) }
-  prove lane == 0 or every x in 0..job.width { above[x] == pixel_in(rows, lane - 1, x, job.width) }
   prove every x in -1..job.width {
     every channel in 0..job.channels {
       level_at(row, x, channel) == job.level(lane, x, channel)
         and level_at(above, x, channel) == job.level(lane - 1, x, channel)
-    }
-  }
-
-  prove every x in 0..job.width {
-    every channel in 0..job.channels {
-      line[1 + job.channels * x + channel] == job.difference(lane, x, channel)
     }
   }
 }

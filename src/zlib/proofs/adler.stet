@@ -124,9 +124,5 @@ proof fn columns_add_up(bytes: [u8], rows: Int) {
   if rows > 0 {
     columns_add_up(bytes, rows - 1)
     shares_of_next_row(bytes, rows - 1, columns)
-  } else {
-    prove every end in 0..=columns {
-      low_share(bytes, 0, end) == 0 and high_share(bytes, 0, end) == 0
-    }
   }
 }
