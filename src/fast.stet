@@ -1,5 +1,8 @@
 // The SIMD version of plain.stet, which works on a block of pixels at once. Its helpers have the
 // names of the plain ones that they match.
+//
+// Arithmetic on rows uses the wrapping operators only because they need no guards. The ranges of
+// Ramp, Weight and SquaredDistance keep every result in an i32.
 import masks
 import cpu/simd512
 import ./color { Color, Pixel, max_squared_distance }
@@ -8,13 +11,9 @@ import ./plain
 import ./plan { Difference, FadeBits, Plan, Shift, contested_strength, similar_strength }
 import ./proofs/ones { all_ones, ones_below }
 import ./sieve { Sieve, run_size }
-import ./wide { Words, lanes, load_words, store_words, words }
+import ./wide { Row, Words, lanes, load_words, row_of, store_words, words }
 
 part proofs/fast
-
-// A number for each pixel of a block. Arithmetic on rows uses the wrapping operators only because
-// they need no guards. The ranges of Ramp, Weight and SquaredDistance keep every result in an i32.
-type Row = [i32; lanes]
 
 // A Plan, laid out for vectors.
 pub type Kernel {
@@ -266,12 +265,6 @@ inline fn shifted_level(before: i32, difference: Difference, weight: i32) -> u32
 
 inline fn multiply_halves(a: i32, b: i32) -> i32 {
   i32(i16.wrap(a)) *% i32(i16.wrap(b)) +% (a >> 16) *% (b >> 16)
-}
-
-inline fn row_of(lane: fn(Int) -> i32) -> Row {
-  var row: Row = [0; lanes]
-  for k in 0..lanes { row[k] = lane(k) }
-  row
 }
 
 inline fn is_all(row: Row, value: i32) -> Bool {

@@ -2,13 +2,12 @@
 //
 // The run's colors lie in a box of the RGB cube, and a ramp is highest at one of its corners. If
 // even that is too low for some ramp of every dab, no pixel needs to be measured.
-import arrays
 import masks
 import ./color { Color, Pixel }
 import ./paint { Paint, Ramp, all_reach }
 import ./plain
 import ./plan { Plan, similar_strength }
-import ./wide { Words, as_octets, as_words, lanes, load_words, octets, words }
+import ./wide { Row, Words, as_octets, as_words, lanes, load_words, octets, row_of, words }
 
 part proofs/sieve
 
@@ -42,7 +41,6 @@ type Mesh {
       and @rising[k] == rising_levels(@ramps[k])
   }
 
-type Row = [i32; lanes]
 type DabRamps = List<Ramp> where it.size == ramps_per_dab
 
 pub fn Sieve.new(plan: Plan) -> Sieve {
@@ -79,11 +77,11 @@ fn mesh_of(first: DabRamps, second: DabRamps) -> Mesh {
   var ramps = [first[0]; lanes]
   ramps.copy_from(first + second)
   Mesh {
-    red: arrays.map(ramps, ramp => i32(ramp.red)),
-    green: arrays.map(ramps, ramp => i32(ramp.green)),
-    blue: arrays.map(ramps, ramp => i32(ramp.blue)),
-    offset: arrays.map(ramps, ramp => i32(ramp.offset)),
-    rising: arrays.map(ramps, rising_levels),
+    red: row_of(k => ramps[k].red),
+    green: row_of(k => ramps[k].green),
+    blue: row_of(k => ramps[k].blue),
+    offset: row_of(k => ramps[k].offset),
+    rising: words(k => rising_levels(ramps[k])),
     ramps: proof_only(ramps),
   }
 }

@@ -3,11 +3,18 @@
 pub const lanes = 16
 
 pub type Words = [u32; lanes]
+pub type Row = [i32; lanes]
 pub type Octets = [u8; 4 * lanes]
 pub type Tile = [Words; lanes]
 
 pub inline fn words(lane: fn(Int) -> u32) -> Words {
   var row: Words = [0; lanes]
+  for k in 0..lanes { row[k] = lane(k) }
+  row
+}
+
+pub inline fn row_of(lane: fn(Int) -> i32) -> Row {
+  var row: Row = [0; lanes]
   for k in 0..lanes { row[k] = lane(k) }
   row
 }
