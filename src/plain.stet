@@ -28,6 +28,7 @@ pub spec fn change_count(pixels: [Pixel], plan: Plan) -> Int {
 
 // Whether a box around this pixel would clearly change it.
 pub fn is_similar(pixel: Pixel, plan: Plan) -> Bool {
+  claim if 3 * weight_of(pixel, plan).abs() >= full_strength { result }
   claim if result { plan.may_be_similar(Color.of_pixel(pixel)) }
 
   weight_of(pixel, plan).abs() >= similar_strength
@@ -64,6 +65,7 @@ fn with_bit(mark: u16, bit: Int) -> u16 {
 
 pub fn recolored(pixel: Pixel, plan: Plan) -> Pixel {
   claim alpha_of(result) == alpha_of(pixel)
+  claim if alpha_of(pixel) == 0 { result == pixel }
   claim if is_protected(plan.old_paint, Color.of_pixel(pixel), plan)
       and (plan.swapped_paint is not some(swapped)
         or is_protected(swapped, Color.of_pixel(pixel), plan)) {
@@ -150,6 +152,23 @@ pub proof fn the_first_dab_changes_in_full(palette: Palette, plan: Plan, pixel: 
     if plan.swapped_paint is some(swapped) { full_weight_back(pixel, plan, swapped) }
     full_shift(pixel, from, to, plan.shift)
   }
+}
+
+// Outside a swap, each level of a visible pixel moves by the pixel's share of the shift.
+pub proof fn every_shade_gets_its_share(pixel: Pixel, plan: Plan) {
+  require alpha_of(pixel) > 0, plan.swapped_paint is none
+
+  spec before = Color.of_pixel(pixel)
+  spec after = Color.of_pixel(recolored(pixel, plan))
+  spec share = unprotected_strength(plan.old_paint, before, plan)
+  claim has_moved(before.red, after.red, share * plan.shift.red)
+  claim has_moved(before.green, after.green, share * plan.shift.green)
+  claim has_moved(before.blue, after.blue, share * plan.shift.blue)
+}
+
+// Whether a level has moved by this many 256ths, as nearly as a level can.
+spec fn has_moved(before: u8, after: u8, step: Int) -> Bool {
+  (256 * after - min(max(256 * before + step, 0), 256 * 255)).abs() <= 128
 }
 
 // The most strength that a protected color allows, if it's this much further away than the paint.
