@@ -17,6 +17,11 @@ test "a dab ignores an ink line, and can be in a corner" {
     }
 }
 
+test "a dab takes in five by five pixels, and no more" {
+  page = drawn(["bbbbbbb", "brrrrrb", "brbbbrb", "brbbbrb", "brbbbrb", "brrrrrb", "bbbbbbb"])
+  expect palette_for("old a.png 3 3\nnew gold", page).old_dabs == [red]
+}
+
 test "a dab has to be on the page" {
   expect palette_for("new gold\nold a.png {each("3 0", "0 1")}", drawn(["rrr"])) fails Mistake {
     line_number: 2,

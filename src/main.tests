@@ -176,7 +176,11 @@ test "two runs at once leave one's page or the other's" with scenarios {
 
 test "a scan that's rewritten during a run gives one version's page and report" with scenarios {
   with_one_page(() => {
-    operation = each(1..=40)
+    // A page with no changes is read twice, the second time to copy it.
+    (dab, scan, page) = each(("a.png 0 0", "rrry", "yyyy"), ("#c0302a", "bbbb", "bbbb"))
+    write_file("scans/a.png", png_of(drawn([scan])))
+    write_file("change", usual_recipe.replace("old a.png 0 0", "old {dab}"))
+    operation = each(1..=60)
     (run, rewrite) = sim.pause_at_file_operation(
       operation,
       1m,
@@ -184,9 +188,9 @@ test "a scan that's rewritten during a run gives one version's page and report" 
       _ => write_file("scans/a.png", png_of(drawn(["rrrbbbbbrr"]))),
     )
 
-    if operation == 40 { expect rewrite is none }  // So no operation was left out.
+    if operation == 60 { expect rewrite is none }  // So no operation was left out.
     expect run.exit_code == 0
     is_rewritten = run.stdout.contains("missed? 2 similar pixels")
-    expect picture_at("out/a.png") == drawn([if is_rewritten { "yyybbbbbrr" } else { "yyyy" }])
+    expect picture_at("out/a.png") == drawn([if is_rewritten { "yyybbbbbrr" } else { page }])
   })
 }

@@ -39,6 +39,33 @@ test "a 16-bit scan keeps its low bytes" {
   expect decode(decode(deep.file()).encode()).fine == [[0xff06_0402, 0xff0c_0a08]]
 }
 
+test "and those of its alpha" {
+  deep = Parts { width: 1, depth: 16, color_type: 6, stored: [0, 1, 2, 3, 4, 5, 6, 7, 8] }
+  expect pixels_in(deep) == [[0x0705_0301]]
+  expect decode(decode(deep.file()).encode()).fine == [[0x0806_0402]]
+}
+
+// The standard's picture of which pass each pixel is in.
+const adam7: List<Text> = [
+  "16462646", "77777777", "56565656", "77777777", "36463646", "77777777", "56565656", "77777777",
+]
+
+test "each pass of an interlaced file fills its own pixels" {
+  (width, height) = (each(1, 5, 8, 15), each(1, 5, 8, 17))
+  var stored = List<u8>()
+  for pass in "1234567".bytes {
+    for y in 0..height {
+      columns = List.filled_by(width, x => x).filter(x => adam7[y % 8][x % 8] == pass)
+      if not columns.is_empty() { stored.extend([u8(0)] + columns.map(x => u8(y * width + x))) }
+    }
+  }
+
+  rows =
+    pixels_in(Parts { width: u32(width), height: u32(height), color_type: 0, interlace: 1, stored })
+  expect rows.flat_map(row => row.map(pixel => u8.wrap(pixel)))
+    == List.filled_by(width * height, i => u8(i))
+}
+
 test "reads an interlaced file, two of whose passes are empty" {
   gray = Parts { width: 3, height: 3, color_type: 0, stored: [0, 1, 2, 3, 0, 4, 5, 6, 0, 7, 8, 9] }
   interlaced = Parts { ..gray, interlace: 1, stored: [0, 1, 0, 3, 0, 7, 9, 2, 2, 2, 6, 0, 4, 5, 6] }

@@ -74,6 +74,8 @@ pub fn Inflater.is_finished(self) -> Bool { @place is :after_blocks }
 
 // Lets go of the stream as far as the last mark that isn't after this position of the output.
 pub fn Inflater.release(edit self, position: Size) {
+  // A later match may still reach this far back.
+  claim @output.start <= max(old @output.start, max(@output.end - 32_768, 0))
   claim if (old self).is_sound() { @is_sound() }
 
   @marks.remove_range(0, @marks.partition_point(mark => mark.position <= position) - 1)

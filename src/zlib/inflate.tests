@@ -1,4 +1,5 @@
 import gzip
+import ./bit_writer { BitWriter }
 import ./samples { Texture, bytes_of, patchwork }
 import ./streams { any_stream }
 
@@ -31,6 +32,24 @@ test "unpacks a short stream" (bytes: List<u8>) {
 test "unpacks a stream that's longer than its buffers" {
   bytes = bytes_of(each(Texture.all), 500_000, 1)
   expect unpacked(gzip.compress(bytes, :zlib, :fast)) == bytes
+}
+
+test "a match can reach the far end of the window, just after a release" {
+  var bytes = bytes_of(:noise, 100_000, 1), out = BitWriter {}
+  out.put(0x0178, 16)
+  for block in bytes.chunks(50_000) {
+    out.tape.add(concat([[u8(0)], u16(50_000).le_bytes(), (~u16(50_000)).le_bytes(), block]))
+  }
+
+  // The last block has the fixed codes, and repeats three bytes from 32,768 back.
+  for (bits, count) in [(0b011, 3), (0b100_0000, 7), (0b10111, 5), (8191, 13), (0, 7)] {
+    out.put(bits, count)
+  }
+
+  for _ in 0..3 { bytes.push(bytes[bytes.size - 32_768]) }
+  out.finish_byte()
+  out.tape.add(adler.update(1, bytes).be_bytes())
+  expect unpacked(out.tape.between(0, out.tape.end)) == bytes
 }
 
 test "refuses a stream that's cut short or goes on too long" {
