@@ -4,6 +4,7 @@
 - **What format are the scans in?** The spec doesn't say. The program reads and writes PNG. Saving a JPEG again would change pixels outside the boxes.
 - **How is "closer" measured?** By the straight-line distance between red, green and blue values, to the nearest dab of each color. A pixel that's just as close to both is left alone. So protecting black ink also protects the coat's deepest shadows, unless they have a dab of their own.
 - **What is a dab?** Either a written color or a spot on a page. Both are accepted.
+- **What if a dab of the old color is also protected, or given for both sides of a swap?** A protected one stays. So does one that's strong in both of a swap's paints, even the first dab. Neither is refused or warned of.
 
 ## Rules that must always hold
 1. Nothing outside my boxes ever changes.
@@ -22,6 +23,7 @@
 - A box may reach past its page's right or bottom edge. One that's wholly off the page fails that page.
 - If the recipe names a page that isn't there, or has a dab that can't be picked, nothing is written.
 - If a page fails, the others are still written, and any earlier copy of it stays in OUT. Otherwise pages in OUT are replaced.
+- A scan that changes while its page is being made is read again, so the page and its report come from one version.
 - Hidden files and subfolders of SCANS are ignored. A JPEG or TIFF file is skipped with a warning, and a page that's a symbolic link fails.
 - A page with no changes is copied byte for byte. Any other is written as RGB or RGBA, and keeps its resolution and its color profile, unless that's a gray one. Colors are compared as they're stored, with no profile applied.
 - A changed page is usually about as large as its scan, so one from an uncompressed scan stays mostly uncompressed.

@@ -31,7 +31,7 @@ RECIPE is a text file, in which `//` starts a comment. Positions are in pixels f
 
 | Line | Meaning |
 |-|-|
-| `old DAB` | A dab of the old color. The first should be its ordinary shade, which becomes exactly the new color. Add more for its other shades. |
+| `old DAB` | A dab of the old color. The first should be its ordinary shade, which becomes exactly the new color, unless you also protect it or give it as `new` in a swap. Add more for its other shades. |
 | `new DAB` | The new color. |
 | `box PAGE X Y WIDTH HEIGHT` | A rough box to recolor in. With no boxes, a run only lists the patches. |
 | `protect DAB` | A color to leave alone. |
@@ -51,23 +51,38 @@ On four cores with AVX-512, a book of 32 pages of 3,400 by 2,800 pixels and two 
 An 8-bit RGB or RGBA scan is read sixteen rows at a time. Only the rows near a change are compressed again, and the rest is copied as the scanner compressed it. Any other scan, such as a 16-bit or an interlaced one, is read whole, which is several times slower and takes about 10 to 30 bytes of memory a pixel.
 
 ## What's proved
-The first three are about each row of a page's pixels, after it has been read and before it's written, and the colors and boxes once they've been taken from the recipe.
-- Neither version changes a pixel outside the boxes.
-- The plain version never changes a pixel that's at least as close to a protected color as to every dab of the old one. In a swap, that holds for each direction.
-- The plain version recolors each boxed pixel once, from the original, even where boxes overlap. A swap gives it one of the two changes or neither, and a pixel that only one change would touch gets that one.
+These hold with SIMD and with `--plain`, whether a scan is read in bands or whole. They start from the recipe once it has been read, and its dabs once they've been picked.
+- A page is made from its own scan and its own boxes. No pixel outside them changes, and each one inside is recolored once, from the original, even where boxes overlap.
+- A pixel that's at least as close to a protected color as to every dab of the old one never changes. In a swap, that holds for each direction.
+- A swap gives a pixel one of the two changes or neither, and a pixel that only one change would touch gets that one.
+- SIMD gives exactly the plain version's pixels, and finds exactly the same ones similar, even where it skips a run of them at a glance.
+- A boxed pixel of the first old dab's color becomes exactly the new color, and in a swap the first new dab's becomes exactly the old. That leaves out a color that's also protected, or dabbed for both sides of a swap.
+- Other shades move by their share of the change, as measured, to the nearest level there is. Transparency is kept, and a wholly transparent pixel is left alone.
+- A page's count of changed pixels is exact. Every similar pixel outside the boxes lies in some patch's box, and the patches' counts add up to the number of those pixels.
+- A page is saved as a copy of its scan just when no pixel changed.
 - Files are only written by the library's all-or-nothing save.
 
-## What's only tested
-- The SIMD version gives exactly the plain version's pixels and report, so protection and swaps under SIMD rest on this. The two are compared on generated palettes, and in the built program on all 16,777,216 colors for four recipes.
-- The coat takes the new color, and keeps its grain, shadows and ink.
-- Every similar pixel outside the boxes is counted in a patch.
-- Reading recipes, picking dabs, and reading and writing PNG without loss.
-- A scan that's read in bands gets the same pixels and report as one that's read whole, so each row is recolored once and put back in its place. The compression is compared with the gzip library's and with zlib's.
-- Scans aren't overwritten, even through a link, and a crash or a second run never leaves half a page.
+## Where the proofs stop
+**A scan that's read in bands** is covered from its unpacked bytes to the bytes that the new page should unpack to. That takes in PNG's filters both ways, and which rows have to be stored again. It's also proved that a stretch is only copied if the 32 KB before it are unedited, and that the checksum that's worked out for the new page is that of the right bytes. The compression itself isn't proved, in either direction:
+- Unpacking is checked at run time, against the scan's own Adler-32 checksum, before its page is kept. It's proved that this check is made, on the very bytes that the pixels come from.
+- Packing, and finding and copying a stretch's compressed bits, are only tested. A slip there would almost surely leave a page that fails its checksum.
 
-Indexes and sums that the compiler couldn't prove safe are checked at run time.
+**A scan that's read whole** is covered from the decoded picture to the one that's encoded. Of a 16-bit scan, that means each level's high 8 bits.
+
+The proofs are about pages that get finished. Indexes and sums that the compiler couldn't prove safe are checked at run time.
+
+## What's only tested
+- That the measure of the paint is a good one, so that the coat keeps its grain, shadows and ink.
+- Which pixels make one patch, that its box is no larger than it need be, and printing the report.
+- Reading recipes, picking dabs, and that every page is tried and every sound one is finished.
+- Reading and writing a PNG file's chunks, the whole-file decoder and encoder, and that a copy of a scan that was read in bands has all its bytes.
+- The compression, which is compared with the gzip library's and with zlib's. test/any_scan.py also checks every pixel of the built program's pages, on scans with awkward sizes, filters and blocks, and shares no code with it.
+- That the real vector instructions do what the code says. The two versions are compared in the built program on all 16,777,216 colors for four recipes.
+- Scans aren't overwritten, even through a link, and a crash, a second run or a scan that's being rewritten never leaves half a page.
 
 ## The code
 src/paint.stet turns dabs into a measure of the paint. src/plain.stet says what happens to a pixel, and src/fast.stet does the same with SIMD.
 
 src/page.stet recolors a page that's read whole, and src/streamed.stet does the same in bands. src/book.stet tries the bands first, and reads whole any scan that they refuse. src/zlib unpacks a stream with vectors, and splices edits into it.
+
+To review the claims, start with `recolor` in src/streamed.stet and src/page.stet, and `Book.write_page` in src/book.stet. src/png/meaning.stet says what a file's unpacked bytes stand for, and the lemmas are in the folders named proofs.
