@@ -74,6 +74,24 @@ fn lightened(color: Color, levels: Int) -> Color {
   Color(u8(color.red + levels), u8(color.green + levels), u8(color.blue + levels))
 }
 
+test "a dab of a deep shadow leaves the ink alone" {
+  (brown, shadow, outline) = (Color(110, 79, 64), Color(55, 39, 36), Color(36, 30, 30))
+  plan = Plan(Palette { old_dabs: [brown, shadow], new_dabs: [yellow] })
+  expect after(outline, plan) == outline
+  expect weight_of(shadow.pixel(), plan) > full_strength / 2
+}
+
+test "a dab of a pale highlight leaves the paper alone" {
+  (coat, highlight) = each((red, Color(240, 220, 208)), (blue, Color(216, 224, 240)))
+  plan = Plan(Palette { old_dabs: [coat, highlight], new_dabs: [yellow] })
+  expect [after(paper, plan), after(white, plan)] == [paper, white]
+  expect after(highlight, plan) != highlight
+}
+
+test "a pale coat leaves the paper alone" {
+  expect after(paper, change(Color(227, 204, 204), red)) == paper
+}
+
 test "a pixel keeps its transparency, and an invisible one is left alone" {
   var pixels = [red.pixel(alpha: 90), red.pixel(alpha: 0), ink.pixel()]
   _ = recolor(edit pixels, change(red, yellow))
