@@ -5,6 +5,7 @@ import ./picture { Picture }
 pub const red = Color(192, 48, 42)
 pub const yellow = Color(232, 184, 32)
 pub const blue = Color(40, 80, 180)
+pub const brown = Color(110, 79, 64)
 pub const gray = Color(128, 128, 130)
 pub const skin = Color(240, 200, 170)
 pub const paper = Color(250, 243, 225)

@@ -1,5 +1,5 @@
 import ./paint { Tolerance, default_tolerance, full_strength }
-import ./palette { black, blue, gray, ink, mix, paper, red, skin, white, yellow }
+import ./palette { black, blue, brown, gray, ink, mix, paper, red, skin, white, yellow }
 import ./plan { Palette }
 
 fn paint_of(dab: Color) -> Paint { Paint([dab], yellow, default_tolerance) }
@@ -36,6 +36,52 @@ test "a gray paint takes in its grain, but not ink, paper or colors" {
   expect strength_in(paint_of(gray), each(Color(140, 142, 141), Color(115, 112, 118)))
     == full_strength
   expect strength_in(paint_of(gray), each(paper, ink, skin, red, blue)) == 0
+}
+
+type Percent = Int where 0 <= it <= 100
+
+// This much of any color leaves a gray with no clear hue.
+type Trace = Int where 0 <= it <= 12
+
+test "no dab lets a colored paint take in a gray, from black ink to white paper" (
+  tint: Color,
+  percent: Percent,
+  level: u8,
+  becomes: Color,
+  tolerance: Tolerance,
+) {
+  neutral = Color(level, level, level)
+  for coat in [red, yellow, blue, brown] {
+    paint = Paint([coat, mix(tint, neutral, percent)], becomes, tolerance)
+    for cast in 0..=3 { expect strength_in(paint, mix(tint, neutral, cast)) == 0 }
+  }
+}
+
+test "no faint highlight lets a colored paint take in cream paper" (
+  tint: Color,
+  amount: Trace,
+  cream: Percent,
+  becomes: Color,
+  tolerance: Tolerance,
+) {
+  for coat in [red, yellow, blue, brown] {
+    for darker in 0..=12 by 4 {
+      paint = Paint([coat, mix(tint, lightened(white, -darker), amount)], becomes, tolerance)
+      expect strength_in(paint, lightened(mix(paper, white, cream), -darker)) == 0
+    }
+  }
+}
+
+test "no paint takes in paper that's clearly lighter than its dab" (
+  tint: Color,
+  percent: Percent,
+  becomes: Color,
+  tolerance: Tolerance,
+) {
+  dab = mix(mix(tint, paper, percent), black, 80)
+  for darker in 0..=12 by 4 {
+    expect strength_in(Paint([dab], becomes, tolerance), lightened(paper, -darker)) == 0
+  }
 }
 
 test "another dab or a wider tolerance takes in another hue" {
@@ -75,7 +121,7 @@ fn lightened(color: Color, levels: Int) -> Color {
 }
 
 test "a dab of a deep shadow leaves the ink alone" {
-  (brown, shadow, outline) = (Color(110, 79, 64), Color(55, 39, 36), Color(36, 30, 30))
+  (shadow, outline) = (Color(55, 39, 36), Color(36, 30, 30))
   plan = Plan(Palette { old_dabs: [brown, shadow], new_dabs: [yellow] })
   expect after(outline, plan) == outline
   expect weight_of(shadow.pixel(), plan) > full_strength / 2
