@@ -19,6 +19,7 @@
 - A dab on a page is the median of the 5 by 5 pixels around its spot.
 - The change fades out just before a protected color's side, so that it leaves no hard edge.
 - A gray, black or white paint has no hue, so it only takes in shades near its dabs, and `tolerance` counts levels of tint. A black coat can't be told from black ink.
+- A nearly gray dab of a colored paint takes in no gray, and no white or cream paper. So one that can't be told from those has little or no effect.
 - A pixel outside the boxes is similar if a box would give it at least a third of the change. Patches are found on a grid of 8 pixels, and a page's largest is listed first.
 - A box may reach past its page's right or bottom edge. One that's wholly off the page fails that page.
 - If the recipe names a page that isn't there, or has a dab that can't be picked, nothing is written.

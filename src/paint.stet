@@ -66,19 +66,23 @@ const grain_reach = 16.0
 // A gray paint takes in the grays within this distance of a dab, and fades out at twice as far.
 const gray_reach = 36.0
 
+// A nearly gray shade fades out over this distance, on its way to ink or paper.
+const stop_width = 6.0
+
 // The most that a change may magnify the grain, as when a dull paint becomes a vivid one.
 const max_grain_gain = 2.0
 
 type Vector = Vec3<F64>
 
 const lighter: Vector = vec3(1.0, 1.0, 1.0).normalize_or_zero()
+const warmer: Vector = vec3(1.0, 0.0, -1.0).normalize_or_zero()
 
 pub fn Paint.new(dabs: DabColors, becomes: Color, tolerance: Tolerance) -> Paint {
   claim result.is_made_of(dabs) and result.is_full_at(dabs[0])
 
   Paint {
     amount: amount_ramp(dabs[0], becomes),
-    dabs: dabs.map(color => Dab { color, fence: fence_around(color, tolerance) }),
+    dabs: dabs.map(color => Dab { color, fence: fence_around(color, dabs[0], tolerance) }),
   }
 }
 
@@ -101,10 +105,12 @@ fn amount_ramp(dab: Color, becomes: Color) -> Ramp {
   ramp_through(dab, 1.0, tint.normalize_or_zero().scale(1.0 / run))
 }
 
-fn fence_around(dab: Color, tolerance: Tolerance) -> List<Ramp> {
-  claim all_reach(result, dab, full_strength)
+fn fence_around(dab: Color, first_dab: Color, tolerance: Tolerance) -> List<Ramp> {
+  claim if dab == first_dab { all_reach(result, dab, full_strength) }
 
-  if is_gray(dab) { gray_fence(dab, tolerance) } else { hued_fence(dab, tolerance) }
+  if not is_gray(dab) { return hued_fence(dab, tolerance) }
+  fence = gray_fence(dab, tolerance)
+  if is_gray(first_dab) { fence } else { fence + ink_and_paper_limits(dab) }
 }
 
 fn hued_fence(dab: Color, tolerance: Tolerance) -> List<Ramp> {
@@ -120,7 +126,6 @@ fn hued_fence(dab: Color, tolerance: Tolerance) -> List<Ramp> {
 
   // The next two shut out ink and paper.
   to_ink = chroma - max(chroma / 7.0, ink_chroma)
-  to_paper = (position(darkest_paper) - position(dab)).dot(lighter)
 
   // The last two follow the triangle's dark and light edges.
   past_dark_edge = across.cross(position(dab)).normalize_or_zero()
@@ -131,7 +136,7 @@ fn hued_fence(dab: Color, tolerance: Tolerance) -> List<Ramp> {
     ramp_through(dab, height, (along.scale(outer) + across).scale(steepness)),
     ramp_through(dab, height, (along.scale(outer) - across).scale(steepness)),
     fade_toward(dab, -along, to_ink / 2.0),
-    fade_toward(dab, lighter, max(to_paper / 2.0, grain_reach)),
+    fade_toward(dab, lighter, reach_toward_paper(dab)),
     fade_toward(dab, past_dark_edge, slack),
     fade_toward(dab, past_light_edge, slack),
   ]
@@ -153,18 +158,39 @@ fn wedge_of(tolerance: Int) -> Wedge {
 fn gray_fence(dab: Color, tolerance: Tolerance) -> List<Ramp> {
   claim all_reach(result, dab, full_strength)
 
-  warmer = vec3(1.0, 0.0, -1.0).normalize_or_zero()
-  tint_reach = F64(tolerance)
-  var fence = List<Ramp>()
-  for (axis, reach) in [
-    (lighter, gray_reach),
-    (warmer, tint_reach),
-    (lighter.cross(warmer), tint_reach),
-  ] {
-    fence.extend([fade_toward(dab, axis, reach), fade_toward(dab, -axis, reach)])
+  is_white = to_paper(dab) <= 0.0
+  light_reach = if is_white { gray_reach } else { min(gray_reach, reach_toward_paper(dab)) }
+  var fence: List<Ramp> = [
+    fade_toward(dab, lighter, light_reach),
+    fade_toward(dab, -lighter, gray_reach),
+  ]
+  for axis in [warmer, lighter.cross(warmer)] {
+    fence.extend([fade_toward(dab, axis, F64(tolerance)), fade_toward(dab, -axis, F64(tolerance))])
   }
 
   fence
+}
+
+// A colored paint's deepest shadow or palest highlight is nearly gray, so its box has ink or paper
+// in it. These ramps shut those out, even if that weakens the dab itself.
+fn ink_and_paper_limits(dab: Color) -> List<Ramp> {
+  chroma = tint_of(dab).length()
+  along = tint_of(dab).normalize_or_zero()
+  ink_limit = stop_at(dab, -along, chroma - max(chroma, ink_chroma) / 2.0)
+
+  // That's enough for white paper too, and for cream unless the dab is warm.
+  if along.dot(warmer) <= 0.0 { return [ink_limit] }
+  [ink_limit, stop_at(dab, lighter, to_paper(dab))]
+}
+
+// How much darker than paper a dab is.
+fn to_paper(dab: Color) -> F64 { (position(darkest_paper) - position(dab)).dot(lighter) }
+
+fn reach_toward_paper(dab: Color) -> F64 { max(to_paper(dab) / 2.0, grain_reach) }
+
+// Going from the dab in this direction, the ramp is zero at `distance`.
+fn stop_at(dab: Color, direction: Vector, distance: F64) -> Ramp {
+  ramp_through(dab, distance / stop_width, direction.scale(-1.0 / stop_width))
 }
 
 // Going from the dab in this direction, the ramp is full at `reach`, and zero at twice as far.
@@ -194,7 +220,9 @@ fn position(color: Color) -> Vector { vec3(F64(color.red), F64(color.green), F64
 
 // Returns the step to this color from the gray that's just as light. Its length is the chroma.
 fn tint_of(color: Color) -> Vector {
-  position(color) - lighter.scale(position(color).dot(lighter))
+  // This is exact for a gray, so rounding can't give it a hue.
+  level = F64(Int(color.red) + color.green + color.blue) / 3.0
+  position(color) - vec3(level, level, level)
 }
 
 fn is_gray(color: Color) -> Bool { tint_of(color).length() < min_hued_chroma }
