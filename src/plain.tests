@@ -198,6 +198,18 @@ test "a swap keeps the shadows of both paints, and leaves the rest alone" {
   for color in [paper, ink, blue, gray] { expect after(color, plan) == color }
 }
 
+test "in a swap, a dabbed shadow and its grain go the same way as their paint" {
+  (coat, shadow, other) = each(
+    (yellow, Color(106, 84, 16), Color(104, 72, 40)),
+    (red, Color(96, 27, 28), Color(128, 0, 0)),
+    (blue, Color(22, 40, 80), Color(32, 44, 72)),
+  )
+
+  palette = Palette { old_dabs: [coat, shadow], new_dabs: [other] }
+  grain = lightened(shadow, each(0, -3, 3))
+  expect after(grain, Plan(Palette { ..palette, is_swap: true })) == after(grain, Plan(palette))
+}
+
 test "it doesn't matter which color of a swap is called the old one" (
   chosen: Palette,
   percent: u8,
