@@ -129,6 +129,17 @@ pub proof fn a_swap_is_one_change_or_the_other(pixel: Pixel, plan: Plan, swapped
   // A pixel that only one of the changes would touch does get that change.
   claim if weight_of(pixel, back) == 0 { recolored(pixel, plan) == recolored(pixel, there) }
   claim if weight_of(pixel, there) == 0 { recolored(pixel, plan) == recolored(pixel, back) }
+
+  // If both would, a color that's dabbed for just one side gets that side's change.
+  spec is_old = is_dab(plan.old_paint, Color.of_pixel(pixel))
+  spec is_new = is_dab(swapped, Color.of_pixel(pixel))
+  claim if weight_of(pixel, there) > 0 and weight_of(pixel, back) > 0 and is_old != is_new {
+    recolored(pixel, plan) == recolored(pixel, if is_old { there } else { back })
+  }
+}
+
+spec fn is_dab(paint: Paint, color: Color) -> Bool {
+  any dab in paint.dabs { dab.color == color }
 }
 
 // The first old dab becomes exactly the new color, and in a swap the first new dab becomes exactly

@@ -9,10 +9,6 @@ spec fn is_free_first_dab(paint: Paint, color: Color, plan: Plan) -> Bool {
     and fade_spares(plan.fade_bits, color, plan.protected)
 }
 
-spec fn is_no_dab(paint: Paint, color: Color) -> Bool {
-  every dab in paint.dabs { dab.color != color }
-}
-
 proof fn full_unless_protected(paint: Paint, color: Color, plan: Plan) {
   require is_free_first_dab(paint, color, plan)
   claim distance_to_paint(paint, color) == 0
@@ -21,7 +17,7 @@ proof fn full_unless_protected(paint: Paint, color: Color, plan: Plan) {
 
 proof fn full_weight(pixel: Pixel, plan: Plan) {
   require alpha_of(pixel) > 0, is_free_first_dab(plan.old_paint, Color.of_pixel(pixel), plan)
-  require if plan.swapped_paint is some(swapped) { is_no_dab(swapped, Color.of_pixel(pixel)) }
+  require if plan.swapped_paint is some(swapped) { not is_dab(swapped, Color.of_pixel(pixel)) }
   claim weight_of(pixel, plan) == full_strength
 
   full_unless_protected(plan.old_paint, Color.of_pixel(pixel), plan)
@@ -29,7 +25,7 @@ proof fn full_weight(pixel: Pixel, plan: Plan) {
 
 proof fn full_weight_back(pixel: Pixel, plan: Plan, swapped: Paint) {
   require alpha_of(pixel) > 0, is_free_first_dab(swapped, Color.of_pixel(pixel), plan)
-  require plan.swapped_paint == swapped, is_no_dab(plan.old_paint, Color.of_pixel(pixel))
+  require plan.swapped_paint == swapped, not is_dab(plan.old_paint, Color.of_pixel(pixel))
   claim weight_of(pixel, plan) == -full_strength
 
   full_unless_protected(swapped, Color.of_pixel(pixel), plan)
