@@ -4,7 +4,7 @@
 - **What format are the scans in?** The spec doesn't say. The program reads and writes PNG. Saving a JPEG again would change pixels outside the boxes.
 - **How is "closer" measured?** By the straight-line distance between red, green and blue values, to the nearest dab of each color. A pixel that's just as close to both is left alone. So protecting black ink also protects the coat's deepest shadows, unless they have a dab of their own.
 - **What is a dab?** Either a written color or a spot on a page. Both are accepted.
-- **What if a dab of the old color is also protected, or given for both sides of a swap?** A protected one stays. So does one that's strong in both of a swap's paints, even the first dab. Neither is refused or warned of.
+- **What if a dab of the old color is also protected, or given for both sides of a swap?** A protected one stays. So does one that both of a swap's paints take in, even the first dab. Neither is refused or warned of.
 
 ## Rules that must always hold
 1. Nothing outside my boxes ever changes.
@@ -18,6 +18,7 @@
 ## Other rules
 - A dab on a page is the median of the 5 by 5 pixels around its spot.
 - The change fades out just before a protected color's side, so that it leaves no hard edge.
+- In a swap, a pixel that both paints take in goes with the nearer dab, if that's within 16 levels or the pixel is at least half strong in both. Otherwise it goes with the stronger paint.
 - A gray, black or white paint has no hue, so it only takes in shades near its dabs, and `tolerance` counts levels of tint. A black coat can't be told from black ink.
 - A nearly gray dab of a colored paint takes in no gray, and no white or cream paper. So one that can't be told from those has little or no effect.
 - A pixel outside the boxes is similar if a box would give it at least a third of the change. Patches are found on a grid of 8 pixels, and a page's largest is listed first.

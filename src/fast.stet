@@ -8,7 +8,9 @@ import cpu/simd512
 import ./color { Color, Pixel, max_squared_distance }
 import ./paint { Dab, Paint, Ramp, Slope, all_reach, full_strength, max_strength }
 import ./plain
-import ./plan { Difference, FadeBits, Plan, Shift, contested_strength, similar_strength }
+import ./plan {
+  Difference, FadeBits, Plan, Shift, contested_strength, dabbed_distance, similar_strength,
+}
 import ./proofs/ones { all_ones, ones_below }
 import ./sieve { Sieve, run_size }
 import ./wide { Row, Words, lanes, load_words, row_of, store_words, words }
@@ -56,9 +58,6 @@ type Colors { red: Row, green: Row, blue: Row, block: ProofOnly<Words> }
       and @green[k] == paired(color.green)
       and @blue[k] == paired(color.blue)
   }
-
-// A strength or a weight that's no further from 0 than this is of no interest.
-type Negligible = i32 where 0 <= it < contested_strength
 
 pub fn Kernel.new(plan: Plan) -> Kernel {
   claim result.plan == plan
@@ -116,8 +115,8 @@ fn packed(ramp: Ramp) -> PackedRamp {
 
 fn split(slope: Slope) -> i32 { (slope >> 7) * 0x1_0000 + (slope & 127) }
 
-// Its height is the squared distance to this color, less that to black. Distances are only ever
-// compared, so that makes no difference.
+// Its height is the squared distance to this color, less that to black. That makes no difference
+// where two distances are compared.
 fn distance_ramp(color: Color) -> PackedRamp {
   claim result.measures(color)
 
@@ -176,7 +175,7 @@ inline fn Kernel.recolor_block(self, edit pixels: [Pixel], at: Size) -> Size {
 
   before = block_at(pixels, at)
   proof padding_never_changes(pixels[at..end], before, @plan)
-  weights = @weights_of(before, 0)
+  weights = @weights_of(before)
   if is_all(weights, 0) { return 0 }
   after = shifted(before, @shift, weights)
   prove every k in 0..lanes { after[k] == plain.recolored(before[k], @plan) }
@@ -207,7 +206,7 @@ inline fn Kernel.mark_at(self, pixels: [Pixel], at: Size) -> u16 {
   require at < pixels.size
   claim plain.is_mark_at(result, pixels, at, @plan)
 
-  weights = @weights_of(block_at(pixels, at), similar_strength - 1)
+  weights = @weights_of(block_at(pixels, at))
   masks.bitmask_x16(k => max(weights[k], 0 -% weights[k]) >= similar_strength)
 }
 
@@ -292,26 +291,22 @@ inline fn colors_of(block: Words) -> Colors {
   }
 }
 
-// A weight that's no further from 0 than `negligible` may come out as any other such weight.
-inline fn Kernel.weights_of(self, block: Words, negligible: Negligible) -> Row {
-  claim every k in 0..lanes {
-    weight = plain.weight_of(block[k], @plan)
-    result[k] == weight or (weight.abs() <= negligible and -negligible <= result[k] <= negligible)
-  }
+inline fn Kernel.weights_of(self, block: Words) -> Row {
+  claim every k in 0..lanes { result[k] == plain.weight_of(block[k], @plan) }
 
   colors = colors_of(block)
-  var weights = @unprotected_strength(@old_paint, colors, negligible)
+  var weights = @unprotected_strength(@old_paint, colors)
   if @swapped_paint is some(swapped) {
-    backward = @unprotected_strength(swapped, colors, negligible)
+    backward = @unprotected_strength(swapped, colors)
     var lead = row_of(k => weights[k] -% backward[k])
     weaker = row_of(k => min(weights[k], backward[k]))
-    if is_any_above(weaker, [contested_strength - 1; lanes]) {
+    if not is_all(weaker, 0) {
       to_old = distance_to_paint(@old_paint, colors)
       to_swapped = distance_to_paint(swapped, colors)
-      lead = row_of(k => if weaker[k] >= contested_strength {
-        to_swapped[k] -% to_old[k]
-      } else {
-        lead[k]
+      lead = row_of(k => {
+        nearest = min(to_old[k], to_swapped[k]) +% distance_to_black(block[k])
+        contested_from: i32 = if nearest <= dabbed_distance { 1 } else { contested_strength }
+        if weaker[k] >= contested_from { to_swapped[k] -% to_old[k] } else { lead[k] }
       })
     }
 
@@ -322,21 +317,22 @@ inline fn Kernel.weights_of(self, block: Words, negligible: Negligible) -> Row {
   row_of(k => if level(block[k], 3) == 0 { 0 } else { weights[k] })
 }
 
-inline fn Kernel.unprotected_strength(
-  self,
-  paint: PackedPaint,
-  colors: Colors,
-  negligible: Negligible,
-) -> Row {
+inline fn distance_to_black(pixel: Pixel) -> i32 {
+  claim result == from_black(Color.of_pixel(pixel))
+
+  (red, green, blue) = (level(pixel, 0), level(pixel, 1), level(pixel, 2))
+  red * red + green * green + blue * blue
+}
+
+inline fn Kernel.unprotected_strength(self, paint: PackedPaint, colors: Colors) -> Row {
   claim every k in 0..lanes {
-    exact = plain.unprotected_strength(paint.paint, colors.at(k), @plan)
-    result[k] == exact or (exact <= negligible and 0 <= result[k] <= negligible)
+    result[k] == plain.unprotected_strength(paint.paint, colors.at(k), @plan)
   }
 
-  var strength = strength_in(paint, colors, negligible)
+  var strength = strength_in(paint, colors)
 
   // Most of a page has none of the paint, and needs no distances.
-  if not @protected.is_empty() and not is_all(strength, negligible) {
+  if not @protected.is_empty() and not is_all(strength, 0) {
     to_paint = distance_to_paint(paint, colors)
     to_kept = @distance_to_protected(colors)
 
@@ -405,18 +401,14 @@ inline fn distance_to_paint(paint: PackedPaint, colors: Colors) -> Row {
   nearest
 }
 
-// Returns at least `least`. It stops as soon as no dab can raise any pixel's strength.
-inline fn strength_in(paint: PackedPaint, colors: Colors, least: Negligible) -> Row {
-  claim every k in 0..lanes {
-    result[k] == max(plain.strength_in(paint.paint, colors.at(k)), least)
-  }
+// It stops as soon as no dab can raise any pixel's strength.
+inline fn strength_in(paint: PackedPaint, colors: Colors) -> Row {
+  claim every k in 0..lanes { result[k] == plain.strength_in(paint.paint, colors.at(k)) }
 
   amount = lower([max_strength << 8; lanes], paint.amount, colors)
-  var strength: Row = [least * 256; lanes]
+  var strength: Row = [0; lanes]
   for i, dab in paint.dabs {
-    invariant every k in 0..lanes {
-      is_strongest(strength[k] >> 8, least, paint.paint, i, colors.at(k))
-    }
+    invariant every k in 0..lanes { is_strongest(strength[k] >> 8, paint.paint, i, colors.at(k)) }
 
     if not is_any_above(amount, strength) { break }
     gated = lower(lower(amount, dab.gate[0], colors), dab.gate[1], colors)

@@ -61,7 +61,7 @@ const ink_chroma = 14.0
 const darkest_paper = Color(226, 226, 226)
 
 // However pale a paint is, its grain may be this much lighter than its dab.
-const grain_reach = 16.0
+pub const grain_reach = 16
 
 // A gray paint takes in the grays within this distance of a dab, and fades out at twice as far.
 const gray_reach = 36.0
@@ -186,7 +186,7 @@ fn ink_and_paper_limits(dab: Color) -> List<Ramp> {
 // How much darker than paper a dab is.
 fn to_paper(dab: Color) -> F64 { (position(darkest_paper) - position(dab)).dot(lighter) }
 
-fn reach_toward_paper(dab: Color) -> F64 { max(to_paper(dab) / 2.0, grain_reach) }
+fn reach_toward_paper(dab: Color) -> F64 { max(to_paper(dab) / 2.0, F64(grain_reach)) }
 
 // Going from the dab in this direction, the ramp is zero at `distance`.
 fn stop_at(dab: Color, direction: Vector, distance: F64) -> Ramp {

@@ -2,7 +2,8 @@
 import ./color { Color, Pixel, SquaredDistance, alpha_of, max_squared_distance }
 import ./paint { Paint, Ramp, Strength, all_reach, full_strength, max_strength }
 import ./plan {
-  Difference, Palette, Plan, Shift, Weight, contested_strength, fade_spares, similar_strength,
+  Difference, Palette, Plan, Shift, Weight, contested_strength, dabbed_distance, fade_spares,
+  similar_strength,
 }
 
 part proofs/plain
@@ -101,12 +102,12 @@ pub fn weight_of(pixel: Pixel, plan: Plan) -> Weight {
   backward = unprotected_strength(swapped, color, plan)
 
   // Both choices are made from the original color, and at most one of them wins.
-  lead = if min(forward, backward) >= contested_strength {
-    distance_to_paint(swapped, color) - distance_to_paint(plan.old_paint, color)
-  } else {
-    forward - backward
-  }
-
+  if min(forward, backward) == 0 { return forward - backward }
+  to_old = distance_to_paint(plan.old_paint, color)
+  to_swapped = distance_to_paint(swapped, color)
+  goes_by_nearness =
+    min(forward, backward) >= contested_strength or min(to_old, to_swapped) <= dabbed_distance
+  lead = if goes_by_nearness { to_swapped - to_old } else { forward - backward }
   if lead > 0 { forward } else if lead < 0 { -backward } else { 0 }
 }
 

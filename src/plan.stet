@@ -1,6 +1,8 @@
 // All that's needed to recolor a pixel, worked out once for the whole book.
 import ./color { Color, SquaredDistance, max_squared_distance }
-import ./paint { DabColors, Paint, Tolerance, default_tolerance, full_strength, max_strength }
+import ./paint {
+  DabColors, Paint, Tolerance, default_tolerance, full_strength, grain_reach, max_strength,
+}
 
 // The colors that the author chose.
 pub data Palette {
@@ -28,6 +30,9 @@ pub type Weight = Int where -max_strength <= it <= max_strength
 
 // In a swap, a pixel that's at least this strong in both paints goes by which is nearer.
 pub const contested_strength = full_strength / 2
+
+// So does a weaker one that's this near a dab, since a dabbed shadow holds little of its own paint.
+pub const dabbed_distance = grain_reach * grain_reach
 
 // A pixel that would get this much of the shift is worth pointing out if it's outside the boxes.
 pub const similar_strength = full_strength / 3

@@ -7,7 +7,7 @@ from common import paint_book, recolor
 
 RECIPES = [
     "old #c0302a\nold #601b1c\nold #301414\nnew #e8b820\nprotect #d05460\nprotect black",
-    "old #c0302a\nnew #c85a28\nnew #804020\nswap\nprotect #f0c8aa\ntolerance 44",
+    "old #c0302a\nold #501412\nnew #c85a28\nnew #804020\nswap\nprotect #f0c8aa\ntolerance 44",
     "old #808082\nnew blue\nswap",
     "old #ffdfdf\nold red\nnew black\nprotect #ffdfde\ntolerance 1",
 ]

@@ -48,17 +48,11 @@ spec fn is_lowest(height: Int, limit: Int, fours: [[PackedRamp; 4]], color: Colo
     and (height == limit or not fours_reach(fours, color, height + 1))
 }
 
-// Whether this is the color's strength, or else `least`, as far as the first few dabs tell.
-spec fn is_strongest(
-  strength: Int,
-  least: Int,
-  paint: Paint,
-  dab_count: Int,
-  color: Color,
-) -> Bool {
+// Whether this is the color's strength, as far as the first few dabs tell.
+spec fn is_strongest(strength: Int, paint: Paint, dab_count: Int, color: Color) -> Bool {
   require 0 <= dab_count <= paint.dabs.size
 
-  (strength == least or (strength > least and paint.reaches(color, strength)))
+  (strength == 0 or (strength > 0 and paint.reaches(color, strength)))
     and (strength >= min(paint.amount.sum_at(color) >> 8, max_strength)
       or every i in 0..dab_count { not all_reach(paint.dabs[i].fence, color, strength + 1) })
 }
