@@ -158,6 +158,27 @@ test "a protected color stays, and the change fades out on the way to it" {
   expect 0 < fading[0] < full_strength / 2 < fading[1] < full_strength
 }
 
+test "the fade toward protected ink stays soft, whatever else is near a dab" {
+  palette = each(
+    Palette { old_dabs: [red], new_dabs: [yellow], protected: [ink] },
+    Palette { old_dabs: [red], new_dabs: [yellow], protected: [ink, Color(200, 58, 56)] },
+    Palette {
+      old_dabs: [red],
+      new_dabs: [yellow, Color(40, 32, 8)],
+      protected: [ink],
+      is_swap: true,
+    },
+    Palette { old_dabs: [red, Color(36, 12, 10)], new_dabs: [yellow], protected: [ink] },
+  )
+
+  plan = Plan(palette)
+  weights = List.filled_by(41, i => weight_of(mix(red, black, 50 + i).pixel(), plan))
+  expect weights[0] == 0 and weights[40] > 220
+  for i in 0..40 {
+    expect (weights[i + 1] - weights[i]).abs() <= full_strength / 8
+  }
+}
+
 test "a color that's both dabbed and protected stays" (dab: Color, pixel: Pixel) {
   plan = Plan(Palette { old_dabs: [dab], new_dabs: [yellow], protected: [dab] })
   expect after(dab, plan) == dab and recolored(pixel, plan) == pixel
