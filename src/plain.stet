@@ -166,6 +166,23 @@ pub proof fn the_first_dab_changes_in_full(palette: Palette, plan: Plan, pixel: 
   }
 }
 
+// A protected color holds back the change as much as it would by itself, whatever else is
+// protected.
+pub proof fn protecting_more_never_changes_more(
+  palette: Palette,
+  plan: Plan,
+  kept: Color,
+  alone: Plan,
+) {
+  require plan.follows(palette), palette.protected.has(kept)
+  require alone.follows(Palette { ..palette, protected: [kept] })
+  claim every paint: Paint {
+    every color: Color {
+      unprotected_strength(paint, color, plan) <= unprotected_strength(paint, color, alone)
+    }
+  }
+}
+
 // Outside a swap, each level of a visible pixel moves by the pixel's share of the shift.
 pub proof fn every_shade_gets_its_share(pixel: Pixel, plan: Plan) {
   require alpha_of(pixel) > 0, plan.swapped_paint is none
