@@ -17,7 +17,7 @@
 
 ## Other rules
 - A dab on a page is the median of the 5 by 5 pixels around its spot.
-- The change fades out just before a protected color's side, so that it leaves no hard edge.
+- The change fades out just before a protected color's side, so that it leaves no hard edge. The nearer a dab is to that color, the narrower the fade between the two.
 - In a swap, a pixel that both paints take in goes with the nearer dab, if that's within 16 levels or the pixel is at least half strong in both. Otherwise it goes with the stronger paint.
 - A gray, black or white paint has no hue, so it only takes in shades near its dabs, and `tolerance` counts levels of tint. A black coat can't be told from black ink.
 - A nearly gray dab of a colored paint takes in no gray, and no white or cream paper. So one that can't be told from those has little or no effect.

@@ -53,7 +53,7 @@ An 8-bit RGB or RGBA scan is read sixteen rows at a time. Only the rows near a c
 ## What's proved
 These hold with SIMD and with `--plain`, whether a scan is read in bands or whole. They start from the recipe once it has been read, and its dabs once they've been picked.
 - A page is made from its own scan and its own boxes. No pixel outside them changes, and each one inside is recolored once, from the original, even where boxes overlap.
-- A pixel that's at least as close to a protected color as to every dab of the old one never changes. In a swap, that holds for each direction.
+- A pixel that's at least as close to a protected color as to every dab of the old one never changes. Protecting one more color never makes a change stronger. In a swap, these hold for each direction.
 - A swap gives a pixel one of the two changes or neither, and a pixel that only one change would touch gets that one. If both would, a color that you dabbed for one side gets that side's.
 - SIMD gives exactly the plain version's pixels, and finds exactly the same ones similar, even where it skips a run of them at a glance.
 - A boxed pixel of the first old dab's color becomes exactly the new color, and in a swap the first new dab's becomes exactly the old. That leaves out a color that's also protected, or dabbed for both sides of a swap.

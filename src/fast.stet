@@ -9,7 +9,8 @@ import ./color { Color, Pixel, max_squared_distance }
 import ./paint { Dab, Paint, Ramp, Slope, all_reach, full_strength, max_strength }
 import ./plain
 import ./plan {
-  Difference, FadeBits, Plan, Shift, contested_strength, dabbed_distance, similar_strength,
+  Difference, FadeBits, Plan, Shift, contested_strength, dabbed_distance, fade_bits_between,
+  similar_strength,
 }
 import ./proofs/ones { all_ones, ones_below }
 import ./sieve { Sieve, run_size }
@@ -21,26 +22,37 @@ part proofs/fast
 pub type Kernel {
   old_paint: PackedPaint,
   swapped_paint: PackedPaint?,
-  protected: List<PackedRamp>,
   shift: Shift,
-  fade_bits: FadeBits,
   sieve: Sieve,
   pub readonly plan: ProofOnly<Plan>,
 }
-  claim @old_paint.paint == @plan.old_paint and @sieve.plan == @plan
+  claim @old_paint.paint == @plan.old_paint and @old_paint.protected == @plan.protected
   claim if @swapped_paint is some(swapped) {
-    @plan.swapped_paint == swapped.paint
+    @plan.swapped_paint == swapped.paint and swapped.protected == @plan.protected
   } else {
     @plan.swapped_paint is none
   }
-  claim @shift == @plan.shift and @fade_bits == @plan.fade_bits
-  claim @protected.size == @plan.protected.size
-    and every i in 0..@protected.size { @protected[i].measures(@plan.protected[i]) }
+  claim @shift == @plan.shift and @sieve.plan == @plan
 
-type PackedPaint { amount: PackedRamp, dabs: List<PackedDab>, paint: ProofOnly<Paint> }
+type PackedPaint {
+  amount: PackedRamp,
+  dabs: List<PackedDab>,
+  fades: List<List<Fade>>,  // toward each protected color, from each dab
+  paint: ProofOnly<Paint>,
+  protected: ProofOnly<List<Color>>,
+}
   claim @amount.ramp == @paint.amount
   claim @dabs.size == @paint.dabs.size
     and every i in 0..@dabs.size { @dabs[i].packs(@paint.dabs[i], @paint.amount) }
+  claim @fades.size == @protected.size
+    and every i in 0..@fades.size { are_fades(@fades[i], @paint, @protected[i]) }
+
+// The height of `margin` is how much further a color is from the protected one than from the dab.
+type Fade { margin: PackedRamp, bits: FadeBits, dab: ProofOnly<Color>, kept: ProofOnly<Color> }
+  claim @bits == fade_bits_between(@dab, @kept)
+  claim every color: Color {
+    @margin.ramp.sum_at(color) == color.squared_distance(@kept) - color.squared_distance(@dab)
+  }
 
 // Most colors are shut out by `gate`, which is the first two ramps of the fence.
 type PackedDab { distance: PackedRamp, gate: [PackedRamp; 2], rest: List<[PackedRamp; 4]> }
@@ -63,21 +75,41 @@ pub fn Kernel.new(plan: Plan) -> Kernel {
   claim result.plan == plan
 
   Kernel {
-    old_paint: packed_paint(plan.old_paint),
-    swapped_paint: plan.swapped_paint.map(packed_paint),
-    protected: plan.protected.map(distance_ramp),
+    old_paint: packed_paint(plan.old_paint, plan.protected),
+    swapped_paint: plan.swapped_paint.map(paint => packed_paint(paint, plan.protected)),
     shift: plan.shift,
-    fade_bits: plan.fade_bits,
     sieve: Sieve(plan),
     plan: proof_only(plan),
   }
 }
 
-fn packed_paint(paint: Paint) -> PackedPaint {
-  claim result.paint == paint
+fn packed_paint(paint: Paint, protected: List<Color>) -> PackedPaint {
+  claim result.paint == paint and result.protected == protected
 
-  dabs = paint.dabs.map(dab => packed_dab(dab, paint.amount))
-  PackedPaint { amount: packed(paint.amount), dabs, paint: proof_only(paint) }
+  PackedPaint {
+    amount: packed(paint.amount),
+    dabs: paint.dabs.map(dab => packed_dab(dab, paint.amount)),
+    fades: protected.map(kept => fades_toward(kept, paint)),
+    paint: proof_only(paint),
+    protected: proof_only(protected),
+  }
+}
+
+fn fades_toward(kept: Color, paint: Paint) -> List<Fade> {
+  claim are_fades(result, paint, kept)
+
+  paint.dabs.map(dab => fade_between(dab.color, kept))
+}
+
+fn fade_between(dab: Color, kept: Color) -> Fade {
+  claim result.dab == dab and result.kept == kept
+
+  Fade {
+    margin: margin_ramp(kept, dab),
+    bits: fade_bits_between(dab, kept),
+    dab: proof_only(dab),
+    kept: proof_only(kept),
+  }
 }
 
 fn packed_dab(dab: Dab, amount: Ramp) -> PackedDab {
@@ -120,12 +152,21 @@ fn split(slope: Slope) -> i32 { (slope >> 7) * 0x1_0000 + (slope & 127) }
 fn distance_ramp(color: Color) -> PackedRamp {
   claim result.measures(color)
 
-  offset = i32(color.squared_distance(Color(0, 0, 0)))
+  margin_ramp(color, black)
+}
+
+const black = Color(0, 0, 0)
+
+fn margin_ramp(far: Color, near: Color) -> PackedRamp {
+  claim every color: Color {
+    result.ramp.sum_at(color) == color.squared_distance(far) - color.squared_distance(near)
+  }
+
   packed(Ramp {
-    red: -2 * i32(color.red),
-    green: -2 * i32(color.green),
-    blue: -2 * i32(color.blue),
-    offset,
+    red: 2 * (i32(near.red) - far.red),
+    green: 2 * (i32(near.green) - far.green),
+    blue: 2 * (i32(near.blue) - far.blue),
+    offset: i32(far.squared_distance(black) - near.squared_distance(black)),
   })
 }
 
@@ -325,57 +366,54 @@ inline fn distance_to_black(pixel: Pixel) -> i32 {
 }
 
 inline fn Kernel.unprotected_strength(self, paint: PackedPaint, colors: Colors) -> Row {
+  proved require paint.protected == @plan.protected
   claim every k in 0..lanes {
     result[k] == plain.unprotected_strength(paint.paint, colors.at(k), @plan)
   }
 
   var strength = strength_in(paint, colors)
 
-  // Most of a page has none of the paint, and needs no distances.
-  if not @protected.is_empty() and not is_all(strength, 0) {
-    to_paint = distance_to_paint(paint, colors)
-    to_kept = @distance_to_protected(colors)
-
-    // The plain version tries each protected color, but only the nearest matters.
-    prove every k in 0..lanes {
-      plain.unprotected_strength(paint.paint, colors.at(k), @plan) == min(
-        plain.strength_in(paint.paint, colors.at(k)),
-        plain.fade_limit(to_kept[k] - to_paint[k], @plan),
-      )
+  // Most of a page has none of the paint, and needs no fades.
+  if is_all(strength, 0) { return strength }
+  for i, fades in paint.fades {
+    invariant every k in 0..lanes {
+      is_unprotected(strength[k], paint.paint, colors.at(k), @plan.protected[..i])
     }
 
-    strength = row_of(k => min(strength[k], @fade_limit(to_kept[k] -% to_paint[k])))
+    limit = fade_limit(fades, colors, paint.paint, proof_only(paint.protected[i]))
+    strength = row_of(k => min(strength[k], limit[k]))
   }
 
   strength
 }
 
-inline fn Kernel.fade_limit(self, margin: i32) -> i32 {
-  claim if margin <= max_squared_distance { result == plain.fade_limit(margin, @plan) }
+inline fn fade_limit(
+  fades: [Fade],
+  colors: Colors,
+  paint: ProofOnly<Paint>,
+  kept: ProofOnly<Color>,
+) -> Row {
+  proved require are_fades(fades, paint, kept)
+  claim every k in 0..lanes { result[k] == plain.fade_limit(paint, colors.at(k), kept) }
 
-  (max(margin, 0) *% (4 * full_strength)) >> @fade_bits
-}
-
-inline fn Kernel.distance_to_protected(self, colors: Colors) -> Row {
-  proved require @protected.size > 0
-  claim every k in 0..lanes {
-    is_least_distance(result[k] + from_black(colors.at(k)), colors.at(k), @plan.protected)
-  }
-
-  var nearest: Row = [i32.max_value(); lanes]
-  for i, kept in @protected {
+  var limit: Row = [0; lanes]
+  for i, fade in fades {
     invariant every k in 0..lanes {
-      if i == 0 {
-        nearest[k] == i32.max_value()
-      } else {
-        is_least_distance(nearest[k] + from_black(colors.at(k)), colors.at(k), @plan.protected[..i])
-      }
+      is_highest_fade(limit[k], paint.dabs[..i], colors.at(k), kept)
     }
 
-    nearest = lower(nearest, kept, colors)
+    left = fade.at(colors)
+    limit = row_of(k => max(limit[k], left[k]))
   }
 
-  nearest
+  limit
+}
+
+inline fn Fade.at(self, colors: Colors) -> Row {
+  claim every k in 0..lanes { result[k] == plain.fade_at(colors.at(k), @dab, @kept) }
+
+  margin = lower([i32.max_value(); lanes], @margin, colors)
+  row_of(k => (max(margin[k], 0) *% (4 * full_strength)) >> @bits)
 }
 
 inline fn distance_to_paint(paint: PackedPaint, colors: Colors) -> Row {

@@ -1,5 +1,5 @@
 import random
-import ./palette { black, mix, red, white, yellow }
+import ./palette { mix, red, white, yellow }
 import ./plan { Palette }
 
 // A random color seldom belongs to a paint, so these are shades and mixtures of the palette's.

@@ -2,7 +2,7 @@
 import ./color { Color, Pixel, SquaredDistance, alpha_of, max_squared_distance }
 import ./paint { Paint, Ramp, Strength, all_reach, full_strength, max_strength }
 import ./plan {
-  Difference, Palette, Plan, Shift, Weight, contested_strength, dabbed_distance, fade_spares,
+  Difference, Palette, Plan, Shift, Weight, contested_strength, dabbed_distance, fade_bits_between,
   similar_strength,
 }
 
@@ -166,21 +166,17 @@ pub proof fn the_first_dab_changes_in_full(palette: Palette, plan: Plan, pixel: 
   }
 }
 
-// A protected color holds back the change as much as it would by itself, whatever else is
-// protected.
+// A protected color holds back at least as much of the change as it would by itself.
 pub proof fn protecting_more_never_changes_more(
-  palette: Palette,
+  paint: Paint,
+  color: Color,
   plan: Plan,
   kept: Color,
-  alone: Plan,
 ) {
-  require plan.follows(palette), palette.protected.has(kept)
-  require alone.follows(Palette { ..palette, protected: [kept] })
-  claim every paint: Paint {
-    every color: Color {
-      unprotected_strength(paint, color, plan) <= unprotected_strength(paint, color, alone)
-    }
-  }
+  require plan.protected.has(kept)
+
+  spec alone = Plan { ..plan, protected: [kept] }
+  claim unprotected_strength(paint, color, plan) <= unprotected_strength(paint, color, alone)
 }
 
 // Outside a swap, each level of a visible pixel moves by the pixel's share of the shift.
@@ -200,32 +196,38 @@ spec fn has_moved(before: u8, after: u8, step: Int) -> Bool {
   (256 * after - min(max(256 * before + step, 0), 256 * 255)).abs() <= 128
 }
 
-// The most strength that a protected color allows, if it's this much further away than the paint.
-pub spec fn fade_limit(margin: Int, plan: Plan) -> Int {
-  (max(margin, 0) * 4 * full_strength) >> plan.fade_bits
+// The strength that's left at this color, in the fade from a dab to a protected color.
+pub spec fn fade_at(color: Color, dab: Color, kept: Color) -> Int {
+  margin = max(color.squared_distance(kept) - color.squared_distance(dab), 0)
+  (margin * 4 * full_strength) >> fade_bits_between(dab, kept)
 }
 
 // The color's strength in the paint, as far as the protected colors allow.
 pub fn unprotected_strength(paint: Paint, color: Color, plan: Plan) -> Strength {
-  spec near = distance_to_paint(paint, color)
   claim if is_protected(paint, color, plan) { result == 0 }
   claim result <= strength_in(paint, color)
-  claim every kept in plan.protected {
-    result <= fade_limit(color.squared_distance(kept) - near, plan)
-  }
+  claim every kept in plan.protected { result <= fade_limit(paint, color, kept) }
+  claim result == strength_in(paint, color)
+    or any kept in plan.protected { result == fade_limit(paint, color, kept) }
 
-  claim result == strength_in(paint, color) or any kept in plan.protected {
-    result == fade_limit(color.squared_distance(kept) - near, plan)
-  }
-
-  to_paint = distance_to_paint(paint, color)
   var strength = strength_in(paint, color)
-  for kept in plan.protected {
-    margin = max(color.squared_distance(kept) - to_paint, 0)
-    strength = min(strength, (margin * 4 * full_strength) >> plan.fade_bits)
+  if strength == 0 { return 0 }
+  for kept in plan.protected { strength = min(strength, fade_limit(paint, color, kept)) }
+  strength
+}
+
+// The most strength that one protected color allows.
+pub fn fade_limit(paint: Paint, color: Color, kept: Color) -> Size {
+  claim every dab in paint.dabs { result >= fade_at(color, dab.color, kept) }
+  claim result == 0 or any dab in paint.dabs { result == fade_at(color, dab.color, kept) }
+
+  var limit: Size = 0
+  for dab in paint.dabs {
+    margin = max(color.squared_distance(kept) - color.squared_distance(dab.color), 0)
+    limit = max(limit, (margin * 4 * full_strength) >> fade_bits_between(dab.color, kept))
   }
 
-  strength
+  limit
 }
 
 pub fn distance_to_paint(paint: Paint, color: Color) -> SquaredDistance {

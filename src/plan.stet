@@ -1,5 +1,5 @@
 // All that's needed to recolor a pixel, worked out once for the whole book.
-import ./color { Color, SquaredDistance, max_squared_distance }
+import ./color { Color }
 import ./paint {
   DabColors, Paint, Tolerance, default_tolerance, full_strength, grain_reach, max_strength,
 }
@@ -25,6 +25,14 @@ pub spec fn Shift.leads(self, from: Color, to: Color) -> Bool {
 // The fade is about 2 to this power wide, in squared distance.
 pub type FadeBits = Int where 0 <= it <= 18
 
+// Each dab has its own fade toward each protected color, which is as wide as they leave room for.
+pub fn fade_bits_between(dab: Color, kept: Color) -> FadeBits {
+  // It ends well short of the dab.
+  claim 1 << result <= max(2 * dab.squared_distance(kept), 1)
+
+  u32(dab.squared_distance(kept)).bit_width()
+}
+
 // How much of the shift a pixel gets. In a swap, it's negative for a pixel that goes the other way.
 pub type Weight = Int where -max_strength <= it <= max_strength
 
@@ -42,7 +50,6 @@ pub data Plan {
   swapped_paint: Paint?,  // In a swap, this is the new color's paint, which becomes the old color.
   shift: Shift,
   protected: List<Color>,
-  fade_bits: FadeBits,
 }
 
 // Whether a color is strong enough in either paint to be similar, if nothing protects it.
@@ -54,22 +61,19 @@ pub spec fn Plan.may_be_similar(self, color: Color) -> Bool {
 pub spec fn Plan.follows(self, palette: Palette) -> Bool {
   @protected == palette.protected
     and @shift.leads(palette.old_dabs[0], palette.new_dabs[0])
-    and @measures(@old_paint, palette.old_dabs)
+    and measures(@old_paint, palette.old_dabs)
     and (@swapped_paint is not none) == palette.is_swap
-    and (@swapped_paint is not some(swapped) or @measures(swapped, palette.new_dabs))
+    and (@swapped_paint is not some(swapped) or measures(swapped, palette.new_dabs))
 }
 
-spec fn Plan.measures(self, paint: Paint, dabs: DabColors) -> Bool {
-  paint.is_made_of(dabs)
-    and paint.is_full_at(dabs[0])
-    and fade_spares(@fade_bits, dabs[0], @protected)
+spec fn measures(paint: Paint, dabs: DabColors) -> Bool {
+  paint.is_made_of(dabs) and paint.is_full_at(dabs[0])
 }
 
 pub fn Plan.new(palette: Palette) -> Plan {
   claim result.follows(palette)
 
   (from, to) = (palette.old_dabs[0], palette.new_dabs[0])
-  changing = if palette.is_swap { palette.old_dabs + palette.new_dabs } else { palette.old_dabs }
   Plan {
     old_paint: Paint(palette.old_dabs, to, palette.tolerance),
     swapped_paint: if palette.is_swap {
@@ -79,25 +83,7 @@ pub fn Plan.new(palette: Palette) -> Plan {
     },
     shift: shift_between(from, to),
     protected: palette.protected,
-    fade_bits: fade_bits_between(changing, palette.protected),
   }
-}
-
-// Whether the fade around every other protected color ends well short of this dab.
-pub spec fn fade_spares(fade_bits: FadeBits, dab: Color, protected: [Color]) -> Bool {
-  every kept in protected { 1 << fade_bits <= max(2 * dab.squared_distance(kept), 1) }
-}
-
-// Returns a fade that's narrow enough to leave every dab at its whole strength.
-fn fade_bits_between(dabs: [Color], protected: [Color]) -> FadeBits {
-  claim every dab in dabs { fade_spares(result, dab, protected) }
-
-  var nearest: SquaredDistance = max_squared_distance
-  for dab in dabs {
-    for color in protected { nearest = min(nearest, dab.squared_distance(color)) }
-  }
-
-  u32(nearest).bit_width()
 }
 
 fn shift_between(from: Color, to: Color) -> Shift {

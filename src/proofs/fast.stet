@@ -27,7 +27,7 @@ spec fn PackedRamp.measures(self, target: Color) -> Bool {
   }
 }
 
-spec fn from_black(color: Color) -> Int { color.squared_distance(Color(0, 0, 0)) }
+spec fn from_black(color: Color) -> Int { color.squared_distance(black) }
 
 spec fn Colors.at(self, k: Int) -> Color {
   require 0 <= k < lanes
@@ -55,6 +55,25 @@ spec fn is_strongest(strength: Int, paint: Paint, dab_count: Int, color: Color) 
   (strength == 0 or (strength > 0 and paint.reaches(color, strength)))
     and (strength >= min(paint.amount.sum_at(color) >> 8, max_strength)
       or every i in 0..dab_count { not all_reach(paint.dabs[i].fence, color, strength + 1) })
+}
+
+spec fn are_fades(fades: [Fade], paint: Paint, kept: Color) -> Bool {
+  fades.size == paint.dabs.size
+    and every i, fade in fades { fade.dab == paint.dabs[i].color and fade.kept == kept }
+}
+
+spec fn is_highest_fade(limit: Int, dabs: [Dab], color: Color, kept: Color) -> Bool {
+  limit >= 0
+    and (every dab in dabs { limit >= plain.fade_at(color, dab.color, kept) })
+    and (limit == 0 or any dab in dabs { limit == plain.fade_at(color, dab.color, kept) })
+}
+
+// Whether this is the color's strength, as far as these protected colors allow.
+spec fn is_unprotected(strength: Int, paint: Paint, color: Color, protected: [Color]) -> Bool {
+  strength <= plain.strength_in(paint, color)
+    and (every kept in protected { strength <= plain.fade_limit(paint, color, kept) })
+    and (strength == plain.strength_in(paint, color)
+      or any kept in protected { strength == plain.fade_limit(paint, color, kept) })
 }
 
 spec fn is_least_distance(distance: Int, color: Color, targets: [Color]) -> Bool {

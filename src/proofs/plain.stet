@@ -6,7 +6,6 @@ spec fn is_free_first_dab(paint: Paint, color: Color, plan: Plan) -> Bool {
     and paint.dabs[0].color == color
     and paint.is_full_at(color)
     and not plan.protected.has(color)
-    and fade_spares(plan.fade_bits, color, plan.protected)
 }
 
 proof fn full_unless_protected(paint: Paint, color: Color, plan: Plan) {
