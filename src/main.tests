@@ -116,6 +116,14 @@ test "a page that can't be read is named, and the others are still done" with sc
   })
 }
 
+test "a subfolder of SCANS is ignored, whatever it's called" with scenarios {
+  with_book(usual_recipe, () => {
+    without = run_command("recipe scans out")
+    write_file("scans/{each("drafts", "drafts.png", "originals.tif")}/a.png", png_of(drawn(["r"])))
+    expect run_command("recipe scans out") == without
+  })
+}
+
 test "every page is written even if nobody reads the report" with scenarios {
   with_book(usual_recipe, () => {
     process = start_command("recipe scans out")
