@@ -13,7 +13,7 @@ import ./plan { Palette, Plan }
 import ./png/png
 import ./png/problem { Problem }
 import ./recipe as recipes { Recipe, Spot }
-import ./scans { OpenScan, read_scan }
+import ./scans { OpenScan, is_subfolder, read_scan }
 import ./streamed
 
 // Files are only ever saved whole, and only once OUT is known not to be SCANS.
@@ -86,7 +86,7 @@ fn recolor_book(recipe_file: Path, folders: Folders, version: Version) -> u8 {
 fn list_pages(scans: Path) -> List<Text> {
   var names = List<Text>()
   for name in io.list_names(scans) {
-    if name.starts_with(".") { continue }
+    if name.starts_with(".") or is_subfolder(scans, name) { continue }
     match name.lower_ascii().cut_last('.').1 {
       some("png") => names.push(name)
       some("jpg" | "jpeg" | "tif" | "tiff") => warn("skipped {name}: only PNG scans can be read")

@@ -15,7 +15,13 @@ pub fn OpenScan.fail_if_changed(self) {
   if @file.stat() != @opened_as { fail @file.error(:changed) }
 }
 
+pub fn likely_size(folder: Path, name: Str) -> Int { look_up(folder, name)?.size else 0 }
+
+pub fn is_subfolder(folder: Path, name: Str) -> Bool {
+  look_up(folder, name)?.kind is some(:folder)
+}
+
 // This is only for planning. What's wrong with a scan is reported when it's read.
-pub fn likely_size(folder: Path, name: Str) -> Int {
-  (io.stat_no_follow("{folder}/{name}") catch _ { none })?.size else 0
+fn look_up(folder: Path, name: Str) -> io.Stat? {
+  io.stat_no_follow("{folder}/{name}") catch _ { none }
 }
