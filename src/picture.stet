@@ -38,9 +38,10 @@ pub fn boxed_spans(boxes: [Rect], y: Int, width: Size) -> List<Span> {
   claim every span in result { span.end <= width }
   claim are_apart(result)
 
+  crossing = boxes.filter(box => box.top <= y < box.bottom)
   var spans = List<Span>(), start: Size = 0
   while start < width {
-    (is_inside, end) = stretch_from(boxes, start, y, width)
+    (is_inside, end) = stretch_from(crossing, start, y, width)
     if is_inside { spans.push(Span { start, end }) }
     start = end
   }
