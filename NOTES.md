@@ -5,6 +5,11 @@
 - **How is "closer" measured?** By the straight-line distance between red, green and blue values, to the nearest dab of each color. A pixel that's just as close to both is left alone. So protecting black ink also protects the coat's deepest shadows, unless they have a dab of their own.
 - **What is a dab?** Either a written color or a spot on a page. Both are accepted.
 - **What if a dab of the old color is also protected, or given for both sides of a swap?** A protected one stays. So does one that both of a swap's paints take in, even the first dab. Neither is refused or warned of.
+- **Should a dab that does nothing be warned of?** Further dabs are taken as shades of the first. So a blue one on a red coat stays blue, and one that looks like ink or paper stays too.
+- **Should ink and paper win over a paint that's very like them?** A `#2f4f3f` coat takes some neutral black ink with it, and a `#f8ecc0` highlight tints cream paper, unless those are protected. Always sparing them would leave that coat's shadows, or that highlight, in the old color.
+- **Should a dabbed shade always be pointed out?** A patch that's all deep shadow, such as `#3c100e` of a red coat, holds under a third of the paint. It isn't reported, even if it has a dab of its own.
+- **Should a pale gray coat's shadows be scaled?** Every dabbed shade of a gray paint gets the whole change. So if `#d0d0c8` becomes `#2f4f3f`, its shadow `#707068` becomes flat black. Scaling would keep the shadow, but soften the grain.
+- **Does a recipe need to quote names?** A page whose name starts with a space, or has a control character or a direction mark, is written. But its lines in the report can't be pasted back until it's renamed.
 
 ## Rules that must always hold
 1. Nothing outside my boxes ever changes.
@@ -20,7 +25,7 @@
 - The change fades out just before a protected color's side, so that it leaves no hard edge. The nearer a dab is to that color, the narrower the fade between the two.
 - In a swap, a pixel that both paints take in goes with the nearer dab, if that's within 16 levels or the pixel is at least half strong in both. Otherwise it goes with the stronger paint.
 - A gray, black or white paint has no hue, so it only takes in shades near its dabs, and `tolerance` counts levels of tint. A black coat can't be told from black ink.
-- A nearly gray dab of a colored paint takes in no gray, and no white or cream paper. So one that can't be told from those has little or no effect.
+- A nearly gray dab of a colored paint takes in no gray, and no white or cream paper.
 - A pixel outside the boxes is similar if a box would give it at least a third of the change. Patches are found on a grid of 8 pixels, and a page's largest is listed first.
 - A box may reach past its page's right or bottom edge. One that's wholly off the page fails that page.
 - If the recipe names a page that isn't there, or has a dab that can't be picked, nothing is written.

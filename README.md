@@ -25,7 +25,7 @@ The first patch is an apple, and the second is her hood. To recolor the hood too
 
     recolor [--plain] RECIPE SCANS OUT
 
-Each PNG file in the folder SCANS gets a page of the same name in the folder OUT. `--plain` uses the plain integer version in place of SIMD. The exit code is 0 if every page was written, 1 if some weren't, and 2 if the run couldn't start.
+Each PNG file in the folder SCANS gets a page of the same name in the folder OUT. `--plain` uses the plain integer version in place of SIMD. The exit code is 0 if every page was written, 1 if some weren't, and 2 if the run couldn't start. If the report can't be printed, it's 101, or 141 for a closed pipe.
 
 RECIPE is a text file, in which `//` starts a comment. Positions are in pixels from a page's top left corner. A DAB is a CSS color, such as `#e8b820` or `gold`, or else `PAGE X Y`, which picks the color there.
 
@@ -39,7 +39,7 @@ RECIPE is a text file, in which `//` starts a comment. Positions are in pixels f
 | `tolerance N` | How many degrees a hue may be from a dab's and still change in full, from 1 to 44. The change fades out at twice that. The default is 11. |
 | `speck N` | Patches of at most N pixels are counted but not listed. The default is 30. |
 
-Only color tells the coat from the rest of its box. If something else changes, as brown hair may with a yellow coat, protect it. If some of the coat then keeps its old color, that shade is closer to the protected one, so give it an `old` dab.
+Only color tells the coat from the rest of its box. If something else changes, as brown hair may with a yellow coat, protect it. If some of the coat then keeps its old color, that shade is closer to the protected one, so give it an `old` dab. Likewise, if a swap of two like hues takes a shade for the wrong paint, dab it for the right one.
 
 ## Speed
 On four cores with AVX-512, a book of 32 pages of 3,400 by 2,800 pixels and two spreads of 13,000 by 5,600 takes about 1 second and 19 MB, as a change or as a swap. With only AVX2 it takes 1.5 seconds, and `--plain` takes 11. To paint that book, which is 560 MB, and time it:
@@ -57,7 +57,7 @@ These hold with SIMD and with `--plain`, whether a scan is read in bands or whol
 - A swap gives a pixel one of the two changes or neither, and a pixel that only one change would touch gets that one. If both would, a color that you dabbed for one side gets that side's.
 - SIMD gives exactly the plain version's pixels, and finds exactly the same ones similar, even where it skips a run of them at a glance.
 - A boxed pixel of the first old dab's color becomes exactly the new color, and in a swap the first new dab's becomes exactly the old. That leaves out a color that's also protected, or dabbed for both sides of a swap.
-- Other shades move by their share of the change, as measured, to the nearest level there is. Transparency is kept, and a wholly transparent pixel is left alone.
+- Other shades move by their share of the change, to the nearest level there is. How large that share should be is only tested. Transparency is kept, and a wholly transparent pixel is left alone.
 - A page's count of changed pixels is exact. Every similar pixel outside the boxes lies in some patch's box, and the patches' counts add up to the number of those pixels.
 - A page is saved as a copy of its scan just when no pixel changed.
 - Files are only written by the library's all-or-nothing save.
@@ -72,7 +72,8 @@ These hold with SIMD and with `--plain`, whether a scan is read in bands or whol
 The proofs are about pages that get finished. Indexes and sums that the compiler couldn't prove safe are checked at run time.
 
 ## What's only tested
-- That the measure of the paint is a good one, so that the coat keeps its grain, shadows and ink.
+- That the measure of the paint is a good one, so that the coat keeps its grain, shadows and ink, the paper stays clean, and a protected color leaves no hard edge.
+- Which way a swap sends a color that both paints take in, unless it's exactly a dab's.
 - Which pixels make one patch, that its box is no larger than it need be, and printing the report.
 - Reading recipes, picking dabs, and that every page is tried and every sound one is finished.
 - Reading and writing a PNG file's chunks, the whole-file decoder and encoder, and that a copy of a scan that was read in bands has all its bytes.
