@@ -154,7 +154,8 @@ fn wedge_of(tolerance: Int) -> Wedge {
   Wedge { inner, outer, height: outer / (outer - inner) }
 }
 
-// Ink and paper are grays too, so a gray paint is kept to a box around its dab.
+// Ink and paper are grays too, so a gray paint is kept to a box around its dab. That stops short
+// of paper, unless the dab is as light as paper itself.
 fn gray_fence(dab: Color, tolerance: Tolerance) -> List<Ramp> {
   claim all_reach(result, dab, full_strength)
 

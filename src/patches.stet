@@ -119,6 +119,7 @@ fn Finder.count_row(edit self, pixels: [Pixel], y: Size, boxes: [Rect], engine: 
   spans = boxed_spans(boxes, y, @width)
   var start: Size = 0
   for i, span in spans {
+    // The pixels as far as the end of the last span have been counted.
     invariant start == if i == 0 { 0 } else { spans[i - 1].end }
     invariant has_gained(old @counts, @counts, flags, 0, start)
 
