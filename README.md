@@ -54,7 +54,7 @@ An 8-bit RGB or RGBA scan is read sixteen rows at a time. Only the rows near a c
 These hold with SIMD and with `--plain`, whether a scan is read in bands or whole. They start from the recipe once it has been read, and its dabs once they've been picked.
 - A page is made from its own scan and its own boxes. No pixel outside them changes, and each one inside is recolored once, from the original, even where boxes overlap.
 - A pixel that's at least as close to a protected color as to every dab of the old one never changes. Protecting one more color never makes a change stronger. In a swap, these hold for each direction.
-- A swap gives a pixel one of the two changes or neither, and a pixel that only one change would touch gets that one. If both would, a color that you dabbed for one side gets that side's.
+- A swap gives a pixel one of the two changes or neither, and a pixel that only one change would touch gets that one. If both would, it goes with the nearer dab when it's within a distance of 16 of one or at least half strong in both paints, and otherwise with the stronger paint.
 - SIMD gives exactly the plain version's pixels, and finds exactly the same ones similar, even where it skips a run of them at a glance.
 - A boxed pixel of the first old dab's color becomes exactly the new color, and in a swap the first new dab's becomes exactly the old. That leaves out a color that's also protected, or dabbed for both sides of a swap.
 - Other shades move by their share of the change, to the nearest level there is. How large that share should be is only tested. Transparency is kept, and a wholly transparent pixel is left alone.
@@ -73,7 +73,6 @@ The proofs are about pages that get finished. Indexes and sums that the compiler
 
 ## What's only tested
 - That the measure of the paint is a good one, so that the coat keeps its grain, shadows and ink, the paper stays clean, and a protected color leaves no hard edge.
-- Which way a swap sends a color that both paints take in, unless it's exactly a dab's.
 - Which pixels make one patch, that its box is no larger than it need be, and printing the report.
 - Reading recipes, picking dabs, and that every page is tried and every sound one is finished.
 - Reading and writing a PNG file's chunks, the whole-file decoder and encoder, and that a copy of a scan that was read in bands has all its bytes.

@@ -143,6 +143,26 @@ spec fn is_dab(paint: Paint, color: Color) -> Bool {
   any dab in paint.dabs { dab.color == color }
 }
 
+// A pixel that both paints take in goes with the nearer dab, if it's within 16 of one or at least
+// half strong in both. Otherwise it goes with the stronger paint. A tie leaves it alone.
+pub proof fn a_swap_picks_its_side(pixel: Pixel, plan: Plan, swapped: Paint) {
+  require alpha_of(pixel) > 0, plan.swapped_paint == swapped
+
+  spec color = Color.of_pixel(pixel)
+  spec forward = unprotected_strength(plan.old_paint, color, plan)
+  spec backward = unprotected_strength(swapped, color, plan)
+  spec to_old = distance_to_paint(plan.old_paint, color)
+  spec to_new = distance_to_paint(swapped, color)
+  spec side = weight_of(pixel, plan).sign()
+  claim if forward > 0 and backward > 0 {
+    if 2 * min(forward, backward) >= full_strength or min(to_old, to_new) <= 16 * 16 {
+      side == (to_new - to_old).sign()
+    } else {
+      side == (forward - backward).sign()
+    }
+  }
+}
+
 // The first old dab becomes exactly the new color, and in a swap the first new dab becomes exactly
 // the old. The exceptions are a dab that's also protected, or that's given for both sides of a
 // swap.

@@ -231,6 +231,14 @@ test "in a swap, a dabbed shadow and its grain go the same way as their paint" {
   expect after(grain, Plan(Palette { ..palette, is_swap: true })) == after(grain, Plan(palette))
 }
 
+test "in a swap, a pixel that's weak in one paint goes with the stronger" {
+  expect after(Color(208, 100, 95), swap_of(red, Color(192, 96, 32))) == Color(208, 136, 88)
+}
+
+test "in a swap, a pixel that's half strong in both paints goes with the nearer dab" {
+  expect after(Color(160, 40, 35), swap_of(red, Color(128, 0, 0))) == Color(107, 0, 0)
+}
+
 test "it doesn't matter which color of a swap is called the old one" (
   chosen: Palette,
   percent: u8,
