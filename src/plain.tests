@@ -138,6 +138,17 @@ test "a pale coat leaves the paper alone" {
   expect after(paper, change(Color(227, 204, 204), red)) == paper
 }
 
+test "a dark green coat leaves black ink alone" {
+  expect after(Color(32, 32, 32), change(Color(47, 79, 63), yellow)) == Color(32, 32, 32)
+}
+
+test "a dab of a yellow highlight leaves cream paper alone" {
+  highlight = Color(248, 236, 192)
+  plan = Plan(Palette { old_dabs: [yellow, highlight], new_dabs: [blue] })
+  expect after(paper, plan) == paper
+  expect after(highlight, plan) != highlight
+}
+
 test "a pixel keeps its transparency, and an invisible one is left alone" {
   var pixels = [red.pixel(alpha: 90), red.pixel(alpha: 0), ink.pixel()]
   _ = recolor(edit pixels, change(red, yellow))
