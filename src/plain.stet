@@ -1,5 +1,6 @@
 // The plain integer version, which says what happens to each pixel.
 import ./color { Color, Pixel, SquaredDistance, alpha_of, max_squared_distance }
+import ./ink_and_paper { is_exempt, is_ink, is_paper }
 import ./paint { Paint, Ramp, Strength, all_reach, full_strength, max_strength }
 import ./plan {
   Difference, Palette, Plan, Shift, Weight, contested_strength, dabbed_distance, fade_bits_between,
@@ -183,6 +184,21 @@ pub proof fn the_first_dab_changes_in_full(palette: Palette, plan: Plan, pixel: 
   } by {
     if plan.swapped_paint is some(swapped) { full_weight_back(pixel, plan, swapped) }
     full_shift(pixel, from, to, plan.shift)
+  }
+}
+
+// Ink and paper are never changed or reported, but by an exempt paint. In a swap, that goes for
+// each direction.
+pub proof fn ink_and_paper_stay(palette: Palette, plan: Plan, pixel: Pixel) {
+  require plan.follows(palette)
+  require is_ink(Color.of_pixel(pixel)) or is_paper(Color.of_pixel(pixel))
+
+  spec may_go_there = is_exempt(palette.old_dabs[0])
+  spec may_go_back = palette.is_swap and is_exempt(palette.new_dabs[0])
+  claim may_go_there or weight_of(pixel, plan) <= 0
+  claim may_go_back or weight_of(pixel, plan) >= 0
+  claim if not may_go_there and not may_go_back {
+    recolored(pixel, plan) == pixel and not is_similar(pixel, plan)
   }
 }
 

@@ -149,6 +149,43 @@ test "a dab of a yellow highlight leaves cream paper alone" {
   expect after(highlight, plan) != highlight
 }
 
+type InkLevel = Int where 0 <= it <= 46
+type Cast = Int where 0 <= it <= 10
+
+// The second dab takes in the ground if any dab can.
+fn expect_fade(coat: Color, ground: Color, next_to_it: Color, tolerance: Tolerance) {
+  dabs: List<Color> = [coat, ground, mix(coat, ground, 20)]
+  for palette in [
+    Palette { old_dabs: dabs, new_dabs: [blue], tolerance },
+    Palette { old_dabs: [blue], new_dabs: dabs, tolerance, is_swap: true },
+  ] {
+    plan = Plan(palette)
+    expect after(ground, plan) == ground and not is_similar(ground.pixel(), plan)
+    expect weight_of(next_to_it.pixel(), plan).abs() <= full_strength / 8
+  }
+}
+
+test "the change to any dark coat fades out on the way to any ink" (
+  level: InkLevel,
+  cast: Cast,
+  tint: (Cast, Cast, Cast),
+  tolerance: Tolerance,
+) {
+  ground = Color(u8(level), u8(level + 10), u8(level + cast))
+  coat = Color(u8(level + tint.0), u8(level + 28 + tint.1), u8(level + 3 * tint.2))
+  expect_fade(coat, ground, Color { ..ground, green: ground.green + 1 }, tolerance)
+}
+
+test "the change to any pale coat fades out on the way to any paper" (
+  cast: (Cast, Cast),
+  tint: (Cast, Cast, Cast),
+  tolerance: Tolerance,
+) {
+  ground = Color(u8(224 + 3 * cast.0), u8(224 + 3 * cast.1), 208)
+  coat = Color(u8(224 + 3 * tint.0), u8(205 + 5 * tint.1), u8(200 - 3 * tint.2))
+  expect_fade(coat, ground, Color { ..ground, blue: 207 }, tolerance)
+}
+
 test "a pixel keeps its transparency, and an invisible one is left alone" {
   var pixels = [red.pixel(alpha: 90), red.pixel(alpha: 0), ink.pixel()]
   _ = recolor(edit pixels, change(red, yellow))
