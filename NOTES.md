@@ -6,7 +6,6 @@
 - **What is a dab?** Either a written color or a spot on a page. Both are accepted.
 - **What if a dab of the old color is also protected, or given for both sides of a swap?** A protected one stays. So does one that both of a swap's paints take in, even the first dab. Neither is refused or warned of.
 - **Should a dab that does nothing be warned of?** Further dabs are taken as shades of the first. So a blue one on a red coat stays blue, and one that looks like ink or paper stays too.
-- **Should ink and paper win over a paint that's very like them?** A `#2f4f3f` coat takes some neutral black ink with it, and a `#f8ecc0` highlight tints cream paper, unless those are protected. Always sparing them would leave that coat's shadows, or that highlight, in the old color.
 - **Should a dabbed shade always be pointed out?** A patch that's all deep shadow, such as `#3c100e` of a red coat, holds under a third of the paint. It isn't reported, even if it has a dab of its own.
 - **Should a pale gray coat's shadows be scaled?** Every dabbed shade of a gray paint gets the whole change. So if `#d0d0c8` becomes `#2f4f3f`, its shadow `#707068` becomes flat black. Scaling would keep the shadow, but soften the grain.
 - **Does a recipe need to quote names?** A page whose name starts with a space, or has a control character or a direction mark, is written. But its lines in the report can't be pasted back until it's renamed.
@@ -19,10 +18,13 @@
 5. The coat takes the color that I asked for, and keeps its grain, its shadows and its ink lines.
 6. I'm told about the patches of the old color that my boxes missed.
 7. My scans are never overwritten, and a new page is never left half written.
+8. Ink and paper never change, unless the paint is exempt. README.md gives the limits.
+9. My first dab becomes exactly the new color.
 
 ## Other rules
 - A dab on a page is the median of the 5 by 5 pixels around its spot.
 - The change fades out just before a protected color's side, so that it leaves no hard edge. The nearer a dab is to that color, the narrower the fade between the two.
+- The change fades out over the last 12 levels before ink or paper, even for a dabbed shade. If the first dab is nearer than that to one of them, that fade starts at the dab.
 - In a swap, a pixel that both paints take in goes with the nearer dab, if that's within 16 levels or the pixel is at least half strong in both. Otherwise it goes with the stronger paint.
 - A gray, black or white paint has no hue, so it only takes in shades near its dabs, and `tolerance` counts levels of tint. A black coat can't be told from black ink.
 - A nearly gray dab of a colored paint takes in no gray, and no white or cream paper.

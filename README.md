@@ -41,6 +41,13 @@ RECIPE is a text file, in which `//` starts a comment. Positions are in pixels f
 
 Only color tells the coat from the rest of its box. If something else changes, as brown hair may with a yellow coat, protect it. If some of the coat then keeps its old color, that shade is closer to the protected one, so give it an `old` dab. Likewise, if a swap of two like hues takes a shade for the wrong paint, dab it for the right one.
 
+## Ink and paper
+These are never changed or reported, and the change fades out on the way to them. A color's levels are its red, green and blue, from 0 to 255.
+- **Ink** is any color with no level above 56, whose levels are within 10 of each other.
+- **Paper** is any color whose red and green are at least 224, and whose blue is at least 208.
+
+A paint is **exempt** if its first dab is paper, or has levels within 16 of each other. So a white, gray or black coat can be recolored, but may take ink or paper along unless you protect them. In a swap, this goes for each direction.
+
 ## Speed
 On four cores with AVX-512, a book of 32 pages of 3,400 by 2,800 pixels and two spreads of 13,000 by 5,600 takes about 1 second and 19 MB, as a change or as a swap. With only AVX2 it takes 1.5 seconds, and `--plain` takes 11. To paint that book, which is 560 MB, and time it:
 
@@ -54,6 +61,7 @@ An 8-bit RGB or RGBA scan is read sixteen rows at a time. Only the rows near a c
 These hold with SIMD and with `--plain`, whether a scan is read in bands or whole. They start from the recipe once it has been read, and its dabs once they've been picked.
 - A page is made from its own scan and its own boxes. No pixel outside them changes, and each one inside is recolored once, from the original, even where boxes overlap.
 - A pixel that's at least as close to a protected color as to every dab of the old one never changes. Protecting one more color never makes a change stronger. In a swap, these hold for each direction.
+- Ink and paper are never changed or reported, except by an exempt paint.
 - A swap gives a pixel one of the two changes or neither, and a pixel that only one change would touch gets that one. If both would, it goes with the nearer dab when it's within a distance of 16 of one or at least half strong in both paints, and otherwise with the stronger paint.
 - SIMD gives exactly the plain version's pixels, and finds exactly the same ones similar, even where it skips a run of them at a glance.
 - A boxed pixel of the first old dab's color becomes exactly the new color, and in a swap the first new dab's becomes exactly the old. That leaves out a color that's also protected, or dabbed for both sides of a swap.
@@ -72,12 +80,12 @@ These hold with SIMD and with `--plain`, whether a scan is read in bands or whol
 The proofs are about pages that get finished. Indexes and sums that the compiler couldn't prove safe are checked at run time.
 
 ## What's only tested
-- That the measure of the paint is a good one, so that the coat keeps its grain, shadows and ink, the paper stays clean, and a protected color leaves no hard edge.
+- That the measure of the paint is a good one, so that the coat keeps its grain and shadows, and that ink, paper and protected colors leave no hard edge.
 - Which pixels make one patch, that its box is no larger than it need be, and printing the report.
 - Reading recipes, picking dabs, and that every page is tried and every sound one is finished.
 - Reading and writing a PNG file's chunks, the whole-file decoder and encoder, and that a copy of a scan that was read in bands has all its bytes.
 - The compression, which is compared with the gzip library's and with zlib's. test/any_scan.py also checks every pixel of the built program's pages, on scans with awkward sizes, filters and blocks, and shares no code with it.
-- That the real vector instructions do what the code says. The two versions are compared in the built program on all 16,777,216 colors for four recipes.
+- That the real vector instructions do what the code says. The two versions are compared in the built program on all 16,777,216 colors for five recipes.
 - Scans aren't overwritten, even through a link, and a crash, a second run or a scan that's being rewritten never leaves half a page.
 
 ## The code

@@ -6,6 +6,7 @@
 import masks
 import cpu/simd512
 import ./color { Color, Pixel }
+import ./ink_and_paper { Clearance, max_ink_level, max_ink_spread, min_paper }
 import ./paint { Dab, Paint, Ramp, Slope, all_reach, full_strength, max_strength }
 import ./plain
 import ./plan {
@@ -38,10 +39,11 @@ type PackedPaint {
   amount: PackedRamp,
   dabs: List<PackedDab>,
   fades: List<List<Fade>>,  // toward each protected color, from each dab
+  clearance: Clearance?,
   paint: ProofOnly<Paint>,
   protected: ProofOnly<List<Color>>,
 }
-  claim @amount.ramp == @paint.amount
+  claim @amount.ramp == @paint.amount and @clearance == @paint.clearance
   claim @dabs.size == @paint.dabs.size
     and every i in 0..@dabs.size { @dabs[i].packs(@paint.dabs[i], @paint.amount) }
   claim @fades.size == @protected.size
@@ -90,6 +92,7 @@ fn packed_paint(paint: Paint, protected: List<Color>) -> PackedPaint {
     amount: packed(paint.amount),
     dabs: paint.dabs.map(dab => packed_dab(dab, paint.amount)),
     fades: protected.map(kept => fades_toward(kept, paint)),
+    clearance: paint.clearance,
     paint: proof_only(paint),
     protected: proof_only(protected),
   }
@@ -331,30 +334,92 @@ inline fn colors_of(block: Words) -> Colors {
   }
 }
 
+inline fn Colors.levels(self, k: Int) -> (i32, i32, i32) {
+  require 0 <= k < lanes
+  claim result.0 == @at(k).red and result.1 == @at(k).green and result.2 == @at(k).blue
+
+  (@red[k] & 0xff, @green[k] & 0xff, @blue[k] & 0xff)
+}
+
 inline fn Kernel.weights_of(self, block: Words) -> Row {
   claim every k in 0..lanes { result[k] == plain.weight_of(block[k], @plan) }
 
   colors = colors_of(block)
-  var weights = @unprotected_strength(@old_paint, colors)
+  forward = @unprotected_strength(@old_paint, colors)
+  var weights = share_of(@old_paint, colors, forward)
   if @swapped_paint is some(swapped) {
     backward = @unprotected_strength(swapped, colors)
-    var lead = row_of(k => weights[k] -% backward[k])
-    weaker = row_of(k => min(weights[k], backward[k]))
-    if not is_all(weaker, 0) {
+    back = share_of(swapped, colors, backward)
+    var lead = row_of(k => weights[k] -% back[k])
+    lesser = row_of(k => min(weights[k], back[k]))
+    if not is_all(lesser, 0) {
       to_old = distance_to_paint(@old_paint, colors)
       to_swapped = distance_to_paint(swapped, colors)
       lead = row_of(k => {
         nearest = min(to_old[k], to_swapped[k]) +% distance_to_black(block[k])
         contested_from: i32 = if nearest <= dabbed_distance { 1 } else { contested_strength }
-        if weaker[k] >= contested_from { to_swapped[k] -% to_old[k] } else { lead[k] }
+        goes_by_nearness = min(forward[k], backward[k]) >= contested_from
+        contest = if goes_by_nearness {
+          to_swapped[k] -% to_old[k]
+        } else {
+          forward[k] -% backward[k]
+        }
+
+        if lesser[k] == 0 { lead[k] } else { contest }
       })
     }
 
     weights =
-      row_of(k => if lead[k] > 0 { weights[k] } else if lead[k] < 0 { 0 -% backward[k] } else { 0 })
+      row_of(k => if lead[k] > 0 { weights[k] } else if lead[k] < 0 { 0 -% back[k] } else { 0 })
   }
 
   row_of(k => if level(block[k], 3) == 0 { 0 } else { weights[k] })
+}
+
+inline fn share_of(paint: PackedPaint, colors: Colors, strength: Row) -> Row {
+  proved require every k in 0..lanes { 0 <= strength[k] <= max_strength }
+  claim every k in 0..lanes {
+    result[k] == plain.share_of(paint.paint, colors.at(k), strength[k])
+  }
+
+  if is_all(strength, 0) { return strength }
+  var share = strength
+  if paint.clearance is some(clearance) {
+    limit = limit_at(clearance, colors)
+    share = row_of(k => min(share[k], limit[k]))
+  }
+
+  share
+}
+
+inline fn limit_at(clearance: Clearance, colors: Colors) -> Row {
+  claim every k in 0..lanes { result[k] == clearance.limit_at(colors.at(k)) }
+
+  (from_ink, from_paper) = (levels_from_ink(colors), levels_from_paper(colors))
+  row_of(k => min(clearance.from_ink *% from_ink[k], clearance.from_paper *% from_paper[k]))
+}
+
+inline fn levels_from_ink(colors: Colors) -> Row {
+  claim every k in 0..lanes { result[k] == ink_and_paper.levels_from_ink(colors.at(k)) }
+
+  row_of(k => {
+    (red, green, blue) = colors.levels(k)
+    highest = max(red, max(green, blue))
+    spread = highest -% min(red, min(green, blue))
+    max(max(highest -% max_ink_level, spread -% max_ink_spread), 0)
+  })
+}
+
+inline fn levels_from_paper(colors: Colors) -> Row {
+  claim every k in 0..lanes { result[k] == ink_and_paper.levels_from_paper(colors.at(k)) }
+
+  row_of(k => {
+    (red, green, blue) = colors.levels(k)
+    max(
+      max(i32(min_paper.red) -% red, i32(min_paper.green) -% green),
+      max(i32(min_paper.blue) -% blue, 0),
+    )
+  })
 }
 
 inline fn distance_to_black(pixel: Pixel) -> i32 {

@@ -1,5 +1,6 @@
 // Ink and paper, which a change leaves alone however like its paint they are.
 import ./color { Color }
+import ./paint { full_strength }
 
 pub spec fn is_ink(color: Color) -> Bool {
   color.red <= 56 and color.green <= 56 and color.blue <= 56 and are_levels_within(color, 10)
@@ -18,4 +19,58 @@ spec fn are_levels_within(color: Color, limit: Int) -> Bool {
   (Int(color.red) - color.green).abs() <= limit
     and (Int(color.green) - color.blue).abs() <= limit
     and (Int(color.blue) - color.red).abs() <= limit
+}
+
+pub const max_ink_level = 56
+pub const max_ink_spread = 10
+pub const min_paper = Color(224, 224, 208)
+const max_exempt_spread = 16
+
+// A change fades out over this many levels, or fewer if its first dab is nearer than that.
+const fade_width = 12
+
+// The strength that each level of distance from ink, or from paper, allows.
+pub data Clearance { from_ink: Rate, from_paper: Rate }
+pub type Rate = i32 where 1 <= it <= full_strength
+
+// An exempt paint has none.
+pub fn Clearance.of(first_dab: Color) -> Clearance? {
+  claim (result is none) == is_exempt(first_dab)
+  claim if result is some(clearance) { clearance.limit_at(first_dab) >= full_strength }
+
+  if levels_from_paper(first_dab) == 0 or spread_of(first_dab) <= max_exempt_spread { return none }
+  Clearance {
+    from_ink: rate_within(levels_from_ink(first_dab)),
+    from_paper: rate_within(levels_from_paper(first_dab)),
+  }
+}
+
+fn rate_within(levels: Int) -> Rate {
+  require levels > 0
+  claim result * levels >= full_strength
+
+  i32(full_strength.ceil_div(min(levels, fade_width)))
+}
+
+pub fn Clearance.limit_at(self, color: Color) -> Size {
+  claim (result == 0) == (is_ink(color) or is_paper(color))
+
+  min(@from_ink * levels_from_ink(color), @from_paper * levels_from_paper(color))
+}
+
+pub fn levels_from_ink(color: Color) -> u8 {
+  u8(max(max(highest_level(color) - max_ink_level, spread_of(color) - max_ink_spread), 0))
+}
+
+pub fn levels_from_paper(color: Color) -> u8 {
+  red: Int = min_paper.red - color.red
+  green: Int = min_paper.green - color.green
+  blue: Int = min_paper.blue - color.blue
+  u8(max(max(red, green), max(blue, 0)))
+}
+
+fn highest_level(color: Color) -> Int { max(color.red, max(color.green, color.blue)) }
+
+fn spread_of(color: Color) -> Int {
+  highest_level(color) - min(color.red, min(color.green, color.blue))
 }

@@ -5,6 +5,7 @@
 // with soft edges. Floats are only used here to set the ramps up, and never for a pixel.
 import vectors { Vec3, vec3 }
 import ./color { Color }
+import ./ink_and_paper { Clearance, is_exempt }
 
 // How much of a paint a color holds. The paint's first dab has `full_strength`, a shadow or a wash
 // has less, and a thick stroke may have a little more.
@@ -39,7 +40,7 @@ pub spec fn all_reach(ramps: [Ramp], color: Color, strength: Int) -> Bool {
 pub data Dab { color: Color, fence: List<Ramp> }
 
 // A color holds `amount` of the paint, as far as the fence of some dab allows.
-pub data Paint { amount: Ramp, dabs: List<Dab> }
+pub data Paint { amount: Ramp, dabs: List<Dab>, clearance: Clearance? }
 
 // Whether the color holds at least this much of the paint.
 pub spec fn Paint.reaches(self, color: Color, strength: Int) -> Bool {
@@ -79,10 +80,12 @@ const warmer: Vector = vec3(1.0, 0.0, -1.0).normalize_or_zero()
 
 pub fn Paint.new(dabs: DabColors, becomes: Color, tolerance: Tolerance) -> Paint {
   claim result.is_made_of(dabs) and result.is_full_at(dabs[0])
+  claim (result.clearance is none) == is_exempt(dabs[0])
 
   Paint {
     amount: amount_ramp(dabs[0], becomes),
     dabs: dabs.map(color => Dab { color, fence: fence_around(color, dabs[0], tolerance) }),
+    clearance: Clearance.of(dabs[0]),
   }
 }
 
@@ -91,7 +94,9 @@ pub spec fn Paint.is_made_of(self, colors: [Color]) -> Bool {
 }
 
 pub spec fn Paint.is_full_at(self, color: Color) -> Bool {
-  @reaches(color, full_strength) and not @reaches(color, full_strength + 1)
+  @reaches(color, full_strength)
+    and not @reaches(color, full_strength + 1)
+    and (@clearance is not some(clearance) or clearance.limit_at(color) >= full_strength)
 }
 
 // The amount of paint goes by the distance from gray, so half-shaded red turns half-shaded yellow.

@@ -99,17 +99,28 @@ pub fn weight_of(pixel: Pixel, plan: Plan) -> Weight {
   if alpha_of(pixel) == 0 { return 0 }
   color = Color.of_pixel(pixel)
   forward = unprotected_strength(plan.old_paint, color, plan)
-  swapped = plan.swapped_paint else return forward
+  there = share_of(plan.old_paint, color, forward)
+  swapped = plan.swapped_paint else return there
   backward = unprotected_strength(swapped, color, plan)
+  back = share_of(swapped, color, backward)
 
   // Both choices are made from the original color, and at most one of them wins.
-  if min(forward, backward) == 0 { return forward - backward }
+  if min(there, back) == 0 { return there - back }
   to_old = distance_to_paint(plan.old_paint, color)
   to_swapped = distance_to_paint(swapped, color)
   goes_by_nearness =
     min(forward, backward) >= contested_strength or min(to_old, to_swapped) <= dabbed_distance
   lead = if goes_by_nearness { to_swapped - to_old } else { forward - backward }
-  if lead > 0 { forward } else if lead < 0 { -backward } else { 0 }
+  if lead > 0 { there } else if lead < 0 { -back } else { 0 }
+}
+
+// How much of the paint's change a color of this strength gets.
+pub fn share_of(paint: Paint, color: Color, strength: Strength) -> Strength {
+  claim result <= strength
+
+  var share = strength
+  if paint.clearance is some(clearance) { share = min(share, clearance.limit_at(color)) }
+  share
 }
 
 // A swap leaves a pixel alone, or gives it what just one of the two changes would have made of the
@@ -144,8 +155,8 @@ spec fn is_dab(paint: Paint, color: Color) -> Bool {
   any dab in paint.dabs { dab.color == color }
 }
 
-// A pixel that both paints take in goes with the nearer dab, if it's within 16 of one or at least
-// half strong in both. Otherwise it goes with the stronger paint. A tie leaves it alone.
+// A pixel that both changes would touch goes with the nearer dab, if it's within 16 of one or at
+// least half strong in both. Otherwise it goes with the stronger paint. A tie leaves it alone.
 pub proof fn a_swap_picks_its_side(pixel: Pixel, plan: Plan, swapped: Paint) {
   require alpha_of(pixel) > 0, plan.swapped_paint == swapped
 
@@ -155,7 +166,7 @@ pub proof fn a_swap_picks_its_side(pixel: Pixel, plan: Plan, swapped: Paint) {
   spec to_old = distance_to_paint(plan.old_paint, color)
   spec to_new = distance_to_paint(swapped, color)
   spec side = weight_of(pixel, plan).sign()
-  claim if forward > 0 and backward > 0 {
+  claim if share_of(plan.old_paint, color, forward) > 0 and share_of(swapped, color, backward) > 0 {
     if 2 * min(forward, backward) >= full_strength or min(to_old, to_new) <= 16 * 16 {
       side == (to_new - to_old).sign()
     } else {
@@ -212,7 +223,10 @@ pub proof fn protecting_more_never_changes_more(
   require plan.protected.has(kept)
 
   spec alone = Plan { ..plan, protected: [kept] }
-  claim unprotected_strength(paint, color, plan) <= unprotected_strength(paint, color, alone)
+  spec with_all = unprotected_strength(paint, color, plan)
+  spec with_one = unprotected_strength(paint, color, alone)
+  claim with_all <= with_one
+  claim share_of(paint, color, with_all) <= share_of(paint, color, with_one)
 }
 
 // Outside a swap, each level of a visible pixel moves by the pixel's share of the shift.
@@ -221,7 +235,7 @@ pub proof fn every_shade_gets_its_share(pixel: Pixel, plan: Plan) {
 
   spec before = Color.of_pixel(pixel)
   spec after = Color.of_pixel(recolored(pixel, plan))
-  spec share = unprotected_strength(plan.old_paint, before, plan)
+  spec share = share_of(plan.old_paint, before, unprotected_strength(plan.old_paint, before, plan))
   claim has_moved(before.red, after.red, share * plan.shift.red)
   claim has_moved(before.green, after.green, share * plan.shift.green)
   claim has_moved(before.blue, after.blue, share * plan.shift.blue)

@@ -1,5 +1,6 @@
 // All that's needed to recolor a pixel, worked out once for the whole book.
 import ./color { Color }
+import ./ink_and_paper { is_exempt }
 import ./paint {
   DabColors, Paint, Tolerance, default_tolerance, full_strength, grain_reach, max_strength,
 }
@@ -67,7 +68,9 @@ pub spec fn Plan.follows(self, palette: Palette) -> Bool {
 }
 
 spec fn measures(paint: Paint, dabs: DabColors) -> Bool {
-  paint.is_made_of(dabs) and paint.is_full_at(dabs[0])
+  paint.is_made_of(dabs)
+    and paint.is_full_at(dabs[0])
+    and (paint.clearance is none) == is_exempt(dabs[0])
 }
 
 pub fn Plan.new(palette: Palette) -> Plan {

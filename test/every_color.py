@@ -10,6 +10,7 @@ RECIPES = [
     "old #c0302a\nold #501412\nnew #c85a28\nnew #804020\nswap\nprotect #f0c8aa\ntolerance 44",
     "old #808082\nnew blue\nswap",
     "old #ffdfdf\nold red\nnew black\nprotect #ffdfde\ntolerance 1",
+    "old #2f4f3f\nold #f8ecc0\nnew #404044\nnew #e0dcc0\nswap\ntolerance 30",
 ]
 
 # The second run's box ends partway through a vector, and leaves most colors to be pointed out.
