@@ -120,6 +120,16 @@ fn lightened(color: Color, levels: Int) -> Color {
   Color(u8(color.red + levels), u8(color.green + levels), u8(color.blue + levels))
 }
 
+test "a light coat that's made dark keeps its folds" {
+  (coat, shadow, to, expected) = each(
+    (Color(208, 208, 200), Color(112, 112, 104), Color(47, 79, 63), Color(25, 43, 34)),
+    (Color(168, 200, 232), Color(84, 100, 116), Color(96, 24, 32), Color(48, 12, 16)),
+  )
+
+  plan = Plan(Palette { old_dabs: [coat, shadow], new_dabs: [to] })
+  expect gap(after(shadow, plan), expected) <= 6
+}
+
 test "a dab of a deep shadow leaves the ink alone" {
   (shadow, outline) = (Color(55, 39, 36), Color(36, 30, 30))
   plan = Plan(Palette { old_dabs: [brown, shadow], new_dabs: [yellow] })
