@@ -1,3 +1,4 @@
+import random
 import ./paint { Tolerance, default_tolerance, full_strength }
 import ./palette { black, blue, brown, gray, ink, mix, paper, red, skin, white, yellow }
 import ./plan { Palette }
@@ -128,6 +129,52 @@ test "a light coat that's made dark keeps its folds" {
 
   plan = Plan(Palette { old_dabs: [coat, shadow], new_dabs: [to] })
   expect gap(after(shadow, plan), expected) <= 6
+}
+
+fn total_of(color: Color) -> Int { Int(color.red) + color.green + color.blue }
+
+fn any_color(edit rng: random.Rng) -> Color { Color.of_pixel(u32.wrap(rng.next())) }
+
+// The coat is light, and anything from vivid to gray or white. The other color is darker.
+fn any_darkening(edit rng: random.Rng) -> (Color, Color) {
+  loop {
+    neutral = [white, mix(white, black, rng.below(101))][rng.below(2)]
+    (coat, to) = (mix(any_color(edit rng), neutral, rng.below(101)), any_color(edit rng))
+    if total_of(coat) >= 3 * 128 and total_of(to) < total_of(coat) { return (coat, to) }
+  }
+}
+
+test "any light coat's dabbed shadow becomes the darker color, dimmed alike" (
+  seed: u64,
+  tolerance: Tolerance,
+) {
+  var rng = random.new(seed)
+  for percent in 50..=100 {
+    (coat, to) = any_darkening(edit rng)
+    (shadow, expected) = (mix(coat, black, percent), mix(to, black, percent))
+    there = Palette { old_dabs: [coat, shadow], new_dabs: [to], tolerance }
+    back = Palette { old_dabs: [to], new_dabs: [coat, shadow], tolerance, is_swap: true }
+    expect gap(after(shadow, Plan(there)), expected) <= 6
+    expect shadow == to or gap(after(shadow, Plan(back)), expected) <= 6
+  }
+}
+
+test "the grain of any light coat that's made darker only softens in proportion" (seed: u64) {
+  var rng = random.new(seed)
+  for percent in 50..=100 by 5 {
+    (coat, to) = any_darkening(edit rng)
+    shade = mix(coat, black, percent)
+    plan = Plan(Palette { old_dabs: [coat, shade], new_dabs: [to] })
+
+    // Grain needs room on both sides of every level.
+    if not [shade, after(shade, plan)].all(color => gap(color, gray) < 110) { continue }
+    (light, dark) = (lightened(shade, 5), lightened(shade, -5))
+
+    // Near paper, the change is fading out.
+    if light.red > 212 and light.green > 212 and light.blue > 196 { continue }
+    contrast = total_of(after(light, plan)) - total_of(after(dark, plan))
+    expect 30 * total_of(to) / total_of(coat) - 4 <= contrast <= 30 + 4
+  }
 }
 
 test "a dab of a deep shadow leaves the ink alone" {
