@@ -1,13 +1,13 @@
 # Notes
 
 ## Open questions
+- **Is grain measured by lightness?** The program takes it so, in "mustn't get coarser". If a darker new color has one level higher than the old, as pure red has against gray, dimming it alike has to vary that level more. Grain that reaches into a fade, as a nearly white coat's does toward paper, also stands out more.
 - **What format are the scans in?** The spec doesn't say. The program reads and writes PNG. Saving a JPEG again would change pixels outside the boxes.
 - **How is "closer" measured?** By the straight-line distance between red, green and blue values, to the nearest dab of each color. A pixel that's just as close to both is left alone. So protecting black ink also protects the coat's deepest shadows, unless they have a dab of their own.
 - **What is a dab?** Either a written color or a spot on a page. Both are accepted.
 - **What if a dab of the old color is also protected, or given for both sides of a swap?** A protected one stays. So does one that both of a swap's paints take in, even the first dab. Neither is refused or warned of.
 - **Should a dab that does nothing be warned of?** Further dabs are taken as shades of the first. So a blue one on a red coat stays blue, and one that looks like ink or paper stays too.
 - **Should a dabbed shade always be pointed out?** A patch that's all deep shadow, such as `#3c100e` of a red coat, holds under a third of the paint. It isn't reported, even if it has a dab of its own.
-- **Should a pale gray coat's shadows be scaled?** Every dabbed shade of a gray paint gets the whole change. So if `#d0d0c8` becomes `#2f4f3f`, its shadow `#707068` becomes flat black. Scaling would keep the shadow, but soften the grain.
 - **Does a recipe need to quote names?** A page whose name starts with a space, or has a control character or a direction mark, is written. But its lines in the report can't be pasted back until it's renamed.
 
 ## Rules that must always hold
@@ -26,6 +26,7 @@
 - The change fades out just before a protected color's side, so that it leaves no hard edge. The nearer a dab is to that color, the narrower the fade between the two.
 - The change fades out over the last 12 levels before ink or paper, even for a dabbed shade. If the first dab is nearer than that to one of them, that fade starts at the dab.
 - In a swap, a pixel that both paints take in goes with the nearer dab, if that's within 16 levels or the pixel is at least half strong in both. Otherwise it goes with the stronger paint.
+- Scaling a light coat's shadows softens the grain that's darker than its first dab. It leaves washes and highlights as they are, and doesn't sway a swap's choice of side.
 - A gray, black or white paint has no hue, so it only takes in shades near its dabs, and `tolerance` counts levels of tint. A black coat can't be told from black ink.
 - A nearly gray dab of a colored paint takes in no gray, and no white or cream paper.
 - A pixel outside the boxes is similar if a box would give it at least a third of the change. Patches are found on a grid of 8 pixels, and a page's largest is listed first.

@@ -41,6 +41,8 @@ RECIPE is a text file, in which `//` starts a comment. Positions are in pixels f
 
 Only color tells the coat from the rest of its box. If something else changes, as brown hair may with a yellow coat, protect it. If some of the coat then keeps its old color, that shade is closer to the protected one, so give it an `old` dab. Likewise, if a swap of two like hues takes a shade for the wrong paint, dab it for the right one.
 
+A light coat that's made darker keeps its folds. If the first dab's levels average 128 or more, and the new color's average less than the first dab's, a dabbed shade that's the first dab dimmed evenly, down to half, becomes the new color dimmed alike, within 6 on each level. Its grain may soften in proportion. Protection and a swap's choice of side come first.
+
 ## Ink and paper
 These are never changed or reported, and the change fades out on the way to them. A color's levels are its red, green and blue, from 0 to 255.
 - **Ink** is any color with no level above 56, whose levels are within 10 of each other.
@@ -81,6 +83,7 @@ The proofs are about pages that get finished. Indexes and sums that the compiler
 
 ## What's only tested
 - That the measure of the paint is a good one, so that the coat keeps its grain and shadows, and that ink, paper and protected colors leave no hard edge.
+- That a light coat that's made darker keeps its folds, with no coarser grain.
 - Which pixels make one patch, that its box is no larger than it need be, and printing the report.
 - Reading recipes, picking dabs, and that every page is tried and every sound one is finished.
 - Reading and writing a PNG file's chunks, the whole-file decoder and encoder, and that a copy of a scan that was read in bands has all its bytes.

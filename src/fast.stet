@@ -40,10 +40,16 @@ type PackedPaint {
   dabs: List<PackedDab>,
   fades: List<List<Fade>>,  // toward each protected color, from each dab
   clearance: Clearance?,
+  shading: PackedRamp?,
   paint: ProofOnly<Paint>,
   protected: ProofOnly<List<Color>>,
 }
   claim @amount.ramp == @paint.amount and @clearance == @paint.clearance
+  claim if @shading is some(shading) {
+    @paint.shading == shading.ramp
+  } else {
+    @paint.shading is none
+  }
   claim @dabs.size == @paint.dabs.size
     and every i in 0..@dabs.size { @dabs[i].packs(@paint.dabs[i], @paint.amount) }
   claim @fades.size == @protected.size
@@ -93,6 +99,7 @@ fn packed_paint(paint: Paint, protected: List<Color>) -> PackedPaint {
     dabs: paint.dabs.map(dab => packed_dab(dab, paint.amount)),
     fades: protected.map(kept => fades_toward(kept, paint)),
     clearance: paint.clearance,
+    shading: paint.shading.map(ramp => packed(ramp)),
     paint: proof_only(paint),
     protected: proof_only(protected),
   }
@@ -387,6 +394,11 @@ inline fn share_of(paint: PackedPaint, colors: Colors, strength: Row) -> Row {
   if paint.clearance is some(clearance) {
     limit = limit_at(clearance, colors)
     share = row_of(k => min(share[k], limit[k]))
+  }
+
+  if paint.shading is some(shading) {
+    height = lower([i32.max_value(); lanes], shading, colors)
+    share = row_of(k => min(share[k], max(height[k] >> 8, 0)))
   }
 
   share

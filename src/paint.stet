@@ -39,8 +39,9 @@ pub spec fn all_reach(ramps: [Ramp], color: Color, strength: Int) -> Bool {
 // A color is as much like the dab as the lowest ramp of its fence says.
 pub data Dab { color: Color, fence: List<Ramp> }
 
-// A color holds `amount` of the paint, as far as the fence of some dab allows.
-pub data Paint { amount: Ramp, dabs: List<Dab>, clearance: Clearance? }
+// A color holds `amount` of the paint, as far as the fence of some dab allows. It gets that much
+// of the change, as far as `clearance` and `shading` allow.
+pub data Paint { amount: Ramp, dabs: List<Dab>, clearance: Clearance?, shading: Ramp? }
 
 // Whether the color holds at least this much of the paint.
 pub spec fn Paint.reaches(self, color: Color, strength: Int) -> Bool {
@@ -73,6 +74,9 @@ const stop_width = 6.0
 // The most that a change may magnify the grain, as when a dull paint becomes a vivid one.
 const max_grain_gain = 2.0
 
+// A paint whose levels average this much has its shadows scaled when it's made darker.
+const min_light_level = 128.0
+
 type Vector = Vec3<F64>
 
 const lighter: Vector = vec3(1.0, 1.0, 1.0).normalize_or_zero()
@@ -86,6 +90,7 @@ pub fn Paint.new(dabs: DabColors, becomes: Color, tolerance: Tolerance) -> Paint
     amount: amount_ramp(dabs[0], becomes),
     dabs: dabs.map(color => Dab { color, fence: fence_around(color, dabs[0], tolerance) }),
     clearance: Clearance.of(dabs[0]),
+    shading: shading_ramp(dabs[0], becomes),
   }
 }
 
@@ -97,6 +102,7 @@ pub spec fn Paint.is_full_at(self, color: Color) -> Bool {
   @reaches(color, full_strength)
     and not @reaches(color, full_strength + 1)
     and (@clearance is not some(clearance) or clearance.limit_at(color) >= full_strength)
+    and (@shading is not some(shading) or shading.sum_at(color) >= 256 * full_strength)
 }
 
 // The amount of paint goes by the distance from gray, so half-shaded red turns half-shaded yellow.
@@ -104,19 +110,50 @@ fn amount_ramp(dab: Color, becomes: Color) -> Ramp {
   claim result.sum_at(dab) == 256 * full_strength
 
   if is_gray(dab) { return ramp_through(dab, 1.0, Vec3.zero()) }
-  tint = tint_of(dab)
+  ramp_through(dab, 1.0, tint_of(dab).normalize_or_zero().scale(1.0 / run_of(dab, becomes)))
+}
+
+// How far from a hued dab, toward gray and perhaps past it, the amount falls to zero.
+fn run_of(dab: Color, becomes: Color) -> F64 {
   change = (position(becomes) - position(dab)).length()
-  run = max(tint.length(), change / max_grain_gain)
-  ramp_through(dab, 1.0, tint.normalize_or_zero().scale(1.0 / run))
+  max(tint_of(dab).length(), change / max_grain_gain)
+}
+
+// A dull paint's amount hardly falls in shadow, so darkening a light one by that much would turn
+// its folds black. This ramp falls evenly from the dab to black. A vivid paint's amount already
+// does.
+fn shading_ramp(dab: Color, becomes: Color) -> Ramp? {
+  claim if result is some(ramp) { ramp.sum_at(dab) == 256 * full_strength }
+
+  if mean_level(dab) < min_light_level or mean_level(becomes) >= mean_level(dab) { return none }
+  by_lightness = lighter.scale(1.0 / position(dab).dot(lighter))
+  if is_gray(dab) { return ramp_through(dab, 1.0, by_lightness) }
+  (chroma, run) = (tint_of(dab).length(), run_of(dab, becomes))
+  if chroma >= run { return none }
+
+  // A faint tint is noisy, so the square makes it count for less than it does in the amount.
+  by_tint = tint_of(dab).normalize_or_zero().scale(1.0 / chroma)
+  tint_part = (chroma / run).powi(2)
+  ramp_through(dab, 1.0, by_tint.scale(tint_part) + by_lightness.scale(1.0 - tint_part))
 }
 
 fn fence_around(dab: Color, first_dab: Color, tolerance: Tolerance) -> List<Ramp> {
   claim if dab == first_dab { all_reach(result, dab, full_strength) }
 
   if not is_gray(dab) { return hued_fence(dab, tolerance) }
-  fence = gray_fence(dab, tolerance)
-  if is_gray(first_dab) { fence } else { fence + ink_and_paper_limits(dab) }
+  if is_gray(first_dab) { return gray_fence(dab, tolerance) }
+
+  // A very pale paint's faintest shadow still has that paint's hue, and isn't paper.
+  if is_like_paper(dab) and is_dimmed_from(dab, first_dab) { return hued_fence(dab, tolerance) }
+  gray_fence(dab, tolerance) + ink_and_paper_limits(dab)
 }
+
+// Whether the dab is on the line from black through the first, but for rounding.
+fn is_dimmed_from(dab: Color, first_dab: Color) -> Bool {
+  position(dab).cross(position(first_dab).normalize_or_zero()).length() <= 2.0
+}
+
+fn is_like_paper(dab: Color) -> Bool { is_warm(dab) and to_paper(dab) < stop_width }
 
 fn hued_fence(dab: Color, tolerance: Tolerance) -> List<Ramp> {
   claim all_reach(result, dab, full_strength)
@@ -185,7 +222,7 @@ fn ink_and_paper_limits(dab: Color) -> List<Ramp> {
   ink_limit = stop_at(dab, -along, chroma - max(chroma, ink_chroma) / 2.0)
 
   // That's enough for white paper too, and for cream unless the dab is warm.
-  if along.dot(warmer) <= 0.0 { return [ink_limit] }
+  if not is_warm(dab) { return [ink_limit] }
   [ink_limit, stop_at(dab, lighter, to_paper(dab))]
 }
 
@@ -224,11 +261,15 @@ fn to_fixed(strength: F64) -> i32 {
 
 fn position(color: Color) -> Vector { vec3(F64(color.red), F64(color.green), F64(color.blue)) }
 
+fn mean_level(color: Color) -> F64 { F64(Int(color.red) + color.green + color.blue) / 3.0 }
+
 // Returns the step to this color from the gray that's just as light. Its length is the chroma.
 fn tint_of(color: Color) -> Vector {
   // This is exact for a gray, so rounding can't give it a hue.
-  level = F64(Int(color.red) + color.green + color.blue) / 3.0
+  level = mean_level(color)
   position(color) - vec3(level, level, level)
 }
 
 fn is_gray(color: Color) -> Bool { tint_of(color).length() < min_hued_chroma }
+
+fn is_warm(color: Color) -> Bool { tint_of(color).normalize_or_zero().dot(warmer) > 0.0 }

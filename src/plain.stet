@@ -120,6 +120,7 @@ pub fn share_of(paint: Paint, color: Color, strength: Strength) -> Strength {
 
   var share = strength
   if paint.clearance is some(clearance) { share = min(share, clearance.limit_at(color)) }
+  if paint.shading is some(shading) { share = min(share, max(height_at(shading, color), 0)) }
   share
 }
 

@@ -131,6 +131,27 @@ test "a light coat that's made dark keeps its folds" {
   expect gap(after(shadow, plan), expected) <= 6
 }
 
+test "so does a cream coat whose fold is as light as paper" {
+  (coat, shadow) = (Color(252, 243, 216), Color(249, 241, 214))
+  plan = Plan(Palette { old_dabs: [coat, shadow], new_dabs: [red], tolerance: each(1, 11) })
+  expect gap(after(shadow, plan), mix(red, black, 99)) <= 6
+}
+
+test "a scanner's color noise gets no coarser in those folds" {
+  (coat, to) =
+    each((Color(208, 208, 200), Color(47, 79, 63)), (Color(168, 200, 232), Color(96, 24, 32)))
+  shadow = mix(coat, black, 50)
+  plan = Plan(Palette { old_dabs: [coat, shadow], new_dabs: [to] })
+  noise = each(-5..=5)
+  noisy = each(
+    Color { ..shadow, red: u8(shadow.red + noise) },
+    Color { ..shadow, green: u8(shadow.green + noise) },
+    Color { ..shadow, blue: u8(shadow.blue + noise) },
+  )
+
+  expect gap(after(noisy, plan), after(shadow, plan)) <= noise.abs()
+}
+
 fn total_of(color: Color) -> Int { Int(color.red) + color.green + color.blue }
 
 fn any_color(edit rng: random.Rng) -> Color { Color.of_pixel(u32.wrap(rng.next())) }
