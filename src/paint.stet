@@ -138,7 +138,7 @@ fn shading_ramp(dab: Color, becomes: Color) -> Ramp? {
 }
 
 fn fence_around(dab: Color, first_dab: Color, tolerance: Tolerance) -> List<Ramp> {
-  claim if dab == first_dab { all_reach(result, dab, full_strength) }
+  claim is_weakened(dab, first_dab) or all_reach(result, dab, full_strength)
 
   if not is_gray(dab) { return hued_fence(dab, tolerance) }
   if is_gray(first_dab) { return gray_fence(dab, tolerance) }
@@ -146,6 +146,13 @@ fn fence_around(dab: Color, first_dab: Color, tolerance: Tolerance) -> List<Ramp
   // A very pale paint's faintest shadow still has that paint's hue, and isn't paper.
   if is_like_paper(dab) and is_dimmed_from(dab, first_dab) { return hued_fence(dab, tolerance) }
   gray_fence(dab, tolerance) + ink_and_paper_limits(dab)
+}
+
+// Ink and paper only weaken a colored paint's nearly gray dab, and only if it's like one of them.
+spec fn is_weakened(dab: Color, first_dab: Color) -> Bool {
+  is_gray(dab)
+    and not is_gray(first_dab)
+    and (to_ink(dab) < stop_width or is_like_paper(dab) and not is_dimmed_from(dab, first_dab))
 }
 
 // Whether the dab is on the line from black through the first, but for rounding.
@@ -167,7 +174,7 @@ fn hued_fence(dab: Color, tolerance: Tolerance) -> List<Ramp> {
   steepness = 1.0 / (chroma * (outer - inner))
 
   // The next two shut out ink and paper.
-  to_ink = chroma - max(chroma / 7.0, ink_chroma)
+  spare_chroma = chroma - max(chroma / 7.0, ink_chroma)
 
   // The last two follow the triangle's dark and light edges.
   past_dark_edge = across.cross(position(dab)).normalize_or_zero()
@@ -177,7 +184,7 @@ fn hued_fence(dab: Color, tolerance: Tolerance) -> List<Ramp> {
   [
     ramp_through(dab, height, (along.scale(outer) + across).scale(steepness)),
     ramp_through(dab, height, (along.scale(outer) - across).scale(steepness)),
-    fade_toward(dab, -along, to_ink / 2.0),
+    fade_toward(dab, -along, spare_chroma / 2.0),
     fade_toward(dab, lighter, reach_toward_paper(dab)),
     fade_toward(dab, past_dark_edge, slack),
     fade_toward(dab, past_light_edge, slack),
@@ -217,13 +224,19 @@ fn gray_fence(dab: Color, tolerance: Tolerance) -> List<Ramp> {
 // A colored paint's deepest shadow or palest highlight is nearly gray, so its box has ink or paper
 // in it. These ramps shut those out, even if that weakens the dab itself.
 fn ink_and_paper_limits(dab: Color) -> List<Ramp> {
-  chroma = tint_of(dab).length()
-  along = tint_of(dab).normalize_or_zero()
-  ink_limit = stop_at(dab, -along, chroma - max(chroma, ink_chroma) / 2.0)
+  claim to_ink(dab) < stop_width or is_like_paper(dab) or all_reach(result, dab, full_strength)
+
+  ink_limit = stop_at(dab, -tint_of(dab).normalize_or_zero(), to_ink(dab))
 
   // That's enough for white paper too, and for cream unless the dab is warm.
   if not is_warm(dab) { return [ink_limit] }
   [ink_limit, stop_at(dab, lighter, to_paper(dab))]
+}
+
+// How much of its tint a nearly gray dab can lose before it might be ink.
+fn to_ink(dab: Color) -> F64 {
+  chroma = tint_of(dab).length()
+  chroma - max(chroma, ink_chroma) / 2.0
 }
 
 // How much darker than paper a dab is.
@@ -233,6 +246,8 @@ fn reach_toward_paper(dab: Color) -> F64 { max(to_paper(dab) / 2.0, F64(grain_re
 
 // Going from the dab in this direction, the ramp is zero at `distance`.
 fn stop_at(dab: Color, direction: Vector, distance: F64) -> Ramp {
+  claim distance < stop_width or result.sum_at(dab) >= 256 * full_strength
+
   ramp_through(dab, distance / stop_width, direction.scale(-1.0 / stop_width))
 }
 
@@ -246,7 +261,7 @@ fn fade_toward(dab: Color, direction: Vector, reach: F64) -> Ramp {
 // Returns the ramp with this height at the dab, where 1 is full strength.
 fn ramp_through(dab: Color, height: F64, gradient: Vector) -> Ramp {
   claim result.sum_at(dab) == to_fixed(height)
-  claim if 1.0 <= height <= 2.0 { result.sum_at(dab) >= 256 * full_strength }
+  claim height < 1.0 or result.sum_at(dab) >= 256 * full_strength
 
   (red, green, blue) = (to_fixed(gradient.x), to_fixed(gradient.y), to_fixed(gradient.z))
   offset = to_fixed(height) - (red * dab.red + green * dab.green + blue * dab.blue)
@@ -254,7 +269,7 @@ fn ramp_through(dab: Color, height: F64, gradient: Vector) -> Ramp {
 }
 
 fn to_fixed(strength: F64) -> i32 {
-  claim if 1.0 <= strength <= 2.0 { result >= 256 * full_strength }
+  claim strength < 1.0 or result >= 256 * full_strength
 
   i32((strength * F64(full_strength * 256)).round().to_int() else panic("a ramp is finite"))
 }

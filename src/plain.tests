@@ -14,6 +14,14 @@ test "a paint's first dab has full strength" (
   expect strength_in(Paint([dab] + others, becomes, tolerance), dab) == full_strength
 }
 
+test "a faint dab that's clear of ink and paper is well inside its own fence" {
+  level = each(0, 40, 128, 209)
+  (low, high) = (u8(level), u8(level + 19))
+  dab = each(Color(high, low, low), Color(high, high, low), Color(low, low + 9, high))
+  paint = Paint([each(red, blue, gray), dab], yellow, each(1, 44))
+  for ramp in paint.dabs[1].fence { expect height_at(ramp, dab) >= full_strength }
+}
+
 test "a shadow or a wash holds its share of the paint" {
   percent = each(40, 50, 75, 90)
   strength = strength_in(paint_of(red), mix(red, each(black, white), percent))
