@@ -60,6 +60,15 @@ test "a protected color reaches the pages" with scenarios {
   })
 }
 
+test "a missed patch that's all dabbed shadow is pointed out" with scenarios {
+  with_book("old #c0302a\nold #3c100e\nnew #e8b820", () => {
+    rows = List.filled(8, List.filled(24, Color(60, 16, 14).pixel()))
+    write_file("scans/a.png", png_of(Picture { width: 24, rows }))
+    report = run_command("recipe scans out" + each("", " --plain")).stdout
+    expect report.lines().has("  box a.png 0 0 24 8  // missed? 192 similar pixels")
+  })
+}
+
 fn refused(message: Str) -> CommandResult {
   CommandResult { exit_code: 2, stderr: "recolor: {message}\n" }
 }
