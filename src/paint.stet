@@ -50,6 +50,10 @@ pub spec fn Paint.reaches(self, color: Color, strength: Int) -> Bool {
     and any dab in @dabs { all_reach(dab.fence, color, strength) }
 }
 
+pub spec fn Paint.is_near(self, color: Color) -> Bool {
+  any dab in @dabs { color.squared_distance(dab.color) <= 16 * 16 }
+}
+
 // The first is the paint's ordinary color, and the rest are its other shades.
 pub type DabColors = List<Color> where it.size > 0
 

@@ -31,9 +31,14 @@ pub spec fn change_count(pixels: [Pixel], plan: Plan) -> Int {
 // Whether a box around this pixel would clearly change it.
 pub fn is_similar(pixel: Pixel, plan: Plan) -> Bool {
   claim if 3 * weight_of(pixel, plan).abs() >= full_strength { result }
+  claim if is_near_a_dab(Color.of_pixel(pixel), plan) and recolored(pixel, plan) != pixel { result }
   claim if result { plan.may_be_similar(Color.of_pixel(pixel)) }
 
   weight_of(pixel, plan).abs() >= similar_strength
+}
+
+spec fn is_near_a_dab(color: Color, plan: Plan) -> Bool {
+  plan.old_paint.is_near(color) or plan.swapped_paint is some(swapped) and swapped.is_near(color)
 }
 
 // Each pixel has a bit of the marks, which is set if it's similar.
