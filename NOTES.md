@@ -7,7 +7,6 @@
 - **What is a dab?** Either a written color or a spot on a page. Both are accepted.
 - **What if a dab of the old color is also protected, or given for both sides of a swap?** A protected one stays. So does one that both of a swap's paints take in, even the first dab. Neither is refused or warned of.
 - **Should a dab that does nothing be warned of?** Further dabs are taken as shades of the first. So a blue one on a red coat stays blue, and one that looks like ink or paper stays too.
-- **Should a dabbed shade always be pointed out?** A patch that's all deep shadow, such as `#3c100e` of a red coat, holds under a third of the paint. It isn't reported, even if it has a dab of its own.
 - **Does a recipe need to quote names?** A page whose name starts with a space, or has a control character or a direction mark, is written. But its lines in the report can't be pasted back until it's renamed.
 
 ## Rules that must always hold
@@ -29,7 +28,7 @@
 - Scaling a light coat's shadows softens the grain that's darker than its first dab. It leaves washes and highlights as they are, and doesn't sway a swap's choice of side.
 - A gray, black or white paint has no hue, so it only takes in shades near its dabs, and `tolerance` counts levels of tint. A black coat can't be told from black ink.
 - A nearly gray dab of a colored paint takes in no gray, and no white or cream paper.
-- A pixel outside the boxes is similar if a box would give it at least a third of the change. Patches are found on a grid of 8 pixels, and a page's largest is listed first.
+- A pixel outside the boxes is similar if a box would give it at least a third of the change. It's also similar if a box would change it at all, and it's within a distance of 16 of an `old` dab, or in a swap a `new` one. Patches are found on a grid of 8 pixels, and a page's largest is listed first.
 - A box may reach past its page's right or bottom edge. One that's wholly off the page fails that page.
 - If the recipe names a page that isn't there, or has a dab that can't be picked, nothing is written.
 - If a page fails, the others are still written, and any earlier copy of it stays in OUT. Otherwise pages in OUT are replaced.

@@ -68,6 +68,7 @@ These hold with SIMD and with `--plain`, whether a scan is read in bands or whol
 - SIMD gives exactly the plain version's pixels, and finds exactly the same ones similar, even where it skips a run of them at a glance.
 - A boxed pixel of the first old dab's color becomes exactly the new color, and in a swap the first new dab's becomes exactly the old. That leaves out a color that's also protected, or dabbed for both sides of a swap.
 - Other shades move by their share of the change, to the nearest level there is. How large that share should be is only tested. Transparency is kept, and a wholly transparent pixel is left alone.
+- A pixel is similar just when a box would give it at least a third of the change (85 parts in 256), or would change it and it's within a distance of 16 of an `old` dab, or in a swap a `new` one.
 - A page's count of changed pixels is exact. Every similar pixel outside the boxes lies in some patch's box, and the patches' counts add up to the number of those pixels.
 - A page is saved as a copy of its scan just when no pixel changed.
 - Files are only written by the library's all-or-nothing save.

@@ -256,8 +256,27 @@ inline fn Kernel.mark_at(self, pixels: [Pixel], at: Size) -> u16 {
   require at < pixels.size
   claim plain.is_mark_at(result, pixels, at, @plan)
 
-  weights = @weights_of(block_at(pixels, at))
-  masks.bitmask_x16(k => max(weights[k], 0 -% weights[k]) >= similar_strength)
+  block = block_at(pixels, at)
+  weights = @weights_of(block)
+  strong = masks.bitmask_x16(k => max(weights[k], 0 -% weights[k]) >= similar_strength)
+
+  // Nearness only matters for a faint pixel, and few blocks have one.
+  if strong == masks.bitmask_x16(k => weights[k] != 0) { return strong }
+  after = shifted(block, @shift, weights)
+  changed = masks.bitmask_x16(k => after[k] != block[k])
+  var near = are_near(@old_paint, block)
+  if @swapped_paint is some(swapped) { near |= are_near(swapped, block) }
+  strong | (near & changed)
+}
+
+inline fn are_near(paint: PackedPaint, block: Words) -> u16 {
+  claim every k in 0..lanes {
+    has_bit(result, k) == paint.paint.is_near(Color.of_pixel(block[k]))
+  }
+
+  if paint.dabs.is_empty() { return 0 }
+  nearest = distance_to_paint(paint, colors_of(block))
+  masks.bitmask_x16(k => nearest[k] +% distance_to_black(block[k]) <= dabbed_distance)
 }
 
 // The last block is filled up with transparent pixels.

@@ -28,17 +28,24 @@ pub spec fn change_count(pixels: [Pixel], plan: Plan) -> Int {
   pixels.count(pixel => recolored(pixel, plan) != pixel)
 }
 
-// Whether a box around this pixel would clearly change it.
+// Whether a box around this pixel would clearly change it, or change it at all if it's near a dab.
 pub fn is_similar(pixel: Pixel, plan: Plan) -> Bool {
-  claim if 3 * weight_of(pixel, plan).abs() >= full_strength { result }
-  claim if is_near_a_dab(Color.of_pixel(pixel), plan) and recolored(pixel, plan) != pixel { result }
+  spec is_dabbed_shade =
+    plan.is_near_a_dab(Color.of_pixel(pixel)) and recolored(pixel, plan) != pixel
+  claim result == (weight_of(pixel, plan).abs() >= full_strength / 3 or is_dabbed_shade)
   claim if result { plan.may_be_similar(Color.of_pixel(pixel)) }
 
-  weight_of(pixel, plan).abs() >= similar_strength
+  weight = weight_of(pixel, plan)
+  if weight.abs() >= similar_strength { return true }
+  if weight == 0 or shifted(pixel, plan.shift, weight) == pixel { return false }
+  color = Color.of_pixel(pixel)
+  is_near(plan.old_paint, color) or plan.swapped_paint is some(swapped) and is_near(swapped, color)
 }
 
-spec fn is_near_a_dab(color: Color, plan: Plan) -> Bool {
-  plan.old_paint.is_near(color) or plan.swapped_paint is some(swapped) and swapped.is_near(color)
+fn is_near(paint: Paint, color: Color) -> Bool {
+  claim result == paint.is_near(color)
+
+  distance_to_paint(paint, color) <= dabbed_distance
 }
 
 // Each pixel has a bit of the marks, which is set if it's similar.

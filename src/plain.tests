@@ -332,6 +332,24 @@ test "a shadow that's closer to protected ink needs a dab of its own" {
   expect gap(after(shadow, dabbed), mix(yellow, black, 45)) <= 2
 }
 
+test "a faint pixel is similar just when it's within 16 of a dab, and would change" {
+  shadow = Color(60, 16, 14)
+  palette = each(
+    Palette { old_dabs: [red, shadow], new_dabs: [yellow] },
+    Palette { old_dabs: [yellow], new_dabs: [red, shadow], is_swap: true },
+  )
+
+  (near, far) = (Color(44, 16, 14), Color(44, 17, 14))
+  expect is_similar(near.pixel(), Plan(palette))
+  expect after(far, Plan(palette)) != far and not is_similar(far.pixel(), Plan(palette))
+  expect not is_similar(near.pixel(alpha: 0), Plan(palette))
+  expect not is_similar(near.pixel(), Plan(Palette { ..palette, protected: [near] }))
+
+  // This change is too slight to move the shadow by a level.
+  slight = Plan(Palette { old_dabs: [red, shadow], new_dabs: [lightened(red, 1)] })
+  expect not is_similar(shadow.pixel(), slight)
+}
+
 fn swap_of(first: Color, second: Color) -> Plan {
   Plan(Palette { old_dabs: [first], new_dabs: [second], is_swap: true })
 }

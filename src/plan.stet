@@ -44,6 +44,7 @@ pub const contested_strength = full_strength / 2
 pub const dabbed_distance = grain_reach * grain_reach
 
 // A pixel that would get this much of the shift is worth pointing out if it's outside the boxes.
+// So is one within `dabbed_distance` of a dab, if it would change at all.
 pub const similar_strength = full_strength / 3
 
 pub data Plan {
@@ -53,10 +54,15 @@ pub data Plan {
   protected: List<Color>,
 }
 
-// Whether a color is strong enough in either paint to be similar, if nothing protects it.
+// Whether a color is strong or near enough to be similar, if nothing protects it.
 pub spec fn Plan.may_be_similar(self, color: Color) -> Bool {
   @old_paint.reaches(color, similar_strength)
     or @swapped_paint is some(swapped) and swapped.reaches(color, similar_strength)
+    or @is_near_a_dab(color)
+}
+
+pub spec fn Plan.is_near_a_dab(self, color: Color) -> Bool {
+  @old_paint.is_near(color) or @swapped_paint is some(swapped) and swapped.is_near(color)
 }
 
 pub spec fn Plan.follows(self, palette: Palette) -> Bool {

@@ -1,21 +1,22 @@
 // Tells at a glance that a run of pixels has nothing similar to a paint, as most runs haven't.
 //
 // The run's colors lie in a box of the RGB cube, and a ramp is highest at one of its corners. If
-// even that is too low for some ramp of every dab, no pixel needs to be measured.
+// even that is too low for some ramp of every dab, no pixel needs to be measured. A dab has two
+// sets of ramps: one for the colors that are strong enough, and one for those that are near enough.
 import masks
 import ./color { Color, Pixel }
-import ./paint { Paint, Ramp, all_reach }
+import ./paint { Paint, Ramp, all_reach, grain_reach }
 import ./plain
-import ./plan { Plan, similar_strength }
+import ./plan { Plan, dabbed_distance, similar_strength }
 import ./wide { Row, Words, as_octets, as_words, lanes, load_words, octets, row_of, words }
 
 part proofs/sieve
 
 pub const run_size = 8 * lanes
 
-// A dab's amount and fence take half of a vector's lanes. Any more ramps are left out, which only
+// A set of ramps takes half of a vector's lanes. Any more ramps are left out, which only
 // lets more runs through.
-const ramps_per_dab = lanes / 2
+const ramps_per_set = lanes / 2
 
 pub type Sieve { meshes: List<Mesh>, pub readonly plan: ProofOnly<Plan> }
   claim every color: Color {
@@ -24,7 +25,7 @@ pub type Sieve { meshes: List<Mesh>, pub readonly plan: ProofOnly<Plan> }
     }
   }
 
-// The ramps of two dabs. A byte of `rising` is all ones if the ramp rises with that level.
+// A dab's two sets of ramps. A byte of `rising` is all ones if the ramp rises with that level.
 type Mesh {
   red: Row,
   green: Row,
@@ -41,34 +42,56 @@ type Mesh {
       and @rising[k] == rising_levels(@ramps[k])
   }
 
-type DabRamps = List<Ramp> where it.size == ramps_per_dab
+type RampSet = List<Ramp> where it.size == ramps_per_set
 
 pub fn Sieve.new(plan: Plan) -> Sieve {
   claim result.plan == plan
 
-  var dabs = ramps_of(plan.old_paint)
-  if plan.swapped_paint is some(swapped) { dabs.append(ramps_of(swapped)) }
-
-  // A dab that's left over fills both halves of its mesh.
-  meshes = List.filled_by(
-    dabs.size.ceil_div(2),
-    i => mesh_of(dabs[2 * i], dabs[min(2 * i + 1, dabs.size - 1)]),
-  )
-
+  var meshes = meshes_of(plan.old_paint)
+  if plan.swapped_paint is some(swapped) { meshes.append(meshes_of(swapped)) }
   Sieve { meshes, plan: proof_only(plan) }
 }
 
-fn ramps_of(paint: Paint) -> List<DabRamps> {
+fn meshes_of(paint: Paint) -> List<Mesh> {
   claim every color: Color {
-    if paint.reaches(color, similar_strength) {
-      any ramps in result { all_reach(ramps, color, similar_strength) }
+    if paint.reaches(color, similar_strength) or paint.is_near(color) {
+      any mesh in result { mesh.passes(color) }
     }
   }
 
-  paint.dabs.map(dab => List.filled_by(ramps_per_dab, i => dab.fence.get(i) else paint.amount))
+  paint.dabs.map(dab => {
+    fence = List.filled_by(ramps_per_set, i => dab.fence.get(i) else paint.amount)
+    mesh_of(fence, cube_around(dab.color))
+  })
 }
 
-fn mesh_of(first: DabRamps, second: DabRamps) -> Mesh {
+fn cube_around(dab: Color) -> RampSet {
+  claim every color: Color {
+    if color.squared_distance(dab) <= dabbed_distance { all_reach(result, color, similar_strength) }
+  }
+
+  [
+    face(dab, 1, 0, 0),
+    face(dab, -1, 0, 0),
+    face(dab, 0, 1, 0),
+    face(dab, 0, -1, 0),
+    face(dab, 0, 0, 1),
+    face(dab, 0, 0, -1),
+    face(dab, 0, 0, 0),
+    face(dab, 0, 0, 0),
+  ]
+}
+
+// This ramp is just high enough at `grain_reach` levels downhill from the dab. A flat one passes
+// all.
+fn face(dab: Color, red: Sign, green: Sign, blue: Sign) -> Ramp {
+  at_dab = red * dab.red + green * dab.green + blue * dab.blue
+  Ramp { red, green, blue, offset: 256 * similar_strength + grain_reach - at_dab }
+}
+
+type Sign = i32 where -1 <= it <= 1
+
+fn mesh_of(first: RampSet, second: RampSet) -> Mesh {
   claim every color: Color {
     result.passes(color)
       == (all_reach(first, color, similar_strength) or all_reach(second, color, similar_strength))

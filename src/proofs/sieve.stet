@@ -2,8 +2,8 @@
 part of sieve
 
 spec fn Mesh.passes(self, color: Color) -> Bool {
-  all_reach(@ramps[..ramps_per_dab], color, similar_strength)
-    or all_reach(@ramps[ramps_per_dab..], color, similar_strength)
+  all_reach(@ramps[..ramps_per_set], color, similar_strength)
+    or all_reach(@ramps[ramps_per_set..], color, similar_strength)
 }
 
 spec fn is_no_lighter(a: Color, b: Color) -> Bool {
