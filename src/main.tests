@@ -102,6 +102,58 @@ test "nor if a dab's page is damaged, or the recipe has no colors" with scenario
   })
 }
 
+const also_protected = "is also protected, so this dab can't change anything"
+const on_both_sides = "is dabbed for both sides of the swap"
+
+test "a dab that's protected, or on both sides of a swap, is refused" with scenarios {
+  (recipe, message) = each(
+    ("old #c0302a\nprotect #c0302a\nnew gold", "1: #c0302a {also_protected}"),
+    ("protect darkred\nold #c0302a\nold #8b0000\nnew gold", "3: #8b0000 {also_protected}"),
+    ("swap\nnew #e8b820\nnew #601b1c\nold #c0302a\nold #601b1c", "3: #601b1c {on_both_sides}"),
+    ("old #c0302a\nnew gold\nprotect #ffd700\nswap", "2: #ffd700 {also_protected}"),
+  )
+
+  with_book(recipe, () => {
+    expect run_command("recipe scans out") == refused("recipe line {message}")
+    expect run_command("recipe out scans") == refused("\"out\": no such file or folder")
+  })
+}
+
+fn idle_warning(line_number: Int) -> Text {
+  "recolor: recipe line {line_number}: this dab changes nothing\n"
+}
+
+test "any other dab that changes nothing is warned of, and the run goes on" with scenarios {
+  (recipe, stdout, warnings) = each(
+    (
+      "old #c0302a\n// the next dab missed the coat\nold #2850b4\nnew #e8b820",
+      "old: #c0302a #2850b4\nnew: #e8b820\n",
+      idle_warning(3),
+    ),
+    (
+      "old #2f4f3f\nold #202020\nnew #e8b820",
+      "old: #2f4f3f #202020\nnew: #e8b820\n",
+      idle_warning(2),
+    ),
+    (
+      "old #c0302a\nnew gold\nprotect #ffd700",
+      "old: #c0302a\nnew: #ffd700\nprotected: #ffd700\n",
+      "",
+    ),
+    (
+      "old #c0302a\nprotect #c0302b\nnew gold",
+      "old: #c0302a\nnew: #ffd700\nprotected: #c0302b\n",
+      "",
+    ),
+  )
+
+  with_book(recipe, () => {
+    write_file("damaged/p.png", "not a picture\n")
+    stderr = warnings + "recolor: couldn't finish p.png: it isn't a PNG file\n"
+    expect run_command("recipe damaged out") == CommandResult { exit_code: 1, stdout, stderr }
+  })
+}
+
 test "a page that fails keeps its earlier copy" with scenarios {
   with_book(usual_recipe + "box a.png 10 0 1 1", () => {
     write_file("out/a.png", png_of(drawn(["b"])))
