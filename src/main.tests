@@ -154,6 +154,53 @@ test "any other dab that changes nothing is warned of, and the run goes on" with
   })
 }
 
+type Stripe = Int where 0 <= it <= 4
+type Role = old_dab | new_dab | protected
+type DabLine { role: Role, stripe: Stripe, is_picked: Bool = false }
+
+const stripes = drawn(["rrrrryyyyybbbbb#####....."])
+
+fn DabLine.color_in(self, page: Picture) -> Color { Color.of_pixel(page.rows[0][5 * @stripe]) }
+
+fn DabLine.written(self) -> Text {
+  dab = if @is_picked { "a.png {5 * @stripe + 2} 0" } else { "{@color_in(stripes)}" }
+  "{["old", "new", "protect"][Int(@role)]} {dab}\n"
+}
+
+test "every dab is refused, warned of, or changed on the page" (
+  others: [DabLine?; 3],
+  ends: (Stripe, Stripe),
+  may_swap: Bool,
+) with scenarios {
+  var lines = others.filter_map(line => line)
+  lines.extend([
+    DabLine { role: :old_dab, stripe: ends.0 },
+    DabLine { role: :new_dab, stripe: ends.1 },
+  ])
+  is_swap = may_swap or lines.count(line => line.role is :new_dab) > 1
+  ending = if is_swap { "box a.png 0 0 25 1\nswap" } else { "box a.png 0 0 25 1" }
+  with_book(lines.map(line => line.written()).join("") + ending, () => {
+    write_file("scans/a.png", png_of(stripes))
+    run = run_command("recipe scans out")
+    counted = lines.filter(line => is_swap or line.role is not :new_dab)
+    var warnings = ""
+    for i, line in lines {
+      if line.role is :protected or not counted.has(line) { continue }
+      if counted.any(other => other.stripe == line.stripe and other.role != line.role) {
+        expect run.exit_code == 2 and run.stdout == "" and picture_at("out/a.png") is none
+        expect run.stderr.starts_with("recolor: recipe line {i + 1}: {line.color_in(stripes)} is ")
+        return
+      }
+
+      if picture_at("out/a.png") is some(page) and line.color_in(page) == line.color_in(stripes) {
+        warnings += idle_warning(i + 1)
+      }
+    }
+
+    expect (run.exit_code, run.stderr) == (0, warnings)
+  })
+}
+
 test "a page that fails keeps its earlier copy" with scenarios {
   with_book(usual_recipe + "box a.png 10 0 1 1", () => {
     write_file("out/a.png", png_of(drawn(["b"])))
