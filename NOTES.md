@@ -5,8 +5,6 @@
 - **What format are the scans in?** The spec doesn't say. The program reads and writes PNG. Saving a JPEG again would change pixels outside the boxes.
 - **How is "closer" measured?** By the straight-line distance between red, green and blue values, to the nearest dab of each color. A pixel that's just as close to both is left alone. So protecting black ink also protects the coat's deepest shadows, unless they have a dab of their own.
 - **What is a dab?** Either a written color or a spot on a page. Both are accepted.
-- **What if a dab of the old color is also protected, or given for both sides of a swap?** A protected one stays. So does one that both of a swap's paints take in, even the first dab. Neither is refused or warned of.
-- **Should a dab that does nothing be warned of?** Further dabs are taken as shades of the first. So a blue one on a red coat stays blue, and one that looks like ink or paper stays too.
 - **Does a recipe need to quote names?** A page whose name starts with a space, or has a control character or a direction mark, is written. But its lines in the report can't be pasted back until it's renamed.
 
 ## Rules that must always hold

@@ -31,13 +31,15 @@ RECIPE is a text file, in which `//` starts a comment. Positions are in pixels f
 
 | Line | Meaning |
 |-|-|
-| `old DAB` | A dab of the old color. The first should be its ordinary shade, which becomes exactly the new color, unless you also protect it or give it as `new` in a swap. Add more for its other shades. |
+| `old DAB` | A dab of the old color. The first should be its ordinary shade, which becomes exactly the new color. Add more for its other shades. |
 | `new DAB` | The new color. |
 | `box PAGE X Y WIDTH HEIGHT` | A rough box to recolor in. With no boxes, a run only lists the patches. |
 | `protect DAB` | A color to leave alone. |
 | `swap` | Also turns the new color into the old one. `new` may then have several dabs. |
 | `tolerance N` | How many degrees a hue may be from a dab's and still change in full, from 1 to 44. The change fades out at twice that. The default is 11. |
 | `speck N` | Patches of at most N pixels are counted but not listed. The default is 30. |
+
+Each `old` dab, and in a swap each `new` one, is checked. If its exact color is also protected, or dabbed for both sides of a swap, the recipe is refused at the earliest such line, and nothing is written. Otherwise, if a box would leave its color as it is, the run goes on, and prints `recolor: recipe line N: this dab changes nothing` on standard error.
 
 Only color tells the coat from the rest of its box. If something else changes, as brown hair may with a yellow coat, protect it. If some of the coat then keeps its old color, that shade is closer to the protected one, so give it an `old` dab. Likewise, if a swap of two like hues takes a shade for the wrong paint, dab it for the right one.
 
@@ -66,7 +68,7 @@ These hold with SIMD and with `--plain`, whether a scan is read in bands or whol
 - Ink and paper are never changed or reported, except by an exempt paint.
 - A swap gives a pixel one of the two changes or neither, and a pixel that only one change would touch gets that one. If both would, it goes with the nearer dab when it's within a distance of 16 of one or at least half strong in both paints, and otherwise with the stronger paint.
 - SIMD gives exactly the plain version's pixels, and finds exactly the same ones similar, even where it skips a run of them at a glance.
-- A boxed pixel of the first old dab's color becomes exactly the new color, and in a swap the first new dab's becomes exactly the old. That leaves out a color that's also protected, or dabbed for both sides of a swap.
+- A boxed pixel of the first old dab's color becomes exactly the new color, and in a swap the first new dab's becomes exactly the old. That leaves out a color that's also protected, or dabbed for both sides of a swap, for which the recipe is refused.
 - Other shades move by their share of the change, to the nearest level there is. How large that share should be is only tested. Transparency is kept, and a wholly transparent pixel is left alone.
 - A pixel is similar just when a box would give it at least a third of the change (85 parts in 256), or would change it and it's within a distance of 16 of an `old` dab, or in a swap a `new` one.
 - A page's count of changed pixels is exact. Every similar pixel outside the boxes lies in some patch's box, and the patches' counts add up to the number of those pixels.
@@ -86,7 +88,7 @@ The proofs are about pages that get finished. Indexes and sums that the compiler
 - That the measure of the paint is a good one, so that the coat keeps its grain and shadows, and that ink, paper and protected colors leave no hard edge.
 - That a light coat that's made darker keeps its folds, with no coarser grain.
 - Which pixels make one patch, that its box is no larger than it need be, and printing the report.
-- Reading recipes, picking dabs, and that every page is tried and every sound one is finished.
+- Reading recipes, picking dabs, refusing or warning of those that do nothing, and that every page is tried and every sound one is finished.
 - Reading and writing a PNG file's chunks, the whole-file decoder and encoder, and that a copy of a scan that was read in bands has all its bytes.
 - The compression, which is compared with the gzip library's and with zlib's. test/any_scan.py also checks every pixel of the built program's pages, on scans with awkward sizes, filters and blocks, and shares no code with it.
 - That the real vector instructions do what the code says. The two versions are compared in the built program on all 16,777,216 colors for five recipes.

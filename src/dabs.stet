@@ -54,7 +54,7 @@ pub fn palette_of<E>(recipe: Recipe, load: fn(Str, [Spot]) -> Excerpt fails E) -
 // Every dab has a color, and a written one has its own. What's picked from a page is only tested.
 spec fn are_colors_of(colors: [Color], dabs: [Dab]) -> Bool {
   colors.size == dabs.size and every i, dab in dabs {
-    if dab is :written(color) { colors[i] == color }
+    if dab is :written(_, color) { colors[i] == color }
   }
 }
 
@@ -62,7 +62,7 @@ fn colors_of(dabs: [Dab], picked: Map<Spot, Color>) -> List<Color> {
   claim are_colors_of(result, dabs)
 
   dabs.map(dab => match dab {
-    :written(color) => color
+    :written(_, color) => color
     :picked(spot) => picked.get(spot) else panic("every spot has been picked")
   })
 }

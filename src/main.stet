@@ -8,6 +8,7 @@ import ./book { Book, Folders, Outcome }
 import ./color { Color }
 import ./dabs { Excerpt }
 import ./engine { Engine, Version }
+import ./idle_dabs
 import ./picture { Picture }
 import ./plan { Palette, Plan }
 import ./png/png
@@ -72,12 +73,14 @@ fn recolor_book(recipe_file: Path, folders: Folders, version: Version) -> u8 {
   names = list_pages(folders.scans)
   recipe.check_pages(names)
   palette = pick_palette(recipe, folders.scans)
+  idle_dabs.refuse_conflicts(recipe, palette)
   engine = Engine(version, Plan(palette))
 
   make_out_folder(folders)
   outcomes = Book { folders, names, boxes: recipe.boxes }.write(engine)
 
   // Printing comes last, so that a closed pipe can't end the run with pages still to write.
+  for warning in idle_dabs.warnings(recipe, palette, engine.plan) { warn("{warning}") }
   print_palette(palette)
   for (name, outcome) in outcomes { print_outcome(name, outcome, recipe.speck_size) }
   if outcomes.any(((_, outcome)) => outcome is :failed(_)) { some_pages_failed } else { 0 }

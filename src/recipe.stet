@@ -14,9 +14,16 @@ pub data Recipe {
   speck_size: Size = 30,  // A patch of at most this many pixels is counted, but not listed.
 }
 
-pub type Dab = written(Color) | picked(Spot)
+pub type Dab = written(line_number: Size, Color) | picked(Spot)
 pub data Spot { line_number: Size, page: Text, x: Size, y: Size }
 pub data PageBox { line_number: Size, page: Text, rect: Rect }
+
+pub fn Dab.line_number(self) -> Size {
+  match self {
+    :written(line_number, _) => line_number
+    :picked(spot) => spot.line_number
+  }
+}
 
 pub fn Recipe.spots(self) -> List<Spot> {
   (@old_dabs + @new_dabs + @protected).filter_map(dab => if dab is :picked(spot) {
@@ -114,7 +121,7 @@ fn Recipe.add(edit self, keyword: Keyword, operands: Str, line_number: Size) {
 
 fn parse_dab(operands: Str, line_number: Size) -> Dab {
   if colors.parse(operands) is some(written) and written.alpha() == 255 {
-    return :written(Color(written.red(), written.green(), written.blue()))
+    return :written(line_number, Color(written.red(), written.green(), written.blue()))
   }
 
   (page, x, y) = cut_last_pair(operands)

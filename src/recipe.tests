@@ -17,11 +17,11 @@ test "reads every kind of line" {
 
   expect recipe == Recipe {
     old_dabs: [
-      :written(Color(192, 48, 42)),
+      :written(2, Color(192, 48, 42)),
       :picked(Spot { line_number: 3, page: "page 1.png", x: 40, y: 50 }),
     ],
-    new_dabs: [:written(Color(255, 215, 0)), :written(Color(1, 2, 3))],
-    protected: [:written(Color(0, 0, 0))],
+    new_dabs: [:written(5, Color(255, 215, 0)), :written(6, Color(1, 2, 3))],
+    protected: [:written(8, Color(0, 0, 0))],
     boxes: [
       PageBox {
         line_number: 11,
