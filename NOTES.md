@@ -2,10 +2,6 @@
 
 ## Open questions
 - **Is grain measured by lightness?** The program takes it so, in "mustn't get coarser". If a darker new color has one level higher than the old, as pure red has against gray, dimming it alike has to vary that level more. Grain that reaches into a fade, as a nearly white coat's does toward paper, also stands out more.
-- **What format are the scans in?** The spec doesn't say. The program reads and writes PNG. Saving a JPEG again would change pixels outside the boxes.
-- **How is "closer" measured?** By the straight-line distance between red, green and blue values, to the nearest dab of each color. A pixel that's just as close to both is left alone. So protecting black ink also protects the coat's deepest shadows, unless they have a dab of their own.
-- **What is a dab?** Either a written color or a spot on a page. Both are accepted.
-- **Does a recipe need to quote names?** A page whose name starts with a space, or has a control character or a direction mark, is written. But its lines in the report can't be pasted back until it's renamed.
 
 ## Rules that must always hold
 1. Nothing outside my boxes ever changes.
@@ -19,11 +15,12 @@
 9. My first dab becomes exactly the new color.
 
 ## Other rules
+- "Closer" and "distance" go by the straight line between red, green and blue values, to the nearest dab of each color. A pixel that's just as close to a protected color as to the old one is left alone. So protecting black ink also protects the coat's deepest shadows, unless they have a dab of their own.
 - A dab on a page is the median of the 5 by 5 pixels around its spot.
 - The change fades out just before a protected color's side, so that it leaves no hard edge. The nearer a dab is to that color, the narrower the fade between the two.
 - The change fades out over the last 12 levels before ink or paper, even for a dabbed shade. If the first dab is nearer than that to one of them, that fade starts at the dab.
 - In a swap, a pixel that both paints take in goes with the nearer dab, if that's within 16 levels or the pixel is at least half strong in both. Otherwise it goes with the stronger paint.
-- Scaling a light coat's shadows softens the grain that's darker than its first dab. It leaves washes and highlights as they are, and doesn't sway a swap's choice of side.
+- Scaling a light coat's shadows softens the grain that's darker than its first dab. It has no effect on washes, or on a swap's choice of side.
 - A gray, black or white paint has no hue, so it only takes in shades near its dabs, and `tolerance` counts levels of tint. A black coat can't be told from black ink.
 - A nearly gray dab of a colored paint takes in no gray, and no white or cream paper.
 - A pixel outside the boxes is similar if a box would give it at least a third of the change. It's also similar if a box would change it at all, and it's within a distance of 16 of an `old` dab, or in a swap a `new` one. Patches are found on a grid of 8 pixels, and a page's largest is listed first.

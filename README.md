@@ -21,6 +21,8 @@ The new pages are in tmp/pages, and it prints:
 
 The first patch is an apple, and the second is her hood. To recolor the hood too, paste its line into the recipe and run the command again.
 
+A page's lines can't be pasted back if its name starts with a space, or has a control character (such as a tab), a line or paragraph separator, a direction mark, or bytes that aren't UTF-8. Rename such a scan first.
+
 ## The command
 
     recolor [--plain] RECIPE SCANS OUT
@@ -95,7 +97,7 @@ The proofs are about pages that get finished. Indexes and sums that the compiler
 - Scans aren't overwritten, even through a link, and a crash, a second run or a scan that's being rewritten never leaves half a page.
 
 ## The code
-src/paint.stet turns dabs into a measure of the paint. src/plain.stet says what happens to a pixel, and src/fast.stet does the same with SIMD.
+src/paint.stet turns dabs into a measure of the paint, and src/ink_and_paper.stet keeps it off those two. src/plain.stet says what happens to a pixel, and src/fast.stet does the same with SIMD.
 
 src/page.stet recolors a page that's read whole, and src/streamed.stet does the same in bands. src/book.stet tries the bands first, and reads whole any scan that they refuse. src/zlib unpacks a stream with vectors, and splices edits into it.
 
