@@ -1,18 +1,19 @@
 # Notes
 
 ## Open questions
-- **Is grain measured by lightness?** The program takes it so, in "mustn't get coarser". If a darker new color has one level higher than the old, as pure red has against gray, dimming it alike has to vary that level more. Grain that reaches into a fade, as a nearly white coat's does toward paper, also stands out more.
+None.
 
 ## Rules that must always hold
-1. Nothing outside my boxes ever changes.
+1. Nothing outside my shapes ever changes, and an unspared pixel inside them gets exactly what a box would give it, once.
 2. A pixel that's closer to a protected color than to the old one never changes.
-3. A swap decides both ways from my original pixels. Nothing is recolored twice, even where boxes overlap.
-4. The SIMD pages are exactly the plain integer version's pages.
+3. A swap decides both ways from my original pixels. Nothing is recolored twice, even where shapes overlap.
+4. The SIMD pages and reports are exactly the plain integer version's.
 5. The coat takes the color that I asked for, and keeps its grain, its shadows and its ink lines.
-6. I'm told about the patches of the old color that my boxes missed.
+6. I'm told about the patches of the old color that my shapes missed.
 7. My scans are never overwritten, and a new page is never left half written.
 8. Ink and paper never change, unless the paint is exempt. README.md gives the limits.
 9. My first dab becomes exactly the new color.
+10. A spared pixel is never changed, and never counted in a patch, whatever else covers it.
 
 ## Other rules
 - "Closer" and "distance" go by the straight line between red, green and blue values, to the nearest dab of each color. A pixel that's just as close to a protected color as to the old one is left alone. So protecting black ink also protects the coat's deepest shadows, unless they have a dab of their own.
@@ -20,11 +21,15 @@
 - The change fades out just before a protected color's side, so that it leaves no hard edge. The nearer a dab is to that color, the narrower the fade between the two.
 - The change fades out over the last 12 levels before ink or paper, even for a dabbed shade. If the first dab is nearer than that to one of them, that fade starts at the dab.
 - In a swap, a pixel that both paints take in goes with the nearer dab, if that's within 16 levels or the pixel is at least half strong in both. Otherwise it goes with the stronger paint.
+- Grain is measured by lightness, and the fades toward ink and paper come before keeping it.
 - Scaling a light coat's shadows softens the grain that's darker than its first dab. It has no effect on washes, or on a swap's choice of side.
 - A gray, black or white paint has no hue, so it only takes in shades near its dabs, and `tolerance` counts levels of tint. A black coat can't be told from black ink.
 - A nearly gray dab of a colored paint takes in no gray, and no white or cream paper.
-- A pixel outside the boxes is similar if a box would give it at least a third of the change. It's also similar if a box would change it at all, and it's within a distance of 16 of an `old` dab, or in a swap a `new` one. Patches are found on a grid of 8 pixels, and a page's largest is listed first.
-- A box may reach past its page's right or bottom edge. One that's wholly off the page fails that page.
+- A pixel that no shape covers is similar if a box would give it at least a third of the change. It's also similar if a box would change it at all, and it's within a distance of 16 of an `old` dab, or in a swap a `new` one. Patches are found on a grid of 8 pixels, and a page's largest is listed first.
+- A shape covers a pixel whose center is inside it or exactly on its edge. Every line between two corners is an edge, even one that's traced there and back and has nothing inside it.
+- A shape may reach past its page's right or bottom edge. If the smallest box around it is wholly off the page, that page fails at the earliest such line, spared or not. A `*` shape never fails a page. A sound shape that happens to cover no pixel isn't a mistake.
+- A page's spared count is how many more pixels would have changed with no `spare` lines, so sparing a place that no other shape covers adds nothing to it.
+- In an outline, the page's name runs to the last word that ends in `.png`, in any case. With no such word, it's the first word.
 - If the recipe names a page that isn't there, or has a dab that can't be picked, nothing is written.
 - If a page fails, the others are still written, and any earlier copy of it stays in OUT. Otherwise pages in OUT are replaced.
 - A scan that changes while its page is being made is read again, so the page and its report come from one version.
