@@ -7,12 +7,12 @@ import system
 import tasks
 import ./engine { Engine }
 import ./page { Summary }
-import ./recipe { PageBox }
+import ./recipe { PageShape }
 import ./scans { OpenScan, likely_size, read_scan }
 import ./streamed
 
 pub data Folders { scans: Path, out: Path }
-pub data Book { folders: Folders, names: List<Text>, boxes: List<PageBox> }
+pub data Book { folders: Folders, names: List<Text>, shapes: List<PageShape> }
 pub type Outcome = written(Summary) | failed(reason: Text)
 
 // If this many pages are waiting, it's the disk that's holding things up.
@@ -72,13 +72,13 @@ fn pass_on(edit held: Turn?, turns: fn(take queue.Request<Turn>) -> queue.Respon
 
 // It calls `end_turn` once it has only waiting left.
 fn Book.write_page(self, name: Str, engine: Engine, end_turn: fn()) -> Summary {
-  // On either path, a page comes from its own scan and its own boxes, and keeps its name.
-  spec own_boxes = @boxes.filter(box => box.page == name)
+  // On either path, a page comes from its own scan and its own shapes, and keeps its name.
+  spec own_shapes = @shapes.filter(placed => placed.page == name)
   claim before OpenScan.new(folder, opened) { folder == @folders.scans and opened == name }
-  claim before streamed.survey(_, used) { own_boxes.is_empty() and used == engine }
-  claim before streamed.recolor(_, given, used, _) { given == own_boxes and used == engine }
+  claim before streamed.survey(_, used) { own_shapes.is_empty() and used == engine }
+  claim before streamed.recolor(_, given, used, _) { given == own_shapes and used == engine }
   claim before page.recolor(scan, given, used) {
-    given == own_boxes and used == engine and any read_scan(folder, opened) returned bytes {
+    given == own_shapes and used == engine and any read_scan(folder, opened) returned bytes {
       folder == @folders.scans and opened == name and bytes == scan
     }
   }
@@ -93,14 +93,14 @@ fn Book.write_page(self, name: Str, engine: Engine, end_turn: fn()) -> Summary {
       or io.save returned _ and any page.recolor(_, _, _) returned made { result == made.1 }
   }
 
-  boxes = @boxes.filter(box => box.page == name)
+  shapes = @shapes.filter(placed => placed.page == name)
   out = @out_path(name)
-  stream_page(OpenScan(@folders.scans, name), out, boxes, engine, end_turn) catch e {
+  stream_page(OpenScan(@folders.scans, name), out, shapes, engine, end_turn) catch e {
     // After a failed sync, even a save that succeeds may not last.
     if e is io.Error(error) and error.reason is not :changed { fail error }
 
     // Reading a scan whole takes any kind of PNG, and is what explains a damaged one.
-    (file, summary) = page.recolor(read_scan(@folders.scans, name), boxes, engine)
+    (file, summary) = page.recolor(read_scan(@folders.scans, name), shapes, engine)
     io.save(out, file)
     summary
   }
@@ -114,7 +114,7 @@ type Unchanged {}
 fn stream_page(
   scan: OpenScan,
   out: Path,
-  boxes: [PageBox],
+  shapes: [PageShape],
   engine: Engine,
   end_turn: fn(),
 ) -> Summary {
@@ -127,12 +127,12 @@ fn stream_page(
   }
 
   var summary = Summary { changed_count: 0, missed: [] }
-  if boxes.is_empty() {
+  if shapes.is_empty() {
     summary = streamed.survey((at, edit into) => scan.file.read_at(at, edit into), engine)
   } else {
     save(scan, out, end_turn, add => {
       summary =
-        streamed.recolor((at, edit into) => scan.file.read_at(at, edit into), boxes, engine, add)
+        streamed.recolor((at, edit into) => scan.file.read_at(at, edit into), shapes, engine, add)
       if summary.changed_count == 0 { fail Unchanged {} }
     }) catch Unchanged(_) {}
   }

@@ -1,4 +1,6 @@
+import ./drawing { boxed }
 import ./palette { drawn, red, yellow }
+import ./picture { Rect }
 import ./plan { Palette }
 
 fn swap_plan() -> Plan {
@@ -11,7 +13,7 @@ test "a swap isn't undone where two boxes overlap" {
     Rect { left: 2, top: 1, right: 99, bottom: 99 },
     Rect { left: 1, top: 0, right: 4, bottom: 2 },
   ]
-  expect Engine(each(Version.all), swap_plan()).recolor_boxes(edit page, boxes) == 12
+  expect Engine(each(Version.all), swap_plan()).recolor_page(edit page, Stencil(boxed(boxes))) == 12
   expect page == drawn(["rryrry", "rryryr", "ryyryr"])
 }
 
@@ -24,7 +26,7 @@ test "just the boxed pixels change, with boxes that are unsorted, empty or off t
 ) {
   boxes = corners.map(((left, top, right, bottom)) => Rect { left, top, right, bottom })
   var page = drawn(List.filled(3, "r".repeat(40)))
-  _ = Engine(version, swap_plan()).recolor_boxes(edit page, boxes)
+  _ = Engine(version, swap_plan()).recolor_page(edit page, Stencil(boxed(boxes)))
 
   var expected = drawn(List.filled(3, "r".repeat(40)))
   for (left, top, right, bottom) in corners {

@@ -60,10 +60,10 @@ fn main() -> u8 {
 
 // Returns the exit code.
 fn recolor_book(recipe_file: Path, folders: Folders, version: Version) -> u8 {
-  // The pages get the recipe's boxes, and a plan that's made from its colors.
+  // The pages get the recipe's shapes, and a plan that's made from its colors.
   claim before Book.write(written, used) {
     written.folders == folders and any recipes.parse(_) returned recipe {
-      written.boxes == recipe.boxes and any pick_palette(asked, _) returned palette {
+      written.shapes == recipe.shapes and any pick_palette(asked, _) returned palette {
         asked == recipe and used.plan.follows(palette)
       }
     }
@@ -77,7 +77,7 @@ fn recolor_book(recipe_file: Path, folders: Folders, version: Version) -> u8 {
   engine = Engine(version, Plan(palette))
 
   make_out_folder(folders)
-  outcomes = Book { folders, names, boxes: recipe.boxes }.write(engine)
+  outcomes = Book { folders, names, shapes: recipe.shapes }.write(engine)
 
   // Printing comes last, so that a closed pipe can't end the run with pages still to write.
   for warning in idle_dabs.warnings(recipe, palette, engine.plan) { warn("{warning}") }

@@ -3,32 +3,35 @@ import ./color { Pixel }
 import ./engine { Engine }
 import ./patch_set { Patch }
 import ./patches
-import ./picture { Rect }
 import ./png/png
-import ./recipe { Mistake, PageBox, box_line }
+import ./recipe { Mistake, PageShape, box_line }
+import ./stencil { Stencil }
 
 pub data Summary { changed_count: Size, missed: List<Patch> }
 
-pub spec fn Summary.describes(self, scan: [List<Pixel>], boxes: [PageBox], engine: Engine) -> Bool {
-  @changed_count == engine.change_count(scan, rects_of(boxes))
-    and patches.are_reported(scan, rects_of(boxes), engine.plan, @missed)
+pub spec fn Summary.describes(
+  self,
+  scan: [List<Pixel>],
+  shapes: [PageShape],
+  engine: Engine,
+) -> Bool {
+  @changed_count == engine.change_count(scan, shapes)
+    and patches.are_reported(scan, shapes, engine.plan, @missed)
 }
 
-pub spec fn rects_of(boxes: [PageBox]) -> [Rect] { boxes.map(box => box.rect) }
-
-pub fn recolor(take file: List<u8>, boxes: [PageBox], engine: Engine) -> (List<u8>, Summary) {
+pub fn recolor(take file: List<u8>, shapes: [PageShape], engine: Engine) -> (List<u8>, Summary) {
   claim if succeeds {
     any png.decode(bytes) returned scan {
-      bytes == file and result.1.describes(scan.picture.rows, boxes, engine)
+      bytes == file and result.1.describes(scan.picture.rows, shapes, engine)
     }
   }
 
-  // What's encoded is the scan, with its boxes recolored and nothing else changed.
+  // What's encoded is the scan, with its shapes recolored and nothing else changed.
   claim before png.Scan.encode(page) {
     any png.decode(bytes) returned scan {
       bytes == file
         and page.matches_but_for_pixels(scan)
-        and engine.is_page_right(scan.picture.rows, page.picture.rows, rects_of(boxes))
+        and engine.is_page_right(scan.picture.rows, page.picture.rows, shapes)
     }
   }
 
@@ -40,23 +43,26 @@ pub fn recolor(take file: List<u8>, boxes: [PageBox], engine: Engine) -> (List<u
   claim if succeeds and result.1.changed_count == 0 { result.0 == old file }
 
   var scan = png.decode(file)
-  rects = rects_on_page(boxes, scan.picture.width, scan.picture.height())
-  missed = patches.find(scan.picture, rects, engine)
-  changed_count = engine.recolor_boxes(edit scan.picture, rects)
+  stencil = stencil_on_page(shapes, scan.picture.width, scan.picture.height())
+  missed = patches.find(scan.picture, stencil, engine)
+  changed_count = engine.recolor_page(edit scan.picture, stencil)
   (if changed_count == 0 { file } else { scan.encode() }, Summary { changed_count, missed })
 }
 
-pub fn rects_on_page(boxes: [PageBox], width: Size, height: Size) -> List<Rect> {
-  claim if succeeds { result == rects_of(boxes) }
-  claim succeeds == every box in boxes { box.rect.left < width and box.rect.top < height }
+pub fn stencil_on_page(shapes: [PageShape], width: Size, height: Size) -> Stencil {
+  claim if succeeds { result.shapes == shapes }
+  claim succeeds == every placed in shapes {
+    placed.shape.bounds().left < width and placed.shape.bounds().top < height
+  }
 
-  for box in boxes {
-    if box.rect.left >= width or box.rect.top >= height {
-      fail Mistake.off_page(box.line_number, width, height)
+  for placed in shapes {
+    bounds = placed.shape.bounds()
+    if bounds.left >= width or bounds.top >= height {
+      fail Mistake.off_page(placed.line_number, width, height)
     }
   }
 
-  boxes.map(box => box.rect)
+  Stencil(shapes)
 }
 
 // Each patch's line can be pasted into the recipe as it is.

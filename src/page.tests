@@ -4,7 +4,12 @@ import ./plan { Palette, Plan }
 import ./png/files { png_of }
 
 fn recolor_in(file: [u8], left: Size, right: Size) -> (List<u8>, Summary) {
-  box = PageBox { line_number: 3, page: "a.png", rect: Rect { left, top: 0, right, bottom: 9 } }
+  box = PageShape {
+    line_number: 3,
+    page: "a.png",
+    shape: :box(Rect { left, top: 0, right, bottom: 9 }),
+  }
+
   recolor(file, [box], Engine(:simd, Plan(Palette { old_dabs: [red], new_dabs: [yellow] })))
 }
 

@@ -1,39 +1,46 @@
-// Finds the patches of similar paint that the boxes missed.
+// Finds the patches of similar paint that the shapes missed.
 //
 // Similar pixels are counted in a grid of cells, and cells that touch make one patch. That bridges
 // the gaps that a dry brush or an ink line leaves, and gives each patch a rough box of its own.
 import ./color { Pixel }
 import ./engine { Engine }
 import ./patch_set { Patch, PatchSet, is_in_patch }
-import ./picture { Picture, Rect, boxed_spans, is_boxed }
+import ./picture { Picture, Rect }
 import ./plain
 import ./plan { Plan }
 import ./proofs/ones { ones_below }
+import ./recipe { PageShape }
+import ./stencil { Stencil, is_traced }
 import ./wide { lanes }
 
 part proofs/patches
 
-// Every similar pixel outside the boxes is in some patch, and the patches count each just once.
-pub spec fn are_reported(rows: [List<Pixel>], boxes: [Rect], plan: Plan, patches: [Patch]) -> Bool {
-  patches.sum(patch => patch.pixel_count) == missed_count(rows, boxes, plan) and every x: Size {
+// Every similar pixel outside the shapes is in some patch, and the patches count each just once.
+pub spec fn are_reported(
+  rows: [List<Pixel>],
+  shapes: [PageShape],
+  plan: Plan,
+  patches: [Patch],
+) -> Bool {
+  patches.sum(patch => patch.pixel_count) == missed_count(rows, shapes, plan) and every x: Size {
     every y: Size {
-      if is_missed(rows, x, y, boxes, plan) { is_in_patch(patches, x, y) }
+      if is_missed(rows, x, y, shapes, plan) { is_in_patch(patches, x, y) }
     }
   }
 }
 
-spec fn missed_in(row: [Pixel], y: Int, boxes: [Rect], plan: Plan) -> [Bool] {
-  range_list(0, row.size).map(x => plain.is_similar(row[x], plan) and not is_boxed(boxes, x, y))
+spec fn missed_in(row: [Pixel], y: Int, shapes: [PageShape], plan: Plan) -> [Bool] {
+  range_list(0, row.size).map(x => plain.is_similar(row[x], plan) and not is_traced(shapes, x, y))
 }
 
-spec fn is_missed(rows: [List<Pixel>], x: Size, y: Size, boxes: [Rect], plan: Plan) -> Bool {
-  rows.get(y) is some(row) and missed_in(row, y, boxes, plan).get(x) == true
+spec fn is_missed(rows: [List<Pixel>], x: Size, y: Size, shapes: [PageShape], plan: Plan) -> Bool {
+  rows.get(y) is some(row) and missed_in(row, y, shapes, plan).get(x) == true
 }
 
-spec fn missed_count(rows: [List<Pixel>], boxes: [Rect], plan: Plan) -> Int {
+spec fn missed_count(rows: [List<Pixel>], shapes: [PageShape], plan: Plan) -> Int {
   last = rows.last() else return 0
-  missed_count(rows[..rows.size - 1], boxes, plan)
-    + missed_in(last, rows.size - 1, boxes, plan).count(flag => flag)
+  missed_count(rows[..rows.size - 1], shapes, plan)
+    + missed_in(last, rows.size - 1, shapes, plan).count(flag => flag)
 }
 
 // One row of a cell's marks is a byte.
@@ -51,13 +58,13 @@ pub type Finder {
 }
 
 // Whether each missed pixel of the rows so far is counted once, in a patch or else in a cell.
-pub spec fn Finder.is_right(self, boxes: [Rect], plan: Plan) -> Bool {
+pub spec fn Finder.is_right(self, shapes: [PageShape], plan: Plan) -> Bool {
   opaque
   @counts.size == 2 * @width.ceil_div(lanes)
-    and @found.pixel_count() + @counts.sum() == missed_count(@seen, boxes, plan)
+    and @found.pixel_count() + @counts.sum() == missed_count(@seen, shapes, plan)
     and (every x: Size {
       every y: Size {
-        if is_missed(@seen, x, y, boxes, plan) { x < @width and @holds(x, y) }
+        if is_missed(@seen, x, y, shapes, plan) { x < @width and @holds(x, y) }
       }
     })
     and (@seen.size % cell_size != 0 and @seen.size != @height
@@ -67,14 +74,14 @@ pub spec fn Finder.is_right(self, boxes: [Rect], plan: Plan) -> Bool {
 // The cells of one row from `start` to just before `end`, none of which is empty.
 type Run { start: Size, end: Size, patch: Size }
 
-pub fn find(page: Picture, boxes: [Rect], engine: Engine) -> List<Patch> {
-  claim are_reported(page.rows, boxes, engine.plan, result)
+pub fn find(page: Picture, stencil: Stencil, engine: Engine) -> List<Patch> {
+  claim are_reported(page.rows, stencil.shapes, engine.plan, result)
 
   var finder = Finder(page.width, page.height())
   for y, pixels in page.rows {
-    invariant finder.is_right(boxes, engine.plan) and finder.seen == page.rows[..y]
+    invariant finder.is_right(stencil.shapes, engine.plan) and finder.seen == page.rows[..y]
 
-    finder.add_row(pixels, y, boxes, engine)
+    finder.add_row(pixels, y, stencil, engine)
   }
 
   finder.patches()
@@ -82,8 +89,8 @@ pub fn find(page: Picture, boxes: [Rect], engine: Engine) -> List<Patch> {
 
 pub fn Finder.new(width: Size, height: Size) -> Finder {
   claim result.width == width and result.height == height and result.seen.is_empty()
-  claim every boxes: List<Rect> {
-    every plan: Plan { result.is_right(boxes, plan) }
+  claim every shapes: List<PageShape> {
+    every plan: Plan { result.is_right(shapes, plan) }
   }
 
   blocks = width.ceil_div(lanes)
@@ -96,18 +103,20 @@ pub fn Finder.new(width: Size, height: Size) -> Finder {
   }
 }
 
-pub fn Finder.add_row(edit self, pixels: [Pixel], y: Size, boxes: [Rect], engine: Engine) {
-  proved require y == @seen.size and pixels.size == @width and @is_right(boxes, engine.plan)
-  claim @seen == old @seen + [pixels] and @is_right(boxes, engine.plan)
+pub fn Finder.add_row(edit self, pixels: [Pixel], y: Size, stencil: Stencil, engine: Engine) {
+  proved require y == @seen.size
+    and pixels.size == @width
+    and @is_right(stencil.shapes, engine.plan)
+  claim @seen == old @seen + [pixels] and @is_right(stencil.shapes, engine.plan)
 
-  @count_row(pixels, y, boxes, engine)
+  @count_row(pixels, y, stencil, engine)
   @seen = proof_only(@seen + [pixels])
 
   if (y + 1) % cell_size == 0 or y + 1 == @height { @finish_cells(y - y % cell_size, y + 1) }
 }
 
-fn Finder.count_row(edit self, pixels: [Pixel], y: Size, boxes: [Rect], engine: Engine) {
-  spec flags = missed_in(pixels, y, boxes, engine.plan)
+fn Finder.count_row(edit self, pixels: [Pixel], y: Size, stencil: Stencil, engine: Engine) {
+  spec flags = missed_in(pixels, y, stencil.shapes, engine.plan)
   proved require pixels.size == @width and @counts.size == 2 * @width.ceil_div(lanes)
   claim @counts.size == old @counts.size
     and every cell, count in @counts { count >= (old @counts)[cell] }
@@ -116,7 +125,7 @@ fn Finder.count_row(edit self, pixels: [Pixel], y: Size, boxes: [Rect], engine: 
     if flag { @counts[x / cell_size] > 0 }
   }
 
-  spans = boxed_spans(boxes, y, @width)
+  spans = stencil.traced_spans(y, @width)
   var start: Size = 0
   for i, span in spans {
     // The pixels as far as the end of the last span have been counted.
@@ -124,7 +133,7 @@ fn Finder.count_row(edit self, pixels: [Pixel], y: Size, boxes: [Rect], engine: 
     invariant has_gained(old @counts, @counts, flags, 0, start)
 
     @count_similar(pixels[..span.start], start, engine, proof_only(flags))
-    proof a_box_adds_nothing(flags, span.start, span.end)
+    proof a_shape_adds_nothing(flags, span.start, span.end)
     start = span.end
   }
 
@@ -227,9 +236,9 @@ fn Finder.finish_cells(edit self, top: Size, bottom: Size) {
 // Returns the largest patch first.
 pub fn Finder.patches(self) -> List<Patch> {
   proved require @seen.size == @height
-  claim every boxes: List<Rect> {
+  claim every shapes: List<PageShape> {
     every plan: Plan {
-      if @is_right(boxes, plan) { are_reported(@seen, boxes, plan, result) }
+      if @is_right(shapes, plan) { are_reported(@seen, shapes, plan, result) }
     }
   }
 

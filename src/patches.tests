@@ -1,4 +1,5 @@
 import random
+import ./drawing { boxed }
 import ./engine { Version }
 import ./palette { drawn, red, yellow }
 import ./plan { Palette, Plan }
@@ -17,21 +18,24 @@ fn page_with_red(spots: [(Spot, Spot)]) -> Picture {
 
 test "nearby specks make one patch, and the largest patch comes first" {
   page = page_with_red([(1, 1), (30, 30), (35, 36), (44, 44)])
-  expect find(page, [], Engine(each(Version.all), red_to_yellow())) == [
+  expect find(page, Stencil([]), Engine(each(Version.all), red_to_yellow())) == [
     Patch { bounds: Rect { left: 24, top: 24, right: 45, bottom: 45 }, pixel_count: 3 },
     Patch { bounds: Rect { left: 0, top: 0, right: 8, bottom: 8 }, pixel_count: 1 },
   ]
 }
 
 test "a patch doesn't wrap from the right edge to the left" {
-  expect find(page_with_red([(44, 0), (0, 8)]), [], Engine(:simd, red_to_yellow())).size == 2
+  expect find(page_with_red([(44, 0), (0, 8)]), Stencil([]), Engine(:simd, red_to_yellow())).size
+    == 2
 }
 
 test "only what sticks out of a box is counted, and a swap counts both colors" {
   page = drawn(["rrrrr#b.yyy"])
   boxes = [Rect { left: 0, top: 0, right: 3, bottom: 1 }]
-  expect find(page, boxes, Engine(:simd, red_to_yellow())).map(patch => patch.pixel_count) == [2]
-  expect find(page, boxes, Engine(:simd, red_to_yellow(is_swap: true)))
+  expect find(page, Stencil(boxed(boxes)), Engine(:simd, red_to_yellow()))
+      .map(patch => patch.pixel_count)
+    == [2]
+  expect find(page, Stencil(boxed(boxes)), Engine(:simd, red_to_yellow(is_swap: true)))
       .map(patch => patch.pixel_count)
     == [5]
 }
@@ -44,15 +48,15 @@ test "each missed pixel is counted once, and boxing the patches leaves none" (
   boxes = corners.map(((left, top)) => Rect { left, top, right: left + 9, bottom: top + 5 })
   missed = Set.of(spots.filter(((x, y)) => not boxes.any(box => box.has(x, y))))
 
-  patches = find(page, boxes, engine)
+  patches = find(page, Stencil(boxed(boxes)), engine)
   expect patches.sum(patch => patch.pixel_count) == missed.size
-  expect find(page, boxes + patches.map(patch => patch.bounds), engine).is_empty()
+  expect find(page, Stencil(boxed(boxes + patches.map(patch => patch.bounds))), engine).is_empty()
 }
 
 test "finds the patches that flooding a whole grid does, in the same order" (count: u8, seed: u64) {
   var rng = random.new(seed), page = drawn(List.filled(100, ".".repeat(150)))
   for _ in 0..count { page.rows[rng.below(100)][rng.below(150)] = red.pixel() }
-  expect find(page, [], Engine(:simd, red_to_yellow())) == plain_find(page)
+  expect find(page, Stencil([]), Engine(:simd, red_to_yellow())) == plain_find(page)
 }
 
 type Grid { columns: Size, rows: Size, counts: List<u8> }

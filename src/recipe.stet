@@ -1,14 +1,15 @@
-// The author's instructions: her dabs, her colors and her boxes. README.md describes the format.
+// The author's instructions: her dabs, her colors and her shapes. README.md describes the format.
 import colors
 import ./color { Color }
 import ./paint { Tolerance, default_tolerance, max_tolerance }
 import ./picture { Rect }
+import ./shape { Shape }
 
 pub data Recipe {
   old_dabs: List<Dab> = [],
   new_dabs: List<Dab> = [],
   protected: List<Dab> = [],
-  boxes: List<PageBox> = [],
+  shapes: List<PageShape> = [],
   is_swap: Bool = false,
   tolerance: Tolerance = default_tolerance,
   speck_size: Size = 30,  // A patch of at most this many pixels is counted, but not listed.
@@ -16,7 +17,7 @@ pub data Recipe {
 
 pub type Dab = written(line_number: Size, Color) | picked(Spot)
 pub data Spot { line_number: Size, page: Text, x: Size, y: Size }
-pub data PageBox { line_number: Size, page: Text, rect: Rect }
+pub data PageShape { line_number: Size, page: Text, shape: Shape }
 
 pub fn Dab.line_number(self) -> Size {
   match self {
@@ -38,7 +39,7 @@ pub fn Recipe.spots_by_page(self) -> Map<Text, List<Spot>> { @spots().group_by(s
 // Fails if the recipe names a page that the book doesn't have.
 pub fn Recipe.check_pages(self, names: [Text]) {
   for spot in @spots() { check_page(spot.page, spot.line_number, names) }
-  for box in @boxes { check_page(box.page, box.line_number, names) }
+  for placed in @shapes { check_page(placed.page, placed.line_number, names) }
 }
 
 fn check_page(page: Str, line_number: Size, names: [Text]) {
@@ -112,7 +113,7 @@ fn Recipe.add(edit self, keyword: Keyword, operands: Str, line_number: Size) {
     :old_color => @old_dabs.push(parse_dab(operands, line_number))
     :new_color => @new_dabs.push(parse_dab(operands, line_number))
     :protect => @protected.push(parse_dab(operands, line_number))
-    :box => @boxes.push(parse_box(operands, line_number))
+    :box => @shapes.push(parse_box(operands, line_number))
     :swap => if operands.is_empty() { @is_swap = true } else { fail Malformed {} }
     :tolerance => @tolerance = Tolerance.of(parse_number(operands)) else fail Malformed {}
     :speck => @speck_size = parse_number(operands)
@@ -128,13 +129,13 @@ fn parse_dab(operands: Str, line_number: Size) -> Dab {
   :picked(Spot { line_number, page, x, y })
 }
 
-fn parse_box(operands: Str, line_number: Size) -> PageBox {
+fn parse_box(operands: Str, line_number: Size) -> PageShape {
   (corner, width, height) = cut_last_pair(operands)
   (page, left, top) = cut_last_pair(corner)
   if width == 0 or height == 0 { fail Malformed {} }
   right = Size.of(left + width) else fail Malformed {}
   bottom = Size.of(top + height) else fail Malformed {}
-  PageBox { line_number, page, rect: Rect { left, top, right, bottom } }
+  PageShape { line_number, page, shape: :box(Rect { left, top, right, bottom }) }
 }
 
 // Numbers are taken from the end, so that a page's name can have spaces and digits in it.

@@ -22,11 +22,11 @@ test "reads every kind of line" {
     ],
     new_dabs: [:written(5, Color(255, 215, 0)), :written(6, Color(1, 2, 3))],
     protected: [:written(8, Color(0, 0, 0))],
-    boxes: [
-      PageBox {
+    shapes: [
+      PageShape {
         line_number: 11,
         page: "page 1.png",
-        rect: Rect { left: 10, top: 20, right: 40, bottom: 60 },
+        shape: :box(Rect { left: 10, top: 20, right: 40, bottom: 60 }),
       },
     ],
     is_swap: true,
@@ -70,6 +70,6 @@ test "a recipe needs an old color, and just one new one" {
 
 test "a printed box can be pasted into a recipe" (left: u16, top: u16, width: u8, height: u8) {
   rect = Rect { left, top, right: left + width + 1, bottom: top + height + 1 }
-  expect parse(colors_only + box_line("scan 12 3.png", rect)).boxes
-    == [PageBox { line_number: 3, page: "scan 12 3.png", rect }]
+  expect parse(colors_only + box_line("scan 12 3.png", rect)).shapes
+    == [PageShape { line_number: 3, page: "scan 12 3.png", shape: :box(rect) }]
 }

@@ -3,50 +3,50 @@
 // `source` fills a buffer from an offset in the scan, and `add` takes the new page's next bytes.
 import ./dabs { Excerpt }
 import ./engine { Engine }
-import ./page { Summary, rects_of, rects_on_page }
+import ./page { Summary, stencil_on_page }
 import ./patches { Finder }
-import ./picture { Rect }
 import ./png/band_writer { BandWriter }
 import ./png/bands { Bands }
 import ./png/meaning { fits }
-import ./recipe { PageBox, Spot }
+import ./recipe { PageShape, Spot }
+import ./stencil { Stencil }
 
 // Even if no pixel changes, the page isn't the scan's exact copy.
 pub fn recolor<E>(
   source: fn(Size, edit [u8]) -> Size fails E,
-  boxes: [PageBox],
+  shapes: [PageShape],
   engine: Engine,
   add: fn([u8]) fails E,
 ) -> Summary {
-  // The rows that are stored are the scan's, with its boxes recolored and nothing else changed.
+  // The rows that are stored are the scan's, with its shapes recolored and nothing else changed.
   claim if succeeds {
     any BandWriter.finish(out, scan, _) returned _ {
       scan.is_sound()
         and scan.is_finished()
         and out.is_finished(scan)
-        and engine.is_page_right(scan.scanned, out.rows, rects_of(boxes))
-        and result.describes(scan.scanned, boxes, engine)
+        and engine.is_page_right(scan.scanned, out.rows, shapes)
+        and result.describes(scan.scanned, shapes, engine)
     }
   }
 
   var band = Bands.open(source)
-  rects = rects_on_page(boxes, band.header.width, band.header.height)
+  stencil = stencil_on_page(shapes, band.header.width, band.header.height)
   var writer = BandWriter.start(band, add), changed_count: Size = 0
   var finder = Finder(band.header.width, band.header.height)
   loop {
     invariant band.is_sound()
       and writer.has_reached(band.bottom, band)
       and writer.knows_edits(band.bottom, band)
-    invariant finder.is_right(rects, engine.plan) and finder.seen == band.scanned
-    invariant engine.is_page_right(band.scanned, writer.rows, rects)
-    invariant changed_count == engine.change_count(band.scanned, rects)
+    invariant finder.is_right(shapes, engine.plan) and finder.seen == band.scanned
+    invariant engine.is_page_right(band.scanned, writer.rows, shapes)
+    invariant changed_count == engine.change_count(band.scanned, shapes)
 
     spec earlier = band
     has_rows = band.next(source)
     proof band_writer.keeps_up(writer, earlier, band)
     if not has_rows { break }
-    survey_band(band, rects, engine, edit finder)
-    changed_count += recolor_band(edit band, rects, engine, edit writer)
+    survey_band(band, stencil, engine, edit finder)
+    changed_count += recolor_band(edit band, stencil, engine, edit writer)
     writer.write_band(band, add)
     band.release()
   }
@@ -56,7 +56,12 @@ pub fn recolor<E>(
 }
 
 // Returns the number of pixels that changed.
-fn recolor_band(edit band: Bands, rects: [Rect], engine: Engine, edit writer: BandWriter) -> Size {
+fn recolor_band(
+  edit band: Bands,
+  stencil: Stencil,
+  engine: Engine,
+  edit writer: BandWriter,
+) -> Size {
   proved require band.is_sound()
     and band.is_unedited()
     and writer.has_reached(band.top, band)
@@ -64,22 +69,22 @@ fn recolor_band(edit band: Bands, rects: [Rect], engine: Engine, edit writer: Ba
   claim band.is_sound()
     and writer.has_reached(band.top, band)
     and writer.knows_edits(band.bottom, band)
-  claim every y in band.top..band.bottom { is_recolored(band, y, rects, engine) }
+  claim every y in band.top..band.bottom { is_recolored(band, y, stencil.shapes, engine) }
   claim result
-    == engine.change_count(band.scanned, rects)
-      - engine.change_count(band.scanned[..band.top], rects)
+    == engine.change_count(band.scanned, stencil.shapes)
+      - engine.change_count(band.scanned[..band.top], stencil.shapes)
 
   var changed_count: Size = 0
   for y in band.top..band.bottom {
     invariant band.is_sound() and writer.has_reached(band.top, band) and writer.knows_edits(y, band)
-    invariant every done in band.top..y { is_recolored(band, done, rects, engine) }
+    invariant every done in band.top..y { is_recolored(band, done, stencil.shapes, engine) }
     invariant every later in y..band.bottom { band.row_now(later) == band.scanned[later] }
     invariant changed_count
-      == engine.change_count(band.scanned[..y], rects)
-        - engine.change_count(band.scanned[..band.top], rects)
+      == engine.change_count(band.scanned[..y], stencil.shapes)
+        - engine.change_count(band.scanned[..band.top], stencil.shapes)
 
     spec before = band
-    count = engine.recolor_row(edit band.row(y), y, rects)
+    count = engine.recolor_row(edit band.row(y), y, stencil)
     proof bands.a_row_is_lent_alone(before, band, y)
     prove fits(band.scanned[y], band.channels())
     if count > 0 { writer.note_edit(y) }
@@ -89,14 +94,14 @@ fn recolor_band(edit band: Bands, rects: [Rect], engine: Engine, edit writer: Ba
   changed_count
 }
 
-spec fn is_recolored(band: Bands, y: Int, rects: [Rect], engine: Engine) -> Bool {
+spec fn is_recolored(band: Bands, y: Int, shapes: [PageShape], engine: Engine) -> Bool {
   band.scanned.get(y) is some(before)
-    and engine.is_row_right(before, band.row_now(y), y, rects)
+    and engine.is_row_right(before, band.row_now(y), y, shapes)
     and band.row_now(y).size == band.header.width
     and fits(band.row_now(y), band.channels())
 }
 
-// Checks a scan that has no boxes, and finds its patches.
+// Checks a scan that has no shapes, and finds its patches.
 pub fn survey<E>(source: fn(Size, edit [u8]) -> Size fails E, engine: Engine) -> Summary {
   claim if succeeds {
     result.changed_count == 0
@@ -111,22 +116,23 @@ pub fn survey<E>(source: fn(Size, edit [u8]) -> Size fails E, engine: Engine) ->
   while band.next(source) {
     invariant band.is_sound() and finder.is_right([], engine.plan) and finder.seen == band.scanned
 
-    survey_band(band, [], engine, edit finder)
+    survey_band(band, Stencil([]), engine, edit finder)
     band.release()
   }
 
   Summary { changed_count: 0, missed: finder.patches() }
 }
 
-fn survey_band(band: Bands, rects: [Rect], engine: Engine, edit finder: Finder) {
+fn survey_band(band: Bands, stencil: Stencil, engine: Engine, edit finder: Finder) {
   proved require band.is_sound() and band.is_unedited() and finder.width == band.header.width
-  proved require finder.is_right(rects, engine.plan) and finder.seen == band.scanned[..band.top]
-  claim finder.is_right(rects, engine.plan) and finder.seen == band.scanned
+  proved require finder.is_right(stencil.shapes, engine.plan)
+    and finder.seen == band.scanned[..band.top]
+  claim finder.is_right(stencil.shapes, engine.plan) and finder.seen == band.scanned
 
   for y in band.top..band.bottom {
-    invariant finder.is_right(rects, engine.plan) and finder.seen == band.scanned[..y]
+    invariant finder.is_right(stencil.shapes, engine.plan) and finder.seen == band.scanned[..y]
 
-    finder.add_row(band.row(y), y, rects, engine)
+    finder.add_row(band.row(y), y, stencil, engine)
   }
 }
 

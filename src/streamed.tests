@@ -1,4 +1,5 @@
 import random
+import ./drawing { boxed }
 import ./palette { red, yellow }
 import ./picture { Rect }
 import ./plan { Palette, Plan }
@@ -10,7 +11,7 @@ fn wide_plan() -> Plan {
 }
 
 fn expect_same_as_whole(file: [u8], rects: [Rect]) {
-  boxes = rects.map(rect => PageBox { line_number: 1, page: "a.png", rect })
+  boxes = boxed(rects)
   (expected, summary) = page.recolor(file, boxes, Engine(:plain, wide_plan()))
   var written = List<u8>()
   expect recolor(

@@ -45,7 +45,7 @@ spec fn has_gained(before: [u8], after: [u8], flags: [Bool], start: Int, end: In
   }
 }
 
-proof fn a_box_adds_nothing(flags: [Bool], start: Int, end: Int) {
+proof fn a_shape_adds_nothing(flags: [Bool], start: Int, end: Int) {
   require 0 <= start <= end <= flags.size, every x in start..end { not flags[x] }
   claim every cell: Size {
     count_in_cell(flags, cell, start) == count_in_cell(flags, cell, end)

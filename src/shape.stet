@@ -1,0 +1,29 @@
+// The shapes that are drawn on a page. One covers a pixel whose center is inside it or on its edge.
+import ./picture { Rect }
+import ./spans { Span, add_span, is_spanned }
+
+pub type Shape = box(Rect)
+
+pub spec fn Shape.covers(self, x: Int, y: Int) -> Bool {
+  match self {
+    :box(rect) => rect.left <= x < rect.right and rect.top <= y < rect.bottom
+  }
+}
+
+// Returns the smallest box around it.
+pub fn Shape.bounds(self) -> Rect {
+  match self {
+    :box(rect) => rect
+  }
+}
+
+// Adds the pixels of row y that it covers.
+pub inline fn Shape.add_spans(self, y: Size, edit spans: List<Span>) {
+  claim every x: Int {
+    is_spanned(spans, x) == (is_spanned(old spans, x) or @covers(x, y))
+  }
+
+  match self {
+    :box(rect) => if rect.top <= y < rect.bottom { add_span(edit spans, rect.left, rect.right) }
+  }
+}

@@ -1,0 +1,40 @@
+// The parts of a row that shapes cover.
+
+// The part of a row from `start` to just before `end`.
+pub data Span { start: Size, end: Size } where start < end
+
+pub spec fn is_spanned(spans: [Span], x: Int) -> Bool {
+  any span in spans { span.start <= x < span.end }
+}
+
+// Whether they run from left to right within a row, and don't overlap.
+pub spec fn are_apart(spans: [Span], width: Int) -> Bool {
+  (every span in spans { span.end <= width }) and every j in 0..spans.size {
+    every i in 0..j { spans[i].end <= spans[j].start }
+  }
+}
+
+// Adds the pixels from `start` to just before `end`, by extending the last span if it can.
+pub inline fn add_span(edit spans: List<Span>, start: Size, end: Size) {
+  claim every x: Int {
+    is_spanned(spans, x) == (is_spanned(old spans, x) or start <= x < end)
+  }
+
+  if start >= end { return }
+  if edit spans.last() is some(last) and last.start <= start <= last.end {
+    last.end = max(last.end, end)
+  } else {
+    spans.push(Span { start, end })
+  }
+}
+
+// Returns the same pixels, as far as the row's end, with none of them twice.
+pub fn merged(take spans: List<Span>, width: Size) -> List<Span> {
+  claim every x in 0..width { is_spanned(result, x) == is_spanned(old spans, x) }
+  claim are_apart(result, width)
+
+  spans.sort_by_int(span => span.start)
+  var apart = List<Span>()
+  for span in spans { add_span(edit apart, span.start, min(span.end, width)) }
+  apart
+}
