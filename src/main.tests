@@ -310,3 +310,26 @@ test "a scan that's rewritten during a run gives one version's page and report" 
     expect picture_at("out/a.png") == drawn([if is_rewritten { "yyybbbbbrr" } else { page }])
   })
 }
+
+fn red_page(width: Size) -> List<u8> { png_of(drawn(List.filled(8, "r".repeat(width)))) }
+
+// The book is p.png, which is 8 by 8 and all red. The shapes start at line 4.
+fn with_red_page(shapes: Str, scene: fn()) {
+  (recipe, scan) = ("old #c0302a\nnew gold\nspeck 0\n" + shapes, red_page(8))
+  scenarios.run(main, autostart: false, files: [("recipe", recipe), ("scans/p.png", scan)], scene)
+}
+
+// Runs each version, and returns the report's lines about pages.
+fn report_of_run() -> Text {
+  run = run_command("recipe scans out" + each("", " --plain"))
+  expect (run.exit_code, run.stderr) == (0, "")
+  run.stdout.lines()[2..].join("\n")
+}
+
+test "an oval leaves its corners, which are pointed out" with scenarios {
+  (oval, changed, missed) = each(("0 0 8 8", 52, 12), ("4 4 8 8", 13, 51))
+  with_red_page("oval p.png {oval}", () => {
+    expect report_of_run()
+      == "p.png: {changed} pixels changed\n  box p.png 0 0 8 8  // missed? {missed} similar pixels"
+  })
+}

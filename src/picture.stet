@@ -20,3 +20,7 @@ pub fn Rect.union(self, other: Rect) -> Rect {
     bottom: max(@bottom, other.bottom),
   }
 }
+
+// A number in an oval or an outline.
+pub const max_coordinate = 40_000
+pub type Coordinate = u16 where it <= max_coordinate

@@ -1,8 +1,9 @@
 // The author's instructions: her dabs, her colors and her shapes. README.md describes the format.
 import colors
 import ./color { Color }
+import ./oval { Oval }
 import ./paint { Tolerance, default_tolerance, max_tolerance }
-import ./picture { Rect }
+import ./picture { Coordinate, Rect, max_coordinate }
 import ./shape { Shape }
 
 pub data Recipe {
@@ -71,6 +72,7 @@ table Keyword | word: Str   | operands: Str {
   new_color   | "new"       | "an opaque color such as #e8b820, or PAGE X Y"
   protect     | "protect"   | "an opaque color such as #c84650, or PAGE X Y"
   box         | "box"       | "PAGE X Y WIDTH HEIGHT, in whole pixels, with a width and height of at least 1"
+  oval        | "oval"      | "PAGE X Y WIDTH HEIGHT, in whole pixels up to {max_coordinate}, with a width and height of at least 1"
   swap        | "swap"      | "nothing more"
   tolerance   | "tolerance" | "a number from 1 to {max_tolerance}"
   speck       | "speck"     | "a number of pixels"
@@ -113,11 +115,17 @@ fn Recipe.add(edit self, keyword: Keyword, operands: Str, line_number: Size) {
     :old_color => @old_dabs.push(parse_dab(operands, line_number))
     :new_color => @new_dabs.push(parse_dab(operands, line_number))
     :protect => @protected.push(parse_dab(operands, line_number))
-    :box => @shapes.push(parse_box(operands, line_number))
+    :box => @add_shape(parse_box(operands), line_number)
+    :oval => @add_shape(parse_oval(operands), line_number)
     :swap => if operands.is_empty() { @is_swap = true } else { fail Malformed {} }
     :tolerance => @tolerance = Tolerance.of(parse_number(operands)) else fail Malformed {}
     :speck => @speck_size = parse_number(operands)
   }
+}
+
+fn Recipe.add_shape(edit self, take parsed: (Str, Shape), line_number: Size) {
+  (page, shape) = take parsed
+  @shapes.push(PageShape { line_number, page, shape })
 }
 
 fn parse_dab(operands: Str, line_number: Size) -> Dab {
@@ -129,14 +137,30 @@ fn parse_dab(operands: Str, line_number: Size) -> Dab {
   :picked(Spot { line_number, page, x, y })
 }
 
-fn parse_box(operands: Str, line_number: Size) -> PageShape {
+fn parse_box(operands: Str) -> (Str, Shape) {
   (corner, width, height) = cut_last_pair(operands)
   (page, left, top) = cut_last_pair(corner)
   if width == 0 or height == 0 { fail Malformed {} }
   right = Size.of(left + width) else fail Malformed {}
   bottom = Size.of(top + height) else fail Malformed {}
-  PageShape { line_number, page, shape: :box(Rect { left, top, right, bottom }) }
+  (page, :box(Rect { left, top, right, bottom }))
 }
+
+fn parse_oval(operands: Str) -> (Str, Shape) {
+  (corner, width, height) = cut_last_pair(operands)
+  (page, left, top) = cut_last_pair(corner)
+  if width == 0 or height == 0 { fail Malformed {} }
+  oval = Oval {
+    left: to_coordinate(left),
+    top: to_coordinate(top),
+    width: to_coordinate(width),
+    height: to_coordinate(height),
+  }
+
+  (page, :oval(oval))
+}
+
+fn to_coordinate(number: Size) -> Coordinate { Coordinate.of(number) else fail Malformed {} }
 
 // Numbers are taken from the end, so that a page's name can have spaces and digits in it.
 fn cut_last_pair(text: Str) -> (Str, Size, Size) {

@@ -52,6 +52,13 @@ test "a wrong line is refused by its number" {
     "box a.png 1 2 3.5 4",
     "box a.png 1 2 3 99999999999999999999",
     "box a.png 72057594037927936 0 1 1",
+    "oval a.png 1 2 3",
+    "oval a.png 1 2 0 4",
+    "oval a.png 1 2 3 0",
+    "oval a.png 40001 2 3 4",
+    "oval a.png 1 40001 3 4",
+    "oval a.png 1 2 40001 4",
+    "oval a.png 1 2 3 65537",
     "swap red",
     "tolerance 0",
     "tolerance 45",
@@ -72,4 +79,10 @@ test "a printed box can be pasted into a recipe" (left: u16, top: u16, width: u8
   rect = Rect { left, top, right: left + width + 1, bottom: top + height + 1 }
   expect parse(colors_only + box_line("scan 12 3.png", rect)).shapes
     == [PageShape { line_number: 3, page: "scan 12 3.png", shape: :box(rect) }]
+}
+
+test "reads an oval, up to the largest" {
+  oval = Oval { left: 40_000, top: 2, width: 3, height: 40_000 }
+  expect parse(colors_only + "oval pages 2,3 final.png 40000 2 3 40000").shapes
+    == [PageShape { line_number: 3, page: "pages 2,3 final.png", shape: :oval(oval) }]
 }

@@ -1,12 +1,14 @@
 // The shapes that are drawn on a page. One covers a pixel whose center is inside it or on its edge.
+import ./oval { Oval }
 import ./picture { Rect }
 import ./spans { Span, add_span, is_spanned }
 
-pub type Shape = box(Rect)
+pub type Shape = box(Rect) | oval(Oval)
 
 pub spec fn Shape.covers(self, x: Int, y: Int) -> Bool {
   match self {
     :box(rect) => rect.left <= x < rect.right and rect.top <= y < rect.bottom
+    :oval(oval) => oval.covers(x, y)
   }
 }
 
@@ -14,6 +16,7 @@ pub spec fn Shape.covers(self, x: Int, y: Int) -> Bool {
 pub fn Shape.bounds(self) -> Rect {
   match self {
     :box(rect) => rect
+    :oval(oval) => oval.bounds()
   }
 }
 
@@ -25,5 +28,6 @@ pub inline fn Shape.add_spans(self, y: Size, edit spans: List<Span>) {
 
   match self {
     :box(rect) => if rect.top <= y < rect.bottom { add_span(edit spans, rect.left, rect.right) }
+    :oval(oval) => oval.add_spans(y, edit spans)
   }
 }
