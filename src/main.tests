@@ -333,3 +333,24 @@ test "an oval leaves its corners, which are pointed out" with scenarios {
       == "p.png: {changed} pixels changed\n  box p.png 0 0 8 8  // missed? {missed} similar pixels"
   })
 }
+
+test "an outline takes in the centers on its edge, whichever way it runs" with scenarios {
+  with_red_page("outline p.png " + each("0,0 8,0 0,8", "0,8 8,0 0,0"), () => {
+    expect report_of_run()
+      == "p.png: 36 pixels changed\n  box p.png 0 0 8 8  // missed? 28 similar pixels"
+    expect picture_at("out/p.png") == gold_where((x, y) => x + y <= 7)
+  })
+}
+
+fn gold_where(is_gold: fn(Int, Int) -> Bool) -> Picture {
+  (gold, red) = (Color(255, 215, 0).pixel(), Color(192, 48, 42).pixel())
+  rows = List.filled_by(8, y => List.filled_by(8, x => if is_gold(x, y) { gold } else { red }))
+  Picture { width: 8, rows }
+}
+
+test "an outline may go around twice, or cross itself" with scenarios {
+  (corners, changed) = each(("0,0 8,0 8,8 0,8 0,0 8,0 8,8 0,8", 64), ("0,0 8,8 8,0 0,8", 40))
+  with_red_page("outline p.png {corners}", () => {
+    expect report_of_run().lines()[0] == "p.png: {changed} pixels changed"
+  })
+}

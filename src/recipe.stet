@@ -1,6 +1,7 @@
 // The author's instructions: her dabs, her colors and her shapes. README.md describes the format.
 import colors
 import ./color { Color }
+import ./outline { Corner, Outline }
 import ./oval { Oval }
 import ./paint { Tolerance, default_tolerance, max_tolerance }
 import ./picture { Coordinate, Rect, max_coordinate }
@@ -73,6 +74,7 @@ table Keyword | word: Str   | operands: Str {
   protect     | "protect"   | "an opaque color such as #c84650, or PAGE X Y"
   box         | "box"       | "PAGE X Y WIDTH HEIGHT, in whole pixels, with a width and height of at least 1"
   oval        | "oval"      | "PAGE X Y WIDTH HEIGHT, in whole pixels up to {max_coordinate}, with a width and height of at least 1"
+  outline     | "outline"   | "PAGE X,Y X,Y X,Y ..., with at least three corners that aren't on one straight line"
   swap        | "swap"      | "nothing more"
   tolerance   | "tolerance" | "a number from 1 to {max_tolerance}"
   speck       | "speck"     | "a number of pixels"
@@ -117,6 +119,7 @@ fn Recipe.add(edit self, keyword: Keyword, operands: Str, line_number: Size) {
     :protect => @protected.push(parse_dab(operands, line_number))
     :box => @add_shape(parse_box(operands), line_number)
     :oval => @add_shape(parse_oval(operands), line_number)
+    :outline => @add_shape(parse_outline(operands, line_number), line_number)
     :swap => if operands.is_empty() { @is_swap = true } else { fail Malformed {} }
     :tolerance => @tolerance = Tolerance.of(parse_number(operands)) else fail Malformed {}
     :speck => @speck_size = parse_number(operands)
@@ -158,6 +161,28 @@ fn parse_oval(operands: Str) -> (Str, Shape) {
   }
 
   (page, :oval(oval))
+}
+
+fn parse_outline(operands: Str, line_number: Size) -> (Str, Shape) {
+  // The extension ends the name, so that a wrong corner isn't taken for a part of it.
+  words = operands.words().list()
+  if words.is_empty() { fail Malformed {} }
+  last_of_name = words.find_last_where(word => word.lower_ascii().ends_with(".png")) else 0
+  written = words[last_of_name + 1..]
+  var page = operands
+  for word in reverse written { page = page.trim_suffix(word).trim() }
+
+  corners = written.map(word => parse_corner(word) catch Malformed(_) {
+    message = "`{word}` isn't a corner, which is X,Y in whole pixels from 0 to {max_coordinate}"
+    fail Mistake { line_number, message }
+  })
+
+  (page, :outline(Outline.of(corners) else fail Malformed {}))
+}
+
+fn parse_corner(word: Str) -> Corner {
+  (x, some(y)) = word.cut(',') else fail Malformed {}
+  Corner { x: to_coordinate(parse_number(x)), y: to_coordinate(parse_number(y)) }
 }
 
 fn to_coordinate(number: Size) -> Coordinate { Coordinate.of(number) else fail Malformed {} }

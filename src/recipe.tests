@@ -59,6 +59,11 @@ test "a wrong line is refused by its number" {
     "oval a.png 1 40001 3 4",
     "oval a.png 1 2 40001 4",
     "oval a.png 1 2 3 65537",
+    "outline",
+    "outline a.png",
+    "outline 0,0 8,0 0,8",
+    "outline a.png 0,0 8,0",
+    "outline a.png 0,0 4,2 8,4 4,2",
     "swap red",
     "tolerance 0",
     "tolerance 45",
@@ -85,4 +90,25 @@ test "reads an oval, up to the largest" {
   oval = Oval { left: 40_000, top: 2, width: 3, height: 40_000 }
   expect parse(colors_only + "oval pages 2,3 final.png 40000 2 3 40000").shapes
     == [PageShape { line_number: 3, page: "pages 2,3 final.png", shape: :oval(oval) }]
+}
+
+test "an outline's page may have spaces, digits and commas in its name" {
+  page = each("p.png", "pages 2,3 final.png", "1,2  3,4 5,6.PNG", "a.png 0,0 b.png")
+  [placed] = parse(
+    colors_only + "outline {page}  0,0\t40000,0 40000,0 0,40000 // hem"
+  ).shapes else {
+    panic("there's one shape")
+  }
+
+  expect placed.page == page
+  expect placed.shape is :outline(read)
+    and read.corners.map(at => "{at.x},{at.y}").join(" ") == "0,0 40000,0 40000,0 0,40000"
+}
+
+test "a wrong corner is named, wherever it is" {
+  word =
+    each("8", "8,", ",8", "1,2,3", "-1,2", "1,+2", "1.5,2", "1_0,2", "1;2", "40001,0", "0,65536")
+  corners = each("{word} 0,0 8,0 0,8", "0,0 {word} 8,0 8,8 0,8", "0,0 8,0 0,8 {word}")
+  message = "{parse(colors_only + "outline a.png " + corners).shapes.size}" catch e { "{e}" }
+  expect message.starts_with("recipe line 3: `{word}` isn't a corner")
 }

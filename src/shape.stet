@@ -1,14 +1,16 @@
 // The shapes that are drawn on a page. One covers a pixel whose center is inside it or on its edge.
+import ./outline { Outline }
 import ./oval { Oval }
 import ./picture { Rect }
 import ./spans { Span, add_span, is_spanned }
 
-pub type Shape = box(Rect) | oval(Oval)
+pub type Shape = box(Rect) | oval(Oval) | outline(Outline)
 
 pub spec fn Shape.covers(self, x: Int, y: Int) -> Bool {
   match self {
     :box(rect) => rect.left <= x < rect.right and rect.top <= y < rect.bottom
     :oval(oval) => oval.covers(x, y)
+    :outline(outline) => outline.covers(x, y)
   }
 }
 
@@ -17,6 +19,7 @@ pub fn Shape.bounds(self) -> Rect {
   match self {
     :box(rect) => rect
     :oval(oval) => oval.bounds()
+    :outline(outline) => outline.bounds()
   }
 }
 
@@ -29,5 +32,6 @@ pub inline fn Shape.add_spans(self, y: Size, edit spans: List<Span>) {
   match self {
     :box(rect) => if rect.top <= y < rect.bottom { add_span(edit spans, rect.left, rect.right) }
     :oval(oval) => oval.add_spans(y, edit spans)
+    :outline(outline) => outline.add_spans(y, edit spans)
   }
 }
