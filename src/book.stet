@@ -75,7 +75,7 @@ fn Book.write_page(self, name: Str, engine: Engine, end_turn: fn()) -> Summary {
   // On either path, a page comes from its own scan and its own shapes, and keeps its name.
   spec own_shapes = @shapes.filter(placed => placed.page == name)
   claim before OpenScan.new(folder, opened) { folder == @folders.scans and opened == name }
-  claim before streamed.survey(_, used) { own_shapes.is_empty() and used == engine }
+  claim before streamed.survey(_, given, used) { given == own_shapes and used == engine }
   claim before streamed.recolor(_, given, used, _) { given == own_shapes and used == engine }
   claim before page.recolor(scan, given, used) {
     given == own_shapes and used == engine and any read_scan(folder, opened) returned bytes {
@@ -122,13 +122,13 @@ fn stream_page(
   claim if succeeds { (result.changed_count == 0) == (save_copy returned _) }
   claim if succeeds { io.save_with returned _ }
   claim if succeeds {
-    (any streamed.survey(_, _) returned summary { result == summary })
+    (any streamed.survey(_, _, _) returned summary { result == summary })
       or any streamed.recolor(_, _, _, _) returned summary { result == summary }
   }
 
   var summary = Summary { changed_count: 0, missed: [] }
-  if shapes.is_empty() {
-    summary = streamed.survey((at, edit into) => scan.file.read_at(at, edit into), engine)
+  if shapes.all(placed => placed.is_spared) {
+    summary = streamed.survey((at, edit into) => scan.file.read_at(at, edit into), shapes, engine)
   } else {
     save(scan, out, end_turn, add => {
       summary =

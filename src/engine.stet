@@ -6,7 +6,7 @@ import ./plain
 import ./plan { Plan }
 import ./recipe { PageShape }
 import ./spans { is_spanned }
-import ./stencil { Stencil, is_traced }
+import ./stencil { Stencil, is_open }
 
 part proofs/engine
 
@@ -54,11 +54,11 @@ pub spec fn Engine.change_count(self, rows: [List<Pixel>], shapes: [PageShape]) 
 spec fn Engine.changes_before(self, end: Int, row: [Pixel], y: Int, shapes: [PageShape]) -> Int {
   pixel = row.get(end - 1) else return 0
   @changes_before(end - 1, row, y, shapes)
-    + Int(is_traced(shapes, end - 1, y) and plain.recolored(pixel, @plan) != pixel)
+    + Int(is_open(shapes, end - 1, y) and plain.recolored(pixel, @plan) != pixel)
 }
 
-// Neither version changes a pixel outside the shapes, and both recolor each pixel inside them
-// exactly once, as the plain one says.
+// Neither version changes a pixel that's spared or outside the shapes, and both recolor each other
+// pixel exactly once, as the plain one says.
 pub spec fn Engine.is_row_right(
   self,
   before: [Pixel],
@@ -67,7 +67,7 @@ pub spec fn Engine.is_row_right(
   shapes: [PageShape],
 ) -> Bool {
   after.size == before.size and every x in 0..before.size {
-    if is_traced(shapes, x, y) {
+    if is_open(shapes, x, y) {
       after[x] == plain.recolored(before[x], @plan)
     } else {
       after[x] == before[x]
@@ -83,7 +83,7 @@ pub fn Engine.recolor_row(self, edit row: [Pixel], y: Size, stencil: Stencil) ->
     no_changes_before(self, row.size, old row, row, y, stencil.shapes)
   }
 
-  spans = stencil.traced_spans(y, row.size)
+  spans = stencil.open_spans(y, row.size)
   var changed_count: Size = 0
   for i, span in spans {
     spec done = if i == 0 { 0 } else { spans[i - 1].end }

@@ -1,4 +1,4 @@
-import ./drawing { boxed }
+import ./drawing { boxed, sparing }
 import ./palette { drawn, red, yellow }
 import ./picture { Rect }
 import ./plan { Palette }
@@ -36,4 +36,13 @@ test "just the boxed pixels change, with boxes that are unsorted, empty or off t
   }
 
   expect page == expected
+}
+
+test "a spared pixel goes neither way in a swap, whichever line comes first" {
+  var page = drawn(["ryryry", "ryryry"])
+  traced = boxed([Rect { left: 0, top: 0, right: 5, bottom: 2 }])
+  spared = sparing([Rect { left: 1, top: 1, right: 3, bottom: 9 }])
+  stencil = Stencil(each(traced + spared, spared + traced, traced + spared + traced))
+  _ = Engine(each(Version.all), swap_plan()).recolor_page(edit page, stencil)
+  expect page == drawn(["yryryy", "yyrryy"])
 }

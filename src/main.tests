@@ -354,3 +354,44 @@ test "an outline may go around twice, or cross itself" with scenarios {
     expect report_of_run().lines()[0] == "p.png: {changed} pixels changed"
   })
 }
+
+test "`spare` before a reported line dismisses its patch, where a dab can still be picked"
+    with scenarios {
+  recipe = "old a.png 9 0\nnew #e8b820\nspeck 0\n"
+  with_book(recipe, () => {
+    listed = run_command("recipe scans out").stdout.lines().filter_map(line => {
+      if line.contains("missed?") { "spare{line}\n" } else { none }
+    })
+
+    expect listed.size == 2
+    write_file("recipe", recipe + listed.join(""))
+    expect run_command("recipe scans out") == CommandResult {
+      stdout: "old: #c0302a\nnew: #e8b820\na.png: 0 pixels changed\nb.PNG: 0 pixels changed\n",
+    }
+
+    expect read_file_bytes("out/a.png") == read_file_bytes("scans/a.png")
+  })
+}
+
+test "a shape that's off its page fails it at the earliest such line, spared or not"
+    with scenarios {
+  first = each(
+    "spare oval p.png 8 0 4 4",
+    "outline p.png 3,12 0,8 9,9",
+    "spare outline p.png 9,0 8,4 12,4",
+  )
+  with_red_page(first + each("", "\nbox p.png 0 8 1 1"), () => {
+    write_file("scans/q.png", red_page(16))
+    run = run_command("recipe scans out")
+    expect run.exit_code == 1
+    expect run.stderr
+      == "recolor: couldn't finish p.png: recipe line 4: that's outside the page, which is 8 by 8\n"
+    expect read_file_bytes("out/p.png") is none and read_file_bytes("out/q.png") == red_page(16)
+  })
+}
+
+test "a shape may miss its page, if the box around it doesn't" with scenarios {
+  with_red_page(each("oval p.png 7 7 20 20", "outline p.png 20,0 20,20 0,20"), () => {
+    expect report_of_run().lines()[0] == "p.png: 0 pixels changed"
+  })
+}

@@ -10,12 +10,12 @@ import ./plain
 import ./plan { Plan }
 import ./proofs/ones { ones_below }
 import ./recipe { PageShape }
-import ./stencil { Stencil, is_traced }
+import ./stencil { Stencil, is_covered }
 import ./wide { lanes }
 
 part proofs/patches
 
-// Every similar pixel outside the shapes is in some patch, and the patches count each just once.
+// Every similar pixel that no shape covers is in some patch, and the patches count each just once.
 pub spec fn are_reported(
   rows: [List<Pixel>],
   shapes: [PageShape],
@@ -30,7 +30,7 @@ pub spec fn are_reported(
 }
 
 spec fn missed_in(row: [Pixel], y: Int, shapes: [PageShape], plan: Plan) -> [Bool] {
-  range_list(0, row.size).map(x => plain.is_similar(row[x], plan) and not is_traced(shapes, x, y))
+  range_list(0, row.size).map(x => plain.is_similar(row[x], plan) and not is_covered(shapes, x, y))
 }
 
 spec fn is_missed(rows: [List<Pixel>], x: Size, y: Size, shapes: [PageShape], plan: Plan) -> Bool {
@@ -125,7 +125,7 @@ fn Finder.count_row(edit self, pixels: [Pixel], y: Size, stencil: Stencil, engin
     if flag { @counts[x / cell_size] > 0 }
   }
 
-  spans = stencil.traced_spans(y, @width)
+  spans = stencil.covered_spans(y, @width)
   var start: Size = 0
   for i, span in spans {
     // The pixels as far as the end of the last span have been counted.

@@ -19,7 +19,7 @@ pub data Recipe {
 
 pub type Dab = written(line_number: Size, Color) | picked(Spot)
 pub data Spot { line_number: Size, page: Text, x: Size, y: Size }
-pub data PageShape { line_number: Size, page: Text, shape: Shape }
+pub data PageShape { line_number: Size, page: Text, shape: Shape, is_spared: Bool = false }
 
 pub fn Dab.line_number(self) -> Size {
   match self {
@@ -75,9 +75,16 @@ table Keyword | word: Str   | operands: Str {
   box         | "box"       | "PAGE X Y WIDTH HEIGHT, in whole pixels, with a width and height of at least 1"
   oval        | "oval"      | "PAGE X Y WIDTH HEIGHT, in whole pixels up to {max_coordinate}, with a width and height of at least 1"
   outline     | "outline"   | "PAGE X,Y X,Y X,Y ..., with at least three corners that aren't on one straight line"
+  spare       | "spare"     | "a box, an oval or an outline, as in `spare box PAGE X Y WIDTH HEIGHT`"
   swap        | "swap"      | "nothing more"
   tolerance   | "tolerance" | "a number from 1 to {max_tolerance}"
   speck       | "speck"     | "a number of pixels"
+}
+
+fn Keyword.of(word: Str) -> Keyword? { Keyword.all.first_where(known => known.word == word) }
+
+fn Keyword.misused_at(self, line_number: Size) -> Mistake {
+  Mistake { line_number, message: "`{@word}` takes {@operands}" }
 }
 
 pub fn parse(text: Str) -> Recipe {
@@ -86,15 +93,16 @@ pub fn parse(text: Str) -> Recipe {
   var recipe = Recipe {}
   for index, whole_line in text.trim_prefix("\u{feff}").lines() {
     (line, _comment) = whole_line.cut_text("//")
-    word = line.words().first() else continue
+    if line.is_blank() { continue }
+    (word, operands) = cut_first_word(line)
     line_number = index + 1
-    keyword = Keyword.all.first_where(known => known.word == word) else {
+    keyword = Keyword.of(word) else {
       words = Keyword.all.map(known => known.word).join(", ")
       fail Mistake { line_number, message: "`{word}` isn't one of {words}" }
     }
 
-    recipe.add(keyword, line.trim().trim_prefix(word).trim(), line_number) catch Malformed(_) {
-      fail Mistake { line_number, message: "`{word}` takes {keyword.operands}" }
+    recipe.add(keyword, operands, line_number) catch Malformed(_) {
+      fail keyword.misused_at(line_number)
     }
   }
 
@@ -109,6 +117,11 @@ pub fn parse(text: Str) -> Recipe {
   recipe
 }
 
+fn cut_first_word(text: Str) -> (Str, Str) {
+  word = text.words().first() else ""
+  (word, text.trim().trim_prefix(word).trim())
+}
+
 // The operands aren't the ones that their keyword takes.
 type Malformed {}
 
@@ -117,18 +130,38 @@ fn Recipe.add(edit self, keyword: Keyword, operands: Str, line_number: Size) {
     :old_color => @old_dabs.push(parse_dab(operands, line_number))
     :new_color => @new_dabs.push(parse_dab(operands, line_number))
     :protect => @protected.push(parse_dab(operands, line_number))
-    :box => @add_shape(parse_box(operands), line_number)
-    :oval => @add_shape(parse_oval(operands), line_number)
-    :outline => @add_shape(parse_outline(operands, line_number), line_number)
+    :box | :oval | :outline => @add_shape(keyword, operands, line_number, is_spared: false)
+    :spare => @add_spared(operands, line_number)
     :swap => if operands.is_empty() { @is_swap = true } else { fail Malformed {} }
     :tolerance => @tolerance = Tolerance.of(parse_number(operands)) else fail Malformed {}
     :speck => @speck_size = parse_number(operands)
   }
 }
 
-fn Recipe.add_shape(edit self, take parsed: (Str, Shape), line_number: Size) {
-  (page, shape) = take parsed
-  @shapes.push(PageShape { line_number, page, shape })
+fn Recipe.add_spared(edit self, shape_line: Str, line_number: Size) {
+  (word, operands) = cut_first_word(shape_line)
+  keyword = Keyword.of(word) else fail Malformed {}
+  if keyword is not :box | :oval | :outline { fail Malformed {} }
+  @add_shape(keyword, operands, line_number, is_spared: true) catch Malformed(_) {
+    fail keyword.misused_at(line_number)
+  }
+}
+
+fn Recipe.add_shape(
+  edit self,
+  keyword: Keyword,
+  operands: Str,
+  line_number: Size,
+  is_spared: Bool,
+) {
+  (page, shape) = match keyword {
+    :box => parse_box(operands)
+    :oval => parse_oval(operands)
+    :outline => parse_outline(operands, line_number)
+    else => panic("the keyword is a shape's")
+  }
+
+  @shapes.push(PageShape { line_number, page, shape, is_spared })
 }
 
 fn parse_dab(operands: Str, line_number: Size) -> Dab {

@@ -64,6 +64,13 @@ test "a wrong line is refused by its number" {
     "outline 0,0 8,0 0,8",
     "outline a.png 0,0 8,0",
     "outline a.png 0,0 4,2 8,4 4,2",
+    "spare",
+    "spare // box a.png 1 2 3 4",
+    "spare a.png 0 0 4 4",
+    "spare old red",
+    "spare swap",
+    "spare spare box a.png 1 2 3 4",
+    "sparebox a.png 1 2 3 4",
     "swap red",
     "tolerance 0",
     "tolerance 45",
@@ -105,10 +112,26 @@ test "an outline's page may have spaces, digits and commas in its name" {
     and read.corners.map(at => "{at.x},{at.y}").join(" ") == "0,0 40000,0 40000,0 0,40000"
 }
 
+fn mistake_in(line: Str) -> Text {
+  _ = parse(colors_only + line) catch e { return "{e}" }
+  panic("the line is sound")
+}
+
 test "a wrong corner is named, wherever it is" {
   word =
     each("8", "8,", ",8", "1,2,3", "-1,2", "1,+2", "1.5,2", "1_0,2", "1;2", "40001,0", "0,65536")
   corners = each("{word} 0,0 8,0 0,8", "0,0 {word} 8,0 8,8 0,8", "0,0 8,0 0,8 {word}")
-  message = "{parse(colors_only + "outline a.png " + corners).shapes.size}" catch e { "{e}" }
-  expect message.starts_with("recipe line 3: `{word}` isn't a corner")
+  expect mistake_in("outline a.png {corners}").starts_with("recipe line 3: `{word}` isn't a corner")
+}
+
+test "any shape can be spared" {
+  line =
+    each("  box spare 1.png 1 2 3 4  // missed?", "oval a.png 1 2 3 4", "outline a.png 0,0 8,0 0,8")
+  expect parse(colors_only + "spare " + line).shapes
+    == [PageShape { ..parse(colors_only + line).shapes[0], is_spared: true }]
+}
+
+test "a wrong shape gets the same reason if it's spared" {
+  line = each("box a.png 1 2 0 4", "oval", "outline a.png 0,0 8,0", "outline a.png 0,0 8,0 0, 8")
+  expect mistake_in("spare " + line) == mistake_in(line)
 }

@@ -38,3 +38,31 @@ pub fn merged(take spans: List<Span>, width: Size) -> List<Span> {
   for span in spans { add_span(edit apart, span.start, min(span.end, width)) }
   apart
 }
+
+// Returns the pixels of `spans` that aren't in `holes`.
+pub fn without(spans: [Span], holes: [Span], width: Size) -> List<Span> {
+  proved require are_apart(spans, width)
+  claim every x in 0..width {
+    is_spanned(result, x) == (is_spanned(spans, x) and not is_spanned(holes, x))
+  }
+
+  claim are_apart(result, width)
+
+  gaps(merged(gaps(spans, width) + holes, width), width)
+}
+
+// Returns the rest of the row.
+fn gaps(spans: [Span], width: Size) -> List<Span> {
+  proved require are_apart(spans, width)
+  claim every x in 0..width { is_spanned(result, x) == not is_spanned(spans, x) }
+  claim are_apart(result, width)
+
+  var found = List<Span>(), start: Size = 0
+  for span in spans {
+    if start < span.start { found.push(Span { start, end: span.start }) }
+    start = span.end
+  }
+
+  if start < width { found.push(Span { start, end: width }) }
+  found
+}

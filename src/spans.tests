@@ -13,3 +13,13 @@ test "merged spans have each pixel once, in order" (pairs: List<(Column, Column)
   expect columns_of(merged(spans, width))
     == Set.of(columns_of(spans)).keys().filter(x => x < width).sorted()
 }
+
+test "holes take out just their own pixels" (
+  pairs: List<(Column, Column)>,
+  hole_pairs: List<(Column, Column)>,
+  width: Column,
+) {
+  (spans, holes) = (merged(spans_of(pairs), width), spans_of(hole_pairs))
+  expect columns_of(without(spans, holes, width))
+    == columns_of(spans).filter(x => not columns_of(holes).has(x))
+}

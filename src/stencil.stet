@@ -1,28 +1,68 @@
-// Says which parts of each row a page's shapes cover.
+// Says which parts of each row a page's shapes cover. A shape that isn't spared is traced.
 import ./recipe { PageShape }
 import ./shape { Shape }
-import ./spans { Span, are_apart, is_spanned, merged }
+import ./spans { Span, are_apart, is_spanned, merged, without }
 
 pub spec fn is_traced(shapes: [PageShape], x: Int, y: Int) -> Bool {
-  any placed in shapes { placed.shape.covers(x, y) }
+  any placed in shapes { not placed.is_spared and placed.shape.covers(x, y) }
 }
 
-pub type Stencil { traced: List<Shape>, pub readonly shapes: ProofOnly<List<PageShape>> }
+pub spec fn is_spared(shapes: [PageShape], x: Int, y: Int) -> Bool {
+  any placed in shapes { placed.is_spared and placed.shape.covers(x, y) }
+}
+
+// Whether a pixel is to be recolored.
+pub spec fn is_open(shapes: [PageShape], x: Int, y: Int) -> Bool {
+  is_traced(shapes, x, y) and not is_spared(shapes, x, y)
+}
+
+// Whether a pixel is left out of the patches.
+pub spec fn is_covered(shapes: [PageShape], x: Int, y: Int) -> Bool {
+  is_traced(shapes, x, y) or is_spared(shapes, x, y)
+}
+
+pub type Stencil {
+  traced: List<Shape>,
+  spared: List<Shape>,
+  pub readonly shapes: ProofOnly<List<PageShape>>,
+}
 
 pub fn Stencil.new(shapes: [PageShape]) -> Stencil {
   claim result.shapes == shapes
 
-  // From left to right, most spans join as they're added, which leaves few to sort in each row.
-  var traced = shapes.map(placed => placed.shape)
-  traced.sort_by_int(shape => shape.bounds().left)
-  Stencil { traced, shapes: proof_only(shapes) }
+  Stencil {
+    traced: layer_of(shapes, is_spared: false),
+    spared: layer_of(shapes, is_spared: true),
+    shapes: proof_only(shapes),
+  }
 }
 
-pub fn Stencil.traced_spans(self, y: Size, width: Size) -> List<Span> {
-  claim every x in 0..width { is_spanned(result, x) == is_traced(@shapes, x, y) }
+pub fn Stencil.open_spans(self, y: Size, width: Size) -> List<Span> {
+  claim every x in 0..width { is_spanned(result, x) == is_open(@shapes, x, y) }
   claim are_apart(result, width)
 
+  (traced, spared) = (merged(spans_of(@traced, y), width), spans_of(@spared, y))
+  if spared.is_empty() { traced } else { without(traced, spared, width) }
+}
+
+pub fn Stencil.covered_spans(self, y: Size, width: Size) -> List<Span> {
+  claim every x in 0..width { is_spanned(result, x) == is_covered(@shapes, x, y) }
+  claim are_apart(result, width)
+
+  merged(spans_of(@traced, y) + spans_of(@spared, y), width)
+}
+
+fn layer_of(shapes: [PageShape], is_spared: Bool) -> List<Shape> {
+  var layer =
+    shapes.filter_map(placed => if placed.is_spared == is_spared { placed.shape } else { none })
+
+  // From left to right, most spans join as they're added, which leaves few to sort in each row.
+  layer.sort_by_int(shape => shape.bounds().left)
+  layer
+}
+
+fn spans_of(layer: [Shape], y: Size) -> List<Span> {
   var found = List<Span>()
-  for shape in @traced { shape.add_spans(y, edit found) }
-  merged(found, width)
+  for shape in layer { shape.add_spans(y, edit found) }
+  found
 }

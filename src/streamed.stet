@@ -101,22 +101,30 @@ spec fn is_recolored(band: Bands, y: Int, shapes: [PageShape], engine: Engine) -
     and fits(band.row_now(y), band.channels())
 }
 
-// Checks a scan that has no shapes, and finds its patches.
-pub fn survey<E>(source: fn(Size, edit [u8]) -> Size fails E, engine: Engine) -> Summary {
+// Checks a scan that has nothing to recolor, and finds its patches.
+pub fn survey<E>(
+  source: fn(Size, edit [u8]) -> Size fails E,
+  shapes: [PageShape],
+  engine: Engine,
+) -> Summary {
+  proved require every placed in shapes { placed.is_spared }
   claim if succeeds {
     result.changed_count == 0
       and any Bands.next(scan, _) returned false {
         scan.is_sound()
           and scan.is_finished()
-          and patches.are_reported(scan.scanned, [], engine.plan, result.missed)
+          and patches.are_reported(scan.scanned, shapes, engine.plan, result.missed)
       }
   }
 
   var band = Bands.open(source), finder = Finder(band.header.width, band.header.height)
+  stencil = stencil_on_page(shapes, band.header.width, band.header.height)
   while band.next(source) {
-    invariant band.is_sound() and finder.is_right([], engine.plan) and finder.seen == band.scanned
+    invariant band.is_sound()
+      and finder.is_right(shapes, engine.plan)
+      and finder.seen == band.scanned
 
-    survey_band(band, Stencil([]), engine, edit finder)
+    survey_band(band, stencil, engine, edit finder)
     band.release()
   }
 

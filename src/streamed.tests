@@ -1,5 +1,5 @@
 import random
-import ./drawing { boxed }
+import ./drawing { boxed, sparing }
 import ./palette { red, yellow }
 import ./picture { Rect }
 import ./plan { Palette, Plan }
@@ -54,8 +54,12 @@ test "details are passed on, from before the pixels and after" {
 
 test "a survey finds the same patches" (width: Side, height: Side, seed: u64) {
   file = any_scan(width, height, false, seed).file()
-  expect survey((at, edit into) => read_from(file, at, edit into), Engine(:simd, wide_plan()))
-    == page.recolor(file, [], Engine(:plain, wide_plan())).1
+  spared = sparing(each([], [Rect { left: width / 2, top: 0, right: 40, bottom: 20 }]))
+  expect survey(
+    (at, edit into) => read_from(file, at, edit into),
+    spared,
+    Engine(:simd, wide_plan()),
+  ) == page.recolor(file, spared, Engine(:plain, wide_plan())).1
 }
 
 test "an excerpt has the same rows" (height: Side, lines: List<Side>, seed: u64) {

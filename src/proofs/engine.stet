@@ -9,7 +9,7 @@ proof fn changes_in_gap(
   y: Int,
   shapes: [PageShape],
 ) {
-  require 0 <= start <= end <= row.size, every x in start..end { not is_traced(shapes, x, y) }
+  require 0 <= start <= end <= row.size, every x in start..end { not is_open(shapes, x, y) }
   claim engine.changes_before(end, row, y, shapes) == engine.changes_before(start, row, y, shapes)
 }
 
@@ -21,7 +21,7 @@ proof fn changes_in_span(
   y: Int,
   shapes: [PageShape],
 ) {
-  require 0 <= start <= end <= row.size, every x in start..end { is_traced(shapes, x, y) }
+  require 0 <= start <= end <= row.size, every x in start..end { is_open(shapes, x, y) }
   claim engine.changes_before(end, row, y, shapes)
     == engine.changes_before(start, row, y, shapes)
       + plain.change_count(row[start..end], engine.plan)
