@@ -5,7 +5,7 @@ import io
 import queue { Queue }
 import system
 import tasks
-import ./engine { Engine }
+import ./engine { Engine, Tally }
 import ./page { Summary }
 import ./recipe { PageShape }
 import ./scans { OpenScan, likely_size, read_scan }
@@ -119,25 +119,25 @@ fn stream_page(
   end_turn: fn(),
 ) -> Summary {
   // A page is saved as a copy of its scan just when no pixel has changed.
-  claim if succeeds { (result.changed_count == 0) == (save_copy returned _) }
+  claim if succeeds { (result.tally.changed == 0) == (save_copy returned _) }
   claim if succeeds { io.save_with returned _ }
   claim if succeeds {
     (any streamed.survey(_, _, _) returned summary { result == summary })
       or any streamed.recolor(_, _, _, _) returned summary { result == summary }
   }
 
-  var summary = Summary { changed_count: 0, missed: [] }
+  var summary = Summary { tally: Tally {}, missed: [] }
   if shapes.all(placed => placed.is_spared) {
     summary = streamed.survey((at, edit into) => scan.file.read_at(at, edit into), shapes, engine)
   } else {
     save(scan, out, end_turn, add => {
       summary =
         streamed.recolor((at, edit into) => scan.file.read_at(at, edit into), shapes, engine, add)
-      if summary.changed_count == 0 { fail Unchanged {} }
+      if summary.tally.changed == 0 { fail Unchanged {} }
     }) catch Unchanged(_) {}
   }
 
-  if summary.changed_count == 0 { save_copy(scan, out, end_turn) }
+  if summary.tally.changed == 0 { save_copy(scan, out, end_turn) }
   summary
 }
 

@@ -5,8 +5,8 @@ import ./picture { Picture }
 import ./plain
 import ./plan { Plan }
 import ./recipe { PageShape }
-import ./spans { is_spanned }
-import ./stencil { Stencil, is_open }
+import ./spans { Span, are_apart, is_spanned, without }
+import ./stencil { Stencil, is_open, without_spares }
 
 part proofs/engine
 
@@ -22,16 +22,33 @@ pub fn Engine.new(version: Version, plan: Plan) -> Engine {
   Engine { plan, kernel: if version is :plain { none } else { Kernel(plan) } }
 }
 
-// Returns the number of pixels that changed.
-pub fn Engine.recolor_page(self, edit page: Picture, stencil: Stencil) -> Size {
+// How many pixels changed, and how many more would have with no spared places.
+pub data Tally { changed: Size = 0, spared: Size = 0 }
+
+pub fn Tally.add(edit self, other: Tally) {
+  @changed += other.changed
+  @spared += other.spared
+}
+
+pub fn Engine.recolor_page(self, edit page: Picture, stencil: Stencil) -> Tally {
   claim page.width == old page.width and @is_page_right(old page.rows, page.rows, stencil.shapes)
-  claim result == @change_count(old page.rows, stencil.shapes)
-  claim (result == 0) == (page.rows == old page.rows)
+  claim @is_tally_right(result, old page.rows, stencil.shapes)
+  claim (result.changed == 0) == (page.rows == old page.rows)
 
-  var changed_count: Size = 0
-  for y in 0..page.rows.size { changed_count += @recolor_row(edit page.rows[y], y, stencil) }
+  var tally = Tally {}
+  for y in 0..page.rows.size { tally.add(@recolor_row(edit page.rows[y], y, stencil)) }
 
-  changed_count
+  tally
+}
+
+pub spec fn Engine.is_tally_right(
+  self,
+  tally: Tally,
+  rows: [List<Pixel>],
+  shapes: [PageShape],
+) -> Bool {
+  tally.changed == @change_count(rows, shapes)
+    and tally.changed + tally.spared == @change_count(rows, without_spares(shapes))
 }
 
 pub spec fn Engine.is_page_right(
@@ -47,14 +64,18 @@ pub spec fn Engine.is_page_right(
 // The number of pixels that recoloring changes.
 pub spec fn Engine.change_count(self, rows: [List<Pixel>], shapes: [PageShape]) -> Int {
   last = rows.last() else return 0
-  @change_count(rows[..rows.size - 1], shapes)
-    + @changes_before(last.size, last, rows.size - 1, shapes)
+  @change_count(rows[..rows.size - 1], shapes) + @changes_in_row(last, rows.size - 1, shapes)
 }
 
-spec fn Engine.changes_before(self, end: Int, row: [Pixel], y: Int, shapes: [PageShape]) -> Int {
+spec fn Engine.changes_in_row(self, row: [Pixel], y: Int, shapes: [PageShape]) -> Int {
+  @changes_before(row.size, row, range_list(0, row.size).map(x => is_open(shapes, x, y)))
+}
+
+// It only counts the pixels whose flags are set.
+spec fn Engine.changes_before(self, end: Int, row: [Pixel], flags: [Bool]) -> Int {
   pixel = row.get(end - 1) else return 0
-  @changes_before(end - 1, row, y, shapes)
-    + Int(is_open(shapes, end - 1, y) and plain.recolored(pixel, @plan) != pixel)
+  @changes_before(end - 1, row, flags)
+    + Int(flags.get(end - 1) == true and plain.recolored(pixel, @plan) != pixel)
 }
 
 // Neither version changes a pixel that's spared or outside the shapes, and both recolor each other
@@ -75,20 +96,38 @@ pub spec fn Engine.is_row_right(
   }
 }
 
-// Returns the number of pixels that changed.
-pub fn Engine.recolor_row(self, edit row: [Pixel], y: Size, stencil: Stencil) -> Size {
+pub fn Engine.recolor_row(self, edit row: [Pixel], y: Size, stencil: Stencil) -> Tally {
   claim @is_row_right(old row, row, y, stencil.shapes)
-  claim result == @changes_before(row.size, old row, y, stencil.shapes)
+  claim result.changed == @changes_in_row(old row, y, stencil.shapes)
+  claim result.changed + result.spared
+    == @changes_in_row(old row, y, without_spares(stencil.shapes))
+  claim (result.changed == 0) == (row == old row)
+
+  traced = stencil.traced_spans(y, row.size)
+  open = without(traced, stencil.spared_spans(y), row.size)
+  if open == traced { return Tally { changed: @recolor_spans(edit row, open) } }
+
+  var trial = copy row
+  with_no_spares = @recolor_spans(edit trial, traced)
+  changed = @recolor_spans(edit row, open)
+  Tally { changed, spared: with_no_spares - changed }
+}
+
+// Returns the number of pixels that changed.
+fn Engine.recolor_spans(self, edit row: [Pixel], spans: [Span]) -> Size {
+  spec flags = flags_of(spans, (old row).size)
+  proved require are_apart(spans, row.size)
+  claim @are_recolored(old row, row, flags)
+  claim result == @changes_before(row.size, old row, flags)
   claim (result == 0) == (row == old row) by {
-    no_changes_before(self, row.size, old row, row, y, stencil.shapes)
+    no_changes_before(self, row.size, old row, row, flags)
   }
 
-  spans = stencil.open_spans(y, row.size)
   var changed_count: Size = 0
   for i, span in spans {
     spec done = if i == 0 { 0 } else { spans[i - 1].end }
 
-    invariant changed_count == @changes_before(done, old row, y, stencil.shapes)
+    invariant changed_count == @changes_before(done, old row, flags)
     invariant every x in 0..row.size {
       if is_spanned(spans[..i], x) {
         row[x] == plain.recolored((old row)[x], @plan)
@@ -98,8 +137,8 @@ pub fn Engine.recolor_row(self, edit row: [Pixel], y: Size, stencil: Stencil) ->
     }
 
     prove row[span.start..span.end] == (old row)[span.start..span.end]
-    proof changes_in_gap(self, done, span.start, old row, y, stencil.shapes)
-    proof changes_in_span(self, span.start, span.end, old row, y, stencil.shapes)
+    proof changes_in_gap(self, done, span.start, old row, flags)
+    proof changes_in_span(self, span.start, span.end, old row, flags)
     changed_count += match @kernel {
       some(kernel) => kernel.recolor(edit row[span.start..span.end])
       none => plain.recolor(edit row[span.start..span.end], @plan)

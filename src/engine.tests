@@ -13,7 +13,8 @@ test "a swap isn't undone where two boxes overlap" {
     Rect { left: 2, top: 1, right: 99, bottom: 99 },
     Rect { left: 1, top: 0, right: 4, bottom: 2 },
   ]
-  expect Engine(each(Version.all), swap_plan()).recolor_page(edit page, Stencil(boxed(boxes))) == 12
+  expect Engine(each(Version.all), swap_plan()).recolor_page(edit page, Stencil(boxed(boxes)))
+    == Tally { changed: 12 }
   expect page == drawn(["rryrry", "rryryr", "ryyryr"])
 }
 
@@ -43,6 +44,15 @@ test "a spared pixel goes neither way in a swap, whichever line comes first" {
   traced = boxed([Rect { left: 0, top: 0, right: 5, bottom: 2 }])
   spared = sparing([Rect { left: 1, top: 1, right: 3, bottom: 9 }])
   stencil = Stencil(each(traced + spared, spared + traced, traced + spared + traced))
-  _ = Engine(each(Version.all), swap_plan()).recolor_page(edit page, stencil)
+  expect Engine(each(Version.all), swap_plan()).recolor_page(edit page, stencil)
+    == Tally { changed: 8, spared: 2 }
   expect page == drawn(["yryryy", "yyrryy"])
+}
+
+test "a spared pixel is only counted if it would have changed" {
+  var page = drawn(["r#rbrr"])
+  traced = boxed([Rect { left: 0, top: 0, right: 4, bottom: 1 }])
+  stencil = Stencil(traced + sparing([Rect { left: 1, top: 0, right: 6, bottom: 1 }]))
+  expect Engine(each(Version.all), swap_plan()).recolor_page(edit page, stencil)
+    == Tally { changed: 1, spared: 1 }
 }

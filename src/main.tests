@@ -395,3 +395,12 @@ test "a shape may miss its page, if the box around it doesn't" with scenarios {
     expect report_of_run().lines()[0] == "p.png: 0 pixels changed"
   })
 }
+
+test "a spared place holds in any order of lines, and is counted once" with scenarios {
+  (spare, box) = ("spare outline p.png 0,0 8,0 0,8\n", "box p.png 0 0 4 8\n")
+  with_red_page(each(spare + box, box + spare, spare + box + spare, box + spare + box), () => {
+    expect report_of_run()
+      == "p.png: 6 pixels changed, 26 spared\n  box p.png 0 0 8 8  // missed? 22 similar pixels"
+    expect picture_at("out/p.png") == gold_where((x, y) => x < 4 and x + y > 7)
+  })
+}

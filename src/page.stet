@@ -1,13 +1,13 @@
 // Turns one scan's file into a new page's, and says what happened to it.
 import ./color { Pixel }
-import ./engine { Engine }
+import ./engine { Engine, Tally }
 import ./patch_set { Patch }
 import ./patches
 import ./png/png
 import ./recipe { Mistake, PageShape, box_line }
 import ./stencil { Stencil }
 
-pub data Summary { changed_count: Size, missed: List<Patch> }
+pub data Summary { tally: Tally, missed: List<Patch> }
 
 pub spec fn Summary.describes(
   self,
@@ -15,7 +15,7 @@ pub spec fn Summary.describes(
   shapes: [PageShape],
   engine: Engine,
 ) -> Bool {
-  @changed_count == engine.change_count(scan, shapes)
+  engine.is_tally_right(@tally, scan, shapes)
     and patches.are_reported(scan, shapes, engine.plan, @missed)
 }
 
@@ -35,18 +35,18 @@ pub fn recolor(take file: List<u8>, shapes: [PageShape], engine: Engine) -> (Lis
     }
   }
 
-  claim if succeeds and result.1.changed_count > 0 {
+  claim if succeeds and result.1.tally.changed > 0 {
     any png.Scan.encode(_) returned bytes { result.0 == bytes }
   }
 
   // A page with no changes is an exact copy of its scan.
-  claim if succeeds and result.1.changed_count == 0 { result.0 == old file }
+  claim if succeeds and result.1.tally.changed == 0 { result.0 == old file }
 
   var scan = png.decode(file)
   stencil = stencil_on_page(shapes, scan.picture.width, scan.picture.height())
   missed = patches.find(scan.picture, stencil, engine)
-  changed_count = engine.recolor_page(edit scan.picture, stencil)
-  (if changed_count == 0 { file } else { scan.encode() }, Summary { changed_count, missed })
+  tally = engine.recolor_page(edit scan.picture, stencil)
+  (if tally.changed == 0 { file } else { scan.encode() }, Summary { tally, missed })
 }
 
 pub fn stencil_on_page(shapes: [PageShape], width: Size, height: Size) -> Stencil {
@@ -67,7 +67,9 @@ pub fn stencil_on_page(shapes: [PageShape], width: Size, height: Size) -> Stenci
 
 // Each patch's line can be pasted into the recipe as it is.
 pub fn Summary.report(self, name: Str, speck_size: Size) -> List<Text> {
-  var lines: List<Text> = ["{name}: {@changed_count.with_noun("pixel", "pixels")} changed"]
+  var heading = "{name}: {@tally.changed.with_noun("pixel", "pixels")} changed"
+  if @tally.spared > 0 { heading += ", {@tally.spared.with_commas()} spared" }
+  var lines: List<Text> = [heading]
   for patch in @missed.filter(patch => patch.pixel_count > speck_size) {
     size = patch.pixel_count.with_noun("similar pixel", "similar pixels")
     lines.push("  {box_line(name, patch.bounds)}  // missed? {size}")

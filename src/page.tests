@@ -25,9 +25,20 @@ test "a new page is recolored in its box, and the rest is pointed out" {
 
 test "a page with none of the color in its box is copied" {
   scan = png_of(drawn(["b#y"]))
-  expect recolor_in(scan, 0, 99) == (scan, Summary { changed_count: 0, missed: [] })
+  expect recolor_in(scan, 0, 99) == (scan, Summary { tally: Tally {}, missed: [] })
 }
 
 test "a box that's wholly off its page is a mistake" {
   expect recolor_in(png_of(drawn(["rrr"])), 3, 5) fails Mistake { line_number: 3, .. }
+}
+
+test "spared pixels are only mentioned if there are some" {
+  (changed, spared, heading) = each(
+    (15_485, 0, "15,485 pixels changed"),
+    (1, 1, "1 pixel changed, 1 spared"),
+    (0, 1_234_567, "0 pixels changed, 1,234,567 spared"),
+  )
+
+  expect Summary { tally: Tally { changed, spared }, missed: [] }.report("a.png", 0)
+    == ["a.png: {heading}"]
 }

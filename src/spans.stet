@@ -48,6 +48,7 @@ pub fn without(spans: [Span], holes: [Span], width: Size) -> List<Span> {
 
   claim are_apart(result, width)
 
+  if holes.is_empty() { return spans }
   gaps(merged(gaps(spans, width) + holes, width), width)
 }
 

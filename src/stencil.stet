@@ -1,7 +1,7 @@
 // Says which parts of each row a page's shapes cover. A shape that isn't spared is traced.
 import ./recipe { PageShape }
 import ./shape { Shape }
-import ./spans { Span, are_apart, is_spanned, merged, without }
+import ./spans { Span, are_apart, is_spanned, merged }
 
 pub spec fn is_traced(shapes: [PageShape], x: Int, y: Int) -> Bool {
   any placed in shapes { not placed.is_spared and placed.shape.covers(x, y) }
@@ -21,6 +21,10 @@ pub spec fn is_covered(shapes: [PageShape], x: Int, y: Int) -> Bool {
   is_traced(shapes, x, y) or is_spared(shapes, x, y)
 }
 
+pub spec fn without_spares(shapes: [PageShape]) -> [PageShape] {
+  shapes.filter(placed => not placed.is_spared)
+}
+
 pub type Stencil {
   traced: List<Shape>,
   spared: List<Shape>,
@@ -37,12 +41,18 @@ pub fn Stencil.new(shapes: [PageShape]) -> Stencil {
   }
 }
 
-pub fn Stencil.open_spans(self, y: Size, width: Size) -> List<Span> {
-  claim every x in 0..width { is_spanned(result, x) == is_open(@shapes, x, y) }
+pub fn Stencil.traced_spans(self, y: Size, width: Size) -> List<Span> {
+  claim every x in 0..width { is_spanned(result, x) == is_traced(@shapes, x, y) }
   claim are_apart(result, width)
 
-  (traced, spared) = (merged(spans_of(@traced, y), width), spans_of(@spared, y))
-  if spared.is_empty() { traced } else { without(traced, spared, width) }
+  merged(spans_of(@traced, y), width)
+}
+
+// These are in no order, and may overlap.
+pub fn Stencil.spared_spans(self, y: Size) -> List<Span> {
+  claim every x: Int { is_spanned(result, x) == is_spared(@shapes, x, y) }
+
+  spans_of(@spared, y)
 }
 
 pub fn Stencil.covered_spans(self, y: Size, width: Size) -> List<Span> {

@@ -2,7 +2,7 @@
 //
 // `source` fills a buffer from an offset in the scan, and `add` takes the new page's next bytes.
 import ./dabs { Excerpt }
-import ./engine { Engine }
+import ./engine { Engine, Tally }
 import ./page { Summary, stencil_on_page }
 import ./patches { Finder }
 import ./png/band_writer { BandWriter }
@@ -31,7 +31,7 @@ pub fn recolor<E>(
 
   var band = Bands.open(source)
   stencil = stencil_on_page(shapes, band.header.width, band.header.height)
-  var writer = BandWriter.start(band, add), changed_count: Size = 0
+  var writer = BandWriter.start(band, add), tally = Tally {}
   var finder = Finder(band.header.width, band.header.height)
   loop {
     invariant band.is_sound()
@@ -39,59 +39,53 @@ pub fn recolor<E>(
       and writer.knows_edits(band.bottom, band)
     invariant finder.is_right(shapes, engine.plan) and finder.seen == band.scanned
     invariant engine.is_page_right(band.scanned, writer.rows, shapes)
-    invariant changed_count == engine.change_count(band.scanned, shapes)
+    invariant engine.is_tally_right(tally, band.scanned, shapes)
 
     spec earlier = band
     has_rows = band.next(source)
     proof band_writer.keeps_up(writer, earlier, band)
     if not has_rows { break }
     survey_band(band, stencil, engine, edit finder)
-    changed_count += recolor_band(edit band, stencil, engine, edit writer)
+    recolor_band(edit band, stencil, engine, edit writer, edit tally)
     writer.write_band(band, add)
     band.release()
   }
 
   writer.finish(band, add)
-  Summary { changed_count, missed: finder.patches() }
+  Summary { tally, missed: finder.patches() }
 }
 
-// Returns the number of pixels that changed.
 fn recolor_band(
   edit band: Bands,
   stencil: Stencil,
   engine: Engine,
   edit writer: BandWriter,
-) -> Size {
+  edit tally: Tally,
+) {
   proved require band.is_sound()
     and band.is_unedited()
     and writer.has_reached(band.top, band)
     and writer.knows_edits(band.top, band)
+  proved require engine.is_tally_right(tally, band.scanned[..band.top], stencil.shapes)
   claim band.is_sound()
     and writer.has_reached(band.top, band)
     and writer.knows_edits(band.bottom, band)
   claim every y in band.top..band.bottom { is_recolored(band, y, stencil.shapes, engine) }
-  claim result
-    == engine.change_count(band.scanned, stencil.shapes)
-      - engine.change_count(band.scanned[..band.top], stencil.shapes)
+  claim engine.is_tally_right(tally, band.scanned, stencil.shapes)
 
-  var changed_count: Size = 0
   for y in band.top..band.bottom {
     invariant band.is_sound() and writer.has_reached(band.top, band) and writer.knows_edits(y, band)
     invariant every done in band.top..y { is_recolored(band, done, stencil.shapes, engine) }
     invariant every later in y..band.bottom { band.row_now(later) == band.scanned[later] }
-    invariant changed_count
-      == engine.change_count(band.scanned[..y], stencil.shapes)
-        - engine.change_count(band.scanned[..band.top], stencil.shapes)
+    invariant engine.is_tally_right(tally, band.scanned[..y], stencil.shapes)
 
     spec before = band
-    count = engine.recolor_row(edit band.row(y), y, stencil)
+    in_row = engine.recolor_row(edit band.row(y), y, stencil)
     proof bands.a_row_is_lent_alone(before, band, y)
     prove fits(band.scanned[y], band.channels())
-    if count > 0 { writer.note_edit(y) }
-    changed_count += count
+    if in_row.changed > 0 { writer.note_edit(y) }
+    tally.add(in_row)
   }
-
-  changed_count
 }
 
 spec fn is_recolored(band: Bands, y: Int, shapes: [PageShape], engine: Engine) -> Bool {
@@ -109,7 +103,7 @@ pub fn survey<E>(
 ) -> Summary {
   proved require every placed in shapes { placed.is_spared }
   claim if succeeds {
-    result.changed_count == 0
+    result.tally == Tally {}
       and any Bands.next(scan, _) returned false {
         scan.is_sound()
           and scan.is_finished()
@@ -128,7 +122,7 @@ pub fn survey<E>(
     band.release()
   }
 
-  Summary { changed_count: 0, missed: finder.patches() }
+  Summary { tally: Tally {}, missed: finder.patches() }
 }
 
 fn survey_band(band: Bands, stencil: Stencil, engine: Engine, edit finder: Finder) {

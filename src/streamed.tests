@@ -10,8 +10,8 @@ fn wide_plan() -> Plan {
   Plan(Palette { old_dabs: [red], new_dabs: [yellow], tolerance: 44, is_swap: true })
 }
 
-fn expect_same_as_whole(file: [u8], rects: [Rect]) {
-  boxes = boxed(rects)
+fn expect_same_as_whole(file: [u8], rects: [Rect], spared: [Rect] = []) {
+  boxes = boxed(rects) + sparing(spared)
   (expected, summary) = page.recolor(file, boxes, Engine(:plain, wide_plan()))
   var written = List<u8>()
   expect recolor(
@@ -30,12 +30,16 @@ test "makes the page and the report that reading it whole does" (
   seed: u64,
 ) {
   var rng = random.new(seed)
-  rects = List.filled_by(rng.below(4), _ => {
+  rects = any_rects(width, height, edit rng)
+  spared = any_rects(width, height, edit rng)
+  expect_same_as_whole(any_scan(width, height, has_alpha, seed).file(), rects, spared)
+}
+
+fn any_rects(width: Side, height: Side, edit rng: random.Rng) -> List<Rect> {
+  List.filled_by(rng.below(4), _ => {
     (left, top) = (rng.below(width), rng.below(height))
     Rect { left, top, right: left + 1 + rng.below(40), bottom: top + 1 + rng.below(20) }
   })
-
-  expect_same_as_whole(any_scan(width, height, has_alpha, seed).file(), rects)
 }
 
 test "a large page is copied between its boxes, which may end with a band" {

@@ -1,30 +1,27 @@
 // How a row's count of changes adds up over its spans and the gaps between them.
 part of engine
 
-proof fn changes_in_gap(
-  engine: Engine,
-  start: Int,
-  end: Int,
-  row: [Pixel],
-  y: Int,
-  shapes: [PageShape],
-) {
-  require 0 <= start <= end <= row.size, every x in start..end { not is_open(shapes, x, y) }
-  claim engine.changes_before(end, row, y, shapes) == engine.changes_before(start, row, y, shapes)
+spec fn flags_of(spans: [Span], width: Size) -> [Bool] {
+  range_list(0, width).map(x => is_spanned(spans, x))
 }
 
-proof fn changes_in_span(
-  engine: Engine,
-  start: Int,
-  end: Int,
-  row: [Pixel],
-  y: Int,
-  shapes: [PageShape],
-) {
-  require 0 <= start <= end <= row.size, every x in start..end { is_open(shapes, x, y) }
-  claim engine.changes_before(end, row, y, shapes)
-    == engine.changes_before(start, row, y, shapes)
-      + plain.change_count(row[start..end], engine.plan)
+spec fn Engine.are_recolored(self, before: [Pixel], after: [Pixel], flags: [Bool]) -> Bool {
+  after.size == before.size and flags.size == before.size and every x in 0..before.size {
+    after[x] == if flags[x] { plain.recolored(before[x], @plan) } else { before[x] }
+  }
+}
+
+proof fn changes_in_gap(engine: Engine, start: Int, end: Int, row: [Pixel], flags: [Bool]) {
+  require 0 <= start <= end <= row.size, flags.size == row.size
+  require every x in start..end { not flags[x] }
+  claim engine.changes_before(end, row, flags) == engine.changes_before(start, row, flags)
+}
+
+proof fn changes_in_span(engine: Engine, start: Int, end: Int, row: [Pixel], flags: [Bool]) {
+  require 0 <= start <= end <= row.size, flags.size == row.size
+  require every x in start..end { flags[x] }
+  claim engine.changes_before(end, row, flags)
+    == engine.changes_before(start, row, flags) + plain.change_count(row[start..end], engine.plan)
 }
 
 proof fn no_changes_before(
@@ -32,13 +29,12 @@ proof fn no_changes_before(
   end: Int,
   before: [Pixel],
   after: [Pixel],
-  y: Int,
-  shapes: [PageShape],
+  flags: [Bool],
 ) {
-  require 0 <= end <= before.size, engine.is_row_right(before, after, y, shapes)
-  claim engine.changes_before(end, before, y, shapes) >= 0
-  claim (engine.changes_before(end, before, y, shapes) == 0)
+  require 0 <= end <= before.size, engine.are_recolored(before, after, flags)
+  claim engine.changes_before(end, before, flags) >= 0
+  claim (engine.changes_before(end, before, flags) == 0)
     == every x in 0..end { after[x] == before[x] }
 
-  if end > 0 { no_changes_before(engine, end - 1, before, after, y, shapes) }
+  if end > 0 { no_changes_before(engine, end - 1, before, after, flags) }
 }
