@@ -73,7 +73,7 @@ fn pass_on(edit held: Turn?, turns: fn(take queue.Request<Turn>) -> queue.Respon
 // It calls `end_turn` once it has only waiting left.
 fn Book.write_page(self, name: Str, engine: Engine, end_turn: fn()) -> Summary {
   // On either path, a page comes from its own scan and its own shapes, and keeps its name.
-  spec own_shapes = @shapes.filter(placed => placed.page == name)
+  spec own_shapes = @shapes.filter(placed => placed.page == name or placed.page == "*")
   claim before OpenScan.new(folder, opened) { folder == @folders.scans and opened == name }
   claim before streamed.survey(_, given, used) { given == own_shapes and used == engine }
   claim before streamed.recolor(_, given, used, _) { given == own_shapes and used == engine }
@@ -93,7 +93,7 @@ fn Book.write_page(self, name: Str, engine: Engine, end_turn: fn()) -> Summary {
       or io.save returned _ and any page.recolor(_, _, _) returned made { result == made.1 }
   }
 
-  shapes = @shapes.filter(placed => placed.page == name)
+  shapes = @shapes.filter(placed => placed.page == name or placed.is_on_every_page())
   out = @out_path(name)
   stream_page(OpenScan(@folders.scans, name), out, shapes, engine, end_turn) catch e {
     // After a failed sync, even a save that succeeds may not last.

@@ -404,3 +404,64 @@ test "a spared place holds in any order of lines, and is counted once" with scen
     expect picture_at("out/p.png") == gold_where((x, y) => x < 4 and x + y > 7)
   })
 }
+
+test "a page whose changes are all spared is copied" with scenarios {
+  with_red_page(
+    each("box * 0 0 8 8\nspare box p.png 0 0 8 8", "box p.png 0 0 8 8\nspare box * 0 0 8 8"),
+    () => {
+      expect report_of_run() == "p.png: 0 pixels changed, 64 spared"
+      expect read_file_bytes("out/p.png") == red_page(8)
+    },
+  )
+}
+
+test "`*` is each page, and fails none that it's off" with scenarios {
+  with_red_page(each("box * 8 0 8 8", "outline * 8,0 16,0 16,8 8,8\nspare oval * 0 8 1 1"), () => {
+    write_file("scans/q.png", red_page(16))
+    expect report_of_run() == """
+      p.png: 0 pixels changed
+        box p.png 0 0 8 8  // missed? 64 similar pixels
+      q.png: 64 pixels changed
+        box q.png 0 0 8 8  // missed? 64 similar pixels
+      """
+  })
+}
+
+test "a wrong shape refuses the recipe, as does `*` in a dab" with scenarios {
+  (lines, reason) = each(
+    ("oval p.png 0 0 8 8\noutline p.png 0,0 8,0", "5: `outline` takes"),
+    ("outline p.png 0,0 8,8 8,0 0,8\noutline p.png 0,0 4,2 8,4 4,2", "5: `outline` takes"),
+    ("outline p.png 0,0 8,0 0,8\nspare outline p.png 0,0 8,0 8,8 0, 8", "5: `0,` isn't a corner"),
+    (
+      "oval p.png 0 0 40000 40000\nbox p.png 0 0 99999 99999\noutline p.png 0,0 40001,0 0,8",
+      "6: `40001,0` isn't a corner",
+    ),
+    ("spare box p.png 0 0 4 4\nspare p.png 0 0 4 4", "5: `spare` takes"),
+    ("oval * 0 0 8 8\nspare oval q.png 0 0 4 4", "5: there's no page named q.png"),
+    ("spare oval * 0 0 1 1\nprotect * 2 2", "5: there's no page named *"),
+  )
+
+  with_red_page(lines, () => {
+    run = run_command("recipe scans out")
+    expect run.exit_code == 2 and run.stdout == "" and read_file_bytes("out/p.png") is none
+    expect run.stderr.starts_with("recolor: recipe line {reason}")
+  })
+}
+
+test "every kind of shape finds a page with an awkward name" with scenarios {
+  lines = """
+    outline pages 2,3 final.png 0,0 40000,0 40000,0 0,40000
+    oval pages 2,3 final.png 0 0 40000 1
+    spare box * 0 0 4 4  // missed? 16 similar pixels
+    spare outline * 1,1 5,1 1,5
+    """
+
+  with_red_page(lines, () => {
+    write_file("damaged/pages 2,3 final.png", "not a picture\n")
+    expect run_command("recipe damaged out") == CommandResult {
+      exit_code: 1,
+      stdout: "old: #c0302a\nnew: #ffd700\n",
+      stderr: "recolor: couldn't finish pages 2,3 final.png: it isn't a PNG file\n",
+    }
+  })
+}

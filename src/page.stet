@@ -52,12 +52,12 @@ pub fn recolor(take file: List<u8>, shapes: [PageShape], engine: Engine) -> (Lis
 pub fn stencil_on_page(shapes: [PageShape], width: Size, height: Size) -> Stencil {
   claim if succeeds { result.shapes == shapes }
   claim succeeds == every placed in shapes {
-    placed.shape.bounds().left < width and placed.shape.bounds().top < height
+    placed.page == "*" or placed.shape.bounds().left < width and placed.shape.bounds().top < height
   }
 
   for placed in shapes {
     bounds = placed.shape.bounds()
-    if bounds.left >= width or bounds.top >= height {
+    if not placed.is_on_every_page() and (bounds.left >= width or bounds.top >= height) {
       fail Mistake.off_page(placed.line_number, width, height)
     }
   }

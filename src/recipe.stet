@@ -21,6 +21,9 @@ pub type Dab = written(line_number: Size, Color) | picked(Spot)
 pub data Spot { line_number: Size, page: Text, x: Size, y: Size }
 pub data PageShape { line_number: Size, page: Text, shape: Shape, is_spared: Bool = false }
 
+// No page can have this name, since it doesn't end in .png.
+pub fn PageShape.is_on_every_page(self) -> Bool { @page == "*" }
+
 pub fn Dab.line_number(self) -> Size {
   match self {
     :written(line_number, _) => line_number
@@ -41,7 +44,9 @@ pub fn Recipe.spots_by_page(self) -> Map<Text, List<Spot>> { @spots().group_by(s
 // Fails if the recipe names a page that the book doesn't have.
 pub fn Recipe.check_pages(self, names: [Text]) {
   for spot in @spots() { check_page(spot.page, spot.line_number, names) }
-  for placed in @shapes { check_page(placed.page, placed.line_number, names) }
+  for placed in @shapes {
+    if not placed.is_on_every_page() { check_page(placed.page, placed.line_number, names) }
+  }
 }
 
 fn check_page(page: Str, line_number: Size, names: [Text]) {

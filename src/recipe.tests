@@ -100,7 +100,7 @@ test "reads an oval, up to the largest" {
 }
 
 test "an outline's page may have spaces, digits and commas in its name" {
-  page = each("p.png", "pages 2,3 final.png", "1,2  3,4 5,6.PNG", "a.png 0,0 b.png")
+  page = each("p.png", "*", "* 1.png", "pages 2,3 final.png", "1,2  3,4 5,6.PNG", "a.png 0,0 b.png")
   [placed] = parse(
     colors_only + "outline {page}  0,0\t40000,0 40000,0 0,40000 // hem"
   ).shapes else {
