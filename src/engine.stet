@@ -5,8 +5,8 @@ import ./picture { Picture }
 import ./plain
 import ./plan { Plan }
 import ./recipe { PageShape }
-import ./spans { Span, are_apart, is_spanned, without }
-import ./stencil { Stencil, is_open, without_spares }
+import ./spans { Span, are_apart, is_spanned }
+import ./stencil { Stencil, Strip, is_open, without_spares }
 
 part proofs/engine
 
@@ -36,7 +36,9 @@ pub fn Engine.recolor_page(self, edit page: Picture, stencil: Stencil) -> Tally 
   claim (result.changed == 0) == (page.rows == old page.rows)
 
   var tally = Tally {}
-  for y in 0..page.rows.size { tally.add(@recolor_row(edit page.rows[y], y, stencil)) }
+  for y in 0..page.rows.size {
+    tally.add(@recolor_row(edit page.rows[y], stencil.strip(y, page.width)))
+  }
 
   tally
 }
@@ -96,20 +98,21 @@ pub spec fn Engine.is_row_right(
   }
 }
 
-pub fn Engine.recolor_row(self, edit row: [Pixel], y: Size, stencil: Stencil) -> Tally {
-  claim @is_row_right(old row, row, y, stencil.shapes)
-  claim result.changed == @changes_in_row(old row, y, stencil.shapes)
+pub fn Engine.recolor_row(self, edit row: [Pixel], strip: Strip) -> Tally {
+  proved require strip.width == row.size
+  claim @is_row_right(old row, row, strip.y, strip.shapes)
+  claim result.changed == @changes_in_row(old row, strip.y, strip.shapes)
   claim result.changed + result.spared
-    == @changes_in_row(old row, y, without_spares(stencil.shapes))
+    == @changes_in_row(old row, strip.y, without_spares(strip.shapes))
   claim (result.changed == 0) == (row == old row)
 
-  traced = stencil.traced_spans(y, row.size)
-  open = without(traced, stencil.spared_spans(y), row.size)
-  if open == traced { return Tally { changed: @recolor_spans(edit row, open) } }
+  if strip.traced.is_empty() or strip.spared.is_empty() {
+    return Tally { changed: @recolor_spans(edit row, strip.traced) }
+  }
 
   var trial = copy row
-  with_no_spares = @recolor_spans(edit trial, traced)
-  changed = @recolor_spans(edit row, open)
+  with_no_spares = @recolor_spans(edit trial, strip.traced)
+  changed = @recolor_spans(edit row, strip.open())
   Tally { changed, spared: with_no_spares - changed }
 }
 

@@ -10,7 +10,7 @@ import ./plain
 import ./plan { Plan }
 import ./proofs/ones { ones_below }
 import ./recipe { PageShape }
-import ./stencil { Stencil, is_covered }
+import ./stencil { Stencil, Strip, is_covered }
 import ./wide { lanes }
 
 part proofs/patches
@@ -81,7 +81,7 @@ pub fn find(page: Picture, stencil: Stencil, engine: Engine) -> List<Patch> {
   for y, pixels in page.rows {
     invariant finder.is_right(stencil.shapes, engine.plan) and finder.seen == page.rows[..y]
 
-    finder.add_row(pixels, y, stencil, engine)
+    finder.add_row(pixels, stencil.strip(y, page.width), engine)
   }
 
   finder.patches()
@@ -103,21 +103,23 @@ pub fn Finder.new(width: Size, height: Size) -> Finder {
   }
 }
 
-pub fn Finder.add_row(edit self, pixels: [Pixel], y: Size, stencil: Stencil, engine: Engine) {
-  proved require y == @seen.size
-    and pixels.size == @width
-    and @is_right(stencil.shapes, engine.plan)
-  claim @seen == old @seen + [pixels] and @is_right(stencil.shapes, engine.plan)
+pub fn Finder.add_row(edit self, pixels: [Pixel], strip: Strip, engine: Engine) {
+  proved require strip.y == @seen.size and strip.width == @width
+  proved require pixels.size == @width and @is_right(strip.shapes, engine.plan)
+  claim @seen == old @seen + [pixels] and @is_right(strip.shapes, engine.plan)
 
-  @count_row(pixels, y, stencil, engine)
+  @count_row(pixels, strip, engine)
   @seen = proof_only(@seen + [pixels])
 
+  y = strip.y
   if (y + 1) % cell_size == 0 or y + 1 == @height { @finish_cells(y - y % cell_size, y + 1) }
 }
 
-fn Finder.count_row(edit self, pixels: [Pixel], y: Size, stencil: Stencil, engine: Engine) {
-  spec flags = missed_in(pixels, y, stencil.shapes, engine.plan)
-  proved require pixels.size == @width and @counts.size == 2 * @width.ceil_div(lanes)
+fn Finder.count_row(edit self, pixels: [Pixel], strip: Strip, engine: Engine) {
+  spec flags = missed_in(pixels, strip.y, strip.shapes, engine.plan)
+  proved require strip.width == @width
+    and pixels.size == @width
+    and @counts.size == 2 * @width.ceil_div(lanes)
   claim @counts.size == old @counts.size
     and every cell, count in @counts { count >= (old @counts)[cell] }
   claim @counts.sum() == (old @counts).sum() + flags.count(flag => flag)
@@ -125,7 +127,7 @@ fn Finder.count_row(edit self, pixels: [Pixel], y: Size, stencil: Stencil, engin
     if flag { @counts[x / cell_size] > 0 }
   }
 
-  spans = stencil.covered_spans(y, @width)
+  spans = strip.covered()
   var start: Size = 0
   for i, span in spans {
     // The pixels as far as the end of the last span have been counted.

@@ -30,7 +30,10 @@ pub inline fn Shape.add_spans(self, y: Size, edit spans: List<Span>) {
   }
 
   match self {
-    :box(rect) => if rect.top <= y < rect.bottom { add_span(edit spans, rect.left, rect.right) }
+    // Among thousands of boxes, one comparison is mispredicted less often than two.
+    :box(rect) => if min(y - rect.top, rect.bottom - 1 - y) >= 0 {
+      add_span(edit spans, rect.left, rect.right)
+    }
     :oval(oval) => oval.add_spans(y, edit spans)
     :outline(outline) => outline.add_spans(y, edit spans)
   }

@@ -33,6 +33,7 @@ pub fn merged(take spans: List<Span>, width: Size) -> List<Span> {
   claim every x in 0..width { is_spanned(result, x) == is_spanned(old spans, x) }
   claim are_apart(result, width)
 
+  if spans is [] or spans is [only] and only.end <= width { return spans }
   spans.sort_by_int(span => span.start)
   var apart = List<Span>()
   for span in spans { add_span(edit apart, span.start, min(span.end, width)) }
@@ -48,7 +49,6 @@ pub fn without(spans: [Span], holes: [Span], width: Size) -> List<Span> {
 
   claim are_apart(result, width)
 
-  if holes.is_empty() { return spans }
   gaps(merged(gaps(spans, width) + holes, width), width)
 }
 

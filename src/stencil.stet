@@ -1,7 +1,7 @@
 // Says which parts of each row a page's shapes cover. A shape that isn't spared is traced.
 import ./recipe { PageShape }
 import ./shape { Shape }
-import ./spans { Span, are_apart, is_spanned, merged }
+import ./spans { Span, are_apart, is_spanned, merged, without }
 
 pub spec fn is_traced(shapes: [PageShape], x: Int, y: Int) -> Bool {
   any placed in shapes { not placed.is_spared and placed.shape.covers(x, y) }
@@ -41,25 +41,41 @@ pub fn Stencil.new(shapes: [PageShape]) -> Stencil {
   }
 }
 
-pub fn Stencil.traced_spans(self, y: Size, width: Size) -> List<Span> {
-  claim every x in 0..width { is_spanned(result, x) == is_traced(@shapes, x, y) }
-  claim are_apart(result, width)
+// One row of a stencil. The spared spans are in no order, and may overlap.
+pub type Strip {
+  pub readonly y: Size,
+  pub readonly width: Size,
+  pub readonly traced: List<Span>,
+  pub readonly spared: List<Span>,
+  pub readonly shapes: ProofOnly<List<PageShape>>,
+}
+  claim are_apart(@traced, @width)
+  claim every x in 0..@width { is_spanned(@traced, x) == is_traced(@shapes, x, @y) }
+  claim every x in 0..@width { is_spanned(@spared, x) == is_spared(@shapes, x, @y) }
 
-  merged(spans_of(@traced, y), width)
+pub spec fn Strip.is_of(self, shapes: [PageShape], y: Int, width: Int) -> Bool {
+  @shapes == shapes and @y == y and @width == width
 }
 
-// These are in no order, and may overlap.
-pub fn Stencil.spared_spans(self, y: Size) -> List<Span> {
-  claim every x: Int { is_spanned(result, x) == is_spared(@shapes, x, y) }
+pub fn Stencil.strip(self, y: Size, width: Size) -> Strip {
+  claim result.is_of(@shapes, y, width)
 
-  spans_of(@spared, y)
+  traced = merged(spans_of(@traced, y), width)
+  Strip { y, width, traced, spared: spans_of(@spared, y), shapes: @shapes }
 }
 
-pub fn Stencil.covered_spans(self, y: Size, width: Size) -> List<Span> {
-  claim every x in 0..width { is_spanned(result, x) == is_covered(@shapes, x, y) }
-  claim are_apart(result, width)
+pub fn Strip.open(self) -> List<Span> {
+  claim every x in 0..@width { is_spanned(result, x) == is_open(@shapes, x, @y) }
+  claim are_apart(result, @width)
 
-  merged(spans_of(@traced, y) + spans_of(@spared, y), width)
+  without(@traced, @spared, @width)
+}
+
+pub fn Strip.covered(self) -> List<Span> {
+  claim every x in 0..@width { is_spanned(result, x) == is_covered(@shapes, x, @y) }
+  claim are_apart(result, @width)
+
+  merged(@traced + @spared, @width)
 }
 
 fn layer_of(shapes: [PageShape], is_spared: Bool) -> List<Shape> {

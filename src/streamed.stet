@@ -9,7 +9,7 @@ import ./png/band_writer { BandWriter }
 import ./png/bands { Bands }
 import ./png/meaning { fits }
 import ./recipe { PageShape, Spot }
-import ./stencil { Stencil }
+import ./stencil { Stencil, Strip }
 
 // Even if no pixel changes, the page isn't the scan's exact copy.
 pub fn recolor<E>(
@@ -45,8 +45,9 @@ pub fn recolor<E>(
     has_rows = band.next(source)
     proof band_writer.keeps_up(writer, earlier, band)
     if not has_rows { break }
-    survey_band(band, stencil, engine, edit finder)
-    recolor_band(edit band, stencil, engine, edit writer, edit tally)
+    strips = strips_of(band, stencil)
+    survey_band(band, strips, engine, edit finder)
+    recolor_band(edit band, strips, engine, edit writer, edit tally)
     writer.write_band(band, add)
     band.release()
   }
@@ -55,32 +56,48 @@ pub fn recolor<E>(
   Summary { tally, missed: finder.patches() }
 }
 
+// A band's rows of the stencil, which are worked out once for its patches and its changes.
+type Strips { rows: List<Strip>, shapes: ProofOnly<List<PageShape>> }
+
+spec fn Strips.fit(self, band: Bands) -> Bool {
+  @rows.size == band.bottom - band.top
+    and every i, strip in @rows { strip.is_of(@shapes, band.top + i, band.header.width) }
+}
+
+fn strips_of(band: Bands, stencil: Stencil) -> Strips {
+  claim result.fit(band) and result.shapes == stencil.shapes
+
+  rows = List.filled_by(band.bottom - band.top, i => stencil.strip(band.top + i, band.header.width))
+  Strips { rows, shapes: stencil.shapes }
+}
+
 fn recolor_band(
   edit band: Bands,
-  stencil: Stencil,
+  strips: Strips,
   engine: Engine,
   edit writer: BandWriter,
   edit tally: Tally,
 ) {
+  proved require strips.fit(band)
   proved require band.is_sound()
     and band.is_unedited()
     and writer.has_reached(band.top, band)
     and writer.knows_edits(band.top, band)
-  proved require engine.is_tally_right(tally, band.scanned[..band.top], stencil.shapes)
+  proved require engine.is_tally_right(tally, band.scanned[..band.top], strips.shapes)
   claim band.is_sound()
     and writer.has_reached(band.top, band)
     and writer.knows_edits(band.bottom, band)
-  claim every y in band.top..band.bottom { is_recolored(band, y, stencil.shapes, engine) }
-  claim engine.is_tally_right(tally, band.scanned, stencil.shapes)
+  claim every y in band.top..band.bottom { is_recolored(band, y, strips.shapes, engine) }
+  claim engine.is_tally_right(tally, band.scanned, strips.shapes)
 
   for y in band.top..band.bottom {
     invariant band.is_sound() and writer.has_reached(band.top, band) and writer.knows_edits(y, band)
-    invariant every done in band.top..y { is_recolored(band, done, stencil.shapes, engine) }
+    invariant every done in band.top..y { is_recolored(band, done, strips.shapes, engine) }
     invariant every later in y..band.bottom { band.row_now(later) == band.scanned[later] }
-    invariant engine.is_tally_right(tally, band.scanned[..y], stencil.shapes)
+    invariant engine.is_tally_right(tally, band.scanned[..y], strips.shapes)
 
     spec before = band
-    in_row = engine.recolor_row(edit band.row(y), y, stencil)
+    in_row = engine.recolor_row(edit band.row(y), strips.rows[y - band.top])
     proof bands.a_row_is_lent_alone(before, band, y)
     prove fits(band.scanned[y], band.channels())
     if in_row.changed > 0 { writer.note_edit(y) }
@@ -118,23 +135,24 @@ pub fn survey<E>(
       and finder.is_right(shapes, engine.plan)
       and finder.seen == band.scanned
 
-    survey_band(band, stencil, engine, edit finder)
+    survey_band(band, strips_of(band, stencil), engine, edit finder)
     band.release()
   }
 
   Summary { tally: Tally {}, missed: finder.patches() }
 }
 
-fn survey_band(band: Bands, stencil: Stencil, engine: Engine, edit finder: Finder) {
+fn survey_band(band: Bands, strips: Strips, engine: Engine, edit finder: Finder) {
+  proved require strips.fit(band)
   proved require band.is_sound() and band.is_unedited() and finder.width == band.header.width
-  proved require finder.is_right(stencil.shapes, engine.plan)
+  proved require finder.is_right(strips.shapes, engine.plan)
     and finder.seen == band.scanned[..band.top]
-  claim finder.is_right(stencil.shapes, engine.plan) and finder.seen == band.scanned
+  claim finder.is_right(strips.shapes, engine.plan) and finder.seen == band.scanned
 
   for y in band.top..band.bottom {
-    invariant finder.is_right(stencil.shapes, engine.plan) and finder.seen == band.scanned[..y]
+    invariant finder.is_right(strips.shapes, engine.plan) and finder.seen == band.scanned[..y]
 
-    finder.add_row(band.row(y), y, stencil, engine)
+    finder.add_row(band.row(y), strips.rows[y - band.top], engine)
   }
 }
 
