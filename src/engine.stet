@@ -98,6 +98,23 @@ pub spec fn Engine.is_row_right(
   }
 }
 
+// Whatever the other lines say, a pixel only changes if some shape covers it and no spared one
+// does.
+pub proof fn the_rest_is_as_scanned(
+  engine: Engine,
+  before: [List<Pixel>],
+  after: [List<Pixel>],
+  shapes: [PageShape],
+  x: Size,
+  y: Size,
+) {
+  require engine.is_page_right(before, after, shapes), y < before.size, x < before[y].size
+  claim if after[y][x] != before[y][x] {
+    (any placed in shapes { placed.shape.covers(x, y) })
+      and every placed in shapes { not (placed.is_spared and placed.shape.covers(x, y)) }
+  }
+}
+
 pub fn Engine.recolor_row(self, edit row: [Pixel], strip: Strip) -> Tally {
   proved require strip.width == row.size
   claim @is_row_right(old row, row, strip.y, strip.shapes)

@@ -43,6 +43,17 @@ spec fn missed_count(rows: [List<Pixel>], shapes: [PageShape], plan: Plan) -> In
     + missed_in(last, rows.size - 1, shapes, plan).count(flag => flag)
 }
 
+pub proof fn a_spared_pixel_is_never_missed(
+  rows: [List<Pixel>],
+  shapes: [PageShape],
+  plan: Plan,
+  x: Size,
+  y: Size,
+) {
+  require any placed in shapes { placed.is_spared and placed.shape.covers(x, y) }
+  claim not is_missed(rows, x, y, shapes, plan)
+}
+
 // One row of a cell's marks is a byte.
 const cell_size = 8
 

@@ -30,6 +30,17 @@ pub type Stencil {
   spared: List<Shape>,
   pub readonly shapes: ProofOnly<List<PageShape>>,
 }
+  claim is_layer(@traced, @shapes, is_spared: false) and is_layer(@spared, @shapes, is_spared: true)
+
+// Whether it has just the spared shapes, or else just the others.
+spec fn is_layer(layer: [Shape], shapes: [PageShape], is_spared: Bool) -> Bool {
+  (every placed in shapes {
+    if placed.is_spared == is_spared { layer.has(placed.shape) }
+  })
+    and every shape in layer {
+      any placed in shapes { placed.is_spared == is_spared and placed.shape == shape }
+    }
+}
 
 pub fn Stencil.new(shapes: [PageShape]) -> Stencil {
   claim result.shapes == shapes
@@ -79,6 +90,8 @@ pub fn Strip.covered(self) -> List<Span> {
 }
 
 fn layer_of(shapes: [PageShape], is_spared: Bool) -> List<Shape> {
+  claim is_layer(result, shapes, is_spared)
+
   var layer =
     shapes.filter_map(placed => if placed.is_spared == is_spared { placed.shape } else { none })
 
@@ -88,6 +101,10 @@ fn layer_of(shapes: [PageShape], is_spared: Bool) -> List<Shape> {
 }
 
 fn spans_of(layer: [Shape], y: Size) -> List<Span> {
+  claim every x: Int {
+    is_spanned(result, x) == any shape in layer { shape.covers(x, y) }
+  }
+
   var found = List<Span>()
   for shape in layer { shape.add_spans(y, edit found) }
   found
