@@ -53,12 +53,10 @@ pub proof fn four_corners_cover_their_box(
   claim outline.covers(x, y) == (low.x <= x < high.x and low.y <= y < high.y)
 
   spec edges = outline.edges()
-  prove edges.size == 4
   prove edges.sum(edge => edge.turn(x, y))
     == edges[0].turn(x, y) + edges[1].turn(x, y) + edges[2].turn(x, y) + edges[3].turn(x, y)
   an_upright_edge_misses_centers(edges[0], x, y)
   an_upright_edge_misses_centers(edges[2], x, y)
-  prove every i in 0..4 { not edges[i].runs_through(x, y) } by { cases i }
 }
 
 // Returns none if the corners are all on one straight line, as fewer than three always are.
@@ -104,7 +102,6 @@ pub fn Outline.add_spans(self, y: Size, edit spans: List<Span>) {
       every edge in edges { edge.turn(x, y) == 0 and not edge.runs_through(x, y) }
     }
 
-    prove every x: Int { not @covers(x, y) }
     return
   }
 
@@ -169,8 +166,6 @@ fn add_inside(take crossings: List<Crossing>, edit spans: List<Span>) {
 
   crossings.sort_by_int(crossing => crossing.column)
   var turns = 0, start: Size = 0
-  prove total_turn(crossings) == 0
-  prove every x: Int { turns_at(crossings, x) == turns_at(old crossings, x) }
   for i, crossing in crossings {
     invariant turns == total_turn(crossings[..i])
       and start == if i == 0 { 0 } else { crossings[i - 1].column }

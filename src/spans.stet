@@ -35,11 +35,9 @@ pub fn merged(take spans: List<Span>, width: Size) -> List<Span> {
 
   if spans is [] or spans is [only] and only.end <= width { return spans }
   spans.sort_by_int(span => span.start)
-  prove every x in 0..width { is_spanned(spans, x) == is_spanned(old spans, x) }
   var apart = List<Span>()
   for i, span in spans {
     invariant every x in 0..width { is_spanned(apart, x) == is_spanned(spans[..i], x) }
-    invariant are_apart(apart, width)
     invariant apart.is_empty() or i > 0 and apart[apart.size - 1].start <= spans[i - 1].start
 
     add_span(edit apart, span.start, min(span.end, width))

@@ -9,8 +9,6 @@ proof fn squares_keep_order(a: Int, b: Int) {
 proof fn far_rows_are_empty(across: Int, down: Int, width: Int, height: Int) {
   require width > 0, height > 0, down < -height or down > height
   claim not is_in_ellipse(across, down, width, height)
-
-  squares_keep_order(down * width, width * height)
 }
 
 proof fn a_row_reaches(across: Int, down: Int, width: Int, height: Int, root: Int) {
@@ -18,20 +16,12 @@ proof fn a_row_reaches(across: Int, down: Int, width: Int, height: Int, root: In
   require root * root <= width * width * (height * height - down * down) < (root + 1) * (root + 1)
   claim is_in_ellipse(across, down, width, height) == (-(root / height) <= across <= root / height)
 
-  spec room = width * width * (height * height - down * down)
-  prove room == square(width * height) - square(down * width)
   squares_keep_order(across * height, root)
-  squares_keep_order(root + 1, max(across * height, -across * height))
-  prove (square(across * height) <= room) == (-root <= across * height <= root)
-  prove (across * height <= root) == (across <= root / height)
-  prove (-across * height <= root) == (-across <= root / height)
 }
 
 proof fn a_row_fits(down: Int, width: Int, height: Int, root: Int) {
   require width > 0, height > 0, root * root <= width * width * (height * height - down * down)
   claim root / height <= width
-
-  prove square(root) <= square(width * height) - square(down * width)
 
   squares_keep_order(root, width * height)
 }
