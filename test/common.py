@@ -30,3 +30,33 @@ def compressed_pixels(path):
         compressed += body if name == b"IDAT" else b""
         at += size + 12
     return compressed
+
+
+def read_pixels(path):
+    """Reads an RGB file whose rows have no filter or Paeth's, as a dictionary by (x, y).
+
+    Of a 16-bit file, it returns each level's high byte.
+    """
+    width, height, depth, _, is_interlaced = struct.unpack_from(
+        ">IIBB2xB", Path(path).read_bytes(), 16)
+    stored, pixels = iter(zlib.decompress(compressed_pixels(path))), {}
+    zeros = (0,) * (3 * depth // 8)
+    for left, top, across, down in passes(is_interlaced):
+        for y in range(top, height, down) if left < width else []:
+            is_paeth = {0: False, 4: True}[next(stored)]
+            for x in range(left, width, across):
+                near = [pixels.get(at, zeros)
+                        for at in ((x - across, y), (x, y - down), (x - across, y - down))]
+                guesses = map(paeth, *near) if is_paeth else zeros
+                pixels[x, y] = tuple((next(stored) + guess) % 256 for guess in guesses)
+    return {at: samples[::depth // 8] for at, samples in pixels.items()}
+
+
+def paeth(left, above, corner):
+    return min((left, above, corner), key=lambda level: abs(left + above - corner - level))
+
+
+def passes(is_interlaced):
+    """Each pass of a file has a first column and row, and its steps across and down."""
+    return [(0, 0, 8, 8), (4, 0, 8, 8), (0, 4, 4, 8), (2, 0, 4, 4), (0, 2, 2, 4), (1, 0, 2, 2),
+            (0, 1, 1, 2)] if is_interlaced else [(0, 0, 1, 1)]

@@ -4,28 +4,9 @@ import math
 import os
 import re
 import statistics
-import struct
-import zlib
 from pathlib import Path
 
-from common import DEMO, compressed_pixels, paint_book, recolor
-
-
-def read_pixels(path):
-    """Reads an RGB file whose rows have no filter or Paeth's, as a dictionary by (x, y)."""
-    width, height = struct.unpack_from(">II", Path(path).read_bytes(), 16)
-    stored, pixels = iter(zlib.decompress(compressed_pixels(path))), {}
-    for y in range(height):
-        is_paeth = {0: False, 4: True}[next(stored)]
-        for x in range(width):
-            near = [pixels.get(at, (0, 0, 0)) for at in ((x - 1, y), (x, y - 1), (x - 1, y - 1))]
-            guesses = map(paeth, *near) if is_paeth else (0, 0, 0)
-            pixels[x, y] = tuple((next(stored) + guess) % 256 for guess in guesses)
-    return pixels
-
-
-def paeth(left, above, corner):
-    return min((left, above, corner), key=lambda level: abs(left + above - corner - level))
+from common import DEMO, paint_book, read_pixels, recolor
 
 
 def printed_colors(report, label):
