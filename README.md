@@ -1,6 +1,6 @@
 # Recolor the Red Coat
 
-`recolor` changes one painted color throughout a picture book, and keeps the brush texture, the shadows and the ink lines. It measures how much of the old paint each pixel holds, and exchanges just that much for the new paint. It also points out similar patches that your boxes missed.
+`recolor` changes one painted color throughout a picture book, and keeps the brush texture, the shadows and the ink lines. It measures how much of the old paint each pixel holds, and exchanges just that much for the new paint. It also points out similar patches that your shapes missed.
 
 ## Try it
 This builds the program, paints a two-page sample book, and makes its heroine's coat yellow:
@@ -19,7 +19,22 @@ The new pages are in tmp/pages, and it prints:
     page-2.png: 15,250 pixels changed
       box page-2.png 80 80 72 56  // missed? 2,090 similar pixels
 
-The first patch is an apple, and the second is her hood. To recolor the hood too, paste its line into the recipe and run the command again.
+The first patch is an apple, and the second is her hood. To recolor the hood too, paste its line into the recipe and run the command again. To dismiss the apple, paste its line with `spare` in front.
+
+Where a box takes in too much, trace the coat, and spare what isn't coat. demo/traced-coat.txt needs no protected color, and has these lines for page 1:
+
+    outline page-1.png 172,145 228,145 290,214 267,235 246,218 268,305 132,305 154,218 133,235 110,214
+    spare oval page-1.png 186 132 28 16   // her lips
+    spare box page-1.png 360 304 40 40    // the apple
+
+`tmp/recolor demo/traced-coat.txt tmp/scans tmp/pages` then lists no patches:
+
+    old: #be3731 #601b1c #c84b46
+    new: #e8b820
+    page-1.png: 15,301 pixels changed, 5 spared
+    page-2.png: 17,451 pixels changed, 9 spared
+
+The second number is how many more pixels would have changed with no `spare` lines.
 
 A page's lines can't be pasted back if its name starts with a space, or has a control character (such as a tab), a line or paragraph separator, a direction mark, or bytes that aren't UTF-8. Rename such a scan first.
 
@@ -35,15 +50,22 @@ RECIPE is a text file, in which `//` starts a comment. Positions are in pixels f
 |-|-|
 | `old DAB` | A dab of the old color. The first should be its ordinary shade, which becomes exactly the new color. Add more for its other shades. |
 | `new DAB` | The new color. |
-| `box PAGE X Y WIDTH HEIGHT` | A rough box to recolor in. With no boxes, a run only lists the patches. |
+| `box PAGE X Y WIDTH HEIGHT` | A rough box to recolor in. With no shapes, a run only lists the patches. |
+| `oval PAGE X Y WIDTH HEIGHT` | Recolors in the ellipse that fills that box. |
+| `outline PAGE X,Y X,Y X,Y ...` | Recolors in the shape that joins these corners in order, and the last to the first. It needs three that aren't on one straight line. |
+| `spare SHAPE` | A box, oval or outline whose pixels are never changed or reported, whatever else covers them. A dab may still be picked there. |
 | `protect DAB` | A color to leave alone. |
 | `swap` | Also turns the new color into the old one. `new` may then have several dabs. |
 | `tolerance N` | How many degrees a hue may be from a dab's and still change in full, from 1 to 44. The change fades out at twice that. The default is 11. |
 | `speck N` | Patches of at most N pixels are counted but not listed. The default is 30. |
 
+A shape covers a pixel if the pixel's center is inside it or exactly on its edge, so a box's four corners cover just what the box does. An outline may run either way, or cross itself. A point is inside unless the clockwise and counterclockwise turns around it cancel, so tracing past your start leaves no hole. The numbers in an oval or an outline go up to 40,000.
+
+A shape may reach past the right or bottom edge, but if the smallest box around it is wholly off the page, that page fails. A shape's PAGE may be `*`, which means each page and never fails one. A dab can't use it.
+
 Each `old` dab, and in a swap each `new` one, is checked. If its exact color is also protected, or dabbed for both sides of a swap, the recipe is refused at the earliest such line, and nothing is written. Otherwise, if a box would leave its color as it is, the run goes on, and prints `recolor: recipe line N: this dab changes nothing` on standard error.
 
-Only color tells the coat from the rest of its box. If something else changes, as brown hair may with a yellow coat, protect it. If some of the coat then keeps its old color, that shade is closer to the protected one, so give it an `old` dab. Likewise, if a swap of two like hues takes a shade for the wrong paint, dab it for the right one.
+Only color tells the coat from the rest of its shape. If something else changes, as brown hair may with a yellow coat, spare it or protect it. If protecting it leaves some of the coat in its old color, that shade is closer to the protected one, so give it an `old` dab. Likewise, if a swap of two like hues takes a shade for the wrong paint, dab it for the right one.
 
 A light coat that's made darker keeps its folds. If the first dab's levels average 128 or more, and the new color's average less than the first dab's, a dabbed shade that's the first dab dimmed evenly, down to half, becomes the new color dimmed alike, within 6 on each level. Its grain may soften in proportion. Protection and a swap's choice of side come first.
 
@@ -55,7 +77,7 @@ These are never changed or reported, and the change fades out on the way to them
 A paint is **exempt** if its first dab is paper, or has levels within 16 of each other. So a white, gray or black coat can be recolored, but may take ink or paper along unless you protect them. In a swap, this goes for each direction.
 
 ## Speed
-On four cores with AVX-512, a book of 32 pages of 3,400 by 2,800 pixels and two spreads of 13,000 by 5,600 takes about 1 second and 19 MB, as a change or as a swap. With only AVX2 it takes 1.5 seconds, and `--plain` takes 11. To paint that book, which is 560 MB, and time it:
+On four cores with AVX-512, a book of 32 pages of 3,400 by 2,800 pixels and two spreads of 13,000 by 5,600 takes about 1 second and 19 MB, as a change or as a swap. With only AVX2 it takes 1.5 seconds, and `--plain` takes 11. Tracing each coat with 200 corners takes about the same time and memory as boxing it. To paint that book, which is 560 MB, and time it:
 
     mkdir -p tmp/load && cd tmp/load
     gcc -O3 -fopenmp ../../bench/paint_load.c -o paint -lz -lm && ./paint
@@ -65,15 +87,16 @@ An 8-bit RGB or RGBA scan is read sixteen rows at a time. Only the rows near a c
 
 ## What's proved
 These hold with SIMD and with `--plain`, whether a scan is read in bands or whole. They start from the recipe once it has been read, and its dabs once they've been picked.
-- A page is made from its own scan and its own boxes. No pixel outside them changes, and each one inside is recolored once, from the original, even where boxes overlap.
+- A page is made from its own scan, its own shapes and those for `*`. No pixel changes if it's spared or outside them. Each other one is recolored once, from the original and just as in a box, even where shapes overlap.
+- An oval or an outline takes in just the pixels whose centers are inside it or on its edge. An outline's turns around a point are counted by the edges that pass on its left.
 - A pixel that's at least as close to a protected color as to every dab of the old one never changes. Protecting one more color never makes a change stronger. In a swap, these hold for each direction.
 - Ink and paper are never changed or reported, except by an exempt paint.
 - A swap gives a pixel one of the two changes or neither, and a pixel that only one change would touch gets that one. If both would, it goes with the nearer dab when it's within a distance of 16 of one or at least half strong in both paints, and otherwise with the stronger paint.
 - SIMD gives exactly the plain version's pixels, and finds exactly the same ones similar, even where it skips a run of them at a glance.
-- A boxed pixel of the first old dab's color becomes exactly the new color, and in a swap the first new dab's becomes exactly the old. That leaves out a color that's also protected, or dabbed for both sides of a swap, for which the recipe is refused.
+- An unspared pixel in a shape, of the first old dab's color, becomes exactly the new color, and in a swap the first new dab's becomes exactly the old. That leaves out a color that's also protected, or dabbed for both sides of a swap, for which the recipe is refused.
 - Other shades move by their share of the change, to the nearest level there is. How large that share should be is only tested. Transparency is kept, and a wholly transparent pixel is left alone.
 - A pixel is similar just when a box would give it at least a third of the change (85 parts in 256), or would change it and it's within a distance of 16 of an `old` dab, or in a swap a `new` one.
-- A page's count of changed pixels is exact. Every similar pixel outside the boxes lies in some patch's box, and the patches' counts add up to the number of those pixels.
+- A page's counts of changed and spared pixels are exact. Every similar pixel that no shape covers lies in some patch's box, and the patches' counts add up to the number of those pixels. So a spared pixel adds to no count, though a patch's box may overlap it.
 - A page is saved as a copy of its scan just when no pixel changed.
 - Files are only written by the library's all-or-nothing save.
 
@@ -90,7 +113,8 @@ The proofs are about pages that get finished. Indexes and sums that the compiler
 - That the measure of the paint is a good one, so that the coat keeps its grain and shadows, and that ink, paper and protected colors leave no hard edge.
 - That a light coat that's made darker keeps its folds, with no coarser grain.
 - Which pixels make one patch, that its box is no larger than it need be, and printing the report.
-- Reading recipes, picking dabs, refusing or warning of those that do nothing, and that every page is tried and every sound one is finished.
+- Finding the smallest box around a shape, and which line is named if some are off the page.
+- Reading recipes, refusing wrong shapes, picking dabs, refusing or warning of those that do nothing, and that every page is tried and every sound one is finished.
 - Reading and writing a PNG file's chunks, the whole-file decoder and encoder, and that a copy of a scan that was read in bands has all its bytes.
 - The compression, which is compared with the gzip library's and with zlib's. test/any_scan.py also checks every pixel of the built program's pages, on scans with awkward sizes, filters and blocks, and shares no code with it.
 - That the real vector instructions do what the code says. The two versions are compared in the built program on all 16,777,216 colors for five recipes.
@@ -98,6 +122,8 @@ The proofs are about pages that get finished. Indexes and sums that the compiler
 
 ## The code
 src/paint.stet turns dabs into a measure of the paint, and src/ink_and_paper.stet keeps it off those two. src/plain.stet says what happens to a pixel, and src/fast.stet does the same with SIMD.
+
+src/shape.stet, src/oval.stet and src/outline.stet say which pixels a shape covers, and src/stencil.stet puts a page's shapes together, a row at a time. test/any_shape.py checks them against a model that adds up angles.
 
 src/page.stet recolors a page that's read whole, and src/streamed.stet does the same in bands. src/book.stet tries the bands first, and reads whole any scan that they refuse. src/zlib unpacks a stream with vectors, and splices edits into it.
 

@@ -25,11 +25,14 @@ claim before io.save_with(_, _, _) { io.is_same_file returned false }
 // Changes one painted color in the PNG pages of the folder SCANS, and writes them to the folder
 // OUT. RECIPE is a text file with lines like these:
 //
-//   old page-1.png 240 230            a dab of the old color, at X Y on a page
-//   new #e8b820                       the new color
-//   protect #c84650                   a color to leave alone
-//   box page-1.png 170 150 140 160    where to recolor: X Y WIDTH HEIGHT
-//   swap                              also turn the new color into the old
+//   old page-1.png 240 230                 a dab of the old color, at X Y on a page
+//   new #e8b820                            the new color
+//   protect #c84650                        a color to leave alone
+//   box page-1.png 170 150 140 160         where to recolor: X Y WIDTH HEIGHT
+//   oval page-1.png 170 150 140 160        the oval that fills such a box
+//   outline page-1.png 10,10 90,10 50,80   a shape with these corners
+//   spare box * 0 0 40 40                  a shape to leave alone, where * is each page
+//   swap                                   also turn the new color into the old
 data Options {
   recipe: cli.File,
   scans: cli.File,

@@ -26,7 +26,7 @@ pub fn recolor(take file: List<u8>, shapes: [PageShape], engine: Engine) -> (Lis
     }
   }
 
-  // What's encoded is the scan, with its shapes recolored and nothing else changed.
+  // What's encoded is the scan, with what's traced and not spared recolored.
   claim before png.Scan.encode(page) {
     any png.decode(bytes) returned scan {
       bytes == file

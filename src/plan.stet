@@ -43,7 +43,7 @@ pub const contested_strength = full_strength / 2
 // So does a weaker one that's this near a dab, since a dabbed shadow holds little of its own paint.
 pub const dabbed_distance = grain_reach * grain_reach
 
-// A pixel that would get this much of the shift is worth pointing out if it's outside the boxes.
+// A pixel that would get this much of the shift is worth pointing out if no shape covers it.
 // So is one within `dabbed_distance` of a dab, if it would change at all.
 pub const similar_strength = full_strength / 3
 

@@ -18,7 +18,7 @@ pub fn recolor<E>(
   engine: Engine,
   add: fn([u8]) fails E,
 ) -> Summary {
-  // The rows that are stored are the scan's, with its shapes recolored and nothing else changed.
+  // The rows that are stored are the scan's, with what's traced and not spared recolored.
   claim if succeeds {
     any BandWriter.finish(out, scan, _) returned _ {
       scan.is_sound()

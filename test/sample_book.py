@@ -42,6 +42,19 @@ assert [line.split("//")[0].strip() for line in missed] == [
     "box page-1.png 360 304 40 40", "box page-2.png 80 80 72 56"]
 assert "similar" not in recolor(recipe + "\n".join(missed), "out")
 
+# Sparing the lips saves them with no protected color, and sparing the apple dismisses it.
+spares = "spare oval page-1.png 186 132 28 16\nspare box page-1.png 360 304 40 40"
+report = recolor(re.sub("(?m)^protect .*", spares, recipe), "out")
+assert "\npage-1.png: 15,485 pixels changed, 164 spared\npage-2.png: " in report
+mouth = [(x, y) for x in range(190, 210) for y in range(135, 145)]
+after = read_pixels("out/page-1.png")
+assert all(after[at] == before[at] for at in mouth)
+
+# The traced coat is README.md's second example.
+report = recolor((DEMO / "traced-coat.txt").read_text(), "out")
+assert report.splitlines()[2:] == [
+    "page-1.png: 15,301 pixels changed, 5 spared", "page-2.png: 17,451 pixels changed, 9 spared"]
+
 # No link lets a scan be overwritten: to its folder, from a page in OUT, or to a scan that's in OUT.
 original = Path("scans/page-2.png").read_bytes()
 os.symlink("scans", "alias")
