@@ -14,6 +14,7 @@ None.
 8. Ink and paper never change, unless the paint is exempt. README.md gives the limits.
 9. My first dab becomes exactly the new color.
 10. A spared pixel is never changed, and never counted in a patch, whatever else covers it.
+11. A marked copy differs from its new page only in the frames of the listed patches.
 
 ## Other rules
 - "Closer" and "distance" go by the straight line between red, green and blue values, to the nearest dab of each color. A pixel that's just as close to a protected color as to the old one is left alone. So protecting black ink also protects the coat's deepest shadows, unless they have a dab of their own.
@@ -39,3 +40,7 @@ None.
 - Transparency is kept, and a wholly transparent pixel is never changed or reported.
 - A 16-bit scan stays 16-bit. Its pixels are measured and shifted by their high 8 bits, and keep their low 8.
 - If `tolerance` or `speck` is given twice, the last one counts.
+- A FOLDER for `--marks` can't be used if no file can be made in it, if it's SCANS or OUT, or if it would take a new page's place in OUT. Any other may be inside one of those two, or have them inside it.
+- The marked copies are made last, from the pages as they are in OUT, so one that fills the disk can't cost a page.
+- If a marked copy can't be made, any earlier one stays. It can't be made if its name in FOLDER is a symbolic link.
+- A marked copy with no frames is its new page byte for byte. Any other is written as a changed page is, and its frames are opaque even over transparent pixels.
