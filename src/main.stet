@@ -1,4 +1,4 @@
-// recolor RECIPE SCANS OUT
+// recolor [--marks FOLDER] RECIPE SCANS OUT
 import cli
 import cores
 import io
@@ -9,6 +9,7 @@ import ./color { Color }
 import ./dabs { Excerpt }
 import ./engine { Engine, Version }
 import ./idle_dabs
+import ./marks { Marks }
 import ./picture { Picture }
 import ./plan { Palette, Plan }
 import ./png/png
@@ -37,10 +38,13 @@ data Options {
   recipe: cli.File,
   scans: cli.File,
   out: cli.File,
-  plain: Bool,  // use the plain integer version, which makes the same pages more slowly
+  plain: Bool,       // use the plain integer version, which makes the same pages more slowly
+  marks: cli.File?,  // also copy each page to FOLDER, with a frame around each missed patch
 }
 
-Options is cli.Cli { recipe as "RECIPE", scans as "SCANS", out as "OUT" }
+Options is cli.Cli {
+  recipe as "RECIPE", scans as "SCANS", out as "OUT", marks as "--marks FOLDER"
+}
 
 const some_pages_failed = 1
 const could_not_start = 2
@@ -55,14 +59,14 @@ fn main() -> u8 {
   options = cli.read<Options>("recolor") catch e { return cli.report(e) }
   folders = Folders { scans: options.scans.path(), out: options.out.path() }
   version: Version = if options.plain { :plain } else { :simd }
-  recolor_book(options.recipe.path(), folders, version) catch e {
+  recolor_book(options.recipe.path(), folders, options.marks?.path(), version) catch e {
     warn("{e}")
     could_not_start
   }
 }
 
 // Returns the exit code.
-fn recolor_book(recipe_file: Path, folders: Folders, version: Version) -> u8 {
+fn recolor_book(recipe_file: Path, folders: Folders, marks_folder: Path?, version: Version) -> u8 {
   // The pages get the recipe's shapes, and a plan that's made from its colors.
   claim before Book.write(written, used) {
     written.folders == folders and any recipes.parse(_) returned recipe {
@@ -80,13 +84,21 @@ fn recolor_book(recipe_file: Path, folders: Folders, version: Version) -> u8 {
   engine = Engine(version, Plan(palette))
 
   make_out_folder(folders)
+  if marks_folder is some(folder) { make_marks_folder(folder, folders) }
   outcomes = Book { folders, names, shapes: recipe.shapes }.write(engine)
+  unmarked = match marks_folder {
+    some(folder) =>
+      Marks { out: folders.out, folder, speck_size: recipe.speck_size }.write(outcomes)
+    none => []
+  }
 
   // Printing comes last, so that a closed pipe can't end the run with pages still to write.
   for warning in idle_dabs.warnings(recipe, palette, engine.plan) { warn("{warning}") }
   print_palette(palette)
   for (name, outcome) in outcomes { print_outcome(name, outcome, recipe.speck_size) }
-  if outcomes.any(((_, outcome)) => outcome is :failed(_)) { some_pages_failed } else { 0 }
+  for page in unmarked { warn("couldn't mark {page.name}: {page.reason}") }
+  has_failed = outcomes.any(((_, outcome)) => outcome is :failed(_))
+  if has_failed or not unmarked.is_empty() { some_pages_failed } else { 0 }
 }
 
 fn list_pages(scans: Path) -> List<Text> {
@@ -109,6 +121,19 @@ fn make_out_folder(folders: Folders) {
   io.make_folders(folders.out)
   if io.is_same_file(folders.scans, folders.out) {
     fail Refusal { message: "OUT has to be another folder than SCANS, or the scans would be lost" }
+  }
+}
+
+fn make_marks_folder(folder: Path, folders: Folders) {
+  io.make_folders(folder)
+  if io.is_same_file(folders.scans, folder) {
+    fail Refusal { message: "--marks needs another folder than SCANS, or the scans would be lost" }
+  }
+
+  if io.is_same_file(folders.out, folder) {
+    fail Refusal {
+      message: "--marks needs another folder than OUT, or the new pages would be lost",
+    }
   }
 }
 

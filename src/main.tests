@@ -4,7 +4,7 @@ import server/scenarios {
   CommandResult, check_all_or_nothing, check_concurrent, read_file_bytes, run_command,
   start_command, write_file,
 }
-import ./palette { drawn }
+import ./palette { drawn, red, white }
 import ./picture { Picture }
 import ./png/files { Parts, png_of }
 
@@ -343,8 +343,9 @@ test "an outline takes in the centers on its edge, whichever way it runs" with s
 }
 
 fn gold_where(is_gold: fn(Int, Int) -> Bool) -> Picture {
-  (gold, red) = (Color(255, 215, 0).pixel(), Color(192, 48, 42).pixel())
-  rows = List.filled_by(8, y => List.filled_by(8, x => if is_gold(x, y) { gold } else { red }))
+  gold = Color(255, 215, 0)
+  rows =
+    List.filled_by(8, y => List.filled_by(8, x => (if is_gold(x, y) { gold } else { red }).pixel()))
   Picture { width: 8, rows }
 }
 
@@ -463,5 +464,150 @@ test "every kind of shape finds a page with an awkward name" with scenarios {
       stdout: "old: #c0302a\nnew: #ffd700\n",
       stderr: "recolor: couldn't finish pages 2,3 final.png: it isn't a PNG file\n",
     }
+  })
+}
+
+const magenta = Color(255, 0, 255).pixel()
+
+// It's 24 by 24, with a red square that's 8 by 8.
+fn red_square(at: Size, ground: u32 = white.pixel()) -> Picture {
+  rows = List.filled_by(24, y => List.filled_by(24, x => {
+    if at <= min(x, y) and max(x, y) < at + 8 { red.pixel() } else { ground }
+  }))
+
+  Picture { width: 24, rows }
+}
+
+// Frames the square at 8 8, or the one at 0 0.
+fn with_frame(page: Picture, at: Size) -> Picture {
+  rows = List.filled_by(24, y => List.filled_by(24, x => {
+    (low, high) = (min(x, y) - at, max(x, y) - at)
+    if -4 <= low and high < 12 and (low < 0 or high >= 8) { magenta } else { page.rows[y][x] }
+  }))
+
+  Picture { width: 24, rows }
+}
+
+fn count_at(path: Str, wanted: u32) -> Int? {
+  picture_at(path).map(page => page.rows.sum(row => row.count(pixel => pixel == wanted)))
+}
+
+// The book is p.png, whose square is at 8 8. The lines start at line 3.
+fn with_square(lines: Str, scene: fn()) {
+  (recipe, scan) = ("old #c0302a\nnew gold\n" + lines, png_of(red_square(8)))
+  scenarios.run(main, autostart: false, files: [("recipe", recipe), ("scans/p.png", scan)], scene)
+}
+
+// Runs each version, and checks that the option leaves the page and the report as they were.
+fn marked_report() -> Text {
+  run = run_command("--marks marks recipe scans out" + each("", " --plain"))
+  expect run.exit_code == 0 and run == run_command("recipe scans bare")
+  expect read_file_bytes("out/p.png") == read_file_bytes("bare/p.png")
+  run.stdout.lines()[2..].join("\n")
+}
+
+test "a marked copy has a frame around the listed patch, even over clear pixels" with scenarios {
+  (at, frame_size) = each((8, 192), (0, 80))
+  scan = red_square(at, white.pixel(each(255, 0)))
+  with_square("", () => {
+    write_file("scans/p.png", png_of(scan))
+    expect marked_report()
+      == "p.png: 0 pixels changed\n  box p.png {at} {at} 8 8  // missed? 64 similar pixels"
+    expect picture_at("marks/p.png") == with_frame(scan, at)
+    expect count_at("marks/p.png", magenta) == frame_size
+    expect read_file_bytes("out/p.png") == png_of(scan)
+  })
+}
+
+test "a marked copy has its page's changes" with scenarios {
+  with_square("box p.png 8 8 4 8", () => {
+    expect marked_report().contains("box p.png 8 8 8 8")
+    some(page) = picture_at("out/p.png") else panic("there's no page")
+    expect page.rows[8..16].all(row => row[8..16] == gold_where((x, _) => x < 4).rows[0])
+    expect picture_at("marks/p.png") == with_frame(page, 8)
+  })
+}
+
+test "a page with no listed patch gets a bare copy, and other files stay" with scenarios {
+  with_square(each("speck 64", "spare box p.png 8 8 8 8"), () => {
+    write_file("marks/p.png", png_of(with_frame(red_square(8), 8)))
+    write_file("marks/notes.txt", "hood\n")
+    expect not marked_report().contains("missed?")
+    expect read_file_bytes("marks/p.png") == png_of(red_square(8))
+    expect read_file_bytes("marks/notes.txt") == "hood\n".bytes
+  })
+}
+
+test "a speck gets no frame, beside a patch that does" with scenarios {
+  var scan = red_square(0)
+  scan.rows[20][20] = red.pixel()
+  with_square("", () => {
+    write_file("scans/p.png", png_of(scan))
+    expect marked_report().ends_with("1 similar speck not listed")
+    expect picture_at("marks/p.png") == with_frame(scan, 0)
+  })
+}
+
+test "a copy that can't be made leaves its page, its report and the other copies" with scenarios {
+  with_square(each("", "speck 64"), () => {
+    write_file("scans/q.png", png_of(red_square(8)))
+    write_file("marks/p.png/notes.txt", "hood\n")
+    expect run_command("--marks marks recipe scans out") == CommandResult {
+      exit_code: 1,
+      stdout: run_command("--marks others recipe scans bare").stdout,
+      stderr: "recolor: couldn't mark p.png: \"marks/p.png\": it's a folder\n",
+    }
+
+    expect picture_at("out/p.png") == red_square(8) and picture_at("out/q.png") == red_square(8)
+    expect picture_at("marks/q.png") is some(marked) and marked == picture_at("others/q.png")
+  })
+}
+
+test "a page that fails gets no marked copy, and keeps any earlier one" with scenarios {
+  (options, folder, lines) = each(
+    ("--marks marks", "marks", ""),
+    ("--plain --marks 'checks/first try'", "checks/first try", "box * 0 0 8 8"),
+    ("--marks desk", "desk", ""),
+  )
+
+  with_square(lines, () => {
+    write_file("scans/p.png", "not a picture\n")
+    write_file("out/p.png", png_of(red_square(8)))
+    write_file("desk/p.png", "an earlier copy\n")
+    write_file("desk/notes.txt", "hood\n")
+    earlier = read_file_bytes("{folder}/p.png")
+    expect run_command("{options} recipe scans out") == CommandResult {
+      exit_code: 1,
+      stdout: "old: #c0302a\nnew: #ffd700\n",
+      stderr: "recolor: couldn't finish p.png: it isn't a PNG file\n",
+    }
+
+    expect read_file_bytes("{folder}/p.png") == earlier
+    expect read_file_bytes("desk/notes.txt") == "hood\n".bytes
+  })
+}
+
+test "with no FOLDER or a wrong one, nothing is written" with scenarios {
+  (arguments, lines, reason) = each(
+    ("recipe scans out --marks", "", "--marks"),
+    ("--marks notes.txt recipe scans out", "", "notes.txt"),
+    ("--marks notes.txt/marks recipe scans out", "", "notes.txt"),
+    ("--marks ./scans/ recipe scans out", "", "the scans would be lost"),
+    ("--marks ./out/ recipe scans out", "", "the new pages would be lost"),
+    ("--marks marks recipe scans out", "box q.png 0 0 8 8", "recipe line 3:"),
+  )
+
+  with_square(lines, () => {
+    write_file("notes.txt", "hood\n")
+    run = run_command(arguments)
+    expect run.exit_code == 2 and run.stdout == "" and run.stderr.contains(reason)
+    expect read_file_bytes("out/p.png") is none and read_file_bytes("marks/p.png") is none
+    expect picture_at("scans/p.png") == red_square(8)
+  })
+}
+
+test "the help mentions the option" with scenarios {
+  with_square("", () => {
+    expect run_command("--help").stdout.contains("--marks FOLDER")
   })
 }

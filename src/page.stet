@@ -1,8 +1,10 @@
 // Turns one scan's file into a new page's, and says what happened to it.
 import ./color { Pixel }
 import ./engine { Engine, Tally }
+import ./frames
 import ./patch_set { Patch }
 import ./patches
+import ./picture { Rect }
 import ./png/png
 import ./recipe { Mistake, PageShape, box_line }
 import ./stencil { Stencil }
@@ -49,6 +51,13 @@ pub fn recolor(take file: List<u8>, shapes: [PageShape], engine: Engine) -> (Lis
   (if tally.changed == 0 { file } else { scan.encode() }, Summary { tally, missed })
 }
 
+// Turns a new page's file into its marked copy's.
+pub fn mark(file: [u8], boxes: [Rect]) -> List<u8> {
+  var page = png.decode(file)
+  frames.draw(edit page.picture, boxes)
+  page.encode()
+}
+
 pub fn stencil_on_page(shapes: [PageShape], width: Size, height: Size) -> Stencil {
   claim if succeeds { result.shapes == shapes }
   claim succeeds == every placed in shapes {
@@ -65,12 +74,17 @@ pub fn stencil_on_page(shapes: [PageShape], width: Size, height: Size) -> Stenci
   Stencil(shapes)
 }
 
+// The rest are specks.
+pub fn Summary.listed(self, speck_size: Size) -> List<Patch> {
+  @missed.filter(patch => patch.pixel_count > speck_size)
+}
+
 // Each patch's line can be pasted into the recipe as it is.
 pub fn Summary.report(self, name: Str, speck_size: Size) -> List<Text> {
   var heading = "{name}: {@tally.changed.with_noun("pixel", "pixels")} changed"
   if @tally.spared > 0 { heading += ", {@tally.spared.with_commas()} spared" }
   var lines: List<Text> = [heading]
-  for patch in @missed.filter(patch => patch.pixel_count > speck_size) {
+  for patch in @listed(speck_size) {
     size = patch.pixel_count.with_noun("similar pixel", "similar pixels")
     lines.push("  {box_line(name, patch.bounds)}  // missed? {size}")
   }
