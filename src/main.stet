@@ -84,7 +84,7 @@ fn recolor_book(recipe_file: Path, folders: Folders, marks_folder: Path?, versio
   engine = Engine(version, Plan(palette))
 
   make_out_folder(folders)
-  if marks_folder is some(folder) { make_marks_folder(folder, folders) }
+  if marks_folder is some(folder) { make_marks_folder(folder, folders, names) }
   outcomes = Book { folders, names, shapes: recipe.shapes }.write(engine)
   unmarked = match marks_folder {
     some(folder) =>
@@ -124,7 +124,14 @@ fn make_out_folder(folders: Folders) {
   }
 }
 
-fn make_marks_folder(folder: Path, folders: Folders) {
+fn make_marks_folder(folder: Path, folders: Folders, names: [Text]) {
+  for name in names {
+    page: Path = "{folders.out}/{name}"
+    if io.stat_no_follow(page) is none and io.is_within(folder, page) {
+      fail Refusal { message: "--marks needs a folder that won't take the place of the new {name}" }
+    }
+  }
+
   io.make_folders(folder)
   if io.is_same_file(folders.scans, folder) {
     fail Refusal { message: "--marks needs another folder than SCANS, or the scans would be lost" }
@@ -135,6 +142,17 @@ fn make_marks_folder(folder: Path, folders: Folders) {
       message: "--marks needs another folder than OUT, or the new pages would be lost",
     }
   }
+
+  try_saving_in(folder) catch e {
+    fail Refusal { message: "--marks can't write in its folder: {io.error(folder, e.reason)}" }
+  }
+}
+
+type Abandoned {}
+
+// A save that's abandoned leaves nothing behind.
+fn try_saving_in(folder: Path) {
+  io.save_with("{folder}/.recolor-trial", _ => fail Abandoned {}) catch Abandoned(_) {}
 }
 
 fn pick_palette(recipe: Recipe, scans: Path) -> Palette {

@@ -594,6 +594,8 @@ test "with no FOLDER or a wrong one, nothing is written" with scenarios {
     ("--marks notes.txt/marks recipe scans out", "", "notes.txt"),
     ("--marks ./scans/ recipe scans out", "", "the scans would be lost"),
     ("--marks ./out/ recipe scans out", "", "the new pages would be lost"),
+    ("--marks out/p.png recipe scans out", "", "the place of the new p.png"),
+    ("--marks out/p.png/marks recipe scans out", "", "the place of the new p.png"),
     ("--marks marks recipe scans out", "box q.png 0 0 8 8", "recipe line 3:"),
   )
 
@@ -603,6 +605,16 @@ test "with no FOLDER or a wrong one, nothing is written" with scenarios {
     expect run.exit_code == 2 and run.stdout == "" and run.stderr.contains(reason)
     expect read_file_bytes("out/p.png") is none and read_file_bytes("marks/p.png") is none
     expect picture_at("scans/p.png") == red_square(8)
+  })
+}
+
+test "FOLDER may be inside SCANS or OUT, or around them" with scenarios {
+  (folder, marked) =
+    each(("scans/marks", "scans/marks/p.png"), ("out/a/b", "out/a/b/p.png"), (".", "p.png"))
+  with_square("", () => {
+    expect run_command("--marks {folder} recipe scans out").exit_code == 0
+    expect picture_at(marked) == with_frame(red_square(8), 8)
+    expect picture_at("scans/p.png") == red_square(8) and picture_at("out/p.png") == red_square(8)
   })
 }
 
