@@ -519,6 +519,19 @@ test "a marked copy has a frame around the listed patch, even over clear pixels"
   })
 }
 
+test "a page that can't be read in bands is still marked" with scenarios {
+  stored = red_square(8).rows
+    .flat_map(row => concat([[0], row.map(pixel => u8(Int(pixel == red.pixel())))]))
+  others: List<(Text, List<u8>)> = [("PLTE", [255, 255, 255, 192, 48, 42])]
+  scan = Parts { width: 24, height: 24, color_type: 3, others, stored }.file()
+  with_square("", () => {
+    write_file("scans/p.png", scan)
+    expect marked_report().contains("box p.png 8 8 8 8")
+    expect picture_at("marks/p.png") == with_frame(red_square(8), 8)
+    expect read_file_bytes("out/p.png") == scan
+  })
+}
+
 test "a marked copy has its page's changes" with scenarios {
   with_square("box p.png 8 8 4 8", () => {
     expect marked_report().contains("box p.png 8 8 8 8")

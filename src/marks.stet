@@ -4,6 +4,8 @@ import io
 import ./book { Outcome }
 import ./page
 import ./picture { Rect }
+import ./png/problem { Problem }
+import ./streamed
 
 pub data Marks { out: Path, folder: Path, speck_size: Size }
 pub data Unmarked { name: Text, reason: Text }
@@ -26,5 +28,9 @@ fn Marks.write_copy(self, name: Str, boxes: [Rect]) {
   file = io.open("{@out}/{name}")
   path: Path = "{@folder}/{name}"
   if boxes.is_empty() { return io.save_with(path, add => file.read_with(add)) }
-  io.save(path, page.mark(file.read_all(), boxes))
+  io.save_with(path, add => {
+    streamed.mark((at, edit into) => file.read_at(at, edit into), boxes, add)
+  }) catch Problem(_) {
+    io.save(path, page.mark(file.read_all(), boxes))
+  }
 }

@@ -3,8 +3,10 @@
 // `source` fills a buffer from an offset in the scan, and `add` takes the new page's next bytes.
 import ./dabs { Excerpt }
 import ./engine { Engine, Tally }
+import ./frames { Frames }
 import ./page { Summary, stencil_on_page }
 import ./patches { Finder }
+import ./picture { Rect }
 import ./png/band_writer { BandWriter }
 import ./png/bands { Bands }
 import ./png/meaning { fits }
@@ -110,6 +112,25 @@ spec fn is_recolored(band: Bands, y: Int, shapes: [PageShape], engine: Engine) -
     and engine.is_row_right(before, band.row_now(y), y, shapes)
     and band.row_now(y).size == band.header.width
     and fits(band.row_now(y), band.channels())
+}
+
+// Makes a marked copy. Here `source` reads the new page.
+pub fn mark<E>(source: fn(Size, edit [u8]) -> Size fails E, boxes: [Rect], add: fn([u8]) fails E) {
+  var band = Bands.open(source), writer = BandWriter.start(band, add)
+  frames = Frames(boxes, band.header.height)
+  while band.next(source) {
+    mark_band(edit band, frames, edit writer)
+    writer.write_band(band, add)
+    band.release()
+  }
+
+  writer.finish(band, add)
+}
+
+fn mark_band(edit band: Bands, frames: Frames, edit writer: BandWriter) {
+  for y in band.top..band.bottom {
+    if frames.draw_row(edit band.row(y), y) { writer.note_edit(y) }
+  }
 }
 
 // Checks a scan that has nothing to recolor, and finds its patches.

@@ -56,6 +56,31 @@ test "details are passed on, from before the pixels and after" {
   expect_same_as_whole(parts.file(), [Rect { left: 0, top: 0, right: 50, bottom: 50 }])
 }
 
+fn expect_same_marks_as_whole(file: [u8], boxes: [Rect]) {
+  var written = List<u8>()
+  mark((at, edit into) => read_from(file, at, edit into), boxes, bytes => written.extend(bytes))
+  expect png.decode(written) == png.decode(page.mark(file, boxes))
+}
+
+test "makes the marked copy that reading it whole does" (
+  width: Side,
+  height: Side,
+  has_alpha: Bool,
+  seed: u64,
+) {
+  var rng = random.new(seed)
+  boxes = any_rects(width, height, edit rng)
+  expect_same_marks_as_whole(any_scan(width, height, has_alpha, seed).file(), boxes)
+}
+
+test "a large page is copied between its frames, which may end with a band" {
+  bottom = each(43, 44, 45)
+  expect_same_marks_as_whole(any_scan(600, 200, false, 1).file(), [
+    Rect { left: 5, top: 30, right: 500, bottom },
+    Rect { left: 0, top: 190, right: 600, bottom: 200 },
+  ])
+}
+
 test "a survey finds the same patches" (width: Side, height: Side, seed: u64) {
   file = any_scan(width, height, false, seed).file()
   spared = sparing(each([], [Rect { left: width / 2, top: 0, right: 40, bottom: 20 }]))
