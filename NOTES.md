@@ -41,6 +41,6 @@ None.
 - A 16-bit scan stays 16-bit. Its pixels are measured and shifted by their high 8 bits, and keep their low 8.
 - If `tolerance` or `speck` is given twice, the last one counts.
 - A FOLDER for `--marks` can't be used if no file can be made in it, if it's SCANS or OUT, or if it would take a new page's place in OUT. Any other may be inside one of those two, or have them inside it, though not by way of a symbolic link that leads out of the outer one.
-- The marked copies are made last, from the pages as they are in OUT, so one that fills the disk can't cost a page.
+- The marked copies are made last, from the pages as they are in OUT, so one that fills the disk can't cost a page. So if another run replaces a page meanwhile, its page gets this run's frames.
 - If a marked copy can't be made, any earlier one stays. It can't be made if its name in FOLDER is a symbolic link.
 - A marked copy with no frames is its new page byte for byte. Any other is written as a changed page is, and its frames are opaque even over transparent pixels.

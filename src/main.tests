@@ -631,6 +631,41 @@ test "FOLDER may be inside SCANS or OUT, or around them" with scenarios {
   })
 }
 
+test "whatever fails, a marked copy is written whole or not at all" with scenarios {
+  with_square("", () => {
+    // The page is there already, so the copy is the only file whose bytes change.
+    write_file("out/p.png", png_of(red_square(8)))
+    write_file("marks/p.png", "an earlier copy\n")
+    check_all_or_nothing("--marks marks recipe scans out")
+  })
+}
+
+test "two runs at once can share a FOLDER" with scenarios {
+  with_square("", () => {
+    write_file("specks", "old #c0302a\nnew gold\nspeck 64")
+    check_concurrent("--marks marks recipe scans out", "--marks marks specks scans out")
+  })
+}
+
+test "a marked copy goes with its page, even if the scan is rewritten during the run"
+    with scenarios {
+  with_square("", () => {
+    operation = each(1..=80)
+    (run, rewrite) = sim.pause_at_file_operation(
+      operation,
+      1m,
+      () => run_command("--marks marks recipe scans out"),
+      _ => write_file("scans/p.png", png_of(red_square(0))),
+    )
+
+    if operation == 80 { expect rewrite is none }  // So no operation was left out.
+    expect run.exit_code == 0
+    at = if run.stdout.contains("box p.png 0 0 8 8") { 0 } else { 8 }
+    expect picture_at("out/p.png") == red_square(at)
+    expect picture_at("marks/p.png") == with_frame(red_square(at), at)
+  })
+}
+
 test "the help mentions the option" with scenarios {
   with_square("", () => {
     expect run_command("--help").stdout.contains("--marks FOLDER")

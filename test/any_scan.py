@@ -1,5 +1,5 @@
 #!/usr/bin/env python3
-"""Checks every pixel of awkward scans' pages, with none of the program's own code.
+"""Checks every pixel of awkward scans' pages and marked copies, with none of the program's code.
 
 Both versions read and write through the same code, so comparing them can't show a slip there.
 `any_scan.py N` tries N random scans, in place of the usual few.
@@ -12,7 +12,7 @@ import sys
 import zlib
 from pathlib import Path
 
-from common import compressed_pixels, recolor
+from common import MAGENTA, compressed_pixels, framed_places, recolor
 
 RED, YELLOW, LIPS = b"\xc0\x30\x2a", b"\xe8\xb8\x20", b"\xc8\x46\x50"
 COLORS = f"old #{RED.hex()}\nnew #{YELLOW.hex()}\nprotect #{LIPS.hex()}\nswap\nspeck 0\n"
@@ -108,6 +108,19 @@ def check_report(report, changed_count, missed):
     assert covered.issuperset(missed)
 
 
+def check_pixels(path, scan, rows):
+    written = Path(path).read_bytes()
+    assert written[:33] == scan[:33] and written[-12:] == scan[-12:]
+
+    # Whichever filter a row was given, only one line of bytes stands for the right pixels.
+    unpacker, size = zlib.decompressobj(), 1 + len(b"".join(rows[0]))
+    stored = unpacker.decompress(compressed_pixels(path))
+    assert unpacker.eof and not unpacker.unused_data and len(stored) == len(rows) * size
+    for y in range(len(rows)):
+        line = stored[y * size:(y + 1) * size]
+        assert line == stored_line(line[0], rows, y), f"row {y} of {path} is wrong"
+
+
 def check_scan(rng, width, height):
     rows, codes = any_rows(rng, width, height), rng.sample(range(5), rng.choice([1, 1, 4, 5]))
     lines = [stored_line(rng.choice(codes), rows, y) for y in range(height)]
@@ -118,17 +131,18 @@ def check_scan(rng, width, height):
     recipe = COLORS + "".join("box page.png %d %d %d %d\n" % box for box in boxes)
     page, changed_count, missed = recolored(rows, boxes)
     check_report(recolor(recipe, "out"), changed_count, missed)
-    written = Path("out/page.png").read_bytes()
-    assert written[:33] == scan[:33] and written[-12:] == scan[-12:]
-    assert (written == scan) == (changed_count == 0)
+    assert (Path("out/page.png").read_bytes() == scan) == (changed_count == 0)
+    check_pixels("out/page.png", scan, page)
 
-    # Whichever filter a row was given, only one line of bytes stands for the right pixels.
-    unpacker, size = zlib.decompressobj(), len(lines[0])
-    stored = unpacker.decompress(compressed_pixels("out/page.png"))
-    assert unpacker.eof and not unpacker.unused_data and len(stored) == height * size
-    for y in range(height):
-        line = stored[y * size:(y + 1) * size]
-        assert line == stored_line(line[0], page, y), f"row {y} is wrong"
+    # The paint is all over the scan, so it takes spared stripes to part it into several patches.
+    stripes = [(rng.randrange(width), 0, 16, height), (0, rng.randrange(height), width, 16)]
+    recipe += "".join("spare box page.png %d %d %d %d\n" % stripe for stripe in stripes)
+    report = recolor(recipe, "out", "--marks", "marks")
+    marked = [[rows[y][x] if is_in(stripes, x, y) else page[y][x] for x in range(width)]
+              for y in range(height)]
+    for x, y in framed_places(report, "page.png", width, height):
+        marked[y][x] = bytes([*MAGENTA, 255])[:len(rows[y][x])]
+    check_pixels("marks/page.png", scan, marked)
 
 
 os.makedirs("scans", exist_ok=True)

@@ -13,7 +13,7 @@ import zlib
 from fractions import Fraction
 from pathlib import Path
 
-from common import passes, read_pixels, recolor
+from common import MAGENTA, framed_places, passes, read_pixels, recolor
 
 RED, GOLD, BLUE = (192, 48, 42), (255, 215, 0), (40, 80, 180)
 COLORS, SWAPPED = "old #c0302a\nnew gold\nspeck 0\n", {RED: GOLD, GOLD: RED}
@@ -85,6 +85,10 @@ def check_recipe(rng):
             is_copy = Path("out/p.png").read_bytes() == Path("scans/p.png").read_bytes()
             assert is_copy == (count == 0), (kind, version, lines)
             rng.shuffle(lines)
+        report = recolor(COLORS + "swap\n" + "\n".join(lines), "out", "--marks", "marks")
+        reports.add(report)
+        frames = dict.fromkeys(framed_places(report, "p.png", width, height), MAGENTA)
+        assert read_pixels("marks/p.png") == page | frames, (kind, lines)
     [report] = reports
     assert report.splitlines()[2] == heading, (report, lines)
     missed = sum(map(int, re.findall(r"missed\? (\d+)", report.replace(",", ""))))
@@ -110,8 +114,20 @@ def check_red_squares(kind):
     assert "p.png" not in report and "q.png" in report
 
 
+def check_marked_square(kind):
+    square = range(8, 16)
+    save("p.png", [[RED if x in square and y in square else (255, 255, 255) for x in range(24)]
+                   for y in range(24)], *kind)
+    assert "box p.png 8 8 8 8 " in recolor(COLORS, "out", "--marks", "marks")
+    assert Path("out/p.png").read_bytes() == Path("scans/p.png").read_bytes()
+    page = read_pixels("out/p.png")
+    frame = {at: MAGENTA for at in page if 4 <= min(at) and max(at) <= 19 and page[at] != RED}
+    assert len(frame) == 192 and read_pixels("marks/p.png") == page | frame
+
+
 os.makedirs("scans", exist_ok=True)
 for seed in range(int(sys.argv[1]) if sys.argv[1:] else 60):
     check_recipe(random.Random(seed))
 for kind in KINDS:
     check_red_squares(kind)
+    check_marked_square(kind)

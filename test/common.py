@@ -1,5 +1,6 @@
 """What the scripts share."""
 import os
+import re
 import struct
 import subprocess
 import sys
@@ -10,6 +11,8 @@ DEMO = Path(__file__).resolve().parent.parent / "demo"
 sys.path.insert(0, str(DEMO))
 import paint_book
 
+MAGENTA = (255, 0, 255)
+
 
 def recolor(recipe, *arguments, exit_code=0):
     """Runs the built program on the folder `scans`, and returns what it prints."""
@@ -18,6 +21,17 @@ def recolor(recipe, *arguments, exit_code=0):
     run = subprocess.run(command, capture_output=True, text=True)
     assert run.returncode == exit_code, run
     return run.stdout
+
+
+def framed_places(report, name, width, height):
+    """Returns each (x, y) that's in the frame of a patch that the report lists for this page."""
+    places = set()
+    for words in re.findall(rf"box {re.escape(name)} (\d+) (\d+) (\d+) (\d+)", report):
+        left, top, across, down = map(int, words)
+        places.update((x, y) for y in range(max(top - 4, 0), min(top + down + 4, height))
+                      for x in range(max(left - 4, 0), min(left + across + 4, width))
+                      if not (left <= x < left + across and top <= y < top + down))
+    return places
 
 
 def compressed_pixels(path):

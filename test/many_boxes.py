@@ -9,9 +9,9 @@ DOTS_ACROSS, SPACING = 200, 16
 SIDE, COLORS = DOTS_ACROSS * SPACING, "old #c0302a\nnew #e8b820\n"
 
 
-def recolor_quickly(box_lines):
+def recolor_quickly(box_lines, *options):
     start = os.times().children_user
-    report = recolor(COLORS + "\n".join(box_lines), "out")
+    report = recolor(COLORS + "\n".join(box_lines), "out", *options)
     seconds = os.times().children_user - start
     assert seconds < 6, f"it took {seconds:.1f} s of processor time"
     return report
@@ -24,6 +24,8 @@ paint_book.save("scans/dots.png", [row * DOTS_ACROSS for row in tile] * DOTS_ACR
 missed = [line for line in recolor_quickly([]).splitlines() if "missed?" in line]
 assert len(missed) == DOTS_ACROSS ** 2
 
+recolor_quickly([], "--marks", "marks")
+
 # As many boxes that are in no order, and overlap.
 rng = random.Random(1)
 for max_width, max_height in [(1, 1), (12, 12), (SIDE, 12)]:
@@ -31,3 +33,7 @@ for max_width, max_height in [(1, 1), (12, 12), (SIDE, 12)]:
                     f"{rng.randint(1, max_width)} {rng.randint(1, max_height)}" for _ in missed)
 
 assert recolor_quickly(missed).endswith(f"dots.png: {36 * len(missed):,} pixels changed\n")
+
+# One column of dots has 100,000 frames, each of which only a few rows need to know about.
+paint_book.save("scans/dots.png", tile * 100_000)
+assert recolor_quickly([], "--marks", "marks").count("missed?") == 100_000

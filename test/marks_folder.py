@@ -3,7 +3,7 @@
 import os
 from pathlib import Path
 
-from common import paint_book, read_pixels, recolor
+from common import MAGENTA, paint_book, read_pixels, recolor
 
 RECIPE = "old #c0302a\nnew gold\nbox p.png 0 0 4 8\n"
 RED, PAPER = bytes(paint_book.RED), bytes(paint_book.PAPER)
@@ -28,7 +28,7 @@ for target in ["scans/p.png", "out/p.png", "notes.txt"]:
     for link, exit_code in [(os.symlink, 1), (os.link, 0)]:
         link(target, "p.png")
         assert recolor(RECIPE, "out", "--marks", ".", exit_code=exit_code) == report
-        assert exit_code == 1 or read_pixels("p.png")[8, 0] == (255, 0, 255)
+        assert exit_code == 1 or read_pixels("p.png")[8, 0] == MAGENTA
         os.remove("p.png")
         assert Path("scans/p.png").read_bytes() == scan and Path("out/p.png").read_bytes() == page
         assert Path("notes.txt").read_text() == "hood\n"

@@ -6,7 +6,7 @@ import re
 import statistics
 from pathlib import Path
 
-from common import DEMO, paint_book, read_pixels, recolor
+from common import DEMO, MAGENTA, paint_book, read_pixels, recolor
 
 
 def printed_colors(report, label):
@@ -41,6 +41,14 @@ missed = [line for line in report.splitlines() if "missed?" in line]
 assert [line.split("//")[0].strip() for line in missed] == [
     "box page-1.png 360 304 40 40", "box page-2.png 80 80 72 56"]
 assert "similar" not in recolor(recipe + "\n".join(missed), "out")
+
+# Each gets a frame in its marked copy, and the pages and the report stay the same.
+assert recolor(recipe, "same", "--marks", "marks") == report
+recolor(recipe, "out")
+for name, frame_size in [("page-1.png", 704), ("page-2.png", 1088)]:
+    assert Path("same", name).read_bytes() == Path("out", name).read_bytes()
+    page, marked = read_pixels(f"out/{name}"), read_pixels(f"marks/{name}")
+    assert [marked[at] for at in page if marked[at] != page[at]] == [MAGENTA] * frame_size
 
 # Sparing the lips saves them with no protected color, and sparing the apple dismisses it.
 spares = "spare oval page-1.png 186 132 28 16\nspare box page-1.png 360 304 40 40"
