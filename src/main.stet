@@ -67,6 +67,8 @@ fn main() -> u8 {
 
 // Returns the exit code.
 fn recolor_book(recipe_file: Path, folders: Folders, marks_folder: Path?, version: Version) -> u8 {
+  claim before Book.write(_, _) { io.is_same_file(folders.scans, folders.out) returned false }
+
   // The pages get the recipe's shapes, and a plan that's made from its colors.
   claim before Book.write(written, used) {
     written.folders == folders and any recipes.parse(_) returned recipe {
@@ -74,6 +76,17 @@ fn recolor_book(recipe_file: Path, folders: Folders, marks_folder: Path?, versio
         asked == recipe and used.plan.follows(palette)
       }
     }
+  }
+
+  // The marked copies are of those pages, and go in a folder that's neither SCANS nor OUT.
+  claim if marks_folder is none { Marks.write never called }
+  claim before Marks.write(marking, marked) {
+    marking.out == folders.out
+      and marks_folder == some(marking.folder)
+      and io.is_same_file(folders.scans, marking.folder) returned false
+      and io.is_same_file(folders.out, marking.folder) returned false
+      and (any recipes.parse(_) returned recipe { marking.speck_size == recipe.speck_size })
+      and any Book.write(_, _) returned written { marked == written }
   }
 
   recipe = recipes.parse(io.read_text(recipe_file))

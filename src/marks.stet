@@ -1,6 +1,7 @@
 // Writes the marked copies of a book's new pages.
 import cores
 import io
+import system
 import ./book { Outcome }
 import ./page
 import ./picture { Rect }
@@ -16,6 +17,18 @@ pub fn Marks.write(self, outcomes: [(Text, Outcome)]) -> List<Unmarked> {
 }
 
 fn Marks.try_page(self, name: Str, outcome: Outcome) -> Unmarked? {
+  // A page that failed gets no copy, and any other is framed at each patch that isn't a speck.
+  claim before Marks.write_copy(marks, copied, boxes) {
+    marks == self
+      and copied == name
+      and outcome is :written(summary)
+      and boxes == summary.missed
+        .filter(patch => patch.pixel_count > @speck_size)
+        .map(patch => patch.bounds)
+  }
+
+  claim (result is none) == (outcome is :failed(_) or Marks.write_copy returned _)
+
   :written(summary) = outcome else return none
   @write_copy(name, summary.listed(@speck_size).map(patch => patch.bounds)) catch e {
     return Unmarked { name, reason: "{e}" }
@@ -25,8 +38,30 @@ fn Marks.try_page(self, name: Str, outcome: Outcome) -> Unmarked? {
 }
 
 fn Marks.write_copy(self, name: Str, boxes: [Rect]) {
-  file = io.open("{@out}/{name}")
-  path: Path = "{@folder}/{name}"
+  // On every path, a copy comes from its own page and its own boxes, and keeps its name.
+  claim before io.open(opened) { opened == @page_path(name) }
+  claim before streamed.mark(_, given, _) { given == boxes }
+  claim before page.mark(unmarked, given) {
+    given == boxes and any io.File.read_all(_, _) returned bytes { bytes == unmarked }
+  }
+
+  claim before io.save_with(saved, _, _) { saved == @copy_path(name) }
+  claim before io.save(saved, bytes, _) {
+    saved == @copy_path(name) and any page.mark(_, _) returned made { bytes == made }
+  }
+
+  claim if succeeds {
+    io.save returned _
+      or io.save_with returned _
+        and if boxes.is_empty() {
+          io.File.read_with(at: 0, max_bytes: system.no_limit) returned _
+        } else {
+          streamed.mark returned _
+        }
+  }
+
+  file = io.open(@page_path(name))
+  path = @copy_path(name)
   if boxes.is_empty() { return io.save_with(path, add => file.read_with(add)) }
   io.save_with(path, add => {
     streamed.mark((at, edit into) => file.read_at(at, edit into), boxes, add)
@@ -34,3 +69,6 @@ fn Marks.write_copy(self, name: Str, boxes: [Rect]) {
     io.save(path, page.mark(file.read_all(), boxes))
   }
 }
+
+fn Marks.page_path(self, name: Str) -> Path { "{@out}/{name}" }
+fn Marks.copy_path(self, name: Str) -> Path { "{@folder}/{name}" }

@@ -53,6 +53,19 @@ pub fn recolor(take file: List<u8>, shapes: [PageShape], engine: Engine) -> (Lis
 
 // Turns a new page's file into its marked copy's.
 pub fn mark(file: [u8], boxes: [Rect]) -> List<u8> {
+  // What's encoded is the page, with just its frames drawn.
+  claim before png.Scan.encode(marked) {
+    any png.decode(bytes) returned unmarked {
+      bytes == file
+        and marked.matches_but_for_pixels(unmarked)
+        and frames.is_page_marked(unmarked.picture.rows, marked.picture.rows, boxes)
+    }
+  }
+
+  claim if succeeds {
+    any png.Scan.encode(_) returned bytes { result == bytes }
+  }
+
   var page = png.decode(file)
   frames.draw(edit page.picture, boxes)
   page.encode()
@@ -74,7 +87,7 @@ pub fn stencil_on_page(shapes: [PageShape], width: Size, height: Size) -> Stenci
   Stencil(shapes)
 }
 
-// The rest are specks.
+// Returns the patches that are too large to be specks.
 pub fn Summary.listed(self, speck_size: Size) -> List<Patch> {
   @missed.filter(patch => patch.pixel_count > speck_size)
 }

@@ -3,7 +3,7 @@
 // `source` fills a buffer from an offset in the scan, and `add` takes the new page's next bytes.
 import ./dabs { Excerpt }
 import ./engine { Engine, Tally }
-import ./frames { Frames }
+import ./frames { Frames, is_page_marked, is_row_marked }
 import ./page { Summary, stencil_on_page }
 import ./patches { Finder }
 import ./picture { Rect }
@@ -116,9 +116,28 @@ spec fn is_recolored(band: Bands, y: Int, shapes: [PageShape], engine: Engine) -
 
 // Makes a marked copy. Here `source` reads the new page.
 pub fn mark<E>(source: fn(Size, edit [u8]) -> Size fails E, boxes: [Rect], add: fn([u8]) fails E) {
+  // The rows that are stored are the page's, with just its frames drawn.
+  claim if succeeds {
+    any BandWriter.finish(out, unmarked, _) returned _ {
+      unmarked.is_sound()
+        and unmarked.is_finished()
+        and out.is_finished(unmarked)
+        and is_page_marked(unmarked.scanned, out.rows, boxes)
+    }
+  }
+
   var band = Bands.open(source), writer = BandWriter.start(band, add)
   frames = Frames(boxes, band.header.height)
-  while band.next(source) {
+  loop {
+    invariant band.is_sound()
+      and writer.has_reached(band.bottom, band)
+      and writer.knows_edits(band.bottom, band)
+    invariant is_page_marked(band.scanned, writer.rows, boxes)
+
+    spec earlier = band
+    has_rows = band.next(source)
+    proof band_writer.keeps_up(writer, earlier, band)
+    if not has_rows { break }
     mark_band(edit band, frames, edit writer)
     writer.write_band(band, add)
     band.release()
@@ -128,9 +147,33 @@ pub fn mark<E>(source: fn(Size, edit [u8]) -> Size fails E, boxes: [Rect], add: 
 }
 
 fn mark_band(edit band: Bands, frames: Frames, edit writer: BandWriter) {
+  proved require band.is_sound()
+    and band.is_unedited()
+    and writer.has_reached(band.top, band)
+    and writer.knows_edits(band.top, band)
+  claim band.is_sound()
+    and writer.has_reached(band.top, band)
+    and writer.knows_edits(band.bottom, band)
+  claim every y in band.top..band.bottom { is_marked(band, y, frames.boxes) }
+
   for y in band.top..band.bottom {
-    if frames.draw_row(edit band.row(y), y) { writer.note_edit(y) }
+    invariant band.is_sound() and writer.has_reached(band.top, band) and writer.knows_edits(y, band)
+    invariant every done in band.top..y { is_marked(band, done, frames.boxes) }
+    invariant every later in y..band.bottom { band.row_now(later) == band.scanned[later] }
+
+    spec before = band
+    is_reached = frames.draw_row(edit band.row(y), y)
+    proof bands.a_row_is_lent_alone(before, band, y)
+    prove fits(band.scanned[y], band.channels())
+    if is_reached { writer.note_edit(y) }
   }
+}
+
+spec fn is_marked(band: Bands, y: Int, boxes: [Rect]) -> Bool {
+  band.scanned.get(y) is some(before)
+    and is_row_marked(before, band.row_now(y), y, boxes)
+    and band.row_now(y).size == band.header.width
+    and fits(band.row_now(y), band.channels())
 }
 
 // Checks a scan that has nothing to recolor, and finds its patches.
