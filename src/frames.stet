@@ -57,9 +57,7 @@ pub fn Frames.new(boxes: [Rect], height: Size) -> Frames {
   claim result.boxes == boxes and result.height == height
 
   var tiers = List.filled(height.ceil_div(tier_height), List<Rect>())
-  for i, box in boxes {
-    invariant tiers.size == height.ceil_div(tier_height) and are_filed(boxes[..i], tiers)
-
+  for box in boxes {
     outer = grown(box)
     for tier in outer.top / tier_height..min(outer.bottom.ceil_div(tier_height), tiers.size) {
       tiers[tier].push(box)

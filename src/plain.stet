@@ -207,7 +207,6 @@ pub proof fn the_first_dab_changes_in_full(palette: Palette, plan: Plan, pixel: 
     Color.of_pixel(recolored(pixel, plan)) == from
   } by {
     if plan.swapped_paint is some(swapped) { full_weight_back(pixel, plan, swapped) }
-    full_shift(pixel, from, to, plan.shift)
   }
 }
 

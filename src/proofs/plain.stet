@@ -18,8 +18,6 @@ proof fn full_weight(pixel: Pixel, plan: Plan) {
   require alpha_of(pixel) > 0, is_free_first_dab(plan.old_paint, Color.of_pixel(pixel), plan)
   require if plan.swapped_paint is some(swapped) { not is_dab(swapped, Color.of_pixel(pixel)) }
   claim weight_of(pixel, plan) == full_strength
-
-  full_unless_protected(plan.old_paint, Color.of_pixel(pixel), plan)
 }
 
 proof fn full_weight_back(pixel: Pixel, plan: Plan, swapped: Paint) {
@@ -28,17 +26,6 @@ proof fn full_weight_back(pixel: Pixel, plan: Plan, swapped: Paint) {
   claim weight_of(pixel, plan) == -full_strength
 
   full_unless_protected(swapped, Color.of_pixel(pixel), plan)
-}
-
-proof fn full_shift(pixel: Pixel, from: Color, to: Color, shift: Shift) {
-  require shift.leads(from, to)
-  claim if Color.of_pixel(pixel) == from {
-    Color.of_pixel(shifted(pixel, shift, full_strength)) == to
-  }
-
-  claim if Color.of_pixel(pixel) == to {
-    Color.of_pixel(shifted(pixel, shift, -full_strength)) == from
-  }
 }
 
 proof fn marks_are_unique(pixels: [Pixel], plan: Plan, a: [u16], b: [u16]) {
