@@ -21,6 +21,12 @@ The new pages are in tmp/pages, and it prints:
 
 The first patch is an apple, and the second is her hood. To recolor the hood too, paste its line into the recipe and run the command again. To dismiss the apple, paste its line with `spare` in front.
 
+To see the patches, ask for marked copies:
+
+    tmp/recolor --marks tmp/marks demo/yellow-coat.txt tmp/scans tmp/pages
+
+The pages and the report are the same, and tmp/marks has a copy of each page, with a magenta frame around the apple on page 1 and the hood on page 2.
+
 Where a box takes in too much, trace the coat, and spare what isn't coat. demo/traced-coat.txt needs no protected color, and has these lines for page 1:
 
     outline page-1.png 172,145 228,145 290,214 267,235 246,218 268,305 132,305 154,218 133,235 110,214
@@ -40,9 +46,11 @@ A page's lines can't be pasted back if its name starts with a space, or has a co
 
 ## The command
 
-    recolor [--plain] RECIPE SCANS OUT
+    recolor [--plain] [--marks FOLDER] RECIPE SCANS OUT
 
-Each PNG file in the folder SCANS gets a page of the same name in the folder OUT. `--plain` uses the plain integer version in place of SIMD. The exit code is 0 if every page was written, 1 if some weren't, and 2 if the run couldn't start. If the report can't be printed, it's 101, or 141 for a closed pipe.
+Each PNG file in the folder SCANS gets a page of the same name in the folder OUT. `--plain` uses the plain integer version in place of SIMD. The exit code is 0 if every page and marked copy was written, 1 if some weren't, and 2 if the run couldn't start. If the report can't be printed, it's 101, or 141 for a closed pipe.
+
+With `--marks`, each page that's written also gets a marked copy of the same name in FOLDER, which is made if need be. It can't be SCANS or OUT. The copy has a frame of opaque `#ff00ff`, 4 pixels wide, just outside the box of each patch that the report lists. Other files in FOLDER stay, and so does the earlier copy of a page that fails. If only a copy can't be made, the run goes on, and prints `recolor: couldn't mark NAME: ` and the reason on standard error.
 
 RECIPE is a text file, in which `//` starts a comment. Positions are in pixels from a page's top left corner. A DAB is a CSS color, such as `#e8b820` or `gold`, or else `PAGE X Y`, which picks the color there.
 
@@ -77,7 +85,7 @@ These are never changed or reported, and the change fades out on the way to them
 A paint is **exempt** if its first dab is paper, or has levels within 16 of each other. So a white, gray or black coat can be recolored, but may take ink or paper along unless you protect them. In a swap, this goes for each direction.
 
 ## Speed
-On four cores with AVX-512, a book of 32 pages of 3,400 by 2,800 pixels and two spreads of 13,000 by 5,600 takes about 1 second and 19 MB, as a change or as a swap. With only AVX2 it takes 1.5 seconds, and `--plain` takes 11. Tracing each coat with 200 corners takes about the same time and memory as boxing it. To paint that book, which is 560 MB, and time it:
+On four cores with AVX-512, a book of 32 pages of 3,400 by 2,800 pixels and two spreads of 13,000 by 5,600 takes about 1 second and 19 MB, as a change or as a swap. With only AVX2 it takes 1.5 seconds, and `--plain` takes 11. Tracing each coat with 200 corners takes about the same time and memory as boxing it. With `--marks`, the book takes about 2 seconds and 22 MB. To paint that book, which is 560 MB, and time it:
 
     mkdir -p tmp/load && cd tmp/load
     gcc -O3 -fopenmp ../../bench/paint_load.c -o paint -lz -lm && ./paint
@@ -98,6 +106,7 @@ These hold with SIMD and with `--plain`, whether a scan is read in bands or whol
 - A pixel is similar just when a box would give it at least a third of the change (85 parts in 256), or would change it and it's within a distance of 16 of an `old` dab, or in a swap a `new` one.
 - A page's counts of changed and spared pixels are exact. Every similar pixel that no shape covers lies in some patch's box, and the patches' counts add up to the number of those pixels. So a spared pixel adds to no count, though a patch's box may overlap it.
 - A page is saved as a copy of its scan just when no pixel changed.
+- A marked copy is its page in OUT, with opaque `#ff00ff` in the frame of each patch that's larger than a speck, and every other pixel as it was. A page that fails gets none, and none is made unless FOLDER was found to be neither SCANS nor OUT.
 - Files are only written by the library's all-or-nothing save.
 
 ## Where the proofs stop
@@ -107,6 +116,8 @@ These hold with SIMD and with `--plain`, whether a scan is read in bands or whol
 
 **A scan that's read whole** is covered from the decoded picture to the one that's encoded. Of a 16-bit scan, that means each level's high 8 bits.
 
+**A marked copy** with frames is made by reading its page in one of those two ways, and is covered just as far.
+
 The proofs are about pages that get finished. Indexes and sums that the compiler couldn't prove safe are checked at run time.
 
 ## What's only tested
@@ -115,6 +126,7 @@ The proofs are about pages that get finished. Indexes and sums that the compiler
 - Which pixels make one patch, that its box is no larger than it need be, and printing the report.
 - Finding the smallest box around a shape, and which line is named if some are off the page.
 - Reading recipes, refusing wrong shapes, picking dabs, refusing or warning of those that do nothing, and that every page is tried and every sound one is finished.
+- That every page that's written is tried for a marked copy, that the report lists the very patches that are framed, that a copy with no frames has all its page's bytes, and refusing a FOLDER that can't be used.
 - Reading and writing a PNG file's chunks, the whole-file decoder and encoder, and that a copy of a scan that was read in bands has all its bytes.
 - The compression, which is compared with the gzip library's and with zlib's. test/any_scan.py also checks every pixel of the built program's pages, on scans with awkward sizes, filters and blocks, and shares no code with it.
 - That the real vector instructions do what the code says. The two versions are compared in the built program on all 16,777,216 colors for five recipes.
@@ -127,4 +139,6 @@ src/shape.stet, src/oval.stet and src/outline.stet say which pixels a shape cove
 
 src/page.stet recolors a page that's read whole, and src/streamed.stet does the same in bands. src/book.stet tries the bands first, and reads whole any scan that they refuse. src/zlib unpacks a stream with vectors, and splices edits into it.
 
-To review the claims, start with `recolor` in src/streamed.stet and src/page.stet, and `Book.write_page` in src/book.stet. src/png/meaning.stet says what a file's unpacked bytes stand for, and the lemmas are in the folders named proofs.
+src/frames.stet says which pixels a frame has, and draws them. Once the pages are written, src/marks.stet reads each one back to make its marked copy.
+
+To review the claims, start with `recolor` and `mark` in src/streamed.stet and src/page.stet, `Book.write_page` in src/book.stet, and src/marks.stet. src/png/meaning.stet says what a file's unpacked bytes stand for, and the lemmas are in the folders named proofs.
