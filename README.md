@@ -94,39 +94,42 @@ On four cores with AVX-512, a book of 32 pages of 3,400 by 2,800 pixels and two 
 An 8-bit RGB or RGBA scan is read sixteen rows at a time. Only the rows near a change are compressed again, and the rest is copied as the scanner compressed it. Any other scan, such as a 16-bit or an interlaced one, is read whole, which is several times slower and takes about 10 to 30 bytes of memory a pixel.
 
 ## What's proved
-These hold with SIMD and with `--plain`, whether a scan is read in bands or whole. They start from the recipe once it has been read, and its dabs once they've been picked.
+These hold with SIMD and with `--plain`, whether a scan is read whole or in bands of sixteen rows. They start from the recipe once it has been read, and its dabs once they've been picked. They say what's in a page or a marked copy that gets finished, and not that it will be.
 - A page is made from its own scan, its own shapes and those for `*`. No pixel changes if it's spared or outside them. Each other one is recolored once, from the original and just as in a box, even where shapes overlap.
-- An oval or an outline takes in just the pixels whose centers are inside it or on its edge. An outline's turns around a point are counted by the edges that pass on its left.
-- A pixel that's at least as close to a protected color as to every dab of the old one never changes. Protecting one more color never makes a change stronger. In a swap, these hold for each direction.
+- An oval or an outline takes in just the pixels whose centers are inside it or on its edge.
+- A pixel that's at least as close to a protected color as to every dab of the old one never changes. Protecting one more color never makes a change stronger. In a swap, these hold for each of its two changes by itself. So a pixel that protection keeps from one change may get the other, and move further than it did.
 - Ink and paper are never changed or reported, except by an exempt paint.
-- A swap gives a pixel one of the two changes or neither, and a pixel that only one change would touch gets that one. If both would, it goes with the nearer dab when it's within a distance of 16 of one or at least half strong in both paints, and otherwise with the stronger paint.
-- SIMD gives exactly the plain version's pixels, and finds exactly the same ones similar, even where it skips a run of them at a glance.
-- An unspared pixel in a shape, of the first old dab's color, becomes exactly the new color, and in a swap the first new dab's becomes exactly the old. That leaves out a color that's also protected, or dabbed for both sides of a swap, for which the recipe is refused.
-- Other shades move by their share of the change, to the nearest level there is. How large that share should be is only tested. Transparency is kept, and a wholly transparent pixel is left alone.
+- A swap gives a pixel one of the two changes or neither, and a pixel that only one change would touch gets that one. If both would, it goes with the nearer dab when it's within a distance of 16 of one or at least half strong in both paints, and otherwise with the stronger paint. A tie leaves it alone.
+- SIMD gives exactly the plain version's pixels, and finds exactly the same ones similar.
+- An unspared pixel in a shape, of the first old dab's color, becomes exactly the new color, and in a swap the first new dab's becomes exactly the old. That leaves out a color that's also protected, or dabbed for both sides of a swap.
+- Other shades move by their share of the change, rounded to a level from 0 to 255. How large that share should be is only tested. Transparency is kept, and a wholly transparent pixel is left alone.
 - A pixel is similar just when a box would give it at least a third of the change (85 parts in 256), or would change it and it's within a distance of 16 of an `old` dab, or in a swap a `new` one.
-- A page's counts of changed and spared pixels are exact. Every similar pixel that no shape covers lies in some patch's box, and the patches' counts add up to the number of those pixels. So a spared pixel adds to no count, though a patch's box may overlap it.
+- A page's counts of changed and spared pixels are exact. Every similar pixel that no shape covers lies in some patch's box, and the patches' counts add up to the number of those pixels. That includes the specks, which aren't listed or framed. A spared pixel adds to no count, though a patch's box may overlap it.
 - A page is saved as a copy of its scan just when no pixel changed.
-- A marked copy is its page in OUT, with opaque `#ff00ff` in the frame of each patch that's larger than a speck, and every other pixel as it was. A page that fails gets none, and none is made unless FOLDER was found to be neither SCANS nor OUT.
-- Files are only written by the library's all-or-nothing save.
+- A marked copy has opaque `#ff00ff` in the frame of each patch that's larger than a speck. Its other pixels are those of the page that's in OUT when the copy is made.
+- No marked copy is made of a page that's recorded as failed, or before FOLDER is found to be neither SCANS nor OUT.
+- Every file is written by Stet's own save, which replaces it whole or not at all.
 
 ## Where the proofs stop
 **A scan that's read in bands** is covered from its unpacked bytes to the bytes that the new page should unpack to. That takes in PNG's filters both ways, and which rows have to be stored again. It's also proved that a stretch is only copied if the 32 KB before it are unedited, and that the checksum that's worked out for the new page is that of the right bytes. The compression itself isn't proved, in either direction:
 - Unpacking is checked at run time, against the scan's own Adler-32 checksum, before its page is kept. It's proved that this check is made, on the very bytes that the pixels come from.
-- Packing, and finding and copying a stretch's compressed bits, are only tested. A slip there would almost surely leave a page that fails its checksum.
+- Packing, and finding and copying a stretch's compressed bits, are only tested. A slip there would almost surely leave a page that fails its checksum when it's opened.
 
 **A scan that's read whole** is covered from the decoded picture to the one that's encoded. Of a 16-bit scan, that means each level's high 8 bits.
 
 **A marked copy** with frames is made by reading its page in one of those two ways, and is covered just as far.
 
-The proofs are about pages that get finished. Indexes and sums that the compiler couldn't prove safe are checked at run time.
+**Each page's result,** which is its counts and patches or else its failure, is covered as it's worked out and as it's used to draw frames. Recording it under the right page's name, and passing it on to the report and the marked copy, are only tested.
+
+Indexes and sums that the compiler couldn't prove safe are checked at run time.
 
 ## What's only tested
 - That the measure of the paint is a good one, so that the coat keeps its grain and shadows, and that ink, paper and protected colors leave no hard edge.
 - That a light coat that's made darker keeps its folds, with no coarser grain.
-- Which pixels make one patch, that its box is no larger than it need be, and printing the report.
+- Which pixels make one patch, and so its own count and whether it's a speck. Also that its box is no larger than it need be, and printing the report.
 - Finding the smallest box around a shape, and which line is named if some are off the page.
-- Reading recipes, refusing wrong shapes, picking dabs, refusing or warning of those that do nothing, and that every page is tried and every sound one is finished.
-- That every page that's written is tried for a marked copy, that the report lists the very patches that are framed, that a copy with no frames has all its page's bytes, and refusing a FOLDER that can't be used.
+- Reading recipes, refusing wrong shapes, picking dabs, refusing a dab that another line contradicts, warning of one that does nothing, and that every page is tried and every sound one is finished.
+- That every page that's written gets its marked copy (REVIEWS.md has a rare kind of scan that doesn't), that the report lists the very patches that are framed, that a copy with no frames has all its page's bytes, and refusing a FOLDER that can't be used.
 - Reading and writing a PNG file's chunks, the whole-file decoder and encoder, and that a copy of a scan that was read in bands has all its bytes.
 - The compression, which is compared with the gzip library's and with zlib's. test/any_scan.py also checks every pixel of the built program's pages, on scans with awkward sizes, filters and blocks, and shares no code with it.
 - That the real vector instructions do what the code says. The two versions are compared in the built program on all 16,777,216 colors for five recipes.
