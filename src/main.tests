@@ -4,7 +4,7 @@ import server/scenarios {
   CommandResult, check_all_or_nothing, check_concurrent, read_file_bytes, run_command,
   start_command, write_file,
 }
-import ./palette { drawn, red, white }
+import ./palette { drawn, hex, red, white }
 import ./picture { Picture }
 import ./png/files { Parts, png_of }
 
@@ -66,6 +66,15 @@ test "a missed patch that's all dabbed shadow is pointed out" with scenarios {
     write_file("scans/a.png", png_of(Picture { width: 24, rows }))
     report = run_command("recipe scans out" + each("", " --plain")).stdout
     expect report.lines().has("  box a.png 0 0 24 8  // missed? 192 similar pixels")
+  })
+}
+
+test "the sky and a gray aren't pointed out as a muted coat's missed patch" with scenarios {
+  with_book("old #c8c0e0\nnew #1c2860", () => {
+    rows = List.filled(8, List.filled_by(16, x => [hex(0xc0d0e0), hex(0xc8c8c8)][x / 8].pixel()))
+    write_file("sky/p.png", png_of(Picture { width: 16, rows }))
+    expect run_command("recipe sky out" + each("", " --plain"))
+      == CommandResult { stdout: "old: #c8c0e0\nnew: #1c2860\np.png: 0 pixels changed\n" }
   })
 }
 
@@ -151,6 +160,31 @@ test "any other dab that changes nothing is warned of, and the run goes on" with
     write_file("damaged/p.png", "not a picture\n")
     stderr = warnings + "recolor: couldn't finish p.png: it isn't a PNG file\n"
     expect run_command("recipe damaged out") == CommandResult { exit_code: 1, stdout, stderr }
+  })
+}
+
+test "a muted paint's gray dab is one of those" with scenarios {
+  (recipe, colors, line_number) = each(
+    ("old #c8c0e0\nold #c8c8c8\nnew #1c2860", "old: #c8c0e0 #c8c8c8\nnew: #1c2860", 2),
+    (
+      "old #8a9a7e\nold #68745f\nold #8c8c8c\nnew #c0302a",
+      "old: #8a9a7e #68745f #8c8c8c\nnew: #c0302a",
+      3,
+    ),
+    (
+      "tolerance 44\nold #2f4f3f\nold #404040\nnew #e8b820",
+      "old: #2f4f3f #404040\nnew: #e8b820",
+      3,
+    ),
+    ("old #a0a08f\nold #909090\nnew #c0302a", "old: #a0a08f #909090\nnew: #c0302a", 2),
+    ("old #c0302a\nnew #c8c0e0\nnew #c8c8c8\nswap", "old: #c0302a\nnew: #c8c0e0 #c8c8c8", 3),
+  )
+
+  with_book(recipe, () => {
+    write_file("damaged/p.png", "not a picture\n")
+    stderr = idle_warning(line_number) + "recolor: couldn't finish p.png: it isn't a PNG file\n"
+    expect run_command("recipe damaged out" + each("", " --plain"))
+      == CommandResult { exit_code: 1, stdout: "{colors}\n", stderr }
   })
 }
 

@@ -13,6 +13,11 @@ pub const ink = Color(42, 30, 28)
 pub const black = Color(0, 0, 0)
 pub const white = Color(255, 255, 255)
 
+// Takes a color as a recipe writes it, such as 0xc0302a.
+pub fn hex(levels: u32) -> Color {
+  Color(u8(levels >> 16), u8.wrap(levels >> 8), u8.wrap(levels))
+}
+
 // Mixes `percent` of the first color with the rest of the second.
 pub fn mix(first: Color, second: Color, percent: Int) -> Color {
   Color(

@@ -1,6 +1,6 @@
 import random
 import ./paint { Tolerance, default_tolerance, full_strength }
-import ./palette { black, blue, brown, gray, ink, mix, paper, red, skin, white, yellow }
+import ./palette { black, blue, brown, gray, hex, ink, mix, paper, red, skin, white, yellow }
 import ./plan { Palette }
 
 fn paint_of(dab: Color) -> Paint { Paint([dab], yellow, default_tolerance) }
@@ -270,6 +270,55 @@ test "the change to any pale coat fades out on the way to any paper" (
   ground = Color(u8(224 + 3 * cast.0), u8(224 + 3 * cast.1), 208)
   coat = Color(u8(224 + 3 * tint.0), u8(205 + 5 * tint.1), u8(200 - 3 * tint.2))
   expect_fade(coat, ground, Color { ..ground, blue: 207 }, tolerance)
+}
+
+fn recipe(dabs: [u32], to: u32, tolerance: Tolerance = default_tolerance) -> Plan {
+  Plan(Palette { old_dabs: dabs.map(hex), new_dabs: [hex(to)], tolerance })
+}
+
+fn is_left_alone(color: Color, plan: Plan) -> Bool {
+  after(color, plan) == color and not is_similar(color.pixel(), plan)
+}
+
+test "a muted coat leaves grays and other hues alone" {
+  (plan, other) = each(
+    (recipe([0xc8c0e0], 0x1c2860), hex(each(0xc0d0e0, 0xc8c8c8))),
+    (recipe([0xc8c0e0, 0x9690a8], 0x1c2860), hex(each(0xc0d0e0, 0xc8c8c8, 0x909ca8, 0x969696))),
+    (recipe([0xc8c0e0], 0x1c2860, each(20, 44)), hex(0xc8c8c8)),
+    (recipe([0x8a9a7e], 0xc0302a), hex(each(0x8c8c8c, 0x9a8c7e))),
+    (recipe([0x2f4f3f], 0xe8b820), hex(each(0x404040, 0x2f404f))),
+  )
+
+  expect is_left_alone(other, plan)
+}
+
+test "a muted coat takes its own shadow along, dabbed or not" {
+  plan = each(recipe([0xc8c0e0], 0x1c2860), recipe([0xc8c0e0, 0x9690a8], 0x1c2860))
+  expect gap(after(hex(0x9690a8), plan), hex(0x151e48)) <= 6
+}
+
+// Returns the colors that are within this many of each of the color's levels.
+fn colors_around(color: Color, levels: Int) -> List<Color> {
+  var colors = List<Color>()
+  for r in max(color.red - levels, 0)..=min(color.red + levels, 255) {
+    for g in max(color.green - levels, 0)..=min(color.green + levels, 255) {
+      for b in max(color.blue - levels, 0)..=min(color.blue + levels, 255) {
+        colors.push(Color(u8(r), u8(g), u8(b)))
+      }
+    }
+  }
+
+  colors
+}
+
+fn has_no_flecks(shade: Color, plan: Plan) -> Bool {
+  least = 3 * weight_of(shade.pixel(), plan) / 4
+  least > 0 and colors_around(shade, 2).all(grain => weight_of(grain.pixel(), plan) >= least)
+}
+
+test "a muted coat's grain gets at least three quarters of its change" {
+  (coat, to): (u32, u32) = each((0xc8c0e0, 0x1c2860), (0x8a9a7e, 0xc0302a), (0x2f4f3f, 0xe8b820))
+  expect has_no_flecks(hex(coat), recipe([coat], to))
 }
 
 test "a pixel keeps its transparency, and an invisible one is left alone" {
