@@ -10,6 +10,8 @@ pub spec fn is_paper(color: Color) -> Bool {
   color.red >= 224 and color.green >= 224 and color.blue >= 208
 }
 
+pub spec fn is_pure_gray(color: Color) -> Bool { are_levels_within(color, 0) }
+
 // A black, gray or white paint can't be told from them.
 pub spec fn is_exempt(first_dab: Color) -> Bool {
   is_paper(first_dab) or are_levels_within(first_dab, 16)

@@ -1,6 +1,6 @@
 // The plain integer version, which says what happens to each pixel.
 import ./color { Color, Pixel, SquaredDistance, alpha_of, max_squared_distance }
-import ./ink_and_paper { is_exempt, is_ink, is_paper }
+import ./ink_and_paper { is_exempt, is_ink, is_paper, is_pure_gray }
 import ./paint { Paint, Ramp, Strength, all_reach, full_strength, max_strength }
 import ./plan {
   Difference, Palette, Plan, Shift, Weight, contested_strength, dabbed_distance, fade_bits_between,
@@ -210,11 +210,13 @@ pub proof fn the_first_dab_changes_in_full(palette: Palette, plan: Plan, pixel: 
   }
 }
 
-// Ink and paper are never changed or reported, but by an exempt paint. In a swap, that goes for
-// each direction.
-pub proof fn ink_and_paper_stay(palette: Palette, plan: Plan, pixel: Pixel) {
+// Ink, paper and pure grays are never changed or reported, but by an exempt paint. In a swap, that
+// goes for each direction.
+pub proof fn ink_paper_and_grays_stay(palette: Palette, plan: Plan, pixel: Pixel) {
   require plan.follows(palette)
-  require is_ink(Color.of_pixel(pixel)) or is_paper(Color.of_pixel(pixel))
+  require is_ink(Color.of_pixel(pixel))
+    or is_paper(Color.of_pixel(pixel))
+    or is_pure_gray(Color.of_pixel(pixel))
 
   spec may_go_there = is_exempt(palette.old_dabs[0])
   spec may_go_back = palette.is_swap and is_exempt(palette.new_dabs[0])

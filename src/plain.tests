@@ -1,4 +1,5 @@
 import random
+import ./ink_and_paper { Clearance }
 import ./paint { Tolerance, default_tolerance, full_strength }
 import ./palette { black, blue, brown, gray, hex, ink, mix, paper, red, skin, white, yellow }
 import ./plan { Palette }
@@ -319,6 +320,78 @@ fn has_no_flecks(shade: Color, plan: Plan) -> Bool {
 test "a muted coat's grain gets at least three quarters of its change" {
   (coat, to): (u32, u32) = each((0xc8c0e0, 0x1c2860), (0x8a9a7e, 0xc0302a), (0x2f4f3f, 0xe8b820))
   expect has_no_flecks(hex(coat), recipe([coat], to))
+}
+
+// Moves each level by at most this many.
+fn nudged(color: Color, levels: Size, edit rng: random.Rng) -> Color {
+  [r, g, b] = [color.red, color.green, color.blue].map(
+    level => u8((level + rng.below(2 * levels + 1) - levels).clamp(0, 255))
+  ) else {
+    panic("a color has three levels")
+  }
+
+  Color(r, g, b)
+}
+
+fn any_gray(edit rng: random.Rng) -> Color { mix(white, black, rng.below(101)) }
+
+// It isn't exempt, and its levels are at most twice this many apart.
+fn any_hued_coat(levels: Size, edit rng: random.Rng) -> Color {
+  loop {
+    coat = nudged(any_gray(edit rng), levels, edit rng)
+    if Clearance.of(coat) is not none { return coat }
+  }
+}
+
+// In degrees around the color wheel. A pure gray has none.
+fn hue_of(color: Color) -> F64? {
+  (x, y) = (2 * Int(color.red) - color.green - color.blue, Int(color.green) - color.blue)
+  if x == 0 and y == 0 { return none }
+  (F64(y) * F64(3).sqrt()).atan2(F64(x)).to_degrees()
+}
+
+fn are_hues_within(first: Color, second: Color, degrees: Int) -> Bool {
+  (some(from), some(to)) = (hue_of(first), hue_of(second)) else return false
+  min((to - from).abs(), 360.0 - (to - from).abs()) <= F64(degrees)
+}
+
+test "a paint with a hue only takes in hues near a dab's, but for 3 levels of noise" (
+  seed: u64,
+  tolerance: Tolerance,
+) {
+  var rng = random.new(seed)
+  coat = any_hued_coat([16, 30, 128][rng.below(3)], edit rng)
+  others = List.filled_by(rng.below(3), _ => {
+    shade = mix(coat, [black, any_gray(edit rng)][rng.below(2)], rng.below(101))
+    nudged(shade, [0, 2, 12][rng.below(3)], edit rng)
+  })
+
+  dabs = [coat] + others
+  plan = Plan(Palette { old_dabs: dabs, new_dabs: [any_color(edit rng)], tolerance })
+  for _ in 0..300 {
+    shade = mix(dabs[rng.below(dabs.size)], any_gray(edit rng), 50 + rng.below(51))
+    color = nudged(shade, rng.below(30), edit rng)
+    if is_left_alone(color, plan) { continue }
+    expect hue_of(color) is not none
+    expect [0, 3].any(noise => colors_around(color, noise)
+      .any(near => { dabs.any(dab => are_hues_within(near, dab, 2 * tolerance)) }))
+  }
+}
+
+// Whether the color's grain is past the fades toward ink and paper.
+fn is_in_the_clear(color: Color) -> Bool {
+  min(ink_and_paper.levels_from_ink(color), ink_and_paper.levels_from_paper(color)) >= 16
+}
+
+test "any muted coat's grain changes with it, at any tolerance" (
+  seed: u64,
+  to: Color,
+  tolerance: Tolerance,
+) {
+  var rng = random.new(seed)
+  coat = any_hued_coat(15, edit rng)
+  plan = Plan(Palette { old_dabs: [coat], new_dabs: [to], tolerance })
+  expect has_no_flecks(coat, plan) or not is_in_the_clear(coat)
 }
 
 test "a pixel keeps its transparency, and an invisible one is left alone" {
