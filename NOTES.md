@@ -15,6 +15,7 @@ None.
 9. My first dab becomes exactly the new color.
 10. A spared pixel is never changed, and never counted in a patch, whatever else covers it.
 11. A marked copy differs from its new page only in the frames of the listed patches.
+12. A paint that isn't exempt never changes or reports a pure gray.
 
 ## Other rules
 - "Closer" and "distance" go by the straight line between red, green and blue values, to the nearest dab of each color. A pixel that's just as close to a protected color as to the old one is left alone. So protecting black ink also protects the coat's deepest shadows, unless they have a dab of their own.
@@ -26,6 +27,7 @@ None.
 - Scaling a light coat's shadows softens the grain that's darker than its first dab. It has no effect on washes, or on a swap's choice of side.
 - A gray, black or white paint has no hue, so it only takes in shades near its dabs, and `tolerance` counts levels of tint. A black coat can't be told from black ink.
 - A nearly gray dab of a colored paint takes in no gray, and no white or cream paper.
+- A muted paint takes in its shadows and washes in full down to two thirds of a dab's tint, and fades out at a third. Its grain, within 2 on each level of the first dab, gets at least three quarters of the change at any tolerance, unless it's in a fade toward ink, paper or a protected color.
 - A pixel that no shape covers is similar if a box would give it at least a third of the change. It's also similar if a box would change it at all, and it's within a distance of 16 of an `old` dab, or in a swap a `new` one. Patches are found on a grid of 8 pixels, and a page's largest is listed first.
 - A shape covers a pixel whose center is inside it or exactly on its edge. Every line between two corners is an edge, even one that's traced there and back and has nothing inside it.
 - A shape may reach past its page's right or bottom edge. If the smallest box around it is wholly off the page, that page fails at the earliest such line, spared or not. A `*` shape never fails a page. A sound shape that happens to cover no pixel isn't a mistake.

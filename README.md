@@ -77,12 +77,14 @@ Only color tells the coat from the rest of its shape. If something else changes,
 
 A light coat that's made darker keeps its folds. If the first dab's levels average 128 or more, and the new color's average less than the first dab's, a dabbed shade that's the first dab dimmed evenly, down to half, becomes the new color dimmed alike, within 6 on each level. Its grain may soften in proportion. Protection and a swap's choice of side come first.
 
-## Ink and paper
-These are never changed or reported, and the change fades out on the way to them. A color's levels are its red, green and blue, from 0 to 255.
+## Ink, paper and other hues
+Ink and paper are never changed or reported, and the change fades out on the way to them. A color's levels are its red, green and blue, from 0 to 255.
 - **Ink** is any color with no level above 56, whose levels are within 10 of each other.
 - **Paper** is any color whose red and green are at least 224, and whose blue is at least 208.
 
 A paint is **exempt** if its first dab is paper, or has levels within 16 of each other. So a white, gray or black coat can be recolored, but may take ink or paper along unless you protect them. In a swap, this goes for each direction.
+
+Any other paint has a hue, however muted. It never changes or reports a pure gray, at any tolerance. Nor does it change or report a color whose hue is more than twice the tolerance from every dab's, though it may allow up to 3 on each level for scanner noise. A hue is an angle around the line of grays, and may be about a degree from a color picker's.
 
 ## Speed
 On four cores with AVX-512, a book of 32 pages of 3,400 by 2,800 pixels and two spreads of 13,000 by 5,600 takes about 1 second and 19 MB, as a change or as a swap. With only AVX2 it takes 1.5 seconds, and `--plain` takes 11. Tracing each coat with 200 corners takes about the same time and memory as boxing it. With `--marks`, the book takes about 2 seconds and 22 MB. To paint that book, which is 560 MB, and time it:
@@ -98,7 +100,7 @@ These hold with SIMD and with `--plain`, whether a scan is read whole or in band
 - A page is made from its own scan, its own shapes and those for `*`. No pixel changes if it's spared or outside them. Each other one is recolored once, from the original and just as in a box, even where shapes overlap.
 - An oval or an outline takes in just the pixels whose centers are inside it or on its edge.
 - A pixel that's at least as close to a protected color as to every dab of the old one never changes. Protecting one more color never makes a change stronger. In a swap, these hold for each of its two changes by itself. So a pixel that protection keeps from one change may get the other, and move further than it did.
-- Ink and paper are never changed or reported, except by an exempt paint.
+- Ink, paper and pure grays are never changed or reported, except by an exempt paint.
 - A swap gives a pixel one of the two changes or neither, and a pixel that only one change would touch gets that one. If both would, it goes with the nearer dab when it's within a distance of 16 of one or at least half strong in both paints, and otherwise with the stronger paint. A tie leaves it alone.
 - SIMD gives exactly the plain version's pixels, and finds exactly the same ones similar.
 - An unspared pixel in a shape, of the first old dab's color, becomes exactly the new color, and in a swap the first new dab's becomes exactly the old. That leaves out a color that's also protected, or dabbed for both sides of a swap.
@@ -125,6 +127,7 @@ Indexes and sums that the compiler couldn't prove safe are checked at run time.
 
 ## What's only tested
 - That the measure of the paint is a good one, so that the coat keeps its grain and shadows, and that ink, paper and protected colors leave no hard edge.
+- That a paint keeps to its dabs' hues, and that a muted coat's grain changes with it.
 - That a light coat that's made darker keeps its folds, with no coarser grain.
 - Which pixels make one patch, and so its own count and whether it's a speck. Also that its box is no larger than it need be, and printing the report.
 - Finding the smallest box around a shape, and which line is named if some are off the page.
@@ -136,7 +139,7 @@ Indexes and sums that the compiler couldn't prove safe are checked at run time.
 - Scans aren't overwritten, even through a link, and a crash, a second run or a scan that's being rewritten never leaves half a page.
 
 ## The code
-src/paint.stet turns dabs into a measure of the paint, and src/ink_and_paper.stet keeps it off those two. src/plain.stet says what happens to a pixel, and src/fast.stet does the same with SIMD.
+src/paint.stet turns dabs into a measure of the paint, and src/ink_and_paper.stet keeps it off those two and the pure grays. src/plain.stet says what happens to a pixel, and src/fast.stet does the same with SIMD.
 
 src/shape.stet, src/oval.stet and src/outline.stet say which pixels a shape covers, and src/stencil.stet puts a page's shapes together, a row at a time. test/any_shape.py checks them against a model that adds up angles.
 

@@ -427,7 +427,11 @@ inline fn limit_at(clearance: Clearance, colors: Colors) -> Row {
   claim every k in 0..lanes { result[k] == clearance.limit_at(colors.at(k)) }
 
   (from_ink, from_paper) = (levels_from_ink(colors), levels_from_paper(colors))
-  row_of(k => min(clearance.from_ink *% from_ink[k], clearance.from_paper *% from_paper[k]))
+  row_of(k => {
+    (red, green, blue) = colors.levels(k)
+    limit = min(clearance.from_ink *% from_ink[k], clearance.from_paper *% from_paper[k])
+    if max(red, max(green, blue)) == min(red, min(green, blue)) { 0 } else { limit }
+  })
 }
 
 inline fn levels_from_ink(colors: Colors) -> Row {

@@ -1,4 +1,4 @@
-// Ink and paper, which a change leaves alone however like its paint they are.
+// Ink, paper and pure grays, which a change leaves alone however like its paint they are.
 import ./color { Color }
 import ./paint { full_strength }
 
@@ -55,8 +55,10 @@ fn rate_within(levels: Int) -> Rate {
 }
 
 pub fn Clearance.limit_at(self, color: Color) -> Size {
-  claim (result == 0) == (is_ink(color) or is_paper(color))
+  claim (result == 0) == (is_ink(color) or is_paper(color) or is_pure_gray(color))
 
+  // A paint's fences fade out on the way to gray, so that needs no fade here.
+  if spread_of(color) == 0 { return 0 }
   min(@from_ink * levels_from_ink(color), @from_paper * levels_from_paper(color))
 }
 

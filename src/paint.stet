@@ -57,8 +57,11 @@ pub spec fn Paint.is_near(self, color: Color) -> Bool {
 // The first is the paint's ordinary color, and the rest are its other shades.
 pub type DabColors = List<Color> where it.size > 0
 
-// Scanner noise decides the hue of a dab that's nearer to gray than this, so it counts as a gray.
-const min_hued_chroma = 26.0
+// A dab that's nearer to gray than this is faint, and scanner noise has a large say in its hue.
+const min_vivid_chroma = 26.0
+
+// Noise may move each level of a faint dab's grain this far.
+const noise_levels = 2.0
 
 // Black ink may be this far from gray, and isn't paint.
 const ink_chroma = 14.0
@@ -77,6 +80,9 @@ const stop_width = 6.0
 
 // The most that a change may magnify the grain, as when a dull paint becomes a vivid one.
 const max_grain_gain = 2.0
+
+// The amount takes at least this far to fall to zero, so noise costs less than a quarter of it.
+const min_run = 14.0
 
 // A paint whose levels average this much has its shadows scaled when it's made darker.
 const min_light_level = 128.0
@@ -113,14 +119,14 @@ pub spec fn Paint.is_full_at(self, color: Color) -> Bool {
 fn amount_ramp(dab: Color, becomes: Color) -> Ramp {
   claim result.sum_at(dab) == 256 * full_strength
 
-  if is_gray(dab) { return ramp_through(dab, 1.0, Vec3.zero()) }
+  if is_gray_paint(dab) { return ramp_through(dab, 1.0, Vec3.zero()) }
   ramp_through(dab, 1.0, tint_of(dab).normalize_or_zero().scale(1.0 / run_of(dab, becomes)))
 }
 
 // How far from a hued dab, toward gray and perhaps past it, the amount falls to zero.
 fn run_of(dab: Color, becomes: Color) -> F64 {
   change = (position(becomes) - position(dab)).length()
-  max(tint_of(dab).length(), change / max_grain_gain)
+  max(max(tint_of(dab).length(), min_run), change / max_grain_gain)
 }
 
 // A dull paint's amount hardly falls in shadow, so darkening a light one by that much would turn
@@ -131,7 +137,7 @@ fn shading_ramp(dab: Color, becomes: Color) -> Ramp? {
 
   if mean_level(dab) < min_light_level or mean_level(becomes) >= mean_level(dab) { return none }
   by_lightness = lighter.scale(1.0 / position(dab).dot(lighter))
-  if is_gray(dab) { return ramp_through(dab, 1.0, by_lightness) }
+  if is_gray_paint(dab) { return ramp_through(dab, 1.0, by_lightness) }
   (chroma, run) = (tint_of(dab).length(), run_of(dab, becomes))
   if chroma >= run { return none }
 
@@ -144,19 +150,30 @@ fn shading_ramp(dab: Color, becomes: Color) -> Ramp? {
 fn fence_around(dab: Color, first_dab: Color, tolerance: Tolerance) -> List<Ramp> {
   claim is_weakened(dab, first_dab) or all_reach(result, dab, full_strength)
 
-  if not is_gray(dab) { return hued_fence(dab, tolerance) }
-  if is_gray(first_dab) { return gray_fence(dab, tolerance) }
+  if not is_faint(dab) { return hued_fence(dab, tolerance) }
+  if is_gray_paint(first_dab) { return gray_fence(dab, tolerance) }
+  if is_faint(first_dab) { return muted_fence(dab, first_dab, tolerance) }
 
   // A very pale paint's faintest shadow still has that paint's hue, and isn't paper.
   if is_like_paper(dab) and is_dimmed_from(dab, first_dab) { return hued_fence(dab, tolerance) }
-  gray_fence(dab, tolerance) + ink_and_paper_limits(dab)
+  box = ink_and_paper_limits(dab) + gray_fence(dab, tolerance)
+  if Clearance.of(first_dab) is none { box } else { faint_wedge(dab, tolerance) + box }
 }
 
-// Ink and paper only weaken a colored paint's nearly gray dab, and only if it's like one of them.
+// Only a colored paint's faint dab is weakened, and only if it's like a gray, ink or paper.
 spec fn is_weakened(dab: Color, first_dab: Color) -> Bool {
-  is_gray(dab)
-    and not is_gray(first_dab)
-    and (to_ink(dab) < stop_width or is_like_paper(dab) and not is_dimmed_from(dab, first_dab))
+  is_faint(dab)
+    and not is_gray_paint(first_dab)
+    and if is_faint(first_dab) {
+      is_washed_out(dab, first_dab)
+    } else {
+      to_ink(dab) < stop_width or is_like_paper(dab) and not is_dimmed_from(dab, first_dab)
+    }
+}
+
+// Whether a muted paint's dab has less tint than the first would have if it were dimmed to half.
+fn is_washed_out(dab: Color, first_dab: Color) -> Bool {
+  dab != first_dab and tint_of(dab).length() < tint_of(first_dab).length() / 2.0
 }
 
 // Whether the dab is on the line from black through the first, but for rounding.
@@ -177,18 +194,69 @@ fn hued_fence(dab: Color, tolerance: Tolerance) -> List<Ramp> {
   Wedge { inner, outer, height } = wedges[tolerance - 1]
   steepness = 1.0 / (chroma * (outer - inner))
 
-  // The next two shut out ink and paper.
+  // The next shuts out ink.
   spare_chroma = chroma - max(chroma / 7.0, ink_chroma)
-
-  // The last two follow the triangle's dark and light edges.
-  past_dark_edge = across.cross(position(dab)).normalize_or_zero()
-  past_light_edge = across.cross(position(Color(255, 255, 255)) - position(dab)).normalize_or_zero()
-  slack = 4.0 + chroma / 4.0
 
   [
     ramp_through(dab, height, (along.scale(outer) + across).scale(steepness)),
     ramp_through(dab, height, (along.scale(outer) - across).scale(steepness)),
     fade_toward(dab, -along, spare_chroma / 2.0),
+  ] + triangle_edges(dab)
+}
+
+// A muted paint has too little tint to keep clear of ink by that alone. So it fades out between two
+// thirds and a third of its dab's tint, and likewise of its lightness.
+fn muted_fence(dab: Color, first_dab: Color, tolerance: Tolerance) -> List<Ramp> {
+  claim is_washed_out(dab, first_dab) or all_reach(result, dab, full_strength)
+
+  (chroma, along) = (tint_of(dab).length(), tint_of(dab).normalize_or_zero())
+  gray_limit = if is_washed_out(dab, first_dab) {
+    // It stops where the first dab would if it were dimmed to half.
+    third = tint_of(first_dab).length() / 2.0 / 3.0
+    ramp_through(dab, chroma / third - 1.0, along.scale(1.0 / third))
+  } else {
+    fade_toward(dab, -along, chroma / 3.0)
+  }
+
+  dark_limit = fade_toward(dab, -lighter, max(position(dab).dot(lighter) / 3.0, gray_reach))
+  faint_wedge(dab, tolerance) + [gray_limit, dark_limit] + triangle_edges(dab)
+}
+
+// A wedge of hues, whose sides are moved out so that it holds the dab's grain however narrow it is.
+fn faint_wedge(dab: Color, tolerance: Tolerance) -> List<Ramp> {
+  claim all_reach(result, dab, full_strength)
+
+  along = tint_of(dab).normalize_or_zero()
+  across = lighter.cross(along)
+  [wedge_side(dab, across, tolerance), wedge_side(dab, -across, tolerance)]
+}
+
+fn wedge_side(dab: Color, across: Vector, tolerance: Tolerance) -> Ramp {
+  claim result.sum_at(dab) >= 256 * full_strength
+
+  // It's a tenth short of twice the tolerance, to make up for being moved out.
+  inner = F64(tolerance).to_radians()
+  outer = 1.8 * inner
+  (chroma, along) = (tint_of(dab).length(), tint_of(dab).normalize_or_zero())
+  inward = along.scale(outer.sin()) - across.scale(outer.cos())
+  noise = noise_levels * inward.abs().dot(vec3(1.0, 1.0, 1.0))
+
+  // These are distances from the dab. The fade needs some width, or its slope wouldn't fit a Ramp.
+  full_until = max(chroma * inner.tan() * outer.cos(), noise)
+  fade_width = max(chroma * outer.sin() + noise - full_until, 0.5)
+  ramp_through(dab, max(1.0 + full_until / fade_width, 1.0), inward.scale(1.0 / fade_width))
+}
+
+// The first ramp shuts out paper, and the others follow the triangle's dark and light edges.
+fn triangle_edges(dab: Color) -> List<Ramp> {
+  claim all_reach(result, dab, full_strength)
+
+  across = lighter.cross(tint_of(dab).normalize_or_zero())
+  past_dark_edge = across.cross(position(dab)).normalize_or_zero()
+  past_light_edge = across.cross(position(Color(255, 255, 255)) - position(dab)).normalize_or_zero()
+  slack = 4.0 + tint_of(dab).length() / 4.0
+
+  [
     fade_toward(dab, lighter, reach_toward_paper(dab)),
     fade_toward(dab, past_dark_edge, slack),
     fade_toward(dab, past_light_edge, slack),
@@ -289,6 +357,11 @@ fn tint_of(color: Color) -> Vector {
   position(color) - vec3(level, level, level)
 }
 
-fn is_gray(color: Color) -> Bool { tint_of(color).length() < min_hued_chroma }
+fn is_faint(color: Color) -> Bool { tint_of(color).length() < min_vivid_chroma }
+
+// Only an exempt paint can be without a hue. Any other whose first dab is faint is muted.
+fn is_gray_paint(first_dab: Color) -> Bool {
+  is_faint(first_dab) and Clearance.of(first_dab) is none
+}
 
 fn is_warm(color: Color) -> Bool { tint_of(color).normalize_or_zero().dot(warmer) > 0.0 }

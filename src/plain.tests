@@ -344,15 +344,24 @@ fn any_hued_coat(levels: Size, edit rng: random.Rng) -> Color {
 }
 
 // In degrees around the color wheel. A pure gray has none.
-fn hue_of(color: Color) -> F64? {
-  (x, y) = (2 * Int(color.red) - color.green - color.blue, Int(color.green) - color.blue)
-  if x == 0 and y == 0 { return none }
-  (F64(y) * F64(3).sqrt()).atan2(F64(x)).to_degrees()
+fn hue_of(r: Int, g: Int, b: Int) -> F64? {
+  if r == g and g == b { return none }
+  (F64(g - b) * F64(3).sqrt()).atan2(F64(2 * r - g - b)).to_degrees()
 }
 
-fn are_hues_within(first: Color, second: Color, degrees: Int) -> Bool {
-  (some(from), some(to)) = (hue_of(first), hue_of(second)) else return false
-  min((to - from).abs(), 360.0 - (to - from).abs()) <= F64(degrees)
+// The noise may take a level past 0 or 255, since a scanner clips it there.
+fn is_hue_within(color: Color, dab: Color, degrees: Int, noise: Size = 0) -> Bool {
+  from = hue_of(dab.red, dab.green, dab.blue) else return false
+  for r in color.red - noise..=color.red + noise {
+    for g in color.green - noise..=color.green + noise {
+      for b in color.blue - noise..=color.blue + noise {
+        to = hue_of(r, g, b) else continue
+        if min((to - from).abs(), 360.0 - (to - from).abs()) <= F64(degrees) { return true }
+      }
+    }
+  }
+
+  false
 }
 
 test "a paint with a hue only takes in hues near a dab's, but for 3 levels of noise" (
@@ -372,9 +381,8 @@ test "a paint with a hue only takes in hues near a dab's, but for 3 levels of no
     shade = mix(dabs[rng.below(dabs.size)], any_gray(edit rng), 50 + rng.below(51))
     color = nudged(shade, rng.below(30), edit rng)
     if is_left_alone(color, plan) { continue }
-    expect hue_of(color) is not none
-    expect [0, 3].any(noise => colors_around(color, noise)
-      .any(near => { dabs.any(dab => are_hues_within(near, dab, 2 * tolerance)) }))
+    expect hue_of(color.red, color.green, color.blue) is not none
+    expect [0, 3].any(noise => dabs.any(dab => is_hue_within(color, dab, 2 * tolerance, noise)))
   }
 }
 
