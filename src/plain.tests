@@ -537,3 +537,18 @@ test "a swap protects colors from both paints" {
     Plan(Palette { old_dabs: [red], new_dabs: [yellow], protected: [lips, hair], is_swap: true })
   expect [red, yellow, lips, hair].map(color => after(color, plan)) == [yellow, red, lips, hair]
 }
+
+// Whether each level is between the other two colors', ends included.
+fn lies_between(color: Color, from: Color, to: Color) -> Bool {
+  min(from.red, to.red) <= color.red <= max(from.red, to.red)
+    and min(from.green, to.green) <= color.green <= max(from.green, to.green)
+    and min(from.blue, to.blue) <= color.blue <= max(from.blue, to.blue)
+}
+
+test "in a swap, a pixel that's protected from its own change doesn't get the other" {
+  palette = Palette { old_dabs: [red], new_dabs: [hex(0x800000)], is_swap: true }
+  expect after(hex(0x941230), Plan(palette)) == hex(0x73001a)
+
+  protecting = Plan(Palette { ..palette, protected: [hex(0x68482a)] })
+  expect lies_between(after(hex(0x941230), protecting), hex(0x941230), hex(0x73001a))
+}
