@@ -227,6 +227,24 @@ pub proof fn ink_paper_and_grays_stay(palette: Palette, plan: Plan, pixel: Pixel
   }
 }
 
+// With more protected colors, each level of a pixel ends between where it started and where it
+// would have gone, even in a swap.
+pub proof fn protecting_more_never_moves_further(pixel: Pixel, plan: Plan, more: List<Color>) {
+  require every kept in plan.protected { more.has(kept) }
+
+  spec stricter = Plan { ..plan, protected: more }
+  spec start = Color.of_pixel(pixel)
+  spec end = Color.of_pixel(recolored(pixel, plan))
+  spec now = Color.of_pixel(recolored(pixel, stricter))
+  claim is_between(now.red, start.red, end.red)
+  claim is_between(now.green, start.green, end.green)
+  claim is_between(now.blue, start.blue, end.blue)
+}
+
+spec fn is_between(value: Int, from: Int, to: Int) -> Bool {
+  min(from, to) <= value <= max(from, to)
+}
+
 // A protected color holds back at least as much of the change as it would by itself.
 pub proof fn protecting_more_never_changes_more(
   paint: Paint,
