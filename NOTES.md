@@ -16,6 +16,7 @@ None.
 10. A spared pixel is never changed, and never counted in a patch, whatever else covers it.
 11. A marked copy differs from its new page only in the frames of the listed patches.
 12. A paint that isn't exempt never changes or reports a pure gray.
+13. Adding a `protect` line never moves a pixel further, or the other way, even in a swap.
 
 ## Other rules
 - "Closer" and "distance" go by the straight line between red, green and blue values, to the nearest dab of each color. A pixel that's just as close to a protected color as to the old one is left alone. So protecting black ink also protects the coat's deepest shadows, unless they have a dab of their own.

@@ -99,9 +99,10 @@ An 8-bit RGB or RGBA scan is read sixteen rows at a time. Only the rows near a c
 These hold with SIMD and with `--plain`, whether a scan is read whole or in bands of sixteen rows. They start from the recipe once it has been read, and its dabs once they've been picked. They say what's in a page or a marked copy that gets finished, and not that it will be.
 - A page is made from its own scan, its own shapes and those for `*`. No pixel changes if it's spared or outside them. Each other one is recolored once, from the original and just as in a box, even where shapes overlap.
 - An oval or an outline takes in just the pixels whose centers are inside it or on its edge.
-- A pixel that's at least as close to a protected color as to every dab of the old one never changes. Protecting one more color never makes a change stronger. In a swap, these hold for each of its two changes by itself. So a pixel that protection keeps from one change may get the other, and move further than it did.
+- A pixel that's at least as close to a protected color as to every dab of the old one never changes. In a swap, that goes for the dabs of the side that the pixel goes with.
+- Protecting more colors never moves a pixel further, or the other way, even in a swap. Each of its levels ends between where it started and where it would have gone.
 - Ink, paper and pure grays are never changed or reported, except by an exempt paint.
-- A swap gives a pixel one of the two changes or neither, and a pixel that only one change would touch gets that one. If both would, it goes with the nearer dab when it's within a distance of 16 of one or at least half strong in both paints, and otherwise with the stronger paint. A tie leaves it alone.
+- A swap gives a pixel one of the two changes or neither. It chooses as it would with no `protect` lines, which then weaken or stop that change just as they would outside a swap. A pixel that only one change would touch gets that one. If both would, it goes with the nearer dab when it's within a distance of 16 of one or at least half strong in both paints, and otherwise with the stronger paint. A tie leaves it alone.
 - SIMD gives exactly the plain version's pixels, and finds exactly the same ones similar.
 - An unspared pixel in a shape, of the first old dab's color, becomes exactly the new color, and in a swap the first new dab's becomes exactly the old. That leaves out a color that's also protected, or dabbed for both sides of a swap.
 - Other shades move by their share of the change, rounded to a level from 0 to 255. How large that share should be is only tested. Transparency is kept, and a wholly transparent pixel is left alone.

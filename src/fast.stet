@@ -371,10 +371,29 @@ inline fn Kernel.weights_of(self, block: Words) -> Row {
   claim every k in 0..lanes { result[k] == plain.weight_of(block[k], @plan) }
 
   colors = colors_of(block)
-  forward = @unprotected_strength(@old_paint, colors)
+  bare = @bare_weights(colors, block)
+
+  // Most of a page has none of the paint, and needs no fades.
+  if is_all(bare, 0) { return bare }
+  var weights = @unprotected_share(@old_paint, colors, row_of(k => max(bare[k], 0)))
+  if @swapped_paint is some(swapped) {
+    back = @unprotected_share(swapped, colors, row_of(k => max(0 -% bare[k], 0)))
+    weights = row_of(k => weights[k] -% back[k])
+  }
+
+  row_of(k => if level(block[k], 3) == 0 { 0 } else { weights[k] })
+}
+
+inline fn Kernel.bare_weights(self, colors: Colors, block: Words) -> Row {
+  proved require colors.block == block
+  claim every k in 0..lanes {
+    result[k] == plain.bare_weight(colors.at(k), @plan.old_paint, @plan.swapped_paint)
+  }
+
+  forward = strength_in(@old_paint, colors)
   var weights = share_of(@old_paint, colors, forward)
   if @swapped_paint is some(swapped) {
-    backward = @unprotected_strength(swapped, colors)
+    backward = strength_in(swapped, colors)
     back = share_of(swapped, colors, backward)
     var lead = row_of(k => weights[k] -% back[k])
     lesser = row_of(k => min(weights[k], back[k]))
@@ -399,7 +418,7 @@ inline fn Kernel.weights_of(self, block: Words) -> Row {
       row_of(k => if lead[k] > 0 { weights[k] } else if lead[k] < 0 { 0 -% back[k] } else { 0 })
   }
 
-  row_of(k => if level(block[k], 3) == 0 { 0 } else { weights[k] })
+  weights
 }
 
 inline fn share_of(paint: PackedPaint, colors: Colors, strength: Row) -> Row {
@@ -464,26 +483,25 @@ inline fn distance_to_black(pixel: Pixel) -> i32 {
   red * red + green * green + blue * blue
 }
 
-inline fn Kernel.unprotected_strength(self, paint: PackedPaint, colors: Colors) -> Row {
+inline fn Kernel.unprotected_share(self, paint: PackedPaint, colors: Colors, share: Row) -> Row {
   proved require paint.protected == @plan.protected
+  proved require every k in 0..lanes { 0 <= share[k] <= max_strength }
   claim every k in 0..lanes {
-    result[k] == plain.unprotected_strength(paint.paint, colors.at(k), @plan)
+    result[k] == plain.unprotected_share(paint.paint, colors.at(k), share[k], @plan)
   }
 
-  var strength = strength_in(paint, colors)
-
-  // Most of a page has none of the paint, and needs no fades.
-  if is_all(strength, 0) { return strength }
+  if is_all(share, 0) { return share }
+  var left = share
   for i, fades in paint.fades {
     invariant every k in 0..lanes {
-      is_unprotected(strength[k], paint.paint, colors.at(k), @plan.protected[..i])
+      is_unprotected(left[k], share[k], paint.paint, colors.at(k), @plan.protected[..i])
     }
 
     limit = fade_limit(fades, colors, paint.paint, proof_only(paint.protected[i]))
-    strength = row_of(k => min(strength[k], limit[k]))
+    left = row_of(k => min(left[k], limit[k]))
   }
 
-  strength
+  left
 }
 
 inline fn fade_limit(

@@ -110,15 +110,25 @@ pub fn weight_of(pixel: Pixel, plan: Plan) -> Weight {
 
   if alpha_of(pixel) == 0 { return 0 }
   color = Color.of_pixel(pixel)
-  forward = unprotected_strength(plan.old_paint, color, plan)
-  there = share_of(plan.old_paint, color, forward)
-  swapped = plan.swapped_paint else return there
-  backward = unprotected_strength(swapped, color, plan)
+  weight = bare_weight(color, plan.old_paint, plan.swapped_paint)
+  if weight < 0 and plan.swapped_paint is some(swapped) {
+    return -unprotected_share(swapped, color, -weight, plan)
+  }
+
+  unprotected_share(plan.old_paint, color, weight, plan)
+}
+
+// The weight with nothing protected. A swap's side is chosen here, where protection has no say.
+pub fn bare_weight(color: Color, old_paint: Paint, swapped_paint: Paint?) -> Weight {
+  forward = strength_in(old_paint, color)
+  there = share_of(old_paint, color, forward)
+  swapped = swapped_paint else return there
+  backward = strength_in(swapped, color)
   back = share_of(swapped, color, backward)
 
   // Both choices are made from the original color, and at most one of them wins.
   if min(there, back) == 0 { return there - back }
-  to_old = distance_to_paint(plan.old_paint, color)
+  to_old = distance_to_paint(old_paint, color)
   to_swapped = distance_to_paint(swapped, color)
   goes_by_nearness =
     min(forward, backward) >= contested_strength or min(to_old, to_swapped) <= dabbed_distance
@@ -152,9 +162,24 @@ pub proof fn a_swap_is_one_change_or_the_other(pixel: Pixel, plan: Plan, swapped
     or recolored(pixel, plan) == recolored(pixel, there)
     or recolored(pixel, plan) == recolored(pixel, back)
 
+  // Its side is chosen as if nothing were protected, and it gets all that's left of that change.
+  spec bare = Plan { ..plan, protected: [] }
+  spec side = weight_of(pixel, bare)
+  claim recolored(pixel, plan)
+    == if side == 0 {
+      pixel
+    } else {
+      recolored(pixel, if side > 0 { there } else { back })
+    }
+
   // A pixel that only one of the changes would touch does get that change.
-  claim if weight_of(pixel, back) == 0 { recolored(pixel, plan) == recolored(pixel, there) }
-  claim if weight_of(pixel, there) == 0 { recolored(pixel, plan) == recolored(pixel, back) }
+  claim if weight_of(pixel, Plan { ..back, protected: [] }) == 0 {
+    recolored(pixel, plan) == recolored(pixel, there)
+  }
+
+  claim if weight_of(pixel, Plan { ..there, protected: [] }) == 0 {
+    recolored(pixel, plan) == recolored(pixel, back)
+  }
 
   // If both would, a color that's dabbed for just one side gets that side's change.
   spec is_old = is_dab(plan.old_paint, Color.of_pixel(pixel))
@@ -174,11 +199,11 @@ pub proof fn a_swap_picks_its_side(pixel: Pixel, plan: Plan, swapped: Paint) {
   require alpha_of(pixel) > 0, plan.swapped_paint == swapped
 
   spec color = Color.of_pixel(pixel)
-  spec forward = unprotected_strength(plan.old_paint, color, plan)
-  spec backward = unprotected_strength(swapped, color, plan)
+  spec forward = strength_in(plan.old_paint, color)
+  spec backward = strength_in(swapped, color)
   spec to_old = distance_to_paint(plan.old_paint, color)
   spec to_new = distance_to_paint(swapped, color)
-  spec side = weight_of(pixel, plan).sign()
+  spec side = weight_of(pixel, Plan { ..plan, protected: [] }).sign()
   claim if share_of(plan.old_paint, color, forward) > 0 and share_of(swapped, color, backward) > 0 {
     if 2 * min(forward, backward) >= full_strength or min(to_old, to_new) <= 16 * 16 {
       side == (to_new - to_old).sign()
@@ -239,26 +264,16 @@ pub proof fn protecting_more_never_moves_further(pixel: Pixel, plan: Plan, more:
   claim is_between(now.red, start.red, end.red)
   claim is_between(now.green, start.green, end.green)
   claim is_between(now.blue, start.blue, end.blue)
+
+  (weaker, weight) = (weight_of(pixel, stricter), weight_of(pixel, plan))
+  prove is_between(weaker, 0, weight)
+  less_weight_moves_less(start.red, plan.shift.red, weaker, weight)
+  less_weight_moves_less(start.green, plan.shift.green, weaker, weight)
+  less_weight_moves_less(start.blue, plan.shift.blue, weaker, weight)
 }
 
 spec fn is_between(value: Int, from: Int, to: Int) -> Bool {
   min(from, to) <= value <= max(from, to)
-}
-
-// A protected color holds back at least as much of the change as it would by itself.
-pub proof fn protecting_more_never_changes_more(
-  paint: Paint,
-  color: Color,
-  plan: Plan,
-  kept: Color,
-) {
-  require plan.protected.has(kept)
-
-  spec alone = Plan { ..plan, protected: [kept] }
-  spec with_all = unprotected_strength(paint, color, plan)
-  spec with_one = unprotected_strength(paint, color, alone)
-  claim with_all <= with_one
-  claim share_of(paint, color, with_all) <= share_of(paint, color, with_one)
 }
 
 // Outside a swap, each level of a visible pixel moves by the pixel's share of the shift.
@@ -267,7 +282,8 @@ pub proof fn every_shade_gets_its_share(pixel: Pixel, plan: Plan) {
 
   spec before = Color.of_pixel(pixel)
   spec after = Color.of_pixel(recolored(pixel, plan))
-  spec share = share_of(plan.old_paint, before, unprotected_strength(plan.old_paint, before, plan))
+  spec bare = share_of(plan.old_paint, before, strength_in(plan.old_paint, before))
+  spec share = unprotected_share(plan.old_paint, before, bare, plan)
   claim has_moved(before.red, after.red, share * plan.shift.red)
   claim has_moved(before.green, after.green, share * plan.shift.green)
   claim has_moved(before.blue, after.blue, share * plan.shift.blue)
@@ -284,18 +300,17 @@ pub spec fn fade_at(color: Color, dab: Color, kept: Color) -> Int {
   (margin * 4 * full_strength) >> fade_bits_between(dab, kept)
 }
 
-// The color's strength in the paint, as far as the protected colors allow.
-pub fn unprotected_strength(paint: Paint, color: Color, plan: Plan) -> Strength {
+// What the protected colors leave of this share of the paint's change.
+pub fn unprotected_share(paint: Paint, color: Color, share: Strength, plan: Plan) -> Strength {
   claim if is_protected(paint, color, plan) { result == 0 }
-  claim result <= strength_in(paint, color)
+  claim result <= share
   claim every kept in plan.protected { result <= fade_limit(paint, color, kept) }
-  claim result == strength_in(paint, color)
-    or any kept in plan.protected { result == fade_limit(paint, color, kept) }
+  claim result == share or any kept in plan.protected { result == fade_limit(paint, color, kept) }
 
-  var strength = strength_in(paint, color)
-  if strength == 0 { return 0 }
-  for kept in plan.protected { strength = min(strength, fade_limit(paint, color, kept)) }
-  strength
+  if share == 0 { return 0 }
+  var left = share
+  for kept in plan.protected { left = min(left, fade_limit(paint, color, kept)) }
+  left
 }
 
 // The most strength that one protected color allows.

@@ -95,6 +95,13 @@ pub fn Plan.new(palette: Palette) -> Plan {
   }
 }
 
+// So what's proved of two plans that protect different colors holds of two such recipes.
+pub proof fn protection_changes_nothing_else(palette: Palette, protected: List<Color>) {
+  claim if Plan(palette) returns plan and Plan(Palette { ..palette, protected }) returns other {
+    other == Plan { ..plan, protected }
+  }
+}
+
 fn shift_between(from: Color, to: Color) -> Shift {
   Shift {
     red: i32(to.red) - from.red,

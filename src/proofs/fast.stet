@@ -68,12 +68,17 @@ spec fn is_highest_fade(limit: Int, dabs: [Dab], color: Color, kept: Color) -> B
     and (limit == 0 or any dab in dabs { limit == plain.fade_at(color, dab.color, kept) })
 }
 
-// Whether this is the color's strength, as far as these protected colors allow.
-spec fn is_unprotected(strength: Int, paint: Paint, color: Color, protected: [Color]) -> Bool {
-  strength <= plain.strength_in(paint, color)
-    and (every kept in protected { strength <= plain.fade_limit(paint, color, kept) })
-    and (strength == plain.strength_in(paint, color)
-      or any kept in protected { strength == plain.fade_limit(paint, color, kept) })
+// Whether this is what these protected colors leave of the share.
+spec fn is_unprotected(
+  left: Int,
+  share: Int,
+  paint: Paint,
+  color: Color,
+  protected: [Color],
+) -> Bool {
+  left <= share
+    and (every kept in protected { left <= plain.fade_limit(paint, color, kept) })
+    and (left == share or any kept in protected { left == plain.fade_limit(paint, color, kept) })
 }
 
 spec fn is_least_distance(distance: Int, color: Color, targets: [Color]) -> Bool {

@@ -1,4 +1,5 @@
-// Why a paint's first dab changes in full, and why pixels have only one set of marks.
+// Why a paint's first dab changes in full, why protection only holds a pixel back, and why pixels
+// have only one set of marks.
 part of plain
 
 spec fn is_free_first_dab(paint: Paint, color: Color, plan: Plan) -> Bool {
@@ -11,7 +12,8 @@ spec fn is_free_first_dab(paint: Paint, color: Color, plan: Plan) -> Bool {
 proof fn full_unless_protected(paint: Paint, color: Color, plan: Plan) {
   require is_free_first_dab(paint, color, plan)
   claim distance_to_paint(paint, color) == 0
-  claim unprotected_strength(paint, color, plan) == full_strength
+  claim strength_in(paint, color) == full_strength
+  claim unprotected_share(paint, color, full_strength, plan) == full_strength
 }
 
 proof fn full_weight(pixel: Pixel, plan: Plan) {
@@ -26,6 +28,15 @@ proof fn full_weight_back(pixel: Pixel, plan: Plan, swapped: Paint) {
   claim weight_of(pixel, plan) == -full_strength
 
   full_unless_protected(swapped, Color.of_pixel(pixel), plan)
+}
+
+proof fn less_weight_moves_less(level: u8, difference: Difference, weaker: Weight, weight: Weight) {
+  require is_between(weaker, 0, weight)
+  claim is_between(
+    shifted_level(level, difference, weaker),
+    level,
+    shifted_level(level, difference, weight),
+  )
 }
 
 proof fn marks_are_unique(pixels: [Pixel], plan: Plan, a: [u16], b: [u16]) {
