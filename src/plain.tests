@@ -140,6 +140,16 @@ test "a light coat that's made dark keeps its folds" {
   expect gap(after(shadow, plan), expected) <= 6
 }
 
+test "so does a middling one" {
+  (coat, shadow, to, expected): (u32, u32, u32, u32) = each(
+    (0x787878, 0x484848, 0x203020, 0x131d13),
+    (0x708068, 0x434d3e, 0x203020, 0x131d13),
+    (0x607890, 0x3a4856, 0x401018, 0x260a0e),
+  )
+
+  expect gap(after(hex(shadow), recipe([coat, shadow], to)), hex(expected)) <= 6
+}
+
 test "so does a cream coat whose fold is as light as paper" {
   (coat, shadow) = (Color(252, 243, 216), Color(249, 241, 214))
   plan = Plan(Palette { old_dabs: [coat, shadow], new_dabs: [red], tolerance: each(1, 11) })
