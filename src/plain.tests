@@ -175,16 +175,22 @@ fn total_of(color: Color) -> Int { Int(color.red) + color.green + color.blue }
 
 fn any_color(edit rng: random.Rng) -> Color { Color.of_pixel(u32.wrap(rng.next())) }
 
-// The coat is light, and anything from vivid to gray or white. The other color is darker.
+// The coat is anything from vivid to black, gray or white. The other color is darker.
 fn any_darkening(edit rng: random.Rng) -> (Color, Color) {
   loop {
-    neutral = [white, mix(white, black, rng.below(101))][rng.below(2)]
-    (coat, to) = (mix(any_color(edit rng), neutral, rng.below(101)), any_color(edit rng))
-    if total_of(coat) >= 3 * 128 and total_of(to) < total_of(coat) { return (coat, to) }
+    neutral = [white, black, any_gray(edit rng)][rng.below(3)]
+    coat = mix(any_color(edit rng), neutral, rng.below(101))
+    to = mix(any_color(edit rng), black, [100, rng.below(101)][rng.below(2)])
+    if total_of(to) < total_of(coat) { return (coat, to) }
   }
 }
 
-test "any light coat's dabbed shadow becomes the darker color, dimmed alike" (
+// Whether the fade toward ink, which comes first, allows less than this much of the change.
+fn is_held_back(shade: Color, coat: Color, percent: Int) -> Bool {
+  Clearance.of(coat) is not none and 100 * Int(ink_and_paper.levels_from_ink(shade)) < 12 * percent
+}
+
+test "any coat's dabbed shadow becomes the darker color, dimmed alike" (
   seed: u64,
   tolerance: Tolerance,
 ) {
@@ -192,6 +198,7 @@ test "any light coat's dabbed shadow becomes the darker color, dimmed alike" (
   for percent in 50..=100 {
     (coat, to) = any_darkening(edit rng)
     (shadow, expected) = (mix(coat, black, percent), mix(to, black, percent))
+    if is_held_back(shadow, coat, percent) { continue }
     there = Palette { old_dabs: [coat, shadow], new_dabs: [to], tolerance }
     back = Palette { old_dabs: [to], new_dabs: [coat, shadow], tolerance, is_swap: true }
     expect gap(after(shadow, Plan(there)), expected) <= 6
@@ -199,7 +206,7 @@ test "any light coat's dabbed shadow becomes the darker color, dimmed alike" (
   }
 }
 
-test "the grain of any light coat that's made darker only softens in proportion" (seed: u64) {
+test "the grain of any coat that's made darker only softens in proportion" (seed: u64) {
   var rng = random.new(seed)
   for percent in 50..=100 by 5 {
     (coat, to) = any_darkening(edit rng)
@@ -210,7 +217,8 @@ test "the grain of any light coat that's made darker only softens in proportion"
     if not [shade, after(shade, plan)].all(color => gap(color, gray) < 110) { continue }
     (light, dark) = (lightened(shade, 5), lightened(shade, -5))
 
-    // Near paper, the change is fading out.
+    // Near ink or paper, the change is fading out.
+    if is_held_back(dark, coat, percent) { continue }
     if light.red > 212 and light.green > 212 and light.blue > 196 { continue }
     contrast = total_of(after(light, plan)) - total_of(after(dark, plan))
     expect 30 * total_of(to) / total_of(coat) - 4 <= contrast <= 30 + 4
