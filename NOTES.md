@@ -25,7 +25,7 @@ None.
 - The change fades out over the last 12 levels before ink or paper, even for a dabbed shade. If the first dab is nearer than that to one of them, that fade starts at the dab.
 - In a swap, a pixel that both paints take in goes with the nearer dab, if that's within 16 levels or the pixel is at least half strong in both. Otherwise it goes with the stronger paint.
 - Grain is measured by lightness, and the fades toward ink and paper come before keeping it.
-- Scaling a light coat's shadows softens the grain that's darker than its first dab. It has no effect on washes, or on a swap's choice of side.
+- Scaling the shadows of a coat that's made darker softens the grain that's darker than its first dab. It has no effect on washes, or on a swap's choice of side.
 - A gray, black or white paint has no hue, so it only takes in shades near its dabs, and `tolerance` counts levels of tint. A black coat can't be told from black ink.
 - A nearly gray dab of a colored paint takes in no gray, and no white or cream paper.
 - A muted paint takes in its shadows and washes in full down to two thirds of a dab's tint, and fades out at a third. Its grain, within 2 on each level of the first dab, gets at least three quarters of the change at any tolerance, unless it's in a fade toward ink, paper or a protected color.

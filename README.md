@@ -75,7 +75,7 @@ Each `old` dab, and in a swap each `new` one, is checked. If its exact color is 
 
 Only color tells the coat from the rest of its shape. If something else changes, as brown hair may with a yellow coat, spare it or protect it. If protecting it leaves some of the coat in its old color, that shade is closer to the protected one, so give it an `old` dab. Likewise, if a swap of two like hues takes a shade for the wrong paint, dab it for the right one.
 
-A light coat that's made darker keeps its folds. If the first dab's levels average 128 or more, and the new color's average less than the first dab's, a dabbed shade that's the first dab dimmed evenly, down to half, becomes the new color dimmed alike, within 6 on each level. Its grain may soften in proportion. Protection and a swap's choice of side come first.
+A coat that's made darker keeps its folds. If the new color's levels average less than the first dab's, a dabbed shade that's the first dab dimmed evenly, down to half, becomes the new color dimmed alike, within 6 on each level. Its grain may soften in proportion. Ink and paper, the fades toward them, protection and a swap's choice of side come first.
 
 ## Ink, paper and other hues
 Ink and paper are never changed or reported, and the change fades out on the way to them. A color's levels are its red, green and blue, from 0 to 255.
@@ -129,7 +129,7 @@ Indexes and sums that the compiler couldn't prove safe are checked at run time.
 ## What's only tested
 - That the measure of the paint is a good one, so that the coat keeps its grain and shadows, and that ink, paper and protected colors leave no hard edge.
 - That a paint keeps to its dabs' hues, and that a muted coat's grain changes with it.
-- That a light coat that's made darker keeps its folds, with no coarser grain.
+- That a coat that's made darker keeps its folds, with no coarser grain.
 - Which pixels make one patch, and so its own count and whether it's a speck. Also that its box is no larger than it need be, and printing the report.
 - Finding the smallest box around a shape, and which line is named if some are off the page.
 - Reading recipes, refusing wrong shapes, picking dabs, refusing a dab that another line contradicts, warning of one that does nothing, and that every page is tried and every sound one is finished.

@@ -84,9 +84,6 @@ const max_grain_gain = 2.0
 // The amount takes at least this far to fall to zero, so noise costs less than a quarter of it.
 const min_run = 14.0
 
-// A paint whose levels average this much has its shadows scaled when it's made darker.
-const min_light_level = 128.0
-
 type Vector = Vec3<F64>
 
 const lighter: Vector = vec3(1.0, 1.0, 1.0).normalize_or_zero()
@@ -129,13 +126,13 @@ fn run_of(dab: Color, becomes: Color) -> F64 {
   max(max(tint_of(dab).length(), min_run), change / max_grain_gain)
 }
 
-// A dull paint's amount hardly falls in shadow, so darkening a light one by that much would turn
+// A dull paint's amount hardly falls in shadow, so darkening it by that much would turn
 // its folds black. This ramp falls evenly from the dab to black. A vivid paint's amount already
 // does.
 fn shading_ramp(dab: Color, becomes: Color) -> Ramp? {
   claim if result is some(ramp) { ramp.sum_at(dab) == 256 * full_strength }
 
-  if mean_level(dab) < min_light_level or mean_level(becomes) >= mean_level(dab) { return none }
+  if mean_level(becomes) >= mean_level(dab) { return none }
   by_lightness = lighter.scale(1.0 / position(dab).dot(lighter))
   if is_gray_paint(dab) { return ramp_through(dab, 1.0, by_lightness) }
   (chroma, run) = (tint_of(dab).length(), run_of(dab, becomes))
