@@ -225,6 +225,19 @@ test "the grain of any coat that's made darker only softens in proportion" (seed
   }
 }
 
+test "the shades between two dabs change with them" {
+  (plan, (shade, expected)): (Plan, (u32, u32)) = each(
+    (
+      recipe([0xf4d0dc, 0x7a686e], 0x203060),
+      each((0xd6b6c1, 0x1c2a54), (0xb79ca5, 0x182448), (0x98828a, 0x141e3c)),
+    ),
+    (recipe([0xd8d0f0, 0x6c6878], 0x203060), (0xa29cb4, 0x182448)),
+    (recipe([0xd0d0c8, 0x707068], 0x2f4f3f), (0xa0a098, 0x243d30)),
+  )
+
+  expect gap(after(hex(shade), plan), hex(expected)) <= 6
+}
+
 test "a dab of a deep shadow leaves the ink alone" {
   (shadow, outline) = (Color(55, 39, 36), Color(36, 30, 30))
   plan = Plan(Palette { old_dabs: [brown, shadow], new_dabs: [yellow] })
