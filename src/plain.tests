@@ -417,6 +417,57 @@ test "a paint with a hue only takes in hues near a dab's, but for 3 levels of no
   }
 }
 
+// Returns a coat, and a darker dab that's of its hue, or else is gray as the coat is.
+fn any_fold(tolerance: Tolerance, edit rng: random.Rng) -> (Color, Color) {
+  is_gray = rng.below(4) == 0
+  loop {
+    coat = if is_gray {
+      nudged(any_gray(edit rng), 8, edit rng)
+    } else {
+      any_hued_coat([16, 40, 200][rng.below(3)], edit rng)
+    }
+
+    shadow = mix(coat, [black, any_gray(edit rng)][rng.below(2)], rng.below(101))
+    dab = if is_gray {
+      nudged(any_gray(edit rng), 8, edit rng)
+    } else {
+      nudged(shadow, [0, 3, 8, 60][rng.below(4)], edit rng)
+    }
+
+    is_alike = is_gray or is_hue_within(dab, coat, tolerance)
+    if is_alike and total_of(dab) < total_of(coat) { return (coat, dab) }
+  }
+}
+
+test "any shade between the first dab and a darker one comes out as if it were dabbed" (
+  seed: u64,
+  tolerance: Tolerance,
+) {
+  var rng = random.new(seed)
+  ((coat, dab), to) = (any_fold(tolerance, edit rng), any_color(edit rng))
+  palette = Palette { old_dabs: [coat, dab], new_dabs: [to], tolerance }
+  plan = Plan(palette)
+  for tenth in 0..10 {
+    shade = mix(coat, dab, 10 * tenth + rng.below(10))
+    dabbed = Plan(Palette { ..palette, old_dabs: [coat, dab, shade] })
+    expect gap(after(shade, plan), after(shade, dabbed)) <= 6
+  }
+}
+
+test "any coat that's made darker keeps its folds between its dabs" (
+  seed: u64,
+  tolerance: Tolerance,
+) {
+  var rng = random.new(seed)
+  ((coat, to), deepest) = (any_darkening(edit rng), 50 + rng.below(30))
+  plan = Plan(Palette { old_dabs: [coat, mix(coat, black, deepest)], new_dabs: [to], tolerance })
+  for percent in deepest..=100 {
+    shade = mix(coat, black, percent)
+    if is_held_back(shade, coat, percent) { continue }
+    expect gap(after(shade, plan), mix(to, black, percent)) <= 6
+  }
+}
+
 // Whether the color's grain is past the fades toward ink and paper.
 fn is_in_the_clear(color: Color) -> Bool {
   min(ink_and_paper.levels_from_ink(color), ink_and_paper.levels_from_paper(color)) >= 16
