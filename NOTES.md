@@ -17,16 +17,18 @@ None.
 11. A marked copy differs from its new page only in the frames of the listed patches.
 12. A paint that isn't exempt never changes or reports a pure gray.
 13. Adding a `protect` line never moves a pixel further, or the other way, even in a swap.
+14. A coat that's made darker keeps its folds, at the dabs and between them.
 
 ## Other rules
 - "Closer" and "distance" go by the straight line between red, green and blue values, to the nearest dab of each color. A pixel that's just as close to a protected color as to the old one is left alone. So protecting black ink also protects the coat's deepest shadows, unless they have a dab of their own.
 - A dab on a page is the median of the 5 by 5 pixels around its spot.
 - The change fades out just before a protected color's side, so that it leaves no hard edge. The nearer a dab is to that color, the narrower the fade between the two.
 - The change fades out over the last 12 levels before ink or paper, even for a dabbed shade. If the first dab is nearer than that to one of them, that fade starts at the dab.
-- In a swap, a pixel that both paints take in goes with the nearer dab, if that's within 16 levels or the pixel is at least half strong in both. Otherwise it goes with the stronger paint.
+- In a swap, a pixel that both paints take in goes with the nearer dab, if that's within 16 levels or the pixel is at least half strong in both. Otherwise it goes with the stronger paint. A shade between two dabs adds nothing to those strengths, so it goes the other way if only the other paint's own dabs take it in, unless it's within 16 of a dab.
 - Grain is measured by lightness, and the fades toward ink and paper come before keeping it.
 - Scaling the shadows of a coat that's made darker softens the grain that's darker than its first dab. It has no effect on washes, or on a swap's choice of side.
-- A gray, black or white paint has no hue, so it only takes in shades near its dabs, and `tolerance` counts levels of tint. A black coat can't be told from black ink.
+- A gray, black or white paint has no hue, so it only takes in shades near its dabs, or between the first and a darker one, and `tolerance` counts levels of tint. A black coat can't be told from black ink.
+- A dab that's lighter than the first isn't joined to it by the shades between them, and nor are two later dabs. The limit on a darker dab's hue has a tenth to spare, and a level for rounding.
 - A nearly gray dab of a colored paint takes in no gray, and no white or cream paper.
 - A muted paint takes in its shadows and washes in full down to two thirds of a dab's tint, and fades out at a third. Its grain, within 2 on each level of the first dab, gets at least three quarters of the change at any tolerance, unless it's in a fade toward ink, paper or a protected color.
 - A pixel that no shape covers is similar if a box would give it at least a third of the change. It's also similar if a box would change it at all, and it's within a distance of 16 of an `old` dab, or in a swap a `new` one. Patches are found on a grid of 8 pixels, and a page's largest is listed first.

@@ -75,7 +75,9 @@ Each `old` dab, and in a swap each `new` one, is checked. If its exact color is 
 
 Only color tells the coat from the rest of its shape. If something else changes, as brown hair may with a yellow coat, spare it or protect it. If protecting it leaves some of the coat in its old color, that shade is closer to the protected one, so give it an `old` dab. Likewise, if a swap of two like hues takes a shade for the wrong paint, dab it for the right one.
 
-A coat that's made darker keeps its folds. If the new color's levels average less than the first dab's, a dabbed shade that's the first dab dimmed evenly, down to half, becomes the new color dimmed alike, within 6 on each level. Its grain may soften in proportion. Ink and paper, the fades toward them, protection and a swap's choice of side come first.
+If a dab is darker than the first, and its hue is within the tolerance of the first's, or both are gray, each shade on the straight line between the two comes out as if you had dabbed it too, within 6 on each level. Protection and a swap's choice of side still go by your own dabs.
+
+A coat that's made darker keeps its folds. If the new color's levels average less than the first dab's, a dabbed shade that's the first dab dimmed evenly, down to half, becomes the new color dimmed alike, within 6 on each level, and so does each shade between the two. Its grain may soften in proportion. Ink and paper, the fades toward them, protection and a swap's choice of side come first.
 
 ## Ink, paper and other hues
 Ink and paper are never changed or reported, and the change fades out on the way to them. A color's levels are its red, green and blue, from 0 to 255.
@@ -102,7 +104,7 @@ These hold with SIMD and with `--plain`, whether a scan is read whole or in band
 - A pixel that's at least as close to a protected color as to every dab of the old one never changes. In a swap, that goes for the dabs of the side that the pixel goes with.
 - Protecting more colors never moves a pixel further, or the other way, even in a swap. Each of its levels ends between where it started and where it would have gone.
 - Ink, paper and pure grays are never changed or reported, except by an exempt paint.
-- A swap gives a pixel one of the two changes or neither. It chooses as it would with no `protect` lines, which then weaken or stop that change just as they would outside a swap. A pixel that only one change would touch gets that one. If both would, it goes with the nearer dab when it's within a distance of 16 of one or at least half strong in both paints, and otherwise with the stronger paint. A tie leaves it alone.
+- A swap gives a pixel one of the two changes or neither. It chooses as it would with no `protect` lines, which then weaken or stop that change just as they would outside a swap. A pixel that only one change would touch gets that one. If both would, it goes with the nearer dab when it's within a distance of 16 of one or at least half strong in both paints, and otherwise with the stronger paint. A tie leaves it alone. Those strengths leave out the shades between the dabs, and a pixel that has none without them goes with the nearer dab.
 - SIMD gives exactly the plain version's pixels, and finds exactly the same ones similar.
 - An unspared pixel in a shape, of the first old dab's color, becomes exactly the new color, and in a swap the first new dab's becomes exactly the old. That leaves out a color that's also protected, or dabbed for both sides of a swap.
 - Other shades move by their share of the change, rounded to a level from 0 to 255. How large that share should be is only tested. Transparency is kept, and a wholly transparent pixel is left alone.
@@ -129,18 +131,18 @@ Indexes and sums that the compiler couldn't prove safe are checked at run time.
 ## What's only tested
 - That the measure of the paint is a good one, so that the coat keeps its grain and shadows, and that ink, paper and protected colors leave no hard edge.
 - That a paint keeps to its dabs' hues, and that a muted coat's grain changes with it.
-- That a coat that's made darker keeps its folds, with no coarser grain.
+- That the shades between two dabs change with them, and that a coat that's made darker keeps its folds, with no coarser grain.
 - Which pixels make one patch, and so its own count and whether it's a speck. Also that its box is no larger than it need be, and printing the report.
 - Finding the smallest box around a shape, and which line is named if some are off the page.
 - Reading recipes, refusing wrong shapes, picking dabs, refusing a dab that another line contradicts, warning of one that does nothing, and that every page is tried and every sound one is finished.
 - That every page that's written gets its marked copy (REVIEWS.md has a rare kind of scan that doesn't), that the report lists the very patches that are framed, that a copy with no frames has all its page's bytes, and refusing a FOLDER that can't be used.
 - Reading and writing a PNG file's chunks, the whole-file decoder and encoder, and that a copy of a scan that was read in bands has all its bytes.
 - The compression, which is compared with the gzip library's and with zlib's. test/any_scan.py also checks every pixel of the built program's pages, on scans with awkward sizes, filters and blocks, and shares no code with it.
-- That the real vector instructions do what the code says. The two versions are compared in the built program on all 16,777,216 colors for five recipes.
+- That the real vector instructions do what the code says. The two versions are compared in the built program on all 16,777,216 colors for six recipes.
 - Scans aren't overwritten, even through a link, and a crash, a second run or a scan that's being rewritten never leaves half a page.
 
 ## The code
-src/paint.stet turns dabs into a measure of the paint, and src/ink_and_paper.stet keeps it off those two and the pure grays. src/plain.stet says what happens to a pixel, and src/fast.stet does the same with SIMD.
+src/paint.stet turns dabs into a measure of the paint, src/folds.stet adds the shades between them, and src/ink_and_paper.stet keeps it off ink, paper and pure grays. src/plain.stet says what happens to a pixel, and src/fast.stet does the same with SIMD.
 
 src/shape.stet, src/oval.stet and src/outline.stet say which pixels a shape covers, and src/stencil.stet puts a page's shapes together, a row at a time. test/any_shape.py checks them against a model that adds up angles.
 

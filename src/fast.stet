@@ -38,6 +38,7 @@ pub type Kernel {
 type PackedPaint {
   amount: PackedRamp,
   dabs: List<PackedDab>,
+  shades: List<PackedDab>,
   fades: List<List<Fade>>,  // toward each protected color, from each dab
   clearance: Clearance?,
   shading: PackedRamp?,
@@ -50,8 +51,8 @@ type PackedPaint {
   } else {
     @paint.shading is none
   }
-  claim @dabs.size == @paint.dabs.size
-    and every i in 0..@dabs.size { @dabs[i].packs(@paint.dabs[i], @paint.amount) }
+  claim are_packed(@dabs, @paint.dabs, @paint.amount)
+  claim are_packed(@shades, @paint.shades, @paint.amount)
   claim @fades.size == @protected.size
     and every i in 0..@fades.size { are_fades(@fades[i], @paint, @protected[i]) }
 
@@ -97,6 +98,7 @@ fn packed_paint(paint: Paint, protected: List<Color>) -> PackedPaint {
   PackedPaint {
     amount: packed(paint.amount),
     dabs: paint.dabs.map(dab => packed_dab(dab, paint.amount)),
+    shades: paint.shades.map(shade => packed_dab(shade, paint.amount)),
     fades: protected.map(kept => fades_toward(kept, paint)),
     clearance: paint.clearance,
     shading: paint.shading.map(ramp => packed(ramp)),
@@ -274,7 +276,6 @@ inline fn are_near(paint: PackedPaint, block: Words) -> u16 {
     has_bit(result, k) == paint.paint.is_near(Color.of_pixel(block[k]))
   }
 
-  if paint.dabs.is_empty() { return 0 }
   nearest = distance_to_paint(paint, colors_of(block))
   masks.bitmask_x16(k => nearest[k] +% distance_to_black(block[k]) <= dabbed_distance)
 }
@@ -390,11 +391,11 @@ inline fn Kernel.bare_weights(self, colors: Colors, block: Words) -> Row {
     result[k] == plain.bare_weight(colors.at(k), @plan.old_paint, @plan.swapped_paint)
   }
 
-  forward = strength_in(@old_paint, colors)
-  var weights = share_of(@old_paint, colors, forward)
+  forward = strength_by_dabs(@old_paint, colors)
+  var weights = share_of(@old_paint, colors, strength_in(@old_paint, colors, forward))
   if @swapped_paint is some(swapped) {
-    backward = strength_in(swapped, colors)
-    back = share_of(swapped, colors, backward)
+    backward = strength_by_dabs(swapped, colors)
+    back = share_of(swapped, colors, strength_in(swapped, colors, backward))
     var lead = row_of(k => weights[k] -% back[k])
     lesser = row_of(k => min(weights[k], back[k]))
     if not is_all(lesser, 0) {
@@ -402,7 +403,8 @@ inline fn Kernel.bare_weights(self, colors: Colors, block: Words) -> Row {
       to_swapped = distance_to_paint(swapped, colors)
       lead = row_of(k => {
         nearest = min(to_old[k], to_swapped[k]) +% distance_to_black(block[k])
-        contested_from: i32 = if nearest <= dabbed_distance { 1 } else { contested_strength }
+        is_near_or_undabbed = nearest <= dabbed_distance or max(forward[k], backward[k]) == 0
+        contested_from: i32 = if is_near_or_undabbed { 0 } else { contested_strength }
         goes_by_nearness = min(forward[k], backward[k]) >= contested_from
         contest = if goes_by_nearness {
           to_swapped[k] -% to_old[k]
@@ -534,7 +536,6 @@ inline fn Fade.at(self, colors: Colors) -> Row {
 }
 
 inline fn distance_to_paint(paint: PackedPaint, colors: Colors) -> Row {
-  proved require paint.dabs.size > 0
   claim every k in 0..lanes {
     result[k] + from_black(colors.at(k)) == plain.distance_to_paint(paint.paint, colors.at(k))
   }
@@ -556,14 +557,45 @@ inline fn distance_to_paint(paint: PackedPaint, colors: Colors) -> Row {
   nearest
 }
 
-// It stops as soon as no dab can raise any pixel's strength.
-inline fn strength_in(paint: PackedPaint, colors: Colors) -> Row {
+inline fn strength_by_dabs(paint: PackedPaint, colors: Colors) -> Row {
+  claim every k in 0..lanes {
+    result[k] == plain.strength_by(paint.paint.dabs, paint.paint, colors.at(k))
+  }
+
+  raised_by(paint.dabs, proof_only(paint.paint.dabs), paint, colors, [0; lanes])
+}
+
+inline fn strength_in(paint: PackedPaint, colors: Colors, by_dabs: Row) -> Row {
+  proved require every k in 0..lanes {
+    by_dabs[k] == plain.strength_by(paint.paint.dabs, paint.paint, colors.at(k))
+  }
+
   claim every k in 0..lanes { result[k] == plain.strength_in(paint.paint, colors.at(k)) }
 
+  if paint.shades.is_empty() { return by_dabs }
+  raised_by(paint.shades, proof_only(paint.paint.shades), paint, colors, by_dabs)
+}
+
+// It stops as soon as no dab can raise any pixel's strength.
+inline fn raised_by(
+  packed: [PackedDab],
+  dabs: ProofOnly<List<Dab>>,
+  paint: PackedPaint,
+  colors: Colors,
+  least: Row,
+) -> Row {
+  proved require are_packed(packed, dabs, paint.paint.amount)
+  proved require every k in 0..lanes { 0 <= least[k] <= max_strength }
+  claim every k in 0..lanes {
+    result[k] == max(Int(least[k]), plain.strength_by(dabs, paint.paint, colors.at(k)))
+  }
+
   amount = lower([max_strength << 8; lanes], paint.amount, colors)
-  var strength: Row = [0; lanes]
-  for i, dab in paint.dabs {
-    invariant every k in 0..lanes { is_strongest(strength[k] >> 8, paint.paint, i, colors.at(k)) }
+  var strength = row_of(k => least[k] *% 256)
+  for i, dab in packed {
+    invariant every k in 0..lanes {
+      is_strongest(strength[k] >> 8, least[k], paint.paint, dabs, i, colors.at(k))
+    }
 
     if not is_any_above(amount, strength) { break }
     gated = lower(lower(amount, dab.gate[0], colors), dab.gate[1], colors)

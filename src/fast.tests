@@ -47,6 +47,16 @@ test "matches the plain version whatever is left after the last whole block" {
   }
 }
 
+test "matches the plain version where a swap's folds cross" (seed: u64) {
+  chosen = Palette {
+    old_dabs: [Color(240, 240, 232), Color(40, 40, 48)],
+    new_dabs: [Color(200, 200, 208), Color(20, 20, 12)],
+    is_swap: true,
+  }
+
+  expect_same_pixels(pixels_near(chosen, 200, seed), Plan(chosen))
+}
+
 test "matches the plain version on paper with one spot of paint" {
   plan = Plan(Palette { old_dabs: [red], new_dabs: [yellow], is_swap: true })
   var pixels = List.filled(2 * run_size + 3, white.pixel())

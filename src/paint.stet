@@ -6,6 +6,9 @@
 import vectors { Vec3, vec3 }
 import ./color { Color }
 import ./ink_and_paper { Clearance, is_exempt }
+import ./plain
+
+part folds
 
 // How much of a paint a color holds. The paint's first dab has `full_strength`, a shadow or a wash
 // has less, and a thick stroke may have a little more.
@@ -38,16 +41,27 @@ pub spec fn all_reach(ramps: [Ramp], color: Color, strength: Int) -> Bool {
 
 // A color is as much like the dab as the lowest ramp of its fence says.
 pub data Dab { color: Color, fence: List<Ramp> }
+pub type Dabs = List<Dab> where it.size > 0
 
-// A color holds `amount` of the paint, as far as the fence of some dab allows. It gets that much
-// of the change, as far as `clearance` and `shading` allow.
-pub data Paint { amount: Ramp, dabs: List<Dab>, clearance: Clearance?, shading: Ramp? }
+// A color holds `amount` of the paint, as far as the fence of some dab or shade allows. It gets
+// that much of the change, as far as `clearance` and `shading` allow.
+pub data Paint {
+  amount: Ramp,
+  dabs: Dabs,
+  shades: List<Dab>,  // These lie between the dabs, and have no say in protection or a swap's side.
+  clearance: Clearance?,
+  shading: Ramp?,
+}
 
 // Whether the color holds at least this much of the paint.
 pub spec fn Paint.reaches(self, color: Color, strength: Int) -> Bool {
+  @reaches_by(@dabs, color, strength) or @reaches_by(@shades, color, strength)
+}
+
+pub spec fn Paint.reaches_by(self, dabs: [Dab], color: Color, strength: Int) -> Bool {
   strength <= max_strength
     and @amount.sum_at(color) >= 256 * strength
-    and any dab in @dabs { all_reach(dab.fence, color, strength) }
+    and any dab in dabs { all_reach(dab.fence, color, strength) }
 }
 
 pub spec fn Paint.is_near(self, color: Color) -> Bool {
@@ -93,12 +107,17 @@ pub fn Paint.new(dabs: DabColors, becomes: Color, tolerance: Tolerance) -> Paint
   claim result.is_made_of(dabs) and result.is_full_at(dabs[0])
   claim (result.clearance is none) == is_exempt(dabs[0])
 
-  Paint {
+  paint = Paint {
     amount: amount_ramp(dabs[0], becomes),
-    dabs: dabs.map(color => Dab { color, fence: fence_around(color, dabs[0], tolerance) }),
+    dabs: dabs.map(color => {
+      Dab { color, fence: fence_around(color, hue_of(color), dabs[0], tolerance) }
+    }),
+    shades: [],
     clearance: Clearance.of(dabs[0]),
     shading: shading_ramp(dabs[0], becomes),
   }
+
+  Paint { ..paint, shades: missing_shades(paint, tolerance) }
 }
 
 pub spec fn Paint.is_made_of(self, colors: [Color]) -> Bool {
@@ -106,7 +125,7 @@ pub spec fn Paint.is_made_of(self, colors: [Color]) -> Bool {
 }
 
 pub spec fn Paint.is_full_at(self, color: Color) -> Bool {
-  @reaches(color, full_strength)
+  @reaches_by(@dabs, color, full_strength)
     and not @reaches(color, full_strength + 1)
     and (@clearance is not some(clearance) or clearance.limit_at(color) >= full_strength)
     and (@shading is not some(shading) or shading.sum_at(color) >= 256 * full_strength)
@@ -117,7 +136,7 @@ fn amount_ramp(dab: Color, becomes: Color) -> Ramp {
   claim result.sum_at(dab) == 256 * full_strength
 
   if is_gray_paint(dab) { return ramp_through(dab, 1.0, Vec3.zero()) }
-  ramp_through(dab, 1.0, tint_of(dab).normalize_or_zero().scale(1.0 / run_of(dab, becomes)))
+  ramp_through(dab, 1.0, hue_of(dab).scale(1.0 / run_of(dab, becomes)))
 }
 
 // How far from a hued dab, toward gray and perhaps past it, the amount falls to zero.
@@ -126,9 +145,8 @@ fn run_of(dab: Color, becomes: Color) -> F64 {
   max(max(tint_of(dab).length(), min_run), change / max_grain_gain)
 }
 
-// A dull paint's amount hardly falls in shadow, so darkening it by that much would turn
-// its folds black. This ramp falls evenly from the dab to black. A vivid paint's amount already
-// does.
+// A dull paint's amount hardly falls in shadow, so darkening it by that much would turn its folds
+// black. This ramp falls evenly from the dab to black. A vivid paint's amount already does.
 fn shading_ramp(dab: Color, becomes: Color) -> Ramp? {
   claim if result is some(ramp) { ramp.sum_at(dab) == 256 * full_strength }
 
@@ -139,22 +157,26 @@ fn shading_ramp(dab: Color, becomes: Color) -> Ramp? {
   if chroma >= run { return none }
 
   // A faint tint is noisy, so the square makes it count for less than it does in the amount.
-  by_tint = tint_of(dab).normalize_or_zero().scale(1.0 / chroma)
+  by_tint = hue_of(dab).scale(1.0 / chroma)
   tint_part = (chroma / run).powi(2)
   ramp_through(dab, 1.0, by_tint.scale(tint_part) + by_lightness.scale(1.0 - tint_part))
 }
 
-fn fence_around(dab: Color, first_dab: Color, tolerance: Tolerance) -> List<Ramp> {
+// `along` is the hue that the fence is centered on.
+fn fence_around(dab: Color, along: Vector, first_dab: Color, tolerance: Tolerance) -> List<Ramp> {
   claim is_weakened(dab, first_dab) or all_reach(result, dab, full_strength)
 
-  if not is_faint(dab) { return hued_fence(dab, tolerance) }
+  if not is_faint(dab) { return hued_fence(dab, along, tolerance) }
   if is_gray_paint(first_dab) { return gray_fence(dab, tolerance) }
-  if is_faint(first_dab) { return muted_fence(dab, first_dab, tolerance) }
+  if is_faint(first_dab) { return muted_fence(dab, along, first_dab, tolerance) }
 
   // A very pale paint's faintest shadow still has that paint's hue, and isn't paper.
-  if is_like_paper(dab) and is_dimmed_from(dab, first_dab) { return hued_fence(dab, tolerance) }
+  if is_like_paper(dab) and is_dimmed_from(dab, first_dab) {
+    return hued_fence(dab, along, tolerance)
+  }
+
   box = ink_and_paper_limits(dab) + gray_fence(dab, tolerance)
-  if Clearance.of(first_dab) is none { box } else { faint_wedge(dab, tolerance) + box }
+  if Clearance.of(first_dab) is none { box } else { faint_wedge(dab, along, tolerance) + box }
 }
 
 // Only a colored paint's faint dab is weakened, and only if it's like a gray, ink or paper.
@@ -180,11 +202,10 @@ fn is_dimmed_from(dab: Color, first_dab: Color) -> Bool {
 
 fn is_like_paper(dab: Color) -> Bool { is_warm(dab) and to_paper(dab) < stop_width }
 
-fn hued_fence(dab: Color, tolerance: Tolerance) -> List<Ramp> {
+fn hued_fence(dab: Color, along: Vector, tolerance: Tolerance) -> List<Ramp> {
   claim all_reach(result, dab, full_strength)
 
   chroma = tint_of(dab).length()
-  along = tint_of(dab).normalize_or_zero()
   across = lighter.cross(along)
 
   // The first two ramps make a wedge of hues, which narrows toward gray.
@@ -198,57 +219,56 @@ fn hued_fence(dab: Color, tolerance: Tolerance) -> List<Ramp> {
     ramp_through(dab, height, (along.scale(outer) + across).scale(steepness)),
     ramp_through(dab, height, (along.scale(outer) - across).scale(steepness)),
     fade_toward(dab, -along, spare_chroma / 2.0),
-  ] + triangle_edges(dab)
+  ] + triangle_edges(dab, along)
 }
 
 // A muted paint has too little tint to keep clear of ink by that alone. So it fades out between two
 // thirds and a third of its dab's tint, and likewise of its lightness.
-fn muted_fence(dab: Color, first_dab: Color, tolerance: Tolerance) -> List<Ramp> {
+fn muted_fence(dab: Color, along: Vector, first_dab: Color, tolerance: Tolerance) -> List<Ramp> {
   claim is_washed_out(dab, first_dab) or all_reach(result, dab, full_strength)
 
-  (chroma, along) = (tint_of(dab).length(), tint_of(dab).normalize_or_zero())
+  chroma = tint_of(dab).length()
   gray_limit = if is_washed_out(dab, first_dab) {
     // It stops where the first dab would if it were dimmed to half.
     third = tint_of(first_dab).length() / 2.0 / 3.0
-    ramp_through(dab, chroma / third - 1.0, along.scale(1.0 / third))
+    ramp_through(dab, chroma / third - 1.0, hue_of(dab).scale(1.0 / third))
   } else {
-    fade_toward(dab, -along, chroma / 3.0)
+    fade_toward(dab, -hue_of(dab), chroma / 3.0)
   }
 
   dark_limit = fade_toward(dab, -lighter, max(position(dab).dot(lighter) / 3.0, gray_reach))
-  faint_wedge(dab, tolerance) + [gray_limit, dark_limit] + triangle_edges(dab)
+  faint_wedge(dab, along, tolerance) + [gray_limit, dark_limit] + triangle_edges(dab, along)
 }
 
 // A wedge of hues, whose sides are moved out so that it holds the dab's grain however narrow it is.
-fn faint_wedge(dab: Color, tolerance: Tolerance) -> List<Ramp> {
+fn faint_wedge(dab: Color, along: Vector, tolerance: Tolerance) -> List<Ramp> {
   claim all_reach(result, dab, full_strength)
 
-  along = tint_of(dab).normalize_or_zero()
   across = lighter.cross(along)
-  [wedge_side(dab, across, tolerance), wedge_side(dab, -across, tolerance)]
+  [wedge_side(dab, along, across, tolerance), wedge_side(dab, along, -across, tolerance)]
 }
 
-fn wedge_side(dab: Color, across: Vector, tolerance: Tolerance) -> Ramp {
+fn wedge_side(dab: Color, along: Vector, across: Vector, tolerance: Tolerance) -> Ramp {
   claim result.sum_at(dab) >= 256 * full_strength
 
   // It's a tenth short of twice the tolerance, to make up for being moved out.
   inner = F64(tolerance).to_radians()
   outer = 1.8 * inner
-  (chroma, along) = (tint_of(dab).length(), tint_of(dab).normalize_or_zero())
+  chroma = tint_of(dab).length()
   inward = along.scale(outer.sin()) - across.scale(outer.cos())
   noise = noise_levels * inward.abs().dot(vec3(1.0, 1.0, 1.0))
 
   // These are distances from the dab. The fade needs some width, or its slope wouldn't fit a Ramp.
   full_until = max(chroma * inner.tan() * outer.cos(), noise)
-  fade_width = max(chroma * outer.sin() + noise - full_until, 0.5)
+  fade_width = max(inward.dot(tint_of(dab)) + noise - full_until, 0.5)
   ramp_through(dab, max(1.0 + full_until / fade_width, 1.0), inward.scale(1.0 / fade_width))
 }
 
 // The first ramp shuts out paper, and the others follow the triangle's dark and light edges.
-fn triangle_edges(dab: Color) -> List<Ramp> {
+fn triangle_edges(dab: Color, along: Vector) -> List<Ramp> {
   claim all_reach(result, dab, full_strength)
 
-  across = lighter.cross(tint_of(dab).normalize_or_zero())
+  across = lighter.cross(along)
   past_dark_edge = across.cross(position(dab)).normalize_or_zero()
   past_light_edge = across.cross(position(Color(255, 255, 255)) - position(dab)).normalize_or_zero()
   slack = 4.0 + tint_of(dab).length() / 4.0
@@ -295,7 +315,7 @@ fn gray_fence(dab: Color, tolerance: Tolerance) -> List<Ramp> {
 fn ink_and_paper_limits(dab: Color) -> List<Ramp> {
   claim to_ink(dab) < stop_width or is_like_paper(dab) or all_reach(result, dab, full_strength)
 
-  ink_limit = stop_at(dab, -tint_of(dab).normalize_or_zero(), to_ink(dab))
+  ink_limit = stop_at(dab, -hue_of(dab), to_ink(dab))
 
   // That's enough for white paper too, and for cream unless the dab is warm.
   if not is_warm(dab) { return [ink_limit] }
@@ -354,6 +374,9 @@ fn tint_of(color: Color) -> Vector {
   position(color) - vec3(level, level, level)
 }
 
+// The direction of the color's tint, or zero for a pure gray.
+fn hue_of(color: Color) -> Vector { tint_of(color).normalize_or_zero() }
+
 fn is_faint(color: Color) -> Bool { tint_of(color).length() < min_vivid_chroma }
 
 // Only an exempt paint can be without a hue. Any other whose first dab is faint is muted.
@@ -361,4 +384,4 @@ fn is_gray_paint(first_dab: Color) -> Bool {
   is_faint(first_dab) and Clearance.of(first_dab) is none
 }
 
-fn is_warm(color: Color) -> Bool { tint_of(color).normalize_or_zero().dot(warmer) > 0.0 }
+fn is_warm(color: Color) -> Bool { hue_of(color).dot(warmer) > 0.0 }

@@ -1,7 +1,7 @@
 // The plain integer version, which says what happens to each pixel.
 import ./color { Color, Pixel, SquaredDistance, alpha_of, max_squared_distance }
 import ./ink_and_paper { is_exempt, is_ink, is_paper, is_pure_gray }
-import ./paint { Paint, Ramp, Strength, all_reach, full_strength, max_strength }
+import ./paint { Dab, Paint, Ramp, Strength, all_reach, full_strength, max_strength }
 import ./plan {
   Difference, Palette, Plan, Shift, Weight, contested_strength, dabbed_distance, fade_bits_between,
   similar_strength,
@@ -120,18 +120,21 @@ pub fn weight_of(pixel: Pixel, plan: Plan) -> Weight {
 
 // The weight with nothing protected. A swap's side is chosen here, where protection has no say.
 pub fn bare_weight(color: Color, old_paint: Paint, swapped_paint: Paint?) -> Weight {
-  forward = strength_in(old_paint, color)
-  there = share_of(old_paint, color, forward)
+  there = share_of(old_paint, color, strength_in(old_paint, color))
   swapped = swapped_paint else return there
-  backward = strength_in(swapped, color)
-  back = share_of(swapped, color, backward)
+  back = share_of(swapped, color, strength_in(swapped, color))
 
   // Both choices are made from the original color, and at most one of them wins.
   if min(there, back) == 0 { return there - back }
+
+  // The side goes by the dabs alone, and not by the shades between them.
+  forward = strength_by(old_paint.dabs, old_paint, color)
+  backward = strength_by(swapped.dabs, swapped, color)
   to_old = distance_to_paint(old_paint, color)
   to_swapped = distance_to_paint(swapped, color)
-  goes_by_nearness =
-    min(forward, backward) >= contested_strength or min(to_old, to_swapped) <= dabbed_distance
+  goes_by_nearness = min(forward, backward) >= contested_strength
+    or min(to_old, to_swapped) <= dabbed_distance
+    or max(forward, backward) == 0
   lead = if goes_by_nearness { to_swapped - to_old } else { forward - backward }
   if lead > 0 { there } else if lead < 0 { -back } else { 0 }
 }
@@ -195,17 +198,22 @@ spec fn is_dab(paint: Paint, color: Color) -> Bool {
 
 // A pixel that both changes would touch goes with the nearer dab, if it's within 16 of one or at
 // least half strong in both. Otherwise it goes with the stronger paint. A tie leaves it alone.
+// Those strengths go by the dabs alone, and if that leaves it none, it goes with the nearer dab.
 pub proof fn a_swap_picks_its_side(pixel: Pixel, plan: Plan, swapped: Paint) {
   require alpha_of(pixel) > 0, plan.swapped_paint == swapped
 
   spec color = Color.of_pixel(pixel)
-  spec forward = strength_in(plan.old_paint, color)
-  spec backward = strength_in(swapped, color)
+  spec there = share_of(plan.old_paint, color, strength_in(plan.old_paint, color))
+  spec back = share_of(swapped, color, strength_in(swapped, color))
+  spec forward = strength_in(Paint { ..plan.old_paint, shades: [] }, color)
+  spec backward = strength_in(Paint { ..swapped, shades: [] }, color)
   spec to_old = distance_to_paint(plan.old_paint, color)
   spec to_new = distance_to_paint(swapped, color)
   spec side = weight_of(pixel, Plan { ..plan, protected: [] }).sign()
-  claim if share_of(plan.old_paint, color, forward) > 0 and share_of(swapped, color, backward) > 0 {
-    if 2 * min(forward, backward) >= full_strength or min(to_old, to_new) <= 16 * 16 {
+  claim if there > 0 and back > 0 {
+    if 2 * min(forward, backward) >= full_strength
+        or min(to_old, to_new) <= 16 * 16
+        or forward + backward == 0 {
       side == (to_new - to_old).sign()
     } else {
       side == (forward - backward).sign()
@@ -360,11 +368,19 @@ pub fn strength_in(paint: Paint, color: Color) -> Strength {
   claim result == 0 or paint.reaches(color, result)
   claim not paint.reaches(color, result + 1)
 
+  max(strength_by(paint.dabs, paint, color), strength_by(paint.shades, paint, color))
+}
+
+// How strongly it belongs, as far as the fences of these dabs tell.
+pub fn strength_by(dabs: [Dab], paint: Paint, color: Color) -> Strength {
+  claim result == 0 or paint.reaches_by(dabs, color, result)
+  claim not paint.reaches_by(dabs, color, result + 1)
+
   amount = min(height_at(paint.amount, color), max_strength)
   var strength: Strength = 0
-  for i, dab in paint.dabs {
+  for i, dab in dabs {
     invariant strength >= amount
-      or every j in 0..i { not all_reach(paint.dabs[j].fence, color, strength + 1) }
+      or every j in 0..i { not all_reach(dabs[j].fence, color, strength + 1) }
 
     var allowed = amount
     for j, ramp in dab.fence {

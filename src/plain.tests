@@ -238,6 +238,26 @@ test "the shades between two dabs change with them" {
   expect gap(after(hex(shade), plan), hex(expected)) <= 6
 }
 
+test "but not if the second is lighter, or of another hue" {
+  dabs: [u32; 2] = each([0x707068, 0xd0d0c8], [0xd0d0c8, 0x501010], [0xc8c0e0, 0x304030])
+  expect recipe(dabs, 0x2f4f3f).old_paint.shades.is_empty()
+}
+
+test "a vivid coat's own dabs leave no shade short, so it has no more fences to measure" {
+  expect recipe([0xbe3731, 0x601b1c, 0xc84b46], 0xe8b820).old_paint.shades.is_empty()
+}
+
+test "a shade between two dabs is no dab to protection, or to a swap" {
+  (shade, tinted) = (hex(0xa0a098), hex(0xa0a0b0))
+  palette = Palette { old_dabs: [hex(0xd0d0c8), hex(0x707068)], new_dabs: [hex(0x2f4f3f)] }
+  expect is_left_alone(shade, Plan(Palette { ..palette, protected: [tinted] }))
+
+  // The other paint holds less than half of it, but the old dabs alone hold none.
+  swapping = Palette { ..palette, new_dabs: [tinted], is_swap: true }
+  expect -full_strength / 2 < weight_of(shade.pixel(), Plan(swapping)) < 0
+  expect after(shade, Plan(Palette { ..palette, is_swap: true })) == after(shade, Plan(palette))
+}
+
 test "a dab of a deep shadow leaves the ink alone" {
   (shadow, outline) = (Color(55, 39, 36), Color(36, 30, 30))
   plan = Plan(Palette { old_dabs: [brown, shadow], new_dabs: [yellow] })

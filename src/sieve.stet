@@ -5,7 +5,7 @@
 // sets of ramps: one for the colors that are strong enough, and one for those that are near enough.
 import masks
 import ./color { Color, Pixel }
-import ./paint { Paint, Ramp, all_reach, grain_reach }
+import ./paint { Dab, Paint, Ramp, all_reach, grain_reach }
 import ./plain
 import ./plan { Plan, dabbed_distance, similar_strength }
 import ./wide { Row, Words, as_octets, as_words, lanes, load_words, octets, row_of, words }
@@ -59,10 +59,12 @@ fn meshes_of(paint: Paint) -> List<Mesh> {
     }
   }
 
-  paint.dabs.map(dab => {
-    fence = List.filled_by(ramps_per_set, i => dab.fence.get(i) else paint.amount)
-    mesh_of(fence, cube_around(dab.color))
-  })
+  paint.dabs.map(dab => mesh_around(dab, paint)) + paint.shades.map(dab => mesh_around(dab, paint))
+}
+
+fn mesh_around(dab: Dab, paint: Paint) -> Mesh {
+  fence = List.filled_by(ramps_per_set, i => dab.fence.get(i) else paint.amount)
+  mesh_of(fence, cube_around(dab.color))
 }
 
 fn cube_around(dab: Color) -> RampSet {

@@ -11,6 +11,7 @@ RECIPES = [
     "old #808082\nnew blue\nswap",
     "old #ffdfdf\nold red\nnew black\nprotect #ffdfde\ntolerance 1",
     "old #2f4f3f\nold #f8ecc0\nnew #404044\nnew #e0dcc0\nswap\ntolerance 30",
+    "old #c8c0e0\nold #3c3a44\nnew #d0d0d4\nnew #404044\nswap\nprotect #c0d0e0",
 ]
 
 # The second run's box ends partway through a vector, and leaves most colors to be pointed out.

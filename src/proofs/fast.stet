@@ -13,6 +13,10 @@ spec fn PackedDab.packs(self, dab: Dab, amount: Ramp) -> Bool {
   }
 }
 
+spec fn are_packed(packed: [PackedDab], dabs: [Dab], amount: Ramp) -> Bool {
+  packed.size == dabs.size and every i in 0..packed.size { packed[i].packs(dabs[i], amount) }
+}
+
 spec fn packed_reach(ramps: [PackedRamp], color: Color, strength: Int) -> Bool {
   every packed in ramps { packed.ramp.sum_at(color) >= 256 * strength }
 }
@@ -48,13 +52,20 @@ spec fn is_lowest(height: Int, limit: Int, fours: [[PackedRamp; 4]], color: Colo
     and (height == limit or not fours_reach(fours, color, height + 1))
 }
 
-// Whether this is the color's strength, as far as the first few dabs tell.
-spec fn is_strongest(strength: Int, paint: Paint, dab_count: Int, color: Color) -> Bool {
-  require 0 <= dab_count <= paint.dabs.size
+// Whether this is what the first few dabs raise the color's strength to.
+spec fn is_strongest(
+  strength: Int,
+  least: Int,
+  paint: Paint,
+  dabs: [Dab],
+  count: Int,
+  color: Color,
+) -> Bool {
+  require 0 <= count <= dabs.size
 
-  (strength == 0 or (strength > 0 and paint.reaches(color, strength)))
+  (strength == least or (strength > least and paint.reaches_by(dabs, color, strength)))
     and (strength >= min(paint.amount.sum_at(color) >> 8, max_strength)
-      or every i in 0..dab_count { not all_reach(paint.dabs[i].fence, color, strength + 1) })
+      or every i in 0..count { not all_reach(dabs[i].fence, color, strength + 1) })
 }
 
 spec fn are_fades(fades: [Fade], paint: Paint, kept: Color) -> Bool {

@@ -3,10 +3,7 @@
 part of plain
 
 spec fn is_free_first_dab(paint: Paint, color: Color, plan: Plan) -> Bool {
-  paint.dabs.size > 0
-    and paint.dabs[0].color == color
-    and paint.is_full_at(color)
-    and not plan.protected.has(color)
+  paint.dabs[0].color == color and paint.is_full_at(color) and not plan.protected.has(color)
 }
 
 proof fn full_unless_protected(paint: Paint, color: Color, plan: Plan) {
