@@ -26,16 +26,20 @@ fn is_fold(dab: Color, first: Color, tolerance: Tolerance) -> Bool {
   if mean_level(dab) >= mean_level(first) { return false }
   if is_gray_paint(first) and is_faint(dab) { return true }
 
-  // A color picker's degrees may be a tenth larger than these, and rounding moves a dab by up to 1.
   along = tint_of(dab).dot(hue_of(first))
   across = tint_of(dab).cross(hue_of(first)).length()
-  along > 0.0 and across <= along * (1.1 * F64(tolerance)).to_radians().tan() + 1.0
+
+  // A color picker's degrees may be a tenth larger than these. Rounding may move a dab by 1, which
+  // mustn't make one that's all but gray pass for any hue.
+  rounding = min(along / 5.0, 1.0)
+  along > 0.0 and across <= along * (1.1 * F64(tolerance)).to_radians().tan() + rounding
 }
 
 // Returns the colors on the line, rounded each way. Each comes with the hue that it had before
 // rounding, since a fence around any other could take in hues that are too far from both dabs'.
 fn shades_between(first: Color, last: Color) -> List<(Color, Vector)> {
-  step_count = (position(last) - position(first)).max_abs_component().to_int_clamped(0, 255)
+  // With steps of half a level, even a color that's a tie to round is among them.
+  step_count = 2 * (position(last) - position(first)).max_abs_component().to_int_clamped(0, 255)
   var shades = List<(Color, Vector)>()
   for step in 1..step_count {
     part = F64(step) / F64(step_count)

@@ -258,10 +258,12 @@ fn wedge_side(dab: Color, along: Vector, across: Vector, tolerance: Tolerance) -
   inward = along.scale(outer.sin()) - across.scale(outer.cos())
   noise = noise_levels * inward.abs().dot(vec3(1.0, 1.0, 1.0))
 
-  // These are distances from the dab. The fade needs some width, or its slope wouldn't fit a Ramp.
+  // These are distances from the center. The fade needs some width, or its slope wouldn't fit a Ramp.
   full_until = max(chroma * inner.tan() * outer.cos(), noise)
-  fade_width = max(inward.dot(tint_of(dab)) + noise - full_until, 0.5)
-  ramp_through(dab, max(1.0 + full_until / fade_width, 1.0), inward.scale(1.0 / fade_width))
+  fade_width = max(chroma * outer.sin() + noise - full_until, 0.5)
+  off_center = inward.dot(tint_of(dab) - along.scale(chroma))
+  height = max(1.0 + (full_until + off_center) / fade_width, 1.0)
+  ramp_through(dab, height, inward.scale(1.0 / fade_width))
 }
 
 // The first ramp shuts out paper, and the others follow the triangle's dark and light edges.

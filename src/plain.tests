@@ -233,6 +233,7 @@ test "the shades between two dabs change with them" {
     ),
     (recipe([0xd8d0f0, 0x6c6878], 0x203060), (0xa29cb4, 0x182448)),
     (recipe([0xd0d0c8, 0x707068], 0x2f4f3f), (0xa0a098, 0x243d30)),
+    (recipe([0x8fb8b6, 0x70908e], 0xa67da2, tolerance: 1), (0x8bb2b1, 0xa1799d)),
   )
 
   expect gap(after(hex(shade), plan), hex(expected)) <= 6
@@ -337,6 +338,7 @@ test "a muted coat leaves grays and other hues alone" {
     (recipe([0xc8c0e0], 0x1c2860), hex(each(0xc0d0e0, 0xc8c8c8))),
     (recipe([0xc8c0e0, 0x9690a8], 0x1c2860), hex(each(0xc0d0e0, 0xc8c8c8, 0x909ca8, 0x969696))),
     (recipe([0xc8c0e0], 0x1c2860, each(20, 44)), hex(0xc8c8c8)),
+    (recipe([0xc4aaac, 0x484748], 0x1c2860, tolerance: 1), hex(0xb1a0aa)),
     (recipe([0x8a9a7e], 0xc0302a), hex(each(0x8c8c8c, 0x9a8c7e))),
     (recipe([0x2f4f3f], 0xe8b820), hex(each(0x404040, 0x2f404f))),
   )
@@ -400,12 +402,13 @@ fn hue_of(r: Int, g: Int, b: Int) -> F64? {
   (F64(g - b) * F64(3).sqrt()).atan2(F64(2 * r - g - b)).to_degrees()
 }
 
-// The noise may take a level past 0 or 255, since a scanner clips it there.
+// The noise may take a level past 0 or 255, since a scanner clips it there. It's tried in halves,
+// since near gray a whole level can step right over a narrow range of hues.
 fn is_hue_within(color: Color, dab: Color, degrees: Int, noise: Size = 0) -> Bool {
   from = hue_of(dab.red, dab.green, dab.blue) else return false
-  for r in color.red - noise..=color.red + noise {
-    for g in color.green - noise..=color.green + noise {
-      for b in color.blue - noise..=color.blue + noise {
+  for r in 2 * (color.red - noise)..=2 * (color.red + noise) {
+    for g in 2 * (color.green - noise)..=2 * (color.green + noise) {
+      for b in 2 * (color.blue - noise)..=2 * (color.blue + noise) {
         to = hue_of(r, g, b) else continue
         if min((to - from).abs(), 360.0 - (to - from).abs()) <= F64(degrees) { return true }
       }
