@@ -1,4 +1,5 @@
 // These tests run the real main on a simulated machine.
+import codec
 import sim
 import server/scenarios {
   CommandResult, check_all_or_nothing, check_concurrent, read_file_bytes, run_command,
@@ -563,6 +564,20 @@ test "a page that can't be read in bands is still marked" with scenarios {
     expect marked_report().contains("box p.png 8 8 8 8")
     expect picture_at("marks/p.png") == with_frame(red_square(8), 8)
     expect read_file_bytes("out/p.png") == scan
+  })
+}
+
+test "so is one whose stream ends in a block with just one Huffman code" with scenarios {
+  encoded =
+    "iVBORw0KGgoAAAANSUhEUgAAABgAAAAYCAIAAABvFaqvAAAAVElEQVR4nGL4TyXAMGrQqEFYwAEDLaxo1KBRg0gx"
+      + "iFQwatCINggAAAD//wXgAQQAAAAAEAAAAAAAAAAAAAAAAAAAAAAAAAAAAAAAAAAAAAAAAAAABCNSQNu3/lg1AAAA"
+      + "AElFTkSuQmCC"
+  scan = codec.from_base64(encoded) else panic("it's base 64")
+  with_square("", () => {
+    write_file("scans/p.png", scan)
+    expect marked_report().contains("box p.png 8 8 8 8")
+    expect picture_at("marks/p.png") == with_frame(red_square(8), 8)
+    expect count_at("marks/p.png", magenta) == 192
   })
 }
 

@@ -258,7 +258,8 @@ fn wedge_side(dab: Color, along: Vector, across: Vector, tolerance: Tolerance) -
   inward = along.scale(outer.sin()) - across.scale(outer.cos())
   noise = noise_levels * inward.abs().dot(vec3(1.0, 1.0, 1.0))
 
-  // These are distances from the center. The fade needs some width, or its slope wouldn't fit a Ramp.
+  // These are distances from the center. The fade needs some width, or its slope wouldn't fit a
+  // Ramp.
   full_until = max(chroma * inner.tan() * outer.cos(), noise)
   fade_width = max(chroma * outer.sin() + noise - full_until, 0.5)
   off_center = inward.dot(tint_of(dab) - along.scale(chroma))
