@@ -60,6 +60,9 @@ fn Marks.write_copy(self, name: Str, boxes: [Rect]) {
         }
   }
 
+  // Unless a file lets it down, it doesn't give up before it has read the page whole.
+  claim if fails { fails io.Error or page.mark called }
+
   file = io.open(@page_path(name))
   path = @copy_path(name)
   if boxes.is_empty() { return io.save_with(path, add => file.read_with(add)) }
