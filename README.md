@@ -112,6 +112,7 @@ These hold with SIMD and with `--plain`, whether a scan is read whole or in band
 - A page's counts of changed and spared pixels are exact. Every similar pixel that no shape covers lies in some patch's box, and the patches' counts add up to the number of those pixels. That includes the specks, which aren't listed or framed. A spared pixel adds to no count, though a patch's box may overlap it.
 - A page is saved as a copy of its scan just when no pixel changed.
 - A marked copy has opaque `#ff00ff` in the frame of each patch that's larger than a speck. Its other pixels are those of the page that's in OUT when the copy is made.
+- A marked copy is only given up if a file can't be read or written, or once reading its page whole has been tried.
 - No marked copy is made of a page that's recorded as failed, or before FOLDER is found to be neither SCANS nor OUT.
 - Every file is written by Stet's own save, which replaces it whole or not at all.
 
@@ -135,7 +136,7 @@ Indexes and sums that the compiler couldn't prove safe are checked at run time.
 - Which pixels make one patch, and so its own count and whether it's a speck. Also that its box is no larger than it need be, and printing the report.
 - Finding the smallest box around a shape, and which line is named if some are off the page.
 - Reading recipes, refusing wrong shapes, picking dabs, refusing a dab that another line contradicts, warning of one that does nothing, and that every page is tried and every sound one is finished.
-- That every page that's written gets its marked copy (REVIEWS.md has a rare kind of scan that doesn't), that the report lists the very patches that are framed, that a copy with no frames has all its page's bytes, and refusing a FOLDER that can't be used.
+- That every page that's written gets its marked copy, that the report lists the very patches that are framed, that a copy with no frames has all its page's bytes, and refusing a FOLDER that can't be used.
 - Reading and writing a PNG file's chunks, the whole-file decoder and encoder, and that a copy of a scan that was read in bands has all its bytes.
 - The compression, which is compared with the gzip library's and with zlib's. test/any_scan.py also checks every pixel of the built program's pages, on scans with awkward sizes, filters and blocks, and shares no code with it.
 - That the real vector instructions do what the code says. The two versions are compared in the built program on all 16,777,216 colors for six recipes.

@@ -5,7 +5,6 @@ import system
 import ./book { Outcome }
 import ./page
 import ./picture { Rect }
-import ./png/problem { Problem }
 import ./streamed
 
 pub data Marks { out: Path, folder: Path, speck_size: Size }
@@ -68,7 +67,10 @@ fn Marks.write_copy(self, name: Str, boxes: [Rect]) {
   if boxes.is_empty() { return io.save_with(path, add => file.read_with(add)) }
   io.save_with(path, add => {
     streamed.mark((at, edit into) => file.read_at(at, edit into), boxes, add)
-  }) catch Problem(_) {
+  }) catch e {
+    if e is io.Error(error) { fail error }
+
+    // Reading a page whole takes any kind of PNG, however it was compressed.
     io.save(path, page.mark(file.read_all(), boxes))
   }
 }
