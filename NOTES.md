@@ -29,6 +29,7 @@ None.
 - Scaling the shadows of a coat that's made darker softens the grain that's darker than its first dab. It has no effect on washes, or on a swap's choice of side.
 - A gray, black or white paint has no hue, so it only takes in shades near its dabs, or between the first and a darker one, and `tolerance` counts levels of tint. A black coat can't be told from black ink.
 - A dab that's lighter than the first isn't joined to it by the shades between them, and nor are two later dabs. The limit on a darker dab's hue has a tenth to spare, and a level for rounding.
+- A pale vivid paint's nearly gray shade is held back if it's almost as light as paper, dabbed or not. Dabbing one that lies between two dabs can, rarely, change it by more than 6 levels.
 - A nearly gray dab of a colored paint takes in no gray, and no white or cream paper.
 - A muted paint takes in its shadows and washes in full down to two thirds of a dab's tint, and fades out at a third. Its grain, within 2 on each level of the first dab, gets at least three quarters of the change at any tolerance, unless it's in a fade toward ink, paper or a protected color.
 - A pixel that no shape covers is similar if a box would give it at least a third of the change. It's also similar if a box would change it at all, and it's within a distance of 16 of an `old` dab, or in a swap a `new` one. Patches are found on a grid of 8 pixels, and a page's largest is listed first.

@@ -88,6 +88,12 @@ A paint is **exempt** if its first dab is paper, or has levels within 16 of each
 
 Any other paint has a hue, however muted. It never changes or reports a pure gray, at any tolerance. Nor does it change or report a color whose hue is more than twice the tolerance from every dab's, though it may allow up to 3 on each level for scanner noise. A hue is an angle around the line of grays, and may be about a degree from a color picker's.
 
+## Limits
+- **Two runs into one OUT** each leave whole pages, but a marked copy is made from the page that's in OUT by then. So it may have the other run's page with this run's frames, and the exit code is still 0.
+- **A patch whose box fills its page** is listed, but shows no frame, since a frame lies outside its box.
+- **A symbolic link that leads out of FOLDER or OUT** refuses the run with exit code 2, if RECIPE, SCANS, OUT or FOLDER is reached through it. So `--marks .` is refused if `scans` is a link to somewhere else, and so is `--marks desk` with a recipe that's such a link in `desk`. Name the real place instead.
+- **A dark coat that's made light** can get speckled where its shadow nears ink, since the grain that counts as ink stays dark.
+
 ## Speed
 On four cores with AVX-512, a book of 32 pages of 3,400 by 2,800 pixels and two spreads of 13,000 by 5,600 takes about 1 second and 19 MB, as a change or as a swap. With only AVX2 it takes 1.5 seconds, and `--plain` takes 11. Tracing each coat with 200 corners takes about the same time and memory as boxing it. With `--marks`, the book takes about 2 seconds and 22 MB. To paint that book, which is 560 MB, and time it:
 
