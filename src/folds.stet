@@ -7,10 +7,12 @@ const unseen_share = 3
 
 fn missing_shades(dabbed: Paint, tolerance: Tolerance) -> List<Dab> {
   first = dabbed.dabs[0].color
-  var paint = copy dabbed
+  var paint = copy dabbed, seen = Set<Color>()
   for dab in dabbed.dabs {
     if not is_fold(dab.color, first, tolerance) { continue }
     for (color, hue) in shades_between(first, dab.color) {
+      if seen.has(color) { continue }
+      seen.add(color)
       shade = Dab { color, fence: fence_around(color, hue, first, tolerance) }
       as_it_is = plain.share_of(paint, color, plain.strength_in(paint, color))
       as_a_dab = plain.share_of(paint, color, plain.strength_by([shade], paint, color))
