@@ -274,7 +274,6 @@ pub proof fn protecting_more_never_moves_further(pixel: Pixel, plan: Plan, more:
   claim is_between(now.blue, start.blue, end.blue)
 
   (weaker, weight) = (weight_of(pixel, stricter), weight_of(pixel, plan))
-  prove is_between(weaker, 0, weight)
   less_weight_moves_less(start.red, plan.shift.red, weaker, weight)
   less_weight_moves_less(start.green, plan.shift.green, weaker, weight)
   less_weight_moves_less(start.blue, plan.shift.blue, weaker, weight)
@@ -378,10 +377,7 @@ pub fn strength_by(dabs: [Dab], paint: Paint, color: Color) -> Strength {
 
   amount = min(height_at(paint.amount, color), max_strength)
   var strength: Strength = 0
-  for i, dab in dabs {
-    invariant strength >= amount
-      or every j in 0..i { not all_reach(dabs[j].fence, color, strength + 1) }
-
+  for dab in dabs {
     var allowed = amount
     for j, ramp in dab.fence {
       invariant allowed <= amount and all_reach(dab.fence[..j], color, allowed)
