@@ -31,7 +31,7 @@ None.
 - A dab that's lighter than the first isn't joined to it by the shades between them, and nor are two later dabs. The limit on a darker dab's hue has a tenth to spare, and a level for rounding.
 - A pale vivid paint's nearly gray shade is held back if it's almost as light as paper, dabbed or not. Dabbing one that lies between two dabs can, rarely, change it by more than 6 levels.
 - A nearly gray dab of a colored paint takes in no gray, and no white or cream paper.
-- A muted paint takes in its shadows and washes in full down to two thirds of a dab's tint, and fades out at a third. Its grain, within 2 on each level of the first dab, gets at least three quarters of the change at any tolerance, unless it's in a fade toward ink, paper or a protected color.
+- A muted paint takes in its shadows and washes down to two thirds of a dab's tint and lightness, and fades out at a third. Its hues fade out a tenth short of twice the tolerance, plus 2 levels for noise. Its grain, within 2 on each level of the first dab, gets at least three quarters of the change at any tolerance, unless it's in a fade toward ink, paper or a protected color.
 - A pixel that no shape covers is similar if a box would give it at least a third of the change. It's also similar if a box would change it at all, and it's within a distance of 16 of an `old` dab, or in a swap a `new` one. Patches are found on a grid of 8 pixels, and a page's largest is listed first.
 - A shape covers a pixel whose center is inside it or exactly on its edge. Every line between two corners is an edge, even one that's traced there and back and has nothing inside it.
 - A shape may reach past its page's right or bottom edge. If the smallest box around it is wholly off the page, that page fails at the earliest such line, spared or not. A `*` shape never fails a page. A sound shape that happens to cover no pixel isn't a mistake.
