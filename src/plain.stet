@@ -143,6 +143,7 @@ pub fn bare_weight(color: Color, old_paint: Paint, swapped_paint: Paint?) -> Wei
 pub fn share_of(paint: Paint, color: Color, strength: Strength) -> Strength {
   claim result <= strength
 
+  if strength == 0 { return 0 }
   var share = strength
   if paint.clearance is some(clearance) { share = min(share, clearance.limit_at(color)) }
   if paint.shading is some(shading) { share = min(share, max(height_at(shading, color), 0)) }
@@ -367,7 +368,9 @@ pub fn strength_in(paint: Paint, color: Color) -> Strength {
   claim result == 0 or paint.reaches(color, result)
   claim not paint.reaches(color, result + 1)
 
-  max(strength_by(paint.dabs, paint, color), strength_by(paint.shades, paint, color))
+  by_dabs = strength_by(paint.dabs, paint, color)
+  if paint.shades.is_empty() { return by_dabs }
+  max(by_dabs, strength_by(paint.shades, paint, color))
 }
 
 // How strongly it belongs, as far as the fences of these dabs tell.
