@@ -75,7 +75,7 @@ Each `old` dab, and in a swap each `new` one, is checked. If its exact color is 
 
 Only color tells the coat from the rest of its shape. If something else changes, as brown hair may with a yellow coat, spare it or protect it. If protecting it leaves some of the coat in its old color, that shade is closer to the protected one, so give it an `old` dab. Likewise, if a swap of two like hues takes a shade for the wrong paint, dab it for the right one.
 
-If a dab is darker than the first, and its hue is within the tolerance of the first's, or both are gray, each shade on the straight line between the two comes out as if you had dabbed it too, within 6 on each level. Protection and a swap's choice of side still go by your own dabs.
+If a dab is darker than the first, and its hue is within the tolerance of the first's, or both are gray, each shade on the straight line between the two comes out as if you had dabbed it too, within 6 on each level. Protection and a swap's choice of side still go by your own dabs. A very pale coat can miss this, as Limits says.
 
 A coat that's made darker keeps its folds. If the new color's levels average less than the first dab's, a dabbed shade that's the first dab dimmed evenly, down to half, becomes the new color dimmed alike, within 6 on each level, and so does each shade between the two. Its grain may soften in proportion. Ink and paper, the fades toward them, protection and a swap's choice of side come first.
 
@@ -93,6 +93,8 @@ Any other paint has a hue, however muted. It never changes or reports a pure gra
 - **A patch whose box fills its page** is listed, but shows no frame, since a frame lies outside its box.
 - **A symbolic link that leads out of FOLDER or OUT** refuses the run with exit code 2, if RECIPE, SCANS, OUT or FOLDER is reached through it. So `--marks .` is refused if `scans` is a link to somewhere else, and so is `--marks desk` with a recipe that's such a link in `desk`. Name the real place instead.
 - **A dark coat that's made light** can get speckled where its shadow nears ink, since the grain that counts as ink stays dark.
+- **A muted coat on a scan with strong color noise** can keep flecks of its old color. A wider `tolerance` helps.
+- **A very pale coat** can miss "within 6" for the shades between two dabs, if the darker dab is nearly gray and almost as light as paper. This is rare, but such a shade has come out up to 48 levels from where a dab of its own would put it.
 
 ## Speed
 On four cores with AVX-512, a book of 32 pages of 3,400 by 2,800 pixels and two spreads of 13,000 by 5,600 takes about 1 second and 19 MB, as a change or as a swap. With only AVX2 it takes 1.5 seconds, and `--plain` takes 11. Tracing each coat with 200 corners takes about the same time and memory as boxing it. With `--marks`, the book takes about 2 seconds and 22 MB. To paint that book, which is 560 MB, and time it:
