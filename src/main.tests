@@ -112,6 +112,68 @@ test "nor if a dab's page is damaged, or the recipe has no colors" with scenario
   })
 }
 
+const no_picture = "not a picture\n"
+
+test "a run that's refused says why, and prints no report" with scenarios {
+  (arguments, recipe, reason) = each(
+    (
+      "r.txt scans out",
+      "old #c0302a\nnew gold\n\n// her hood\ncolour red\n",
+      "recipe line 5: `colour` isn't one of",
+    ),
+    (
+      "r.txt scans out",
+      "old #c0302a\nnew gold\nnew navy\n",
+      "only a swap can have more than one `new` line",
+    ),
+    (
+      "r.txt scans out",
+      "old #c0302a\nnew gold\ntolerance 45\ntolerance 11\n",
+      "recipe line 3: `tolerance` takes a number from 1 to 44",
+    ),
+    (
+      "r.txt scans out",
+      "old p.png 2 2\nnew gold\n",
+      "can't take a dab from p.png: it isn't a PNG file",
+    ),
+    ("r.txt scans ./scans/", "old #c0302a\nnew gold\n", "the scans would be lost"),
+    ("--marks ./out/ r.txt scans out", "old #c0302a\nnew gold\n", "the new pages would be lost"),
+  )
+
+  scenarios.run(
+    main,
+    autostart: false,
+    files: [("r.txt", recipe), ("scans/p.png", no_picture)],
+    () => {
+      run = run_command(arguments)
+      expect run.exit_code == 2 and run.stdout == "" and run.stderr.contains(reason)
+    },
+  )
+}
+
+test "a recipe and scans from Windows are read, and a JPEG is skipped" with scenarios {
+  recipe = "\u{feff}old darkred\r\nnew rgb(1 2 3)\r\nprotect #000\r\n"
+  scenarios.run(
+    main,
+    autostart: false,
+    files: [("r.txt", recipe), ("scans/p.PNG", no_picture), ("scans/cover.JPG", no_picture)],
+    () => {
+      run = run_command("r.txt scans out")
+      expect (run.exit_code, run.stdout) == (1, "old: #8b0000\nnew: #010203\nprotected: #000000\n")
+      expect run.stderr.contains("skipped cover.JPG")
+    },
+  )
+}
+
+test "a hidden file, a subfolder and a TIFF make no book" with scenarios {
+  scenarios.run(main, autostart: false, files: [("r.txt", "old #c0302a\nnew gold\n")], () => {
+    for name in [".p.png", "drafts.png/p.png", "p.tif"] { write_file("scans/{name}", no_picture) }
+    run = run_command("r.txt scans out")
+    expect run.exit_code == 2 and run.stdout == ""
+    expect run.stderr.contains("there are no PNG pages in SCANS")
+  })
+}
+
 const also_protected = "is also protected, so this dab can't change anything"
 const on_both_sides = "is dabbed for both sides of the swap"
 
