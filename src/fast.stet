@@ -7,13 +7,14 @@ import masks
 import cpu/simd512
 import ./color { Color, Pixel }
 import ./ink_and_paper { Clearance, max_ink_level, max_ink_spread, min_paper }
-import ./paint { Dab, Paint, Ramp, Slope, all_reach, full_strength, max_strength }
+import ./paint { Dab, Paint }
 import ./plain
 import ./plan {
   Difference, FadeBits, Plan, Shift, contested_strength, dabbed_distance, fade_bits_between,
   similar_strength,
 }
 import ./proofs/ones { all_ones, ones_below }
+import ./ramp { Ramp, Slope, all_reach, full_strength, max_strength }
 import ./sieve { Sieve, run_size }
 import ./wide { Row, Words, lanes, load_words, row_of, store_words, words }
 

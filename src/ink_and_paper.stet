@@ -1,6 +1,6 @@
 // Ink, paper and pure grays, which a change leaves alone however like its paint they are.
 import ./color { Color }
-import ./paint { full_strength }
+import ./ramp { full_strength }
 
 pub spec fn is_ink(color: Color) -> Bool {
   color.red <= 56 and color.green <= 56 and color.blue <= 56 and are_levels_within(color, 10)

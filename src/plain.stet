@@ -1,11 +1,12 @@
 // The plain integer version, which says what happens to each pixel.
 import ./color { Color, Pixel, SquaredDistance, alpha_of, max_squared_distance }
 import ./ink_and_paper { is_exempt, is_ink, is_paper, is_pure_gray }
-import ./paint { Dab, Paint, Ramp, Strength, all_reach, full_strength, max_strength }
+import ./paint { Dab, Paint }
 import ./plan {
   Difference, Palette, Plan, Shift, Weight, contested_strength, dabbed_distance, fade_bits_between,
   similar_strength,
 }
+import ./ramp { Ramp, Strength, all_reach, full_strength, max_strength }
 
 part proofs/plain
 

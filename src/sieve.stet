@@ -5,9 +5,11 @@
 // sets of ramps: one for the colors that are strong enough, and one for those that are near enough.
 import masks
 import ./color { Color, Pixel }
-import ./paint { Dab, Paint, Ramp, all_reach, grain_reach }
+import ./fences { grain_reach }
+import ./paint { Dab, Paint }
 import ./plain
 import ./plan { Plan, dabbed_distance, similar_strength }
+import ./ramp { Ramp, all_reach }
 import ./wide { Row, Words, as_octets, as_words, lanes, load_words, octets, row_of, words }
 
 part proofs/sieve
