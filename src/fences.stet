@@ -6,7 +6,7 @@
 import vectors { vec3 }
 import ./color { Color }
 import ./geometry { Vector, hue_of, is_faint, is_warm, lighter, position, tint_of, warmer }
-import ./ink_and_paper { Clearance }
+import ./kind { Kind }
 import ./ramp { Ramp, all_reach, fade_toward, full_strength, ramp_through }
 
 // How many degrees a hue may be from a dab's and still belong in full. At twice as many, it doesn't
@@ -34,12 +34,7 @@ const gray_reach = 36.0
 // A nearly gray shade fades out over this distance, on its way to ink or paper.
 const stop_width = 6.0
 
-// Only an exempt paint can be without a hue. Any other whose first dab is faint is muted.
-pub fn is_gray_paint(first_dab: Color) -> Bool {
-  is_faint(first_dab) and Clearance.of(first_dab) is none
-}
-
-// `along` is the hue that the fence is centered on.
+// Returns the fence around one dab of a paint. `along` is the hue that it's centered on.
 pub fn fence_around(
   dab: Color,
   along: Vector,
@@ -48,28 +43,30 @@ pub fn fence_around(
 ) -> List<Ramp> {
   claim is_weakened(dab, first_dab) or all_reach(result, dab, full_strength)
 
-  if not is_faint(dab) { return hued_fence(dab, along, tolerance) }
-  if is_gray_paint(first_dab) { return gray_fence(dab, tolerance) }
-  if is_faint(first_dab) { return muted_fence(dab, along, first_dab, tolerance) }
-
-  // A very pale paint's faintest shadow still has that paint's hue, and isn't paper.
-  if is_like_paper(dab) and is_dimmed_from(dab, first_dab) {
-    return hued_fence(dab, along, tolerance)
+  // A dab with plenty of tint is fenced in the same way for any kind of paint.
+  if not is_faint(dab) { return vivid_fence(dab, along, tolerance) }
+  match Kind.of(first_dab) {
+    :gray => gray_fence(dab, tolerance)
+    :muted => muted_fence(dab, along, first_dab, tolerance)
+    :vivid | :cream if is_pale_shadow(dab, first_dab) => vivid_fence(dab, along, tolerance)
+    :cream => faint_shade_fence(dab, tolerance)
+    :vivid => faint_wedge(dab, along, tolerance) + faint_shade_fence(dab, tolerance)
   }
-
-  box = ink_and_paper_limits(dab) + gray_fence(dab, tolerance)
-  if Clearance.of(first_dab) is none { box } else { faint_wedge(dab, along, tolerance) + box }
 }
 
 // Only a colored paint's faint dab is weakened, and only if it's like a gray, ink or paper.
 spec fn is_weakened(dab: Color, first_dab: Color) -> Bool {
-  is_faint(dab)
-    and not is_gray_paint(first_dab)
-    and if is_faint(first_dab) {
-      is_washed_out(dab, first_dab)
-    } else {
+  is_faint(dab) and match Kind.of(first_dab) {
+    :gray => false
+    :muted => is_washed_out(dab, first_dab)
+    :vivid | :cream =>
       to_ink(dab) < stop_width or is_like_paper(dab) and not is_dimmed_from(dab, first_dab)
-    }
+  }
+}
+
+// A very pale paint's faintest shadow still has that paint's hue, and isn't paper.
+fn is_pale_shadow(dab: Color, first_dab: Color) -> Bool {
+  is_like_paper(dab) and is_dimmed_from(dab, first_dab)
 }
 
 // Whether a muted paint's dab has less tint than the first would have if it were dimmed to half.
@@ -84,7 +81,7 @@ fn is_dimmed_from(dab: Color, first_dab: Color) -> Bool {
 
 fn is_like_paper(dab: Color) -> Bool { is_warm(dab) and to_paper(dab) < stop_width }
 
-fn hued_fence(dab: Color, along: Vector, tolerance: Tolerance) -> List<Ramp> {
+fn vivid_fence(dab: Color, along: Vector, tolerance: Tolerance) -> List<Ramp> {
   claim all_reach(result, dab, full_strength)
 
   chroma = tint_of(dab).length()
@@ -195,16 +192,16 @@ fn gray_fence(dab: Color, tolerance: Tolerance) -> List<Ramp> {
   fence
 }
 
-// A colored paint's deepest shadow or palest highlight is nearly gray, so its box has ink or paper
-// in it. These ramps shut those out, even if that weakens the dab itself.
-fn ink_and_paper_limits(dab: Color) -> List<Ramp> {
+// A colored paint's deepest shadow or palest highlight is nearly gray, so it gets a gray's box.
+// That has ink or paper in it, and more ramps shut those out, even if that weakens the dab itself.
+fn faint_shade_fence(dab: Color, tolerance: Tolerance) -> List<Ramp> {
   claim to_ink(dab) < stop_width or is_like_paper(dab) or all_reach(result, dab, full_strength)
 
-  ink_limit = stop_at(dab, -hue_of(dab), to_ink(dab))
+  var limits: List<Ramp> = [stop_at(dab, -hue_of(dab), to_ink(dab))]
 
   // That's enough for white paper too, and for cream unless the dab is warm.
-  if not is_warm(dab) { return [ink_limit] }
-  [ink_limit, stop_at(dab, lighter, to_paper(dab))]
+  if is_warm(dab) { limits.push(stop_at(dab, lighter, to_paper(dab))) }
+  limits + gray_fence(dab, tolerance)
 }
 
 // How much of its tint a nearly gray dab can lose before it might be ink.

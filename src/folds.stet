@@ -26,7 +26,7 @@ fn missing_shades(dabbed: Paint, tolerance: Tolerance) -> List<Dab> {
 // Whether the dab is darker than the first, and has its hue, or is gray as it is.
 fn is_fold(dab: Color, first: Color, tolerance: Tolerance) -> Bool {
   if mean_level(dab) >= mean_level(first) { return false }
-  if is_gray_paint(first) and is_faint(dab) { return true }
+  if Kind.of(first) is :gray and is_faint(dab) { return true }
 
   along = tint_of(dab).dot(hue_of(first))
   across = tint_of(dab).cross(hue_of(first)).length()

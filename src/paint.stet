@@ -1,9 +1,10 @@
 // Turns a few dabs into a measure of how strongly any color belongs to their paint.
 import vectors { Vec3 }
 import ./color { Color }
-import ./fences { Tolerance, fence_around, is_gray_paint }
+import ./fences { Tolerance, fence_around }
 import ./geometry { Vector, hue_of, is_faint, lighter, mean_level, position, tint_of }
 import ./ink_and_paper { Clearance, is_exempt }
+import ./kind { Kind }
 import ./plain
 import ./ramp { Ramp, all_reach, full_strength, max_strength, ramp_through }
 
@@ -79,7 +80,7 @@ pub spec fn Paint.is_full_at(self, color: Color) -> Bool {
 fn amount_ramp(dab: Color, becomes: Color) -> Ramp {
   claim result.sum_at(dab) == 256 * full_strength
 
-  if is_gray_paint(dab) { return ramp_through(dab, 1.0, Vec3.zero()) }
+  if Kind.of(dab) is :gray { return ramp_through(dab, 1.0, Vec3.zero()) }
   ramp_through(dab, 1.0, hue_of(dab).scale(1.0 / run_of(dab, becomes)))
 }
 
@@ -96,7 +97,7 @@ fn shading_ramp(dab: Color, becomes: Color) -> Ramp? {
 
   if mean_level(becomes) >= mean_level(dab) { return none }
   by_lightness = lighter.scale(1.0 / position(dab).dot(lighter))
-  if is_gray_paint(dab) { return ramp_through(dab, 1.0, by_lightness) }
+  if Kind.of(dab) is :gray { return ramp_through(dab, 1.0, by_lightness) }
   (chroma, run) = (tint_of(dab).length(), run_of(dab, becomes))
   if chroma >= run { return none }
 
