@@ -2,22 +2,13 @@
 //
 // On a page, paint is thinned by white paper, and darkened by shadow and ink. So in the RGB cube,
 // its colors lie near the triangle between the dab, black and white. A fence's ramps go around that
-// triangle.
-import vectors { vec3 }
+// triangle. A wedge of hues shuts out the most colors, so it comes first, where the SIMD version
+// looks first.
 import ./color { Color }
 import ./geometry { Vector, hue_of, is_faint, is_warm, lighter, position, tint_of, warmer }
 import ./kind { Kind }
 import ./ramp { Ramp, all_reach, fade_toward, full_strength, ramp_through }
-
-// How many degrees a hue may be from a dab's and still belong in full. At twice as many, it doesn't
-// belong at all. A gray has no hue, so there it counts levels of tint.
-pub type Tolerance = Int where 1 <= it <= max_tolerance
-
-pub const default_tolerance = 11
-pub const max_tolerance = 44  // Twice this has to be less than a right angle.
-
-// Noise may move each level of a faint dab's grain this far.
-const noise_levels = 2.0
+import ./wedge { Tolerance, wedge_around }
 
 // Black ink may be this far from gray, and isn't paint.
 const ink_chroma = 14.0
@@ -50,7 +41,7 @@ pub fn fence_around(
     :muted => muted_fence(dab, along, first_dab, tolerance)
     :vivid | :cream if is_pale_shadow(dab, first_dab) => vivid_fence(dab, along, tolerance)
     :cream => faint_shade_fence(dab, tolerance)
-    :vivid => faint_wedge(dab, along, tolerance) + faint_shade_fence(dab, tolerance)
+    :vivid => wedge_around(dab, along, tolerance, :loose) + faint_shade_fence(dab, tolerance)
   }
 }
 
@@ -81,24 +72,14 @@ fn is_dimmed_from(dab: Color, first_dab: Color) -> Bool {
 
 fn is_like_paper(dab: Color) -> Bool { is_warm(dab) and to_paper(dab) < stop_width }
 
+// A vivid dab has tint to spare, so it keeps clear of ink by fading out on the way to gray.
 fn vivid_fence(dab: Color, along: Vector, tolerance: Tolerance) -> List<Ramp> {
   claim all_reach(result, dab, full_strength)
 
   chroma = tint_of(dab).length()
-  across = lighter.cross(along)
-
-  // The first two ramps make a wedge of hues, which narrows toward gray.
-  Wedge { inner, outer, height } = wedges[tolerance - 1]
-  steepness = 1.0 / (chroma * (outer - inner))
-
-  // The next shuts out ink.
   spare_chroma = chroma - max(chroma / 7.0, ink_chroma)
-
-  [
-    ramp_through(dab, height, (along.scale(outer) + across).scale(steepness)),
-    ramp_through(dab, height, (along.scale(outer) - across).scale(steepness)),
-    fade_toward(dab, -along, spare_chroma / 2.0),
-  ] + triangle_edges(dab, along)
+  ink_limit = fade_toward(dab, -along, spare_chroma / 2.0)
+  wedge_around(dab, along, tolerance, :tight) + [ink_limit] + triangle_edges(dab, along)
 }
 
 // A muted paint has too little tint to keep clear of ink by that alone. So it fades out between two
@@ -116,34 +97,9 @@ fn muted_fence(dab: Color, along: Vector, first_dab: Color, tolerance: Tolerance
   }
 
   dark_limit = fade_toward(dab, -lighter, max(position(dab).dot(lighter) / 3.0, gray_reach))
-  faint_wedge(dab, along, tolerance) + [gray_limit, dark_limit] + triangle_edges(dab, along)
-}
-
-// A wedge of hues, whose sides are moved out so that it holds the dab's grain however narrow it is.
-fn faint_wedge(dab: Color, along: Vector, tolerance: Tolerance) -> List<Ramp> {
-  claim all_reach(result, dab, full_strength)
-
-  across = lighter.cross(along)
-  [wedge_side(dab, along, across, tolerance), wedge_side(dab, along, -across, tolerance)]
-}
-
-fn wedge_side(dab: Color, along: Vector, across: Vector, tolerance: Tolerance) -> Ramp {
-  claim result.sum_at(dab) >= 256 * full_strength
-
-  // It's a tenth short of twice the tolerance, to make up for being moved out.
-  inner = F64(tolerance).to_radians()
-  outer = 1.8 * inner
-  chroma = tint_of(dab).length()
-  inward = along.scale(outer.sin()) - across.scale(outer.cos())
-  noise = noise_levels * inward.abs().dot(vec3(1.0, 1.0, 1.0))
-
-  // These are distances from the center. The fade needs some width, or its slope wouldn't fit a
-  // Ramp.
-  full_until = max(chroma * inner.tan() * outer.cos(), noise)
-  fade_width = max(chroma * outer.sin() + noise - full_until, 0.5)
-  off_center = inward.dot(tint_of(dab) - along.scale(chroma))
-  height = max(1.0 + (full_until + off_center) / fade_width, 1.0)
-  ramp_through(dab, height, inward.scale(1.0 / fade_width))
+  wedge_around(dab, along, tolerance, :loose)
+    + [gray_limit, dark_limit]
+    + triangle_edges(dab, along)
 }
 
 // The first ramp shuts out paper, and the others follow the triangle's dark and light edges.
@@ -160,18 +116,6 @@ fn triangle_edges(dab: Color, along: Vector) -> List<Ramp> {
     fade_toward(dab, past_dark_edge, slack),
     fade_toward(dab, past_light_edge, slack),
   ]
-}
-
-// The slopes at which a wedge starts to fade and has faded out, and its height at the dab.
-data Wedge { inner: F64, outer: F64, height: F64 } where 1.0 <= height <= 2.0
-
-// A proof can't work out a tangent, so the build makes and checks the wedge of each tolerance.
-const wedges = List.filled_by(max_tolerance, i => wedge_of(i + 1))
-
-fn wedge_of(tolerance: Int) -> Wedge {
-  inner = F64(tolerance).to_radians().tan()
-  outer = F64(2 * tolerance).to_radians().tan()
-  Wedge { inner, outer, height: outer / (outer - inner) }
 }
 
 // Ink and paper are grays too, so a gray paint is kept to a box around its dab. That stops short

@@ -1,12 +1,13 @@
 // Turns a few dabs into a measure of how strongly any color belongs to their paint.
 import vectors { Vec3 }
 import ./color { Color }
-import ./fences { Tolerance, fence_around }
+import ./fences { fence_around }
 import ./geometry { Vector, hue_of, is_faint, lighter, mean_level, position, tint_of }
 import ./ink_and_paper { Clearance, is_exempt }
 import ./kind { Kind }
 import ./plain
 import ./ramp { Ramp, all_reach, full_strength, max_strength, ramp_through }
+import ./wedge { Tolerance }
 
 part folds
 

@@ -1,9 +1,9 @@
 import random
-import ./fences { Tolerance, default_tolerance }
 import ./ink_and_paper { Clearance }
 import ./palette { black, blue, brown, gray, hex, ink, mix, paper, red, skin, white, yellow }
 import ./plan { Palette }
 import ./ramp { full_strength }
+import ./wedge { Tolerance, default_tolerance }
 
 fn paint_of(dab: Color) -> Paint { Paint([dab], yellow, default_tolerance) }
 

@@ -1,9 +1,10 @@
 // All that's needed to recolor a pixel, worked out once for the whole book.
 import ./color { Color }
-import ./fences { Tolerance, default_tolerance, grain_reach }
+import ./fences { grain_reach }
 import ./ink_and_paper { is_exempt }
 import ./paint { DabColors, Paint }
 import ./ramp { full_strength, max_strength }
+import ./wedge { Tolerance, default_tolerance }
 
 // The colors that the author chose.
 pub data Palette {

@@ -1,11 +1,11 @@
 // The author's instructions: her dabs, her colors and her shapes. README.md describes the format.
 import colors
 import ./color { Color }
-import ./fences { Tolerance, default_tolerance, max_tolerance }
 import ./outline { Corner, Outline }
 import ./oval { Oval }
 import ./picture { Coordinate, Rect, max_coordinate }
 import ./shape { Shape }
+import ./wedge { Tolerance, default_tolerance, max_tolerance }
 
 pub data Recipe {
   old_dabs: List<Dab> = [],
