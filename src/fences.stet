@@ -6,15 +6,10 @@
 // looks first.
 import ./color { Color }
 import ./geometry { Vector, hue_of, is_faint, is_warm, lighter, position, tint_of, warmer }
+import ./ink_and_paper { likely_ink_chroma, to_likely_ink, to_likely_paper }
 import ./kind { Kind }
 import ./ramp { Ramp, all_reach, fade_toward, full_strength, ramp_through }
 import ./wedge { Tolerance, wedge_around }
-
-// Black ink may be this far from gray, and isn't paint.
-const ink_chroma = 14.0
-
-// Cream paper may have a paint's hue, but even its grain is lighter than this.
-const darkest_paper = Color(226, 226, 226)
 
 // However pale a paint is, its grain may be this much lighter than its dab.
 pub const grain_reach = 16
@@ -51,7 +46,7 @@ spec fn is_weakened(dab: Color, first_dab: Color) -> Bool {
     :gray => false
     :muted => is_washed_out(dab, first_dab)
     :vivid | :cream =>
-      to_ink(dab) < stop_width or is_like_paper(dab) and not is_dimmed_from(dab, first_dab)
+      to_likely_ink(dab) < stop_width or is_like_paper(dab) and not is_dimmed_from(dab, first_dab)
   }
 }
 
@@ -70,14 +65,14 @@ fn is_dimmed_from(dab: Color, first_dab: Color) -> Bool {
   position(dab).cross(position(first_dab).normalize_or_zero()).length() <= 2.0
 }
 
-fn is_like_paper(dab: Color) -> Bool { is_warm(dab) and to_paper(dab) < stop_width }
+fn is_like_paper(dab: Color) -> Bool { is_warm(dab) and to_likely_paper(dab) < stop_width }
 
 // A vivid dab has tint to spare, so it keeps clear of ink by fading out on the way to gray.
 fn vivid_fence(dab: Color, along: Vector, tolerance: Tolerance) -> List<Ramp> {
   claim all_reach(result, dab, full_strength)
 
   chroma = tint_of(dab).length()
-  spare_chroma = chroma - max(chroma / 7.0, ink_chroma)
+  spare_chroma = chroma - max(chroma / 7.0, likely_ink_chroma)
   ink_limit = fade_toward(dab, -along, spare_chroma / 2.0)
   wedge_around(dab, along, tolerance, :tight) + [ink_limit] + triangle_edges(dab, along)
 }
@@ -123,7 +118,7 @@ fn triangle_edges(dab: Color, along: Vector) -> List<Ramp> {
 fn gray_fence(dab: Color, tolerance: Tolerance) -> List<Ramp> {
   claim all_reach(result, dab, full_strength)
 
-  is_white = to_paper(dab) <= 0.0
+  is_white = to_likely_paper(dab) <= 0.0
   light_reach = if is_white { gray_reach } else { min(gray_reach, reach_toward_paper(dab)) }
   var fence: List<Ramp> = [
     fade_toward(dab, lighter, light_reach),
@@ -139,25 +134,18 @@ fn gray_fence(dab: Color, tolerance: Tolerance) -> List<Ramp> {
 // A colored paint's deepest shadow or palest highlight is nearly gray, so it gets a gray's box.
 // That has ink or paper in it, and more ramps shut those out, even if that weakens the dab itself.
 fn faint_shade_fence(dab: Color, tolerance: Tolerance) -> List<Ramp> {
-  claim to_ink(dab) < stop_width or is_like_paper(dab) or all_reach(result, dab, full_strength)
+  claim to_likely_ink(dab) < stop_width
+    or is_like_paper(dab)
+    or all_reach(result, dab, full_strength)
 
-  var limits: List<Ramp> = [stop_at(dab, -hue_of(dab), to_ink(dab))]
+  var limits: List<Ramp> = [stop_at(dab, -hue_of(dab), to_likely_ink(dab))]
 
   // That's enough for white paper too, and for cream unless the dab is warm.
-  if is_warm(dab) { limits.push(stop_at(dab, lighter, to_paper(dab))) }
+  if is_warm(dab) { limits.push(stop_at(dab, lighter, to_likely_paper(dab))) }
   limits + gray_fence(dab, tolerance)
 }
 
-// How much of its tint a nearly gray dab can lose before it might be ink.
-fn to_ink(dab: Color) -> F64 {
-  chroma = tint_of(dab).length()
-  chroma - max(chroma, ink_chroma) / 2.0
-}
-
-// How much darker than paper a dab is.
-fn to_paper(dab: Color) -> F64 { (position(darkest_paper) - position(dab)).dot(lighter) }
-
-fn reach_toward_paper(dab: Color) -> F64 { max(to_paper(dab) / 2.0, F64(grain_reach)) }
+fn reach_toward_paper(dab: Color) -> F64 { max(to_likely_paper(dab) / 2.0, F64(grain_reach)) }
 
 // Going from the dab in this direction, the ramp is zero at `distance`.
 fn stop_at(dab: Color, direction: Vector, distance: F64) -> Ramp {

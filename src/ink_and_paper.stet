@@ -1,5 +1,13 @@
 // Ink, paper and pure grays, which a change leaves alone however like its paint they are.
+//
+// A change is kept off them in two ways, and needs both:
+// - A Clearance keeps README.md's promise, for just the colors that it calls ink and paper. It goes
+//   by whole levels, so that it can be proved, and only a paint that isn't exempt has one.
+// - Real ink and paper stray outside those limits, as brownish ink and the darker grain of cream
+//   paper do. So the fences also keep away from what's likely to be ink or paper, even for an
+//   exempt paint. That can't be promised, since a fence has to make room for its own dab.
 import ./color { Color }
+import ./geometry { lighter, position, tint_of }
 import ./ramp { full_strength }
 
 pub spec fn is_ink(color: Color) -> Bool {
@@ -77,4 +85,21 @@ fn highest_level(color: Color) -> Int { max(color.red, max(color.green, color.bl
 
 fn spread_of(color: Color) -> Int {
   highest_level(color) - min(color.red, min(color.green, color.blue))
+}
+
+// Black ink may be this far from gray, and isn't paint.
+pub const likely_ink_chroma = 14.0
+
+// Cream paper may have a paint's hue, but even its grain is likely to be lighter than this.
+const darkest_likely_paper = Color(226, 226, 226)
+
+// How much of its tint a nearly gray dab can lose before it's likely to be ink.
+pub fn to_likely_ink(dab: Color) -> F64 {
+  chroma = tint_of(dab).length()
+  chroma - max(chroma, likely_ink_chroma) / 2.0
+}
+
+// How much lighter a dab can get before it's likely to be paper.
+pub fn to_likely_paper(dab: Color) -> F64 {
+  (position(darkest_likely_paper) - position(dab)).dot(lighter)
 }
