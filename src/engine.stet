@@ -168,11 +168,11 @@ fn Engine.recolor_spans(self, edit row: [Pixel], spans: [Span]) -> Size {
   changed_count
 }
 
-pub fn Engine.mark_similar(self, pixels: [Pixel], edit marks: [u16]) {
-  claim plain.are_marked(pixels, @plan, marks)
+pub fn Engine.find_similar(self, pixels: [Pixel], edit bitmap: [u16]) {
+  claim plain.is_similar_bitmap(pixels, @plan, bitmap)
 
   match @kernel {
-    some(kernel) => kernel.mark_similar(pixels, edit marks)
-    none => plain.mark_similar(pixels, @plan, edit marks)
+    some(kernel) => kernel.find_similar(pixels, edit bitmap)
+    none => plain.find_similar(pixels, @plan, edit bitmap)
   }
 }

@@ -190,11 +190,11 @@ pub fn recolor(edit pixels: [Pixel], plan: Plan) -> Size {
   Kernel(plan).recolor(edit pixels)
 }
 
-pub fn mark_similar(pixels: [Pixel], plan: Plan, edit marks: [u16]) {
-  require marks.size == pixels.size.ceil_div(lanes)
-  claim same as plain.mark_similar
+pub fn find_similar(pixels: [Pixel], plan: Plan, edit bitmap: [u16]) {
+  require bitmap.size == pixels.size.ceil_div(lanes)
+  claim same as plain.find_similar
 
-  Kernel(plan).mark_similar(pixels, edit marks)
+  Kernel(plan).find_similar(pixels, edit bitmap)
 }
 
 pub simd fn Kernel.recolor(self, edit pixels: [Pixel]) -> Size {
@@ -238,26 +238,26 @@ inline fn Kernel.recolor_block(self, edit pixels: [Pixel], at: Size) -> Size {
   changed.count_ones()
 }
 
-pub simd fn Kernel.mark_similar(self, pixels: [Pixel], edit marks: [u16]) {
-  require marks.size == pixels.size.ceil_div(lanes)
-  claim plain.are_marked(pixels, @plan, marks)
+pub simd fn Kernel.find_similar(self, pixels: [Pixel], edit bitmap: [u16]) {
+  require bitmap.size == pixels.size.ceil_div(lanes)
+  claim plain.is_similar_bitmap(pixels, @plan, bitmap)
 
   simd512.enable()
-  marks.fill(0)
+  bitmap.fill(0)
   for run in 0..pixels.size.ceil_div(run_size) {
     (start, end) = (run * run_size, run * run_size + run_size)
     if end <= pixels.size and not @sieve.may_have_similar(pixels[start..end]) { continue }
-    for block in start / lanes..min(end / lanes, marks.size) {
-      invariant is_marked_until(block, pixels, @plan, marks)
+    for block in start / lanes..min(end / lanes, bitmap.size) {
+      invariant is_filled_until(block, pixels, @plan, bitmap)
 
-      marks[block] = @mark_at(pixels, block * lanes)
+      bitmap[block] = @similar_bits_at(pixels, block * lanes)
     }
   }
 }
 
-inline fn Kernel.mark_at(self, pixels: [Pixel], at: Size) -> u16 {
+inline fn Kernel.similar_bits_at(self, pixels: [Pixel], at: Size) -> u16 {
   require at < pixels.size
-  claim plain.is_mark_at(result, pixels, at, @plan)
+  claim plain.are_similar_bits(result, pixels, at, @plan)
 
   block = block_at(pixels, at)
   weights = @weights_of(block)

@@ -20,10 +20,10 @@ fn expect_same_pixels(pixels: [Pixel], plan: Plan) {
   expect recolor(edit actual, plan) == plain.recolor(edit expected, plan)
   expect actual == expected
 
-  var marks = List.filled(pixels.size.ceil_div(lanes), u16(9)), expected_marks = copy marks
-  mark_similar(pixels, plan, edit marks)
-  plain.mark_similar(pixels, plan, edit expected_marks)
-  expect marks == expected_marks
+  var bitmap = List.filled(pixels.size.ceil_div(lanes), u16(9)), expected_bitmap = copy bitmap
+  find_similar(pixels, plan, edit bitmap)
+  plain.find_similar(pixels, plan, edit expected_bitmap)
+  expect bitmap == expected_bitmap
 }
 
 test "matches the plain version on any palette" (chosen: Palette, count: u8, seed: u64) {

@@ -54,7 +54,7 @@ pub proof fn a_spared_pixel_is_never_missed(
   claim not is_missed(rows, x, y, shapes, plan)
 }
 
-// One row of a cell's marks is a byte.
+// One row of a cell is a byte of the bitmap.
 const cell_size = 8
 
 // It holds one row of cells at a time.
@@ -62,7 +62,7 @@ pub type Finder {
   pub readonly width: Size,
   pub readonly height: Size,
   pub readonly seen: ProofOnly<List<List<Pixel>>> = proof_only([]),
-  marks: List<u16>,
+  bitmap: List<u16>,
   counts: List<u8>,
   runs_above: List<Run> = [],
   found: PatchSet,
@@ -108,7 +108,7 @@ pub fn Finder.new(width: Size, height: Size) -> Finder {
   Finder {
     width,
     height,
-    marks: List.filled(blocks, u16(0)),
+    bitmap: List.filled(blocks, u16(0)),
     counts: List.filled(2 * blocks, u8(0)),
     found: PatchSet(),
   }
@@ -171,43 +171,43 @@ fn Finder.count_similar(
 
   if start == pixels.size { return }
   first = start / lanes
-  edit marks = @marks[first..pixels.size.ceil_div(lanes)]
-  engine.mark_similar(pixels[first * lanes..], edit marks)
-  marks[0] = without_bits_below(marks[0], start % lanes)
-  prove every i, mark in marks {
+  edit bitmap = @bitmap[first..pixels.size.ceil_div(lanes)]
+  engine.find_similar(pixels[first * lanes..], edit bitmap)
+  bitmap[0] = without_bits_below(bitmap[0], start % lanes)
+  prove every i, bits in bitmap {
     every k in 0..lanes {
       x = lanes * (first + i) + k
-      has_bit(mark, k) == (start <= x < pixels.size and flags[x])
+      has_bit(bits, k) == (start <= x < pixels.size and flags[x])
     }
   }
 
-  prove every i in 0..2 * marks.size {
-    cell_marks(marks, i).count_ones()
+  prove every i in 0..2 * bitmap.size {
+    cell_bits(bitmap, i).count_ones()
       == count_in_cell(flags, 2 * first + i, pixels.size)
         - count_in_cell(flags, 2 * first + i, start)
   } by {
-    ones_are_flags(cell_marks(marks, i), flags, 2 * first + i, start, pixels.size)
+    ones_are_flags(cell_bits(bitmap, i), flags, 2 * first + i, start, pixels.size)
   }
 
-  add_marks(marks, edit @counts[2 * first..2 * (first + marks.size)])
+  add_bits(bitmap, edit @counts[2 * first..2 * (first + bitmap.size)])
 }
 
-fn without_bits_below(mark: u16, first: Int) -> u16 {
+fn without_bits_below(bits: u16, first: Int) -> u16 {
   require 0 <= first < lanes
-  claim every k in 0..16 { has_bit(result, k) == (k >= first and has_bit(mark, k)) } by bits
+  claim every k in 0..16 { has_bit(result, k) == (k >= first and has_bit(bits, k)) } by bits
 
-  mark & (u16.max_value() <<% first)
+  bits & (u16.max_value() <<% first)
 }
 
-simd fn add_marks(marks: [u16], edit counts: [u8]) {
-  require counts.size == 2 * marks.size
+simd fn add_bits(bitmap: [u16], edit counts: [u8]) {
+  require counts.size == 2 * bitmap.size
   claim every cell, count in counts {
-    count == (old counts)[cell] + cell_marks(marks, cell).count_ones()
+    count == (old counts)[cell] + cell_bits(bitmap, cell).count_ones()
   }
 
-  for i, mark in marks {
-    counts[2 * i] += u8((mark & 0xff).count_ones())
-    counts[2 * i + 1] += u8((mark >> 8).count_ones())
+  for i, bits in bitmap {
+    counts[2 * i] += u8((bits & 0xff).count_ones())
+    counts[2 * i + 1] += u8((bits >> 8).count_ones())
   }
 }
 

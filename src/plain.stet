@@ -49,33 +49,33 @@ fn is_near(paint: Paint, color: Color) -> Bool {
   distance_to_paint(paint, color) <= dabbed_distance
 }
 
-// Each pixel has a bit of the marks, which is set if it's similar.
-pub fn mark_similar(pixels: [Pixel], plan: Plan, edit marks: [u16]) {
-  require marks.size == pixels.size.ceil_div(16)
-  claim are_marked(pixels, plan, marks)
+// Each pixel has a bit of the bitmap, which is set if it's similar.
+pub fn find_similar(pixels: [Pixel], plan: Plan, edit bitmap: [u16]) {
+  require bitmap.size == pixels.size.ceil_div(16)
+  claim is_similar_bitmap(pixels, plan, bitmap)
 
-  marks.fill(0)
+  bitmap.fill(0)
   for i, pixel in pixels {
-    if is_similar(pixel, plan) { marks[i / 16] = with_bit(marks[i / 16], i % 16) }
+    if is_similar(pixel, plan) { bitmap[i / 16] = with_bit(bitmap[i / 16], i % 16) }
   }
 }
 
 // Whether just the bits of the similar pixels are set.
-pub spec fn are_marked(pixels: [Pixel], plan: Plan, marks: [u16]) -> Bool {
-  every i, mark in marks { is_mark_at(mark, pixels, 16 * i, plan) }
+pub spec fn is_similar_bitmap(pixels: [Pixel], plan: Plan, bitmap: [u16]) -> Bool {
+  every i, bits in bitmap { are_similar_bits(bits, pixels, 16 * i, plan) }
 }
 
-pub spec fn is_mark_at(mark: u16, pixels: [Pixel], start: Int, plan: Plan) -> Bool {
+pub spec fn are_similar_bits(bits: u16, pixels: [Pixel], start: Int, plan: Plan) -> Bool {
   every k in 0..16 {
-    has_bit(mark, k) == (pixels.get(start + k) is some(pixel) and is_similar(pixel, plan))
+    has_bit(bits, k) == (pixels.get(start + k) is some(pixel) and is_similar(pixel, plan))
   }
 }
 
-fn with_bit(mark: u16, bit: Int) -> u16 {
+fn with_bit(bits: u16, bit: Int) -> u16 {
   require 0 <= bit < 16
-  claim every k in 0..16 { has_bit(result, k) == (k == bit or has_bit(mark, k)) } by bits
+  claim every k in 0..16 { has_bit(result, k) == (k == bit or has_bit(bits, k)) } by bits
 
-  mark | (u16(1) << bit)
+  bits | (u16(1) << bit)
 }
 
 pub fn recolored(pixel: Pixel, plan: Plan) -> Pixel {

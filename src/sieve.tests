@@ -10,10 +10,10 @@ test "a run with even one similar pixel gets through" (chosen: Palette, ground: 
   sieve = Sieve(plan)
   for percent in 0..=100 by 2 {
     color = mix(paints[rng.below(paints.size)], [ground, black, white][rng.below(3)], percent)
-    var run = [[color, ground][rng.below(2)].pixel(); run_size], marks = [u16(0)]
+    var run = [[color, ground][rng.below(2)].pixel(); run_size], bitmap = [u16(0)]
     run[rng.below(run_size)] = color.pixel()
-    plain.mark_similar([color.pixel()], plan, edit marks)
-    expect marks[0] == 0 or sieve.may_have_similar(run)
+    plain.find_similar([color.pixel()], plan, edit bitmap)
+    expect bitmap[0] == 0 or sieve.may_have_similar(run)
   }
 }
 

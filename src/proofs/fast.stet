@@ -116,9 +116,9 @@ proof fn ones_are_changes(mask: u16, block: Words, plan: Plan) {
   all_ones(mask)
 }
 
-// Whether the first few marks are right, and the rest are still empty.
-spec fn is_marked_until(count: Int, pixels: [Pixel], plan: Plan, marks: [u16]) -> Bool {
-  every i, mark in marks {
-    if i < count { plain.is_mark_at(mark, pixels, lanes * i, plan) } else { mark == 0 }
+// Whether the bitmap's first few words are right, and the rest are still empty.
+spec fn is_filled_until(count: Int, pixels: [Pixel], plan: Plan, bitmap: [u16]) -> Bool {
+  every i, bits in bitmap {
+    if i < count { plain.are_similar_bits(bits, pixels, lanes * i, plan) } else { bits == 0 }
   }
 }

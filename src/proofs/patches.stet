@@ -16,10 +16,10 @@ spec fn covers_cells(found: PatchSet, counts: [u8], width: Size, top: Size, bott
   }
 }
 
-spec fn cell_marks(marks: [u16], cell: Int) -> u16 {
-  require 0 <= cell < 2 * marks.size
+spec fn cell_bits(bitmap: [u16], cell: Int) -> u16 {
+  require 0 <= cell < 2 * bitmap.size
 
-  if cell % 2 == 0 { marks[cell / 2] & 0xff } else { marks[cell / 2] >> 8 }
+  if cell % 2 == 0 { bitmap[cell / 2] & 0xff } else { bitmap[cell / 2] >> 8 }
 }
 
 spec fn count_before(flags: [Bool], end: Int) -> Int {

@@ -1,5 +1,5 @@
 // Why a paint's first dab changes in full, why protection only holds a pixel back, and why pixels
-// have only one set of marks.
+// have only one bitmap.
 part of plain
 
 spec fn is_free_first_dab(paint: Paint, color: Color, plan: Plan) -> Bool {
@@ -36,9 +36,11 @@ proof fn less_weight_moves_less(level: u8, difference: Difference, weaker: Weigh
   )
 }
 
-proof fn marks_are_unique(pixels: [Pixel], plan: Plan, a: [u16], b: [u16]) {
-  about are_marked(pixels, plan, a), are_marked(pixels, plan, b)
-  claim if a.size == b.size and are_marked(pixels, plan, a) and are_marked(pixels, plan, b) {
+proof fn the_bitmap_is_unique(pixels: [Pixel], plan: Plan, a: [u16], b: [u16]) {
+  about is_similar_bitmap(pixels, plan, a), is_similar_bitmap(pixels, plan, b)
+  claim if a.size == b.size
+      and is_similar_bitmap(pixels, plan, a)
+      and is_similar_bitmap(pixels, plan, b) {
     a == b
   }
 }

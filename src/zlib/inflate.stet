@@ -16,7 +16,7 @@ const min_scouted_span = 4096
 const max_step_output = 192 << 10
 
 // A place where the stream can be cut.
-pub data Mark {
+pub data Cut {
   bit: Size,        // in the input
   position: Size,   // in the output
   checksum: u32,    // of the output before it
@@ -29,7 +29,7 @@ pub type Inflater {
   // No block that has been read is still flagged as the last, so any can be copied to a new stream.
   pub readonly input: Tape = Tape {},
   pub readonly output: Tape = Tape {},
-  pub readonly marks: List<Mark> = [],                          // where each step ended
+  pub readonly cuts: List<Cut> = [],                            // where each step ended
   pub readonly unpacked: ProofOnly<List<u8>> = proof_only([]),  // all of the output so far
   bit: Size = 0,
   place: Place = :at_start,
@@ -47,16 +47,16 @@ pub type Inflater {
 pub spec fn Inflater.is_sound(self) -> Bool {
   @output.holds(@unpacked)
     and (not @is_finished()
-      or @marks.last() is some(last) and last.position == @output.end and last.end_code is none)
+      or @cuts.last() is some(last) and last.position == @output.end and last.end_code is none)
     and adler.is_checksum(@checksum, @unpacked)
-    and every mark in @marks { mark.is_in(@unpacked) }
+    and every cut in @cuts { cut.is_in(@unpacked) }
 }
 
 pub spec fn Inflater.goes_on_from(self, earlier: Inflater) -> Bool {
   earlier.unpacked.is_prefix_of(@unpacked) and (@is_sound() or not earlier.is_sound())
 }
 
-pub spec fn Mark.is_in(self, unpacked: [u8]) -> Bool {
+pub spec fn Cut.is_in(self, unpacked: [u8]) -> Bool {
   @position <= unpacked.size and adler.is_checksum(@checksum, unpacked[..@position])
 }
 
@@ -72,20 +72,20 @@ pub fn Inflater.add_input(edit self, bytes: [u8]) { @input.add(bytes) }
 
 pub fn Inflater.is_finished(self) -> Bool { @place is :after_blocks }
 
-// Lets go of the stream as far as the last mark that isn't after this position of the output.
+// Lets go of the stream as far as the last cut that isn't after this position of the output.
 pub fn Inflater.release(edit self, position: Size) {
   // A later match may still reach this far back.
   claim @output.start <= max(old @output.start, max(@output.end - 32_768, 0))
   claim if (old self).is_sound() { @is_sound() }
 
-  @marks.remove_range(0, @marks.partition_point(mark => mark.position <= position) - 1)
-  @input.release(@marks[0].bit / 8)
-  @output.release(min(@marks[0].position, max(@output.end - window_size, 0)))
+  @cuts.remove_range(0, @cuts.partition_point(cut => cut.position <= position) - 1)
+  @input.release(@cuts[0].bit / 8)
+  @output.release(min(@cuts[0].position, max(@output.end - window_size, 0)))
 }
 
 // How well the part that hasn't been released was packed.
 pub fn Inflater.recent_bits_per_byte(self) -> F64 {
-  F64(@bit - @marks[0].bit) / F64(max(@output.end - @marks[0].position, 1))
+  F64(@bit - @cuts[0].bit) / F64(max(@output.end - @cuts[0].position, 1))
 }
 
 // Lets the output be read this far past its end.
@@ -115,10 +115,10 @@ pub fn Inflater.step(edit self) {
     fail Unreadable {}
   }
 
-  // Empty blocks, of which there may be any number, share one mark.
-  if @output.end == first_new { _ = @marks.pop() }
+  // Empty blocks, of which there may be any number, share one cut.
+  if @output.end == first_new { _ = @cuts.pop() }
   end_code: Code? = if @place is :in_block { @codes.end_code() } else { none }
-  @marks.push(Mark { bit: @bit, position: @output.end, checksum: @checksum, end_code })
+  @cuts.push(Cut { bit: @bit, position: @output.end, checksum: @checksum, end_code })
 }
 
 fn Inflater.decode_more(edit self) {

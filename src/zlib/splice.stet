@@ -4,7 +4,7 @@ import ./adler
 import ./bit_writer { BitWriter }
 import ./deflate
 import ./format { Code, window_size }
-import ./inflate { Inflater, Mark }
+import ./inflate { Inflater, Cut }
 
 // To save time, a part that's packed again may take about this much more room than it did.
 const max_growth = 1.5
@@ -13,10 +13,10 @@ const max_growth = 1.5
 const min_packed_size = 64 << 10
 
 const stream_header = 0x0178
-const first_block = Mark { bit: 16, position: 0, checksum: adler.of_nothing, end_code: none }
+const first_block = Cut { bit: 16, position: 0, checksum: adler.of_nothing, end_code: none }
 
 // How far the new stream has got.
-type Progress = copied(Mark) | packed(position: Size, last_edit_end: Size)
+type Progress = copied(Cut) | packed(position: Size, last_edit_end: Size)
 
 pub type Splicer {
   out: BitWriter,
@@ -36,7 +36,7 @@ pub spec fn Splicer.content(self) -> [u8] { @written + @unpacked }
 pub spec fn Splicer.follows(self, source: [u8]) -> Bool {
   opaque
   adler.is_checksum(@checksum, @content()) and match @progress {
-    :copied(mark) => @can_copy(mark, source)
+    :copied(cut) => @can_copy(cut, source)
     :packed(position, last_edit_end) => @content().size == position
       and @end_code is none
       and agree_from(last_edit_end, @content(), source)
@@ -44,7 +44,7 @@ pub spec fn Splicer.follows(self, source: [u8]) -> Bool {
 }
 
 // Copied bits only mean the same in the same kind of block, and after the same window of bytes.
-spec fn Splicer.can_copy(self, from: Mark, source: [u8]) -> Bool {
+spec fn Splicer.can_copy(self, from: Cut, source: [u8]) -> Bool {
   from.is_in(source)
     and @unpacked.is_empty()
     and @written.size == from.position
@@ -72,27 +72,26 @@ pub fn Splicer.keep_until(edit self, end: Size, source: Inflater) {
     and done.size <= end <= source.unpacked.size
   claim @follows(source.unpacked) and done.size <= @content().size <= end
   claim @content() == done + source.unpacked[done.size..@content().size]
-  claim if @progress is :packed(_, _) or source.marks.last()?.position == end {
+  claim if @progress is :packed(_, _) or source.cuts.last()?.position == end {
     @content().size == end
   }
 
   if @progress is :packed(position, last_edit_end) {
     // Copying can resume at a block whose matches can't reach an edit.
-    resumed = source.marks.first_where(mark => {
-      mark.end_code is none and max(position, last_edit_end + window_size) <= mark.position <= end
+    resumed = source.cuts.first_where(cut => {
+      cut.end_code is none and max(position, last_edit_end + window_size) <= cut.position <= end
     })
 
     @pack(source.output.between(position, resumed?.position else end), source)
     @progress = :packed(end, last_edit_end)
-    if resumed is some(mark) {
+    if resumed is some(cut) {
       @pack_gathered(source)
-      deflate.pad_to(mark.bit % 8, edit @out)
-      @progress = :copied(mark)
+      deflate.pad_to(cut.bit % 8, edit @out)
+      @progress = :copied(cut)
     }
   }
 
-  if @progress is :copied(from)
-      and source.marks.last_where(mark => mark.position <= end) is some(to) {
+  if @progress is :copied(from) and source.cuts.last_where(cut => cut.position <= end) is some(to) {
     @put_copy(from, to, source)
     @progress = :copied(to)
   }
@@ -106,9 +105,9 @@ pub fn Splicer.replace(edit self, start: Size, bytes: [u8], source: Inflater) {
   claim @follows(source.unpacked) and @content() == done + source.unpacked[done.size..start] + bytes
 
   @keep_until(start, source)
-  if @progress is :copied(mark) {
-    if mark.end_code is some(code) { @end_block(code) }
-    @pack(source.output.between(mark.position, start), source)
+  if @progress is :copied(cut) {
+    if cut.end_code is some(code) { @end_block(code) }
+    @pack(source.output.between(cut.position, start), source)
   }
 
   @pack(bytes, source)
@@ -159,7 +158,7 @@ fn put_packed(
   written = proof_only(written + bytes)
 }
 
-fn Splicer.put_copy(edit self, from: Mark, to: Mark, source: Inflater) {
+fn Splicer.put_copy(edit self, from: Cut, to: Cut, source: Inflater) {
   proved require @can_copy(from, source.unpacked) and to.is_in(source.unpacked)
   proved require adler.is_checksum(@checksum, @written)
   claim from.position <= to.position
