@@ -7,7 +7,7 @@ import masks
 import cpu/simd512
 import ./color { Color, Pixel }
 import ./ink_and_paper { Clearance, max_ink_level, max_ink_spread, min_paper }
-import ./paint { Dab, Paint }
+import ./paint { Swatch, Paint }
 import ./plain
 import ./plan {
   Difference, FadeBits, Plan, Shift, contested_strength, dabbed_distance, fade_bits_between,
@@ -38,22 +38,22 @@ pub type Kernel {
 
 type PackedPaint {
   amount: PackedRamp,
-  dabs: List<PackedDab>,
-  shades: List<PackedDab>,
+  dabs: List<PackedSwatch>,
+  between: List<PackedSwatch>,
   fades: List<List<Fade>>,  // toward each protected color, from each dab
   clearance: Clearance?,
-  shading: PackedRamp?,
+  shadow_limit: PackedRamp?,
   paint: ProofOnly<Paint>,
   protected: ProofOnly<List<Color>>,
 }
   claim @amount.ramp == @paint.amount and @clearance == @paint.clearance
-  claim if @shading is some(shading) {
-    @paint.shading == shading.ramp
+  claim if @shadow_limit is some(shadow_limit) {
+    @paint.shadow_limit == shadow_limit.ramp
   } else {
-    @paint.shading is none
+    @paint.shadow_limit is none
   }
   claim are_packed(@dabs, @paint.dabs, @paint.amount)
-  claim are_packed(@shades, @paint.shades, @paint.amount)
+  claim are_packed(@between, @paint.between, @paint.amount)
   claim @fades.size == @protected.size
     and every i in 0..@fades.size { are_fades(@fades[i], @paint, @protected[i]) }
 
@@ -65,7 +65,7 @@ type Fade { margin: PackedRamp, bits: FadeBits, dab: ProofOnly<Color>, kept: Pro
   }
 
 // Most colors are shut out by `gate`, which is the first two ramps of the fence.
-type PackedDab { distance: PackedRamp, gate: [PackedRamp; 2], rest: List<[PackedRamp; 4]> }
+type PackedSwatch { distance: PackedRamp, gate: [PackedRamp; 2], rest: List<[PackedRamp; 4]> }
 
 // One instruction multiplies two pairs of 16-bit halves and adds them up. So a slope is split into
 // its ones and its 128s, and a pixel's level is paired with 128 times itself.
@@ -98,11 +98,11 @@ fn packed_paint(paint: Paint, protected: List<Color>) -> PackedPaint {
 
   PackedPaint {
     amount: packed(paint.amount),
-    dabs: paint.dabs.map(dab => packed_dab(dab, paint.amount)),
-    shades: paint.shades.map(shade => packed_dab(shade, paint.amount)),
+    dabs: paint.dabs.map(dab => packed_swatch(dab, paint.amount)),
+    between: paint.between.map(shade => packed_swatch(shade, paint.amount)),
     fades: protected.map(kept => fades_toward(kept, paint)),
     clearance: paint.clearance,
-    shading: paint.shading.map(ramp => packed(ramp)),
+    shadow_limit: paint.shadow_limit.map(ramp => packed(ramp)),
     paint: proof_only(paint),
     protected: proof_only(protected),
   }
@@ -125,24 +125,24 @@ fn fade_between(dab: Color, kept: Color) -> Fade {
   }
 }
 
-fn packed_dab(dab: Dab, amount: Ramp) -> PackedDab {
-  claim result.packs(dab, amount)
+fn packed_swatch(swatch: Swatch, amount: Ramp) -> PackedSwatch {
+  claim result.packs(swatch, amount)
 
-  gate = fence_part<2>(dab, 0, amount)
-  rest = List.filled_by((dab.fence.size + 1) / 4, i => fence_part<4>(dab, 2 + 4 * i, amount))
-  prove every i, ramp in dab.fence {
+  gate = fence_part<2>(swatch, 0, amount)
+  rest = List.filled_by((swatch.fence.size + 1) / 4, i => fence_part<4>(swatch, 2 + 4 * i, amount))
+  prove every i, ramp in swatch.fence {
     ramp == if i < 2 { gate[i].ramp } else { rest[(i - 2) / 4][(i - 2) % 4].ramp }
   }
 
-  PackedDab { distance: distance_ramp(dab.color), gate, rest }
+  PackedSwatch { distance: distance_ramp(swatch.color), gate, rest }
 }
 
 // No strength is above the amount anyway, so that can fill up the fence.
-fn fence_part<size>(dab: Dab, start: Size, amount: Ramp) -> [PackedRamp; size] {
-  claim every i in 0..size { result[i].ramp == (dab.fence.get(start + i) else amount) }
+fn fence_part<size>(swatch: Swatch, start: Size, amount: Ramp) -> [PackedRamp; size] {
+  claim every i in 0..size { result[i].ramp == (swatch.fence.get(start + i) else amount) }
 
   var ramps = [packed(amount); size]
-  for i in 0..min(size, dab.fence.size - start) { ramps[i] = packed(dab.fence[start + i]) }
+  for i in 0..min(size, swatch.fence.size - start) { ramps[i] = packed(swatch.fence[start + i]) }
   ramps
 }
 
@@ -437,8 +437,8 @@ inline fn share_of(paint: PackedPaint, colors: Colors, strength: Row) -> Row {
     share = row_of(k => min(share[k], limit[k]))
   }
 
-  if paint.shading is some(shading) {
-    height = lower([i32.max_value(); lanes], shading, colors)
+  if paint.shadow_limit is some(shadow_limit) {
+    height = lower([i32.max_value(); lanes], shadow_limit, colors)
     share = row_of(k => min(share[k], max(height[k] >> 8, 0)))
   }
 
@@ -573,35 +573,35 @@ inline fn strength_in(paint: PackedPaint, colors: Colors, by_dabs: Row) -> Row {
 
   claim every k in 0..lanes { result[k] == plain.strength_in(paint.paint, colors.at(k)) }
 
-  if paint.shades.is_empty() { return by_dabs }
-  raised_by(paint.shades, proof_only(paint.paint.shades), paint, colors, by_dabs)
+  if paint.between.is_empty() { return by_dabs }
+  raised_by(paint.between, proof_only(paint.paint.between), paint, colors, by_dabs)
 }
 
-// It stops as soon as no dab can raise any pixel's strength.
+// It stops as soon as no swatch can raise any pixel's strength.
 inline fn raised_by(
-  packed: [PackedDab],
-  dabs: ProofOnly<List<Dab>>,
+  packed: [PackedSwatch],
+  swatches: ProofOnly<List<Swatch>>,
   paint: PackedPaint,
   colors: Colors,
   least: Row,
 ) -> Row {
-  proved require are_packed(packed, dabs, paint.paint.amount)
+  proved require are_packed(packed, swatches, paint.paint.amount)
   proved require every k in 0..lanes { 0 <= least[k] <= max_strength }
   claim every k in 0..lanes {
-    result[k] == max(Int(least[k]), plain.strength_by(dabs, paint.paint, colors.at(k)))
+    result[k] == max(Int(least[k]), plain.strength_by(swatches, paint.paint, colors.at(k)))
   }
 
   amount = lower([max_strength << 8; lanes], paint.amount, colors)
   var strength = row_of(k => least[k] *% 256)
-  for i, dab in packed {
+  for i, swatch in packed {
     invariant every k in 0..lanes {
-      is_strongest(strength[k] >> 8, least[k], paint.paint, dabs, i, colors.at(k))
+      is_strongest(strength[k] >> 8, least[k], paint.paint, swatches, i, colors.at(k))
     }
 
     if not is_any_above(amount, strength) { break }
-    gated = lower(lower(amount, dab.gate[0], colors), dab.gate[1], colors)
+    gated = lower(lower(amount, swatch.gate[0], colors), swatch.gate[1], colors)
     if not is_any_above(gated, strength) { continue }
-    allowed = lower_by_fours(gated, dab.rest, colors)
+    allowed = lower_by_fours(gated, swatch.rest, colors)
     strength = row_of(k => max(strength[k], allowed[k]))
   }
 

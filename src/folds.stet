@@ -5,7 +5,7 @@ part of paint
 // A shade isn't worth a fence if that would add no more than this to its share of the change.
 const unseen_share = 3
 
-fn missing_shades(dabbed: Paint, tolerance: Tolerance) -> List<Dab> {
+fn missing_shades(dabbed: Paint, tolerance: Tolerance) -> List<Swatch> {
   first = dabbed.dabs[0].color
   var paint = copy dabbed, seen = Set<Color>()
   for dab in dabbed.dabs {
@@ -13,14 +13,14 @@ fn missing_shades(dabbed: Paint, tolerance: Tolerance) -> List<Dab> {
     for (color, hue) in shades_between(first, dab.color) {
       if seen.has(color) { continue }
       seen.add(color)
-      shade = Dab { color, fence: fence_around(color, hue, first, tolerance) }
+      shade = Swatch { color, fence: fence_around(color, hue, first, tolerance) }
       as_it_is = plain.share_of(paint, color, plain.strength_in(paint, color))
       as_a_dab = plain.share_of(paint, color, plain.strength_by([shade], paint, color))
-      if as_a_dab > as_it_is + unseen_share { paint.shades.push(shade) }
+      if as_a_dab > as_it_is + unseen_share { paint.between.push(shade) }
     }
   }
 
-  paint.shades
+  paint.between
 }
 
 // Whether the dab is darker than the first, and has its hue, or is gray as it is.

@@ -11,29 +11,30 @@ import ./wedge { Tolerance }
 
 part folds
 
-// A color is as much like the dab as the lowest ramp of its fence says.
-pub data Dab { color: Color, fence: List<Ramp> }
-pub type Dabs = List<Dab> where it.size > 0
+// One color of a paint, which is a dab's or lies between two. Any other color is as much like it as
+// the lowest ramp of its fence says.
+pub data Swatch { color: Color, fence: List<Ramp> }
+pub type Swatches = List<Swatch> where it.size > 0
 
-// A color holds `amount` of the paint, as far as the fence of some dab or shade allows. It gets
-// that much of the change, as far as `clearance` and `shading` allow.
+// A color holds `amount` of the paint, as far as the fence of some swatch allows. It gets that much
+// of the change, as far as `clearance` and `shadow_limit` allow.
 pub data Paint {
   amount: Ramp,
-  dabs: Dabs,
-  shades: List<Dab>,  // These lie between the dabs, and have no say in protection or a swap's side.
+  dabs: Swatches,
+  between: List<Swatch>,  // The shades between dabs have no say in protection or a swap's side.
   clearance: Clearance?,
-  shading: Ramp?,
+  shadow_limit: Ramp?,
 }
 
 // Whether the color holds at least this much of the paint.
 pub spec fn Paint.reaches(self, color: Color, strength: Int) -> Bool {
-  @reaches_by(@dabs, color, strength) or @reaches_by(@shades, color, strength)
+  @reaches_by(@dabs, color, strength) or @reaches_by(@between, color, strength)
 }
 
-pub spec fn Paint.reaches_by(self, dabs: [Dab], color: Color, strength: Int) -> Bool {
+pub spec fn Paint.reaches_by(self, swatches: [Swatch], color: Color, strength: Int) -> Bool {
   strength <= max_strength
     and @amount.sum_at(color) >= 256 * strength
-    and any dab in dabs { all_reach(dab.fence, color, strength) }
+    and any swatch in swatches { all_reach(swatch.fence, color, strength) }
 }
 
 pub spec fn Paint.is_near(self, color: Color) -> Bool {
@@ -56,14 +57,14 @@ pub fn Paint.new(dabs: DabColors, becomes: Color, tolerance: Tolerance) -> Paint
   paint = Paint {
     amount: amount_ramp(dabs[0], becomes),
     dabs: dabs.map(color => {
-      Dab { color, fence: fence_around(color, hue_of(color), dabs[0], tolerance) }
+      Swatch { color, fence: fence_around(color, hue_of(color), dabs[0], tolerance) }
     }),
-    shades: [],
+    between: [],
     clearance: Clearance.of(dabs[0]),
-    shading: shading_ramp(dabs[0], becomes),
+    shadow_limit: shadow_limit_ramp(dabs[0], becomes),
   }
 
-  Paint { ..paint, shades: missing_shades(paint, tolerance) }
+  Paint { ..paint, between: missing_shades(paint, tolerance) }
 }
 
 pub spec fn Paint.is_made_of(self, colors: [Color]) -> Bool {
@@ -74,7 +75,8 @@ pub spec fn Paint.is_full_at(self, color: Color) -> Bool {
   @reaches_by(@dabs, color, full_strength)
     and not @reaches(color, full_strength + 1)
     and (@clearance is not some(clearance) or clearance.limit_at(color) >= full_strength)
-    and (@shading is not some(shading) or shading.sum_at(color) >= 256 * full_strength)
+    and (@shadow_limit is not some(shadow_limit)
+      or shadow_limit.sum_at(color) >= 256 * full_strength)
 }
 
 // The amount of paint goes by the distance from gray, so half-shaded red turns half-shaded yellow.
@@ -93,7 +95,7 @@ fn run_of(dab: Color, becomes: Color) -> F64 {
 
 // A dull paint's amount hardly falls in shadow, so darkening it by that much would turn its folds
 // black. This ramp falls evenly from the dab to black. A vivid paint's amount already does.
-fn shading_ramp(dab: Color, becomes: Color) -> Ramp? {
+fn shadow_limit_ramp(dab: Color, becomes: Color) -> Ramp? {
   claim if result is some(ramp) { ramp.sum_at(dab) == 256 * full_strength }
 
   if mean_level(becomes) >= mean_level(dab) { return none }

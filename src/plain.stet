@@ -1,7 +1,7 @@
 // The plain integer version, which says what happens to each pixel.
 import ./color { Color, Pixel, SquaredDistance, alpha_of, max_squared_distance }
 import ./ink_and_paper { is_exempt, is_ink, is_paper, is_pure_gray }
-import ./paint { Dab, Paint }
+import ./paint { Swatch, Paint }
 import ./plan {
   Difference, Palette, Plan, Shift, Weight, contested_strength, dabbed_distance, fade_bits_between,
   similar_strength,
@@ -147,7 +147,10 @@ pub fn share_of(paint: Paint, color: Color, strength: Strength) -> Strength {
   if strength == 0 { return 0 }
   var share = strength
   if paint.clearance is some(clearance) { share = min(share, clearance.limit_at(color)) }
-  if paint.shading is some(shading) { share = min(share, max(height_at(shading, color), 0)) }
+  if paint.shadow_limit is some(shadow_limit) {
+    share = min(share, max(height_at(shadow_limit, color), 0))
+  }
+
   share
 }
 
@@ -207,8 +210,8 @@ pub proof fn a_swap_picks_its_side(pixel: Pixel, plan: Plan, swapped: Paint) {
   spec color = Color.of_pixel(pixel)
   spec there = share_of(plan.old_paint, color, strength_in(plan.old_paint, color))
   spec back = share_of(swapped, color, strength_in(swapped, color))
-  spec forward = strength_in(Paint { ..plan.old_paint, shades: [] }, color)
-  spec backward = strength_in(Paint { ..swapped, shades: [] }, color)
+  spec forward = strength_in(Paint { ..plan.old_paint, between: [] }, color)
+  spec backward = strength_in(Paint { ..swapped, between: [] }, color)
   spec to_old = distance_to_paint(plan.old_paint, color)
   spec to_new = distance_to_paint(swapped, color)
   spec side = weight_of(pixel, Plan { ..plan, protected: [] }).sign()
@@ -370,21 +373,21 @@ pub fn strength_in(paint: Paint, color: Color) -> Strength {
   claim not paint.reaches(color, result + 1)
 
   by_dabs = strength_by(paint.dabs, paint, color)
-  if paint.shades.is_empty() { return by_dabs }
-  max(by_dabs, strength_by(paint.shades, paint, color))
+  if paint.between.is_empty() { return by_dabs }
+  max(by_dabs, strength_by(paint.between, paint, color))
 }
 
-// How strongly it belongs, as far as the fences of these dabs tell.
-pub fn strength_by(dabs: [Dab], paint: Paint, color: Color) -> Strength {
-  claim result == 0 or paint.reaches_by(dabs, color, result)
-  claim not paint.reaches_by(dabs, color, result + 1)
+// How strongly it belongs, as far as the fences of these swatches tell.
+pub fn strength_by(swatches: [Swatch], paint: Paint, color: Color) -> Strength {
+  claim result == 0 or paint.reaches_by(swatches, color, result)
+  claim not paint.reaches_by(swatches, color, result + 1)
 
   amount = min(height_at(paint.amount, color), max_strength)
   var strength: Strength = 0
-  for dab in dabs {
+  for swatch in swatches {
     var allowed = amount
-    for j, ramp in dab.fence {
-      invariant allowed <= amount and all_reach(dab.fence[..j], color, allowed)
+    for j, ramp in swatch.fence {
+      invariant allowed <= amount and all_reach(swatch.fence[..j], color, allowed)
 
       allowed = min(allowed, height_at(ramp, color))
     }

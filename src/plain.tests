@@ -242,11 +242,11 @@ test "the shades between two dabs change with them" {
 
 test "but not if the second is lighter, or of another hue" {
   dabs: [u32; 2] = each([0x707068, 0xd0d0c8], [0xd0d0c8, 0x501010], [0xc8c0e0, 0x304030])
-  expect recipe(dabs, 0x2f4f3f).old_paint.shades.is_empty()
+  expect recipe(dabs, 0x2f4f3f).old_paint.between.is_empty()
 }
 
 test "a vivid coat's own dabs leave no shade short, so it has no more fences to measure" {
-  expect recipe([0xbe3731, 0x601b1c, 0xc84b46], 0xe8b820).old_paint.shades.is_empty()
+  expect recipe([0xbe3731, 0x601b1c, 0xc84b46], 0xe8b820).old_paint.between.is_empty()
 }
 
 test "a shade between two dabs is no dab to protection, or to a swap" {

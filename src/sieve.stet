@@ -1,12 +1,12 @@
 // Tells at a glance that a run of pixels has nothing similar to a paint, as most runs haven't.
 //
 // The run's colors lie in a box of the RGB cube, and a ramp is highest at one of its corners. If
-// even that is too low for some ramp of every dab, no pixel needs to be measured. A dab has two
-// sets of ramps: one for the colors that are strong enough, and one for those that are near enough.
+// even that is too low for some ramp of every swatch, no pixel needs to be measured. A swatch has
+// two sets of ramps: one for the colors that are strong enough, and one for those near enough.
 import masks
 import ./color { Color, Pixel }
 import ./fences { grain_reach }
-import ./paint { Dab, Paint }
+import ./paint { Swatch, Paint }
 import ./plain
 import ./plan { Plan, dabbed_distance, similar_strength }
 import ./ramp { Ramp, all_reach }
@@ -27,7 +27,7 @@ pub type Sieve { meshes: List<Mesh>, pub readonly plan: ProofOnly<Plan> }
     }
   }
 
-// A dab's two sets of ramps. A byte of `rising` is all ones if the ramp rises with that level.
+// A swatch's two sets of ramps. A byte of `rising` is all ones if the ramp rises with that level.
 type Mesh {
   red: Row,
   green: Row,
@@ -61,36 +61,39 @@ fn meshes_of(paint: Paint) -> List<Mesh> {
     }
   }
 
-  paint.dabs.map(dab => mesh_around(dab, paint)) + paint.shades.map(dab => mesh_around(dab, paint))
+  paint.dabs.map(dab => mesh_around(dab, paint))
+    + paint.between.map(shade => mesh_around(shade, paint))
 }
 
-fn mesh_around(dab: Dab, paint: Paint) -> Mesh {
-  fence = List.filled_by(ramps_per_set, i => dab.fence.get(i) else paint.amount)
-  mesh_of(fence, cube_around(dab.color))
+fn mesh_around(swatch: Swatch, paint: Paint) -> Mesh {
+  fence = List.filled_by(ramps_per_set, i => swatch.fence.get(i) else paint.amount)
+  mesh_of(fence, cube_around(swatch.color))
 }
 
-fn cube_around(dab: Color) -> RampSet {
+fn cube_around(center: Color) -> RampSet {
   claim every color: Color {
-    if color.squared_distance(dab) <= dabbed_distance { all_reach(result, color, similar_strength) }
+    if color.squared_distance(center) <= dabbed_distance {
+      all_reach(result, color, similar_strength)
+    }
   }
 
   [
-    face(dab, 1, 0, 0),
-    face(dab, -1, 0, 0),
-    face(dab, 0, 1, 0),
-    face(dab, 0, -1, 0),
-    face(dab, 0, 0, 1),
-    face(dab, 0, 0, -1),
-    face(dab, 0, 0, 0),
-    face(dab, 0, 0, 0),
+    face(center, 1, 0, 0),
+    face(center, -1, 0, 0),
+    face(center, 0, 1, 0),
+    face(center, 0, -1, 0),
+    face(center, 0, 0, 1),
+    face(center, 0, 0, -1),
+    face(center, 0, 0, 0),
+    face(center, 0, 0, 0),
   ]
 }
 
-// This ramp is just high enough at `grain_reach` levels downhill from the dab. A flat one passes
+// This ramp is just high enough at `grain_reach` levels downhill from the center. A flat one passes
 // all.
-fn face(dab: Color, red: Sign, green: Sign, blue: Sign) -> Ramp {
-  at_dab = red * dab.red + green * dab.green + blue * dab.blue
-  Ramp { red, green, blue, offset: 256 * similar_strength + grain_reach - at_dab }
+fn face(center: Color, red: Sign, green: Sign, blue: Sign) -> Ramp {
+  at_center = red * center.red + green * center.green + blue * center.blue
+  Ramp { red, green, blue, offset: 256 * similar_strength + grain_reach - at_center }
 }
 
 type Sign = i32 where -1 <= it <= 1

@@ -2,19 +2,20 @@
 part of fast
 
 // Its ramps are the fence's, and perhaps the amount too.
-spec fn PackedDab.packs(self, dab: Dab, amount: Ramp) -> Bool {
-  @distance.measures(dab.color) and every color: Color {
+spec fn PackedSwatch.packs(self, swatch: Swatch, amount: Ramp) -> Bool {
+  @distance.measures(swatch.color) and every color: Color {
     every strength: Int {
       if amount.sum_at(color) >= 256 * strength {
         (packed_reach(@gate, color, strength) and fours_reach(@rest, color, strength))
-          == all_reach(dab.fence, color, strength)
+          == all_reach(swatch.fence, color, strength)
       }
     }
   }
 }
 
-spec fn are_packed(packed: [PackedDab], dabs: [Dab], amount: Ramp) -> Bool {
-  packed.size == dabs.size and every i in 0..packed.size { packed[i].packs(dabs[i], amount) }
+spec fn are_packed(packed: [PackedSwatch], swatches: [Swatch], amount: Ramp) -> Bool {
+  packed.size == swatches.size
+    and every i in 0..packed.size { packed[i].packs(swatches[i], amount) }
 }
 
 spec fn packed_reach(ramps: [PackedRamp], color: Color, strength: Int) -> Bool {
@@ -52,20 +53,20 @@ spec fn is_lowest(height: Int, limit: Int, fours: [[PackedRamp; 4]], color: Colo
     and (height == limit or not fours_reach(fours, color, height + 1))
 }
 
-// Whether this is what the first few dabs raise the color's strength to.
+// Whether this is what the first few swatches raise the color's strength to.
 spec fn is_strongest(
   strength: Int,
   least: Int,
   paint: Paint,
-  dabs: [Dab],
+  swatches: [Swatch],
   count: Int,
   color: Color,
 ) -> Bool {
-  require 0 <= count <= dabs.size
+  require 0 <= count <= swatches.size
 
-  (strength == least or (strength > least and paint.reaches_by(dabs, color, strength)))
+  (strength == least or (strength > least and paint.reaches_by(swatches, color, strength)))
     and (strength >= min(paint.amount.sum_at(color) >> 8, max_strength)
-      or every i in 0..count { not all_reach(dabs[i].fence, color, strength + 1) })
+      or every i in 0..count { not all_reach(swatches[i].fence, color, strength + 1) })
 }
 
 spec fn are_fades(fades: [Fade], paint: Paint, kept: Color) -> Bool {
@@ -73,7 +74,7 @@ spec fn are_fades(fades: [Fade], paint: Paint, kept: Color) -> Bool {
     and every i, fade in fades { fade.dab == paint.dabs[i].color and fade.kept == kept }
 }
 
-spec fn is_highest_fade(limit: Int, dabs: [Dab], color: Color, kept: Color) -> Bool {
+spec fn is_highest_fade(limit: Int, dabs: [Swatch], color: Color, kept: Color) -> Bool {
   limit >= 0
     and (every dab in dabs { limit >= plain.fade_at(color, dab.color, kept) })
     and (limit == 0 or any dab in dabs { limit == plain.fade_at(color, dab.color, kept) })
