@@ -10,7 +10,7 @@ import ./ink_and_paper { Clearance, max_ink_level, max_ink_spread, min_paper }
 import ./paint { Swatch, Paint }
 import ./plain
 import ./plan {
-  Difference, FadeBits, Plan, Shift, contested_strength, dabbed_distance, fade_bits_between,
+  Difference, FadeBits, Plan, Shift, contested_strength, fade_bits_between, near_squared_distance,
   similar_strength,
 }
 import ./proofs/ones { all_ones, ones_below }
@@ -278,7 +278,7 @@ inline fn are_near(paint: PackedPaint, block: Words) -> u16 {
   }
 
   nearest = distance_to_paint(paint, colors_of(block))
-  masks.bitmask_x16(k => nearest[k] +% distance_to_black(block[k]) <= dabbed_distance)
+  masks.bitmask_x16(k => nearest[k] +% distance_to_black(block[k]) <= near_squared_distance)
 }
 
 // The last block is filled up with transparent pixels.
@@ -404,7 +404,7 @@ inline fn Kernel.bare_weights(self, colors: Colors, block: Words) -> Row {
       to_swapped = distance_to_paint(swapped, colors)
       lead = row_of(k => {
         nearest = min(to_old[k], to_swapped[k]) +% distance_to_black(block[k])
-        is_near_or_undabbed = nearest <= dabbed_distance or max(forward[k], backward[k]) == 0
+        is_near_or_undabbed = nearest <= near_squared_distance or max(forward[k], backward[k]) == 0
         contested_from: i32 = if is_near_or_undabbed { 0 } else { contested_strength }
         goes_by_nearness = min(forward[k], backward[k]) >= contested_from
         contest = if goes_by_nearness {

@@ -12,7 +12,7 @@ import ./ramp { Ramp, all_reach, fade_toward, full_strength, ramp_through }
 import ./wedge { Tolerance, wedge_around }
 
 // However pale a paint is, its grain may be this much lighter than its dab.
-pub const grain_reach = 16
+const grain_reach = 16.0
 
 // A gray paint takes in the grays within this distance of a dab, and fades out at twice as far.
 const gray_reach = 36.0
@@ -145,7 +145,7 @@ fn faint_shade_fence(dab: Color, tolerance: Tolerance) -> List<Ramp> {
   limits + gray_fence(dab, tolerance)
 }
 
-fn reach_toward_paper(dab: Color) -> F64 { max(to_likely_paper(dab) / 2.0, F64(grain_reach)) }
+fn reach_toward_paper(dab: Color) -> F64 { max(to_likely_paper(dab) / 2.0, grain_reach) }
 
 // Going from the dab in this direction, the ramp is zero at `distance`.
 fn stop_at(dab: Color, direction: Vector, distance: F64) -> Ramp {

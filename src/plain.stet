@@ -3,8 +3,8 @@ import ./color { Color, Pixel, SquaredDistance, alpha_of, max_squared_distance }
 import ./ink_and_paper { is_exempt, is_ink, is_paper, is_pure_gray }
 import ./paint { Swatch, Paint }
 import ./plan {
-  Difference, Palette, Plan, Shift, Weight, contested_strength, dabbed_distance, fade_bits_between,
-  similar_strength,
+  Difference, Palette, Plan, Shift, Weight, contested_strength, fade_bits_between,
+  near_squared_distance, similar_strength,
 }
 import ./ramp { Ramp, Strength, all_reach, full_strength, max_strength }
 
@@ -46,7 +46,7 @@ pub fn is_similar(pixel: Pixel, plan: Plan) -> Bool {
 fn is_near(paint: Paint, color: Color) -> Bool {
   claim result == paint.is_near(color)
 
-  distance_to_paint(paint, color) <= dabbed_distance
+  distance_to_paint(paint, color) <= near_squared_distance
 }
 
 // Each pixel has a bit of the bitmap, which is set if it's similar.
@@ -134,7 +134,7 @@ pub fn bare_weight(color: Color, old_paint: Paint, swapped_paint: Paint?) -> Wei
   to_old = distance_to_paint(old_paint, color)
   to_swapped = distance_to_paint(swapped, color)
   goes_by_nearness = min(forward, backward) >= contested_strength
-    or min(to_old, to_swapped) <= dabbed_distance
+    or min(to_old, to_swapped) <= near_squared_distance
     or max(forward, backward) == 0
   lead = if goes_by_nearness { to_swapped - to_old } else { forward - backward }
   if lead > 0 { there } else if lead < 0 { -back } else { 0 }

@@ -1,6 +1,5 @@
 // All that's needed to recolor a pixel, worked out once for the whole book.
 import ./color { Color }
-import ./fences { grain_reach }
 import ./ink_and_paper { is_exempt }
 import ./paint { DabColors, Paint }
 import ./ramp { full_strength, max_strength }
@@ -42,10 +41,11 @@ pub type Weight = Int where -max_strength <= it <= max_strength
 pub const contested_strength = full_strength / 2
 
 // So does a weaker one that's this near a dab, since a dabbed shadow holds little of its own paint.
-pub const dabbed_distance = grain_reach * grain_reach
+pub const near_distance = 16
+pub const near_squared_distance = near_distance * near_distance
 
 // A pixel that would get this much of the shift is worth pointing out if no shape covers it.
-// So is one within `dabbed_distance` of a dab, if it would change at all.
+// So is one within `near_distance` of a dab, if it would change at all.
 pub const similar_strength = full_strength / 3
 
 pub data Plan {

@@ -5,10 +5,9 @@
 // two sets of ramps: one for the colors that are strong enough, and one for those near enough.
 import masks
 import ./color { Color, Pixel }
-import ./fences { grain_reach }
 import ./paint { Swatch, Paint }
 import ./plain
-import ./plan { Plan, dabbed_distance, similar_strength }
+import ./plan { Plan, near_distance, near_squared_distance, similar_strength }
 import ./ramp { Ramp, all_reach }
 import ./wide { Row, Words, as_octets, as_words, lanes, load_words, octets, row_of, words }
 
@@ -72,7 +71,7 @@ fn mesh_around(swatch: Swatch, paint: Paint) -> Mesh {
 
 fn cube_around(center: Color) -> RampSet {
   claim every color: Color {
-    if color.squared_distance(center) <= dabbed_distance {
+    if color.squared_distance(center) <= near_squared_distance {
       all_reach(result, color, similar_strength)
     }
   }
@@ -89,11 +88,11 @@ fn cube_around(center: Color) -> RampSet {
   ]
 }
 
-// This ramp is just high enough at `grain_reach` levels downhill from the center. A flat one passes
-// all.
+// This ramp is just high enough at `near_distance` levels downhill from the center. A flat one
+// passes all.
 fn face(center: Color, red: Sign, green: Sign, blue: Sign) -> Ramp {
   at_center = red * center.red + green * center.green + blue * center.blue
-  Ramp { red, green, blue, offset: 256 * similar_strength + grain_reach - at_center }
+  Ramp { red, green, blue, offset: 256 * similar_strength + near_distance - at_center }
 }
 
 type Sign = i32 where -1 <= it <= 1
