@@ -1,5 +1,5 @@
-// The SIMD version of plain.stet, which works on a block of pixels at once. Its helpers have the
-// names of the plain ones that they match.
+// The SIMD version of plain.stet, which works on a block of pixels at once. A helper that gives
+// each pixel what a plain one does has that one's name.
 //
 // Arithmetic on rows uses the wrapping operators only because they need no guards. The ranges of
 // Ramp, Weight and SquaredDistance keep every result in an i32.
@@ -229,7 +229,7 @@ inline fn Kernel.recolor_block(self, edit pixels: [Pixel], at: Size) -> Size {
 
   before = block_at(pixels, at)
   proof padding_never_changes(pixels[at..end], before, @plan)
-  weights = @weights_of(before)
+  weights = @weight_of(before)
   if is_all(weights, 0) { return 0 }
   after = shifted(before, @shift, weights)
   changed = masks.bitmask_x16(k => after[k] != before[k])
@@ -260,19 +260,19 @@ inline fn Kernel.similar_bits_at(self, pixels: [Pixel], at: Size) -> u16 {
   claim plain.are_similar_bits(result, pixels, at, @plan)
 
   block = block_at(pixels, at)
-  weights = @weights_of(block)
+  weights = @weight_of(block)
   strong = masks.bitmask_x16(k => max(weights[k], 0 -% weights[k]) >= similar_strength)
 
   // Nearness only matters for a faint pixel, and few blocks have one.
   if strong == masks.bitmask_x16(k => weights[k] != 0) { return strong }
   after = shifted(block, @shift, weights)
   changed = masks.bitmask_x16(k => after[k] != block[k])
-  var near = are_near(@old_paint, block)
-  if @swapped_paint is some(swapped) { near |= are_near(swapped, block) }
+  var near = is_near(@old_paint, block)
+  if @swapped_paint is some(swapped) { near |= is_near(swapped, block) }
   strong | (near & changed)
 }
 
-inline fn are_near(paint: PackedPaint, block: Words) -> u16 {
+inline fn is_near(paint: PackedPaint, block: Words) -> u16 {
   claim every k in 0..lanes {
     has_bit(result, k) == paint.paint.is_near(Color.of_pixel(block[k]))
   }
@@ -369,11 +369,11 @@ inline fn Colors.levels(self, k: Int) -> (i32, i32, i32) {
   (@red[k] & 0xff, @green[k] & 0xff, @blue[k] & 0xff)
 }
 
-inline fn Kernel.weights_of(self, block: Words) -> Row {
+inline fn Kernel.weight_of(self, block: Words) -> Row {
   claim every k in 0..lanes { result[k] == plain.weight_of(block[k], @plan) }
 
   colors = colors_of(block)
-  bare = @bare_weights(colors, block)
+  bare = @bare_weight(colors, block)
 
   // Most of a page has none of the paint, and needs no fades.
   if is_all(bare, 0) { return bare }
@@ -386,7 +386,7 @@ inline fn Kernel.weights_of(self, block: Words) -> Row {
   row_of(k => if level(block[k], 3) == 0 { 0 } else { weights[k] })
 }
 
-inline fn Kernel.bare_weights(self, colors: Colors, block: Words) -> Row {
+inline fn Kernel.bare_weight(self, colors: Colors, block: Words) -> Row {
   proved require colors.block == block
   claim every k in 0..lanes {
     result[k] == plain.bare_weight(colors.at(k), @plan.old_paint, @plan.swapped_paint)
@@ -404,9 +404,9 @@ inline fn Kernel.bare_weights(self, colors: Colors, block: Words) -> Row {
       to_swapped = distance_to_paint(swapped, colors)
       lead = row_of(k => {
         nearest = min(to_old[k], to_swapped[k]) +% distance_to_black(block[k])
-        is_near_or_undabbed = nearest <= near_squared_distance or max(forward[k], backward[k]) == 0
-        contested_from: i32 = if is_near_or_undabbed { 0 } else { contested_strength }
-        goes_by_nearness = min(forward[k], backward[k]) >= contested_from
+        goes_by_nearness = min(forward[k], backward[k]) >= contested_strength
+          or nearest <= near_squared_distance
+          or max(forward[k], backward[k]) == 0
         contest = if goes_by_nearness {
           to_swapped[k] -% to_old[k]
         } else {
@@ -560,25 +560,26 @@ inline fn distance_to_paint(paint: PackedPaint, colors: Colors) -> Row {
 
 inline fn strength_by_dabs(paint: PackedPaint, colors: Colors) -> Row {
   claim every k in 0..lanes {
-    result[k] == plain.strength_by(paint.paint.dabs, paint.paint, colors.at(k))
+    result[k] == plain.strength_by_dabs(paint.paint, colors.at(k))
   }
 
-  raised_by(paint.dabs, proof_only(paint.paint.dabs), paint, colors, [0; lanes])
+  strength_by(paint.dabs, proof_only(paint.paint.dabs), paint, colors, [0; lanes])
 }
 
 inline fn strength_in(paint: PackedPaint, colors: Colors, by_dabs: Row) -> Row {
   proved require every k in 0..lanes {
-    by_dabs[k] == plain.strength_by(paint.paint.dabs, paint.paint, colors.at(k))
+    by_dabs[k] == plain.strength_by_dabs(paint.paint, colors.at(k))
   }
 
   claim every k in 0..lanes { result[k] == plain.strength_in(paint.paint, colors.at(k)) }
 
   if paint.between.is_empty() { return by_dabs }
-  raised_by(paint.between, proof_only(paint.paint.between), paint, colors, by_dabs)
+  strength_by(paint.between, proof_only(paint.paint.between), paint, colors, by_dabs)
 }
 
-// It stops as soon as no swatch can raise any pixel's strength.
-inline fn raised_by(
+// Unlike the plain one, it starts from the `least` strengths that are known already. So it can stop
+// as soon as no swatch can raise any pixel's.
+inline fn strength_by(
   packed: [PackedSwatch],
   swatches: ProofOnly<List<Swatch>>,
   paint: PackedPaint,

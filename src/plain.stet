@@ -129,8 +129,8 @@ pub fn bare_weight(color: Color, old_paint: Paint, swapped_paint: Paint?) -> Wei
   if min(there, back) == 0 { return there - back }
 
   // The side goes by the dabs alone, and not by the shades between them.
-  forward = strength_by(old_paint.dabs, old_paint, color)
-  backward = strength_by(swapped.dabs, swapped, color)
+  forward = strength_by_dabs(old_paint, color)
+  backward = strength_by_dabs(swapped, color)
   to_old = distance_to_paint(old_paint, color)
   to_swapped = distance_to_paint(swapped, color)
   goes_by_nearness = min(forward, backward) >= contested_strength
@@ -372,9 +372,13 @@ pub fn strength_in(paint: Paint, color: Color) -> Strength {
   claim result == 0 or paint.reaches(color, result)
   claim not paint.reaches(color, result + 1)
 
-  by_dabs = strength_by(paint.dabs, paint, color)
+  by_dabs = strength_by_dabs(paint, color)
   if paint.between.is_empty() { return by_dabs }
   max(by_dabs, strength_by(paint.between, paint, color))
+}
+
+pub fn strength_by_dabs(paint: Paint, color: Color) -> Strength {
+  strength_by(paint.dabs, paint, color)
 }
 
 // How strongly it belongs, as far as the fences of these swatches tell.
