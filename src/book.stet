@@ -6,6 +6,7 @@ import queue { Queue }
 import system
 import tasks
 import ./engine { Engine, Tally }
+import ./fallback { try_bands }
 import ./page { Summary }
 import ./recipe { PageShape }
 import ./scans { OpenScan, likely_size, read_scan }
@@ -95,15 +96,14 @@ fn Book.write_page(self, name: Str, engine: Engine, end_turn: fn()) -> Summary {
 
   shapes = @shapes.filter(placed => placed.page == name or placed.is_on_every_page())
   out = @out_path(name)
-  stream_page(OpenScan(@folders.scans, name), out, shapes, engine, end_turn) catch e {
-    // After a failed sync, even a save that succeeds may not last.
-    if e is io.Error(error) and error.reason is not :changed { fail error }
+  in_bands = try_bands(:write_page, () => {
+    stream_page(OpenScan(@folders.scans, name), out, shapes, engine, end_turn)
+  })
 
-    // Reading a scan whole takes any kind of PNG, and is what explains a damaged one.
-    (file, summary) = page.recolor(read_scan(@folders.scans, name), shapes, engine)
-    io.save(out, file)
-    summary
-  }
+  if in_bands is some(summary) { return summary }
+  (file, summary) = page.recolor(read_scan(@folders.scans, name), shapes, engine)
+  io.save(out, file)
+  summary
 }
 
 fn Book.out_path(self, name: Str) -> Path { "{@folders.out}/{name}" }

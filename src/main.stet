@@ -8,6 +8,7 @@ import ./book { Book, Folders, Outcome }
 import ./color { Color }
 import ./dabs { Excerpt }
 import ./engine { Engine, Version }
+import ./fallback { try_bands }
 import ./idle_dabs
 import ./marks { Marks }
 import ./picture { Picture }
@@ -170,7 +171,7 @@ fn try_saving_in(folder: Path) {
 
 fn pick_palette(recipe: Recipe, scans: Path) -> Palette {
   excerpts = Map.of_pairs(cores.map(recipe.spots_by_page().entry_list(), entry => {
-    (entry.key, some(stream_excerpt(scans, entry.key, entry.value)) catch _ { none })
+    (entry.key, try_bands(:pick_dabs, () => stream_excerpt(scans, entry.key, entry.value)))
   }))
 
   dabs.palette_of(recipe, (name, spots) => match excerpts.get(name) {

@@ -3,6 +3,7 @@ import cores
 import io
 import system
 import ./book { Outcome }
+import ./fallback { try_bands }
 import ./page
 import ./picture { Rect }
 import ./streamed
@@ -65,14 +66,11 @@ fn Marks.write_copy(self, name: Str, boxes: [Rect]) {
   file = io.open(@page_path(name))
   path = @copy_path(name)
   if boxes.is_empty() { return io.save_with(path, add => file.read_with(add)) }
-  io.save_with(path, add => {
+  in_bands = try_bands(:write_marked_copy, () => io.save_with(path, add => {
     streamed.mark((at, edit into) => file.read_at(at, edit into), boxes, add)
-  }) catch e {
-    if e is io.Error(error) { fail error }
+  }))
 
-    // Reading a page whole takes any kind of PNG, however it was compressed.
-    io.save(path, page.mark(file.read_all(), boxes))
-  }
+  if in_bands is none { io.save(path, page.mark(file.read_all(), boxes)) }
 }
 
 fn Marks.page_path(self, name: Str) -> Path { "{@out}/{name}" }
