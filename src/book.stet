@@ -7,12 +7,12 @@ import system
 import tasks
 import ./engine { Engine, Tally }
 import ./fallback { try_bands }
+import ./folders { Folders }
 import ./page { Summary }
 import ./recipe { PageShape }
 import ./scans { OpenScan, likely_size, read_scan }
 import ./streamed
 
-pub data Folders { scans: Path, out: Path }
 pub data Book { folders: Folders, names: List<Text>, shapes: List<PageShape> }
 pub type Outcome = written(Summary) | failed(reason: Text)
 

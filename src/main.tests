@@ -5,9 +5,11 @@ import server/scenarios {
   CommandResult, check_all_or_nothing, check_concurrent, read_file_bytes, run_command,
   start_command, write_file,
 }
+import ./color { Color }
 import ./palette { drawn, hex, red, white }
 import ./picture { Picture }
 import ./png/files { Parts, png_of }
+import ./png/png
 
 const usual_recipe = "old a.png 0 0\nnew #e8b820\nbox a.png 0 0 6 1\nspeck 0\n"
 
