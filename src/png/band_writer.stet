@@ -36,6 +36,17 @@ pub spec fn BandWriter.knows_edits(self, end: Int, bands: Bands) -> Bool {
     }
 }
 
+// Whether the bands are sound, and it has stored their rows above `stored` and noted their edits
+// above `noted`.
+pub spec fn BandWriter.is_up_to(self, stored: Int, noted: Int, bands: Bands) -> Bool {
+  bands.is_sound() and @has_reached(stored, bands) and @knows_edits(noted, bands)
+}
+
+// Whether every row of a sound file has been read, and stored with its edits.
+pub spec fn BandWriter.has_all_of(self, bands: Bands) -> Bool {
+  bands.is_sound() and bands.is_finished() and @is_finished(bands)
+}
+
 // Whether the new stream stands for just its rows, and has their checksum.
 pub spec fn BandWriter.is_finished(self, bands: Bands) -> Bool {
   stores(@splicer.written, @rows, bands.header.width, bands.channels())
@@ -69,17 +80,11 @@ pub fn BandWriter.start<E>(bands: Bands, add: fn([u8]) fails E) -> BandWriter {
 pub fn BandWriter.note_edit(edit self, y: Size) { @edited = (@edited?.0 else y, y + 1) }
 
 pub fn BandWriter.write_band<E>(edit self, bands: Bands, add: fn([u8]) fails E) {
-  proved require bands.is_sound()
-    and @has_reached(bands.top, bands)
-    and @knows_edits(bands.bottom, bands)
-  proved require every y in bands.top..bands.bottom {
-    bands.row_now(y).size == bands.header.width and fits(bands.row_now(y), bands.channels())
-  }
+  proved require @is_up_to(bands.top, bands.bottom, bands)
+  proved require every y in bands.top..bands.bottom { bands.can_store(y) }
 
   claim if succeeds {
-    @rows == old @rows + bands.rows_now()
-      and @has_reached(bands.bottom, bands)
-      and @knows_edits(bands.bottom, bands)
+    @rows == old @rows + bands.rows_now() and @is_up_to(bands.bottom, bands.bottom, bands)
   }
 
   @rows = proof_only(@rows + bands.rows_now())

@@ -68,12 +68,17 @@ pub spec fn Bands.is_unedited(self) -> Bool {
   every y in @top..@bottom { y < @scanned.size and @row_now(y) == @scanned[y] }
 }
 
+// Whether a row, with any edits, still suits the file's header.
+pub spec fn Bands.can_store(self, y: Int) -> Bool {
+  @row_now(y).size == @header.width and fits(@row_now(y), @channels())
+}
+
+pub spec fn Bands.is_at_start(self) -> Bool {
+  @bottom == 0 and @is_sound() and @row_now(-1) == row_at([], -1, @header.width)
+}
+
 pub fn Bands.open<E>(source: fn(Size, edit [u8]) -> Size fails E) -> Bands {
-  claim if succeeds {
-    result.bottom == 0
-      and result.is_sound()
-      and result.row_now(-1) == row_at([], -1, result.header.width)
-  }
+  claim if succeeds { result.is_at_start() }
 
   var reader = ChunkReader.open(source)
   if not reader.is_at("IHDR") { fail Problem.bad_header }
