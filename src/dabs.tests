@@ -1,5 +1,5 @@
-import ./palette { blue, drawn, red, yellow }
 import ./recipe as recipes
+import ./test_colors { blue, drawn, red, yellow }
 
 fn palette_for(text: Str, page: Picture) -> Palette {
   palette_of(recipes.parse(text), (_, spots) => Excerpt.of(page, spots))

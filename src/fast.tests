@@ -1,6 +1,7 @@
 import random
-import ./palette { mix, red, white, yellow }
 import ./plan { Palette }
+import ./test_colors { mix, red, white, yellow }
+import ./test_plans { plan_for }
 
 // A random color seldom belongs to a paint, so these are shades and mixtures of the palette's.
 fn pixels_near(chosen: Palette, count: Size, seed: u64) -> List<Pixel> {
@@ -58,7 +59,7 @@ test "matches the plain version where a swap's folds cross" (seed: u64) {
 }
 
 test "matches the plain version on paper with one spot of paint" {
-  plan = Plan(Palette { old_dabs: [red], new_dabs: [yellow], is_swap: true })
+  plan = plan_for([red], [yellow], is_swap: true)
   var pixels = List.filled(2 * run_size + 3, white.pixel())
   pixels[each(0, run_size - 1, run_size, 2 * run_size + 2)] = each(red, yellow).pixel()
   expect_same_pixels(pixels, plan)

@@ -1,4 +1,4 @@
-import ./palette { drawn }
+import ./test_colors { drawn }
 
 fn framed(width: Size, height: Size, boxes: [Rect]) -> List<Text> {
   var page = drawn(List.filled(height, ".".repeat(width)))

@@ -6,10 +6,10 @@ import server/scenarios {
   start_command, write_file,
 }
 import ./color { Color }
-import ./palette { drawn, hex, red, white }
 import ./picture { Picture }
 import ./png/files { Parts, png_of }
 import ./png/png
+import ./test_colors { drawn, hex, red, white }
 
 const usual_recipe = "old a.png 0 0\nnew #e8b820\nbox a.png 0 0 6 1\nspeck 0\n"
 

@@ -1,7 +1,7 @@
-import ./palette { drawn, red, yellow }
 import ./picture { Rect }
-import ./plan { Palette, Plan }
 import ./png/files { png_of }
+import ./test_colors { drawn, red, yellow }
+import ./test_plans { plan_for }
 
 fn recolor_in(file: [u8], left: Size, right: Size) -> (List<u8>, Summary) {
   box = PageShape {
@@ -10,7 +10,7 @@ fn recolor_in(file: [u8], left: Size, right: Size) -> (List<u8>, Summary) {
     shape: :box(Rect { left, top: 0, right, bottom: 9 }),
   }
 
-  recolor(file, [box], Engine(:simd, Plan(Palette { old_dabs: [red], new_dabs: [yellow] })))
+  recolor(file, [box], Engine(:simd, plan_for([red], [yellow])))
 }
 
 test "a new page is recolored in its box, and the rest is pointed out" {

@@ -1,12 +1,8 @@
 import random
 import ./drawing { boxed }
 import ./engine { Version }
-import ./palette { drawn, red, yellow }
-import ./plan { Palette, Plan }
-
-fn red_to_yellow(is_swap: Bool = false) -> Plan {
-  Plan(Palette { old_dabs: [red], new_dabs: [yellow], is_swap })
-}
+import ./test_colors { drawn, red, yellow }
+import ./test_plans { plan_for }
 
 type Spot = Int where 0 <= it < 45
 
@@ -18,24 +14,27 @@ fn page_with_red(spots: [(Spot, Spot)]) -> Picture {
 
 test "nearby specks make one patch, and the largest patch comes first" {
   page = page_with_red([(1, 1), (30, 30), (35, 36), (44, 44)])
-  expect find(page, Stencil([]), Engine(each(Version.all), red_to_yellow())) == [
+  expect find(page, Stencil([]), Engine(each(Version.all), plan_for([red], [yellow]))) == [
     Patch { bounds: Rect { left: 24, top: 24, right: 45, bottom: 45 }, pixel_count: 3 },
     Patch { bounds: Rect { left: 0, top: 0, right: 8, bottom: 8 }, pixel_count: 1 },
   ]
 }
 
 test "a patch doesn't wrap from the right edge to the left" {
-  expect find(page_with_red([(44, 0), (0, 8)]), Stencil([]), Engine(:simd, red_to_yellow())).size
-    == 2
+  expect find(
+    page_with_red([(44, 0), (0, 8)]),
+    Stencil([]),
+    Engine(:simd, plan_for([red], [yellow])),
+  ).size == 2
 }
 
 test "only what sticks out of a box is counted, and a swap counts both colors" {
   page = drawn(["rrrrr#b.yyy"])
   boxes = [Rect { left: 0, top: 0, right: 3, bottom: 1 }]
-  expect find(page, Stencil(boxed(boxes)), Engine(:simd, red_to_yellow()))
+  expect find(page, Stencil(boxed(boxes)), Engine(:simd, plan_for([red], [yellow])))
       .map(patch => patch.pixel_count)
     == [2]
-  expect find(page, Stencil(boxed(boxes)), Engine(:simd, red_to_yellow(is_swap: true)))
+  expect find(page, Stencil(boxed(boxes)), Engine(:simd, plan_for([red], [yellow], is_swap: true)))
       .map(patch => patch.pixel_count)
     == [5]
 }
@@ -44,7 +43,7 @@ test "each missed pixel is counted once, and boxing the patches leaves none" (
   spots: List<(Spot, Spot)>,
   corners: List<(Spot, Spot)>,
 ) {
-  (page, engine) = (page_with_red(spots), Engine(:simd, red_to_yellow()))
+  (page, engine) = (page_with_red(spots), Engine(:simd, plan_for([red], [yellow])))
   boxes = corners.map(((left, top)) => Rect { left, top, right: left + 9, bottom: top + 5 })
   missed = Set.of(spots.filter(((x, y)) => not boxes.any(box => box.has(x, y))))
 
@@ -56,7 +55,7 @@ test "each missed pixel is counted once, and boxing the patches leaves none" (
 test "finds the patches that flooding a whole grid does, in the same order" (count: u8, seed: u64) {
   var rng = random.new(seed), page = drawn(List.filled(100, ".".repeat(150)))
   for _ in 0..count { page.rows[rng.below(100)][rng.below(150)] = red.pixel() }
-  expect find(page, Stencil([]), Engine(:simd, red_to_yellow())) == plain_find(page)
+  expect find(page, Stencil([]), Engine(:simd, plan_for([red], [yellow]))) == plain_find(page)
 }
 
 type Grid { columns: Size, rows: Size, counts: List<u8> }

@@ -1,8 +1,9 @@
 import random
 import ./ink_and_paper { Clearance }
-import ./palette { black, blue, brown, gray, hex, ink, mix, paper, red, skin, white, yellow }
 import ./plan { Palette }
 import ./ramp { full_strength }
+import ./test_colors { black, blue, brown, gray, hex, ink, mix, paper, red, skin, white, yellow }
+import ./test_plans { after, is_left_alone, plan_for }
 import ./wedge { Tolerance, default_tolerance }
 
 fn paint_of(dab: Color) -> Paint { Paint([dab], yellow, default_tolerance) }
@@ -102,29 +103,27 @@ test "another dab or a wider tolerance takes in another hue" {
   expect strength_in(Paint([red], yellow, 30), rust) > 180
 }
 
-fn change(from: Color, to: Color) -> Plan { Plan(Palette { old_dabs: [from], new_dabs: [to] }) }
-fn after(color: Color, plan: Plan) -> Color { Color.of_pixel(recolored(color.pixel(), plan)) }
-
 fn gap(a: Color, b: Color) -> Int {
   max((Int(a.red) - b.red).abs(), max((Int(a.green) - b.green).abs(), (Int(a.blue) - b.blue).abs()))
 }
 
 test "the first dab becomes exactly the new color" (from: Color, to: Color) {
-  expect after(from, change(from, to)) == to
+  expect after(from, plan_for([from], [to])) == to
 }
 
 test "changing a color to itself changes nothing" (dab: Color, pixel: Pixel) {
-  expect recolored(pixel, change(dab, dab)) == pixel
+  expect recolored(pixel, plan_for([dab], [dab])) == pixel
 }
 
 test "shadows, washes and the edges of ink lines become the same mix of the new color" {
   (other, percent, to) = (each(black, white), each(40..=100), each(yellow, blue, gray))
-  expect gap(after(mix(red, other, percent), change(red, to)), mix(to, other, percent)) <= 2
+  expect gap(after(mix(red, other, percent), plan_for([red], [to])), mix(to, other, percent)) <= 2
 }
 
 test "grain is just as light or dark in the new color as it was in the old" {
   (from, grain) = (each(red, blue, gray), each(-15..=15))
-  expect gap(after(lightened(from, grain), change(from, yellow)), lightened(yellow, grain)) <= 1
+  expect gap(after(lightened(from, grain), plan_for([from], [yellow])), lightened(yellow, grain))
+    <= 1
 }
 
 fn lightened(color: Color, levels: Int) -> Color {
@@ -137,7 +136,7 @@ test "a light coat that's made dark keeps its folds" {
     (Color(168, 200, 232), Color(84, 100, 116), Color(96, 24, 32), Color(48, 12, 16)),
   )
 
-  plan = Plan(Palette { old_dabs: [coat, shadow], new_dabs: [to] })
+  plan = plan_for([coat, shadow], [to])
   expect gap(after(shadow, plan), expected) <= 6
 }
 
@@ -148,12 +147,12 @@ test "so does a middling one" {
     (0x607890, 0x3a4856, 0x401018, 0x260a0e),
   )
 
-  expect gap(after(hex(shadow), recipe([coat, shadow], to)), hex(expected)) <= 6
+  expect gap(after(hex(shadow), plan_for([hex(coat), hex(shadow)], [hex(to)])), hex(expected)) <= 6
 }
 
 test "so does a cream coat whose fold is as light as paper" {
   (coat, shadow) = (Color(252, 243, 216), Color(249, 241, 214))
-  plan = Plan(Palette { old_dabs: [coat, shadow], new_dabs: [red], tolerance: each(1, 11) })
+  plan = plan_for([coat, shadow], [red], tolerance: each(1, 11))
   expect gap(after(shadow, plan), mix(red, black, 99)) <= 6
 }
 
@@ -161,7 +160,7 @@ test "a scanner's color noise gets no coarser in those folds" {
   (coat, to) =
     each((Color(208, 208, 200), Color(47, 79, 63)), (Color(168, 200, 232), Color(96, 24, 32)))
   shadow = mix(coat, black, 50)
-  plan = Plan(Palette { old_dabs: [coat, shadow], new_dabs: [to] })
+  plan = plan_for([coat, shadow], [to])
   noise = each(-5..=5)
   noisy = each(
     Color { ..shadow, red: u8(shadow.red + noise) },
@@ -212,7 +211,7 @@ test "the grain of any coat that's made darker only softens in proportion" (seed
   for percent in 50..=100 by 5 {
     (coat, to) = any_darkening(edit rng)
     shade = mix(coat, black, percent)
-    plan = Plan(Palette { old_dabs: [coat, shade], new_dabs: [to] })
+    plan = plan_for([coat, shade], [to])
 
     // Grain needs room on both sides of every level.
     if not [shade, after(shade, plan)].all(color => gap(color, gray) < 110) { continue }
@@ -229,12 +228,12 @@ test "the grain of any coat that's made darker only softens in proportion" (seed
 test "the shades between two dabs change with them" {
   (plan, (shade, expected)): (Plan, (u32, u32)) = each(
     (
-      recipe([0xf4d0dc, 0x7a686e], 0x203060),
+      plan_for([hex(0xf4d0dc), hex(0x7a686e)], [hex(0x203060)]),
       each((0xd6b6c1, 0x1c2a54), (0xb79ca5, 0x182448), (0x98828a, 0x141e3c)),
     ),
-    (recipe([0xd8d0f0, 0x6c6878], 0x203060), (0xa29cb4, 0x182448)),
-    (recipe([0xd0d0c8, 0x707068], 0x2f4f3f), (0xa0a098, 0x243d30)),
-    (recipe([0x8fb8b6, 0x70908e], 0xa67da2, tolerance: 1), (0x8bb2b1, 0xa1799d)),
+    (plan_for([hex(0xd8d0f0), hex(0x6c6878)], [hex(0x203060)]), (0xa29cb4, 0x182448)),
+    (plan_for([hex(0xd0d0c8), hex(0x707068)], [hex(0x2f4f3f)]), (0xa0a098, 0x243d30)),
+    (plan_for([hex(0x8fb8b6), hex(0x70908e)], [hex(0xa67da2)], tolerance: 1), (0x8bb2b1, 0xa1799d)),
   )
 
   expect gap(after(hex(shade), plan), hex(expected)) <= 6
@@ -242,11 +241,12 @@ test "the shades between two dabs change with them" {
 
 test "but not if the second is lighter, or of another hue" {
   dabs: [u32; 2] = each([0x707068, 0xd0d0c8], [0xd0d0c8, 0x501010], [0xc8c0e0, 0x304030])
-  expect recipe(dabs, 0x2f4f3f).old_paint.between.is_empty()
+  expect plan_for(dabs.map(hex), [hex(0x2f4f3f)]).old_paint.between.is_empty()
 }
 
 test "a vivid coat's own dabs leave no shade short, so it has no more fences to measure" {
-  expect recipe([0xbe3731, 0x601b1c, 0xc84b46], 0xe8b820).old_paint.between.is_empty()
+  expect plan_for([hex(0xbe3731), hex(0x601b1c), hex(0xc84b46)], [hex(0xe8b820)]).old_paint.between
+    .is_empty()
 }
 
 test "a shade between two dabs is no dab to protection, or to a swap" {
@@ -262,29 +262,29 @@ test "a shade between two dabs is no dab to protection, or to a swap" {
 
 test "a dab of a deep shadow leaves the ink alone" {
   (shadow, outline) = (Color(55, 39, 36), Color(36, 30, 30))
-  plan = Plan(Palette { old_dabs: [brown, shadow], new_dabs: [yellow] })
+  plan = plan_for([brown, shadow], [yellow])
   expect after(outline, plan) == outline
   expect weight_of(shadow.pixel(), plan) > full_strength / 2
 }
 
 test "a dab of a pale highlight leaves the paper alone" {
   (coat, highlight) = each((red, Color(240, 220, 208)), (blue, Color(216, 224, 240)))
-  plan = Plan(Palette { old_dabs: [coat, highlight], new_dabs: [yellow] })
+  plan = plan_for([coat, highlight], [yellow])
   expect [after(paper, plan), after(white, plan)] == [paper, white]
   expect after(highlight, plan) != highlight
 }
 
 test "a pale coat leaves the paper alone" {
-  expect after(paper, change(Color(227, 204, 204), red)) == paper
+  expect after(paper, plan_for([Color(227, 204, 204)], [red])) == paper
 }
 
 test "a dark green coat leaves black ink alone" {
-  expect after(Color(32, 32, 32), change(Color(47, 79, 63), yellow)) == Color(32, 32, 32)
+  expect after(Color(32, 32, 32), plan_for([Color(47, 79, 63)], [yellow])) == Color(32, 32, 32)
 }
 
 test "a dab of a yellow highlight leaves cream paper alone" {
   highlight = Color(248, 236, 192)
-  plan = Plan(Palette { old_dabs: [yellow, highlight], new_dabs: [blue] })
+  plan = plan_for([yellow, highlight], [blue])
   expect after(paper, plan) == paper
   expect after(highlight, plan) != highlight
 }
@@ -326,29 +326,27 @@ test "the change to any pale coat fades out on the way to any paper" (
   expect_fade(coat, ground, Color { ..ground, blue: 207 }, tolerance)
 }
 
-fn recipe(dabs: [u32], to: u32, tolerance: Tolerance = default_tolerance) -> Plan {
-  Plan(Palette { old_dabs: dabs.map(hex), new_dabs: [hex(to)], tolerance })
-}
-
-fn is_left_alone(color: Color, plan: Plan) -> Bool {
-  after(color, plan) == color and not is_similar(color.pixel(), plan)
-}
-
 test "a muted coat leaves grays and other hues alone" {
   (plan, other) = each(
-    (recipe([0xc8c0e0], 0x1c2860), hex(each(0xc0d0e0, 0xc8c8c8))),
-    (recipe([0xc8c0e0, 0x9690a8], 0x1c2860), hex(each(0xc0d0e0, 0xc8c8c8, 0x909ca8, 0x969696))),
-    (recipe([0xc8c0e0], 0x1c2860, each(20, 44)), hex(0xc8c8c8)),
-    (recipe([0xc4aaac, 0x484748], 0x1c2860, tolerance: 1), hex(0xb1a0aa)),
-    (recipe([0x8a9a7e], 0xc0302a), hex(each(0x8c8c8c, 0x9a8c7e))),
-    (recipe([0x2f4f3f], 0xe8b820), hex(each(0x404040, 0x2f404f))),
+    (plan_for([hex(0xc8c0e0)], [hex(0x1c2860)]), hex(each(0xc0d0e0, 0xc8c8c8))),
+    (
+      plan_for([hex(0xc8c0e0), hex(0x9690a8)], [hex(0x1c2860)]),
+      hex(each(0xc0d0e0, 0xc8c8c8, 0x909ca8, 0x969696)),
+    ),
+    (plan_for([hex(0xc8c0e0)], [hex(0x1c2860)], tolerance: each(20, 44)), hex(0xc8c8c8)),
+    (plan_for([hex(0xc4aaac), hex(0x484748)], [hex(0x1c2860)], tolerance: 1), hex(0xb1a0aa)),
+    (plan_for([hex(0x8a9a7e)], [hex(0xc0302a)]), hex(each(0x8c8c8c, 0x9a8c7e))),
+    (plan_for([hex(0x2f4f3f)], [hex(0xe8b820)]), hex(each(0x404040, 0x2f404f))),
   )
 
   expect is_left_alone(other, plan)
 }
 
 test "a muted coat takes its own shadow along, dabbed or not" {
-  plan = each(recipe([0xc8c0e0], 0x1c2860), recipe([0xc8c0e0, 0x9690a8], 0x1c2860))
+  plan = each(
+    plan_for([hex(0xc8c0e0)], [hex(0x1c2860)]),
+    plan_for([hex(0xc8c0e0), hex(0x9690a8)], [hex(0x1c2860)]),
+  )
   expect gap(after(hex(0x9690a8), plan), hex(0x151e48)) <= 6
 }
 
@@ -373,7 +371,7 @@ fn has_no_flecks(shade: Color, plan: Plan) -> Bool {
 
 test "a muted coat's grain gets at least three quarters of its change" {
   (coat, to): (u32, u32) = each((0xc8c0e0, 0x1c2860), (0x8a9a7e, 0xc0302a), (0x2f4f3f, 0xe8b820))
-  expect has_no_flecks(hex(coat), recipe([coat], to))
+  expect has_no_flecks(hex(coat), plan_for([hex(coat)], [hex(to)]))
 }
 
 // Moves each level by at most this many.
@@ -431,7 +429,7 @@ test "a paint with a hue only takes in hues near a dab's, but for 3 levels of no
   })
 
   dabs = [coat] + others
-  plan = Plan(Palette { old_dabs: dabs, new_dabs: [any_color(edit rng)], tolerance })
+  plan = plan_for(dabs, [any_color(edit rng)], tolerance: tolerance)
   for _ in 0..300 {
     shade = mix(dabs[rng.below(dabs.size)], any_gray(edit rng), 50 + rng.below(51))
     color = nudged(shade, rng.below(30), edit rng)
@@ -484,7 +482,7 @@ test "any coat that's made darker keeps its folds between its dabs" (
 ) {
   var rng = random.new(seed)
   ((coat, to), deepest) = (any_darkening(edit rng), 50 + rng.below(30))
-  plan = Plan(Palette { old_dabs: [coat, mix(coat, black, deepest)], new_dabs: [to], tolerance })
+  plan = plan_for([coat, mix(coat, black, deepest)], [to], tolerance: tolerance)
   for percent in deepest..=100 {
     shade = mix(coat, black, percent)
     if is_held_back(shade, coat, percent) { continue }
@@ -504,21 +502,21 @@ test "any muted coat's grain changes with it, at any tolerance" (
 ) {
   var rng = random.new(seed)
   coat = any_hued_coat(15, edit rng)
-  plan = Plan(Palette { old_dabs: [coat], new_dabs: [to], tolerance })
+  plan = plan_for([coat], [to], tolerance: tolerance)
   expect has_no_flecks(coat, plan) or not is_in_the_clear(coat)
 }
 
 test "a pixel keeps its transparency, and an invisible one is left alone" {
   var pixels = [red.pixel(alpha: 90), red.pixel(alpha: 0), ink.pixel()]
-  _ = recolor(edit pixels, change(red, yellow))
+  _ = recolor(edit pixels, plan_for([red], [yellow]))
   expect pixels == [yellow.pixel(alpha: 90), red.pixel(alpha: 0), ink.pixel()]
 }
 
 test "a protected color stays, and the change fades out on the way to it" {
   lips = Color(200, 70, 80)
-  expect after(lips, change(red, yellow)) != lips
+  expect after(lips, plan_for([red], [yellow])) != lips
 
-  plan = Plan(Palette { old_dabs: [red], new_dabs: [yellow], protected: [blue, lips] })
+  plan = plan_for([red], [yellow], protected: [blue, lips])
   expect after(red, plan) == yellow
   for percent in 0..=50 {
     expect after(mix(red, lips, percent), plan) == mix(red, lips, percent)
@@ -550,12 +548,12 @@ test "the fade toward protected ink stays soft, whatever else is near a dab" {
 }
 
 test "a color that's both dabbed and protected stays" (dab: Color, pixel: Pixel) {
-  plan = Plan(Palette { old_dabs: [dab], new_dabs: [yellow], protected: [dab] })
+  plan = plan_for([dab], [yellow], protected: [dab])
   expect after(dab, plan) == dab and recolored(pixel, plan) == pixel
 }
 
 test "the first dab changes in full, however near a protected color is" (dab: Color, kept: Color) {
-  plan = Plan(Palette { old_dabs: [dab], new_dabs: [yellow], protected: [kept] })
+  plan = plan_for([dab], [yellow], protected: [kept])
   expect after(dab, plan) == if kept == dab { dab } else { yellow }
 }
 
@@ -582,26 +580,22 @@ test "a faint pixel is similar just when it's within 16 of a dab, and would chan
   expect not is_similar(near.pixel(), Plan(Palette { ..palette, protected: [near] }))
 
   // This change is too slight to move the shadow by a level.
-  slight = Plan(Palette { old_dabs: [red, shadow], new_dabs: [lightened(red, 1)] })
+  slight = plan_for([red, shadow], [lightened(red, 1)])
   expect not is_similar(shadow.pixel(), slight)
 }
 
-fn swap_of(first: Color, second: Color) -> Plan {
-  Plan(Palette { old_dabs: [first], new_dabs: [second], is_swap: true })
-}
-
 test "any two colors trade places, however alike they are" (first: Color, second: Color) {
-  plan = swap_of(first, second)
+  plan = plan_for([first], [second], is_swap: true)
   expect after(first, plan) == second and after(second, plan) == first
 }
 
 test "a color that's dabbed for both sides of a swap stays" {
-  plan = Plan(Palette { old_dabs: [red], new_dabs: [Color(200, 70, 40), red], is_swap: true })
+  plan = plan_for([red], [Color(200, 70, 40), red], is_swap: true)
   expect after(red, plan) == red
 }
 
 test "a swap keeps the shadows of both paints, and leaves the rest alone" {
-  (plan, percent) = (swap_of(red, yellow), each(40, 60, 80))
+  (plan, percent) = (plan_for([red], [yellow], is_swap: true), each(40, 60, 80))
   expect gap(after(mix(red, black, percent), plan), mix(yellow, black, percent)) <= 2
   expect gap(after(mix(yellow, black, percent), plan), mix(red, black, percent)) <= 2
   for color in [paper, ink, blue, gray] { expect after(color, plan) == color }
@@ -620,11 +614,13 @@ test "in a swap, a dabbed shadow and its grain go the same way as their paint" {
 }
 
 test "in a swap, a pixel that's weak in one paint goes with the stronger" {
-  expect after(Color(208, 100, 95), swap_of(red, Color(192, 96, 32))) == Color(208, 136, 88)
+  expect after(Color(208, 100, 95), plan_for([red], [Color(192, 96, 32)], is_swap: true))
+    == Color(208, 136, 88)
 }
 
 test "in a swap, a pixel that's half strong in both paints goes with the nearer dab" {
-  expect after(Color(160, 40, 35), swap_of(red, Color(128, 0, 0))) == Color(107, 0, 0)
+  expect after(Color(160, 40, 35), plan_for([red], [Color(128, 0, 0)], is_swap: true))
+    == Color(107, 0, 0)
 }
 
 test "it doesn't matter which color of a swap is called the old one" (
@@ -639,8 +635,7 @@ test "it doesn't matter which color of a swap is called the old one" (
 
 test "a swap protects colors from both paints" {
   (lips, hair) = (Color(200, 70, 80), Color(225, 190, 70))
-  plan =
-    Plan(Palette { old_dabs: [red], new_dabs: [yellow], protected: [lips, hair], is_swap: true })
+  plan = plan_for([red], [yellow], protected: [lips, hair], is_swap: true)
   expect [red, yellow, lips, hair].map(color => after(color, plan)) == [yellow, red, lips, hair]
 }
 

@@ -1,8 +1,9 @@
 import random
 import ./color { Color }
-import ./palette { black, blue, ink, mix, paper, red, skin, white, yellow }
 import ./plain
 import ./plan { Palette }
+import ./test_colors { black, blue, ink, mix, paper, red, skin, white, yellow }
+import ./test_plans { plan_for }
 
 test "a run with even one similar pixel gets through" (chosen: Palette, ground: Color, seed: u64) {
   var rng = random.new(seed)
@@ -18,10 +19,7 @@ test "a run with even one similar pixel gets through" (chosen: Palette, ground: 
 }
 
 test "grainy paper, ink and other paints don't" {
-  (color, plan) = (
-    each(paper, ink, skin, blue),
-    Plan(Palette { old_dabs: [red], new_dabs: [yellow], is_swap: true }),
-  )
+  (color, plan) = (each(paper, ink, skin, blue), plan_for([red], [yellow], is_swap: true))
   run = List.filled_by(run_size, i => mix(color, [black, white][i % 2], 98).pixel())
   expect not Sieve(plan).may_have_similar(run)
 }

@@ -1,23 +1,21 @@
 import random
 import ./drawing { boxed, sparing }
-import ./palette { red, yellow }
 import ./picture { Rect }
-import ./plan { Palette, Plan }
 import ./png/files { Parts, Side, any_scan, read_from }
 import ./png/png
+import ./test_colors { red, yellow }
+import ./test_plans { plan_for }
 
-fn wide_plan() -> Plan {
-  Plan(Palette { old_dabs: [red], new_dabs: [yellow], tolerance: 44, is_swap: true })
-}
+const wide_swap = plan_for([red], [yellow], tolerance: 44, is_swap: true)
 
 fn expect_same_as_whole(file: [u8], rects: [Rect], spared: [Rect] = []) {
   boxes = boxed(rects) + sparing(spared)
-  (expected, summary) = page.recolor(file, boxes, Engine(:plain, wide_plan()))
+  (expected, summary) = page.recolor(file, boxes, Engine(:plain, wide_swap))
   var written = List<u8>()
   expect recolor(
     (at, edit into) => read_from(file, at, edit into),
     boxes,
-    Engine(:simd, wide_plan()),
+    Engine(:simd, wide_swap),
     bytes => written.extend(bytes),
   ) == summary
   expect png.decode(written) == png.decode(expected)
@@ -84,11 +82,8 @@ test "a large page is copied between its frames, which may end with a band" {
 test "a survey finds the same patches" (width: Side, height: Side, seed: u64) {
   file = any_scan(width, height, false, seed).file()
   spared = sparing(each([], [Rect { left: width / 2, top: 0, right: 40, bottom: 20 }]))
-  expect survey(
-    (at, edit into) => read_from(file, at, edit into),
-    spared,
-    Engine(:simd, wide_plan()),
-  ) == page.recolor(file, spared, Engine(:plain, wide_plan())).1
+  expect survey((at, edit into) => read_from(file, at, edit into), spared, Engine(:simd, wide_swap))
+    == page.recolor(file, spared, Engine(:plain, wide_swap)).1
 }
 
 test "an excerpt has the same rows" (height: Side, lines: List<Side>, seed: u64) {
