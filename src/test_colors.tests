@@ -44,3 +44,36 @@ table color_of(letter: u8) -> Color {
   '#'  => ink
   else => paper
 }
+
+pub fn lightened(color: Color, levels: Int) -> Color {
+  Color(u8(color.red + levels), u8(color.green + levels), u8(color.blue + levels))
+}
+
+pub fn total_of(color: Color) -> Int { Int(color.red) + color.green + color.blue }
+
+// The most that any level differs.
+pub fn gap(a: Color, b: Color) -> Int {
+  max((Int(a.red) - b.red).abs(), max((Int(a.green) - b.green).abs(), (Int(a.blue) - b.blue).abs()))
+}
+
+// In degrees around the color wheel. A pure gray has none.
+pub fn wheel_hue(r: Int, g: Int, b: Int) -> F64? {
+  if r == g and g == b { return none }
+  (F64(g - b) * F64(3).sqrt()).atan2(F64(2 * r - g - b)).to_degrees()
+}
+
+// The noise may take a level past 0 or 255, since a scanner clips it there. It's tried in halves,
+// since near gray a whole level can step right over a narrow range of hues.
+pub fn is_hue_within(color: Color, dab: Color, degrees: Int, noise: Size = 0) -> Bool {
+  from = wheel_hue(dab.red, dab.green, dab.blue) else return false
+  for r in 2 * (color.red - noise)..=2 * (color.red + noise) {
+    for g in 2 * (color.green - noise)..=2 * (color.green + noise) {
+      for b in 2 * (color.blue - noise)..=2 * (color.blue + noise) {
+        to = wheel_hue(r, g, b) else continue
+        if min((to - from).abs(), 360.0 - (to - from).abs()) <= F64(degrees) { return true }
+      }
+    }
+  }
+
+  false
+}
