@@ -6,7 +6,7 @@ import ./plan {
   Difference, Palette, Plan, Shift, Weight, contested_strength, fade_bits_between,
   near_squared_distance, similar_strength,
 }
-import ./ramp { Ramp, Strength, all_reach, full_strength, max_strength }
+import ./ramp { Strength, all_reach, full_strength, max_strength }
 
 part proofs/plain
 
@@ -148,7 +148,7 @@ pub fn share_of(paint: Paint, color: Color, strength: Strength) -> Strength {
   var share = strength
   if paint.clearance is some(clearance) { share = min(share, clearance.limit_at(color)) }
   if paint.shadow_limit is some(shadow_limit) {
-    share = min(share, max(height_at(shadow_limit, color), 0))
+    share = min(share, max(shadow_limit.height_at(color), 0))
   }
 
   share
@@ -386,25 +386,18 @@ pub fn strength_by(swatches: [Swatch], paint: Paint, color: Color) -> Strength {
   claim result == 0 or paint.reaches_by(swatches, color, result)
   claim not paint.reaches_by(swatches, color, result + 1)
 
-  amount = min(height_at(paint.amount, color), max_strength)
+  amount = min(paint.amount.height_at(color), max_strength)
   var strength: Strength = 0
   for swatch in swatches {
     var allowed = amount
     for j, ramp in swatch.fence {
       invariant allowed <= amount and all_reach(swatch.fence[..j], color, allowed)
 
-      allowed = min(allowed, height_at(ramp, color))
+      allowed = min(allowed, ramp.height_at(color))
     }
 
     strength = max(strength, allowed)
   }
 
   strength
-}
-
-fn height_at(ramp: Ramp, color: Color) -> Int {
-  claim result == ramp.sum_at(color) >> 8
-
-  sum: Int = ramp.red * color.red + ramp.green * color.green + ramp.blue * color.blue + ramp.offset
-  sum >> 8
 }

@@ -25,6 +25,13 @@ pub spec fn all_reach(ramps: [Ramp], color: Color, strength: Int) -> Bool {
   every ramp in ramps { ramp.sum_at(color) >= 256 * strength }
 }
 
+pub fn Ramp.height_at(self, color: Color) -> Int {
+  claim result == @sum_at(color) >> 8
+
+  sum: Int = @red * color.red + @green * color.green + @blue * color.blue + @offset
+  sum >> 8
+}
+
 // Going from the dab in this direction, the ramp is full at `reach`, and zero at twice as far.
 pub fn fade_toward(dab: Color, direction: Vector, reach: F64) -> Ramp {
   claim result.sum_at(dab) >= 256 * full_strength
