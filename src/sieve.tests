@@ -18,7 +18,7 @@ test "a run with even one similar pixel gets through" (chosen: Palette, ground: 
   }
 }
 
-test "grainy paper, ink and other paints don't" {
+test "a run of grainy paper, ink or another paint is shut out" {
   (color, plan) = (each(paper, ink, skin, blue), plan_for([red], [yellow], is_swap: true))
   run = List.filled_by(run_size, i => mix(color, [black, white][i % 2], 98).pixel())
   expect not Sieve(plan).may_have_similar(run)
