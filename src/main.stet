@@ -44,7 +44,7 @@ Options is cli.Cli {
 const some_pages_failed = 1
 const could_not_start = 2
 
-fn main() -> u8 {
+pub fn main() -> u8 {
   options = cli.read<Options>("recolor") catch e { return cli.report(e) }
   folders = Folders { scans: options.scans.path(), out: options.out.path() }
   version: Version = if options.plain { :plain } else { :simd }

@@ -39,7 +39,7 @@ test "a 16-bit scan keeps its low bytes" {
   expect decode(decode(deep.file()).encode()).fine == [[0xff06_0402, 0xff0c_0a08]]
 }
 
-test "and those of its alpha" {
+test "a 16-bit scan keeps the low bytes of its alpha" {
   deep = Parts { width: 1, depth: 16, color_type: 6, stored: [0, 1, 2, 3, 4, 5, 6, 7, 8] }
   expect pixels_in(deep) == [[0x0705_0301]]
   expect decode(decode(deep.file()).encode()).fine == [[0x0806_0402]]
