@@ -81,13 +81,13 @@ def paint_book():
     return first, second
 
 
-def png_file(width, height, packed):
-    """Makes an RGB file from the zlib stream of its rows."""
-    def chunk(name, body):
-        return struct.pack(">I", len(body)) + name + body + struct.pack(">I", zlib.crc32(name + body))
-    header = struct.pack(">IIBBBBB", width, height, 8, 2, 0, 0, 0)
-    return (b"\x89PNG\r\n\x1a\n" + chunk(b"IHDR", header)
-            + chunk(b"IDAT", packed) + chunk(b"IEND", b""))
+def png_file(width, height, *pieces, depth=8, has_alpha=False, is_interlaced=False):
+    """Makes an RGB or RGBA file from the zlib stream of its rows, with a chunk for each piece."""
+    header = struct.pack(">IIBB2xB", width, height, depth, 6 if has_alpha else 2, is_interlaced)
+    chunks = [b"IHDR" + header, *(b"IDAT" + piece for piece in pieces), b"IEND"]
+    return b"\x89PNG\r\n\x1a\n" + b"".join(
+        struct.pack(">I", len(chunk) - 4) + chunk + struct.pack(">I", zlib.crc32(chunk))
+        for chunk in chunks)
 
 
 def scan(page):

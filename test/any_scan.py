@@ -7,12 +7,11 @@ Both versions read and write through the same code, so comparing them can't show
 import os
 import random
 import re
-import struct
 import sys
 import zlib
 from pathlib import Path
 
-from common import MAGENTA, compressed_pixels, framed_places, recolor
+from common import MAGENTA, compressed_pixels, framed_places, paeth, paint_book, recolor
 
 RED, YELLOW, LIPS = b"\xc0\x30\x2a", b"\xe8\xb8\x20", b"\xc8\x46\x50"
 COLORS = f"old #{RED.hex()}\nnew #{YELLOW.hex()}\nprotect #{LIPS.hex()}\nswap\nspeck 0\n"
@@ -21,15 +20,6 @@ SWAPPED = {RED: YELLOW, YELLOW: RED}
 # A band is packed whole, in pieces, or a row at a time, and the widest scan is read whole. In a
 # narrow one, the window of the compression spans many bands.
 SIZES = [(1, 1), (1, 20_000), (17, 3000), (1500, 49), (4200, 34), (1 << 17, 3), ((1 << 17) + 1, 1)]
-
-
-def paeth(left, above, corner):
-    to_left, to_above = abs(above - corner), abs(left - corner)
-    to_corner = abs(left + above - 2 * corner)
-    if to_left <= to_above and to_left <= to_corner:
-        return left
-    return above if to_above <= to_corner else corner
-
 
 GUESSES = [lambda *_: 0, lambda left, *_: left, lambda _, above, __: above,
            lambda left, above, _: (left + above) // 2, paeth]
@@ -65,12 +55,8 @@ def any_file(rng, rows, lines):
     stream += packer.flush()
 
     cuts = [0, *sorted(rng.choices(range(len(stream) + 1), k=rng.randrange(9))), len(stream)]
-    color_type = 6 if len(rows[0][0]) == 4 else 2
-    chunks = [b"IHDR" + struct.pack(">IIBB3x", len(rows[0]), len(rows), 8, color_type),
-              *(b"IDAT" + stream[start:end] for start, end in zip(cuts, cuts[1:])), b"IEND"]
-    return b"\x89PNG\r\n\x1a\n" + b"".join(
-        struct.pack(">I", len(chunk) - 4) + chunk + struct.pack(">I", zlib.crc32(chunk))
-        for chunk in chunks)
+    pieces = [stream[start:end] for start, end in zip(cuts, cuts[1:])]
+    return paint_book.png_file(len(rows[0]), len(rows), *pieces, has_alpha=len(rows[0][0]) == 4)
 
 
 def any_box(rng, width, height):

@@ -7,13 +7,12 @@ import math
 import os
 import random
 import re
-import struct
 import sys
 import zlib
 from fractions import Fraction
 from pathlib import Path
 
-from common import MAGENTA, framed_places, passes, read_pixels, recolor
+from common import MAGENTA, framed_places, paint_book, passes, read_pixels, recolor
 
 RED, GOLD, BLUE = (192, 48, 42), (255, 215, 0), (40, 80, 180)
 COLORS, SWAPPED = "old #c0302a\nnew gold\nspeck 0\n", {RED: GOLD, GOLD: RED}
@@ -25,10 +24,8 @@ def save(name, rows, depth, is_interlaced):
              for row in rows[top::down]]
     stored = b"".join(bytes([0, *(level for pixel in line for level in pixel
                                   for _ in range(depth // 8))]) for line in lines if line)
-    header = struct.pack(">IIBB2xB", len(rows[0]), len(rows), depth, 2, is_interlaced)
-    Path("scans", name).write_bytes(b"\x89PNG\r\n\x1a\n" + b"".join(
-        struct.pack(">I", len(chunk) - 4) + chunk + struct.pack(">I", zlib.crc32(chunk))
-        for chunk in [b"IHDR" + header, b"IDAT" + zlib.compress(stored), b"IEND"]))
+    Path("scans", name).write_bytes(paint_book.png_file(
+        len(rows[0]), len(rows), zlib.compress(stored), depth=depth, is_interlaced=is_interlaced))
 
 
 def covers(line, x, y):

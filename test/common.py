@@ -1,4 +1,4 @@
-"""What the scripts share."""
+"""What the scripts share. None of it is the program's code, so that one slip can't fool both."""
 import os
 import re
 import struct
@@ -12,6 +12,11 @@ sys.path.insert(0, str(DEMO))
 import paint_book
 
 MAGENTA = (255, 0, 255)
+SAMPLE_RECIPE = (DEMO / "yellow-coat.txt").read_text()
+
+# The sample's dabs without its boxes, for a script that has shapes of its own. Some are picked from
+# page-1.png, so that has to begin with the sample's first page.
+SAMPLE_COLORS = re.sub(r"(?m)^box .*\n", "", SAMPLE_RECIPE)
 
 
 def recolor(recipe, *arguments, exit_code=0):
@@ -21,6 +26,21 @@ def recolor(recipe, *arguments, exit_code=0):
     run = subprocess.run(command, capture_output=True, text=True)
     assert run.returncode == exit_code, run
     return run.stdout
+
+
+def timed_recolor(recipe, *arguments):
+    """Also returns the seconds of processor time that the run took."""
+    start = os.times().children_user
+    report = recolor(recipe, *arguments)
+    return report, os.times().children_user - start
+
+
+def save_like_pages(rows, count):
+    """Makes the folder `scans`, with this many pages that are all the same."""
+    os.mkdir("scans")
+    paint_book.save("scans/page-1.png", rows)
+    for number in range(2, count + 1):
+        os.link("scans/page-1.png", f"scans/page-{number}.png")
 
 
 def framed_places(report, name, width, height):
@@ -67,7 +87,11 @@ def read_pixels(path):
 
 
 def paeth(left, above, corner):
-    return min((left, above, corner), key=lambda level: abs(left + above - corner - level))
+    to_left, to_above = abs(above - corner), abs(left - corner)
+    to_corner = abs(left + above - 2 * corner)
+    if to_left <= to_above and to_left <= to_corner:
+        return left
+    return above if to_above <= to_corner else corner
 
 
 def passes(is_interlaced):

@@ -3,16 +3,14 @@
 import os
 import random
 
-from common import paint_book, recolor
+from common import paint_book, timed_recolor
 
 DOTS_ACROSS, SPACING = 200, 16
 SIDE, COLORS = DOTS_ACROSS * SPACING, "old #c0302a\nnew #e8b820\n"
 
 
 def recolor_quickly(box_lines, *options):
-    start = os.times().children_user
-    report = recolor(COLORS + "\n".join(box_lines), "out", *options)
-    seconds = os.times().children_user - start
+    report, seconds = timed_recolor(COLORS + "\n".join(box_lines), "out", *options)
     assert seconds < 6, f"it took {seconds:.1f} s of processor time"
     return report
 

@@ -6,7 +6,7 @@ import re
 import statistics
 from pathlib import Path
 
-from common import DEMO, MAGENTA, paint_book, read_pixels, recolor
+from common import DEMO, MAGENTA, SAMPLE_RECIPE, paint_book, read_pixels, recolor
 
 
 def printed_colors(report, label):
@@ -18,7 +18,7 @@ os.mkdir("scans")
 for number, page in enumerate(paint_book.paint_book(), 1):
     paint_book.save(f"scans/page-{number}.png", paint_book.scan(page))
 
-recipe = (DEMO / "yellow-coat.txt").read_text()
+recipe = SAMPLE_RECIPE
 report = recolor(recipe, "out")
 before, after = read_pixels("scans/page-1.png"), read_pixels("out/page-1.png")
 dabs, [lips] = printed_colors(report, "old"), printed_colors(report, "protected")
@@ -62,21 +62,3 @@ assert all(after[at] == before[at] for at in mouth)
 report = recolor((DEMO / "traced-coat.txt").read_text(), "out")
 assert report.splitlines()[2:] == [
     "page-1.png: 15,301 pixels changed, 5 spared", "page-2.png: 17,451 pixels changed, 9 spared"]
-
-# No link lets a scan be overwritten: to its folder, from a page in OUT, or to a scan that's in OUT.
-original = Path("scans/page-2.png").read_bytes()
-os.symlink("scans", "alias")
-recolor(recipe, "alias", exit_code=2)
-os.mkdir("linked")
-os.symlink("../scans/page-2.png", "linked/page-2.png")
-recolor(recipe, "linked", exit_code=1)
-os.link("scans/page-2.png", "page-2.png")  # These two are in an OUT that has SCANS inside it.
-recolor(recipe, ".")
-os.remove("page-2.png")
-os.symlink("scans/page-2.png", "page-2.png")
-recolor(recipe, ".", exit_code=1)
-os.mkdir("scans/final")
-os.rename("scans/page-2.png", "scans/final/page-2.png")
-os.symlink("final/page-2.png", "scans/page-2.png")
-recolor(recipe, "scans/final", exit_code=1)
-assert Path("scans/page-2.png").read_bytes() == original

@@ -1,18 +1,16 @@
 #!/usr/bin/env python3
 """Compares tracing each coat with 200 corners to boxing it, and tries one huge outline."""
 import math
-import os
 
-from common import DEMO, paint_book, recolor
+from common import SAMPLE_COLORS, paint_book, save_like_pages, timed_recolor
 
 PAGES, ACROSS, DOWN = 4, 6, 8
-COLORS = (DEMO / "yellow-coat.txt").read_text().split("box ")[0]
 
 
 def seconds_for(lines):
-    start = os.times().children_user
-    assert " 0 pixels changed" not in recolor(COLORS + "\n".join(lines), "out")
-    return os.times().children_user - start
+    report, seconds = timed_recolor(SAMPLE_COLORS + "\n".join(lines), "out")
+    assert " 0 pixels changed" not in report
+    return seconds
 
 
 def shaky_ring(x, y, radius, count):
@@ -21,11 +19,8 @@ def shaky_ring(x, y, radius, count):
                     for reach, angle in spokes)
 
 
-os.mkdir("scans")
 tile = paint_book.scan(paint_book.paint_book()[0])
-paint_book.save("scans/page-1.png", [row * ACROSS for row in tile] * DOWN)
-for number in range(2, PAGES + 1):
-    os.link("scans/page-1.png", f"scans/page-{number}.png")
+save_like_pages([row * ACROSS for row in tile] * DOWN, PAGES)
 
 coats = [(200 + column * paint_book.WIDTH, 220 + row * paint_book.HEIGHT)
          for column in range(ACROSS) for row in range(DOWN)]

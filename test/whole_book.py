@@ -4,7 +4,7 @@ import os
 import random
 import time
 
-from common import DEMO, paint_book, recolor
+from common import SAMPLE_COLORS, paint_book, recolor, save_like_pages
 
 PAGES, ACROSS, DOWN = 32, 6, 8
 
@@ -12,12 +12,9 @@ PAGES, ACROSS, DOWN = 32, 6, 8
 rng = random.Random(1)
 noises = [bytes(level ^ rng.getrandbits(2) for level in range(256)) for _ in range(ACROSS)]
 tile = paint_book.scan(paint_book.paint_book()[0])
-os.mkdir("scans")
-paint_book.save("scans/page-1.png", [b"".join(map(row.translate, noises)) for row in tile] * DOWN)
-for number in range(2, PAGES + 1):
-    os.link("scans/page-1.png", f"scans/page-{number}.png")
+save_like_pages([b"".join(map(row.translate, noises)) for row in tile] * DOWN, PAGES)
 
-recipe = (DEMO / "yellow-coat.txt").read_text().split("box ")[0]
+recipe = SAMPLE_COLORS
 for number in range(1, PAGES + 1):
     for column in range(ACROSS):
         recipe += f"box page-{number}.png {column * paint_book.WIDTH + 105} 0 190 9999\n"

@@ -4,7 +4,7 @@ import os
 import zlib
 from pathlib import Path
 
-from common import DEMO, compressed_pixels, paint_book, recolor
+from common import SAMPLE_COLORS, compressed_pixels, paint_book, recolor
 
 # Each is a level, the bits of the window, a memory level and a strategy.
 SETTINGS = [(0, 15, 8, 0), (1, 15, 1, 0), (9, 15, 9, 0), (6, 9, 4, 0)] + [
@@ -15,7 +15,7 @@ TOP, BOTTOM = 160, 200
 # Each row is stored as its differences from the left.
 lines = [b"\1" + bytes((level - left) % 256 for level, left in zip(row, bytes(3) + row))
          for row in paint_book.scan(paint_book.paint_book()[0])]
-recipe = (DEMO / "yellow-coat.txt").read_text().split("box ")[0]
+recipe = SAMPLE_COLORS
 os.mkdir("scans")
 for number, (level, *others) in enumerate(SETTINGS, 1):
     packer = zlib.compressobj(level, zlib.DEFLATED, *others)
