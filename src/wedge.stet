@@ -21,14 +21,23 @@ pub table Fit | spread: F64 | noise_levels: F64 | min_fade_width: F64 {
   loose       | 1.8         | 2.0               | 0.5
 }
 
+// The change starts to fade at the inner angle, and has faded out at the outer one.
+data Angles { inner_tan: F64, outer_sin: F64, outer_cos: F64 }
+
+// The shades between two dabs can take a thousand wedges, so the build works their angles out.
+const angles = Fit.all.map(fit => List.filled_by(max_tolerance, i => angles_of(i + 1, fit)))
+
+fn angles_of(tolerance: Int, fit: Fit) -> Angles {
+  inner = F64(tolerance).to_radians()
+  outer = fit.spread * inner
+  Angles { inner_tan: inner.tan(), outer_sin: outer.sin(), outer_cos: outer.cos() }
+}
+
 // `along` is the hue that the wedge is centered on.
 pub fn wedge_around(dab: Color, along: Vector, tolerance: Tolerance, fit: Fit) -> List<Ramp> {
   claim all_reach(result, dab, full_strength)
 
-  // The change starts to fade at the inner angle, and has faded out at the outer one.
-  inner = F64(tolerance).to_radians()
-  outer = fit.spread * inner
-  (inner_tan, outer_sin, outer_cos) = (inner.tan(), outer.sin(), outer.cos())
+  Angles { inner_tan, outer_sin, outer_cos } = angles[Int(fit)][tolerance - 1]
   (tint, across) = (tint_of(dab), lighter.cross(along))
   chroma = tint.length()
 
